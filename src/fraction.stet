@@ -1,0 +1,65 @@
+// Exact fractions that are never negative.
+import big { Nat }
+
+// It's kept in lowest terms, so `==` compares values.
+pub type Fraction { pub readonly numerator: Nat, pub readonly denominator: Nat }
+
+pub fn Fraction.new(numerator: Nat, denominator: Nat) -> Fraction {
+  require not denominator.is_zero()
+
+  common = numerator.gcd(denominator)
+  Fraction { numerator: divide(numerator, common), denominator: divide(denominator, common) }
+}
+
+pub fn Fraction.ratio(numerator: Int, denominator: Int) -> Fraction {
+  require numerator >= 0, denominator > 0
+
+  Fraction(Nat.from_u64(u64(numerator)), Nat.from_u64(u64(denominator)))
+}
+
+pub fn Fraction.zero() -> Fraction { Fraction.ratio(0, 1) }
+pub fn Fraction.one() -> Fraction { Fraction.ratio(1, 1) }
+pub fn Fraction.is_zero(self) -> Bool { @numerator.is_zero() }
+pub fn Fraction.is_one(self) -> Bool { @numerator == @denominator }
+
+// Returns the numerator that this fraction has over `whole`, a multiple of its denominator.
+pub fn Fraction.share_of(self, whole: Nat) -> Nat { @numerator.mul(divide(whole, @denominator)) }
+
+pub fn Fraction.add(self, other: Fraction) -> Fraction {
+  whole = least_common_multiple(@denominator, other.denominator)
+  Fraction(@share_of(whole).add(other.share_of(whole)), whole)
+}
+
+// Cancels before it multiplies, which is much quicker when one of the two is short.
+pub fn Fraction.mul(self, other: Fraction) -> Fraction {
+  first = Fraction(@numerator, other.denominator)
+  second = Fraction(other.numerator, @denominator)
+  Fraction {
+    numerator: first.numerator.mul(second.numerator),
+    denominator: first.denominator.mul(second.denominator),
+  }
+}
+
+// Returns one minus this fraction, or none if that's negative.
+pub fn Fraction.complement(self) -> Fraction? {
+  Fraction { numerator: try @denominator.checked_sub(@numerator), denominator: @denominator }
+}
+
+pub fn Fraction.reciprocal(self) -> Fraction? {
+  if @is_zero() { return none }
+  Fraction { numerator: @denominator, denominator: @numerator }
+}
+
+pub fn least_common_multiple(a: Nat, b: Nat) -> Nat { a.mul(divide(b, a.gcd(b))) }
+
+fn divide(multiple: Nat, factor: Nat) -> Nat {
+  division = multiple.div_rem(factor) else panic("a factor is never zero")
+  if not division.remainder.is_zero() { panic("a factor leaves no remainder") }
+  division.quotient
+}
+
+pub Fraction is Shown {
+  fn text(self) -> Text {
+    if @is_zero() or @is_one() { "{@numerator}" } else { "{@numerator}/{@denominator}" }
+  }
+}
