@@ -1,0 +1,72 @@
+// A Markov chain of draws. A state is all that the game remembers between two draws, such as its
+// bad-luck counter. States and outcomes are numbered from 0.
+import big { Nat }
+import ./fraction { Fraction, least_common_multiple }
+
+pub const start = 0       // the state before the first draw
+pub const unexplored = 0  // the outcome of a draw that wasn't followed to its end
+
+// One way for a draw to end.
+pub data Branch { outcome: Size, next: Size, chance: Fraction }
+
+// The same, with a chance of `weight` over its chain's `whole`. With one denominator for the whole
+// chain, a long run of draws never has to reduce a fraction.
+pub data Move { outcome: Size, next: Size, weight: Nat }
+
+pub type Chain {
+  pub readonly rows: List<List<Move>>,  // the moves from each state
+  pub readonly whole: Nat,
+  pub readonly outcome_count: Size,
+}
+  claim @rows.size > start and @whole.value() > 0
+  // The chances of a draw add up to one, in every state.
+  claim every row in @rows { total_weight(row) == @whole.value() }
+  claim every row in @rows {
+    every move in row { move.next < @rows.size and move.outcome < @outcome_count }
+  }
+
+pub spec fn total_weight(row: [Move]) -> Int { row.sum(move => move.weight.value()) }
+
+// Returns none unless every state's branches add up to one, and lead to states that exist.
+pub fn Chain.of(states: [List<Branch>], outcome_count: Size) -> Chain? {
+  whole = common_denominator(states)
+  rows = states.map(branches => branches.map(branch => branch.over(whole)))
+  if rows.is_empty() or whole.is_zero() { return none }
+
+  for at, row in rows {
+    invariant every done in rows[..at] { total_weight(done) == whole.value() }
+
+    if not adds_up_to(row, whole) { return none }
+  }
+
+  fits = rows.all(row => row.all(move => move.next < rows.size and move.outcome < outcome_count))
+  if fits { Chain { rows, whole, outcome_count } } else { none }
+}
+
+fn Branch.over(self, whole: Nat) -> Move {
+  Move { outcome: @outcome, next: @next, weight: @chance.share_of(whole) }
+}
+
+fn common_denominator(states: [List<Branch>]) -> Nat {
+  var whole = Nat.from_u64(1)
+  for branches in states {
+    for branch in branches {
+      whole = least_common_multiple(whole, branch.chance.denominator)
+    }
+  }
+
+  whole
+}
+
+fn adds_up_to(row: [Move], whole: Nat) -> Bool {
+  claim result == (total_weight(row) == whole.value())
+
+  var total = Nat.zero()
+  for at, move in row {
+    invariant total.value() == total_weight(row[..at])
+
+    total = total.add(move.weight)
+  }
+
+  total.compare(whole) == 0
+}

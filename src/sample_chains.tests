@@ -1,0 +1,41 @@
+// Small generated chains, and every path through them, for tests to compare with.
+import ./chain { Branch, Chain }
+import ./fraction { Fraction }
+
+pub const outcome_count = 3
+
+pub type DrawCount = Int where 1 <= it <= 4
+type Index = Int where 0 <= it < 3
+type Weight = Int where 1 <= it <= 5
+pub data SampleBranch { outcome: Index, next: Index, weight: Weight }
+pub data SampleState { first: SampleBranch, second: SampleBranch?, third: SampleBranch? }
+pub data Sample { states: [SampleState; 3] }
+
+pub data Walk { outcomes: List<Int>, state: Int, chance: Fraction }
+
+fn SampleState.branches(self) -> List<Branch> {
+  present = [@first, @second, @third].filter_map(branch => branch)
+  whole = present.sum(branch => branch.weight)
+  present.map(branch => Branch {
+    outcome: branch.outcome,
+    next: branch.next,
+    chance: Fraction.ratio(branch.weight, whole),
+  })
+}
+
+pub fn Sample.chain(self) -> Chain {
+  Chain.of(@states.map(state => state.branches()), outcome_count) else panic("each row adds up")
+}
+
+// Lists every run of `count` draws, with nothing merged.
+pub fn Sample.walks(self, count: Int) -> List<Walk> {
+  if count == 0 {
+    return [Walk { outcomes: [], state: 0, chance: Fraction.one() }]
+  }
+
+  @walks(count - 1).flat_map(walk => @states[walk.state].branches().map(branch => Walk {
+    outcomes: walk.outcomes + [branch.outcome],
+    state: branch.next,
+    chance: walk.chance.mul(branch.chance),
+  }))
+}
