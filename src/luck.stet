@@ -1,0 +1,260 @@
+// How long a player can go without one reward.
+import big { Nat }
+import ./chain { Chain, Move }
+import ./fraction { Fraction }
+import ./runs { avoids, dry_spell, is_path, state_after }
+
+pub data Luck {
+  at_least_once: Fraction,  // on the explored paths
+  guaranteed_by: Int?,      // the draw by which every path has given the reward
+  dry_spell_found: Int,     // the longest on the explored paths
+  dry_spell_limit: Int,     // the longest if the unexplored draws never give the reward
+}
+
+// Looks at the first `count` draws.
+pub fn of_reward(draws: Chain, reward: Size, count: Size) -> Luck {
+  require reward != chain.unexplored
+
+  // A reward is guaranteed only if no path avoids it.
+  claim if result.guaranteed_by is some(draw) {
+    1 <= draw <= count and every path: [Move] {
+      if is_path(draws, path) and path.size == draw { not avoids(path, reward) }
+    }
+  }
+
+  // No path has a longer dry spell than the limit.
+  claim every path: [Move] {
+    if is_path(draws, path) and path.size <= count {
+      dry_spell(path, reward) <= result.dry_spell_limit
+    }
+  }
+
+  links = links_for(draws, reward)
+  explored = links.filter(link => link.kind is not :unexplored)
+  Luck {
+    at_least_once: at_least_once(explored, draws, count),
+    guaranteed_by: guaranteed_by(links, draws, reward, count),
+    dry_spell_found: longest_dry_spell(explored, draws, reward, count),
+    dry_spell_limit: longest_dry_spell(links, draws, reward, count),
+  }
+}
+
+type Kind = hit | miss | unexplored
+
+// Some moves between the same two states, which are all alike as far as one reward goes. A pool of
+// a thousand items has a thousand moves from each state, but only a few links.
+data Link { from: Size, to: Size, kind: Kind, weight: Nat }
+
+spec fn stands_for(link: Link, state: Int, move: Move, reward: Int) -> Bool {
+  link.from == state and link.to == move.next and (link.kind is :hit) == (move.outcome == reward)
+}
+
+spec fn covers_row(links: [Link], state: Int, row: [Move], reward: Int) -> Bool {
+  every move in row {
+    any link in links { stands_for(link, state, move, reward) }
+  }
+}
+
+spec fn covers(links: [Link], draws: Chain, reward: Int) -> Bool {
+  every state, row in draws.rows { covers_row(links, state, row, reward) }
+}
+
+fn links_for(draws: Chain, reward: Size) -> List<Link> {
+  claim covers(result, draws, reward)
+
+  var links = List<Link>()
+  for state, row in draws.rows {
+    invariant every done in 0..state { covers_row(links, done, draws.rows[done], reward) }
+
+    links.append(links_from(state, row, reward))
+  }
+
+  links
+}
+
+// Only neighbors are merged, so this does best on a row that's sorted by its next states.
+fn links_from(state: Size, row: [Move], reward: Size) -> List<Link> {
+  claim covers_row(result, state, row, reward)
+
+  var links = List<Link>()
+  for at, move in row {
+    invariant covers_row(links, state, row[..at], reward)
+
+    kind = kind_of(move.outcome, reward)
+    last = links.size - 1
+    if last >= 0
+        and links[last].from == state
+        and links[last].to == move.next
+        and links[last].kind == kind {
+      links[last].weight = links[last].weight.add(move.weight)
+    } else {
+      links.push(Link { from: state, to: move.next, kind, weight: move.weight })
+    }
+  }
+
+  links
+}
+
+fn kind_of(outcome: Size, reward: Size) -> Kind {
+  if outcome == reward { :hit } else if outcome == chain.unexplored { :unexplored } else { :miss }
+}
+
+fn at_least_once(links: [Link], draws: Chain, count: Size) -> Fraction {
+  // The share of the players in each state who haven't had the reward yet.
+  var waiting = List.filled(draws.rows.size, Nat.zero()), rewarded = Nat.zero()
+  waiting[chain.start] = Nat.from_u64(1)
+  for _ in 0..count {
+    var next = List.filled(draws.rows.size, Nat.zero())
+    rewarded = rewarded.mul(draws.whole)
+    for link in links {
+      if waiting[link.from].is_zero() { continue }
+      share = waiting[link.from].mul(link.weight)
+      if link.kind is :hit {
+        rewarded = rewarded.add(share)
+      } else {
+        next[link.to] = next[link.to].add(share)
+      }
+    }
+
+    waiting = next
+  }
+
+  Fraction(rewarded, draws.whole.pow(count))
+}
+
+fn guaranteed_by(links: [Link], draws: Chain, reward: Size, count: Size) -> Int? {
+  claim if covers(links, draws, reward) and result is some(draw) {
+    1 <= draw <= count and every path: [Move] {
+      if is_path(draws, path) and path.size == draw { not avoids(path, reward) }
+    }
+  }
+
+  // The states that a player can be in without having had the reward.
+  var waiting = List.filled(draws.rows.size, false)
+  waiting[chain.start] = true
+  for done in 0..count {
+    invariant waiting.size == draws.rows.size
+    invariant if covers(links, draws, reward) { has_every_avoider(waiting, draws, reward, done) }
+
+    next = still_waiting(links, waiting)
+    proof avoiders_step(links, draws, reward, done, waiting, next)
+    if not next.has(true) { return done + 1 }
+    waiting = next
+  }
+
+  none
+}
+
+spec fn has_every_avoider(waiting: [Bool], draws: Chain, reward: Int, size: Int) -> Bool {
+  every path: [Move] {
+    if is_path(draws, path) and path.size == size and avoids(path, reward) {
+      waiting.get(state_after(path)) == true
+    }
+  }
+}
+
+spec fn follows_misses(links: [Link], waiting: [Bool], next: [Bool]) -> Bool {
+  every link in links {
+    if link.kind is not :hit and waiting.get(link.from) == true { next.get(link.to) == true }
+  }
+}
+
+fn still_waiting(links: [Link], waiting: [Bool]) -> List<Bool> {
+  claim result.size == waiting.size and follows_misses(links, waiting, result)
+
+  var next = List.filled(waiting.size, false)
+  for at, link in links {
+    invariant next.size == waiting.size and follows_misses(links[..at], waiting, next)
+
+    if link.kind is not :hit and waiting[link.from] { next[link.to] = true }
+  }
+
+  next
+}
+
+proof fn avoiders_step(
+  links: [Link],
+  draws: Chain,
+  reward: Int,
+  done: Int,
+  waiting: [Bool],
+  next: [Bool],
+) {
+  require done >= 0, follows_misses(links, waiting, next)
+  claim if covers(links, draws, reward) and has_every_avoider(waiting, draws, reward, done) {
+    has_every_avoider(next, draws, reward, done + 1)
+  }
+}
+
+// Stands in for the dry spell of a state that no player can be in after this many draws.
+const unreached = -1
+
+fn longest_dry_spell(links: [Link], draws: Chain, reward: Size, count: Size) -> Int {
+  claim if covers(links, draws, reward) { is_limit(result, draws, reward, count) }
+
+  // The longest dry spell that a player in each state can be in the middle of.
+  var spells = List.filled(draws.rows.size, unreached), longest = 0
+  spells[chain.start] = 0
+  for done in 0..count {
+    invariant spells.size == draws.rows.size
+    invariant if covers(links, draws, reward) { has_every_spell(spells, draws, reward, done) }
+    invariant if covers(links, draws, reward) { is_limit(longest, draws, reward, done) }
+
+    next = longer_spells(links, spells)
+    proof spells_step(links, draws, reward, done, spells, next)
+    longest = max(longest, next.max() else panic("a chain has a state"))
+    spells = next
+  }
+
+  longest
+}
+
+spec fn is_limit(limit: Int, draws: Chain, reward: Int, count: Int) -> Bool {
+  every path: [Move] {
+    if is_path(draws, path) and path.size <= count { dry_spell(path, reward) <= limit }
+  }
+}
+
+spec fn has_every_spell(spells: [Int], draws: Chain, reward: Int, size: Int) -> Bool {
+  every path: [Move] {
+    if is_path(draws, path) and path.size == size {
+      spells.get(state_after(path)) is some(spell) and dry_spell(path, reward) <= spell
+    }
+  }
+}
+
+spec fn follows_links(links: [Link], spells: [Int], next: [Int]) -> Bool {
+  every link in links {
+    if spells.get(link.from) is some(before) and before != unreached {
+      next.get(link.to) is some(after) and after >= if link.kind is :hit { 0 } else { before + 1 }
+    }
+  }
+}
+
+fn longer_spells(links: [Link], spells: [Int]) -> List<Int> {
+  claim result.size == spells.size and follows_links(links, spells, result)
+
+  var next = List.filled(spells.size, unreached)
+  for at, link in links {
+    invariant next.size == spells.size and follows_links(links[..at], spells, next)
+
+    if spells[link.from] == unreached { continue }
+    next[link.to] = max(next[link.to], if link.kind is :hit { 0 } else { spells[link.from] + 1 })
+  }
+
+  next
+}
+
+proof fn spells_step(
+  links: [Link],
+  draws: Chain,
+  reward: Int,
+  done: Int,
+  spells: [Int],
+  next: [Int],
+) {
+  require done >= 0, follows_links(links, spells, next)
+  claim if covers(links, draws, reward) and has_every_spell(spells, draws, reward, done) {
+    has_every_spell(next, draws, reward, done + 1)
+  }
+}

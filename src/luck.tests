@@ -1,0 +1,54 @@
+import ./sample_chains { DrawCount, Sample }
+
+const gem = 1
+
+// Returns the most items in a row that pass the test.
+fn longest_run(outcomes: [Int], is_dry: fn(Int) -> Bool) -> Int {
+  var longest = 0
+  for from in 0..outcomes.size {
+    for to in from..=outcomes.size {
+      if outcomes[from..to].all(is_dry) { longest = max(longest, to - from) }
+    }
+  }
+
+  longest
+}
+
+test "every figure is what a look at each path gives" (sample: Sample, count: DrawCount) {
+  var expected = Luck {
+    at_least_once: Fraction.zero(),
+    guaranteed_by: none,
+    dry_spell_found: 0,
+    dry_spell_limit: 0,
+  }
+
+  for walk in sample.walks(count) {
+    known = walk.outcomes[..(walk.outcomes.find(chain.unexplored) else count)]
+    if known.has(gem) {
+      expected.at_least_once = expected.at_least_once.add(walk.chance)
+    }
+
+    found = longest_run(known, outcome => outcome != gem)
+    limit = longest_run(walk.outcomes, outcome => outcome != gem)
+    expected.dry_spell_found = max(expected.dry_spell_found, found)
+    expected.dry_spell_limit = max(expected.dry_spell_limit, limit)
+  }
+
+  for draw in reverse 1..=count {
+    if sample.walks(draw).all(walk => walk.outcomes.has(gem)) { expected.guaranteed_by = draw }
+  }
+
+  expect of_reward(sample.chain(), gem, count) == expected
+}
+
+test "however unlikely a miss is, it spoils a guarantee" {
+  tiny = Fraction(Nat.from_u64(1), Nat.from_u64(10).pow(400))
+  rest = tiny.complement() else panic("it's below one")
+  branches: List<chain.Branch> = [
+    chain.Branch { outcome: gem, next: 0, chance: rest },
+    chain.Branch { outcome: each(chain.unexplored, 2), next: 0, chance: tiny },
+  ]
+
+  luck = of_reward(Chain.of([branches], 3) else panic("they add up"), gem, 5)
+  expect luck.guaranteed_by is none and luck.dry_spell_limit == 5
+}
