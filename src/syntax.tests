@@ -1,0 +1,36 @@
+fn only_action(source: Str) -> Action {
+  [statement] = Python.parse(source) else panic("the source has one statement")
+  statement.action
+}
+
+test "statements come with their lines" {
+  expect Python.parse("import random as r\n\npity += 1\n") == [
+    Statement { line: 1, action: :import_as("r", "random") },
+    Statement { line: 3, action: :update(:variable("pity"), :add, :constant(:integer(1))) },
+  ]
+}
+
+test "what has no form keeps its source" {
+  expect only_action("with lock:\n  pass") == :unsupported("with lock:")
+  expect only_action("@cache\ndef roll(): pass") == :unsupported("@cache")
+  expect only_action("from tables import *") == :unsupported("from tables import *")
+  expect only_action("a is b") == :evaluate(:unsupported("a is b"))
+  expect only_action("9223372036854775808") == :evaluate(:unsupported("9223372036854775808"))
+}
+
+test "a script's own main block is left out" {
+  expect Python.parse("if __name__ == \"__main__\":\n  play()").is_empty()
+}
+
+test "a long chain of elif is flat" {
+  action = only_action("if a: pass\n" + "elif a: pass\n".repeat(600))
+  expect action is :branch(arms, []) and arms.size == 601 and arms[600].line == 601
+}
+
+test "code that Python rejects is refused" {
+  expect Python.parse("x = 1\ny = (") fails SourceError { line: 2, .. }
+  expect Python.parse("break") fails SourceError { line: 1, .. }
+  expect Python.parse([0xff, 0xfe]) fails SourceError { .. }
+  expect Python.parse([0]) fails SourceError { .. }
+  expect Python.parse("x = 1" + " + 1".repeat(100_000)) fails SourceError { .. }
+}
