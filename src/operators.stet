@@ -1,0 +1,65 @@
+// Python's arithmetic and comparisons. A float is rounded just as Python rounds it.
+import ./syntax { Comparison, Operator }
+import ./value { Value, raised, too_large, unsupported }
+
+pub fn apply(operator: Operator, left: Value, right: Value) -> Value {
+  if left.as_int() is some(a) and right.as_int() is some(b) { return on_ints(operator, a, b) }
+  if left.is_number() and right.is_number() {
+    return on_floats(operator, left.to_float(), right.to_float())
+  }
+
+  match (operator, left, right) {
+    (:add, :text(a), :text(b)) => Value.of_text(a.value + b.value)
+    (:add, :sequence(kind, a), :sequence(other_kind, b))
+        if kind == other_kind and kind is not :view => {
+      Value.of_items(kind, a.value + b.value)
+    }
+    (:multiply, :sequence(kind, items), :integer(count))
+          | (:multiply, :integer(count), :sequence(kind, items)) if kind is not :view => {
+      size = Size.of(i128(max(count, 0)) * items.size) else fail too_large()
+      Value.of_items(kind, List.filled_by(size, at => items[at % items.size]))
+    }
+    else => fail unsupported("`{operator.symbol}` on {left.type_name()} and {right.type_name()}")
+  }
+}
+
+fn on_ints(operator: Operator, a: Int, b: Int) -> Value {
+  if b == 0 and operator is :divide | :floor_divide | :modulo { fail raised("ZeroDivisionError") }
+  if b < 0 and operator is :power { fail unsupported("a negative power") }
+  answer = match operator {
+    :add => a.checked_add(b)
+    :subtract => a.checked_sub(b)
+    :multiply => a.checked_mul(b)
+    :divide => return on_floats(:divide, Value.integer(a).to_float(), Value.integer(b).to_float())
+    :floor_divide => if b == -1 { a.checked_mul(-1) } else { a.floor_div(b) }
+    :modulo => if b == -1 { 0 } else { a.floor_mod(b) }
+    :power => a.checked_pow(b)
+  }
+
+  :integer(answer else fail too_large())
+}
+
+fn on_floats(operator: Operator, a: F64, b: F64) -> Value {
+  Value.of_float(match operator {
+    :add => a + b
+    :subtract => a - b
+    :multiply => a * b
+    :divide => if b == 0.0 { fail raised("ZeroDivisionError") } else { a / b }
+    :floor_divide | :modulo | :power => fail unsupported("`{operator.symbol}` on a float")
+  })
+}
+
+pub fn holds(comparison: Comparison, left: Value, right: Value) -> Bool {
+  match comparison {
+    :equal => left.equals(right)
+    :not_equal => not left.equals(right)
+    :less => left.order(right) < 0
+    :at_most => left.order(right) <= 0
+    :greater => left.order(right) > 0
+    :at_least => left.order(right) >= 0
+    :member => right.contains(left)
+    :not_member => not right.contains(left)
+    :same => left == right
+    :not_same => left != right
+  }
+}

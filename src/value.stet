@@ -1,0 +1,217 @@
+// Python's values. None of them can be changed, so two states with equal values behave alike, and
+// can be merged. Stet's `==` tells 1, 1.0 and True apart, and `equals` is Python's.
+import ./syntax { Constant }
+
+pub type Value =
+  | nothing
+  | boolean(Bool)
+  | integer(Int)
+  | float(u64)  // its bits, since an F64 can't be a key. It's always finite.
+  | text(Frozen<Text>)
+  | sequence(Kind, Frozen<List<Value>>)
+  | dict(Frozen<Dict>)
+  | range(Range)
+
+// A view is what a dict's keys(), values() or items() returns.
+pub type Kind = tuple | list | view
+pub data Dict { keys: List<Value>, values: List<Value> }
+pub data Range { start: Int, step: Int, size: Int }
+
+// An exception that Python would raise, or something that this program can't follow.
+pub data Fault { message: Text }
+
+pub fn raised(exception: Str) -> Fault { Fault { message: "Python raises {exception} here" } }
+pub fn unsupported(what: Str) -> Fault { Fault { message: "can't follow {what}" } }
+pub fn too_large() -> Fault { unsupported("a number this large") }
+
+pub fn Value.of_constant(constant: Constant) -> Value {
+  match constant {
+    :nothing => :nothing
+    :boolean(flag) => :boolean(flag)
+    :integer(number) => :integer(number)
+    :float(number) => :float(number.bits())
+    :text(text) => Value.of_text(text)
+  }
+}
+
+pub fn Value.of_text(take text: Text) -> Value { :text(Frozen.of(text)) }
+
+pub fn Value.of_items(kind: Kind, take items: List<Value>) -> Value {
+  :sequence(kind, Frozen.of(items))
+}
+
+pub fn Value.of_float(number: F64) -> Value {
+  if not number.is_finite() { fail too_large() }
+  :float(number.bits())
+}
+
+// Takes each key and then its value. A repeated key keeps its first place and its last value.
+pub fn Value.of_entries(entries: [Value]) -> Value {
+  var dict = Dict { keys: [], values: [] }
+  for entry in entries.chunks(2) {
+    if dict.find(entry[0]) is some(at) {
+      dict.values[at] = entry[1]
+    } else {
+      dict.keys.push(entry[0])
+      dict.values.push(entry[1])
+    }
+  }
+
+  :dict(Frozen.of(dict))
+}
+
+pub fn Dict.find(self, key: Value) -> Int? {
+  if not key.is_hashable() { fail unsupported("{key.type_name()} as a key") }
+  position_of(@keys, key)
+}
+
+fn Value.is_hashable(self) -> Bool {
+  match self {
+    :nothing | :boolean(_) | :integer(_) | :float(_) | :text(_) => true
+    :sequence(kind, items) => kind is :tuple and items.all(item => item.is_hashable())
+    :dict(_) | :range(_) => false
+  }
+}
+
+pub fn Value.type_name(self) -> Str {
+  match self {
+    :nothing => "None"
+    :boolean(_) => "a bool"
+    :integer(_) => "an int"
+    :float(_) => "a float"
+    :text(_) => "a string"
+    :sequence(:tuple, _) => "a tuple"
+    :sequence(:list, _) => "a list"
+    :sequence(:view, _) => "a dict's view"
+    :dict(_) => "a dict"
+    :range(_) => "a range"
+  }
+}
+
+pub fn Value.is_true(self) -> Bool {
+  match self {
+    :nothing => false
+    :boolean(flag) => flag
+    :integer(number) => number != 0
+    :float(bits) => F64.from_bits(bits) != 0.0
+    :text(text) => not text.is_empty()
+    :sequence(_, items) => not items.is_empty()
+    :dict(dict) => not dict.keys.is_empty()
+    :range(range) => range.size > 0
+  }
+}
+
+// As in Python, a bool is an int.
+pub fn Value.as_int(self) -> Int? {
+  match self {
+    :boolean(flag) => if flag { 1 } else { 0 }
+    :integer(number) => number
+    else => none
+  }
+}
+
+pub fn Value.is_number(self) -> Bool { self is :boolean(_) | :integer(_) | :float(_) }
+
+pub fn Value.to_int(self) -> Int {
+  @as_int() else fail unsupported("{@type_name()} in place of an int")
+}
+
+// Python compares and divides larger ints exactly, which an F64 can't do.
+const largest_exact_float = 1 << 53
+
+pub fn Value.to_float(self) -> F64 {
+  if self is :float(bits) { return F64.from_bits(bits) }
+  number = @as_int() else fail unsupported("{@type_name()} in place of a number")
+  if not (-largest_exact_float <= number <= largest_exact_float) { fail too_large() }
+  F64(number)
+}
+
+// Returns how many items a loop over this value visits.
+pub fn Value.size(self) -> Int {
+  match self {
+    :sequence(_, items) => items.size
+    :dict(dict) => dict.keys.size
+    :range(range) => range.size
+    else => fail unsupported("{@type_name()} in place of a collection")
+  }
+}
+
+pub fn Value.item(self, at: Int) -> Value {
+  match self {
+    :sequence(_, items) => items[at]
+    :dict(dict) => dict.keys[at]
+    :range(range) => :integer(range.start + at * range.step)
+    else => panic("only a value with a size has items")
+  }
+}
+
+pub fn Value.items(self) -> List<Value> { List.filled_by(@size(), at => @item(at)) }
+
+pub fn Value.subscript(self, index: Value) -> Value {
+  if self is :dict(dict) {
+    return dict.values[dict.find(index) else fail raised("KeyError")]
+  }
+
+  if self is not :sequence(:tuple | :list, _) | :range(_) {
+    fail unsupported("an index into {@type_name()}")
+  }
+
+  size = @size()
+  at = index.to_int()
+  if not (-size <= at < size) { fail raised("IndexError") }
+  @item(if at < 0 { size + at } else { at })
+}
+
+pub fn Value.equals(self, other: Value) -> Bool {
+  if @is_number() and other.is_number() { return @order(other) == 0 }
+  match (self, other) {
+    (:sequence(:view, _), :sequence(:view, _)) | (:dict(_), :dict(_)) | (:range(_), :range(_)) => {
+      fail unsupported("a comparison of {@type_name()} with another")
+    }
+    (:sequence(kind, items), :sequence(other_kind, others)) => {
+      kind == other_kind and items.size == others.size and first_difference(items, others) is none
+    }
+    else => self == other
+  }
+}
+
+// Returns -1, 0 or 1 as this value is less than, equal to or greater than the other.
+pub fn Value.order(self, other: Value) -> Int {
+  if @as_int() is some(left) and other.as_int() is some(right) { return order_of(left, right) }
+  if @is_number() and other.is_number() { return order_of(@to_float(), other.to_float()) }
+  match (self, other) {
+    (:text(left), :text(right)) => order_of(left.value[..], right.value[..])
+    (:sequence(kind, items), :sequence(other_kind, others))
+        if kind == other_kind and kind is not :view => {
+      at = first_difference(items, others) else return order_of(items.size, others.size)
+      items[at].order(others[at])
+    }
+    else => fail unsupported("the order of {@type_name()} and {other.type_name()}")
+  }
+}
+
+pub fn Value.contains(self, part: Value) -> Bool {
+  if self is :text(text) and part is :text(piece) { return text.contains(piece) }
+  if self is :dict(dict) { return dict.find(part) is not none }
+  position_of(@items(), part) is not none
+}
+
+fn order_of<T: Ordered>(left: T, right: T) -> Int {
+  if left < right { -1 } else if left == right { 0 } else { 1 }
+}
+
+fn position_of(items: [Value], wanted: Value) -> Int? {
+  for at, item in items {
+    if item.equals(wanted) { return at }
+  }
+
+  none
+}
+
+fn first_difference(items: [Value], others: [Value]) -> Int? {
+  for at in 0..min(items.size, others.size) {
+    if not items[at].equals(others[at]) { return at }
+  }
+
+  none
+}
