@@ -1,0 +1,239 @@
+// Random rolls, which are made once and then narrowed down.
+//
+// A roll is a range of equally likely numbers. A variable that stores one holds only its index, so
+// every copy shares what's been learned about it. When the code asks something that isn't the same
+// across the range, the roll is split in two, and each part is followed by itself. That's the only
+// way that a path ever forks, and it makes `randint(1, 1_000_000) <= 6` two paths, not a million.
+import ./operators
+import ./syntax { Comparison, Operator }
+import ./value { Value, unsupported }
+
+pub data Roll { low: Int, high: Int } where 0 <= low <= high < Int.max_value()
+
+pub fn Roll.size(self) -> Int { @high - @low + 1 }
+
+pub fn Roll.split(self, last: Int) -> (Roll, Roll) {
+  require @low <= last < @high
+
+  // Each number that the roll could be is in exactly one part, and no other is in either.
+  claim result.0.low == @low and result.0.high + 1 == result.1.low and result.1.high == @high
+
+  (Roll { low: @low, high: last }, Roll { low: last + 1, high: @high })
+}
+
+// What a variable or the stack holds.
+pub type Operand = known(Value) | pending(Pending)
+
+// A number that's worked out from one roll. Each step is monotonic, so the rolls that give the same
+// number are next to each other, and bisection finds where they end.
+pub data Pending { roll: Int, steps: List<Step> }
+
+pub type Step =
+  | unit_float  // random.random() is a 53-bit roll, divided by 2^53
+  | with_right(Operator, Value)
+  | with_left(Value, Operator)
+
+const unit_float_count = 1 << 53
+
+// The answer depends on a roll. Split that after `last`, and ask again in each part.
+pub data Undecided { roll: Int, last: Int }
+
+pub type Rolls { ranges: List<Roll> = [] }
+
+// Makes a new roll, from 0 to `count - 1`.
+pub fn Rolls.below(edit self, count: Int) -> Pending {
+  require count > 0
+
+  @ranges.push(Roll { low: 0, high: count - 1 })
+  Pending { roll: @ranges.size - 1, steps: [] }
+}
+
+// Makes a new roll, as random.random() does.
+pub fn Rolls.unit_float(edit self) -> Pending { @below(unit_float_count).then(:unit_float) }
+
+// A part of a split, which has `count` of the `out_of` numbers that the roll could be.
+pub data Part { rolls: Rolls, count: Int, out_of: Int }
+
+pub fn Rolls.split(self, undecided: Undecided) -> List<Part> {
+  whole = @ranges[undecided.roll]
+  (first, second) = whole.split(undecided.last)
+  [first, second].map(part => {
+    var rolls = copy self
+    rolls.ranges[undecided.roll] = part
+    Part { rolls, count: part.size(), out_of: whole.size() }
+  })
+}
+
+// Returns an operand's one value.
+pub fn Rolls.settle(self, operand: Operand) -> Value {
+  match operand {
+    :known(known) => known
+    :pending(pending) => {
+      if @only_value(pending) is some(only) { return only }
+      first = @first_value(pending)
+      if pending.steps.first() == Step.unit_float and first is :float(_) {
+        fail unsupported("this use of a random float, which can only be scaled and compared")
+      }
+
+      @require_same(pending, found => found.order(first))
+      first
+    }
+  }
+}
+
+pub fn Rolls.is_true(self, operand: Operand) -> Bool {
+  if operand is :known(known) { return known.is_true() }
+  @holds(:not_equal, operand, :known(:integer(0)))
+}
+
+pub fn Rolls.holds(self, comparison: Comparison, left: Operand, right: Operand) -> Bool {
+  if comparison is :member | :not_member {
+    return operators.holds(comparison, @settle(left), @settle(right))
+  }
+
+  (open, other, is_left) = @leave_one_open(left, right)
+    else return operators.holds(comparison, @settle(left), @settle(right))
+
+  answer_for = Sides { comparison, other, is_left }
+  @require_same(open, found => answer_for.rank(found))
+  answer_for.holds(@first_value(open))
+}
+
+data Sides { comparison: Comparison, other: Value, is_left: Bool }
+
+fn Sides.holds(self, found: Value) -> Bool {
+  if @is_left {
+    operators.holds(@comparison, found, @other)
+  } else {
+    operators.holds(@comparison, @other, found)
+  }
+}
+
+// Returns a monotonic number that decides the comparison. Equality itself isn't monotonic.
+fn Sides.rank(self, found: Value) -> Int {
+  if @comparison is :equal | :not_equal and @other.is_number() { return found.order(@other) }
+  if @holds(found) { 1 } else { 0 }
+}
+
+pub fn Rolls.apply(self, operator: Operator, left: Operand, right: Operand) -> Operand {
+  if @leave_one_open(left, right) is some((open, other, is_left))
+      and other.is_number()
+      and is_monotonic(operator, is_left) {
+    return @extend(
+      open,
+      if is_left { :with_right(operator, other) } else { :with_left(other, operator) },
+    )
+  }
+
+  :known(operators.apply(operator, @settle(left), @settle(right)))
+}
+
+table is_monotonic(operator: Operator, is_roll_on_left: Bool) -> Bool {
+  :add or :subtract or :multiply | _    => true
+  :divide or :floor_divide       | true => true
+  _                              | _    => false
+}
+
+// If an operand is pending, returns it, the other's value, and whether the pending one is on the
+// left. Of two that are pending, the one with the narrower roll is settled.
+fn Rolls.leave_one_open(self, left: Operand, right: Operand) -> (Pending, Value, Bool)? {
+  match (left, right) {
+    (:pending(a), :pending(b)) if @ranges[a.roll].size() <= @ranges[b.roll].size() =>
+      (b, @settle(left), false)
+    (:pending(open), _) => (open, @settle(right), true)
+    (:known(other), :pending(open)) => (open, other, false)
+    (:known(_), :known(_)) => none
+  }
+}
+
+pub fn Rolls.extend(self, pending: Pending, step: Step) -> Operand {
+  longer = pending.then(step)
+
+  // This tries both ends, so a fault that any number in the range would meet is met on this line.
+  if @only_value(longer) is some(only) { return :known(only) }
+  if @first_value(longer) is :integer(_) {
+    :pending(longer.with_sums_folded())
+  } else {
+    :pending(longer)
+  }
+}
+
+pub fn Pending.then(self, step: Step) -> Pending { Pending { roll: @roll, steps: @steps + [step] } }
+
+// Without this, an int counter that gained 1 and then 2 wouldn't merge with one that gained 3. It
+// would be wrong for floats, whose sums are rounded.
+fn Pending.with_sums_folded(self) -> Pending {
+  [.., earlier, latest] = @steps else return self
+  if earlier.addend() is some(a) and latest.addend() is some(b) and a.checked_add(b) is some(sum) {
+    return Pending {
+      roll: @roll,
+      steps: @steps[..@steps.size - 2] + [Step.with_right(:add, :integer(sum))],
+    }
+  }
+
+  self
+}
+
+fn Step.addend(self) -> Int? {
+  match self {
+    :with_right(:add, :integer(number)) | :with_left(:integer(number), :add) => number
+    :with_right(:subtract, :integer(number)) => number.checked_mul(-1)
+    else => none
+  }
+}
+
+fn Pending.value_at(self, rolled: Int) -> Value {
+  var found = Value.integer(rolled)
+  for step in @steps {
+    found = match step {
+      :unit_float => operators.apply(:divide, found, :integer(unit_float_count))
+      :with_right(operator, right) => operators.apply(operator, found, right)
+      :with_left(left, operator) => operators.apply(operator, left, found)
+    }
+  }
+
+  found
+}
+
+fn Rolls.first_value(self, pending: Pending) -> Value {
+  pending.value_at(@ranges[pending.roll].low)
+}
+
+fn Rolls.only_value(self, pending: Pending) -> Value? {
+  first = @first_value(pending)
+  if first.equals(pending.value_at(@ranges[pending.roll].high)) { first } else { none }
+}
+
+// Fails with Undecided unless the monotonic `rank` is the same for all that `pending` could be.
+fn Rolls.require_same(self, pending: Pending, rank: fn(Value) -> Int fails value.Fault) {
+  roll = @ranges[pending.roll]
+  first = rank(pending.value_at(roll.low))
+  if rank(pending.value_at(roll.high)) == first { return }
+
+  var same = roll.low, different = roll.high
+  while different - same > 1 {
+    middle = same + (different - same) / 2
+    if rank(pending.value_at(middle)) == first { same = middle } else { different = middle }
+  }
+
+  fail Undecided { roll: pending.roll, last: same }
+}
+
+// Drops the rolls that no operand depends on, and numbers the rest in the order that they're used,
+// so that states which differ only in their history become equal.
+pub fn Rolls.tidy(edit self, edit operands: [Operand?]) {
+  var kept = List<Int>()
+  for edit operand in operands {
+    some(:pending(pending)) = operand else continue
+    if @only_value(pending) is some(only) {
+      operand = :known(only)
+      continue
+    }
+
+    kept.push_unique(pending.roll)
+    roll = kept.find(pending.roll) else panic("it was just added")
+    operand = :pending(Pending { roll, steps: pending.steps })
+  }
+
+  @ranges = kept.map(roll => @ranges[roll])
+}

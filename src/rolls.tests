@@ -1,0 +1,85 @@
+type Count = Int where 1 <= it <= 40
+type Small = Int where -12 <= it <= 12
+data Change { operator: Operator, number: Small, is_float: Bool, is_roll_on_left: Bool }
+
+fn int(number: Int) -> Operand { :known(:integer(number)) }
+
+// Returns the answer for each number that the first roll could be, by splitting it as asked.
+fn answers(rolls: Rolls, question: fn(Rolls) -> Bool fails value.Fault | Undecided) -> List<Bool> {
+  answer = question(rolls) catch Undecided(undecided) {
+    return rolls.split(undecided).flat_map(part => answers(part.rolls, question))
+  }
+
+  List.filled(rolls.ranges[0].size(), answer)
+}
+
+fn changed(rolls: Rolls, start: Operand, changes: [Change?]) -> Operand {
+  var operand = copy start
+  for maybe in changes {
+    change = maybe else continue
+    other = if change.is_float {
+      Operand.known(Value.of_float(F64(change.number) / 10.0))
+    } else {
+      int(change.number)
+    }
+
+    operand = if change.is_roll_on_left {
+      rolls.apply(change.operator, operand, other)
+    } else {
+      rolls.apply(change.operator, other, operand)
+    }
+  }
+
+  operand
+}
+
+test "a roll gives the answers that each of its numbers would" (
+  count: Count,
+  changes: [Change?; 3],
+  limit: Small,
+) {
+  comparison = each(Comparison.equal, Comparison.less, Comparison.at_least)
+  var rolls = Rolls {}, expected = List<Bool>()
+  roll = Operand.pending(rolls.below(count))
+  for number in 0..count {
+    expected.push(
+      rolls.holds(comparison, changed(rolls, int(number), changes), int(limit)) catch _ {
+        expect answers(
+          rolls,
+          part => part.holds(comparison, changed(part, roll, changes), int(limit)),
+        ) fails _
+        return
+      }
+    )
+  }
+
+  expect answers(rolls, part => part.holds(comparison, changed(part, roll, changes), int(limit)))
+    == expected
+}
+
+test "a stored roll always equals itself" (count: Count) {
+  var rolls = Rolls {}
+  roll = Operand.pending(rolls.below(count))
+  expect answers(rolls, part => part.holds(:equal, roll, roll)) == List.filled(count, true)
+}
+
+test "a comparison splits a huge roll just once" {
+  var rolls = Rolls {}
+  roll = Operand.pending(rolls.unit_float())
+  expect rolls.holds(:less, roll, :known(Value.of_float(0.25))) fails Undecided {
+    roll: 0,
+    last: 0x7_ffff_ffff_ffff,
+  }
+
+  expect rolls.settle(roll) fails value.Fault { .. }
+}
+
+test "tidying forgets unused rolls, and keeps copies shared" {
+  var rolls = Rolls {}
+  _ = rolls.below(4)
+  roll = Operand.pending(rolls.below(6))
+  var operands: List<Operand?> = [roll, none, roll, Operand.pending(rolls.below(1))]
+  rolls.tidy(edit operands)
+  kept = Operand.pending(Pending { roll: 0, steps: [] })
+  expect operands == [kept, none, kept, int(0)] and rolls.ranges == [Roll { low: 0, high: 5 }]
+}
