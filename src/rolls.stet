@@ -38,7 +38,9 @@ const unit_float_count = 1 << 53
 // The answer depends on a roll. Split that after `last`, and ask again in each part.
 pub data Undecided { roll: Int, last: Int }
 
-pub type Rolls { ranges: List<Roll> = [] }
+pub type Rolls { ranges: List<Roll> }
+
+pub fn Rolls.new() -> Rolls { Rolls { ranges: [] } }
 
 // Makes a new roll, from 0 to `count - 1`.
 pub fn Rolls.below(edit self, count: Int) -> Pending {

@@ -39,7 +39,7 @@ test "a roll gives the answers that each of its numbers would" (
   limit: Small,
 ) {
   comparison = each(Comparison.equal, Comparison.less, Comparison.at_least)
-  var rolls = Rolls {}, expected = List<Bool>()
+  var rolls = Rolls(), expected = List<Bool>()
   roll = Operand.pending(rolls.below(count))
   for number in 0..count {
     expected.push(
@@ -58,13 +58,13 @@ test "a roll gives the answers that each of its numbers would" (
 }
 
 test "a stored roll always equals itself" (count: Count) {
-  var rolls = Rolls {}
+  var rolls = Rolls()
   roll = Operand.pending(rolls.below(count))
   expect answers(rolls, part => part.holds(:equal, roll, roll)) == List.filled(count, true)
 }
 
 test "a comparison splits a huge roll just once" {
-  var rolls = Rolls {}
+  var rolls = Rolls()
   roll = Operand.pending(rolls.unit_float())
   expect rolls.holds(:less, roll, :known(Value.of_float(0.25))) fails Undecided {
     roll: 0,
@@ -75,7 +75,7 @@ test "a comparison splits a huge roll just once" {
 }
 
 test "tidying forgets unused rolls, and keeps copies shared" {
-  var rolls = Rolls {}
+  var rolls = Rolls()
   _ = rolls.below(4)
   roll = Operand.pending(rolls.below(6))
   var operands: List<Operand?> = [roll, none, roll, Operand.pending(rolls.below(1))]

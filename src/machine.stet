@@ -1,0 +1,175 @@
+// Runs a program along one path, until a draw ends or the path forks.
+import ./program { Op, Program, Slot }
+import ./rolls { Operand, Rolls, Undecided }
+import ./syntax { SourceError }
+import ./value { Fault, Value, raised, unsupported }
+
+// Everything that decides what happens next. Equal machines have the same future.
+pub type Machine {
+  cells: List<Operand?>,  // the globals, and then each frame's locals and stack
+  frames: List<Frame>,
+  rolls: Rolls = Rolls(),
+}
+
+data Frame { routine: Int, at: Int, base: Int }
+
+// A draw gives a named reward, or None.
+pub type Reward = named(Text) | nothing
+
+pub type Stop =
+  | awarded(Reward)
+  | forked(Undecided)
+  | paused  // so that one endless loop can't hold up the other paths
+  | too_deep
+
+const steps_between_pauses = 200
+
+// Python raises RecursionError at about this depth.
+const max_call_depth = 1000
+
+pub fn Machine.new(program: Program) -> Machine {
+  Machine {
+    cells: List<Operand?>.filled(program.global_count + program.routines[0].local_count, none),
+    frames: [Frame { routine: 0, at: 0, base: program.global_count }],
+  }
+}
+
+pub fn Machine.run(edit self, program: Program) -> Stop {
+  for _ in 0..steps_between_pauses {
+    frame = @frame()
+    instruction = program.routines[frame.routine].code[frame.at]
+    @go_to(frame.at + 1)
+    stop = @execute(instruction.op, program) catch e {
+      match e {
+        Fault(fault) => fail SourceError { line: instruction.line, message: fault.message }
+        Undecided(undecided) => {
+          @go_to(frame.at)
+          return :forked(undecided)
+        }
+      }
+    }
+
+    if stop is some(reason) { return reason }
+  }
+
+  :paused
+}
+
+// An instruction that's undecided runs again after the fork. So each one has to ask all its
+// questions about rolls before it changes anything or makes a new roll.
+fn Machine.execute(edit self, op: Op, program: Program) -> Stop? {
+  match op {
+    :push(constant) => @replace(0, :known(constant))
+    :pop => @drop(1)
+    :load(slot, name) => {
+      stored = @cells[@index_of(slot)] else fail raised("NameError for `{name}`")
+      @replace(0, stored)
+    }
+    :store(slot) => {
+      @cells[@index_of(slot)] = @peek(0)
+      @drop(1)
+    }
+    :apply(operator) => @replace(2, @rolls.apply(operator, @peek(1), @peek(0)))
+    :update(operator) => {
+      if @peek(1) is :known(:sequence(:list, _)) { fail unsupported("a change to a list") }
+      @replace(2, @rolls.apply(operator, @peek(1), @peek(0)))
+    }
+    :compare(comparison) =>
+      @replace(2, :known(:boolean(@rolls.holds(comparison, @peek(1), @peek(0)))))
+    :subscript => @replace(2, :known(@settle(1).subscript(@settle(0))))
+    :build(kind, count) => @replace(count, :known(Value.of_items(kind, @settle_top(count))))
+    :build_dict(count) => @replace(count, :known(Value.of_entries(@settle_top(count))))
+    :unpack(count) => {
+      packed = @settle(0)
+      if packed.size() != count { fail raised("ValueError") }
+      @replace_with_all(packed.items().reversed())
+    }
+    :size => @replace(1, :known(:integer(@settle(0).size())))
+    :item => @replace(2, :known(@settle(1).item(@settle(0).to_int())))
+    :jump(target) => @go_to(target)
+    :jump_if(wanted, target) => {
+      if @rolls.is_true(@peek(0)) == wanted { @go_to(target) }
+      @drop(1)
+    }
+    :call(routine, parameters) => {
+      if @frames.size >= max_call_depth { return :too_deep }
+      @enter(routine, program.routines[routine].local_count, parameters)
+    }
+    :return_value => {
+      finished = @frames.pop() else panic("a routine has a frame")
+      @replace(@cells.size - finished.base, @peek(0))
+    }
+    :raise_error(source) => fail Fault { message: "`{source}` can raise an exception" }
+    :award(counters) => return :awarded(@award(counters))
+  }
+
+  none
+}
+
+fn Machine.enter(edit self, routine: Int, local_count: Int, parameters: [Int]) {
+  base = @cells.size - parameters.size
+  arguments = @cells.split_off(base)
+  @cells.grow_by(local_count, none)
+  for at, parameter in parameters { @cells[base + parameter] = arguments[at] }
+  @frames.push(Frame { routine, at: 0, base })
+}
+
+fn Machine.award(edit self, counters: Int) -> Reward {
+  returned = @settle(0)
+  parts = if counters > 0 and returned is :sequence(:tuple, _) {
+    returned.items()
+  } else {
+    List.filled(1, returned)
+  }
+
+  if parts.size != counters + 1 {
+    fail Fault {
+      message: "this function has to return its reward, and then each of its parameters",
+    }
+  }
+
+  @replace_with_all(parts[1..])
+  match parts[0] {
+    :text(name) => :named(name.value)
+    :integer(id) => :named("{id}")
+    :nothing => :nothing
+    else => fail Fault {
+      message: "a reward has to be a string, an int or None, and not {parts[0].type_name()}",
+    }
+  }
+}
+
+fn Machine.frame(self) -> Frame { @frames[@frames.size - 1] }
+fn Machine.go_to(edit self, target: Int) { @frames[@frames.size - 1].at = target }
+
+fn Machine.index_of(self, slot: Slot) -> Int {
+  match slot {
+    :global(index) => index
+    :local(index) => @frame().base + index
+  }
+}
+
+fn Machine.peek(self, depth: Int) -> Operand {
+  @cells[@cells.size - 1 - depth] else panic("the stack has no gaps")
+}
+
+fn Machine.settle(self, depth: Int) -> Value { @rolls.settle(@peek(depth)) }
+
+// Returns the deepest first.
+fn Machine.settle_top(self, count: Int) -> List<Value> {
+  var values = List<Value>()
+  for depth in reverse 0..count { values.push(@settle(depth)) }
+  values
+}
+
+fn Machine.drop(edit self, count: Int) { @cells.truncate(@cells.size - count) }
+
+fn Machine.replace(edit self, count: Int, take operand: Operand) {
+  @drop(count)
+  @cells.push(operand)
+}
+
+fn Machine.replace_with_all(edit self, values: [Value]) {
+  @drop(1)
+  for known in values { @cells.push(Operand.known(known)) }
+}

@@ -1,0 +1,32 @@
+// The game's code, as instructions for a stack machine. In this form, all that a draw has yet to do
+// is plain data, so it can be copied at a fork and compared with other paths.
+import ./syntax { Comparison, Operator }
+import ./value { Kind, Value }
+
+// Routine 0 runs the module's top level, and then makes draws forever.
+pub data Program { routines: List<Routine>, global_count: Int }
+pub data Routine { code: List<Instruction>, local_count: Int }
+pub data Instruction { line: Int, op: Op }
+
+pub type Slot = global(Int) | local(Int)
+
+pub type Op =
+  | push(Value)
+  | pop
+  | load(Slot, Text)  // the text is the variable's name
+  | store(Slot)
+  | apply(Operator)
+  | update(Operator)  // as in `+=`
+  | compare(Comparison)
+  | subscript
+  | build(Kind, Int)
+  | build_dict(Int)  // the number counts keys and values
+  | unpack(Int)      // leaves the first item on top
+  | size
+  | item  // what a loop visits at an index
+  | jump(Int)
+  | jump_if(Bool, Int)
+  | call(Int, List<Int>)  // the routine, and the parameter that each argument goes to
+  | return_value
+  | raise_error(Text)
+  | award(Int)  // ends a draw, and leaves this many counters on the stack
