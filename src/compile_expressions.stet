@@ -1,0 +1,127 @@
+// Expressions, each of which pushes one operand. Every part is evaluated once at most, in Python's
+// order, since it may roll.
+part of compiler
+
+fn Compiler.expression(edit self, expr: Expr) {
+  match expr {
+    :constant(constant) => @emit(:push(Value.of_constant(constant)))
+    :variable(name) => @emit(:load(@variable(name), name))
+    :attribute(_, name) => fail @refusal("the attribute `.{name}`")
+    :tuple(items) => @operation(items, :build(:tuple, items.size))
+    :list(items) => @operation(items, :build(:list, items.size))
+    :dict(entries) => {
+      for (key, entry) in entries {
+        @expression(key)
+        @expression(entry)
+      }
+
+      @emit(:build_dict(2 * entries.size))
+    }
+    :binary(operator, left, right) => @operation([left, right], :apply(operator))
+    :negation(operand) =>
+      @expression(:conditional(operand, :constant(:boolean(false)), :constant(:boolean(true))))
+    :all_of(operands) => @short_circuit(operands, false)
+    :any_of(operands) => @short_circuit(operands, true)
+    :compare(first, rest) => @comparisons(first, rest)
+    :conditional(condition, then, otherwise) => {
+      @expression(condition)
+      skip = @jump_forward(false)
+      @expression(then)
+      end = @jump_forward()
+      @land([skip])
+      @expression(otherwise)
+      @land([end])
+    }
+    :subscript(items, index) => @operation([items, index], :subscript)
+    :call(call) => @call(call)
+    :unsupported(source) => fail @refusal("`{source}`")
+  }
+}
+
+fn Compiler.operation(edit self, operands: [Expr], take op: Op) {
+  for operand in operands { @expression(operand) }
+  @emit(op)
+}
+
+// Pushes the first operand whose truth is `stops_at`, or else the last.
+fn Compiler.short_circuit(edit self, operands: [Expr], stops_at: Bool) {
+  latest = @temporary()
+  var ends = List<Int>()
+  for at, operand in operands {
+    if at > 0 {
+      @fetch(latest)
+      ends.push(@jump_forward(stops_at))
+    }
+
+    @expression(operand)
+    @emit(:store(latest))
+  }
+
+  @land(ends)
+  @fetch(latest)
+}
+
+// In `10 < roll() <= 20`, both comparisons see the same roll.
+fn Compiler.comparisons(edit self, first: Expr, rest: [(Comparison, Expr)]) {
+  var failures = List<Int>()
+  @expression(first)
+  for (comparison, operand) in rest[..rest.size - 1] {
+    @expression(operand)
+    middle = @set_aside()
+    @fetch(middle)
+    @emit(:compare(comparison))
+    failures.push(@jump_forward(false))
+    @fetch(middle)
+  }
+
+  (comparison, operand) = rest[rest.size - 1]
+  @operation([operand], :compare(comparison))
+  if failures.is_empty() { return }
+  end = @jump_forward()
+  @land(failures)
+  @emit(:push(:boolean(false)))
+  @land([end])
+}
+
+fn Compiler.call(edit self, call: Call) {
+  :variable(name) = call.callee else fail @refusal("this call")
+  if @locals.has(name) { fail @refusal("a call of the variable `{name}`") }
+  some(:function(definition)) = @meanings.get(name) else fail @unknown(name)
+  @call_function(definition, call)
+}
+
+fn Compiler.call_function(edit self, definition: Definition, call: Call) {
+  function = definition.function
+  if function.body is [Statement { action: :unsupported(_), .. }] { @block(function.body) }
+
+  // This fails if the `def` hasn't been run yet.
+  @emit(:load(@global(function.name), function.name))
+  @emit(:pop)
+
+  var parameters = @arguments(call, function.name, function.parameters)
+  for parameter, name in function.parameters {
+    if parameters.has(parameter) { continue }
+    if not @push_default(definition, parameter) {
+      fail @refusal("a call of `{function.name}` with no `{name}`")
+    }
+
+    parameters.push(parameter)
+  }
+
+  @emit(:call(@routine_for(definition), parameters))
+}
+
+// Pushes the arguments as they're written, and returns the parameter that each is for.
+fn Compiler.arguments(edit self, call: Call, callee: Str, parameters: [Text]) -> List<Int> {
+  if call.arguments.size > parameters.size { fail @refusal("so many arguments to `{callee}`") }
+  var positions = List.filled_by(call.arguments.size, at => at)
+  for argument in call.arguments { @expression(argument) }
+  for (keyword, argument) in call.keywords {
+    position = parameters.find(keyword) else fail @refusal("the argument `{keyword}` to `{callee}`")
+    if positions.has(position) { fail @refusal("two values for `{keyword}`") }
+    positions.push(position)
+    @expression(argument)
+  }
+
+  positions
+}

@@ -1,0 +1,178 @@
+// Turns a module's top level, and the functions that a draw can reach, into a Program.
+part compile_statements, compile_expressions
+
+import ./names { Definition, Meaning }
+import ./program { Instruction, Op, Program, Routine, Slot }
+import ./syntax { Call, Comparison, Expr, Loop, SourceError, Statement, Target }
+import ./value { Value }
+
+// Each draw is one call of `entry`.
+pub fn compile(statements: [Statement], entry: Str) -> Program {
+  var compiler = Compiler { meanings: names.of_module(statements) }
+  definition = compiler.find_entry(entry)
+  compiler.top_level(statements)
+  compiler.draws(definition)
+
+  var routines: List<Routine> = [compiler.finish()]
+  while compiler.called.get(routines.size - 1) is some(called) {
+    compiler.function_body(called)
+    routines.push(compiler.finish())
+  }
+
+  Program { routines, global_count: compiler.globals.size }
+}
+
+type Compiler {
+  meanings: Map<Text, Meaning>,
+  globals: List<Text> = [],
+  called: List<Definition> = [],  // routines 1 and up
+
+  // The rest is about the routine that's being compiled.
+  line: Int = 0,
+  code: List<Instruction> = [],
+  locals: Map<Text, Int> = Map(),
+  local_count: Int = 0,
+  loops: List<OpenLoop> = [],
+}
+
+fn Compiler.find_entry(self, entry: Str) -> Definition {
+  if @meanings.get(entry) is some(:function(definition)) { return definition }
+  if @meanings.get(entry) is some(:ambiguous) { fail @unknown(entry) }
+  functions =
+    @meanings.filter_map((name, meaning) => if meaning is :function(_) { copy name } else { none })
+  choices = if functions.is_empty() {
+    ""
+  } else {
+    ". Use --function to choose from: {functions.join(", ")}"
+  }
+
+  fail SourceError { line: 0, message: "there's no plain function named `{entry}`{choices}" }
+}
+
+fn Compiler.top_level(edit self, statements: [Statement]) {
+  for statement in statements {
+    @line = statement.line
+    match statement.action {
+      :import_as(_, _) => {}
+
+      // A function's global holds its defaults, since Python works those out once, here. So a
+      // default that's a roll is stored, and isn't rolled again for each call.
+      :define(function) => {
+        @expression(:tuple(function.defaults))
+        @emit(:store(@global(function.name)))
+      }
+      else => @statement(statement)
+    }
+  }
+}
+
+// The entry's parameters are the counters. They stay on the stack from one draw to the next.
+fn Compiler.draws(edit self, entry: Definition) {
+  @line = entry.line
+  count = entry.function.parameters.size
+  for parameter in 0..count {
+    if not @push_default(entry, parameter) { @emit(:push(:integer(0))) }
+  }
+
+  again = @code.size
+  @emit(:call(@routine_for(entry), List.filled_by(count, parameter => parameter)))
+  @emit(:award(count))
+  @emit(:jump(again))
+}
+
+fn Compiler.function_body(edit self, definition: Definition) {
+  for name in names.locals_of(definition.function) {
+    @locals[name] = @local_count
+    @local_count += 1
+  }
+
+  @block(definition.function.body)
+  @emit(:push(:nothing))
+  @emit(:return_value)
+}
+
+fn Compiler.finish(edit self) -> Routine {
+  @locals.clear()
+  Routine { code: replace(edit @code, []), local_count: replace(edit @local_count, 0) }
+}
+
+// Returns false if the parameter has no default.
+fn Compiler.push_default(edit self, definition: Definition, parameter: Int) -> Bool {
+  function = definition.function
+  index = parameter - (function.parameters.size - function.defaults.size)
+  if index < 0 { return false }
+  @emit(:load(@global(function.name), function.name))
+  @emit(:push(:integer(index)))
+  @emit(:subscript)
+  true
+}
+
+fn Compiler.routine_for(edit self, definition: Definition) -> Int {
+  if @called.find_where(known => known.function.name == definition.function.name) is some(at) {
+    return at + 1
+  }
+
+  @called.push(definition)
+  @called.size
+}
+
+fn Compiler.global(edit self, name: Str) -> Slot {
+  if @globals.find(name) is some(index) { return :global(index) }
+  @globals.push(name)
+  :global(@globals.size - 1)
+}
+
+fn Compiler.variable(edit self, name: Str) -> Slot {
+  if @locals.get(name) is some(index) { return :local(index) }
+  if @meanings.get(name) is not some(:variable) { fail @unknown(name) }
+  @global(name)
+}
+
+// Returns a new local, which has no name in the source.
+fn Compiler.temporary(edit self) -> Slot {
+  @local_count += 1
+  :local(@local_count - 1)
+}
+
+// Moves the top of the stack to a new local.
+fn Compiler.set_aside(edit self) -> Slot {
+  slot = @temporary()
+  @emit(:store(slot))
+  slot
+}
+
+fn Compiler.fetch(edit self, temporary: Slot) { @emit(:load(temporary, "")) }
+
+fn Compiler.emit(edit self, take op: Op) { @code.push(Instruction { line: @line, op }) }
+
+// Emits a jump, for `land` to aim later. With `when`, it pops a condition, and jumps if that
+// matches.
+fn Compiler.jump_forward(edit self, when: Bool? = none) -> Int {
+  @emit(if when is some(wanted) { :jump_if(wanted, 0) } else { :jump(0) })
+  @code.size - 1
+}
+
+fn Compiler.land(edit self, jumps: [Int]) {
+  here = @code.size
+  for at in jumps {
+    @code[at].op = if @code[at].op is :jump_if(wanted, _) {
+      :jump_if(wanted, here)
+    } else {
+      :jump(here)
+    }
+  }
+}
+
+fn Compiler.refusal(self, what: Str) -> SourceError {
+  SourceError { line: @line, message: value.unsupported(what).message }
+}
+
+fn Compiler.unknown(self, name: Str) -> SourceError {
+  @refusal(match @meanings.get(name) {
+    some(:ambiguous) => "`{name}`, which is defined more than once"
+    some(:function(_)) => "the function `{name}` as a value"
+    some(:imported(origin)) => "`{origin}`"
+    some(:variable) => "a call of the variable `{name}`"
+    none => "`{name}`, which this file doesn't define"
+  })
+}

@@ -1,0 +1,84 @@
+import ./machine { Machine }
+import ./syntax { Python }
+
+// Returns the rewards of the first draws, for code that never rolls.
+fn rewards(source: Str, count: Int = 1) -> Text {
+  code = compile(Python.parse(source), "drop")
+  var running = Machine(code), found = List<Text>()
+  while found.size < count {
+    if running.run(code) is :awarded(reward) {
+      found.push(if reward is :named(name) { name } else { "-" })
+    }
+  }
+
+  found.join(" ")
+}
+
+fn evaluated(expr: Str) -> Text { rewards("def drop(): return {expr}") }
+
+fn refusal(source: Str) -> Text {
+  rewards(source) catch e { "{e.line}: {e.message}" }
+}
+
+test "operators short-circuit, and give their operands" {
+  expect evaluated("0 or '' or 'c' or 1 // 0") == "c"
+  expect evaluated("2 and 0 and 1 // 0") == "0"
+  expect evaluated("'in' if 1 < 2 <= 2 and not 3 < 2 < 1 // 0 else 'out'") == "in"
+  expect evaluated(`{'a': [4, 5]}['a'][-1]`) == "5"
+}
+
+test "a counter is carried in a global or in a parameter" {
+  expect rewards("n = 0\ndef drop():\n global n\n n += 1\n if n % 3 == 0: return 'gem'", 4)
+    == "- - gem -"
+  expect rewards("def drop(a, b=1): return a, b, a + b", 6) == "0 1 1 2 3 5"
+}
+
+test "loops break, continue and fall into their else" {
+  source = """
+    def drop():
+        total = 0
+        for low, high in [(1, 2), (0, 0), (3, 9), (100, 100)]:
+            if low == 0:
+                continue
+            while low < high:
+                low += 1
+                if low == 5:
+                    break
+            else:
+                total += 1000
+            total += low
+            if high == 9:
+                break
+        else:
+            total = -1
+        return total
+    """
+  expect rewards(source) == "1007"
+}
+
+test "arguments go by position, keyword or default" {
+  source = "def f(a, b=2, c=3): return 100 * a + 10 * b + c\ndef drop(): return f(c=7, a=1)"
+  expect rewards(source) == "127"
+}
+
+test "only code that a draw can reach has to be supported" {
+  expect rewards("import os\ndef save():\n with f: pass\ndef drop(): return 'a'") == "a"
+  expect refusal("def drop():\n if False:\n  with f: pass") == "3: can't follow `with f:`"
+}
+
+test "a change that another name could see is refused" {
+  expect refusal("A = [1]\ndef drop():\n b = A\n b += [2]") == "4: can't follow a change to a list"
+  expect refusal("A = [1]\ndef drop():\n A[0] += 1")
+    == "3: can't follow a change to `A[0]`. Keep it in a plain variable"
+}
+
+test "mistakes in the game's code are reported" {
+  expect refusal("n = 0\ndef drop():\n n += 1") == "3: Python raises NameError for `n` here"
+  expect refusal("x = f()\ndef f(): pass\ndef drop(): pass")
+    == "1: Python raises NameError for `f` here"
+  expect refusal("def drop():\n assert 1 > 2") == "2: `assert 1 > 2` can raise an exception"
+  expect refusal("def drop(pity): return 'a'")
+    == "1: this function has to return its reward, and then each of its parameters"
+  expect refusal("def roll(): pass")
+    == "0: there's no plain function named `drop`. Use --function to choose from: roll"
+}
