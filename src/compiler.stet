@@ -1,6 +1,7 @@
 // Turns a module's top level, and the functions that a draw can reach, into a Program.
 part compile_statements, compile_expressions
 
+import ./liveness
 import ./names { Definition, Meaning }
 import ./program { Instruction, Op, Program, Routine, Slot }
 import ./syntax { Call, Comparison, Expr, Loop, SourceError, Statement, Target }
@@ -93,7 +94,8 @@ fn Compiler.function_body(edit self, definition: Definition) {
 
 fn Compiler.finish(edit self) -> Routine {
   @locals.clear()
-  Routine { code: replace(edit @code, []), local_count: replace(edit @local_count, 0) }
+  live = liveness.live_locals(@code)
+  Routine { code: replace(edit @code, []), local_count: replace(edit @local_count, 0), live }
 }
 
 // Returns false if the parameter has no default.

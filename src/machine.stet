@@ -55,6 +55,18 @@ pub fn Machine.run(edit self, program: Program) -> Stop {
   :paused
 }
 
+// Forgets whatever can't affect the rest of the run, so that more machines are equal.
+pub fn Machine.tidy(edit self, program: Program) {
+  for frame in @frames {
+    routine = program.routines[frame.routine]
+    for local in 0..routine.local_count {
+      if not routine.live[frame.at].has(local) { @cells[frame.base + local] = none }
+    }
+  }
+
+  @rolls.tidy(edit @cells)
+}
+
 // An instruction that's undecided runs again after the fork. So each one has to ask all its
 // questions about rolls before it changes anything or makes a new roll.
 fn Machine.execute(edit self, op: Op, program: Program) -> Stop? {

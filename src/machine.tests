@@ -6,6 +6,7 @@ fn assemble(routines: [List<Op>]) -> Program {
     routines: routines.map(ops => Routine {
       code: List.filled_by(ops.size, at => Instruction { line: at + 1, op: ops[at] }),
       local_count: 2,
+      live: List.filled(ops.size, Set<Int>()),
     }),
     global_count: 1,
   }
@@ -37,4 +38,16 @@ test "a fault has its line" {
     line: 2,
     message: "Python raises NameError for `pity` here",
   }
+}
+
+test "tidying merges machines that differ only in a dead local" {
+  machines = [1, 2].map(number => {
+    code = assemble([[:push(:integer(number)), :store(:local(0)), :jump(2)]])
+    var machine = Machine(code)
+    expect machine.run(code) == :paused
+    machine.tidy(code)
+    machine
+  })
+
+  expect machines[0] == machines[1]
 }

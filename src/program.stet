@@ -5,7 +5,13 @@ import ./value { Kind, Value }
 
 // Routine 0 runs the module's top level, and then makes draws forever.
 pub data Program { routines: List<Routine>, global_count: Int }
-pub data Routine { code: List<Instruction>, local_count: Int }
+
+pub data Routine {
+  code: List<Instruction>,
+  local_count: Int,
+  live: List<Set<Int>>,  // the locals that may still be read, before each instruction
+}
+
 pub data Instruction { line: Int, op: Op }
 
 pub type Slot = global(Int) | local(Int)
