@@ -82,46 +82,3 @@ fn Compiler.comparisons(edit self, first: Expr, rest: [(Comparison, Expr)]) {
   @emit(:push(:boolean(false)))
   @land([end])
 }
-
-fn Compiler.call(edit self, call: Call) {
-  :variable(name) = call.callee else fail @refusal("this call")
-  if @locals.has(name) { fail @refusal("a call of the variable `{name}`") }
-  some(:function(definition)) = @meanings.get(name) else fail @unknown(name)
-  @call_function(definition, call)
-}
-
-fn Compiler.call_function(edit self, definition: Definition, call: Call) {
-  function = definition.function
-  if function.body is [Statement { action: :unsupported(_), .. }] { @block(function.body) }
-
-  // This fails if the `def` hasn't been run yet.
-  @emit(:load(@global(function.name), function.name))
-  @emit(:pop)
-
-  var parameters = @arguments(call, function.name, function.parameters)
-  for parameter, name in function.parameters {
-    if parameters.has(parameter) { continue }
-    if not @push_default(definition, parameter) {
-      fail @refusal("a call of `{function.name}` with no `{name}`")
-    }
-
-    parameters.push(parameter)
-  }
-
-  @emit(:call(@routine_for(definition), parameters))
-}
-
-// Pushes the arguments as they're written, and returns the parameter that each is for.
-fn Compiler.arguments(edit self, call: Call, callee: Str, parameters: [Text]) -> List<Int> {
-  if call.arguments.size > parameters.size { fail @refusal("so many arguments to `{callee}`") }
-  var positions = List.filled_by(call.arguments.size, at => at)
-  for argument in call.arguments { @expression(argument) }
-  for (keyword, argument) in call.keywords {
-    position = parameters.find(keyword) else fail @refusal("the argument `{keyword}` to `{callee}`")
-    if positions.has(position) { fail @refusal("two values for `{keyword}`") }
-    positions.push(position)
-    @expression(argument)
-  }
-
-  positions
-}

@@ -1,6 +1,7 @@
 // Turns a module's top level, and the functions that a draw can reach, into a Program.
-part compile_statements, compile_expressions
+part compile_statements, compile_expressions, compile_calls
 
+import ./chance { Chance }
 import ./liveness
 import ./names { Definition, Meaning }
 import ./program { Instruction, Op, Program, Routine, Slot }
@@ -174,7 +175,7 @@ fn Compiler.unknown(self, name: Str) -> SourceError {
     some(:ambiguous) => "`{name}`, which is defined more than once"
     some(:function(_)) => "the function `{name}` as a value"
     some(:imported(origin)) => "`{origin}`"
-    some(:variable) => "a call of the variable `{name}`"
+    some(:variable) => panic("a variable is known")
     none => "`{name}`, which this file doesn't define"
   })
 }

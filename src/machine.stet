@@ -1,4 +1,7 @@
 // Runs a program along one path, until a draw ends or the path forks.
+import ./builtins
+import ./chance
+import ./fraction { Fraction }
 import ./program { Op, Program, Slot }
 import ./rolls { Operand, Rolls, Undecided }
 import ./syntax { SourceError }
@@ -55,6 +58,15 @@ pub fn Machine.run(edit self, program: Program) -> Stop {
   :paused
 }
 
+// Returns the two sides of a fork, each with its chance.
+pub fn Machine.fork(self, undecided: Undecided) -> List<(Machine, Fraction)> {
+  @rolls.split(undecided)
+    .map(part => (Machine { ..self, rolls: part.rolls }, Fraction.ratio(part.count, part.out_of)))
+}
+
+// Counts the new rolls, provided that this machine hasn't been tidied since it was `earlier`.
+pub fn Machine.rolls_since(self, earlier: Machine) -> Int { @rolls.count() - earlier.rolls.count() }
+
 // Forgets whatever can't affect the rest of the run, so that more machines are equal.
 pub fn Machine.tidy(edit self, program: Program) {
   for frame in @frames {
@@ -96,6 +108,13 @@ fn Machine.execute(edit self, op: Op, program: Program) -> Stop? {
       if packed.size() != count { fail raised("ValueError") }
       @replace_with_all(packed.items().reversed())
     }
+    :append => {
+      added = @settle(0)
+      @drop(1)
+      some(:known(:sequence(_, items))) =
+        edit @cells[@cells.size - 1] else panic("a list is being built")
+      items.edit_value(list => list.push(added))
+    }
     :size => @replace(1, :known(:integer(@settle(0).size())))
     :item => @replace(2, :known(@settle(1).item(@settle(0).to_int())))
     :jump(target) => @go_to(target)
@@ -106,6 +125,13 @@ fn Machine.execute(edit self, op: Op, program: Program) -> Stop? {
     :call(routine, parameters) => {
       if @frames.size >= max_call_depth { return :too_deep }
       @enter(routine, program.routines[routine].local_count, parameters)
+    }
+    :builtin(function, count) =>
+      @replace(count, :known(builtins.call(function, @settle_top(count))))
+    :roll(function, count) => {
+      arguments = @settle_top(count)
+      rolled = chance.roll(edit @rolls, function, arguments)
+      @replace(count, rolled)
     }
     :return_value => {
       finished = @frames.pop() else panic("a routine has a frame")

@@ -1,5 +1,7 @@
 // The game's code, as instructions for a stack machine. In this form, all that a draw has yet to do
 // is plain data, so it can be copied at a fork and compared with other paths.
+import ./builtins { Builtin }
+import ./chance { Chance }
 import ./syntax { Comparison, Operator }
 import ./value { Kind, Value }
 
@@ -28,11 +30,14 @@ pub type Op =
   | build(Kind, Int)
   | build_dict(Int)  // the number counts keys and values
   | unpack(Int)      // leaves the first item on top
+  | append           // adds to a list that's still being built
   | size
   | item  // what a loop visits at an index
   | jump(Int)
   | jump_if(Bool, Int)
-  | call(Int, List<Int>)  // the routine, and the parameter that each argument goes to
+  | call(Int, List<Int>)   // the routine, and the parameter that each argument goes to
+  | builtin(Builtin, Int)  // the number counts the arguments
+  | roll(Chance, Int)
   | return_value
   | raise_error(Text)
   | award(Int)  // ends a draw, and leaves this many counters on the stack

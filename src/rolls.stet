@@ -32,6 +32,7 @@ pub type Step =
   | unit_float  // random.random() is a 53-bit roll, divided by 2^53
   | with_right(Operator, Value)
   | with_left(Value, Operator)
+  | bisect(Frozen<List<Value>>)  // picks an index by the running totals of some weights
 
 const unit_float_count = 1 << 53
 
@@ -41,6 +42,7 @@ pub data Undecided { roll: Int, last: Int }
 pub type Rolls { ranges: List<Roll> }
 
 pub fn Rolls.new() -> Rolls { Rolls { ranges: [] } }
+pub fn Rolls.count(self) -> Int { @ranges.size }
 
 // Makes a new roll, from 0 to `count - 1`.
 pub fn Rolls.below(edit self, count: Int) -> Pending {
@@ -191,6 +193,8 @@ fn Pending.value_at(self, rolled: Int) -> Value {
       :unit_float => operators.apply(:divide, found, :integer(unit_float_count))
       :with_right(operator, right) => operators.apply(operator, found, right)
       :with_left(left, operator) => operators.apply(operator, left, found)
+      :bisect(totals) =>
+        :integer(totals[..totals.size - 1].partition_point(total => total.order(found) <= 0))
     }
   }
 

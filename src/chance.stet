@@ -1,0 +1,76 @@
+// The functions of Python's random module. Each makes one new roll, and takes all its numbers to be
+// equally likely.
+import ./builtins
+import ./operators
+import ./rolls { Operand, Rolls }
+import ./value { Value, raised, too_large, unsupported }
+
+// `choice` and `choices` return the index that they pick. `choices` is given its weights, and then
+// its cum_weights, either of which may be None.
+pub type Chance = random | uniform | randint | randrange | getrandbits | choice | choices
+
+pub fn roll(edit dice: Rolls, function: Chance, arguments: [Value]) -> Operand {
+  match (function, arguments) {
+    (:random, []) => :pending(dice.unit_float())
+    (:uniform, [low, high]) => {
+      width = operators.apply(:subtract, high, low)
+      unit = Operand.pending(dice.unit_float())
+      dice.apply(:add, :known(low), dice.apply(:multiply, :known(width), unit))
+    }
+    (:randint, [low, high]) =>
+      within(edit dice, builtins.range([low, operators.apply(:add, high, :integer(1))]))
+    (:randrange, _) => within(edit dice, builtins.range(arguments))
+    (:getrandbits, [bits]) =>
+      within(edit dice, builtins.range([operators.apply(:power, :integer(2), bits)]))
+    (:choice, [population]) => any_index(edit dice, population)
+    (:choices, [population, :nothing, :nothing]) => any_index(edit dice, population)
+    (:choices, [population, weights, :nothing]) =>
+      weighted_index(edit dice, population, running_totals(weights))
+    (:choices, [population, :nothing, totals]) =>
+      weighted_index(edit dice, population, totals.items())
+    else => fail unsupported("these arguments to `random.{function.name}`")
+  }
+}
+
+fn within(edit dice: Rolls, range: value.Range) -> Operand {
+  if range.size == 0 { fail raised("ValueError for an empty range") }
+  var rolled = Operand.pending(dice.below(range.size))
+  if range.step != 1 {
+    rolled = dice.apply(:multiply, rolled, :known(:integer(range.step)))
+  }
+
+  dice.apply(:add, rolled, :known(:integer(range.start)))
+}
+
+fn any_index(edit dice: Rolls, population: Value) -> Operand {
+  if population.size() == 0 { fail raised("IndexError for an empty sequence") }
+  :pending(dice.below(population.size()))
+}
+
+fn running_totals(weights: Value) -> List<Value> {
+  var totals = List<Value>()
+  for weight in weights.items() {
+    totals.push(operators.apply(:add, totals.last() else :integer(0), weight))
+  }
+
+  totals
+}
+
+// Whole weights are taken as exact ratios. With floats, this follows CPython step by step.
+fn weighted_index(edit dice: Rolls, population: Value, take totals: List<Value>) -> Operand {
+  if totals.size != population.size() { fail raised("ValueError for the wrong number of weights") }
+  var total = Value.integer(0)
+  for next in totals {
+    if next.order(total) < 0 { fail unsupported("a negative weight") }
+    total = next
+  }
+
+  if not total.is_true() { fail raised("an exception for weights that add up to zero") }
+  point = if totals.all(each_total => each_total.as_int() is not none) {
+    dice.below(total.to_int())
+  } else {
+    dice.unit_float().then(:with_right(:multiply, total))
+  }
+
+  dice.extend(point, :bisect(Frozen.of(totals)))
+}

@@ -1,0 +1,113 @@
+// Calls of the game's own functions, and of Python's.
+part of compiler
+
+fn Compiler.call(edit self, call: Call) {
+  if call.callee is :variable(name)
+      and not @locals.has(name)
+      and @meanings.get(name) is some(:function(definition)) {
+    return @call_function(definition, call)
+  }
+
+  name = @library_name(call.callee)
+  if name.strip_prefix("random.") is some(short) and Chance.from_name(short) is some(function) {
+    return @call_chance(function, call)
+  }
+
+  fail @refusal("`{name}`")
+}
+
+// Returns the full name of a built-in or of something imported, such as random.randint.
+fn Compiler.library_name(self, callee: Expr) -> Text {
+  if callee is :attribute(owner, name) { return "{@library_name(owner)}.{name}" }
+  :variable(name) = callee else fail @refusal("a call of something with no name")
+  if @locals.has(name) or @meanings.get(name) is some(:variable) {
+    fail @refusal("a call through the variable `{name}`")
+  }
+
+  match @meanings.get(name) {
+    some(:imported(origin)) => origin
+    some(_) => fail @unknown(name)
+    none => if name == "random" { fail @unknown(name) } else { name }
+  }
+}
+
+fn Compiler.call_chance(edit self, function: Chance, call: Call) {
+  if function is :choices { return @choices(call) }
+  if not call.keywords.is_empty() { fail @refusal("keywords to `random.{function.name}`") }
+  if function is :choice and call.arguments is [items] {
+    @expression(items)
+    population = @set_aside()
+    @fetch(population)
+    @fetch(population)
+    @emit(:roll(:choice, 1))
+    @emit(:subscript)
+  } else if function is :choice {
+    fail @refusal("these arguments to `random.choice`")
+  } else {
+    @operation(call.arguments, :roll(function, call.arguments.size))
+  }
+}
+
+const choices_parameters: List<Text> = ["population", "weights", "cum_weights", "k"]
+
+// The arguments are evaluated once, and then there's a roll for each of the k picks.
+fn Compiler.choices(edit self, call: Call) {
+  if call.arguments.size > 2 { fail @refusal("so many arguments to `random.choices`") }
+  var slots = List<Slot>()
+  for default_value in [Value.nothing, Value.nothing, Value.nothing, Value.integer(1)] {
+    @emit(:push(default_value))
+    slots.push(@set_aside())
+  }
+
+  for parameter in @arguments(call, "random.choices", choices_parameters).reversed() {
+    @emit(:store(slots[parameter]))
+  }
+
+  @emit(:build(:list, 0))
+  @fetch(slots[3])
+  @emit(:builtin(:range, 1))
+  turn = @next_item()
+  @emit(:pop)
+  @fetch(slots[0])
+  for slot in slots[..3] { @fetch(slot) }
+  @emit(:roll(:choices, 3))
+  @emit(:subscript)
+  @emit(:append)
+  @end_turn(turn)
+}
+
+fn Compiler.call_function(edit self, definition: Definition, call: Call) {
+  function = definition.function
+  if function.body is [Statement { action: :unsupported(_), .. }] { @block(function.body) }
+
+  // This fails if the `def` hasn't been run yet.
+  @emit(:load(@global(function.name), function.name))
+  @emit(:pop)
+
+  var parameters = @arguments(call, function.name, function.parameters)
+  for parameter, name in function.parameters {
+    if parameters.has(parameter) { continue }
+    if not @push_default(definition, parameter) {
+      fail @refusal("a call of `{function.name}` with no `{name}`")
+    }
+
+    parameters.push(parameter)
+  }
+
+  @emit(:call(@routine_for(definition), parameters))
+}
+
+// Pushes the arguments as they're written, and returns the parameter that each is for.
+fn Compiler.arguments(edit self, call: Call, callee: Str, parameters: [Text]) -> List<Int> {
+  if call.arguments.size > parameters.size { fail @refusal("so many arguments to `{callee}`") }
+  var positions = List.filled_by(call.arguments.size, at => at)
+  for argument in call.arguments { @expression(argument) }
+  for (keyword, argument) in call.keywords {
+    position = parameters.find(keyword) else fail @refusal("the argument `{keyword}` to `{callee}`")
+    if positions.has(position) { fail @refusal("two values for `{keyword}`") }
+    positions.push(position)
+    @expression(argument)
+  }
+
+  positions
+}

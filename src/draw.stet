@@ -1,0 +1,100 @@
+// Follows every path of one draw, and merges those that reach the same state.
+import ./flow { Edges }
+import ./fraction { Fraction }
+import ./machine { Machine, Reward, Stop }
+import ./program { Program }
+
+pub data Limits {
+  rolls: Int,   // on one path through a draw
+  states: Int,  // inside one draw, and also between draws
+}
+
+// Why some paths weren't followed to their end.
+pub type Gap = too_many_rolls | too_many_states | too_deep | endless
+
+pub type Ending = finished(Reward, Machine) | abandoned(Gap)
+
+pub data Draw {
+  endings: List<(Ending, Fraction)>,
+  can_loop: Bool,  // whether some path could go on forever
+}
+
+pub fn follow(program: Program, start: Machine, limits: Limits) -> Draw {
+  var search = Search {}
+  _ = search.number(:running(start), 0)
+  while search.waiting.pop_front() is some(task) {
+    search.edges[task.node] = if task.roll_count > limits.rolls {
+      search.certain(:ended(:abandoned(:too_many_rolls)), 0)
+    } else if search.numbers.size > limits.states {
+      search.certain(:ended(:abandoned(:too_many_states)), 0)
+    } else {
+      search.expand(program, task)
+    }
+  }
+
+  solved = flow.endings(take search.edges)
+
+  // A walk can only end at a running machine if that's in a cycle with no way out.
+  endings = solved.chances.map(
+    (node, chance) => (search.endings.get(node) else Ending.abandoned(:endless), chance)
+  )
+  Draw { endings, can_loop: solved.has_cycle }
+}
+
+type Node = running(Machine) | ended(Ending)
+
+// The roll count is that of the first path to get here.
+data Task { node: Int, machine: Machine, roll_count: Int }
+
+type Search {
+  numbers: Map<Node, Int> = Map(),
+  edges: List<Edges> = [],
+  endings: Map<Int, Ending> = Map(),
+  waiting: Deque<Task> = Deque(),
+}
+
+fn Search.expand(edit self, program: Program, task: Task) -> Edges {
+  var machine = copy task.machine
+  stop = machine.run(program)
+  :forked(undecided) = stop else {
+    roll_count = task.roll_count + machine.rolls_since(task.machine)
+    return @certain(node_at(program, machine, stop), roll_count)
+  }
+
+  var edges = Map<Int, Fraction>()
+  for (side, chance) in machine.fork(undecided) {
+    var next = copy side
+    next_stop = next.run(program)
+    roll_count = task.roll_count + next.rolls_since(task.machine)
+    flow.add_edge(edit edges, @number(node_at(program, next, next_stop), roll_count), chance)
+  }
+
+  edges
+}
+
+fn node_at(program: Program, take machine: Machine, stop: Stop) -> Node {
+  machine.tidy(program)
+  match stop {
+    :awarded(reward) => :ended(:finished(reward, machine))
+    :too_deep => :ended(:abandoned(:too_deep))
+    :forked(_) | :paused => :running(machine)
+  }
+}
+
+fn Search.certain(edit self, take node: Node, roll_count: Int) -> Edges {
+  Map.of_pairs([(@number(node, roll_count), Fraction.one())])
+}
+
+fn Search.number(edit self, take node: Node, roll_count: Int) -> Int {
+  fresh = @edges.size
+  number = @numbers.get_or_insert(node, fresh)
+  if number != fresh { return number }
+
+  @edges.push(Map())
+  match node {
+    :running(machine) => @waiting.push_back(Task { node: fresh, machine, roll_count })
+    :ended(ending) => @endings[fresh] = ending
+  }
+
+  fresh
+}

@@ -1,0 +1,83 @@
+import ./compiler
+import ./syntax { Python, SourceError }
+
+// Describes the first draw of a function with this body.
+fn first_draw(body: Str, limits: Limits = Limits { rolls: 100, states: 10_000 }) -> Text {
+  source = "import random\nfrom random import randint\ndef drop():\n " + body.replace("\n", "\n ")
+  code = compiler.compile(Python.parse(source), "drop")
+  found = follow(code, Machine(code), limits)
+  var parts = found.endings.map(((ending, chance)) => match ending {
+    :finished(:named(name), _) => "{name} {chance}"
+    :finished(:nothing, _) => "None {chance}"
+    :abandoned(gap) => "({gap.name}) {chance}"
+  })
+
+  parts.sort()
+  if found.can_loop { parts.push("can loop") }
+  parts.join(", ")
+}
+
+test "a stored roll isn't rolled again, and a second call is" {
+  tiers = "if ROLL <= 10: return 'epic'\nif ROLL <= 30: return 'rare'"
+  expect first_draw("r = randint(1, 100)\n" + tiers.replace("ROLL", "r"))
+    == "None 7/10, epic 1/10, rare 1/5"
+  expect first_draw(tiers.replace("ROLL", "randint(1, 100)"))
+    == "None 63/100, epic 1/10, rare 27/100"
+  expect first_draw("a = randint(1, 6)\nb = a\nreturn a - b") == "0 1"
+  expect first_draw("a = random.choice([1, 2])\nreturn a + a") == "2 1/2, 4 1/2"
+  expect first_draw("if 2 < randint(1, 6) < 5: return 'mid'") == "None 2/3, mid 1/3"
+}
+
+test "each kind of roll has its odds" {
+  expect first_draw("return random.randrange(9, 0, -4)") == "1 1/3, 5 1/3, 9 1/3"
+  expect first_draw("return random.getrandbits(1)") == "0 1/2, 1 1/2"
+  expect first_draw("return random.choice(['a', 'b', 'a'])") == "a 2/3, b 1/3"
+  expect first_draw("return random.choices(['a', 'b', 'c'], [1, 0, 3])[0]") == "a 1/4, c 3/4"
+  expect first_draw("return random.choices(['a', 'b'], cum_weights=[0.25, 1.0])[0]")
+    == "a 1/4, b 3/4"
+  expect first_draw("a, b = random.choices([0, 1], k=2)\nreturn a + b") == "0 1/4, 1 1/2, 2 1/4"
+  expect first_draw("if random.uniform(2, 10) < 3: return 'low'") == "None 7/8, low 1/8"
+}
+
+test "floats that add up to just under one leave a gap, as they do in Python" {
+  expect first_draw("if random.random() < 0.7 + 0.2 + 0.1: return 'gem'")
+    == "None 1/9007199254740992, gem 9007199254740991/9007199254740992"
+}
+
+test "merging keeps forty dice within reach" {
+  body = "n = total = 0\nwhile n < 40:\n n += 1\n total += randint(1, 6)\nreturn total % 2"
+
+  // Each die has 100 totals on average, and each total has five forks. Unmerged, it would be 6^40.
+  expect first_draw(body, Limits { rolls: 40, states: 21_000 }) == "0 1/2, 1 1/2"
+}
+
+test "a reroll loop is solved exactly" {
+  expect first_draw("while True:\n r = randint(1, 6)\n if r > 4: return r")
+    == "5 1/2, 6 1/2, can loop"
+}
+
+test "what isn't followed is accounted for" {
+  counted = "n = 0\nwhile randint(0, 1): n += 1\nreturn 'gem'"
+  expect first_draw(counted, Limits { rolls: 3, states: 100 }) == "(too_many_rolls) 1/8, gem 7/8"
+  expect first_draw("if randint(0, 1): return drop()", Limits { rolls: 2, states: 100 })
+    == "(too_many_rolls) 1/4, None 3/4"
+  expect first_draw("if randint(0, 1): return\nn = 0\nwhile True: n += 1")
+    == "(too_many_states) 1/2, None 1/2"
+  expect first_draw("if randint(0, 1): return\nwhile True: pass")
+    == "(endless) 1/2, None 1/2, can loop"
+  expect first_draw("return drop()") == "(too_deep) 1"
+}
+
+test "a roll that Python would reject is reported, however unlikely" {
+  expect first_draw("if randint(1, 10 ** 12) == 7: return randint(1, 0)") fails SourceError {
+    line: 4,
+    message: "Python raises ValueError for an empty range here",
+  }
+
+  expect first_draw("return random.choices([1, 2], [0, 0])[0]") fails SourceError { line: 4, .. }
+  expect first_draw("return random.choices([1, 2], [3, -1])[0]") fails SourceError { line: 4, .. }
+  expect first_draw("random.seed(1)") fails SourceError {
+    line: 4,
+    message: "can't follow `random.seed`",
+  }
+}
