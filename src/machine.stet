@@ -19,6 +19,10 @@ data Frame { routine: Int, at: Int, base: Int }
 // A draw gives a named reward, or None.
 pub type Reward = named(Text) | nothing
 
+pub fn Reward.label(self) -> Text {
+  if self is :named(name) { name } else { "(nothing)" }
+}
+
 pub type Stop =
   | awarded(Reward)
   | forked(Undecided)

@@ -1,0 +1,76 @@
+import ./compiler
+import ./syntax { Python }
+
+const usual = Limits { rolls: 100, states: 10_000 }
+
+fn analyzed(source: Str, draws: DrawCount, limits: Limits = usual) -> Season {
+  code = compiler.compile(Python.parse("from random import randint, random\n" + source), "drop")
+  analyze(code, draws, limits, [:named("gem")])
+}
+
+fn Season.gem(self) -> RewardOdds {
+  @rewards.first_where(found => found.reward == :named("gem")) else panic("it's always listed")
+}
+
+fn Season.gem_guarantee(self) -> Guarantee { @guarantee(@gem().luck) }
+
+const pity_at_three = """
+  def drop(misses):
+      if misses == 2 or randint(1, 4) == 1:
+          return "gem", 0
+      return "coal", misses + 1
+  """
+
+test "the counter is carried from draw to draw" {
+  found = analyzed(pity_at_three, 3)
+
+  // The three draws give a gem with the chances 1/4, 1/4 and 9/16 + 7/16 * 1/4.
+  expect "{found.gem().chances}" == "Chances \{ first_draw: 1/4, average: 25/64 }"
+  expect found.gem_guarantee() == :by_draw(3) and found.gem().luck.dry_spell_limit == 2
+  expect found.unexplored.average.is_zero() and found.gaps.is_empty()
+}
+
+test "a guarantee beyond the span isn't one" {
+  found = analyzed(pity_at_three, 2)
+  expect found.gem_guarantee() == :avoidable and "{found.gem().luck.at_least_once}" == "7/16"
+}
+
+test "a roll that's stored between draws is made only once" {
+  source = each(
+    "LUCK = randint(1, 4)\ndef drop(): return 'gem' if LUCK == 1 else None",
+    "LUCK = random()\ndef drop(): return 'gem' if LUCK < 0.25 else None",
+    "def won(luck=randint(1, 4)): return luck == 1\ndef drop(): return 'gem' if won() else None",
+    "def drop(luck):\n luck = luck or randint(6, 9)\n return 'gem' if luck == 9 else None, luck",
+  )
+
+  expect "{analyzed(source, 50).gem().luck.at_least_once}" == "1/4"
+}
+
+test "a counter that's never reset guarantees only the first gem" {
+  found = analyzed("def drop(n): return 'gem' if n == 2 or randint(0, 1) else None, n + 1", 10)
+  expect found.gem_guarantee() == :by_draw(3) and found.gem().luck.dry_spell_found == 7
+}
+
+test "rerolling until a gem comes is only almost sure" {
+  found = analyzed("def drop():\n while randint(0, 1): pass\n return 'gem'", 2)
+  expect found.gem().chances.average.is_one() and found.gem_guarantee() == :almost_surely_by_draw(1)
+}
+
+test "an unexplored path spoils a guarantee, and the draws after it" {
+  source = "def drop(): return 'gem' if randint(0, 1) else drop()"
+  found = analyzed(source, 2, Limits { ..usual, rolls: 2 })
+  expect "{found.unexplored}" == "Chances \{ first_draw: 1/4, average: 11/32 }"
+  expect found.gem_guarantee() == :unknown
+  expect found.gem().luck.dry_spell_found == 0 and found.gem().luck.dry_spell_limit == 2
+}
+
+test "counters beyond the limit on states are left unexplored" {
+  found = analyzed("def drop(n): return 'gem', n + 1", 8, Limits { ..usual, states: 6 })
+  expect "{found.unexplored.average}" == "1/4" and found.gaps.keys() == [Gap.too_many_states]
+}
+
+test "a fault beyond the span isn't reached" {
+  source = "def drop(n): return ['gem', 'coal'][n], n + 1"
+  expect analyzed(source, 2).rewards.size == 2
+  expect analyzed(source, 3) fails syntax.SourceError { line: 2, .. }
+}
