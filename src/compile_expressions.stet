@@ -17,9 +17,15 @@ fn Compiler.expression(edit self, expr: Expr) {
 
       @emit(:build_dict(2 * entries.size))
     }
-    :binary(operator, left, right) => @operation([left, right], :apply(operator))
-    :negation(operand) =>
-      @expression(:conditional(operand, :constant(:boolean(false)), :constant(:boolean(true))))
+    :binary(operator, left, right) => {
+      @expression(left)
+      @expression(right)
+      @emit(:apply(operator))
+    }
+    :negation(operand) => {
+      @expression(operand)
+      @emit(:negate)
+    }
     :all_of(operands) => @short_circuit(operands, false)
     :any_of(operands) => @short_circuit(operands, true)
     :compare(first, rest) => @comparisons(first, rest)

@@ -104,6 +104,7 @@ fn Machine.execute(edit self, op: Op, program: Program) -> Stop? {
     }
     :compare(comparison) =>
       @replace(2, :known(:boolean(@rolls.holds(comparison, @peek(1), @peek(0)))))
+    :negate => @replace(1, :known(:boolean(not @rolls.is_true(@peek(0)))))
     :subscript => @replace(2, :known(@settle(1).subscript(@settle(0))))
     :build(kind, count) => @replace(count, :known(Value.of_items(kind, @settle_top(count))))
     :build_dict(count) => @replace(count, :known(Value.of_entries(@settle_top(count))))

@@ -26,6 +26,7 @@ pub type Op =
   | apply(Operator)
   | update(Operator)  // as in `+=`
   | compare(Comparison)
+  | negate
   | subscript
   | build(Kind, Int)
   | build_dict(Int)  // the number counts keys and values

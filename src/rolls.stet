@@ -231,7 +231,8 @@ pub fn Rolls.tidy(edit self, edit operands: [Operand?]) {
   var kept = List<Int>()
   for edit operand in operands {
     some(:pending(pending)) = operand else continue
-    if @only_value(pending) is some(only) {
+    settled = @only_value(pending) catch _ { panic("`extend` has tried both ends of the range") }
+    if settled is some(only) {
       operand = :known(only)
       continue
     }

@@ -1,0 +1,84 @@
+// Lays out a season's odds for people to read.
+import unicode { Align }
+import ./draw { Gap }
+import ./fraction { Fraction }
+import ./luck { Luck }
+import ./percent
+import ./season { Guarantee, RewardOdds, Season }
+
+pub type Style = percentages | fractions
+
+const headings: List<Text> = [
+  "Reward", "First draw", "Average", "At least once", "Longest dry spell", "Guaranteed",
+]
+
+const alignments: List<Align> = [:left, :right, :right, :right, :right, :left]
+
+pub fn odds(found: Season, style: Style) -> Text {
+  var rows: List<List<Text>> = [headings]
+  for reward in found.rewards { rows.push(reward_row(found, reward, style)) }
+  rows.push([
+    "(unexplored)",
+    style.show(found.unexplored.first_draw),
+    style.show(found.unexplored.average),
+  ])
+
+  "Odds over {found.draws.with_noun("draw", "draws")}\n\n"
+    + unicode.format_table(rows, alignments)
+    + caveats(found)
+}
+
+fn reward_row(found: Season, of: RewardOdds, style: Style) -> List<Text> {
+  chances: List<Text> = [
+    of.reward.label(),
+    style.show(of.chances.first_draw),
+    style.show(of.chances.average),
+  ]
+  if of.reward is :nothing { return chances }
+  chances
+    + [style.show(of.luck.at_least_once), dry_spell(of.luck), describe(found.guarantee(of.luck))]
+}
+
+fn Style.show(self, chance: Fraction) -> Text {
+  match self {
+    :percentages => percent.format(chance)
+    :fractions => "{chance}"
+  }
+}
+
+fn dry_spell(of: Luck) -> Text {
+  if of.dry_spell_found == of.dry_spell_limit { return "{of.dry_spell_found}" }
+  "{of.dry_spell_found} to {of.dry_spell_limit}"
+}
+
+fn describe(guarantee: Guarantee) -> Text {
+  match guarantee {
+    :by_draw(number) => "by draw {number}"
+    :almost_surely_by_draw(number) => "almost surely by draw {number}"
+    :avoidable => "no"
+    :unknown => "unknown"
+  }
+}
+
+fn caveats(found: Season) -> Text {
+  var lines = List<Text>()
+  if not found.gaps.is_empty() {
+    lines.push("Each chance is a lower bound, since some paths are unexplored:")
+  }
+
+  for gap in Gap.all.filter(gap => found.gaps.has(gap)) { lines.push("- {explain(gap)}") }
+  if found.rewards.any(
+    of => of.reward is :named(_) and found.guarantee(of.luck) is :almost_surely_by_draw(_)
+  ) {
+    lines.push("A reroll loop has no limit. It ends with probability 1, but not on every path.")
+  }
+
+  if lines.is_empty() { "" } else { "\n{lines.join("\n")}\n" }
+}
+
+table explain(gap: Gap) -> Str {
+  :too_many_rolls  => "A draw can make more rolls than --max-rolls allows."
+  :too_many_states => "There are more states than --max-states allows."
+  :too_deep        => "Calls can nest more deeply than Python allows."
+  :endless         => "A draw can enter a loop that never ends."
+}
