@@ -34,12 +34,14 @@ pub fn roll(edit dice: Rolls, function: Chance, arguments: [Value]) -> Operand {
 
 fn within(edit dice: Rolls, range: value.Range) -> Operand {
   if range.size == 0 { fail raised("ValueError for an empty range") }
-  var rolled = Operand.pending(dice.below(range.size))
-  if range.step != 1 {
-    rolled = dice.apply(:multiply, rolled, :known(:integer(range.step)))
+  index = dice.below(range.size)
+  offset = if range.step == 1 {
+    index
+  } else {
+    index.then(:with_right(:multiply, :integer(range.step)))
   }
 
-  dice.apply(:add, rolled, :known(:integer(range.start)))
+  dice.extend(offset, :with_right(:add, :integer(range.start)))
 }
 
 fn any_index(edit dice: Rolls, population: Value) -> Operand {
