@@ -40,10 +40,13 @@ pub fn Fraction.mul(self, other: Fraction) -> Fraction {
   }
 }
 
-// Returns one minus this fraction, or none if that's negative.
-pub fn Fraction.complement(self) -> Fraction? {
-  Fraction { numerator: try @denominator.checked_sub(@numerator), denominator: @denominator }
+// Returns none if the difference is negative.
+pub fn Fraction.checked_sub(self, other: Fraction) -> Fraction? {
+  whole = least_common_multiple(@denominator, other.denominator)
+  Fraction(try @share_of(whole).checked_sub(other.share_of(whole)), whole)
 }
+
+pub fn Fraction.complement(self) -> Fraction? { Fraction.one().checked_sub(self) }
 
 pub fn Fraction.reciprocal(self) -> Fraction? {
   if @is_zero() { return none }
