@@ -13,7 +13,7 @@ pub data Entry {
 }
 
 // A chance as it's written, and the true chances that it stands for.
-pub data Figure { text: Text, accepts: Interval }
+pub data Figure { text: Text, chance: Fraction, accepts: Interval }
 
 // It includes both ends.
 pub data Interval { low: Fraction, high: Fraction }
@@ -83,34 +83,33 @@ fn draws_in(row: csv.Reader, column: Str) -> Int? {
 
 fn figure_in(row: csv.Reader, column: Str) -> Figure? {
   text = try cell(row, column)
-  accepts = interval_of(text) else fail TableError {
+  figure_of(text) else fail TableError {
     line: row.line,
     message: "`{text}` isn't a chance such as 0.6%, ~1.6%, 3/500 or 1 in 200",
   }
-
-  Figure { text, accepts }
 }
 
 // No float is exactly 0.6%, so code that uses floats is always off by about 10^-16.
 fn float_error() -> Fraction { Fraction.ratio(1, 1_000_000_000_000) }
 
-fn interval_of(text: Str) -> Interval? {
+fn figure_of(text: Str) -> Figure? {
   if text.strip_prefix("~") is some(rounded) {
     (chance, last_place) = try percentage(rounded)
     if chance.complement() is none { return none }
-    return around(chance, last_place.mul(Fraction.ratio(1, 2)))
+    return around(text, chance, last_place.mul(Fraction.ratio(1, 2)))
   }
 
   chance = try (percentage(text)?.0 else ratio(text))
   rest = try chance.complement()
 
   // 0% means never and 100% means always, and nothing that's near them may pass for them.
-  is_extreme = [chance, rest].any(gap => float_error().checked_sub(gap) is not none)
-  around(chance, if is_extreme { Fraction.zero() } else { float_error() })
+  is_extreme = chance.is_at_most(float_error()) or rest.is_at_most(float_error())
+  around(text, chance, if is_extreme { Fraction.zero() } else { float_error() })
 }
 
-fn around(chance: Fraction, margin: Fraction) -> Interval {
-  Interval { low: chance.checked_sub(margin) else Fraction.zero(), high: chance.add(margin) }
+fn around(text: Str, chance: Fraction, margin: Fraction) -> Figure {
+  low = chance.checked_sub(margin) else Fraction.zero()
+  Figure { text, chance, accepts: Interval { low, high: chance.add(margin) } }
 }
 
 // Returns the chance, and what its last digit is worth.

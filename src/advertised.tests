@@ -1,5 +1,5 @@
 fn accepted(text: Str) -> Text {
-  interval = interval_of(text) else return "refused"
+  interval = figure_of(text)?.accepts else return "refused"
   "{interval.low} to {interval.high}"
 }
 

@@ -3,6 +3,7 @@ import big { Nat }
 
 // It's kept in lowest terms, so `==` compares values.
 pub type Fraction { pub readonly numerator: Nat, pub readonly denominator: Nat }
+  claim @denominator.value() > 0
 
 pub fn Fraction.new(numerator: Nat, denominator: Nat) -> Fraction {
   require not denominator.is_zero()
@@ -21,6 +22,16 @@ pub fn Fraction.zero() -> Fraction { Fraction.ratio(0, 1) }
 pub fn Fraction.one() -> Fraction { Fraction.ratio(1, 1) }
 pub fn Fraction.is_zero(self) -> Bool { @numerator.is_zero() }
 pub fn Fraction.is_one(self) -> Bool { @numerator == @denominator }
+
+pub spec fn at_most(a: Fraction, b: Fraction) -> Bool {
+  a.numerator.value() * b.denominator.value() <= b.numerator.value() * a.denominator.value()
+}
+
+pub fn Fraction.is_at_most(self, other: Fraction) -> Bool {
+  claim result == at_most(self, other)
+
+  @numerator.mul(other.denominator).compare(other.numerator.mul(@denominator)) <= 0
+}
 
 // Returns the numerator that this fraction has over `whole`, a multiple of its denominator.
 pub fn Fraction.share_of(self, whole: Nat) -> Nat { @numerator.mul(divide(whole, @denominator)) }

@@ -6,11 +6,15 @@ import ./fraction { Fraction }
 const usual_places = 4
 const most_places = 12
 
-// A small chance gets more places, so that it keeps three digits.
-pub fn format(chance: Fraction) -> Text {
-  var places = usual_places
-  while places < most_places and rounded(chance, places).units < 100 { places += 1 }
-  with_places(chance, places)
+// A chance gets more places if it needs them to keep three digits, or to differ from `apart_from`.
+pub fn format(chance: Fraction, apart_from: Fraction? = none) -> Text {
+  for places in usual_places..most_places {
+    units = rounded(chance, places).units
+    looks_alike = apart_from is some(other) and rounded(other, places).units == units
+    if units >= 100 and not looks_alike { return with_places(chance, places) }
+  }
+
+  with_places(chance, most_places)
 }
 
 fn with_places(chance: Fraction, places: Int) -> Text {

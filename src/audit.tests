@@ -1,0 +1,61 @@
+import ./compiler
+import ./draw { Limits }
+import ./syntax { Python }
+
+fn audited(body: Str, rows: Str, draws: season.DrawCount = 6) -> List<Text> {
+  entries = advertised.parse("reward,chance,average,within\n{rows}")
+  source = "from random import randint, random\ndef drop(n):\n {body}"
+  code = compiler.compile(Python.parse(source), "drop")
+  found = season.analyze(
+    code,
+    draws,
+    Limits { rolls: 4, states: 100 },
+    entries.map(entry => entry.reward),
+  )
+  findings(found, entries).map(finding => "{finding.verdict.name} {finding.text}")
+}
+
+const pity = "return ('gem', 0) if n == 2 or randint(1, 4) == 1 else (None, n + 1)"
+
+test "a true table has no findings" {
+  expect audited(pity, "gem,25%,25/64,3\n(nothing),3/4,~61%,", 3).is_empty()
+  expect audited("return 'gem' if random() < 0.006 else None, n", "gem,0.6%,0.6%,").is_empty()
+}
+
+test "each false figure is found" {
+  expect audited(pity, "gem,30%,39%,2\nruby,1%,0%,", 3) == [
+    "disagrees gem: the first draw is advertised as 30%, and is 25%",
+    "disagrees gem: the average is advertised as 39%, and is 39.0625%",
+    "disagrees gem: it's advertised within 2 draws, and a player can go 2 without it",
+    "disagrees ruby: the first draw is advertised as 1%, and is 0%",
+  ]
+  expect audited(pity, "(nothing),75%,,") == ["disagrees gem: it can drop, but isn't in the table"]
+}
+
+test "a small difference is shown with enough digits" {
+  expect audited("return 'gem' if randint(1, 10 ** 9) <= 6000001 else None, n", "gem,0.6%,,")
+    == ["disagrees gem: the first draw is advertised as 0.6%, and is 0.6000001%"]
+}
+
+test "nearly always isn't always, and nearly never isn't never" {
+  body = "return 'gem' if random() < 0.7 + 0.2 + 0.1 else 'coal', n"
+  expect audited(body, "gem,100%,,\ncoal,0%,,") == [
+    "disagrees gem: the first draw is advertised as 100%, and is >99.999999999999%",
+    "disagrees coal: the first draw is advertised as 0%, and is <0.000000000001%",
+  ]
+}
+
+test "a promise that's longer than the span isn't confirmed" {
+  expect audited(pity, "gem,,,3", 2)
+    == ["undecided gem: it's advertised within 3 draws, which is more than --draws"]
+}
+
+test "unexplored paths leave a figure undecided, unless they couldn't save it" {
+  body = "return ('gem', n) if randint(0, 1) else drop(n)"
+  expect audited(body, "gem,100%,50%,1", 1) == [
+    "undecided gem: the first draw is advertised as 100%, and is between 93.75% and 100%",
+    "disagrees gem: the average is advertised as 50%, and is between 93.75% and 100%",
+    "undecided gem: it's advertised within 1 draw, and the longest dry spell may be 1",
+    "undecided an unexplored path could give a reward that isn't in the table",
+  ]
+}

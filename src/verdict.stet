@@ -1,0 +1,41 @@
+// Decides whether one advertised figure is true.
+import ./advertised { Interval }
+import ./fraction { Fraction, at_most }
+import ./luck { Luck }
+
+// From best to worst.
+pub type Verdict = agrees | undecided | disagrees
+
+spec fn holds(interval: Interval, chance: Fraction) -> Bool {
+  at_most(interval.low, chance) and at_most(chance, interval.high)
+}
+
+// The true chance is somewhere in `possible`, depending on what the unexplored paths give.
+pub fn on_chance(accepts: Interval, possible: Interval) -> Verdict {
+  // A verdict stands whatever the true chance is.
+  claim every chance: Fraction {
+    if holds(possible, chance) and result is not :undecided {
+      holds(accepts, chance) == (result is :agrees)
+    }
+  }
+
+  // A chance that's known exactly always gets a verdict.
+  claim if possible.low == possible.high { result is not :undecided }
+
+  if accepts.low.is_at_most(possible.low) and possible.high.is_at_most(accepts.high) {
+    return :agrees
+  }
+
+  overlaps = accepts.low.is_at_most(possible.high) and possible.low.is_at_most(accepts.high)
+  if overlaps { :undecided } else { :disagrees }
+}
+
+// Judges a promise that any `within` draws in a row give the reward.
+pub fn on_dry_spell(within: Int, of: Luck, draws: Int) -> Verdict {
+  // A span that's too short to break the promise doesn't confirm it.
+  claim if result is :agrees { of.dry_spell_limit < within <= draws }
+  claim (result is :disagrees) == (of.dry_spell_found >= within)
+
+  if of.dry_spell_found >= within { return :disagrees }
+  if of.dry_spell_limit < within <= draws { :agrees } else { :undecided }
+}
