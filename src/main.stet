@@ -1,20 +1,26 @@
-// odds SOURCE --draws N
+// odds SOURCE [ADVERTISED]
 //
-// Derives the exact odds of a game's rewards from the Python source of its drop function.
+// Derives the exact odds of a game's rewards from the Python source of its drop function, and
+// compares them with the odds that players are shown.
 import cli
 import io
 import system
+import ./advertised { Entry }
+import ./audit
 import ./compiler
 import ./draw { Limits }
+import ./machine { Reward }
 import ./report
 import ./season { DrawCount, Season }
 import ./syntax { Python }
+import ./verdict { Verdict }
 
 type Limit = Int where it >= 1, "has to be at least 1"
 
 // Derives the exact odds of a game's rewards from its Python source.
 data Options {
   source: cli.File,             // the Python file
+  advertised: cli.File?,        // a CSV table of the odds that players are shown
   draws: DrawCount = 100,       // follow the counter across N draws
   function: Text = "drop",      // the function that makes one draw
   exact: Bool,                  // print fractions in place of percentages
@@ -23,7 +29,10 @@ data Options {
 }
 
 Options is cli.Cli {
-  source as "SOURCE", draws as "-n --draws", function as "-f --function NAME"
+  source as "SOURCE",
+  advertised as "ADVERTISED",
+  draws as "-n --draws",
+  function as "-f --function NAME"
 }
 
 // Why there's no report.
@@ -35,25 +44,45 @@ fn failure_in(file: cli.File, line: Int, message: Str) -> Failure {
   }
 }
 
-fn analyze(options: Options) -> Season {
-  source = io.read(options.source.path()) catch e { fail Failure { message: e.unquoted() } }
+fn unreadable(e: io.Error) -> Failure { Failure { message: e.unquoted() } }
+
+fn read_table(file: cli.File) -> List<Entry> {
+  text = io.read_text(file.path()) catch e { fail unreadable(e) }
+  advertised.parse(text) catch e { fail failure_in(file, e.line, e.message) }
+}
+
+fn analyze(options: Options, expected: [Reward]) -> Season {
+  source = io.read(options.source.path()) catch e { fail unreadable(e) }
   limits = Limits { rolls: options.max_rolls, states: options.max_states }
-  season.analyze(
-    compiler.compile(Python.parse(source), options.function),
-    options.draws,
-    limits,
-  ) catch e {
+  {
+    program = compiler.compile(Python.parse(source), options.function)
+    season.analyze(program, options.draws, limits, expected)
+  } catch e {
     fail failure_in(options.source, e.line, e.message)
   }
 }
 
+table exit_code(outcome: Verdict) -> u8 {
+  :agrees    => 0
+  :disagrees => 1
+  :undecided => 3
+}
+
 fn run(options: Options) -> u8 {
-  output = report.odds(analyze(options), if options.exact { :fractions } else { :percentages })
-  io.with_stdout(add => add(output)) catch e {
+  entries = if options.advertised is some(file) { read_table(file) } else { List<Entry>() }
+  found = analyze(options, entries.map(entry => entry.reward))
+  print(report.odds(found, if options.exact { :fractions } else { :percentages }))
+  if options.advertised is none { return 0 }
+
+  findings = audit.findings(found, entries)
+  print(report.comparison(findings))
+  exit_code(audit.overall(findings))
+}
+
+fn print(text: Str) {
+  io.with_stdout(add => add(text)) catch e {
     fail Failure { message: "the output is incomplete: {e}" }
   }
-
-  0
 }
 
 fn main() -> u8 {

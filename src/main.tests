@@ -86,3 +86,28 @@ test "what can't be analyzed gets a message and no report" with scenarios {
     expect run_command("game.py -n 0").exit_code == 2
   })
 }
+
+// Returns the exit code, and the last paragraph of the report or the error.
+fn compared(rows: Str) -> (Int, Text) {
+  write_file("shown.csv", "reward,chance,within\n{rows}")
+  ran = run_command("game.py shown.csv -n 6")
+  (ran.exit_code, ran.stderr + (ran.stdout.split_text("\n\n").last() else ""))
+}
+
+test "each verdict on the table has its exit code" with scenarios {
+  with_game(pity_at_three, () => {
+    expect compared("gem,25%,3\ncoal,1/2,") == (0, "The advertised table agrees with the code.\n")
+    expect compared("gem,30%,7\ncoal,1/2,")
+      == (
+        1,
+        """
+          The advertised table disagrees with the code.
+          WRONG   gem: the first draw is advertised as 30%, and is 25%
+          UNSURE  gem: it's advertised within 7 draws, which is more than --draws
+
+          """,
+      )
+    expect compared("gem,25%,7\ncoal,1/2,").0 == 3
+    expect compared("gem,25%,soon") == (2, "odds: shown.csv:2: `soon` isn't a number of draws\n")
+  })
+}

@@ -1,5 +1,7 @@
 // Lays out a season's odds for people to read.
+import printf
 import unicode { Align }
+import ./audit { Finding }
 import ./draw { Gap }
 import ./fraction { Fraction }
 import ./luck { Luck }
@@ -81,4 +83,19 @@ table explain(gap: Gap) -> Str {
   :too_many_states => "There are more states than --max-states allows."
   :too_deep        => "Calls can nest more deeply than Python allows."
   :endless         => "A draw can enter a loop that never ends."
+}
+
+pub fn comparison(findings: [Finding]) -> Text {
+  var text = match audit.overall(findings) {
+    :agrees => "\nThe advertised table agrees with the code.\n"
+    :undecided => "\nThe advertised table couldn't be confirmed.\n"
+    :disagrees => "\nThe advertised table disagrees with the code.\n"
+  }
+
+  for finding in findings {
+    label = if finding.verdict is :disagrees { "WRONG  " } else { "UNSURE " }
+    text.add("{label} {printf.replace_control_chars(finding.text)}\n")
+  }
+
+  text
 }
