@@ -1,12 +1,93 @@
-// Python's built-in functions.
+// Python's built-in functions, and a dict's methods.
+import ./operators
 import ./value { Range, Value, raised, too_large, unsupported }
 
-pub type Builtin = | range
+// A method takes its dict as the first argument. Python's iterators are used up as they're read,
+// and here they're lists, so the compiler allows one only where it's read once, right away.
+pub type Form = function | iterator | method
+
+pub table Builtin | form: Form {
+  abs             | :function
+  int             | :function
+  len             | :function
+  list            | :function
+  max             | :function
+  min             | :function
+  range           | :function
+  round           | :function
+  sum             | :function
+  tuple           | :function
+  enumerate       | :iterator
+  zip             | :iterator
+  get             | :method
+  items           | :method
+  keys            | :method
+  values          | :method
+}
 
 pub fn call(function: Builtin, arguments: [Value]) -> Value {
-  match function {
-    :range => :range(range(arguments))
+  match (function, arguments) {
+    (:abs, [number]) => {
+      sign = if number.order(:integer(0)) < 0 { -1 } else { 1 }
+      operators.apply(:multiply, number, :integer(sign))
+    }
+    (:int, [:float(bits)]) => whole(F64.from_bits(bits))
+    (:round, [:float(bits)]) => whole(F64.from_bits(bits).round_half_even())
+    (:int | :round, [number]) => :integer(number.to_int())
+    (:len, [collection]) => :integer(collection.size())
+    (:list, [collection]) => Value.of_items(:list, collection.items())
+    (:tuple, [collection]) => Value.of_items(:tuple, collection.items())
+    (:max, [collection]) => extreme(collection.items(), 1)
+    (:min, [collection]) => extreme(collection.items(), -1)
+    (:max, _) => extreme(arguments, 1)
+    (:min, _) => extreme(arguments, -1)
+    (:range, _) => :range(range(arguments))
+    (:sum, [collection]) => total(collection.items())
+    (:enumerate, [collection]) =>
+      Value.of_items(:list, zip([Value.range(range([:integer(collection.size())])), collection]))
+    (:zip, [_, ..]) => Value.of_items(:list, zip(arguments))
+    (:get, [:dict(dict), key]) => if dict.find(key) is some(at) {
+      dict.values[at]
+    } else {
+      :nothing
+    }
+    (:get, [:dict(dict), key, fallback]) => if dict.find(key) is some(at) {
+      dict.values[at]
+    } else {
+      fallback
+    }
+    (:keys, [:dict(dict)]) => Value.of_items(:view, dict.keys)
+    (:values, [:dict(dict)]) => Value.of_items(:view, dict.values)
+    (:items, [:dict(dict)]) =>
+      Value.of_items(:view, zip([arguments[0], Value.of_items(:list, dict.values)]))
+    else => fail unsupported("these arguments to `{function.name}`")
   }
+}
+
+fn whole(number: F64) -> Value { :integer(number.to_int() else fail too_large()) }
+
+// As in Python, the first of several equal items wins.
+fn extreme(candidates: [Value], direction: Int) -> Value {
+  var best = copy (candidates.first() else fail raised("an exception for an empty sequence"))
+  for candidate in candidates[1..] {
+    if candidate.order(best) == direction { best = candidate }
+  }
+
+  best
+}
+
+fn total(numbers: [Value]) -> Value {
+  var sum = Value.integer(0)
+  for number in numbers { sum = operators.apply(:add, sum, number) }
+  sum
+}
+
+fn zip(collections: [Value]) -> List<Value> {
+  size = collections.map(collection => collection.size()).min() else panic("there's a collection")
+  List.filled_by(
+    size,
+    at => Value.of_items(:tuple, collections.map(collection => collection.item(at))),
+  )
 }
 
 pub fn range(arguments: [Value]) -> Range {

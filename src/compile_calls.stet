@@ -8,7 +8,17 @@ fn Compiler.call(edit self, call: Call) {
     return @call_function(definition, call)
   }
 
+  if call.callee is :attribute(owner, name) and builtin_named(name, :method) is some(method) {
+    @expression(owner)
+    return @call_builtin(method, call)
+  }
+
   name = @library_name(call.callee)
+  if builtin_named(name, :function) is some(function) { return @call_builtin(function, call) }
+  if builtin_named(name, :iterator) is not none {
+    fail @refusal("`{name}` unless it's in a `for` or a `list(...)`")
+  }
+
   if name.strip_prefix("random.") is some(short) and Chance.from_name(short) is some(function) {
     return @call_chance(function, call)
   }
@@ -29,6 +39,36 @@ fn Compiler.library_name(self, callee: Expr) -> Text {
     some(_) => fail @unknown(name)
     none => if name == "random" { fail @unknown(name) } else { name }
   }
+}
+
+fn builtin_named(name: Str, form: builtins.Form) -> Builtin? {
+  function = try Builtin.from_name(name)
+  if function.form == form { function } else { none }
+}
+
+fn Compiler.call_builtin(edit self, function: Builtin, call: Call) {
+  if not call.keywords.is_empty() { fail @refusal("keywords to `{function.name}`") }
+  reads_through = function.form is :iterator
+    or (function is :list | :tuple | :sum | :min | :max and call.arguments.size == 1)
+  for argument in call.arguments {
+    if reads_through { @iterable(argument) } else { @expression(argument) }
+  }
+
+  owners = if function.form is :method { 1 } else { 0 }
+  @emit(:builtin(function, owners + call.arguments.size))
+}
+
+// Pushes something that will only be looped over, and just once.
+fn Compiler.iterable(edit self, expr: Expr) {
+  if expr is :call(call)
+      and call.callee is :variable(name)
+      and not @locals.has(name)
+      and not @meanings.has(name)
+      and builtin_named(name, :iterator) is some(function) {
+    return @call_builtin(function, call)
+  }
+
+  @expression(expr)
 }
 
 fn Compiler.call_chance(edit self, function: Chance, call: Call) {

@@ -48,7 +48,7 @@ fn Compiler.statement(edit self, statement: Statement) {
       @loop_body(Turn { again, done: @jump_forward(false) }, blocks)
     }
     :for_loop(target, items, blocks) => {
-      @expression(items)
+      @iterable(items)
       turn = @next_item()
       @assign(target)
       @loop_body(turn, blocks)

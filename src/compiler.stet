@@ -1,6 +1,7 @@
 // Turns a module's top level, and the functions that a draw can reach, into a Program.
 part compile_statements, compile_expressions, compile_calls
 
+import ./builtins { Builtin }
 import ./chance { Chance }
 import ./liveness
 import ./names { Definition, Meaning }

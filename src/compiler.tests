@@ -82,3 +82,22 @@ test "mistakes in the game's code are reported" {
   expect refusal("def roll(): pass")
     == "0: there's no plain function named `drop`. Use --function to choose from: roll"
 }
+
+test "built-in functions and a dict's methods" {
+  expect evaluated("min(3, 2, 4) + max([10, 30]) + abs(-100) + len(range(0, 9, 2))") == "137"
+  expect evaluated("int(-2.9) * 100 + round(2.5) * 10 + round(3.5)") == "-176"
+  expect evaluated(`sum({'a': 1, 'b': 2}.values()) + {}.get('c', 10)`) == "13"
+  expect evaluated(`list({'a': 1}.items())[0][0]`) == "a"
+  expect evaluated("list(enumerate(zip([1, 2, 3], (4, 5))))[-1] == (1, (2, 5)) and 'yes'") == "yes"
+}
+
+test "the game's own names hide the built-in ones" {
+  expect rewards("def max(a, b): return 'mine'\ndef drop(): return max(1, 2)") == "mine"
+  expect refusal("len = 3\ndef drop(): return len([])")
+    == "2: can't follow a call through the variable `len`"
+}
+
+test "an iterator can't be stored, since Python would use it up" {
+  expect refusal("PAIRS = zip([1], [2])\ndef drop(): pass")
+    == "1: can't follow `zip` unless it's in a `for` or a `list(...)`"
+}

@@ -81,3 +81,10 @@ test "a roll that Python would reject is reported, however unlikely" {
     message: "can't follow `random.seed`",
   }
 }
+
+test "a random float can be made whole, but not used as it is" {
+  expect first_draw("return round(random.random() * 2)")
+    == "0 2251799813685249/9007199254740992, 1 4503599627370495/9007199254740992, 2 1/4"
+  expect first_draw("return int(random.random() * 2)") == "0 1/2, 1 1/2"
+  expect first_draw("return max(random.random(), 0.5)") fails SourceError { line: 4, .. }
+}

@@ -131,6 +131,8 @@ fn Machine.execute(edit self, op: Op, program: Program) -> Stop? {
       if @frames.size >= max_call_depth { return :too_deep }
       @enter(routine, program.routines[routine].local_count, parameters)
     }
+    :builtin(function, 1) if function is :int | :round and @peek(0) is :pending(pending) =>
+      @replace(1, @rolls.extend(pending, :to_whole(function)))
     :builtin(function, count) =>
       @replace(count, :known(builtins.call(function, @settle_top(count))))
     :roll(function, count) => {

@@ -4,6 +4,7 @@
 // every copy shares what's been learned about it. When the code asks something that isn't the same
 // across the range, the roll is split in two, and each part is followed by itself. That's the only
 // way that a path ever forks, and it makes `randint(1, 1_000_000) <= 6` two paths, not a million.
+import ./builtins { Builtin }
 import ./operators
 import ./syntax { Comparison, Operator }
 import ./value { Value, unsupported }
@@ -32,6 +33,7 @@ pub type Step =
   | unit_float  // random.random() is a 53-bit roll, divided by 2^53
   | with_right(Operator, Value)
   | with_left(Value, Operator)
+  | to_whole(Builtin)            // `int` or `round`
   | bisect(Frozen<List<Value>>)  // picks an index by the running totals of some weights
 
 const unit_float_count = 1 << 53
@@ -193,6 +195,7 @@ fn Pending.value_at(self, rolled: Int) -> Value {
       :unit_float => operators.apply(:divide, found, :integer(unit_float_count))
       :with_right(operator, right) => operators.apply(operator, found, right)
       :with_left(left, operator) => operators.apply(operator, left, found)
+      :to_whole(function) => builtins.call(function, [found])
       :bisect(totals) =>
         :integer(totals[..totals.size - 1].partition_point(total => total.order(found) <= 0))
     }
