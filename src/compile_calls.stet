@@ -48,10 +48,15 @@ fn builtin_named(name: Str, form: builtins.Form) -> Builtin? {
 
 fn Compiler.call_builtin(edit self, function: Builtin, call: Call) {
   if not call.keywords.is_empty() { fail @refusal("keywords to `{function.name}`") }
-  reads_through = function.form is :iterator
-    or (function is :list | :tuple | :sum | :min | :max and call.arguments.size == 1)
+  reads_all = function is :list | :tuple | :sum | :min | :max and call.arguments.size == 1
   for argument in call.arguments {
-    if reads_through { @iterable(argument) } else { @expression(argument) }
+    if reads_all and argument is :generator(item, clauses) {
+      @comprehension(item, clauses)
+    } else if reads_all or function.form is :iterator {
+      @iterable(argument)
+    } else {
+      @expression(argument)
+    }
   }
 
   owners = if function.form is :method { 1 } else { 0 }

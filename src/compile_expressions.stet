@@ -40,6 +40,8 @@ fn Compiler.expression(edit self, expr: Expr) {
     }
     :subscript(items, index) => @operation([items, index], :subscript)
     :call(call) => @call(call)
+    :comprehension(item, clauses) => @comprehension(item, clauses)
+    :generator(_, _) => fail @refusal("a generator outside `list`, `tuple`, `sum`, `min` or `max`")
     :unsupported(source) => fail @refusal("`{source}`")
   }
 }
@@ -87,4 +89,30 @@ fn Compiler.comparisons(edit self, first: Expr, rest: [(Comparison, Expr)]) {
   @land(failures)
   @emit(:push(:boolean(false)))
   @land([end])
+}
+
+// Its variables are its own, and hide others of the same name, except in the first iterable.
+fn Compiler.comprehension(edit self, item: Expr, clauses: [Clause]) {
+  @emit(:build(:list, 0))
+  @iterable(clauses[0].items)
+  outer = copy @locals
+  for name in clauses.flat_map(clause => names.in_target(clause.target)) { @declare(name) }
+
+  var turns = List<Turn>()
+  for at, clause in clauses {
+    if at > 0 { @iterable(clause.items) }
+    turn = @next_item()
+    @assign(clause.target)
+    for condition in clause.conditions {
+      @expression(condition)
+      @emit(:jump_if(false, turn.again))
+    }
+
+    turns.push(turn)
+  }
+
+  @expression(item)
+  @emit(:append)
+  for turn in turns.reversed() { @end_turn(turn) }
+  @locals = outer
 }

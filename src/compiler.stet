@@ -6,7 +6,7 @@ import ./chance { Chance }
 import ./liveness
 import ./names { Definition, Meaning }
 import ./program { Instruction, Op, Program, Routine, Slot }
-import ./syntax { Call, Comparison, Expr, Loop, SourceError, Statement, Target }
+import ./syntax { Call, Clause, Comparison, Expr, Loop, SourceError, Statement, Target }
 import ./value { Value }
 
 // Each draw is one call of `entry`.
@@ -84,11 +84,7 @@ fn Compiler.draws(edit self, entry: Definition) {
 }
 
 fn Compiler.function_body(edit self, definition: Definition) {
-  for name in names.locals_of(definition.function) {
-    @locals[name] = @local_count
-    @local_count += 1
-  }
-
+  for name in names.locals_of(definition.function) { @declare(name) }
   @block(definition.function.body)
   @emit(:push(:nothing))
   @emit(:return_value)
@@ -130,6 +126,11 @@ fn Compiler.variable(edit self, name: Str) -> Slot {
   if @locals.get(name) is some(index) { return :local(index) }
   if @meanings.get(name) is not some(:variable) { fail @unknown(name) }
   @global(name)
+}
+
+fn Compiler.declare(edit self, name: Str) {
+  @locals[name] = @local_count
+  @local_count += 1
 }
 
 // Returns a new local, which has no name in the source.

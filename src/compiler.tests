@@ -101,3 +101,15 @@ test "an iterator can't be stored, since Python would use it up" {
   expect refusal("PAIRS = zip([1], [2])\ndef drop(): pass")
     == "1: can't follow `zip` unless it's in a `for` or a `list(...)`"
 }
+
+test "a comprehension has its own variables" {
+  expect rewards(
+    "def drop():\n x = [1, 2, 3]\n y = [x * 10 for x in x if x != 2]\n return sum(x + y)"
+  ) == "46"
+  expect evaluated("sum(a * b for a in range(4) for b in range(a))") == "11"
+}
+
+test "a generator isn't followed where Python might leave part of it unrun" {
+  expect refusal("def drop():\n for x in (y for y in [1]): break")
+    == "2: can't follow a generator outside `list`, `tuple`, `sum`, `min` or `max`"
+}

@@ -88,3 +88,8 @@ test "a random float can be made whole, but not used as it is" {
   expect first_draw("return int(random.random() * 2)") == "0 1/2, 1 1/2"
   expect first_draw("return max(random.random(), 0.5)") fails SourceError { line: 4, .. }
 }
+
+test "a comprehension rolls for each item, and a repeated list doesn't" {
+  expect first_draw("return sum([randint(0, 1) for _ in range(2)])") == "0 1/4, 1 1/2, 2 1/4"
+  expect first_draw("return sum([randint(0, 1)] * 2)") == "0 1/2, 2 1/2"
+}

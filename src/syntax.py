@@ -5,7 +5,7 @@ import textwrap
 import warnings
 
 from stet import (
-    Action, Arm, Call, Comparison, Constant, Expr, Function, Loop, Operator, SourceError, Statement, Target,
+    Action, Arm, Call, Clause, Comparison, Constant, Expr, Function, Loop, Operator, SourceError, Statement, Target,
 )
 
 # The compiler's advice on the game's style is no part of our report.
@@ -172,7 +172,15 @@ def expression(node):
         case ast.Call(callee, arguments, keywords) if all(each.arg for each in keywords):
             named = [(each.arg, expression(each.value)) for each in keywords]
             return Expr.call(Call(expression(callee), expressions(arguments), named))
+        case ast.ListComp(item, clauses):
+            return Expr.comprehension(expression(item), [clause(each) for each in clauses])
+        case ast.GeneratorExp(item, clauses) if not any(each.is_async for each in clauses):
+            return Expr.generator(expression(item), [clause(each) for each in clauses])
     return Expr.unsupported(excerpt(node))
+
+
+def clause(node):
+    return Clause(target(node.target), expression(node.iter), expressions(node.ifs))
 
 
 def expressions(nodes):

@@ -54,9 +54,12 @@ pub type Expr =
   | conditional(Expr, Expr, Expr)  // the condition comes first
   | subscript(Expr, Expr)
   | call(Call)
+  | comprehension(Expr, List<Clause>)
+  | generator(Expr, List<Clause>)
   | unsupported(Text)
 
 pub type Constant = nothing | boolean(Bool) | integer(Int) | float(F64) | text(Text)
+pub data Clause { target: Target, items: Expr, conditions: List<Expr> }
 pub data Call { callee: Expr, arguments: List<Expr>, keywords: List<(Text, Expr)> }
 
 pub table Operator | symbol: Str {
