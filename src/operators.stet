@@ -9,10 +9,10 @@ pub fn apply(operator: Operator, left: Value, right: Value) -> Value {
   }
 
   match (operator, left, right) {
-    (:add, :text(a), :text(b)) => Value.of_text(a.value + b.value)
+    (:add, :text(a), :text(b)) => Value.of_text("{a}{b}")
     (:add, :sequence(kind, a), :sequence(other_kind, b))
         if kind == other_kind and kind is not :view => {
-      Value.of_items(kind, a.value + b.value)
+      Value.of_items(kind, copy a.value + b.value)
     }
     (:multiply, :sequence(kind, items), :integer(count))
           | (:multiply, :integer(count), :sequence(kind, items)) if kind is not :view => {
