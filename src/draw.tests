@@ -93,3 +93,9 @@ test "a comprehension rolls for each item, and a repeated list doesn't" {
   expect first_draw("return sum([randint(0, 1) for _ in range(2)])") == "0 1/4, 1 1/2, 2 1/4"
   expect first_draw("return sum([randint(0, 1)] * 2)") == "0 1/2, 2 1/2"
 }
+
+test "recursive rerolls merge, whichever line makes them" {
+  body = "r = randint(1, 4)\nif r == 1: return drop()\nreturn drop() if r == 2 else 'gem'"
+  expect first_draw(body, Limits { rolls: 20, states: 100 })
+    == "(too_many_rolls) 1/1048576, gem 1048575/1048576"
+}

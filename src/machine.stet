@@ -14,7 +14,8 @@ pub type Machine {
   rolls: Rolls = Rolls(),
 }
 
-data Frame { routine: Int, at: Int, base: Int }
+// `depth` counts Python's frames, including those that tail calls have replaced.
+data Frame { routine: Int, at: Int, base: Int, depth: Int }
 
 // A draw gives a named reward, or None.
 pub type Reward = named(Text) | nothing
@@ -37,7 +38,7 @@ const max_call_depth = 1000
 pub fn Machine.new(program: Program) -> Machine {
   Machine {
     cells: List<Operand?>.filled(program.global_count + program.routines[0].local_count, none),
-    frames: [Frame { routine: 0, at: 0, base: program.global_count }],
+    frames: [Frame { routine: 0, at: 0, base: program.global_count, depth: 1 }],
   }
 }
 
@@ -128,8 +129,8 @@ fn Machine.execute(edit self, op: Op, program: Program) -> Stop? {
       @drop(1)
     }
     :call(routine, parameters) => {
-      if @frames.size >= max_call_depth { return :too_deep }
-      @enter(routine, program.routines[routine].local_count, parameters)
+      if @frame().depth >= max_call_depth { return :too_deep }
+      @enter(program, routine, parameters)
     }
     :builtin(function, 1) if function is :int | :round and @peek(0) is :pending(pending) =>
       @replace(1, @rolls.extend(pending, :to_whole(function)))
@@ -151,12 +152,21 @@ fn Machine.execute(edit self, op: Op, program: Program) -> Stop? {
   none
 }
 
-fn Machine.enter(edit self, routine: Int, local_count: Int, parameters: [Int]) {
-  base = @cells.size - parameters.size
-  arguments = @cells.split_off(base)
-  @cells.grow_by(local_count, none)
+fn Machine.enter(edit self, program: Program, routine: Int, parameters: [Int]) {
+  caller = @frame()
+  arguments = @cells.split_off(@cells.size - parameters.size)
+
+  // A tail call replaces its caller. Otherwise, with `return drop()` in two places, each order of
+  // rerolls would have its own stack, and none would merge.
+  if program.routines[caller.routine].only_returns_from(caller.at) {
+    @cells.truncate(caller.base)
+    _ = @frames.pop()
+  }
+
+  base = @cells.size
+  @cells.grow_by(program.routines[routine].local_count, none)
   for at, parameter in parameters { @cells[base + parameter] = arguments[at] }
-  @frames.push(Frame { routine, at: 0, base })
+  @frames.push(Frame { routine, at: 0, base, depth: caller.depth + 1 })
 }
 
 fn Machine.award(edit self, counters: Int) -> Reward {

@@ -27,7 +27,7 @@ test "arguments go to their own parameters" {
 
 test "an endless loop pauses, and an endless recursion stops" {
   expect first_stop([[:jump(0)]]) == :paused
-  code = assemble([[:call(0, [])]])
+  code = assemble([[:call(0, []), :pop]])
   var machine = Machine(code)
   for _ in 0..4 { expect machine.run(code) == :paused }
   expect machine.run(code) == :too_deep

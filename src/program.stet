@@ -14,6 +14,14 @@ pub data Routine {
   live: List<Set<Int>>,  // the locals that may still be read, before each instruction
 }
 
+pub fn Routine.only_returns_from(self, at: Int) -> Bool {
+  match @code[at].op {
+    :return_value => true
+    :jump(target) => target > at and @only_returns_from(target)
+    else => false
+  }
+}
+
 pub data Instruction { line: Int, op: Op }
 
 pub type Slot = global(Int) | local(Int)
