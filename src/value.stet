@@ -193,6 +193,11 @@ pub fn Value.order(self, other: Value) -> Int {
 pub fn Value.contains(self, part: Value) -> Bool {
   if self is :text(text) and part is :text(piece) { return text.contains(piece) }
   if self is :dict(dict) { return dict.find(part) is not none }
+  if self is :range(range) and part.as_int() is some(number) {
+    distance = i128(number) - range.start
+    return distance % range.step == 0 and 0 <= distance / range.step < range.size
+  }
+
   position_of(@items(), part) is not none
 }
 

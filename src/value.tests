@@ -22,3 +22,9 @@ test "tuples are ordered by their first difference, and never equal a list" {
 test "an int that no float equals isn't rounded to one" {
   expect Value.integer((1 << 53) + 1).equals(Value.of_float(9007199254740992.0)) fails too_large()
 }
+
+test "a range has just its items" (start: i8, step: i8, size: u8, number: i16) {
+  range = Value.range(Range { start, step: if step == 0 { 1 } else { step }, size })
+  wanted = Value.integer(each(Int(number), Int(start), Int(start) + Int(size) * step))
+  expect range.contains(wanted) == range.items().has(wanted)
+}
