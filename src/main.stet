@@ -15,7 +15,7 @@ import ./season { DrawCount, Season }
 import ./syntax { Python }
 import ./verdict { Verdict }
 
-type Limit = Int where it >= 1, "has to be at least 1"
+type Limit = Int where 1 <= it
 
 // Derives the exact odds of a game's rewards from its Python source.
 data Options {

@@ -7,7 +7,7 @@ import ./machine { Machine, Reward }
 import ./odds
 import ./program { Program }
 
-pub type DrawCount = Size where it >= 1, "has to be at least 1"
+pub type DrawCount = Int where 1 <= it <= Size.max_items()
 
 pub data Season {
   draws: DrawCount,

@@ -11,6 +11,9 @@ from stet import (
 # The compiler's advice on the game's style is no part of our report.
 warnings.simplefilter("ignore")
 
+# A result that's nested much more deeply than this can't be passed back.
+MAX_DEPTH = 240
+
 OPERATORS = {
     ast.Add: Operator.add,
     ast.Sub: Operator.subtract,
@@ -41,13 +44,29 @@ def parse(source):
 
         # Some errors, such as a `break` outside a loop, are only found by compiling.
         compile(source, "<game>", "exec", dont_inherit=True)
-        return block(module.body)
+        statements = block(module.body)
+        if depth(statements) > MAX_DEPTH:
+            raise RecursionError
+        return statements
     except SyntaxError as error:
         raise SourceError(error.lineno or 0, f"this isn't valid Python: {error.msg}")
     except ValueError as error:
         raise SourceError(0, f"this isn't valid Python: {error}")
     except (RecursionError, MemoryError):
         raise SourceError(0, "the code is nested too deeply to read")
+
+
+def depth(tree):
+    levels, level = 0, [tree]
+    while level:
+        levels, level = levels + 1, [part for each in level for part in parts(each)]
+    return levels
+
+
+def parts(tree):
+    if isinstance(tree, (list, tuple)):
+        return tree
+    return [getattr(tree, name) for name in getattr(tree, "__match_args__", ())]
 
 
 def excerpt(node):

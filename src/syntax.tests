@@ -34,3 +34,16 @@ test "code that Python rejects is refused" {
   expect Python.parse([0]) fails SourceError { .. }
   expect Python.parse("x = 1" + " + 1".repeat(100_000)) fails SourceError { .. }
 }
+
+test "code of any depth is either read or refused" {
+  (opening, closing) =
+    each(("1 + ", ""), ("[", "]"), ("f(k=", ")"), ("1 if a else ", ""), ("[0 for a in b if ", "]"))
+  for depth in 10..400 by 10 {
+    statements = Python.parse(opening.repeat(depth) + "1" + closing.repeat(depth)) catch _ {
+      expect depth > 40
+      continue
+    }
+
+    expect statements.size == 1
+  }
+}
