@@ -13,3 +13,16 @@
 5. The advertised table is said to agree only if it does, whatever the unexplored paths hold.
 6. The odds are those of the code as Python would run it. Code that can't be followed is refused, and never guessed at.
 7. The game's code is only read, and never run.
+
+## Other rules
+- An exact figure in the table may be off by 10^-12, since no float is exactly 0.6%. 0% and 100%, and figures that close to them, have to match exactly.
+- A table is never confirmed while any path is unexplored, since that path could give an unlisted reward.
+- Once a draw is unexplored, so is every later draw on that path.
+- A table's unknown column, repeated reward or row with no figures is an error. A chance needs its `%`, since 0.6 could mean 60%.
+- A draw that gives None is called `(nothing)`, in the report and in the table, and needn't be listed. The int 5 and the string "5" are the same reward.
+- Rewards are listed rarest first. One that's advertised is listed even if it never drops.
+- Rolls are taken to be fair and independent. Whole weights for `random.choices` are exact ratios, though CPython's own odds can differ from those by about 2^-53. Float weights are rounded as CPython rounds them.
+- `sum` adds floats from left to right, as Python 3.11 does. Later versions can differ in the last digit.
+- The top level runs once before the first draw, so a roll there, or in a default argument, is stored for the whole run. An `if __name__ == "__main__":` block is left out.
+- Importing another module is taken to change nothing in this one, and nothing but the drop function changes the counters between draws.
+- Calls that nest 1,000 deep, and loops that can't end, count as unexplored.
