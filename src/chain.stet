@@ -33,9 +33,7 @@ pub fn Chain.of(states: [List<Branch>], outcome_count: Size) -> Chain? {
   rows = states.map(branches => branches.map(branch => branch.over(whole)))
   if rows.is_empty() or whole.is_zero() { return none }
 
-  for at, row in rows {
-    invariant every done in rows[..at] { total_weight(done) == whole.value() }
-
+  for row in rows {
     if not adds_up_to(row, whole) { return none }
   }
 

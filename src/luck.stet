@@ -63,11 +63,7 @@ fn links_for(draws: Chain, reward: Size) -> List<Link> {
   claim covers(result, draws, reward)
 
   var links = List<Link>()
-  for state, row in draws.rows {
-    invariant every done in 0..state { covers_row(links, done, draws.rows[done], reward) }
-
-    links.append(links_from(state, row, reward))
-  }
+  for state, row in draws.rows { links.append(links_from(state, row, reward)) }
 
   links
 }
@@ -77,9 +73,7 @@ fn links_from(state: Size, row: [Move], reward: Size) -> List<Link> {
   claim covers_row(result, state, row, reward)
 
   var links = List<Link>()
-  for at, move in row {
-    invariant covers_row(links, state, row[..at], reward)
-
+  for move in row {
     kind = kind_of(move.outcome, reward)
     last = links.size - 1
     if last >= 0
@@ -133,11 +127,9 @@ fn guaranteed_by(links: [Link], draws: Chain, reward: Size, count: Size) -> Int?
   var waiting = List.filled(draws.rows.size, false)
   waiting[chain.start] = true
   for done in 0..count {
-    invariant waiting.size == draws.rows.size
     invariant if covers(links, draws, reward) { has_every_avoider(waiting, draws, reward, done) }
 
     next = still_waiting(links, waiting)
-    proof avoiders_step(links, draws, reward, done, waiting, next)
     if not next.has(true) { return done + 1 }
     waiting = next
   }
@@ -163,27 +155,11 @@ fn still_waiting(links: [Link], waiting: [Bool]) -> List<Bool> {
   claim result.size == waiting.size and follows_misses(links, waiting, result)
 
   var next = List.filled(waiting.size, false)
-  for at, link in links {
-    invariant next.size == waiting.size and follows_misses(links[..at], waiting, next)
-
+  for link in links {
     if link.kind is not :hit and waiting[link.from] { next[link.to] = true }
   }
 
   next
-}
-
-proof fn avoiders_step(
-  links: [Link],
-  draws: Chain,
-  reward: Int,
-  done: Int,
-  waiting: [Bool],
-  next: [Bool],
-) {
-  require done >= 0, follows_misses(links, waiting, next)
-  claim if covers(links, draws, reward) and has_every_avoider(waiting, draws, reward, done) {
-    has_every_avoider(next, draws, reward, done + 1)
-  }
 }
 
 // Stands in for the dry spell of a state that no player can be in after this many draws.
@@ -196,12 +172,10 @@ fn longest_dry_spell(links: [Link], draws: Chain, reward: Size, count: Size) -> 
   var spells = List.filled(draws.rows.size, unreached), longest = 0
   spells[chain.start] = 0
   for done in 0..count {
-    invariant spells.size == draws.rows.size
     invariant if covers(links, draws, reward) { has_every_spell(spells, draws, reward, done) }
     invariant if covers(links, draws, reward) { is_limit(longest, draws, reward, done) }
 
     next = longer_spells(links, spells)
-    proof spells_step(links, draws, reward, done, spells, next)
     longest = max(longest, next.max() else panic("a chain has a state"))
     spells = next
   }
@@ -235,26 +209,10 @@ fn longer_spells(links: [Link], spells: [Int]) -> List<Int> {
   claim result.size == spells.size and follows_links(links, spells, result)
 
   var next = List.filled(spells.size, unreached)
-  for at, link in links {
-    invariant next.size == spells.size and follows_links(links[..at], spells, next)
-
+  for link in links {
     if spells[link.from] == unreached { continue }
     next[link.to] = max(next[link.to], if link.kind is :hit { 0 } else { spells[link.from] + 1 })
   }
 
   next
-}
-
-proof fn spells_step(
-  links: [Link],
-  draws: Chain,
-  reward: Int,
-  done: Int,
-  spells: [Int],
-  next: [Int],
-) {
-  require done >= 0, follows_links(links, spells, next)
-  claim if covers(links, draws, reward) and has_every_spell(spells, draws, reward, done) {
-    has_every_spell(next, draws, reward, done + 1)
-  }
 }

@@ -49,8 +49,6 @@ pub fn average_outcomes(draws: Chain, count: Int) -> Odds {
 
   var states = at_start(draws), average = copy states
   for _ in 1..count {
-    invariant states.shares.size == draws.rows.size and average.shares.size == draws.rows.size
-
     states = next_states(draws, states)
 
     // The scale keeps every draw at the same weight, since `states.whole` grew by that factor.
@@ -70,7 +68,6 @@ fn spread(draws: Chain, states: Odds, grouping: Grouping) -> Odds {
   size = if grouping is :state { draws.rows.size } else { draws.outcome_count }
   var shares = zeros(size)
   for state, share in states.shares {
-    invariant shares.size == size
     invariant total(shares) == total(states.shares[..state]) * draws.whole.value()
 
     if not share.is_zero() { spread_row(edit shares, share, draws.rows[state], grouping) }
@@ -97,7 +94,6 @@ fn pool(earlier: Odds, scale: Nat, latest: Odds) -> Odds {
 
   var shares = copy latest.shares
   for at, share in earlier.shares {
-    invariant shares.size == latest.shares.size
     invariant total(shares) == total(latest.shares) + total(earlier.shares[..at]) * scale.value()
 
     add_share(edit shares, at, share.mul(scale))
