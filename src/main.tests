@@ -14,7 +14,9 @@ fn with_game(source: Str, scene: fn()) {
   scenarios.run(main, autostart: false, files: [("game.py", source)], scene)
 }
 
-fn printed(text: Str) -> CommandResult { CommandResult { stdout: "{text}\n" } }
+fn printed(text: Str, exit_code: u8 = 0) -> CommandResult {
+  CommandResult { exit_code, stdout: "{text}\n" }
+}
 
 fn refused(message: Str) -> CommandResult {
   CommandResult { exit_code: 2, stderr: "odds: {message}\n" }
@@ -109,5 +111,51 @@ test "each verdict on the table has its exit code" with scenarios {
       )
     expect compared("gem,25%,7\ncoal,1/2,").0 == 3
     expect compared("gem,25%,soon") == (2, "odds: shown.csv:2: `soon` isn't a number of draws\n")
+  })
+}
+
+// The forced gem doesn't reset the count, so the player who gets it never has a guarantee again.
+const pity_only_once = """
+  import random
+
+  def drop(misses):
+      if misses == 89:
+          return "gem", misses + 1
+      if random.randint(1, 1000) <= 6:
+          return "gem", 0
+      return "coal", misses + 1
+  """
+
+test "a guarantee that works only once isn't passed as true" with scenarios {
+  with_game(pity_only_once, () => {
+    write_file("table.csv", "reward,chance,within\ngem,0.6%,90\ncoal,99.4%,\n")
+    expect run_command("game.py table.csv") == printed(
+      text: """
+        Odds over 100 draws
+
+        Reward        First draw    Average  At least once  Longest dry spell  Guaranteed
+        gem                 0.6%   ~1.2167%           100%                 89  by draw 90
+        coal               99.4%  ~98.7833%      >99.9999%                100  no
+        (unexplored)          0%         0%
+
+        The advertised table couldn't be confirmed.
+        UNSURE  gem: it's advertised within 90 draws, which needs --draws 180 or more to confirm
+        """,
+      exit_code: 3,
+    )
+    expect run_command("game.py table.csv --draws 180") == printed(
+      text: """
+        Odds over 180 draws
+
+        Reward        First draw    Average  At least once  Longest dry spell  Guaranteed
+        gem                 0.6%   ~1.0966%           100%                 90  by draw 90
+        coal               99.4%  ~98.9034%      >99.9999%                180  no
+        (unexplored)          0%         0%
+
+        The advertised table disagrees with the code.
+        WRONG   gem: it's advertised within 90 draws, and a player can go 90 without it
+        """,
+      exit_code: 1,
+    )
   })
 }
