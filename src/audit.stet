@@ -7,10 +7,27 @@ import ./verdict { Verdict }
 
 pub data Finding { verdict: Verdict, text: Text }
 
+// A promise is never passed on a run of fewer than twice its draws, and one that's known to be
+// broken is reported as wrong, however short the run is.
+spec fn answers_promises(all: [Finding], found: Season, entries: [Entry]) -> Bool {
+  every entry in entries {
+    if entry.within is some(within)
+        and found.rewards.first_where(of => of.reward == entry.reward) is some(of) {
+      (2 * within <= found.draws or any finding in all { finding.verdict is not :agrees })
+        and (of.luck.dry_spell_found < within
+          or any finding in all { finding.verdict is :disagrees })
+    }
+  }
+}
+
 // Returns what doesn't agree. The season has to list each of the table's rewards.
 pub fn findings(found: Season, entries: [Entry]) -> List<Finding> {
+  claim answers_promises(result, found, entries)
+
   var all = List<Finding>()
-  for entry in entries {
+  for at, entry in entries {
+    invariant answers_promises(all, found, entries[..at])
+
     of = found.rewards.first_where(of => of.reward == entry.reward)
       else panic("the season lists it")
     name = entry.reward.label()
@@ -35,6 +52,8 @@ pub fn findings(found: Season, entries: [Entry]) -> List<Finding> {
   }
 
   for of in found.rewards {
+    invariant answers_promises(all, found, entries)
+
     if of.reward is :named(name) and not entries.any(entry => entry.reward == of.reward) {
       all.push(Finding { verdict: :disagrees, text: "{name}: it can drop, but isn't in the table" })
     }
@@ -51,6 +70,9 @@ pub fn findings(found: Season, entries: [Entry]) -> List<Finding> {
 }
 
 pub fn overall(all: [Finding]) -> Verdict {
+  claim (result is :agrees) == every finding in all { finding.verdict is :agrees }
+  claim (result is :disagrees) == any finding in all { finding.verdict is :disagrees }
+
   all.max_by(finding => Int(finding.verdict))?.verdict else :agrees
 }
 

@@ -59,3 +59,25 @@ test "unexplored paths leave a figure undecided, unless they couldn't save it" {
     "undecided an unexplored path could give a reward that isn't in the table",
   ]
 }
+
+test "a promise that's confirmed is still kept in a far longer run, however the count is reset" {
+  resets: List<Text> = ["0", "1", "-2", "n", "n + 1"]
+  source = """
+    from random import randint
+    def drop(n):
+      if n {each("==", ">=")} {each(0..4)}: return 'gem', {each(resets)}
+      if randint(1, 4) == 1: return 'gem', {each(resets)}
+      return None, n + 1
+    """
+  code = compiler.compile(Python.parse(source), "drop")
+  limits = Limits { rolls: 4, states: 1000 }
+  for draws in 1..=12 {
+    found = season.analyze(code, draws, limits)
+    for within in 1..=6 {
+      entries = advertised.parse("reward,within\ngem,{within}")
+      if overall(findings(found, entries)) is :agrees {
+        expect findings(season.analyze(code, 40, limits), entries).is_empty()
+      }
+    }
+  }
+}

@@ -32,8 +32,15 @@ pub fn on_chance(accepts: Interval, possible: Interval) -> Verdict {
 
 // Judges a promise that any `within` draws in a row give the reward.
 pub fn on_dry_spell(within: Int, of: Luck, draws: Int) -> Verdict {
-  // A span that's too short to break the promise doesn't confirm it.
-  claim if result is :agrees { of.dry_spell_limit < within <= draws }
+  // A run shorter than twice the promise may not show what follows the first guaranteed reward.
+  claim if result is :agrees { of.dry_spell_limit < within and 2 * within <= draws }
+
+  // A promise that's kept through such a run is confirmed.
+  claim if of.dry_spell_found <= of.dry_spell_limit < within and 2 * within <= draws {
+    result is :agrees
+  }
+
+  // A broken one is wrong, however short the run is.
   claim (result is :disagrees) == (of.dry_spell_found >= within)
 
   if of.dry_spell_found >= within { return :disagrees }
