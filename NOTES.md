@@ -13,10 +13,13 @@
 5. The advertised table is said to agree only if it does, whatever the unexplored paths hold.
 6. The odds are those of the code as Python would run it. Code that can't be followed is refused, and never guessed at.
 7. The game's code is only read, and never run.
+8. A `within` is never confirmed on a run of fewer than twice its draws.
+9. A promise that a path through the run breaks is always reported as WRONG.
 
 ## Other rules
 - An exact figure in the table may be off by 10^-12, since no float is exactly 0.6%. 0% and 100%, and figures that close to them, have to match exactly.
 - A table is never confirmed while any path is unexplored, since that path could give an unlisted reward.
+- An unexplored draw isn't known to miss, so a `within` that only such draws could break is UNSURE, and not WRONG.
 - Once a draw is unexplored, so is every later draw on that path.
 - A table's unknown column, repeated reward or row with no figures is an error. A chance needs its `%`, since 0.6 could mean 60%.
 - A draw that gives None is called `(nothing)`, in the report and in the table, and needn't be listed. The int 5 and the string "5" are the same reward.

@@ -56,12 +56,14 @@ It's a CSV file with a `reward` column and any of these. An empty cell isn't che
 
 Write a chance as `0.6%`, `3/500` or `1 in 200` if it's exact, and as `~1.6%` if it's been rounded to those digits. A reward that can drop has to be listed.
 
+A `within` is confirmed only if the run has at least twice that many draws, so `within` 90 needs `--draws 180` or more. On a shorter run it's UNSURE, unless a path through the run breaks it, which is WRONG however short the run is. That catches a guarantee that works only once, but no run can show what happens after its end: **a flaw that first shows after the last draw isn't seen.**
+
 ## What's proved, and what isn't
 The code is first turned into a table of what one draw does from each state of the counters. Given that table, it's **proved** that:
 - The chances of the rewards and the unexplored remainder add up to exactly one, on the first draw and on average over any number of draws.
 - If a reward is guaranteed by some draw, no path avoids it that long. An unexplored path counts as avoiding it.
 - No path has a longer dry spell than the one that's reported, or the upper end if it's a range.
-- A figure is judged right or wrong only if that holds for every chance in the range that the unexplored paths leave open. A `within` is confirmed only if no path through the run breaks it, and the run is long enough to tell.
+- A figure is judged right or wrong only if that holds for every chance in the range that the unexplored paths leave open. A `within` is confirmed only if no path through the run breaks it, and the run has at least twice that many draws.
 
 It's **checked on every run** that each state's chances in that table add up to one.
 

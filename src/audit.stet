@@ -89,10 +89,11 @@ fn on_figure(subject: Str, figure: Figure, explored: Fraction, unexplored: Fract
 
 fn on_promise(within: Int, of: RewardOdds, draws: Int) -> Finding {
   judged = verdict.on_dry_spell(within, of.luck, draws)
+  needed = verdict.draws_to_confirm(within)
   reason = if judged is :disagrees {
     "and a player can go {of.luck.dry_spell_found} without it"
-  } else if within > draws {
-    "which is more than --draws"
+  } else if draws < needed {
+    "which needs --draws {needed} or more to confirm"
   } else {
     "and the longest dry spell may be {of.luck.dry_spell_limit}"
   }

@@ -18,7 +18,8 @@ fn audited(body: Str, rows: Str, draws: season.DrawCount = 6) -> List<Text> {
 const pity = "return ('gem', 0) if n == 2 or randint(1, 4) == 1 else (None, n + 1)"
 
 test "a true table has no findings" {
-  expect audited(pity, "gem,25%,25/64,3\n(nothing),3/4,~61%,", 3).is_empty()
+  expect audited(pity, "gem,25%,25/64,\n(nothing),3/4,~61%,", 3).is_empty()
+  expect audited(pity, "gem,25%,,3", 6).is_empty()
   expect audited("return 'gem' if random() < 0.006 else None, n", "gem,0.6%,0.6%,").is_empty()
 }
 
@@ -45,9 +46,16 @@ test "nearly always isn't always, and nearly never isn't never" {
   ]
 }
 
-test "a promise that's longer than the span isn't confirmed" {
-  expect audited(pity, "gem,,,3", 2)
-    == ["undecided gem: it's advertised within 3 draws, which is more than --draws"]
+test "a promise that's longer than half the span isn't confirmed" {
+  expect audited(pity, "gem,,,3", each(1..6))
+    == ["undecided gem: it's advertised within 3 draws, which needs --draws 6 or more to confirm"]
+}
+
+test "the longest promise that a table can hold is doubled without overflow" {
+  expect audited(pity, "gem,,,{Int.max_value()}") == [
+    "undecided gem: it's advertised within 9,223,372,036,854,775,807 draws, "
+      + "which needs --draws 18446744073709551614 or more to confirm",
+  ]
 }
 
 test "unexplored paths leave a figure undecided, unless they couldn't save it" {
@@ -55,7 +63,11 @@ test "unexplored paths leave a figure undecided, unless they couldn't save it" {
   expect audited(body, "gem,100%,50%,1", 1) == [
     "undecided gem: the first draw is advertised as 100%, and is between 93.75% and 100%",
     "disagrees gem: the average is advertised as 50%, and is between 93.75% and 100%",
-    "undecided gem: it's advertised within 1 draw, and the longest dry spell may be 1",
+    "undecided gem: it's advertised within 1 draw, which needs --draws 2 or more to confirm",
+    "undecided an unexplored path could give a reward that isn't in the table",
+  ]
+  expect audited(body, "gem,,,1", 2) == [
+    "undecided gem: it's advertised within 1 draw, and the longest dry spell may be 2",
     "undecided an unexplored path could give a reward that isn't in the table",
   ]
 }

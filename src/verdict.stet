@@ -30,6 +30,9 @@ pub fn on_chance(accepts: Interval, possible: Interval) -> Verdict {
   if overlaps { :undecided } else { :disagrees }
 }
 
+// Returns the shortest run that can confirm a promise. A table can make this too large for an Int.
+pub fn draws_to_confirm(within: Int) -> i128 { 2 * i128(within) }
+
 // Judges a promise that any `within` draws in a row give the reward.
 pub fn on_dry_spell(within: Int, of: Luck, draws: Int) -> Verdict {
   // A run shorter than twice the promise may not show what follows the first guaranteed reward.
@@ -44,5 +47,6 @@ pub fn on_dry_spell(within: Int, of: Luck, draws: Int) -> Verdict {
   claim (result is :disagrees) == (of.dry_spell_found >= within)
 
   if of.dry_spell_found >= within { return :disagrees }
-  if of.dry_spell_limit < within <= draws { :agrees } else { :undecided }
+  if draws < draws_to_confirm(within) { return :undecided }
+  if of.dry_spell_limit < within { :agrees } else { :undecided }
 }
