@@ -1,9 +1,7 @@
 # Notes
 
 ## Open questions about the spec
-- **Does a reroll loop with no limit spoil a guarantee?** A path that rerolls forever has no chance, but it is a path, and it avoids every reward. We keep to the spec's word: such code gets "almost surely by draw N", and never "guaranteed". An advertised limit on dry spells still counts as kept, since no run of finished draws breaks it.
-- **Which chance does an advertised figure mean?** The spec doesn't say. The table has a column for each reading: the first draw, and the average over all the draws.
-- **Is `random.random()` a discrete choice?** We take it as what it is in CPython, one of 2^53 equally likely floats, since so much drop code uses it.
+None.
 
 ## Rules that must always hold
 1. The chances of the rewards and the unexplored remainder add up to exactly one.
@@ -17,6 +15,8 @@
 9. A promise that a path through the run breaks is always reported as WRONG.
 
 ## Other rules
+- A path that rerolls forever has no chance, but it avoids every reward, so code with an unlimited reroll loop gets "almost surely by draw N", and never "guaranteed". Such a path doesn't break a `within`, since it has no run of finished draws that does.
+- `random.random()` is one of 2^53 equally likely floats, as it is in CPython.
 - An exact figure in the table may be off by 10^-12, since no float is exactly 0.6%. 0% and 100%, and figures that close to them, have to match exactly.
 - A table is never confirmed while any path is unexplored, since that path could give an unlisted reward.
 - An unexplored draw isn't known to miss, so a `within` that only such draws could break is UNSURE, and not WRONG.
