@@ -63,8 +63,9 @@ The code is first turned into a table of what one draw does from each state of t
 - The chances of the rewards and the unexplored remainder add up to exactly one, on the first draw and on average over any number of draws.
 - If a reward is guaranteed by some draw, no path avoids it that long. An unexplored path counts as avoiding it.
 - No path has a longer dry spell than the one that's reported, or the upper end if it's a range.
-- A figure is judged right or wrong only if that holds for every chance in the range that the unexplored paths leave open. A `within` is confirmed only if no path through the run breaks it, and the run has at least twice that many draws.
+- A figure is judged right or wrong only if that holds for every chance in the range that the unexplored paths leave open.
+- A `within` is confirmed only if no path through the run breaks it, and the run has at least twice that many draws. One that an explored path breaks is judged wrong, however short the run is.
 
 It's **checked on every run** that each state's chances in that table add up to one.
 
-The rest is **only tested**. That's building the table, which includes reading Python, keeping a stored roll apart from a new one, and finding and solving reroll loops. It's also that each chance is the right one, that the dry spell can really happen, reducing fractions, reading the CSV, working out the ranges that are compared, and printing. test/against_python.py has Python run generated drop functions down every path, and compares each figure exactly.
+The rest is **only tested**. That's building the table, which includes reading Python, keeping a stored roll apart from a new one, and finding and solving reroll loops. It's also that each chance is the right one, that the dry spell can really happen, reducing fractions, reading the CSV, working out the ranges that are compared, handing each reward's figures to the comparison, and printing. test/against_python.py has Python run generated drop functions down every path, and compares each figure exactly.

@@ -29,8 +29,24 @@ pub fn of_reward(draws: Chain, reward: Size, count: Size) -> Luck {
     }
   }
 
+  // No dry spell on an explored path is overlooked.
+  claim every path: [Move] {
+    if is_path(draws, path) and path.size <= count and avoids(path, chain.unexplored) {
+      dry_spell(path, reward) <= result.dry_spell_found
+    }
+  }
+
   links = links_for(draws, reward)
   explored = links.filter(link => link.kind is not :unexplored)
+  prove every path: [Move] {
+    if is_path(draws, path) {
+      is_linked(links, path, reward)
+        and (is_linked(explored, path, reward) or not avoids(path, chain.unexplored))
+    }
+  } by {
+    paths_are_linked(links, explored, draws, reward, path)
+  }
+
   Luck {
     at_least_once: at_least_once(explored, draws, count),
     guaranteed_by: guaranteed_by(links, draws, reward, count),
@@ -46,7 +62,10 @@ type Kind = hit | miss | unexplored
 data Link { from: Size, to: Size, kind: Kind, weight: Nat }
 
 spec fn stands_for(link: Link, state: Int, move: Move, reward: Int) -> Bool {
-  link.from == state and link.to == move.next and (link.kind is :hit) == (move.outcome == reward)
+  link.from == state
+    and link.to == move.next
+    and (link.kind is :hit) == (move.outcome == reward)
+    and (link.kind is not :unexplored or move.outcome == chain.unexplored)
 }
 
 spec fn covers_row(links: [Link], state: Int, row: [Move], reward: Int) -> Bool {
@@ -57,6 +76,31 @@ spec fn covers_row(links: [Link], state: Int, row: [Move], reward: Int) -> Bool 
 
 spec fn covers(links: [Link], draws: Chain, reward: Int) -> Bool {
   every state, row in draws.rows { covers_row(links, state, row, reward) }
+}
+
+// Whether each of the path's moves has a link that stands for it.
+spec fn is_linked(links: [Link], path: [Move], reward: Int) -> Bool {
+  last = path.last() else return true
+  before = path[..path.size - 1]
+  is_linked(links, before, reward)
+    and any link in links { stands_for(link, state_after(before), last, reward) }
+}
+
+proof fn paths_are_linked(
+  links: [Link],
+  explored: [Link],
+  draws: Chain,
+  reward: Int,
+  path: [Move],
+) {
+  require covers(links, draws, reward), is_path(draws, path)
+  require every link in links { link.kind is :unexplored or explored.has(link) }
+  claim is_linked(links, path, reward)
+  claim if avoids(path, chain.unexplored) { is_linked(explored, path, reward) }
+
+  if path.size > 0 {
+    paths_are_linked(links, explored, draws, reward, path[..path.size - 1])
+  }
 }
 
 fn links_for(draws: Chain, reward: Size) -> List<Link> {
@@ -166,14 +210,14 @@ fn still_waiting(links: [Link], waiting: [Bool]) -> List<Bool> {
 const unreached = -1
 
 fn longest_dry_spell(links: [Link], draws: Chain, reward: Size, count: Size) -> Int {
-  claim if covers(links, draws, reward) { is_limit(result, draws, reward, count) }
+  claim is_limit(result, links, reward, count)
 
   // The longest dry spell that a player in each state can be in the middle of.
   var spells = List.filled(draws.rows.size, unreached), longest = 0
   spells[chain.start] = 0
   for done in 0..count {
-    invariant if covers(links, draws, reward) { has_every_spell(spells, draws, reward, done) }
-    invariant if covers(links, draws, reward) { is_limit(longest, draws, reward, done) }
+    invariant has_every_spell(spells, links, reward, done)
+    invariant is_limit(longest, links, reward, done)
 
     next = longer_spells(links, spells)
     longest = max(longest, next.max() else panic("a chain has a state"))
@@ -183,15 +227,15 @@ fn longest_dry_spell(links: [Link], draws: Chain, reward: Size, count: Size) -> 
   longest
 }
 
-spec fn is_limit(limit: Int, draws: Chain, reward: Int, count: Int) -> Bool {
+spec fn is_limit(limit: Int, links: [Link], reward: Int, count: Int) -> Bool {
   every path: [Move] {
-    if is_path(draws, path) and path.size <= count { dry_spell(path, reward) <= limit }
+    if is_linked(links, path, reward) and path.size <= count { dry_spell(path, reward) <= limit }
   }
 }
 
-spec fn has_every_spell(spells: [Int], draws: Chain, reward: Int, size: Int) -> Bool {
+spec fn has_every_spell(spells: [Int], links: [Link], reward: Int, size: Int) -> Bool {
   every path: [Move] {
-    if is_path(draws, path) and path.size == size {
+    if is_linked(links, path, reward) and path.size == size {
       spells.get(state_after(path)) is some(spell) and dry_spell(path, reward) <= spell
     }
   }
