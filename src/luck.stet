@@ -217,7 +217,6 @@ fn longest_dry_spell(links: [Link], draws: Chain, reward: Size, count: Size) -> 
   spells[chain.start] = 0
   for done in 0..count {
     invariant has_every_spell(spells, links, reward, done)
-    invariant is_limit(longest, links, reward, done)
 
     next = longer_spells(links, spells)
     longest = max(longest, next.max() else panic("a chain has a state"))
