@@ -5,8 +5,22 @@ import big { Nat }
 pub type Fraction { pub readonly numerator: Nat, pub readonly denominator: Nat }
   claim @denominator.value() > 0
 
+// Whether the fraction is `top` over `bottom`, which needn't be in lowest terms.
+pub spec fn is_ratio(fraction: Fraction, top: Int, bottom: Int) -> Bool {
+  bottom > 0 and fraction.numerator.value() * bottom == top * fraction.denominator.value()
+}
+
+pub spec fn is_sum(sum: Fraction, a: Fraction, b: Fraction) -> Bool {
+  is_ratio(
+    sum,
+    a.numerator.value() * b.denominator.value() + b.numerator.value() * a.denominator.value(),
+    a.denominator.value() * b.denominator.value(),
+  )
+}
+
 pub fn Fraction.new(numerator: Nat, denominator: Nat) -> Fraction {
   require not denominator.is_zero()
+  claim is_ratio(result, numerator.value(), denominator.value())
 
   common = numerator.gcd(denominator)
   Fraction { numerator: divide(numerator, common), denominator: divide(denominator, common) }
@@ -34,15 +48,27 @@ pub fn Fraction.is_at_most(self, other: Fraction) -> Bool {
 }
 
 // Returns the numerator that this fraction has over `whole`, a multiple of its denominator.
-pub fn Fraction.share_of(self, whole: Nat) -> Nat { @numerator.mul(divide(whole, @denominator)) }
+pub fn Fraction.share_of(self, whole: Nat) -> Nat {
+  claim result.value() * @denominator.value() == @numerator.value() * whole.value()
+
+  @numerator.mul(divide(whole, @denominator))
+}
 
 pub fn Fraction.add(self, other: Fraction) -> Fraction {
+  claim is_sum(result, self, other)
+
   whole = least_common_multiple(@denominator, other.denominator)
   Fraction(@share_of(whole).add(other.share_of(whole)), whole)
 }
 
 // Cancels before it multiplies, which is much quicker when one of the two is short.
 pub fn Fraction.mul(self, other: Fraction) -> Fraction {
+  claim is_ratio(
+    result,
+    @numerator.value() * other.numerator.value(),
+    @denominator.value() * other.denominator.value(),
+  )
+
   first = Fraction(@numerator, other.denominator)
   second = Fraction(other.numerator, @denominator)
   Fraction {
@@ -53,6 +79,8 @@ pub fn Fraction.mul(self, other: Fraction) -> Fraction {
 
 // Returns none if the difference is negative.
 pub fn Fraction.checked_sub(self, other: Fraction) -> Fraction? {
+  claim if result is some(rest) { is_sum(self, rest, other) } else { not at_most(other, self) }
+
   whole = least_common_multiple(@denominator, other.denominator)
   Fraction(try @share_of(whole).checked_sub(other.share_of(whole)), whole)
 }
@@ -67,6 +95,8 @@ pub fn Fraction.reciprocal(self) -> Fraction? {
 pub fn least_common_multiple(a: Nat, b: Nat) -> Nat { a.mul(divide(b, a.gcd(b))) }
 
 fn divide(multiple: Nat, factor: Nat) -> Nat {
+  claim factor.value() > 0 and result.value() * factor.value() == multiple.value()
+
   division = multiple.div_rem(factor) else panic("a factor is never zero")
   if not division.remainder.is_zero() { panic("a factor leaves no remainder") }
   division.quotient
