@@ -1,7 +1,7 @@
 // A Markov chain of draws. A state is all that the game remembers between two draws, such as its
 // bad-luck counter. States and outcomes are numbered from 0.
 import big { Nat }
-import ./fraction { Fraction, least_common_multiple }
+import ./fraction { Fraction, is_ratio, least_common_multiple }
 
 pub const start = 0       // the state before the first draw
 pub const unexplored = 0  // the outcome of a draw that wasn't followed to its end
@@ -24,11 +24,31 @@ pub type Chain {
   claim every row in @rows {
     every move in row { move.next < @rows.size and move.outcome < @outcome_count }
   }
+  // Every move can happen, so a path that's made of them can too.
+  claim every row in @rows {
+    every move in row { move.weight.value() > 0 }
+  }
 
 pub spec fn total_weight(row: [Move]) -> Int { row.sum(move => move.weight.value()) }
 
-// Returns none unless every state's branches add up to one, and lead to states that exist.
+spec fn is_same_row(row: [Move], whole: Nat, branches: [Branch]) -> Bool {
+  row.size == branches.size and every at, move in row {
+    move.outcome == branches[at].outcome
+      and move.next == branches[at].next
+      and is_ratio(branches[at].chance, move.weight.value(), whole.value())
+  }
+}
+
+// Returns none unless every state's branches can happen, add up to one, and lead to states that
+// exist.
 pub fn Chain.of(states: [List<Branch>], outcome_count: Size) -> Chain? {
+  // Each branch keeps its outcome, its next state and its chance.
+  claim if result is some(made) {
+    made.outcome_count == outcome_count
+      and made.rows.size == states.size
+      and every state, row in made.rows { is_same_row(row, made.whole, states[state]) }
+  }
+
   whole = common_denominator(states)
   rows = states.map(branches => branches.map(branch => branch.over(whole)))
   if rows.is_empty() or whole.is_zero() { return none }
@@ -37,7 +57,11 @@ pub fn Chain.of(states: [List<Branch>], outcome_count: Size) -> Chain? {
     if not adds_up_to(row, whole) { return none }
   }
 
-  fits = rows.all(row => row.all(move => move.next < rows.size and move.outcome < outcome_count))
+  fits = rows.all(
+    row => row.all(
+      move => move.next < rows.size and move.outcome < outcome_count and not move.weight.is_zero()
+    )
+  )
   if fits { Chain { rows, whole, outcome_count } } else { none }
 }
 

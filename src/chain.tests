@@ -14,3 +14,7 @@ test "lost chance, extra chance and moves to nowhere are refused" {
   expect Chain.of([[branch(2, 0, 6)]], 2) is none
   expect Chain.of([], 2) is none
 }
+
+test "a branch that can't happen is refused" {
+  expect Chain.of([[branch(1, 0, 6), branch(0, 0, 0)]], 2) is none
+}
