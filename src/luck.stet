@@ -1,8 +1,10 @@
 // How long a player can go without one reward.
+part proofs/luck
+
 import big { Nat }
 import ./chain { Chain, Move }
 import ./fraction { Fraction }
-import ./runs { avoids, dry_spell, is_path, state_after }
+import ./runs { avoids, can_avoid, dry_spell, is_path, state_after }
 
 pub data Luck {
   at_least_once: Fraction,  // on the explored paths
@@ -11,30 +13,44 @@ pub data Luck {
   dry_spell_limit: Int,     // the longest if the unexplored draws never give the reward
 }
 
+pub spec fn Luck.has_true_guarantee(self, draws: Chain, reward: Int, count: Int) -> Bool {
+  match @guaranteed_by {
+    // No path avoids the reward until that draw, and one does until just before it.
+    some(draw) => 1 <= draw <= count
+      and not can_avoid(draws, reward, draw)
+      and can_avoid(draws, reward, draw - 1)
+    none => can_avoid(draws, reward, count)
+  }
+}
+
+pub spec fn Luck.has_true_dry_spells(self, draws: Chain, reward: Int, count: Int) -> Bool {
+  // No path has a longer dry spell than the limit, and none on an explored path is overlooked.
+  none_is_longer = every path: [Move] {
+    if is_path(draws, path) and path.size <= count {
+      dry_spell(path, reward) <= @dry_spell_limit
+        and if avoids(path, chain.unexplored) { dry_spell(path, reward) <= @dry_spell_found }
+    }
+  }
+
+  limit_happens = any path: [Move] {
+    is_path(draws, path) and path.size <= count and dry_spell(path, reward) == @dry_spell_limit
+  }
+
+  found_happens = any path: [Move] {
+    is_path(draws, path)
+      and path.size <= count
+      and avoids(path, chain.unexplored)
+      and dry_spell(path, reward) == @dry_spell_found
+  }
+
+  none_is_longer and limit_happens and found_happens
+}
+
 // Looks at the first `count` draws.
 pub fn of_reward(draws: Chain, reward: Size, count: Size) -> Luck {
-  require reward != chain.unexplored
-
-  // A reward is guaranteed only if no path avoids it.
-  claim if result.guaranteed_by is some(draw) {
-    1 <= draw <= count and every path: [Move] {
-      if is_path(draws, path) and path.size == draw { not avoids(path, reward) }
-    }
-  }
-
-  // No path has a longer dry spell than the limit.
-  claim every path: [Move] {
-    if is_path(draws, path) and path.size <= count {
-      dry_spell(path, reward) <= result.dry_spell_limit
-    }
-  }
-
-  // No dry spell on an explored path is overlooked.
-  claim every path: [Move] {
-    if is_path(draws, path) and path.size <= count and avoids(path, chain.unexplored) {
-      dry_spell(path, reward) <= result.dry_spell_found
-    }
-  }
+  require reward != chain.unexplored, count <= Size.max_items()
+  claim result.has_true_guarantee(draws, reward, count)
+  claim result.has_true_dry_spells(draws, reward, count)
 
   links = links_for(draws, reward)
   explored = links.filter(link => link.kind is not :unexplored)
@@ -45,6 +61,12 @@ pub fn of_reward(draws: Chain, reward: Size, count: Size) -> Luck {
     }
   } by {
     paths_are_linked(links, explored, draws, reward, path)
+  }
+
+  prove every path: [Move] {
+    if is_linked(explored, path, reward) { avoids(path, chain.unexplored) }
+  } by {
+    explored_links_avoid(explored, reward, path)
   }
 
   Luck {
@@ -65,7 +87,7 @@ spec fn stands_for(link: Link, state: Int, move: Move, reward: Int) -> Bool {
   link.from == state
     and link.to == move.next
     and (link.kind is :hit) == (move.outcome == reward)
-    and (link.kind is not :unexplored or move.outcome == chain.unexplored)
+    and (link.kind is :miss) == (move.outcome != reward and move.outcome != chain.unexplored)
 }
 
 spec fn covers_row(links: [Link], state: Int, row: [Move], reward: Int) -> Bool {
@@ -76,6 +98,15 @@ spec fn covers_row(links: [Link], state: Int, row: [Move], reward: Int) -> Bool 
 
 spec fn covers(links: [Link], draws: Chain, reward: Int) -> Bool {
   every state, row in draws.rows { covers_row(links, state, row, reward) }
+}
+
+spec fn is_real(link: Link, draws: Chain, reward: Int) -> Bool {
+  link.from < draws.rows.size
+    and any move in draws.rows[link.from] { stands_for(link, link.from, move, reward) }
+}
+
+spec fn are_real(links: [Link], draws: Chain, reward: Int) -> Bool {
+  every link in links { is_real(link, draws, reward) }
 }
 
 // Whether each of the path's moves has a link that stands for it.
@@ -104,7 +135,7 @@ proof fn paths_are_linked(
 }
 
 fn links_for(draws: Chain, reward: Size) -> List<Link> {
-  claim covers(result, draws, reward)
+  claim covers(result, draws, reward) and are_real(result, draws, reward)
 
   var links = List<Link>()
   for state, row in draws.rows { links.append(links_from(state, row, reward)) }
@@ -115,6 +146,9 @@ fn links_for(draws: Chain, reward: Size) -> List<Link> {
 // Only neighbors are merged, so this does best on a row that's sorted by its next states.
 fn links_from(state: Size, row: [Move], reward: Size) -> List<Link> {
   claim covers_row(result, state, row, reward)
+  claim every link in result {
+    any move in row { stands_for(link, state, move, reward) }
+  }
 
   var links = List<Link>()
   for move in row {
@@ -161,20 +195,23 @@ fn at_least_once(links: [Link], draws: Chain, count: Size) -> Fraction {
 }
 
 fn guaranteed_by(links: [Link], draws: Chain, reward: Size, count: Size) -> Int? {
-  claim if covers(links, draws, reward) and result is some(draw) {
-    1 <= draw <= count and every path: [Move] {
-      if is_path(draws, path) and path.size == draw { not avoids(path, reward) }
-    }
-  }
+  proved require covers(links, draws, reward),
+    are_real(links, draws, reward),
+    count <= Size.max_items()
+  claim if result is some(draw) { 1 <= draw <= count and not can_avoid(draws, reward, draw) }
+  claim can_avoid(draws, reward, if result is some(draw) { draw - 1 } else { count })
 
   // The states that a player can be in without having had the reward.
   var waiting = List.filled(draws.rows.size, false)
   waiting[chain.start] = true
+  proof start_is_reached(links, draws, reward)
   for done in 0..count {
-    invariant if covers(links, draws, reward) { has_every_avoider(waiting, draws, reward, done) }
+    invariant has_every_avoider(waiting, draws, reward, done)
+    invariant has_only_avoiders(waiting, links, draws, reward, done) and waiting.has(true)
 
     next = still_waiting(links, waiting)
     if not next.has(true) { return done + 1 }
+    proof avoiders_stay_real(waiting, next, links, draws, reward, done)
     waiting = next
   }
 
@@ -189,6 +226,16 @@ spec fn has_every_avoider(waiting: [Bool], draws: Chain, reward: Int, size: Int)
   }
 }
 
+spec fn comes_from_misses(links: [Link], waiting: [Bool], next: [Bool]) -> Bool {
+  every state, is_waiting in next {
+    if is_waiting {
+      any link in links {
+        link.to == state and link.kind is not :hit and waiting.get(link.from) == true
+      }
+    }
+  }
+}
+
 spec fn follows_misses(links: [Link], waiting: [Bool], next: [Bool]) -> Bool {
   every link in links {
     if link.kind is not :hit and waiting.get(link.from) == true { next.get(link.to) == true }
@@ -197,6 +244,7 @@ spec fn follows_misses(links: [Link], waiting: [Bool], next: [Bool]) -> Bool {
 
 fn still_waiting(links: [Link], waiting: [Bool]) -> List<Bool> {
   claim result.size == waiting.size and follows_misses(links, waiting, result)
+  claim comes_from_misses(links, waiting, result)
 
   var next = List.filled(waiting.size, false)
   for link in links {
@@ -210,15 +258,20 @@ fn still_waiting(links: [Link], waiting: [Bool]) -> List<Bool> {
 const unreached = -1
 
 fn longest_dry_spell(links: [Link], draws: Chain, reward: Size, count: Size) -> Int {
-  claim is_limit(result, links, reward, count)
+  proved require are_real(links, draws, reward), count <= Size.max_items()
+  claim is_limit(result, links, reward, count) and can_happen(result, links, draws, reward, count)
 
   // The longest dry spell that a player in each state can be in the middle of.
   var spells = List.filled(draws.rows.size, unreached), longest = 0
   spells[chain.start] = 0
+  proof start_is_reached(links, draws, reward)
   for done in 0..count {
     invariant has_every_spell(spells, links, reward, done)
+    invariant has_only_real_spells(spells, links, draws, reward, done)
+    invariant can_happen(longest, links, draws, reward, done)
 
     next = longer_spells(links, spells)
+    proof spells_stay_real(spells, next, links, draws, reward, done)
     longest = max(longest, next.max() else panic("a chain has a state"))
     spells = next
   }
@@ -240,6 +293,26 @@ spec fn has_every_spell(spells: [Int], links: [Link], reward: Int, size: Int) ->
   }
 }
 
+spec fn can_happen(spell: Int, links: [Link], draws: Chain, reward: Int, count: Int) -> Bool {
+  any path: [Move] {
+    is_path(draws, path)
+      and is_linked(links, path, reward)
+      and path.size <= count
+      and dry_spell(path, reward) == spell
+  }
+}
+
+spec fn comes_from_links(links: [Link], spells: [Int], next: [Int]) -> Bool {
+  every state, after in next {
+    after == unreached or any link in links {
+      link.to == state
+        and spells.get(link.from) is some(before)
+        and before != unreached
+        and after == if link.kind is :hit { 0 } else { before + 1 }
+    }
+  }
+}
+
 spec fn follows_links(links: [Link], spells: [Int], next: [Int]) -> Bool {
   every link in links {
     if spells.get(link.from) is some(before) and before != unreached {
@@ -250,6 +323,7 @@ spec fn follows_links(links: [Link], spells: [Int], next: [Int]) -> Bool {
 
 fn longer_spells(links: [Link], spells: [Int]) -> List<Int> {
   claim result.size == spells.size and follows_links(links, spells, result)
+  claim comes_from_links(links, spells, result)
 
   var next = List.filled(spells.size, unreached)
   for link in links {

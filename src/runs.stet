@@ -17,6 +17,13 @@ pub spec fn avoids(path: [Move], reward: Int) -> Bool {
   every move in path { move.outcome != reward }
 }
 
+// Whether a player can make the first `count` draws without the reward.
+pub spec fn can_avoid(draws: Chain, reward: Int, count: Int) -> Bool {
+  any path: [Move] {
+    is_path(draws, path) and path.size == count and avoids(path, reward)
+  }
+}
+
 // Returns how many draws in a row, at the end of the path, have gone without the reward.
 pub spec fn dry_spell(path: [Move], reward: Int) -> Int {
   claim 0 <= result <= path.size
