@@ -1,7 +1,10 @@
 // Carries the chances of a chain's states from one draw to the next.
+part proofs/odds
+
 import big { Nat }
 import ./chain { Chain, Move, total_weight }
-import ./fraction { Fraction }
+import ./fraction { Fraction, is_ratio }
+import ./weights { Grouping, weight_in }
 
 // How the chance is split among some states or outcomes. Each has its share of `whole`.
 pub type Odds { pub readonly shares: List<Nat>, pub readonly whole: Nat }
@@ -12,63 +15,86 @@ pub spec fn total(shares: [Nat]) -> Int { shares.sum(share => share.value()) }
 
 pub fn Odds.chance(self, index: Size) -> Fraction {
   require index < @shares.size
+  claim is_ratio(result, @shares[index].value(), @whole.value())
 
   Fraction(@shares[index], @whole)
 }
 
+spec fn is_after(states: Odds, draws: Chain, done: Int) -> Bool {
+  states.shares.size == draws.rows.size
+    and states.whole.value() == draws.whole.value().power(done)
+    and every state, share in states.shares {
+      share.value() == weights.of_state(draws, done, state)
+    }
+}
+
 // Returns the odds of the states before the first draw.
-pub fn at_start(draws: Chain) -> Odds {
-  claim result.shares.size == draws.rows.size
+fn at_start(draws: Chain) -> Odds {
+  claim is_after(result, draws, 0)
 
   var shares = zeros(draws.rows.size)
   add_share(edit shares, chain.start, Nat.from_u64(1))
   Odds { shares, whole: Nat.from_u64(1) }
 }
 
-// Returns the odds of the states after one more draw.
-pub fn next_states(draws: Chain, states: Odds) -> Odds {
-  require states.shares.size == draws.rows.size
-  claim result.shares.size == draws.rows.size
-  claim result.whole.value() == states.whole.value() * draws.whole.value()
-
-  spread(draws, states, :state)
-}
-
-// Returns the odds of the outcomes of a draw that starts from `states`.
-pub fn outcomes(draws: Chain, states: Odds) -> Odds {
-  require states.shares.size == draws.rows.size
-  claim result.shares.size == draws.outcome_count
-
-  spread(draws, states, :outcome)
+pub spec fn is_average(average: Odds, draws: Chain, count: Int) -> Bool {
+  average.shares.size == draws.outcome_count
+    and average.whole.value() == count * draws.whole.value().power(count)
+    and every outcome, share in average.shares {
+      share.value() == weights.over_run(draws, count, outcome)
+    }
 }
 
 // Returns the odds of the outcomes of a draw, averaged over the first `count` draws.
 pub fn average_outcomes(draws: Chain, count: Int) -> Odds {
   require count >= 1
-  claim result.shares.size == draws.outcome_count
+  claim is_average(result, draws, count)
 
   var states = at_start(draws), average = copy states
-  for _ in 1..count {
-    states = next_states(draws, states)
+  for done in 1..count {
+    invariant is_after(states, draws, done - 1)
+    invariant average.shares.size == draws.rows.size
+    invariant average.whole.value() == done * states.whole.value()
+    invariant every state, share in average.shares { share.value() == pooled(draws, done, state) }
+
+    states = spread(draws, states, :state)
+    prove is_after(states, draws, done)
 
     // The scale keeps every draw at the same weight, since `states.whole` grew by that factor.
     average = pool(average, draws.whole, states)
   }
 
-  outcomes(draws, average)
+  prove every outcome in 0..draws.outcome_count {
+    inflow(draws, average.shares, draws.rows.size, :outcome, outcome)
+      == weights.over_run(draws, count, outcome)
+  } by {
+    pooling_is_fair(draws, count, outcome)
+  }
+
+  spread(draws, average, :outcome)
 }
 
-type Grouping = state | outcome
+// The share that one more draw gives to a state or an outcome, from the first `count` states.
+spec fn inflow(draws: Chain, shares: [Nat], count: Int, grouping: Grouping, index: Int) -> Int {
+  range_list(0, count)
+    .sum(from => (shares.get(from)?.value() else 0) * weights.of_step(draws, from, grouping, index))
+}
 
 fn spread(draws: Chain, states: Odds, grouping: Grouping) -> Odds {
   require states.shares.size == draws.rows.size
   claim result.shares.size == if grouping is :state { draws.rows.size } else { draws.outcome_count }
   claim result.whole.value() == states.whole.value() * draws.whole.value()
+  claim every index, share in result.shares {
+    share.value() == inflow(draws, states.shares, draws.rows.size, grouping, index)
+  }
 
   size = if grouping is :state { draws.rows.size } else { draws.outcome_count }
   var shares = zeros(size)
   for state, share in states.shares {
     invariant total(shares) == total(states.shares[..state]) * draws.whole.value()
+    invariant every index, given in shares {
+      given.value() == inflow(draws, states.shares, state, grouping, index)
+    }
 
     if not share.is_zero() { spread_row(edit shares, share, draws.rows[state], grouping) }
   }
@@ -78,9 +104,16 @@ fn spread(draws: Chain, states: Odds, grouping: Grouping) -> Odds {
 
 fn spread_row(edit shares: [Nat], share: Nat, row: [Move], grouping: Grouping) {
   claim total(shares) == total(old shares) + share.value() * total_weight(row)
+  claim every index, given in shares {
+    given.value() == (old shares)[index].value() + share.value() * weight_in(row, grouping, index)
+  }
 
   for at, move in row {
     invariant total(shares) == total(old shares) + share.value() * total_weight(row[..at])
+    invariant every index, given in shares {
+      given.value()
+        == (old shares)[index].value() + share.value() * weight_in(row[..at], grouping, index)
+    }
 
     index = if grouping is :state { move.next } else { move.outcome }
     add_share(edit shares, index, share.mul(move.weight))
@@ -91,10 +124,19 @@ fn spread_row(edit shares: [Nat], share: Nat, row: [Move], grouping: Grouping) {
 fn pool(earlier: Odds, scale: Nat, latest: Odds) -> Odds {
   require earlier.shares.size == latest.shares.size
   claim result.shares.size == latest.shares.size
+  claim result.whole.value() == earlier.whole.value() * scale.value() + latest.whole.value()
+  claim every index, share in result.shares {
+    share.value() == earlier.shares[index].value() * scale.value() + latest.shares[index].value()
+  }
 
   var shares = copy latest.shares
   for at, share in earlier.shares {
     invariant total(shares) == total(latest.shares) + total(earlier.shares[..at]) * scale.value()
+    invariant every index, given in shares {
+      given.value()
+        == latest.shares[index].value()
+          + if index < at { earlier.shares[index].value() * scale.value() } else { 0 }
+    }
 
     add_share(edit shares, at, share.mul(scale))
   }
@@ -104,6 +146,7 @@ fn pool(earlier: Odds, scale: Nat, latest: Odds) -> Odds {
 
 fn zeros(size: Size) -> List<Nat> {
   claim result.size == size and total(result) == 0
+  claim every share in result { share.value() == 0 }
 
   List.filled(size, Nat.zero())
 }
@@ -111,6 +154,9 @@ fn zeros(size: Size) -> List<Nat> {
 fn add_share(edit shares: [Nat], index: Size, amount: Nat) {
   require index < shares.size
   claim total(shares) == total(old shares) + amount.value()
+  claim every at, share in shares {
+    share.value() == (old shares)[at].value() + if at == index { amount.value() } else { 0 }
+  }
 
   shares[index] = shares[index].add(amount)
 }

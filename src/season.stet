@@ -31,7 +31,7 @@ pub fn analyze(
   for reward in expected { _ = survey.outcome_of(reward) }
   transitions = survey.explore(program, draws, limits)
 
-  first = odds.outcomes(transitions, odds.at_start(transitions))
+  first = odds.average_outcomes(transitions, 1)
   average = odds.average_outcomes(transitions, draws)
   var outcomes = survey.outcomes.entry_list()
   outcomes.sort_by(entry => entry.key.label())

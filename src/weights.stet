@@ -1,0 +1,42 @@
+// What the claims mean by the chance of an outcome. Each is a whole number, out of a power of the
+// chain's `whole`.
+import ./chain { Chain, Move }
+
+// Moves can be added up by the state that they lead to, or by their outcome.
+pub type Grouping = state | outcome
+
+pub spec fn weight_in(row: [Move], grouping: Grouping, index: Int) -> Int {
+  row.sum(move => {
+    group = if grouping is :state { move.next } else { move.outcome }
+    if group == index { move.weight.value() } else { 0 }
+  })
+}
+
+// The chance that one draw from a state leads to a state or an outcome, out of whole.
+pub spec fn of_step(draws: Chain, from: Int, grouping: Grouping, index: Int) -> Int {
+  weight_in(draws.rows.get(from) else [], grouping, index)
+}
+
+// The chance of being in a state after `done` draws, out of whole^done.
+pub spec fn of_state(draws: Chain, done: Int, state: Int) -> Int {
+  decreases done
+
+  if done <= 0 {
+    return if state == chain.start { 1 } else { 0 }
+  }
+
+  range_list(0, draws.rows.size)
+    .sum(from => of_state(draws, done - 1, from) * of_step(draws, from, :state, state))
+}
+
+// The chance of an outcome on the draw that follows `done` others, out of whole^(done + 1).
+pub spec fn of_outcome(draws: Chain, done: Int, outcome: Int) -> Int {
+  range_list(0, draws.rows.size)
+    .sum(from => of_state(draws, done, from) * of_step(draws, from, :outcome, outcome))
+}
+
+// Its chances on each of the first `count` draws, added up, out of whole^count.
+pub spec fn over_run(draws: Chain, count: Int, outcome: Int) -> Int {
+  if count <= 0 { return 0 }
+  over_run(draws, count - 1, outcome) * draws.whole.value() + of_outcome(draws, count - 1, outcome)
+}
