@@ -18,6 +18,35 @@ pub spec fn is_sum(sum: Fraction, a: Fraction, b: Fraction) -> Bool {
   )
 }
 
+spec data Ratio { top: Int, bottom: Int }
+
+spec fn sum_of(fractions: [Fraction]) -> Ratio {
+  claim result.bottom > 0
+
+  last = fractions.last() else return Ratio { top: 0, bottom: 1 }
+  before = sum_of(fractions[..fractions.size - 1])
+  Ratio {
+    top: before.top * last.denominator.value() + last.numerator.value() * before.bottom,
+    bottom: before.bottom * last.denominator.value(),
+  }
+}
+
+pub spec fn adds_up_to_one(fractions: [Fraction]) -> Bool {
+  sum_of(fractions).top == sum_of(fractions).bottom
+}
+
+// Fractions that are shares of one whole add up as their shares do.
+pub proof fn shares_add_up(fractions: [Fraction], shares: [Int], whole: Int) {
+  require shares.size == fractions.size, whole > 0
+  require every at, fraction in fractions { is_ratio(fraction, shares[at], whole) }
+  claim sum_of(fractions).top * whole == shares.sum() * sum_of(fractions).bottom
+  claim adds_up_to_one(fractions) == (shares.sum() == whole)
+
+  if fractions.size > 0 {
+    shares_add_up(fractions[..fractions.size - 1], shares[..shares.size - 1], whole)
+  }
+}
+
 pub fn Fraction.new(numerator: Nat, denominator: Nat) -> Fraction {
   require not denominator.is_zero()
   claim is_ratio(result, numerator.value(), denominator.value())

@@ -13,6 +13,8 @@ pub type Odds { pub readonly shares: List<Nat>, pub readonly whole: Nat }
 
 pub spec fn total(shares: [Nat]) -> Int { shares.sum(share => share.value()) }
 
+pub spec fn Odds.share(self, index: Int) -> Int { @shares.get(index)?.value() else 0 }
+
 pub fn Odds.chance(self, index: Size) -> Fraction {
   require index < @shares.size
   claim is_ratio(result, @shares[index].value(), @whole.value())

@@ -1,24 +1,59 @@
 // Follows a run of draws, and works out the odds of each reward over it.
+part proofs/season
+
 import ./chain { Branch, Chain }
 import ./draw { Gap, Limits }
-import ./fraction { Fraction }
+import ./fraction { Fraction, adds_up_to_one, is_ratio }
 import ./luck { Luck }
 import ./machine { Machine, Reward }
-import ./odds
+import ./odds { Odds }
+import ./outcomes { Outcomes }
 import ./program { Program }
+import ./weights
 
 pub type DrawCount = Int where 1 <= it <= Size.max_items()
 
-pub data Season {
-  draws: DrawCount,
-  rewards: List<RewardOdds>,  // the rarest first
-  unexplored: Chances,
-  gaps: Set<Gap>,
-  can_loop: Bool,  // whether some path could stay inside one draw forever
+pub type Season {
+  pub readonly draws: DrawCount,
+  pub readonly rewards: List<RewardOdds>,  // the rarest first
+  pub readonly unexplored: Chances,
+  pub readonly gaps: Set<Gap>,
+  pub readonly can_loop: Bool,  // whether some path could stay inside one draw forever
+
+  // What the figures were worked out from.
+  pub readonly transitions: ProofOnly<Chain>,
+  pub readonly outcomes: ProofOnly<Outcomes>,
 }
+  // The rewards' chances and the unexplored remainder add up to exactly one.
+  claim adds_up_to_one([@unexplored.first_draw] + @rewards.map(of => of.chances.first_draw))
+  claim adds_up_to_one([@unexplored.average] + @rewards.map(of => of.chances.average))
+  // Each outcome is listed once, with its own figures.
+  claim @outcomes.numbers.size + 1 == @transitions.outcome_count
+  claim every reward, _ in @outcomes.numbers {
+    any of in @rewards { of.reward == reward }
+  }
+  claim every at, of in @rewards {
+    every earlier in 0..at { @rewards[earlier].reward != of.reward }
+  }
+  claim every of in @rewards {
+    @outcomes.numbers.get(of.reward) is some(outcome)
+      and of.describes(@transitions, outcome, @draws)
+  }
+  claim @unexplored.are_of(@transitions, chain.unexplored, @draws)
 
 pub data Chances { first_draw: Fraction, average: Fraction }
 pub data RewardOdds { reward: Reward, chances: Chances, luck: Luck }
+
+pub spec fn Chances.are_of(self, transitions: Chain, outcome: Int, draws: Int) -> Bool {
+  weights.is_average(@first_draw, transitions, 1, outcome)
+    and weights.is_average(@average, transitions, draws, outcome)
+}
+
+pub spec fn RewardOdds.describes(self, transitions: Chain, outcome: Int, draws: Int) -> Bool {
+  @chances.are_of(transitions, outcome, draws)
+    and @luck.has_true_guarantee(transitions, outcome, draws)
+    and @luck.has_true_dry_spells(transitions, outcome, draws)
+}
 
 // The `expected` rewards are listed even if they never drop.
 pub fn analyze(
@@ -27,33 +62,71 @@ pub fn analyze(
   limits: Limits,
   expected: [Reward] = [],
 ) -> Season {
+  claim if succeeds { result.draws == draws }
+
   var survey = Survey {}
-  for reward in expected { _ = survey.outcome_of(reward) }
+  for reward in expected { _ = survey.outcomes.number(reward) }
   transitions = survey.explore(program, draws, limits)
+  summarize(transitions, survey, draws)
+}
+
+fn summarize(transitions: Chain, survey: Survey, draws: DrawCount) -> Season {
+  require transitions.outcome_count == survey.outcomes.count()
+  claim result.draws == draws and result.can_loop == survey.can_loop
+  claim identical(result.transitions, transitions) and identical(result.outcomes, survey.outcomes)
 
   first = odds.average_outcomes(transitions, 1)
   average = odds.average_outcomes(transitions, draws)
-  var outcomes = survey.outcomes.entry_list()
-  outcomes.sort_by(entry => entry.key.label())
-  outcomes.sort_with((a, b) => average.shares[a.value].compare(average.shares[b.value]) < 0)
+  listed = rarest_first(survey.outcomes, average)
+  rewards = listed.map(entry => RewardOdds {
+    reward: entry.key,
+    chances: Chances {
+      first_draw: first.chance(entry.value),
+      average: average.chance(entry.value),
+    },
+    luck: luck.of_reward(transitions, entry.value, draws),
+  })
 
+  unexplored = Chances {
+    first_draw: first.chance(chain.unexplored),
+    average: average.chance(chain.unexplored),
+  }
+
+  proof chances_add_up(
+    first,
+    survey.outcomes,
+    listed,
+    unexplored.first_draw,
+    rewards.map(of => of.chances.first_draw),
+  )
+  proof chances_add_up(
+    average,
+    survey.outcomes,
+    listed,
+    unexplored.average,
+    rewards.map(of => of.chances.average),
+  )
   Season {
     draws,
-    rewards: outcomes.map(entry => RewardOdds {
-      reward: entry.key,
-      chances: Chances {
-        first_draw: first.chance(entry.value),
-        average: average.chance(entry.value),
-      },
-      luck: luck.of_reward(transitions, entry.value, draws),
-    }),
-    unexplored: Chances {
-      first_draw: first.chance(chain.unexplored),
-      average: average.chance(chain.unexplored),
-    },
+    rewards,
+    unexplored,
     gaps: survey.gaps,
     can_loop: survey.can_loop,
+    transitions: proof_only(transitions),
+    outcomes: proof_only(survey.outcomes),
   }
+}
+
+fn rarest_first(numbered: Outcomes, average: Odds) -> List<MapEntry<Reward, Size>> {
+  claim is_permutation(result, numbered.numbers.entry_list())
+  claim every at, entry in result {
+    every earlier in 0..at { result[earlier].key != entry.key }
+  }
+
+  var listed = numbered.numbers.entry_list()
+  listed.sort_by(entry => entry.key.label())
+  listed.sort_with((a, b) => average.shares[a.value].compare(average.shares[b.value]) < 0)
+  listed
 }
 
 // After an unexplored draw the counter is unknown, so every later draw is unexplored too.
@@ -63,7 +136,7 @@ const lost_state = 1
 data Task { state: Size, machine: Machine, draws_before: Int }
 
 type Survey {
-  outcomes: Map<Reward, Size> = Map(),
+  outcomes: Outcomes = Outcomes.new(),
   states: Map<Machine, Size> = Map(),
   rows: List<List<Branch>> = [unexplored_row(), unexplored_row()],
   waiting: Deque<Task> = Deque(),
@@ -92,7 +165,7 @@ fn Survey.explore(edit self, program: Program, draws: Int, limits: Limits) -> Ch
     @rows[task.state] = row
   }
 
-  Chain.of(@rows, @outcomes.size + 1) else panic("the chances of a draw don't add up to one")
+  Chain.of(@rows, @outcomes.count()) else panic("the chances of a draw don't add up to one")
 }
 
 fn Survey.row_for(edit self, program: Program, task: Task, limits: Limits) -> List<Branch> {
@@ -103,7 +176,7 @@ fn Survey.row_for(edit self, program: Program, task: Task, limits: Limits) -> Li
   for (ending, chance) in found.endings {
     row.push(match ending {
       :finished(reward, machine) => Branch {
-        outcome: @outcome_of(reward),
+        outcome: @outcomes.number(reward),
         next: @state_of(machine, task.draws_before + 1),
         chance,
       }
@@ -116,12 +189,6 @@ fn Survey.row_for(edit self, program: Program, task: Task, limits: Limits) -> Li
 
   row.sort_by(branch => branch.next)
   row
-}
-
-// Outcome 0 is taken by `chain.unexplored`.
-fn Survey.outcome_of(edit self, reward: Reward) -> Size {
-  fresh = @outcomes.size + 1
-  @outcomes.get_or_insert(reward, fresh)
 }
 
 fn Survey.state_of(edit self, machine: Machine, draws_before: Int) -> Size {

@@ -1,6 +1,7 @@
 // What the claims mean by the chance of an outcome. Each is a whole number, out of a power of the
 // chain's `whole`.
 import ./chain { Chain, Move }
+import ./fraction { Fraction, is_ratio }
 
 // Moves can be added up by the state that they lead to, or by their outcome.
 pub type Grouping = state | outcome
@@ -39,4 +40,9 @@ pub spec fn of_outcome(draws: Chain, done: Int, outcome: Int) -> Int {
 pub spec fn over_run(draws: Chain, count: Int, outcome: Int) -> Int {
   if count <= 0 { return 0 }
   over_run(draws, count - 1, outcome) * draws.whole.value() + of_outcome(draws, count - 1, outcome)
+}
+
+// Whether this is the outcome's chance per draw, over the first `count` draws.
+pub spec fn is_average(chance: Fraction, draws: Chain, count: Int, outcome: Int) -> Bool {
+  is_ratio(chance, over_run(draws, count, outcome), count * draws.whole.value().power(count))
 }

@@ -1,0 +1,30 @@
+// Why a season's chances add up to one: sorting the rewards loses no share and repeats none.
+part of season
+
+proof fn chances_add_up(
+  split: Odds,
+  numbered: Outcomes,
+  listed: [MapEntry<Reward, Size>],
+  unexplored: Fraction,
+  chances: [Fraction],
+) {
+  require split.shares.size == numbered.numbers.size + 1, chances.size == listed.size
+  require is_permutation(listed, numbered.numbers.entry_list())
+  require is_ratio(unexplored, split.share(chain.unexplored), split.whole.value())
+  require every at, chance in chances {
+    is_ratio(chance, split.share(listed[at].value), split.whole.value())
+  }
+
+  claim adds_up_to_one([unexplored] + chances)
+
+  entries = numbered.numbers.entry_list()
+  in_order = entries.map(entry => split.share(entry.value))
+  as_listed = listed.map(entry => split.share(entry.value))
+  permutation_sum(listed, entries, entry => split.share(entry.value))
+  prove as_listed.sum() == in_order.sum()
+  prove split.shares[1..].map(share => share.value()) == in_order
+  prove odds.total(split.shares[1..]) == in_order.sum()
+  shares = [split.share(chain.unexplored)] + as_listed
+  prove shares.sum() == split.whole.value()
+  fraction.shares_add_up([unexplored] + chances, shares, split.whole.value())
+}
