@@ -1,7 +1,7 @@
 // Follows a run of draws, and works out the odds of each reward over it.
 part proofs/season
 
-import ./chain { Branch, Chain }
+import ./chain { Branch, Chain, Move }
 import ./draw { Gap, Limits }
 import ./fraction { Fraction, adds_up_to_one, is_ratio }
 import ./luck { Luck }
@@ -9,6 +9,7 @@ import ./machine { Machine, Reward }
 import ./odds { Odds }
 import ./outcomes { Outcomes }
 import ./program { Program }
+import ./runs { avoids, can_avoid, is_path }
 import ./weights
 
 pub type DrawCount = Int where 1 <= it <= Size.max_items()
@@ -53,6 +54,11 @@ pub spec fn RewardOdds.describes(self, transitions: Chain, outcome: Int, draws: 
   @chances.are_of(transitions, outcome, draws)
     and @luck.has_true_guarantee(transitions, outcome, draws)
     and @luck.has_true_dry_spells(transitions, outcome, draws)
+}
+
+// Whether a player can make these draws within the run.
+pub spec fn Season.can_take(self, path: [Move]) -> Bool {
+  is_path(@transitions, path) and path.size <= @draws
 }
 
 // The `expected` rewards are listed even if they never drop.
@@ -210,6 +216,28 @@ pub fn Season.guarantee(self, of: Luck) -> Guarantee {
   // A path that never finishes a draw gets no reward at all.
   claim if result is :by_draw(number) { of.guaranteed_by == number and not @can_loop }
 
+  // What's said of a reward is true of the paths, and "unknown" needs one that's unexplored.
+  claim every outcome: Size {
+    if of.has_true_guarantee(@transitions, outcome, @draws)
+        and of.has_true_dry_spells(@transitions, outcome, @draws) {
+      match result {
+        :by_draw(number) | :almost_surely_by_draw(number) => not can_avoid(
+          @transitions, outcome, number,
+        )
+          and can_avoid(@transitions, outcome, number - 1)
+          and @can_loop == (result is :almost_surely_by_draw(_))
+        :avoidable => any path: [Move] {
+          @can_take(path)
+            and path.size == @draws
+            and avoids(path, outcome)
+            and avoids(path, chain.unexplored)
+        }
+        :unknown => can_avoid(@transitions, outcome, @draws) and not @unexplored.average.is_zero()
+      }
+    }
+  }
+
+  proof nothing_is_unexplored(self)
   match of.guaranteed_by {
     some(number) => if @can_loop { :almost_surely_by_draw(number) } else { :by_draw(number) }
     none => if of.dry_spell_found == @draws { :avoidable } else { :unknown }

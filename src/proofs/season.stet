@@ -28,3 +28,19 @@ proof fn chances_add_up(
   prove shares.sum() == split.whole.value()
   fraction.shares_add_up([unexplored] + chances, shares, split.whole.value())
 }
+
+pub proof fn nothing_is_unexplored(found: Season) {
+  claim if found.unexplored.average.is_zero() {
+    every path: [Move] {
+      if found.can_take(path) { avoids(path, chain.unexplored) }
+    }
+  }
+
+  if found.unexplored.average.is_zero() {
+    prove every path: [Move] {
+      if found.can_take(path) { avoids(path, chain.unexplored) }
+    } by {
+      weights.no_chance_means_never(found.transitions, found.draws, chain.unexplored, path)
+    }
+  }
+}
