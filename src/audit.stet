@@ -1,72 +1,186 @@
 // Compares a season's odds with the advertised table.
 import ./advertised { Entry, Figure, Interval }
-import ./fraction { Fraction }
+import ./fraction { Fraction, at_most, sum_minus }
+import ./machine { Reward }
 import ./percent
 import ./season { RewardOdds, Season }
 import ./verdict { Verdict }
 
-pub data Finding { verdict: Verdict, text: Text }
+// Something that the table says, or leaves out.
+pub type Subject =
+  | first_draw(Reward)
+  | average(Reward)
+  | within(Reward)
+  | listing(Reward)  // that it's in the table, if it can drop
+  | unexplored       // that no unexplored path gives something else
 
-// A promise is never passed on a run of fewer than twice its draws, and one that's known to be
-// broken is reported as wrong, however short the run is.
-spec fn answers_promises(all: [Finding], found: Season, entries: [Entry]) -> Bool {
-  every entry in entries {
-    if entry.within is some(within)
-        and found.rewards.first_where(of => of.reward == entry.reward) is some(of) {
-      (2 * within <= found.draws or any finding in all { finding.verdict is not :agrees })
-        and (of.luck.dry_spell_found < within
-          or any finding in all { finding.verdict is :disagrees })
+pub data Finding { subject: Subject, verdict: Verdict, detail: Text }
+
+pub fn Finding.text(self) -> Text {
+  match @subject {
+    :first_draw(reward) => "{reward.label()}: the first draw {@detail}"
+    :average(reward) => "{reward.label()}: the average {@detail}"
+    :within(reward) | :listing(reward) => "{reward.label()}: {@detail}"
+    :unexplored => @detail
+  }
+}
+
+// A finding's verdict.
+pub type Floor = Verdict where it is not :agrees
+
+// Whether the subject deserves `floor`, or a worse verdict.
+pub spec fn falls_to(floor: Floor, subject: Subject, found: Season, entries: [Entry]) -> Bool {
+  if subject is :unexplored {
+    return floor is :undecided and not found.unexplored.average.is_zero()
+  }
+
+  any of in found.rewards {
+    (subject == :listing(of.reward) and is_unlisted(of, entries)) or any entry in entries {
+      entry.reward == of.reward and entry_falls_to(floor, subject, entry, of, found)
     }
+  }
+}
+
+spec fn is_unlisted(of: RewardOdds, entries: [Entry]) -> Bool {
+  of.reward is not :nothing
+    and not of.chances.average.is_zero()
+    and every entry in entries { entry.reward != of.reward }
+}
+
+spec fn entry_falls_to(
+  floor: Floor,
+  subject: Subject,
+  entry: Entry,
+  of: RewardOdds,
+  found: Season,
+) -> Bool {
+  match subject {
+    :first_draw(reward) => reward == of.reward
+      and entry.first_draw is some(figure)
+      and figure_falls_to(floor, figure.accepts, of.chances.first_draw, found.unexplored.first_draw)
+    :average(reward) => reward == of.reward
+      and entry.average is some(figure)
+      and figure_falls_to(floor, figure.accepts, of.chances.average, found.unexplored.average)
+    :within(reward) => reward == of.reward
+      and entry.within is some(within)
+      and (of.luck.dry_spell_found >= within
+        or (floor is :undecided
+          and (of.luck.dry_spell_limit >= within or found.draws < 2 * within)))
+    :listing(_) | :unexplored => false
+  }
+}
+
+// The true chance is from `explored` to `explored + unexplored`. A figure is wrong if it accepts
+// none of those, and isn't confirmed unless it accepts them all.
+spec fn figure_falls_to(
+  floor: Floor,
+  accepts: Interval,
+  explored: Fraction,
+  unexplored: Fraction,
+) -> Bool {
+  if floor is :undecided {
+    not at_most(accepts.low, explored) or sum_minus(explored, unexplored, accepts.high) > 0
+  } else {
+    not at_most(explored, accepts.high) or sum_minus(explored, unexplored, accepts.low) < 0
+  }
+}
+
+spec fn says(all: [Finding], subject: Subject, floor: Floor) -> Bool {
+  any finding in all {
+    finding.subject == subject and (finding.verdict == floor or finding.verdict is :disagrees)
   }
 }
 
 // Returns what doesn't agree. The season has to list each of the table's rewards.
 pub fn findings(found: Season, entries: [Entry]) -> List<Finding> {
-  claim answers_promises(result, found, entries)
+  // Each subject is reported just if it isn't confirmed, and as wrong just if it's known to be.
+  claim every subject: Subject {
+    says(result, subject, :undecided) == falls_to(:undecided, subject, found, entries)
+      and says(result, subject, :disagrees) == falls_to(:disagrees, subject, found, entries)
+  }
+
+  claim every finding in result { finding.verdict is not :agrees }
+  claim every entry in entries {
+    any of in found.rewards { of.reward == entry.reward }
+  }
 
   var all = List<Finding>()
   for at, entry in entries {
-    invariant answers_promises(all, found, entries[..at])
+    invariant every earlier in entries[..at] {
+      any of in found.rewards { of.reward == earlier.reward }
+    }
+
+    invariant every subject: Subject {
+      every floor: Floor {
+        says(all, subject, floor) == any of in found.rewards {
+          any earlier in entries[..at] {
+            earlier.reward == of.reward and entry_falls_to(floor, subject, earlier, of, found)
+          }
+        }
+      }
+    }
 
     of = found.rewards.first_where(of => of.reward == entry.reward)
       else panic("the season lists it")
-    name = entry.reward.label()
-    if entry.first_draw is some(figure) {
-      all.push(
-        on_figure(
-          "{name}: the first draw",
-          figure,
-          of.chances.first_draw,
-          found.unexplored.first_draw,
-        )
-      )
-    }
-
-    if entry.average is some(figure) {
-      all.push(
-        on_figure("{name}: the average", figure, of.chances.average, found.unexplored.average)
-      )
-    }
-
-    if entry.within is some(within) { all.push(on_promise(within, of, found.draws)) }
+    all.append(on_entry(entry, of, found))
   }
 
-  for of in found.rewards {
-    invariant answers_promises(all, found, entries)
-
-    if of.reward is :named(name) and not entries.any(entry => entry.reward == of.reward) {
-      all.push(Finding { verdict: :disagrees, text: "{name}: it can drop, but isn't in the table" })
-    }
-  }
-
+  all.append(unlisted(found, entries))
   if not found.unexplored.average.is_zero() {
     all.push(Finding {
+      subject: :unexplored,
       verdict: :undecided,
-      text: "an unexplored path could give a reward that isn't in the table",
+      detail: "an unexplored path could give a reward that isn't in the table",
     })
   }
 
   all.filter(finding => finding.verdict is not :agrees)
+}
+
+fn on_entry(entry: Entry, of: RewardOdds, found: Season) -> List<Finding> {
+  claim every subject: Subject {
+    every floor: Floor {
+      says(result, subject, floor) == entry_falls_to(floor, subject, entry, of, found)
+    }
+  }
+
+  var all = List<Finding>()
+  if entry.first_draw is some(figure) {
+    all.push(
+      on_figure(:first_draw(of.reward), figure, of.chances.first_draw, found.unexplored.first_draw)
+    )
+  }
+
+  if entry.average is some(figure) {
+    all.push(on_figure(:average(of.reward), figure, of.chances.average, found.unexplored.average))
+  }
+
+  if entry.within is some(within) { all.push(on_promise(within, of, found.draws)) }
+  all
+}
+
+fn unlisted(found: Season, entries: [Entry]) -> List<Finding> {
+  claim every finding in result {
+    finding.verdict is :disagrees and any of in found.rewards {
+      finding.subject == :listing(of.reward) and is_unlisted(of, entries)
+    }
+  }
+
+  claim every of in found.rewards {
+    if is_unlisted(of, entries) { says(result, :listing(of.reward), :disagrees) }
+  }
+
+  found.rewards
+    .filter(
+      of => of.reward is :named(_)
+        and not of.chances.average.is_zero()
+        and not entries.any(entry => entry.reward == of.reward)
+    )
+    .map(of => Finding {
+      subject: :listing(of.reward),
+      verdict: :disagrees,
+      detail: "it can drop, but isn't in the table",
+    })
 }
 
 pub fn overall(all: [Finding]) -> Verdict {
@@ -76,14 +190,30 @@ pub fn overall(all: [Finding]) -> Verdict {
   all.max_by(finding => Int(finding.verdict))?.verdict else :agrees
 }
 
-fn on_figure(subject: Str, figure: Figure, explored: Fraction, unexplored: Fraction) -> Finding {
+fn on_figure(
+  subject: Subject,
+  figure: Figure,
+  explored: Fraction,
+  unexplored: Fraction,
+) -> Finding {
+  claim result.subject == subject
+  claim (result.verdict is not :agrees)
+    == figure_falls_to(:undecided, figure.accepts, explored, unexplored)
+  claim (result.verdict is :disagrees)
+    == figure_falls_to(:disagrees, figure.accepts, explored, unexplored)
+
   possible = Interval { low: explored, high: explored.add(unexplored) }
+  proof fraction.sum_compares(possible.high, explored, unexplored, explored)
+  prove at_most(possible.low, possible.high)
+  proof fraction.sum_compares(possible.high, explored, unexplored, figure.accepts.low)
+  proof fraction.sum_compares(possible.high, explored, unexplored, figure.accepts.high)
   low = percent.format(possible.low, apart_from: figure.chance)
   high = percent.format(possible.high, apart_from: figure.chance)
   actual = if low == high { low } else { "between {low} and {high}" }
   Finding {
+    subject,
     verdict: verdict.on_chance(figure.accepts, possible),
-    text: "{subject} is advertised as {figure.text}, and is {actual}",
+    detail: "is advertised as {figure.text}, and is {actual}",
   }
 }
 
@@ -99,7 +229,8 @@ fn on_promise(within: Int, of: RewardOdds, draws: Int) -> Finding {
   }
 
   Finding {
+    subject: :within(of.reward),
     verdict: judged,
-    text: "{of.reward.label()}: it's advertised within {within.with_noun("draw", "draws")}, {reason}",
+    detail: "it's advertised within {within.with_noun("draw", "draws")}, {reason}",
   }
 }

@@ -12,7 +12,7 @@ fn audited(body: Str, rows: Str, draws: season.DrawCount = 6) -> List<Text> {
     Limits { rolls: 4, states: 100 },
     entries.map(entry => entry.reward),
   )
-  findings(found, entries).map(finding => "{finding.verdict.name} {finding.text}")
+  findings(found, entries).map(finding => "{finding.verdict.name} {finding.text()}")
 }
 
 const pity = "return ('gem', 0) if n == 2 or randint(1, 4) == 1 else (None, n + 1)"
@@ -92,4 +92,10 @@ test "a promise that's confirmed is still kept in a far longer run, however the 
       }
     }
   }
+}
+
+test "a reward that never drops needn't be listed, even if the season has it" {
+  code = compiler.compile(Python.parse("def drop(): return 'gem'"), "drop")
+  found = season.analyze(code, 2, Limits { rolls: 4, states: 100 }, [:named("ruby")])
+  expect findings(found, advertised.parse("reward,chance\ngem,100%")).is_empty()
 }

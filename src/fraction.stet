@@ -70,6 +70,28 @@ pub spec fn at_most(a: Fraction, b: Fraction) -> Bool {
   a.numerator.value() * b.denominator.value() <= b.numerator.value() * a.denominator.value()
 }
 
+// Has the sign of a + b - c.
+pub spec fn sum_minus(a: Fraction, b: Fraction, c: Fraction) -> Int {
+  (a.numerator.value() * b.denominator.value() + b.numerator.value() * a.denominator.value())
+      * c.denominator.value()
+    - c.numerator.value() * a.denominator.value() * b.denominator.value()
+}
+
+pub proof fn order_is_transitive(a: Fraction, b: Fraction, c: Fraction) {
+  claim if at_most(a, b) and at_most(b, c) { at_most(a, c) }
+}
+
+pub proof fn sum_compares(sum: Fraction, a: Fraction, b: Fraction, c: Fraction) {
+  require is_sum(sum, a, b)
+  claim at_most(sum, c) == (sum_minus(a, b, c) <= 0)
+  claim at_most(c, sum) == (sum_minus(a, b, c) >= 0)
+
+  difference =
+    sum.numerator.value() * c.denominator.value() - c.numerator.value() * sum.denominator.value()
+  prove difference * (a.denominator.value() * b.denominator.value())
+    == sum_minus(a, b, c) * sum.denominator.value()
+}
+
 pub fn Fraction.is_at_most(self, other: Fraction) -> Bool {
   claim result == at_most(self, other)
 

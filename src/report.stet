@@ -94,7 +94,7 @@ pub fn comparison(findings: [Finding]) -> Text {
 
   for finding in findings {
     label = if finding.verdict is :disagrees { "WRONG  " } else { "UNSURE " }
-    text.add("{label} {printf.replace_control_chars(finding.text)}\n")
+    text.add("{label} {printf.replace_control_chars(finding.text())}\n")
   }
 
   text

@@ -22,6 +22,16 @@ pub fn on_chance(accepts: Interval, possible: Interval) -> Verdict {
   // A chance that's known exactly always gets a verdict.
   claim if possible.low == possible.high { result is not :undecided }
 
+  // So does a range that's all inside what's accepted, or all to one side of it.
+  claim (result is :agrees)
+    == (at_most(accepts.low, possible.low) and at_most(possible.high, accepts.high))
+  claim if at_most(possible.low, possible.high) {
+    (result is :disagrees)
+      == not (at_most(accepts.low, possible.high) and at_most(possible.low, accepts.high))
+  }
+
+  proof fraction.order_is_transitive(accepts.low, possible.low, possible.high)
+  proof fraction.order_is_transitive(possible.low, possible.high, accepts.high)
   if accepts.low.is_at_most(possible.low) and possible.high.is_at_most(accepts.high) {
     return :agrees
   }
