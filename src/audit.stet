@@ -1,9 +1,14 @@
 // Compares a season's odds with the advertised table.
+part proofs/audit
+
 import ./advertised { Entry, Figure, Interval }
+import ./chain { Move }
 import ./fraction { Fraction, at_most, sum_minus }
 import ./machine { Reward }
 import ./percent
+import ./runs { avoids }
 import ./season { RewardOdds, Season }
+import ./truth
 import ./verdict { Verdict }
 
 // Something that the table says, or leaves out.
@@ -25,11 +30,27 @@ pub fn Finding.text(self) -> Text {
   }
 }
 
+pub data Comparison { verdict: Verdict, findings: List<Finding> }
+
+// The season has to list each of the table's rewards.
+pub fn compare(found: Season, entries: [Entry]) -> Comparison {
+  // A table agrees only if it's true, is wrong only if it's false, and is left open only if it has
+  // to be.
+  claim truth.bears_out(result.verdict, entries, found)
+
+  all = findings(found, entries)
+  judged = overall(all)
+  prove (judged is not :agrees) == has_subject_at(:undecided, found, entries)
+  prove (judged is :disagrees) == has_subject_at(:disagrees, found, entries)
+  proof verdict_is_true(judged, found, entries)
+  Comparison { verdict: judged, findings: all }
+}
+
 // A finding's verdict.
-pub type Floor = Verdict where it is not :agrees
+type Floor = Verdict where it is not :agrees
 
 // Whether the subject deserves `floor`, or a worse verdict.
-pub spec fn falls_to(floor: Floor, subject: Subject, found: Season, entries: [Entry]) -> Bool {
+spec fn falls_to(floor: Floor, subject: Subject, found: Season, entries: [Entry]) -> Bool {
   if subject is :unexplored {
     return floor is :undecided and not found.unexplored.average.is_zero()
   }
@@ -91,8 +112,8 @@ spec fn says(all: [Finding], subject: Subject, floor: Floor) -> Bool {
   }
 }
 
-// Returns what doesn't agree. The season has to list each of the table's rewards.
-pub fn findings(found: Season, entries: [Entry]) -> List<Finding> {
+// Returns what doesn't agree.
+fn findings(found: Season, entries: [Entry]) -> List<Finding> {
   // Each subject is reported just if it isn't confirmed, and as wrong just if it's known to be.
   claim every subject: Subject {
     says(result, subject, :undecided) == falls_to(:undecided, subject, found, entries)
@@ -183,7 +204,7 @@ fn unlisted(found: Season, entries: [Entry]) -> List<Finding> {
     })
 }
 
-pub fn overall(all: [Finding]) -> Verdict {
+fn overall(all: [Finding]) -> Verdict {
   claim (result is :agrees) == every finding in all { finding.verdict is :agrees }
   claim (result is :disagrees) == any finding in all { finding.verdict is :disagrees }
 

@@ -81,6 +81,21 @@ pub proof fn order_is_transitive(a: Fraction, b: Fraction, c: Fraction) {
   claim if at_most(a, b) and at_most(b, c) { at_most(a, c) }
 }
 
+pub proof fn sum_is_transitive(low: Fraction, middle: Fraction, a: Fraction, b: Fraction) {
+  claim if at_most(low, middle) and sum_minus(a, b, middle) >= 0 { sum_minus(a, b, low) >= 0 }
+
+  top = a.numerator.value() * b.denominator.value() + b.numerator.value() * a.denominator.value()
+  ratio_is_transitive(low, middle, top, a.denominator.value() * b.denominator.value())
+}
+
+proof fn ratio_is_transitive(low: Fraction, middle: Fraction, top: Int, bottom: Int) {
+  claim if bottom > 0
+      and at_most(low, middle)
+      and middle.numerator.value() * bottom <= top * middle.denominator.value() {
+    low.numerator.value() * bottom <= top * low.denominator.value()
+  }
+}
+
 pub proof fn sum_compares(sum: Fraction, a: Fraction, b: Fraction, c: Fraction) {
   require is_sum(sum, a, b)
   claim at_most(sum, c) == (sum_minus(a, b, c) <= 0)

@@ -74,9 +74,9 @@ fn run(options: Options) -> u8 {
   print(report.odds(found, if options.exact { :fractions } else { :percentages }))
   if options.advertised is none { return 0 }
 
-  findings = audit.findings(found, entries)
-  print(report.comparison(findings))
-  exit_code(audit.overall(findings))
+  compared = audit.compare(found, entries)
+  print(report.comparison(compared))
+  exit_code(compared.verdict)
 }
 
 fn print(text: Str) {

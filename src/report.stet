@@ -1,7 +1,7 @@
 // Lays out a season's odds for people to read.
 import printf
 import unicode { Align }
-import ./audit { Finding }
+import ./audit { Comparison }
 import ./draw { Gap }
 import ./fraction { Fraction }
 import ./luck { Luck }
@@ -85,14 +85,14 @@ table explain(gap: Gap) -> Str {
   :endless         => "A draw can enter a loop that never ends."
 }
 
-pub fn comparison(findings: [Finding]) -> Text {
-  var text = match audit.overall(findings) {
+pub fn comparison(compared: Comparison) -> Text {
+  var text = match compared.verdict {
     :agrees => "\nThe advertised table agrees with the code.\n"
     :undecided => "\nThe advertised table couldn't be confirmed.\n"
     :disagrees => "\nThe advertised table disagrees with the code.\n"
   }
 
-  for finding in findings {
+  for finding in compared.findings {
     label = if finding.verdict is :disagrees { "WRONG  " } else { "UNSURE " }
     text.add("{label} {printf.replace_control_chars(finding.text())}\n")
   }

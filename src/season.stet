@@ -237,7 +237,7 @@ pub fn Season.guarantee(self, of: Luck) -> Guarantee {
     }
   }
 
-  proof nothing_is_unexplored(self)
+  proof zero_means_never(@unexplored, chain.unexplored, self)
   match of.guaranteed_by {
     some(number) => if @can_loop { :almost_surely_by_draw(number) } else { :by_draw(number) }
     none => if of.dry_spell_found == @draws { :avoidable } else { :unknown }

@@ -6,7 +6,7 @@ import ./luck { Luck }
 // From best to worst.
 pub type Verdict = agrees | undecided | disagrees
 
-spec fn holds(interval: Interval, chance: Fraction) -> Bool {
+pub spec fn holds(interval: Interval, chance: Fraction) -> Bool {
   at_most(interval.low, chance) and at_most(chance, interval.high)
 }
 

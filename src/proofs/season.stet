@@ -29,18 +29,23 @@ proof fn chances_add_up(
   fraction.shares_add_up([unexplored] + chances, shares, split.whole.value())
 }
 
-pub proof fn nothing_is_unexplored(found: Season) {
-  claim if found.unexplored.average.is_zero() {
-    every path: [Move] {
-      if found.can_take(path) { avoids(path, chain.unexplored) }
+// An outcome whose average is zero isn't on the first draw, or on any path.
+pub proof fn zero_means_never(chances: Chances, outcome: Int, found: Season) {
+  require chances.are_of(found.transitions, outcome, found.draws)
+  claim chances.average.is_zero()
+    == (weights.over_run(found.transitions, found.draws, outcome) == 0)
+  claim if chances.average.is_zero() {
+    chances.first_draw.is_zero() and every path: [Move] {
+      if found.can_take(path) { avoids(path, outcome) }
     }
   }
 
-  if found.unexplored.average.is_zero() {
+  if chances.average.is_zero() {
+    weights.first_is_within_run(found.transitions, found.draws, outcome)
     prove every path: [Move] {
-      if found.can_take(path) { avoids(path, chain.unexplored) }
+      if found.can_take(path) { avoids(path, outcome) }
     } by {
-      weights.no_chance_means_never(found.transitions, found.draws, chain.unexplored, path)
+      weights.no_chance_means_never(found.transitions, found.draws, outcome, path)
     }
   }
 }

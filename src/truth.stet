@@ -1,0 +1,107 @@
+// What it means for an advertised table to be true or false, from the players' side. This speaks of
+// a season's paths and their chances, and not of the figures that were worked out from them.
+import ./advertised { Entry, Figure }
+import ./chain { Move }
+import ./fraction { Fraction, at_most, sum_minus }
+import ./machine { Reward }
+import ./runs { avoids, dry_spell }
+import ./season { Season }
+import ./verdict { Verdict, holds }
+import ./weights
+
+pub spec fn bears_out(judged: Verdict, entries: [Entry], found: Season) -> Bool {
+  match judged {
+    :agrees => is_true(entries, found)
+    :disagrees => is_false(entries, found)
+    :undecided => not can_be_settled(entries, found)
+  }
+}
+
+pub spec fn is_true(entries: [Entry], found: Season) -> Bool {
+  // Every draw is explored, and gives nothing or else a reward that's in the table.
+  has_no_surprise = every path: [Move] {
+    if found.can_take(path) {
+      avoids(path, chain.unexplored) and every reward, outcome in found.outcomes.numbers {
+        avoids(path, outcome) or not is_left_out(reward, entries)
+      }
+    }
+  }
+
+  has_no_surprise and every entry in entries {
+    found.outcomes.numbers.get(entry.reward) is some(outcome) and is_true_row(entry, outcome, found)
+  }
+}
+
+// Whether it's false, whatever the unexplored paths give.
+pub spec fn is_false(entries: [Entry], found: Season) -> Bool {
+  any reward, outcome in found.outcomes.numbers {
+    (is_left_out(reward, entries) and weights.over_run(found.transitions, found.draws, outcome) > 0)
+      or any entry in entries {
+        entry.reward == reward and is_false_row(entry, outcome, found)
+      }
+  }
+}
+
+// Whether the run has all that it takes to tell.
+pub spec fn can_be_settled(entries: [Entry], found: Season) -> Bool {
+  weights.over_run(found.transitions, found.draws, chain.unexplored) == 0
+    and every entry in entries {
+      if entry.within is some(within) { 2 * within <= found.draws }
+    }
+}
+
+pub spec fn is_left_out(reward: Reward, entries: [Entry]) -> Bool {
+  reward is not :nothing and every entry in entries { entry.reward != reward }
+}
+
+pub spec fn is_true_row(entry: Entry, outcome: Int, found: Season) -> Bool {
+  keeps_promise = if entry.within is some(within) {
+    2 * within <= found.draws and every path: [Move] {
+      if found.can_take(path) { dry_spell(path, outcome) < within }
+    }
+  } else {
+    true
+  }
+
+  keeps_promise
+    and is_true_figure(entry.first_draw, 1, outcome, found)
+    and is_true_figure(entry.average, found.draws, outcome, found)
+}
+
+pub spec fn is_false_row(entry: Entry, outcome: Int, found: Season) -> Bool {
+  breaks_promise = entry.within is some(within) and any path: [Move] {
+    found.can_take(path) and avoids(path, chain.unexplored) and dry_spell(path, outcome) >= within
+  }
+
+  breaks_promise
+    or is_false_figure(entry.first_draw, 1, outcome, found)
+    or is_false_figure(entry.average, found.draws, outcome, found)
+}
+
+// The figure is about the chance per draw over the first `count` draws.
+pub spec fn is_true_figure(cell: Figure?, count: Int, outcome: Int, found: Season) -> Bool {
+  figure = cell else return true
+  any chance: Fraction {
+    weights.is_average(chance, found.transitions, count, outcome) and holds(figure.accepts, chance)
+  }
+}
+
+pub spec fn is_false_figure(cell: Figure?, count: Int, outcome: Int, found: Season) -> Bool {
+  figure = cell else return false
+  any explored: Fraction {
+    any unexplored: Fraction {
+      weights.is_average(explored, found.transitions, count, outcome)
+        and weights.is_average(unexplored, found.transitions, count, chain.unexplored)
+        and accepts_none(figure, explored, unexplored)
+    }
+  }
+}
+
+// The unexplored paths can add anything up to their own chance.
+pub spec fn accepts_none(figure: Figure, explored: Fraction, unexplored: Fraction) -> Bool {
+  every chance: Fraction {
+    if at_most(explored, chance) and sum_minus(explored, unexplored, chance) >= 0 {
+      not holds(figure.accepts, chance)
+    }
+  }
+}
