@@ -13,6 +13,7 @@ import ./machine { Reward }
 import ./report
 import ./season { DrawCount, Season }
 import ./syntax { Python }
+import ./truth
 import ./verdict { Verdict }
 
 type Limit = Int where 1 <= it
@@ -52,6 +53,8 @@ fn read_table(file: cli.File) -> List<Entry> {
 }
 
 fn analyze(options: Options, expected: [Reward]) -> Season {
+  claim if succeeds { result.draws == options.draws }
+
   source = io.read(options.source.path()) catch e { fail unreadable(e) }
   limits = Limits { rolls: options.max_rolls, states: options.max_states }
   {
@@ -68,7 +71,24 @@ table exit_code(outcome: Verdict) -> u8 {
   :undecided => 3
 }
 
+spec fn is_right_exit(code: u8, entries: [Entry], found: Season) -> Bool {
+  match code {
+    0 => truth.is_true(entries, found)
+    1 => truth.is_false(entries, found)
+    3 => not truth.can_be_settled(entries, found)
+    else => false
+  }
+}
+
 fn run(options: Options) -> u8 {
+  // The exit code is right for the table that was read, over the draws that were asked for.
+  claim if succeeds and options.advertised is not none {
+    last read_table returned entries
+      and last analyze returned found
+      and found.draws == options.draws
+      and is_right_exit(result, entries, found)
+  }
+
   entries = if options.advertised is some(file) { read_table(file) } else { List<Entry>() }
   found = analyze(options, entries.map(entry => entry.reward))
   print(report.odds(found, if options.exact { :fractions } else { :percentages }))
@@ -86,6 +106,11 @@ fn print(text: Str) {
 }
 
 fn main() -> u8 {
+  // An error never passes for a verdict.
+  claim if run called {
+    (last run returned code and code == result) or (run failed _ and result == 2)
+  }
+
   options = cli.read<Options>("odds") catch e { return cli.report(e) }
   run(options) catch failure {
     io.report(2, "odds: {system.unquoted_line(failure.message)}")
