@@ -1,5 +1,7 @@
 // These tests run the real main on a simulated machine.
 import server/scenarios { CommandResult, run_command, write_file }
+import ./sample_chains { Sample }
+import ./sample_tables { Row, SampleTable }
 
 const pity_at_three = """
   import random
@@ -269,5 +271,28 @@ test "even a promise of every draw needs a second draw" with scenarios {
         """,
       exit_code: 3,
     )
+  })
+}
+
+test "any game and table get the exit code and the WRONG lines that their paths call for" (
+  sample: Sample,
+  can_hang: Bool,
+  draws: sample_chains.DrawCount,
+  rows: [Row; 2],
+) with scenarios {
+  shown = SampleTable(sample, can_hang, draws, rows)
+  with_game(sample.source(can_hang), () => {
+    write_file("table.csv", shown.csv)
+    ran = run_command("game.py table.csv --draws {draws}")
+    wrong = ran.stdout.lines().filter(line => line.starts_with("WRONG"))
+    expect wrong.size == shown.wrong.size
+    expect shown.wrong.all(start => wrong.any(line => line.starts_with("WRONG   {start}")))
+
+    // With an expect for each code, the summary says so if one is never reached.
+    match shown.exit_code() {
+      0 => expect ran.exit_code == 0
+      1 => expect ran.exit_code == 1
+      else => expect ran.exit_code == 3
+    }
   })
 }

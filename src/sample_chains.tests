@@ -13,8 +13,12 @@ pub data Sample { states: [SampleState; 3] }
 
 pub data Walk { outcomes: List<Int>, state: Int, chance: Fraction }
 
+fn SampleState.present(self) -> List<SampleBranch> {
+  [@first, @second, @third].filter_map(branch => branch)
+}
+
 fn SampleState.branches(self) -> List<Branch> {
-  present = [@first, @second, @third].filter_map(branch => branch)
+  present = @present()
   whole = present.sum(branch => branch.weight)
   present.map(branch => Branch {
     outcome: branch.outcome,
@@ -25,6 +29,25 @@ fn SampleState.branches(self) -> List<Branch> {
 
 pub fn Sample.chain(self) -> Chain {
   Chain.of(@states.map(state => state.branches()), outcome_count) else panic("each row adds up")
+}
+
+// Returns a drop function with these odds. Outcome 1 is a gem and 2 is coal. Outcome 0 gives
+// nothing, or else hangs, which leaves it unexplored.
+pub fn Sample.source(self, can_hang: Bool) -> Text {
+  rows = @states.map(state => {
+    present = state.present()
+    "({present.map(branch => (branch.outcome, branch.next))}, {present.map(branch => branch.weight)})"
+  })
+
+  """
+    import random
+    ROWS = [{rows.join(", ")}]
+    def drop(state):
+        outcome, state = random.choices(ROWS[state][0], ROWS[state][1])[0]
+        while outcome == 0 and {if can_hang { "True" } else { "False" }}:
+            pass
+        return [None, "gem", "coal"][outcome], state
+    """
 }
 
 // Lists every run of `count` draws, with nothing merged.
