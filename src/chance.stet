@@ -10,6 +10,15 @@ import ./value { Value, raised, too_large, unsupported }
 pub type Chance = random | uniform | randint | randrange | getrandbits | choice | choices
 
 pub fn roll(edit dice: Rolls, function: Chance, arguments: [Value]) -> Operand {
+  // It adds one roll that nothing else shares, and leaves the stored ones as they were.
+  claim if succeeds {
+    dice.ranges.size == old dice.ranges.size + 1
+      and (old dice.ranges).is_prefix_of(dice.ranges)
+      and if result is :pending(made) { made.roll == old dice.ranges.size }
+  }
+
+  claim never fails rolls.Undecided
+
   match (function, arguments) {
     (:random, []) => :pending(dice.unit_float())
     (:uniform, [low, high]) => {

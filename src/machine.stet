@@ -65,6 +65,19 @@ pub fn Machine.run(edit self, program: Program) -> Stop {
 
 // Returns the two sides of a fork, each with its chance.
 pub fn Machine.fork(self, undecided: Undecided) -> List<(Machine, Fraction)> {
+  // The sides differ only in what's known of that roll, and each has its part's share of the
+  // chance.
+  claim result is [(first, _), (second, _)]
+    and rolls.divides(@rolls, undecided.roll, first.rolls, second.rolls)
+  claim every (side, share) in result {
+    identical(side, Machine { ..self, rolls: side.rolls })
+      and fraction.is_ratio(
+        share,
+        side.rolls.ranges[undecided.roll].size(),
+        @rolls.ranges[undecided.roll].size(),
+      )
+  }
+
   @rolls.split(undecided)
     .map(part => (Machine { ..self, rolls: part.rolls }, Fraction.ratio(part.count, part.out_of)))
 }
@@ -87,6 +100,21 @@ pub fn Machine.tidy(edit self, program: Program) {
 // An instruction that's undecided runs again after the fork. So each one has to ask all its
 // questions about rolls before it changes anything or makes a new roll.
 fn Machine.execute(edit self, op: Op, program: Program) -> Stop? {
+  // Only a call of the random module rolls.
+  claim op is :roll(_, _) or identical(@rolls, old @rolls)
+
+  // A variable is read and written as it is, so every copy of a roll is that same roll.
+  claim if succeeds and op is :load(slot, _) {
+    (old @cells).get(@place_of(slot)) is some(stored) and identical(@cells, old @cells + [stored])
+  }
+
+  claim if succeeds and op is :store(slot) and @place_of(slot) < @cells.size {
+    identical(@cells.get(@place_of(slot)), (old @cells).last())
+  }
+
+  // One that's undecided has changed nothing, so running it again can't roll twice.
+  claim if fails Undecided(_) { identical(self, old self) }
+
   match op {
     :push(constant) => @replace(0, :known(constant))
     :pop => @drop(1)
@@ -196,6 +224,13 @@ fn Machine.award(edit self, counters: Int) -> Reward {
 
 fn Machine.frame(self) -> Frame { @frames[@frames.size - 1] }
 fn Machine.go_to(edit self, target: Int) { @frames[@frames.size - 1].at = target }
+
+spec fn Machine.place_of(self, slot: Slot) -> Int {
+  match slot {
+    :global(index) => index
+    :local(index) => (@frames.last()?.base else 0) + index
+  }
+}
 
 fn Machine.index_of(self, slot: Slot) -> Int {
   match slot {

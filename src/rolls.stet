@@ -41,7 +41,7 @@ const unit_float_count = 1 << 53
 // The answer depends on a roll. Split that after `last`, and ask again in each part.
 pub data Undecided { roll: Int, last: Int }
 
-pub type Rolls { ranges: List<Roll> }
+pub type Rolls { pub readonly ranges: List<Roll> }
 
 pub fn Rolls.new() -> Rolls { Rolls { ranges: [] } }
 pub fn Rolls.count(self) -> Int { @ranges.size }
@@ -60,7 +60,25 @@ pub fn Rolls.unit_float(edit self) -> Pending { @below(unit_float_count).then(:u
 // A part of a split, which has `count` of the `out_of` numbers that the roll could be.
 pub data Part { rolls: Rolls, count: Int, out_of: Int }
 
+pub spec fn divides(whole: Rolls, roll: Int, first: Rolls, second: Rolls) -> Bool {
+  whole.ranges.get(roll) is some(before)
+    and first.ranges.get(roll) is some(lower)
+    and second.ranges.get(roll) is some(upper)
+    and lower.low == before.low
+    and lower.high + 1 == upper.low
+    and upper.high == before.high
+    and first.ranges == whole.ranges.with_item_at(roll, lower)
+    and second.ranges == whole.ranges.with_item_at(roll, upper)
+}
+
 pub fn Rolls.split(self, undecided: Undecided) -> List<Part> {
+  // The parts share out what was still possible for that roll, and leave every other roll alone.
+  claim result is [first, second] and divides(self, undecided.roll, first.rolls, second.rolls)
+  claim every part in result {
+    part.count == part.rolls.ranges[undecided.roll].size()
+      and part.out_of == @ranges[undecided.roll].size()
+  }
+
   whole = @ranges[undecided.roll]
   (first, second) = whole.split(undecided.last)
   [first, second].map(part => {
@@ -122,6 +140,12 @@ fn Sides.rank(self, found: Value) -> Int {
 }
 
 pub fn Rolls.apply(self, operator: Operator, left: Operand, right: Operand) -> Operand {
+  // A number that's worked out from a roll is still about that roll.
+  claim if succeeds and result is :pending(found) {
+    (left is :pending(a) and a.roll == found.roll)
+      or (right is :pending(b) and b.roll == found.roll)
+  }
+
   if @leave_one_open(left, right) is some((open, other, is_left))
       and other.is_number()
       and is_monotonic(operator, is_left) {
@@ -153,6 +177,8 @@ fn Rolls.leave_one_open(self, left: Operand, right: Operand) -> (Pending, Value,
 }
 
 pub fn Rolls.extend(self, pending: Pending, step: Step) -> Operand {
+  claim if succeeds and result is :pending(found) { found.roll == pending.roll }
+
   longer = pending.then(step)
 
   // This tries both ends, so a fault that any number in the range would meet is met on this line.
@@ -228,11 +254,49 @@ fn Rolls.require_same(self, pending: Pending, rank: fn(Value) -> Int fails value
   fail Undecided { roll: pending.roll, last: same }
 }
 
+spec fn pending_at(operands: [Operand?], at: Int) -> Pending? {
+  if operands.get(at) is some(some(:pending(pending))) { pending } else { none }
+}
+
 // Drops the rolls that no operand depends on, and numbers the rest in the order that they're used,
 // so that states which differ only in their history become equal.
 pub fn Rolls.tidy(edit self, edit operands: [Operand?]) {
+  // Only a pending operand changes. It either becomes known, or keeps its steps and its range.
+  claim every at, operand in operands {
+    if pending_at(old operands, at) is some(before) {
+      operand is some(:known(_))
+        or (operand is some(:pending(after))
+          and identical(after.steps, before.steps)
+          and @ranges.get(after.roll) == (old @ranges).get(before.roll))
+    } else {
+      identical(operand, (old operands)[at])
+    }
+  }
+
+  // Copies of one roll stay one roll, and different rolls stay apart.
+  claim every i in 0..operands.size {
+    every j in 0..operands.size {
+      if pending_at(operands, i) is some(a) and pending_at(operands, j) is some(b) {
+        (a.roll == b.roll)
+          == (pending_at(old operands, i)?.roll == pending_at(old operands, j)?.roll)
+      }
+    }
+  }
+
   var kept = List<Int>()
-  for edit operand in operands {
+  for done, edit operand in operands {
+    invariant kept.all_distinct(roll => roll)
+    invariant every at in 0..operands.size {
+      if at < done and pending_at(old operands, at) is some(before) {
+        operands[at] is some(:known(_))
+          or (operands[at] is some(:pending(after))
+            and identical(after.steps, before.steps)
+            and kept.get(after.roll) == before.roll)
+      } else {
+        identical(operands[at], (old operands)[at])
+      }
+    }
+
     some(:pending(pending)) = operand else continue
     settled = @only_value(pending) catch _ { panic("`extend` has tried both ends of the range") }
     if settled is some(only) {
