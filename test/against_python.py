@@ -4,51 +4,14 @@
 Each one is really run, once for every sequence of random choices, with nothing merged. An argument
 sets how many to try.
 """
-import os
-import random
-import re
-import subprocess
 import sys
 from collections import defaultdict
 from fractions import Fraction
 from itertools import groupby
 
+from harness import ScriptedRandom, Writer, rows_of, run_program
+
 MOST_PATHS = 1500
-
-
-class ScriptedRandom:
-    """Stands in for the random module. It makes the choices in `script`, and then always the first."""
-
-    def __init__(self, script):
-        self.script, self.made, self.untried, self.chance = script, [], [], Fraction(1)
-
-    def pick(self, items, weights=None):
-        weights = list(weights or [1] * len(items))
-        possible = [index for index, weight in enumerate(weights) if weight]
-        if len(self.made) < len(self.script):
-            index = self.script[len(self.made)]
-        else:
-            index = possible[0]
-            self.untried += [self.made + [other] for other in possible[1:]]
-        self.made.append(index)
-        self.chance *= Fraction(weights[index], sum(weights))
-        return items[index]
-
-    def randint(self, low, high):
-        return self.pick(range(low, high + 1))
-
-    def randrange(self, *bounds):
-        return self.pick(range(*bounds))
-
-    def choice(self, items):
-        return self.pick(items)
-
-    def choices(self, items, weights, k=1):
-        return [self.pick(items, weights) for _ in range(k)]
-
-    def random(self):
-        """The generated code only asks which quarter this is in."""
-        return self.pick([0.125, 0.375, 0.625, 0.875])
 
 
 def every_path(source, draws):
@@ -89,64 +52,48 @@ def expected_rows(paths, draws):
     return rows
 
 
-class Writer:
-    """Writes drop functions by filling in templates at random."""
-
-    TEMPLATES = {
-        "VARIABLE": ["a", "b", "pity", "kept"],
-        "SMALL": ["0", "1", "2", "3", "-1"],
-        "ORDER": ["<", "<=", ">", ">=", "==", "!="],
-        "QUARTER": ["0.0", "0.25", "0.5", "0.75", "1.0"],
-        "ROLL": [
-            "random.randint(0, 2)", "random.randint(1, 2)", "random.randrange(4, 0, -2)", "random.choice([0, 3, 3])",
-            "random.choices([0, 1, 2], [1, abs(VARIABLE), 2])[0]", "sum(random.choices((0, 1), weights=(3, 1), k=2))",
-            "int(random.random() * 2)", "reroll(VARIABLE)", "reroll(limit=VARIABLE, first=SMALL)",
-        ],
-        "NUMBER": [
-            "VARIABLE", "VARIABLE", "VARIABLE", "SMALL", "ROLL", "ROLL", "(NUMBER + NUMBER)", "(NUMBER - NUMBER)",
-            "(NUMBER * SMALL)", "(NUMBER // 2)", "(NUMBER % 3)", "(6 // (VARIABLE - 2))", "min(NUMBER, NUMBER)",
-            "(NUMBER if TEST else NUMBER)", "(NUMBER or NUMBER)", "round(NUMBER / 2)", "TABLE.get(NUMBER, 1)",
-            "sum(NUMBER for a in range(2) if TEST)",
-        ],
-        "TEST": [
-            "NUMBER ORDER NUMBER", "VARIABLE ORDER SMALL", "SMALL ORDER NUMBER ORDER NUMBER", "VARIABLE",
-            "(TEST and TEST)", "(TEST or TEST)", "(not TEST)", "NUMBER in (1, 3)", "NUMBER * 0.1 ORDER 0.3",
-            "unit < QUARTER", "1 - unit <= QUARTER", "random.random() >= QUARTER",
-        ],
-        "STEP": [
-            "VARIABLE = NUMBER", "VARIABLE = NUMBER", "VARIABLE += NUMBER", "a, b = b, NUMBER", "a = b = ROLL",
-            "unit = random.random()", "if TEST:\n    STEP", "if TEST:\n    STEP\nelif TEST:\n    STEP\nelse:\n    STEP",
-            "if TEST:\n    return 'gem', 0", "if pity >= SMALL:\n    return 'gem', 0",
-            "for _ in range(2):\n    STEP\n    if TEST:\n        break\nelse:\n    STEP",
-            "while 0 < a < 3:\n    a += 1\n    if TEST:\n        continue\n    pity += 1",
-        ],
-        "MAYBE": ["SMALL", "SMALL", "random.randint(0, 1)"],
-        "MODULE": [
-            "import random\nTABLE = {0: 2, 2: 0}\nkept = MAYBE\n"
-            "def reroll(limit, first=MAYBE):\n    return first if first > limit else random.randint(0, 1)\n"
-            "def drop(pity):\n    global kept\n    a, b = MAYBE, 1\n    unit = UNIT\n"
-            "    STEP\n    STEP\n    STEP\n    return 'gem' if TEST else VARIABLE % 2, pity + 1\n"
-        ],
-        "UNIT": ["0.375", "random.random()"],
-    }
-
-    def __init__(self, seed):
-        self.dice = random.Random(seed)
-
-    def fill(self, name, depth=0):
-        options = self.TEMPLATES[name]
-        template = self.dice.choice(options if depth < 4 else options[:4])
-        return "\n".join(self.fill_line(line, depth) for line in template.split("\n"))
-
-    def fill_line(self, line, depth):
-        indent = re.match(" *", line).group()
-        filled = re.sub("|".join(self.TEMPLATES), lambda name: self.fill(name.group(), depth + 1), line)
-        return filled.replace("\n", "\n" + indent)
+TEMPLATES = {
+    "VARIABLE": ["a", "b", "pity", "kept"],
+    "SMALL": ["0", "1", "2", "3", "-1"],
+    "ORDER": ["<", "<=", ">", ">=", "==", "!="],
+    "QUARTER": ["0.0", "0.25", "0.5", "0.75", "1.0"],
+    "ROLL": [
+        "random.randint(0, 2)", "random.randint(1, 2)", "random.randrange(4, 0, -2)", "random.choice([0, 3, 3])",
+        "random.choices([0, 1, 2], [1, abs(VARIABLE), 2])[0]", "sum(random.choices((0, 1), weights=(3, 1), k=2))",
+        "int(random.random() * 2)", "reroll(VARIABLE)", "reroll(limit=VARIABLE, first=SMALL)",
+    ],
+    "NUMBER": [
+        "VARIABLE", "VARIABLE", "VARIABLE", "SMALL", "ROLL", "ROLL", "(NUMBER + NUMBER)", "(NUMBER - NUMBER)",
+        "(NUMBER * SMALL)", "(NUMBER // 2)", "(NUMBER % 3)", "(6 // (VARIABLE - 2))", "min(NUMBER, NUMBER)",
+        "(NUMBER if TEST else NUMBER)", "(NUMBER or NUMBER)", "round(NUMBER / 2)", "TABLE.get(NUMBER, 1)",
+        "sum(NUMBER for a in range(2) if TEST)",
+    ],
+    "TEST": [
+        "NUMBER ORDER NUMBER", "VARIABLE ORDER SMALL", "SMALL ORDER NUMBER ORDER NUMBER", "VARIABLE",
+        "(TEST and TEST)", "(TEST or TEST)", "(not TEST)", "NUMBER in (1, 3)", "NUMBER * 0.1 ORDER 0.3",
+        "unit < QUARTER", "1 - unit <= QUARTER", "random.random() >= QUARTER",
+    ],
+    "STEP": [
+        "VARIABLE = NUMBER", "VARIABLE = NUMBER", "VARIABLE += NUMBER", "a, b = b, NUMBER", "a = b = ROLL",
+        "unit = random.random()", "if TEST:\n    STEP", "if TEST:\n    STEP\nelif TEST:\n    STEP\nelse:\n    STEP",
+        "if TEST:\n    return 'gem', 0", "if pity >= SMALL:\n    return 'gem', 0",
+        "for _ in range(2):\n    STEP\n    if TEST:\n        break\nelse:\n    STEP",
+        "while 0 < a < 3:\n    a += 1\n    if TEST:\n        continue\n    pity += 1",
+    ],
+    "MAYBE": ["SMALL", "SMALL", "random.randint(0, 1)"],
+    "MODULE": [
+        "import random\nTABLE = {0: 2, 2: 0}\nkept = MAYBE\n"
+        "def reroll(limit, first=MAYBE):\n    return first if first > limit else random.randint(0, 1)\n"
+        "def drop(pity):\n    global kept\n    a, b = MAYBE, 1\n    unit = UNIT\n"
+        "    STEP\n    STEP\n    STEP\n    return 'gem' if TEST else VARIABLE % 2, pity + 1\n"
+    ],
+    "UNIT": ["0.375", "random.random()"],
+}
 
 
 def check(seed):
     """Returns what kind of case this was."""
-    source, draws = Writer(seed).fill("MODULE"), 1 + seed % 3
+    source, draws = Writer(TEMPLATES, seed).fill("MODULE"), 1 + seed % 3
     try:
         paths = every_path(source, draws)
         if paths is None:
@@ -155,15 +102,11 @@ def check(seed):
     except ZeroDivisionError:
         expected = None
 
-    with open("game.py", "w") as file:
-        file.write(source)
-    command = [os.environ["PROGRAM"], "game.py", "--exact", "--draws", str(draws)]
-    ran = subprocess.run(command, capture_output=True, text=True)
-    cells = [re.split("  +", line) for line in ran.stdout.splitlines()[3:]]
+    ran = run_program(source, "--draws", draws)
     if expected is None:
         is_right = ran.returncode == 2 and "ZeroDivisionError" in ran.stderr
     else:
-        is_right = ran.returncode == 0 and {row[0]: row[1:] for row in cells} == expected
+        is_right = ran.returncode == 0 and rows_of(ran) == expected
     if not is_right:
         sys.exit(f"seed {seed}:\n{source}\nexpected {expected}\n{ran.stdout}{ran.stderr}")
     return "compared" if expected else "raises"

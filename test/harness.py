@@ -1,0 +1,71 @@
+"""What the scripts that compare the built program with Python have in common."""
+import os
+import random
+import re
+import subprocess
+from fractions import Fraction
+
+
+class ScriptedRandom:
+    """Stands in for the random module. It makes the choices in `script`, and then always the first."""
+
+    def __init__(self, script):
+        self.script, self.made, self.untried, self.chance = script, [], [], Fraction(1)
+
+    def pick(self, items, weights=None):
+        weights = list(weights or [1] * len(items))
+        possible = [index for index, weight in enumerate(weights) if weight]
+        if len(self.made) < len(self.script):
+            index = self.script[len(self.made)]
+        else:
+            index = possible[0]
+            self.untried += [self.made + [other] for other in possible[1:]]
+        self.made.append(index)
+        self.chance *= Fraction(weights[index], sum(weights))
+        return items[index]
+
+    def randint(self, low, high):
+        return self.pick(range(low, high + 1))
+
+    def randrange(self, *bounds):
+        return self.pick(range(*bounds))
+
+    def choice(self, items):
+        return self.pick(items)
+
+    def choices(self, items, weights, k=1):
+        return [self.pick(items, weights) for _ in range(k)]
+
+    def random(self):
+        """The generated code only asks which quarter this is in."""
+        return self.pick([0.125, 0.375, 0.625, 0.875])
+
+
+class Writer:
+    """Writes drop functions by filling in templates at random."""
+
+    def __init__(self, templates, seed):
+        self.templates, self.dice = templates, random.Random(seed)
+
+    def fill(self, name, depth=0):
+        options = self.templates[name]
+        template = self.dice.choice(options if depth < 4 else options[:4])
+        return "\n".join(self.fill_line(line, depth) for line in template.split("\n"))
+
+    def fill_line(self, line, depth):
+        indent = re.match(" *", line).group()
+        filled = re.sub("|".join(self.templates), lambda name: self.fill(name.group(), depth + 1), line)
+        return filled.replace("\n", "\n" + indent)
+
+
+def run_program(source, *arguments):
+    with open("game.py", "w") as file:
+        file.write(source)
+    command = [os.environ["PROGRAM"], "game.py", "--exact", *map(str, arguments)]
+    return subprocess.run(command, capture_output=True, text=True)
+
+
+def rows_of(ran):
+    """Returns the cells of the report's table, by reward."""
+    lines = ran.stdout.partition("\n\n")[2].partition("\n\n")[0].splitlines()[1:]
+    return {row[0]: row[1:] for row in (re.split("  +", line) for line in lines)}
