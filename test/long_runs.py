@@ -8,56 +8,7 @@ import sys
 from collections import Counter
 
 from harness import Writer, rows_of, run_program
-from model import Model, TooLarge
-
-sys.set_int_max_str_digits(0)
-
-# Every variable stays in a small range, so that Python can visit each state.
-TEMPLATES = {
-    "VARIABLE": ["a", "b", "pity", "kept"],
-    "STORE": ["a", "a", "b", "kept"],
-    "SMALL": ["0", "1", "2", "3"],
-    "ORDER": ["<", "<=", ">", ">=", "==", "!="],
-    "SIDE": ["<", "<=", ">", ">="],
-    "ODDS": ["0.006", "0.1", "0.3", "1 / 3", "0.5", "0.7 + 0.2 + 0.1", "0.9999", "1e-17"],
-    "WEIGHT": ["0.1", "0.7", "0.006", "2", "1e-9", "33.3", "0.0"],
-    "QUESTION": [
-        "unit SIDE ODDS", "ODDS SIDE unit", "unit * 100 SIDE 33.3", "1 - unit SIDE ODDS", "unit / 3 SIDE 0.1",
-        "unit < 0.1 + 0.3 * level", "int(unit * 3) > level", "round(unit * 2.6) >= 2", "0.1 + unit - 0.3 SIDE 0.4",
-    ],
-    "ROLL": [
-        "random.randint(0, 2)", "random.getrandbits(1)", "random.randrange(3, 0, -2)", "random.choice([0, 3, 3])",
-        "random.choices([0, 1, 2], [WEIGHT, 0.2, WEIGHT])[0]", "random.choices((2, 0, 1), cum_weights=(0.1, 0.3, 1.1))[0]",
-        "random.choices([0, 1], [VARIABLE * 0.1, 0.25])[0]", "wins(VARIABLE % 3, ROLL)",
-    ],
-    "NUMBER": [
-        "VARIABLE", "SMALL", "ROLL", "ROLL", "(NUMBER + NUMBER) % 3", "(NUMBER if TEST else NUMBER)", "max(NUMBER, NUMBER)",
-    ],
-    "FLOAT": ["unit", "luck", "random.random()", "random.random()", "random.uniform(-0.3, 1.7)"],
-    "TEST": [
-        "VARIABLE ORDER SMALL", "lucky(FLOAT, pity % 3)", "NUMBER ORDER NUMBER", "ROLL ORDER VARIABLE",
-        "(TEST and TEST)", "(TEST or TEST)", "VARIABLE + ROLL ORDER 2",
-    ],
-    "STEP": [
-        "STORE = NUMBER", "STORE = ROLL", "a = b = ROLL", "unit = random.random()", "luck = FLOAT",
-        "if TEST:\n    STEP\nelse:\n    STEP", "if TEST:\n    return 'gem', 0", "if TEST:\n    return None, pity",
-        "while TEST:\n    STEP", "while a == b:\n    a = ROLL", "while lucky(unit, 1):\n    unit = random.random()",
-        "while True:\n    STEP\n    if ROLL:\n        break",
-    ],
-    "PITY": ["if pity >= SMALL:", "if pity == 4:", "if pity >= 5:", "if pity >= 2 and TEST:"],
-    "MAYBE": ["SMALL", "SMALL", "random.randint(0, 1)"],
-    "START": ["0.05", "0.6", "random.random()"],
-    "MODULE": [
-        "import random\ndef lucky(unit, level):\n    return QUESTION\n"
-        "kept = MAYBE\nluck = START\n"
-        "def wins(depth, stored):\n"
-        "    if depth == 0:\n        return 0\n"
-        "    return wins(depth - 1, stored) + (stored == random.getrandbits(1))\n"
-        "def drop(pity):\n    global kept, luck\n    a, b, unit = MAYBE, 1, 0.2\n"
-        "    PITY\n        return 'gem', 0\n"
-        "    STEP\n    STEP\n    STEP\n    return 'gem' if TEST else VARIABLE % 2, min(pity + 1, 5)\n"
-    ],
-}
+from model import TEMPLATES, Model, TooLarge
 
 
 def expected_rows(model, draws):

@@ -1,10 +1,12 @@
 """Works out a generated drop function's odds by really running it, on real ints and floats.
 
-A draw is stopped at each turn of a `while`, and runs that have the same variables there are merged. So
-the function's loops have to be in `drop` itself, and not inside a `for`.
+A draw is stopped at each turn of a `while` and each call of `drop`, and runs that have the same variables
+there are merged. So the loops have to be in `drop` itself and not inside a `for`, and it can only call
+itself as `return drop(...)`. The variable `tries` is left out, so nothing may depend on it.
 """
 import random
 import re
+import sys
 from bisect import bisect_left
 from collections import Counter, namedtuple
 from fractions import Fraction
@@ -12,9 +14,59 @@ from functools import cache
 
 from harness import ScriptedRandom
 
+sys.set_int_max_str_digits(0)
+
 UNITS = 2**53  # random.random() is one of this many floats
 MOST_RUNS = 20_000
 HANGS = ("(unexplored)", None)  # the reward and the next state of a draw that never ends
+
+# Every variable stays in a small range, so that Python can visit each state.
+TEMPLATES = {
+    "VARIABLE": ["a", "b", "pity", "kept"],
+    "STORE": ["a", "a", "b", "kept"],
+    "SMALL": ["0", "1", "2", "3"],
+    "ORDER": ["<", "<=", ">", ">=", "==", "!="],
+    "SIDE": ["<", "<=", ">", ">="],
+    "ODDS": ["0.006", "0.1", "0.3", "1 / 3", "0.5", "0.7 + 0.2 + 0.1", "0.9999", "1e-17"],
+    "WEIGHT": ["0.1", "0.7", "0.006", "2", "1e-9", "33.3", "0.0"],
+    "QUESTION": [
+        "unit SIDE ODDS", "ODDS SIDE unit", "unit * 100 SIDE 33.3", "1 - unit SIDE ODDS", "unit / 3 SIDE 0.1",
+        "unit < 0.1 + 0.3 * level", "int(unit * 3) > level", "round(unit * 2.6) >= 2", "0.1 + unit - 0.3 SIDE 0.4",
+    ],
+    "ROLL": [
+        "random.randint(0, 2)", "random.getrandbits(1)", "random.randrange(3, 0, -2)", "random.choice([0, 3, 3])",
+        "random.choices([0, 1, 2], [WEIGHT, 0.2, WEIGHT])[0]", "random.choices((2, 0, 1), cum_weights=(0.1, 0.3, 1.1))[0]",
+        "random.choices([0, 1], [VARIABLE * 0.1, 0.25])[0]", "wins(VARIABLE % 3, ROLL)",
+    ],
+    "NUMBER": [
+        "VARIABLE", "SMALL", "ROLL", "ROLL", "(NUMBER + NUMBER) % 3", "(NUMBER if TEST else NUMBER)", "max(NUMBER, NUMBER)",
+    ],
+    "FLOAT": ["unit", "luck", "random.random()", "random.random()", "random.uniform(-0.3, 1.7)"],
+    "TEST": [
+        "VARIABLE ORDER SMALL", "lucky(FLOAT, pity % 3)", "NUMBER ORDER NUMBER", "ROLL ORDER VARIABLE",
+        "(TEST and TEST)", "(TEST or TEST)", "VARIABLE + ROLL ORDER 2",
+    ],
+    "STEP": [
+        "STORE = NUMBER", "STORE = ROLL", "a = b = ROLL", "unit = random.random()", "luck = FLOAT",
+        "if TEST:\n    STEP\nelse:\n    STEP", "if TEST:\n    return 'gem', 0", "if TEST:\n    return None, pity",
+        "while TEST:\n    STEP", "while a == b:\n    a = ROLL", "while lucky(unit, 1):\n    unit = random.random()",
+        "while True:\n    STEP\n    if ROLL:\n        break",
+    ],
+    "PITY": ["if pity >= SMALL:", "if pity == 4:", "if pity >= 5:", "if pity >= 2 and TEST:"],
+    "MAYBE": ["SMALL", "SMALL", "random.randint(0, 1)"],
+    "START": ["0.05", "0.6", "random.random()"],
+    "MODULE": [
+        "import random\ndef lucky(unit, level):\n    return QUESTION\n"
+        "kept = MAYBE\nluck = START\n"
+        "def wins(depth, stored):\n"
+        "    if depth == 0:\n        return 0\n"
+        "    return wins(depth - 1, stored) + (stored == random.getrandbits(1))\n"
+        "def drop(pity):\n    global kept, luck\n    a, b, unit = MAYBE, 1, 0.2\n"
+        "    PITY\n        return 'gem', 0\n"
+        "    STEP\n    STEP\n    STEP\n    return 'gem' if TEST else VARIABLE % 2, min(pity + 1, 5)\n"
+    ],
+}
+
 
 # `found` is the longest dry spell among finished draws, and `limit` counts those that hang too.
 Odds = namedtuple("Odds", "first average at_least_once found limit sure_by")
@@ -86,6 +138,7 @@ class Model:
         self.runs, self.module, self.loops = 0, {}, set()
         self.draw, self.states, self.edges_between = cache(self.draw), cache(self.states), cache(self.edges_between)
         source = re.sub("while (.*):", lambda loop: f"while turn({loop.start()}, locals()) and ({loop[1]}):", source)
+        source = source.replace("def drop(pity):\n", "def drop(pity):\n    turn(0, locals())\n")
         self.code = compile(source.replace("import random", ""), "game.py", "exec")
         self.start = Counter()
         for dice, state in self.every_way(self.top_level):
@@ -120,7 +173,8 @@ class Model:
             nonlocal turns
             turns -= 1
             if turns < 0:
-                raise Stopped(Turn(line, (*sorted(variables.items()), self.module["kept"], self.module["luck"])))
+                locals_ = sorted(item for item in variables.items() if item[0] != "tries")
+                raise Stopped(Turn(line, (*locals_, self.module["kept"], self.module["luck"])))
             return True
 
         self.module.update(turn=turn, kept=state[1], luck=state[2])
@@ -178,6 +232,15 @@ class Model:
 
     def unexplored(self, draws):
         return self.odds(HANGS[0], draws)[:2]
+
+    def can_stall(self, reward, draws):
+        """Says whether a player who hasn't had the reward can reroll forever within this many draws."""
+        waiting = set(self.start)
+        for _ in range(draws):
+            if any(self.draw(state) and state in self.loops for state in waiting):
+                return True
+            waiting = {after for state in waiting for given, after in self.draw(state) if given != reward}
+        return False
 
     def odds(self, reward, draws):
         chances = [
