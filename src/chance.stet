@@ -32,11 +32,12 @@ pub fn roll(edit dice: Rolls, function: Chance, arguments: [Value]) -> Operand {
     (:getrandbits, [bits]) =>
       within(edit dice, builtins.range([operators.apply(:power, :integer(2), bits)]))
     (:choice, [population]) => any_index(edit dice, population)
-    (:choices, [population, :nothing, :nothing]) => any_index(edit dice, population)
-    (:choices, [population, weights, :nothing]) =>
-      weighted_index(edit dice, population, running_totals(weights))
-    (:choices, [population, :nothing, totals]) =>
-      weighted_index(edit dice, population, totals.items())
+    (:choices, [population, weights, cum_weights]) => match checked_totals(
+      population, weights, cum_weights,
+    ) {
+      some(totals) => weighted_index(edit dice, totals)
+      none => any_index(edit dice, population)
+    }
     else => fail unsupported("these arguments to `random.{function.name}`")
   }
 }
@@ -67,9 +68,21 @@ fn running_totals(weights: Value) -> List<Value> {
   totals
 }
 
-// Whole weights are taken as exact ratios. With floats, this follows CPython step by step.
-fn weighted_index(edit dice: Rolls, population: Value, take totals: List<Value>) -> Operand {
-  if totals.size != population.size() { fail raised("ValueError for the wrong number of weights") }
+// Returns the running totals for `choices`, or none if it has no weights. Python checks them even
+// if it picks nothing.
+pub fn checked_totals(population: Value, weights: Value, cum_weights: Value) -> List<Value>? {
+  size = population.size()
+  totals = match (weights, cum_weights) {
+    (:nothing, :nothing) => return none
+    (_, :nothing) => running_totals(weights)
+
+    // Python reads these by index, and doesn't loop over them.
+    (:nothing, :sequence(:tuple | :list, _) | :range(_)) => cum_weights.items()
+    (:nothing, _) => fail unsupported("{cum_weights.type_name()} as `cum_weights`")
+    else => fail unsupported("these arguments to `random.choices`")
+  }
+
+  if totals.size != size { fail raised("ValueError for the wrong number of weights") }
   var total = Value.integer(0)
   for next in totals {
     if next.order(total) < 0 { fail unsupported("a negative weight") }
@@ -77,6 +90,12 @@ fn weighted_index(edit dice: Rolls, population: Value, take totals: List<Value>)
   }
 
   if not total.is_true() { fail raised("an exception for weights that add up to zero") }
+  totals
+}
+
+// Whole weights are taken as exact ratios. With floats, this follows CPython step by step.
+fn weighted_index(edit dice: Rolls, take totals: List<Value>) -> Operand {
+  total = copy totals[totals.size - 1]
   point = if totals.all(each_total => each_total.as_int() is not none) {
     dice.below(total.to_int())
   } else {

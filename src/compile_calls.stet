@@ -108,6 +108,15 @@ fn Compiler.choices(edit self, call: Call) {
     @emit(:store(slots[parameter]))
   }
 
+  // With no picks, no roll would check the arguments.
+  @fetch(slots[3])
+  @emit(:push(:integer(1)))
+  @emit(:compare(:less))
+  has_picks = @jump_forward(false)
+  for slot in slots[..3] { @fetch(slot) }
+  @emit(:check_weights)
+  @land([has_picks])
+
   @emit(:build(:list, 0))
   @fetch(slots[3])
   @emit(:builtin(:range, 1))

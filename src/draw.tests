@@ -99,3 +99,24 @@ test "recursive rerolls merge, whichever line makes them" {
   expect first_draw(body, Limits { rolls: 20, states: 100 })
     == "(too_many_rolls) 1/1048576, gem 1048575/1048576"
 }
+
+test "weights that Python would reject are refused, even if nothing is picked" {
+  picks = each(0, -1, 1)
+  weights = each(
+    "[0, 0]",
+    "[1]",
+    "3",
+    "[1, 1], cum_weights=[1, 2]",
+    `cum_weights={0: 1, 1: 3}.values()`,
+    `cum_weights={0: 1, 1: 3}`,
+  )
+  expect first_draw("random.choices([1, 2], {weights}, k={picks})") fails SourceError {
+    line: 4,
+    ..,
+  }
+}
+
+test "good weights can pick nothing" {
+  expect first_draw("return len(random.choices({each("[]", "[1, 2], [1, 3]")}, k=0))") == "0 1"
+  expect first_draw(`return random.choices([1, 2], {0: 1, 1: 3}.values())[0]`) == "1 1/4, 2 3/4"
+}

@@ -169,6 +169,10 @@ fn Machine.execute(edit self, op: Op, program: Program) -> Stop? {
       rolled = chance.roll(edit @rolls, function, arguments)
       @replace(count, rolled)
     }
+    :check_weights => {
+      _ = chance.checked_totals(@settle(2), @settle(1), @settle(0))
+      @drop(3)
+    }
     :return_value => {
       finished = @frames.pop() else panic("a routine has a frame")
       @replace(@cells.size - finished.base, @peek(0))

@@ -47,6 +47,7 @@ pub type Op =
   | call(Int, List<Int>)   // the routine, and the parameter that each argument goes to
   | builtin(Builtin, Int)  // the number counts the arguments
   | roll(Chance, Int)
+  | check_weights  // takes the arguments of `choices`, and picks nothing
   | return_value
   | raise_error(Text)
   | award(Int)  // ends a draw, and leaves this many counters on the stack
