@@ -56,10 +56,10 @@ pub fn call(function: Builtin, arguments: [Value]) -> Value {
     } else {
       fallback
     }
-    (:keys, [:dict(dict)]) => Value.of_items(:view, dict.keys)
-    (:values, [:dict(dict)]) => Value.of_items(:view, dict.values)
+    (:keys, [:dict(dict)]) => Value.of_items(:view(:keys), dict.keys)
+    (:values, [:dict(dict)]) => Value.of_items(:view(:values), dict.values)
     (:items, [:dict(dict)]) =>
-      Value.of_items(:view, zip([arguments[0], Value.of_items(:list, dict.values)]))
+      Value.of_items(:view(:items), zip([arguments[0], Value.of_items(:list, dict.values)]))
     else => fail unsupported("these arguments to `{function.name}`")
   }
 }

@@ -113,3 +113,12 @@ test "a generator isn't followed where Python might leave part of it unrun" {
   expect refusal("def drop():\n for x in (y for y in [1]): break")
     == "2: can't follow a generator outside `list`, `tuple`, `sum`, `min` or `max`"
 }
+
+test "a list can be among a dict's values, but Python raises if it's looked up as a key" {
+  dict = `{1: [2]}`
+  expect evaluated(
+    "[2] in {dict}.values() and (1, [2]) in {dict}.items() and 1 in {dict}.keys() and 'yes'"
+  ) == "yes"
+  lookup = each("[2] in {dict}.keys()", "([2], 1) in {dict}.items()")
+  expect refusal("def drop(): return {lookup} or 'no'") == "1: can't follow a list as a key"
+}

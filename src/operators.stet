@@ -11,11 +11,11 @@ pub fn apply(operator: Operator, left: Value, right: Value) -> Value {
   match (operator, left, right) {
     (:add, :text(a), :text(b)) => Value.of_text("{a}{b}")
     (:add, :sequence(kind, a), :sequence(other_kind, b))
-        if kind == other_kind and kind is not :view => {
+        if kind == other_kind and kind is not :view(_) => {
       Value.of_items(kind, copy a.value + b.value)
     }
     (:multiply, :sequence(kind, items), :integer(count))
-          | (:multiply, :integer(count), :sequence(kind, items)) if kind is not :view => {
+          | (:multiply, :integer(count), :sequence(kind, items)) if kind is not :view(_) => {
       size = Size.of(i128(max(count, 0)) * items.size) else fail too_large()
       Value.of_items(kind, List.filled_by(size, at => items[at % items.size]))
     }

@@ -13,7 +13,8 @@ pub type Value =
   | range(Range)
 
 // A view is what a dict's keys(), values() or items() returns.
-pub type Kind = tuple | list | view
+pub type Kind = tuple | list | view(View)
+pub type View = keys | values | items
 pub data Dict { keys: List<Value>, values: List<Value> }
 pub data Range { start: Int, step: Int, size: Int }
 
@@ -61,8 +62,12 @@ pub fn Value.of_entries(entries: [Value]) -> Value {
 }
 
 pub fn Dict.find(self, key: Value) -> Int? {
-  if not key.is_hashable() { fail unsupported("{key.type_name()} as a key") }
+  check_key(key)
   position_of(@keys, key)
+}
+
+fn check_key(key: Value) {
+  if not key.is_hashable() { fail unsupported("{key.type_name()} as a key") }
 }
 
 fn Value.is_hashable(self) -> Bool {
@@ -82,7 +87,7 @@ pub fn Value.type_name(self) -> Str {
     :text(_) => "a string"
     :sequence(:tuple, _) => "a tuple"
     :sequence(:list, _) => "a list"
-    :sequence(:view, _) => "a dict's view"
+    :sequence(:view(_), _) => "a dict's view"
     :dict(_) => "a dict"
     :range(_) => "a range"
   }
@@ -165,7 +170,9 @@ pub fn Value.subscript(self, index: Value) -> Value {
 pub fn Value.equals(self, other: Value) -> Bool {
   if @is_number() and other.is_number() { return @order(other) == 0 }
   match (self, other) {
-    (:sequence(:view, _), :sequence(:view, _)) | (:dict(_), :dict(_)) | (:range(_), :range(_)) => {
+    (:sequence(:view(_), _), :sequence(:view(_), _))
+        | (:dict(_), :dict(_))
+        | (:range(_), :range(_)) => {
       fail unsupported("a comparison of {@type_name()} with another")
     }
     (:sequence(kind, items), :sequence(other_kind, others)) => {
@@ -182,7 +189,7 @@ pub fn Value.order(self, other: Value) -> Int {
   match (self, other) {
     (:text(left), :text(right)) => order_of(left.value[..], right.value[..])
     (:sequence(kind, items), :sequence(other_kind, others))
-        if kind == other_kind and kind is not :view => {
+        if kind == other_kind and kind is not :view(_) => {
       at = first_difference(items, others) else return order_of(items.size, others.size)
       items[at].order(others[at])
     }
@@ -196,6 +203,12 @@ pub fn Value.contains(self, part: Value) -> Bool {
   if self is :range(range) and part.as_int() is some(number) {
     distance = i128(number) - range.start
     return distance % range.step == 0 and 0 <= distance / range.step < range.size
+  }
+
+  // These two views look a key up in their dict.
+  if self is :sequence(:view(:keys), _) { check_key(part) }
+  if self is :sequence(:view(:items), _) and part is :sequence(:tuple, pair) and pair.size == 2 {
+    check_key(pair[0])
   }
 
   position_of(@items(), part) is not none
