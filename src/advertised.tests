@@ -1,3 +1,5 @@
+import ./percent
+
 fn accepted(text: Str) -> Text {
   interval = figure_of(text)?.accepts else return "refused"
   "{interval.low} to {interval.high}"
@@ -30,4 +32,44 @@ test "a table with a mistake is refused at that line" {
   ) fails TableError { line: 1, .. }
   rest = each("gem,2%,", ",1%,", "coal,,", "coal,0.5,", "coal,,0", "coal,1%", "\"coal")
   expect parse("reward,chance,within\ngem,1%,\n{rest}") fails TableError { line: 3, .. }
+}
+
+type Millionths = Int where 0 <= it <= 1_000_000
+type Places = Int where 0 <= it <= 3
+
+fn accepts(text: Str, chance: Fraction) -> Bool {
+  interval = figure_of(text)?.accepts else panic("it's a figure")
+  interval.low.is_at_most(chance) and chance.is_at_most(interval.high)
+}
+
+test "a rounded figure accepts just the chances that round to it" (
+  chance: Millionths,
+  places: Places,
+) {
+  last_place = 10.pow(4 - places)
+  units = (chance / last_place + each(-1..=2)).clamp(0, 100 * 10.pow(places))
+  decimals = if places == 0 { "" } else { ".{(units % 10.pow(places)).zero_pad(places)}" }
+  expect accepts("~{units / 10.pow(places)}{decimals}%", Fraction.ratio(chance, 1_000_000))
+    == (2 * (units * last_place - chance).abs() <= last_place)
+}
+
+test "an exact figure may be off by 10^-12 and no more, unless it's 0% or 100%" (
+  shown: Millionths,
+) {
+  whole = 10.pow(13)
+  chance = (shown * 10.pow(7) + each(-11, -10, -1, 0, 1, 10, 11)).clamp(0, whole)
+  text = each(
+    "{shown / 10_000}.{(shown % 10_000).zero_pad(4)}%",
+    "{shown}/1000000",
+    "{shown} in 1000000",
+  )
+  expect accepts(text, Fraction.ratio(chance, whole))
+    == ((chance - shown * 10.pow(7)).abs() <= if shown is 0 | 1_000_000 { 0 } else { 10 })
+}
+
+test "a percentage that's copied from the report is accepted" (part: u32, rest: u32) {
+  chance = Fraction.ratio(part, max(Int(part) + rest, 1))
+  printed = percent.format(chance)
+  if printed.starts_with(">") { return }  // A table has no way to say that.
+  expect accepts(printed, chance)
 }
