@@ -32,6 +32,7 @@ TEMPLATES = {
     "QUESTION": [
         "unit SIDE ODDS", "ODDS SIDE unit", "unit * 100 SIDE 33.3", "1 - unit SIDE ODDS", "unit / 3 SIDE 0.1",
         "unit < 0.1 + 0.3 * level", "int(unit * 3) > level", "round(unit * 2.6) >= 2", "0.1 + unit - 0.3 SIDE 0.4",
+        "unit + 1000 - 999 SIDE 1.3",
     ],
     "ROLL": [
         "random.randint(0, 2)", "random.getrandbits(1)", "random.randrange(3, 0, -2)", "random.choice([0, 3, 3])",
