@@ -225,7 +225,6 @@ fn on_figure(
 
   possible = Interval { low: explored, high: explored.add(unexplored) }
   proof fraction.sum_compares(possible.high, explored, unexplored, explored)
-  prove at_most(possible.low, possible.high)
   proof fraction.sum_compares(possible.high, explored, unexplored, figure.accepts.low)
   proof fraction.sum_compares(possible.high, explored, unexplored, figure.accepts.high)
   low = percent.format(possible.low, apart_from: figure.chance)

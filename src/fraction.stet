@@ -1,4 +1,6 @@
 // Exact fractions that are never negative.
+part proofs/fraction
+
 import big { Nat }
 
 // It's kept in lowest terms, so `==` compares values.
@@ -35,18 +37,6 @@ pub spec fn adds_up_to_one(fractions: [Fraction]) -> Bool {
   sum_of(fractions).top == sum_of(fractions).bottom
 }
 
-// Fractions that are shares of one whole add up as their shares do.
-pub proof fn shares_add_up(fractions: [Fraction], shares: [Int], whole: Int) {
-  require shares.size == fractions.size, whole > 0
-  require every at, fraction in fractions { is_ratio(fraction, shares[at], whole) }
-  claim sum_of(fractions).top * whole == shares.sum() * sum_of(fractions).bottom
-  claim adds_up_to_one(fractions) == (shares.sum() == whole)
-
-  if fractions.size > 0 {
-    shares_add_up(fractions[..fractions.size - 1], shares[..shares.size - 1], whole)
-  }
-}
-
 pub fn Fraction.new(numerator: Nat, denominator: Nat) -> Fraction {
   require not denominator.is_zero()
   claim is_ratio(result, numerator.value(), denominator.value())
@@ -75,36 +65,6 @@ pub spec fn sum_minus(a: Fraction, b: Fraction, c: Fraction) -> Int {
   (a.numerator.value() * b.denominator.value() + b.numerator.value() * a.denominator.value())
       * c.denominator.value()
     - c.numerator.value() * a.denominator.value() * b.denominator.value()
-}
-
-pub proof fn order_is_transitive(a: Fraction, b: Fraction, c: Fraction) {
-  claim if at_most(a, b) and at_most(b, c) { at_most(a, c) }
-}
-
-pub proof fn sum_is_transitive(low: Fraction, middle: Fraction, a: Fraction, b: Fraction) {
-  claim if at_most(low, middle) and sum_minus(a, b, middle) >= 0 { sum_minus(a, b, low) >= 0 }
-
-  top = a.numerator.value() * b.denominator.value() + b.numerator.value() * a.denominator.value()
-  ratio_is_transitive(low, middle, top, a.denominator.value() * b.denominator.value())
-}
-
-proof fn ratio_is_transitive(low: Fraction, middle: Fraction, top: Int, bottom: Int) {
-  claim if bottom > 0
-      and at_most(low, middle)
-      and middle.numerator.value() * bottom <= top * middle.denominator.value() {
-    low.numerator.value() * bottom <= top * low.denominator.value()
-  }
-}
-
-pub proof fn sum_compares(sum: Fraction, a: Fraction, b: Fraction, c: Fraction) {
-  require is_sum(sum, a, b)
-  claim at_most(sum, c) == (sum_minus(a, b, c) <= 0)
-  claim at_most(c, sum) == (sum_minus(a, b, c) >= 0)
-
-  difference =
-    sum.numerator.value() * c.denominator.value() - c.numerator.value() * sum.denominator.value()
-  prove difference * (a.denominator.value() * b.denominator.value())
-    == sum_minus(a, b, c) * sum.denominator.value()
 }
 
 pub fn Fraction.is_at_most(self, other: Fraction) -> Bool {

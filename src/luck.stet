@@ -207,6 +207,8 @@ fn guaranteed_by(links: [Link], draws: Chain, reward: Size, count: Size) -> Int?
   proof start_is_reached(links, draws, reward)
   for done in 0..count {
     invariant has_every_avoider(waiting, draws, reward, done)
+
+    // A player can really be in each of those states.
     invariant has_only_avoiders(waiting, links, draws, reward, done) and waiting.has(true)
 
     next = still_waiting(links, waiting)
@@ -267,7 +269,11 @@ fn longest_dry_spell(links: [Link], draws: Chain, reward: Size, count: Size) -> 
   proof start_is_reached(links, draws, reward)
   for done in 0..count {
     invariant has_every_spell(spells, links, reward, done)
+
+    // A player can really have each of those spells.
     invariant has_only_real_spells(spells, links, draws, reward, done)
+
+    // And so the longest.
     invariant can_happen(longest, links, draws, reward, done)
 
     next = longer_spells(links, spells)

@@ -30,8 +30,6 @@ pub fn on_chance(accepts: Interval, possible: Interval) -> Verdict {
       == not (at_most(accepts.low, possible.high) and at_most(possible.low, accepts.high))
   }
 
-  proof fraction.order_is_transitive(accepts.low, possible.low, possible.high)
-  proof fraction.order_is_transitive(possible.low, possible.high, accepts.high)
   if accepts.low.is_at_most(possible.low) and possible.high.is_at_most(accepts.high) {
     return :agrees
   }

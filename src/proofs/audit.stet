@@ -27,16 +27,6 @@ proof fn subjects_make_the_table(floor: Floor, found: Season, entries: [Entry]) 
   prove every of in found.rewards {
     if is_unlisted(of, entries) { falls_to(floor, :listing(of.reward), found, entries) }
   }
-
-  prove every of in found.rewards {
-    every entry in entries {
-      if entry.reward == of.reward and row_falls_to(floor, entry, of, found) {
-        falls_to(floor, :first_draw(of.reward), found, entries)
-          or falls_to(floor, :average(of.reward), found, entries)
-          or falls_to(floor, :within(of.reward), found, entries)
-      }
-    }
-  }
 }
 
 proof fn confirmed_figure_is_true(accepts: Interval, explored: Fraction, unexplored: Fraction) {
@@ -59,7 +49,6 @@ proof fn wrong_figure_is_false(figure: Figure, explored: Fraction, unexplored: F
       not verdict.holds(figure.accepts, chance)
     }
   } by {
-    fraction.order_is_transitive(explored, chance, figure.accepts.high)
     fraction.sum_is_transitive(figure.accepts.low, chance, explored, unexplored)
   }
 }
@@ -96,7 +85,6 @@ proof fn wrong_row_is_false(entry: Entry, of: RewardOdds, outcome: Int, found: S
         :disagrees, figure.accepts, of.chances.first_draw, found.unexplored.first_draw,
       ) {
     wrong_figure_is_false(figure, of.chances.first_draw, found.unexplored.first_draw)
-    prove truth.is_false_figure(entry.first_draw, 1, outcome, found)
   }
 
   if entry.average is some(figure)
@@ -104,7 +92,6 @@ proof fn wrong_row_is_false(entry: Entry, of: RewardOdds, outcome: Int, found: S
         :disagrees, figure.accepts, of.chances.average, found.unexplored.average,
       ) {
     wrong_figure_is_false(figure, of.chances.average, found.unexplored.average)
-    prove truth.is_false_figure(entry.average, found.draws, outcome, found)
   }
 }
 
@@ -165,7 +152,6 @@ proof fn explored_table_is_settled(found: Season, entries: [Entry]) {
   require truth.can_be_settled(entries, found), table_falls_to(:undecided, found, entries)
   claim table_falls_to(:disagrees, found, entries)
 
-  season.zero_means_never(found.unexplored, chain.unexplored, found)
   prove every of in found.rewards {
     every entry in entries {
       if row_falls_to(:undecided, entry, of, found) { row_falls_to(:disagrees, entry, of, found) }

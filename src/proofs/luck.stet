@@ -41,8 +41,6 @@ spec fn Position.after(self, link: Link) -> Position {
 
 proof fn start_is_reached(links: [Link], draws: Chain, reward: Int) {
   claim is_reached(Position { size: 0, state: chain.start, spell: 0 }, links, draws, reward)
-
-  prove leads_to([], Position { size: 0, state: chain.start, spell: 0 }, links, draws, reward)
 }
 
 proof fn link_is_followed(
@@ -64,6 +62,8 @@ proof fn link_is_followed(
       }
     } by {
       prove (path + [move])[..path.size] == path
+
+      // This is the longer path.
       prove leads_to(path + [move], position.after(link), links, draws, reward)
     }
   }

@@ -20,9 +20,6 @@ proof fn chances_add_up(
   entries = numbered.numbers.entry_list()
   in_order = entries.map(entry => split.share(entry.value))
   as_listed = listed.map(entry => split.share(entry.value))
-  permutation_sum(listed, entries, entry => split.share(entry.value))
-  prove as_listed.sum() == in_order.sum()
-  prove split.shares[1..].map(share => share.value()) == in_order
   prove odds.total(split.shares[1..]) == in_order.sum()
   shares = [split.share(chain.unexplored)] + as_listed
   prove shares.sum() == split.whole.value()

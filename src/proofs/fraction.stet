@@ -1,0 +1,40 @@
+// The algebra that other modules' proofs need.
+part of fraction
+
+// Fractions that are shares of one whole add up as their shares do.
+pub proof fn shares_add_up(fractions: [Fraction], shares: [Int], whole: Int) {
+  require shares.size == fractions.size, whole > 0
+  require every at, fraction in fractions { is_ratio(fraction, shares[at], whole) }
+  claim sum_of(fractions).top * whole == shares.sum() * sum_of(fractions).bottom
+  claim adds_up_to_one(fractions) == (shares.sum() == whole)
+
+  if fractions.size > 0 {
+    shares_add_up(fractions[..fractions.size - 1], shares[..shares.size - 1], whole)
+  }
+}
+
+pub proof fn sum_compares(sum: Fraction, a: Fraction, b: Fraction, c: Fraction) {
+  require is_sum(sum, a, b)
+  claim at_most(sum, c) == (sum_minus(a, b, c) <= 0)
+  claim at_most(c, sum) == (sum_minus(a, b, c) >= 0)
+
+  difference =
+    sum.numerator.value() * c.denominator.value() - c.numerator.value() * sum.denominator.value()
+  prove difference * (a.denominator.value() * b.denominator.value())
+    == sum_minus(a, b, c) * sum.denominator.value()
+}
+
+pub proof fn sum_is_transitive(low: Fraction, middle: Fraction, a: Fraction, b: Fraction) {
+  claim if at_most(low, middle) and sum_minus(a, b, middle) >= 0 { sum_minus(a, b, low) >= 0 }
+
+  top = a.numerator.value() * b.denominator.value() + b.numerator.value() * a.denominator.value()
+  ratio_is_transitive(low, middle, top, a.denominator.value() * b.denominator.value())
+}
+
+proof fn ratio_is_transitive(low: Fraction, middle: Fraction, top: Int, bottom: Int) {
+  claim if bottom > 0
+      and at_most(low, middle)
+      and middle.numerator.value() * bottom <= top * middle.denominator.value() {
+    low.numerator.value() * bottom <= top * low.denominator.value()
+  }
+}
