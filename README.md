@@ -59,13 +59,36 @@ Write a chance as `0.6%`, `3/500` or `1 in 200` if it's exact, and as `~1.6%` if
 A `within` is confirmed only if the run has at least twice that many draws, so `within` 90 needs `--draws 180` or more. On a shorter run it's UNSURE, unless a path through the run breaks it, which is WRONG however short the run is. The longer run catches a guarantee that works only once, but no run can show what happens after its end: **a flaw that first shows after the last draw isn't seen.**
 
 ## What's proved, and what isn't
-The code is first turned into a table of what one draw does from each state of the counters. Given that table, it's **proved** that:
-- The chances of the rewards and the unexplored remainder add up to exactly one, on the first draw and on average over any number of draws.
-- If a reward is guaranteed by some draw, no path avoids it that long. An unexplored path counts as avoiding it.
-- No path has a longer dry spell than the one that's reported, or the upper end if it's a range.
-- A figure is judged right or wrong only if that holds for every chance in the range that the unexplored paths leave open.
-- A `within` is confirmed only if no path through the run breaks it, and the run has at least twice that many draws. One that an explored path breaks is judged wrong, however short the run is.
+The code is first turned into a *chain*: a list of what one draw does from each state of the counters. Each cell of the advertised table is turned into the range of chances that it accepts. Most of the proofs start there, and end at the figures and the exit code. None of them says that the program finishes, or never panics.
 
-It's **checked on every run** that each state's chances in that table add up to one.
+Given the chain, it's **proved** that:
+- The rewards' chances and the unexplored remainder add up to exactly one, on the first draw and on average.
+- Each reward is listed once, and its first draw and its average are exactly its own chances on the explored paths.
+- A reward is guaranteed by a draw only if no path avoids it that long, and that's the earliest such draw. An unexplored path counts as avoiding it. The answer is "no" only if an explored path avoids it for the whole run, and "unknown" only if some path is unexplored. It's "almost surely" just when a reroll loop was found.
+- No path has a longer dry spell than the one that's reported, or the upper end if it's a range. That figure, or the lower end, is the longest on the explored paths, and one of them really has it.
 
-The rest is **only tested**. That's building the table, which includes reading Python, keeping a stored roll apart from a new one, and finding and solving reroll loops. It's also that each chance is the right one, that the dry spell can really happen, reducing fractions, reading the CSV, working out the ranges that are compared, handing each reward's figures to the comparison, and printing. test/against_python.py has Python run generated drop functions down every path, and compares each figure exactly.
+Given the table's ranges too, it's **proved** that:
+- The command exits with 0 only if the whole table is true. Every path is explored, every reward that can drop is listed, and each `chance` and `average` accepts the true chance. No path breaks a `within`, and the run has at least twice its draws.
+- It exits with 1 only if the table is false, whatever the unexplored paths give.
+- It exits with 3 only if a path is unexplored, or the run is too short for a `within`.
+- Each figure and promise that's wrong or unsure gets a finding about that reward and that column, and no other does. A promise that an explored path breaks is wrong, however short the run is.
+
+Of **stored rolls**, just the single steps are proved. Only a call of `random` makes a roll, and that's a new one. Reading or writing a variable copies the roll that it holds, and arithmetic keeps a number tied to its roll. A fork divides one roll's range in two, gives each side its share of the chance, and changes nothing else. When the rolls are renumbered, copies of one stay together and different ones stay apart. That these steps add up to what Python does is only tested.
+
+It's **checked on every run** that each state's chances in the chain are above zero and add up to one, and that each advertised reward has been analyzed.
+
+The rest is **only tested**:
+- Building the chain. That's reading and compiling Python, its values and operators, finding where a roll has to fork and when its value is settled, merging states, and finding and solving reroll loops.
+- That the game's code is never run, and that code which can raise an exception is refused.
+- The "At least once" column, the order of the rewards, and that fractions are in lowest terms.
+- Reading the CSV into ranges, and printing the report.
+
+| Test | What it compares |
+|-|-|
+| test/against_python.py | Python runs generated drop functions down every path, for up to 3 draws. Each figure has to match exactly. |
+| test/long_runs.py | The same for up to 20 draws, with unlimited reroll loops, recursion, float weights and any threshold for `random()`. |
+| test/cut_off.py | Paths are cut off by small limits. Each figure's range has to hold the true one, a true table is never wrong, and one with a lie never agrees. |
+| test/odd_values.py | A sample of operators and functions on odd values. Each is refused, or gives what Python does. |
+| src/main.tests | Generated games and tables, from the source to the exit code. |
+
+Each of those scripts takes a number, to try more cases, and finds the built program in `PROGRAM`.
