@@ -67,7 +67,7 @@ Given the chain, it's **proved** that:
 - A reward is guaranteed by a draw only if no path avoids it that long, and that's the earliest such draw. An unexplored path counts as avoiding it. The answer is "no" only if an explored path avoids it for the whole run, and "unknown" only if some path is unexplored. It's "almost surely" just when a reroll loop was found.
 - No path has a longer dry spell than the one that's reported, or the upper end if it's a range. That figure, or the lower end, is the longest on the explored paths, and one of them really has it.
 
-Given the table's ranges too, it's **proved** that:
+Given an advertised table's ranges too, it's **proved** that:
 - The command exits with 0 only if the whole table is true. Every path is explored, every reward that can drop is listed, and each `chance` and `average` accepts the true chance. No path breaks a `within`, and the run has at least twice its draws.
 - It exits with 1 only if the table is false, whatever the unexplored paths give.
 - It exits with 3 only if a path is unexplored, or the run is too short for a `within`.

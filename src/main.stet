@@ -106,7 +106,8 @@ fn print(text: Str) {
 }
 
 fn main() -> u8 {
-  // An error never passes for a verdict.
+  // A valid command line is always run, and an error never passes for a verdict.
+  claim run called or cli.read failed _
   claim if run called {
     (last run returned code and code == result) or (run failed _ and result == 2)
   }
