@@ -38,6 +38,18 @@ expect_exit 0 "$PROGRAM" pool.py
 expect_line out '^999 +0.0994% .* 100  no$'
 expect_line out '^\(unexplored\) +0% +0%$'
 
+# A bag with an entry for each hundredth of a percent.
+cat > bag.py <<'END'
+import random
+BAG = ["common"] * 9430 + ["epic"] * 510 + ["legendary"] * 60
+def drop(misses):
+    reward = "legendary" if misses == 89 else random.choice(BAG)
+    return reward, 0 if reward == "legendary" else misses + 1
+END
+expect_exit 0 timeout 60 "$PROGRAM" bag.py
+expect_line out '^legendary +0.6% .* 100% +89  by draw 90$'
+expect_line out '^epic +5.1% '
+
 # A loop that never ends, at the default limits.
 printf 'def drop():\n    n = 0\n    while True:\n        n += 1\n' > spin.py
 expect_exit 0 "$PROGRAM" spin.py
