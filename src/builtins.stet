@@ -47,19 +47,19 @@ pub fn call(function: Builtin, arguments: [Value]) -> Value {
       Value.of_items(:list, zip([Value.range(range([:integer(collection.size())])), collection]))
     (:zip, [_, ..]) => Value.of_items(:list, zip(arguments))
     (:get, [:dict(dict), key]) => if dict.find(key) is some(at) {
-      dict.values[at]
+      dict.values.list[at]
     } else {
       :nothing
     }
     (:get, [:dict(dict), key, fallback]) => if dict.find(key) is some(at) {
-      dict.values[at]
+      dict.values.list[at]
     } else {
       fallback
     }
-    (:keys, [:dict(dict)]) => Value.of_items(:view(:keys), dict.keys)
-    (:values, [:dict(dict)]) => Value.of_items(:view(:values), dict.values)
+    (:keys, [:dict(dict)]) => Value.of_items(:view(:keys), dict.keys.list)
+    (:values, [:dict(dict)]) => Value.of_items(:view(:values), dict.values.list)
     (:items, [:dict(dict)]) =>
-      Value.of_items(:view(:items), zip([arguments[0], Value.of_items(:list, dict.values)]))
+      Value.of_items(:view(:items), zip([arguments[0], Value.of_items(:list, dict.values.list)]))
     else => fail unsupported("these arguments to `{function.name}`")
   }
 }

@@ -3,7 +3,7 @@
 import ./builtins
 import ./operators
 import ./rolls { Operand, Rolls }
-import ./value { Value, raised, too_large, unsupported }
+import ./value { Items, Value, raised, too_large, unsupported }
 
 // `choice` and `choices` return the index that they pick. `choices` is given its weights, and then
 // its cum_weights, either of which may be None.
@@ -102,5 +102,5 @@ fn weighted_index(edit dice: Rolls, take totals: List<Value>) -> Operand {
     dice.unit_float().then(:with_right(:multiply, total))
   }
 
-  dice.extend(point, :bisect(Frozen.of(totals)))
+  dice.extend(point, :bisect(Frozen.of(Items(totals))))
 }

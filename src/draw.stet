@@ -1,4 +1,5 @@
 // Follows every path of one draw, and merges those that reach the same state.
+import ./digest { Digest, Numbering }
 import ./flow { Edges }
 import ./fraction { Fraction }
 import ./machine { Machine, Reward, Stop }
@@ -25,7 +26,7 @@ pub fn follow(program: Program, start: Machine, limits: Limits) -> Draw {
   while search.waiting.pop_front() is some(task) {
     search.edges[task.node] = if task.roll_count > limits.rolls {
       search.certain(:ended(:abandoned(:too_many_rolls)), 0)
-    } else if search.numbers.size > limits.states {
+    } else if search.edges.size > limits.states {
       search.certain(:ended(:abandoned(:too_many_states)), 0)
     } else {
       search.expand(program, task)
@@ -43,11 +44,20 @@ pub fn follow(program: Program, start: Machine, limits: Limits) -> Draw {
 
 type Node = running(Machine) | ended(Ending)
 
+fn Node.digest(self) -> Digest {
+  match self {
+    :running(machine) => machine.digest()
+    :ended(:finished(reward, machine)) =>
+      digest.join(digest.of_text(reward.label()), machine.digest())
+    :ended(:abandoned(_)) => digest.empty
+  }
+}
+
 // The roll count is that of the first path to get here.
 data Task { node: Int, machine: Machine, roll_count: Int }
 
 type Search {
-  numbers: Map<Node, Int> = Map(),
+  numbers: Numbering<Node> = Numbering.new(),
   edges: List<Edges> = [],
   endings: Map<Int, Ending> = Map(),
   waiting: Deque<Task> = Deque(),
@@ -86,10 +96,11 @@ fn Search.certain(edit self, take node: Node, roll_count: Int) -> Edges {
 }
 
 fn Search.number(edit self, take node: Node, roll_count: Int) -> Int {
-  fresh = @edges.size
-  number = @numbers.get_or_insert(node, fresh)
-  if number != fresh { return number }
+  key = node.digest()
+  if @numbers.get(key, node) is some(number) { return number }
 
+  fresh = @edges.size
+  @numbers.put(key, node, fresh)
   @edges.push(Map())
   match node {
     :running(machine) => @waiting.push_back(Task { node: fresh, machine, roll_count })

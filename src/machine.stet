@@ -1,6 +1,7 @@
 // Runs a program along one path, until a draw ends or the path forks.
 import ./builtins
 import ./chance
+import ./digest { Digest }
 import ./fraction { Fraction }
 import ./program { Op, Program, Slot }
 import ./rolls { Operand, Rolls, Undecided }
@@ -40,6 +41,12 @@ pub fn Machine.new(program: Program) -> Machine {
     cells: List<Operand?>.filled(program.global_count + program.routines[0].local_count, none),
     frames: [Frame { routine: 0, at: 0, base: program.global_count, depth: 1 }],
   }
+}
+
+pub fn Machine.digest(self) -> Digest {
+  cells = digest.of_each(@cells, cell => cell?.digest() else digest.empty)
+  frames = digest.of_each(@frames, frame => digest.of_ints([frame.routine, frame.at, frame.depth]))
+  digest.join(digest.join(cells, frames), @rolls.digest())
 }
 
 pub fn Machine.run(edit self, program: Program) -> Stop {
@@ -147,7 +154,7 @@ fn Machine.execute(edit self, op: Op, program: Program) -> Stop? {
       @drop(1)
       some(:known(:sequence(_, items))) =
         edit @cells[@cells.size - 1] else panic("a list is being built")
-      items.edit_value(list => list.push(added))
+      items.edit_value(built => built.push(added))
     }
     :size => @replace(1, :known(:integer(@settle(0).size())))
     :item => @replace(2, :known(@settle(1).item(@settle(0).to_int())))

@@ -12,12 +12,12 @@ pub fn apply(operator: Operator, left: Value, right: Value) -> Value {
     (:add, :text(a), :text(b)) => Value.of_text("{a}{b}")
     (:add, :sequence(kind, a), :sequence(other_kind, b))
         if kind == other_kind and kind is not :view(_) => {
-      Value.of_items(kind, copy a.value + b.value)
+      Value.of_items(kind, copy a.list + b.list)
     }
     (:multiply, :sequence(kind, items), :integer(count))
           | (:multiply, :integer(count), :sequence(kind, items)) if kind is not :view(_) => {
-      size = Size.of(i128(max(count, 0)) * items.size) else fail too_large()
-      Value.of_items(kind, List.filled_by(size, at => items[at % items.size]))
+      size = Size.of(i128(max(count, 0)) * items.list.size) else fail too_large()
+      Value.of_items(kind, List.filled_by(size, at => items.list[at % items.list.size]))
     }
     else => fail unsupported("`{operator.symbol}` on {left.type_name()} and {right.type_name()}")
   }

@@ -5,9 +5,10 @@
 // across the range, the roll is split in two, and each part is followed by itself. That's the only
 // way that a path ever forks, and it makes `randint(1, 1_000_000) <= 6` two paths, not a million.
 import ./builtins { Builtin }
+import ./digest { Digest }
 import ./operators
 import ./syntax { Comparison, Operator }
-import ./value { Value, unsupported }
+import ./value { Items, Value, unsupported }
 
 pub data Roll { low: Int, high: Int } where 0 <= low <= high < Int.max_value()
 
@@ -33,8 +34,26 @@ pub type Step =
   | unit_float  // random.random() is a 53-bit roll, divided by 2^53
   | with_right(Operator, Value)
   | with_left(Value, Operator)
-  | to_whole(Builtin)            // `int` or `round`
-  | bisect(Frozen<List<Value>>)  // picks an index by the running totals of some weights
+  | to_whole(Builtin)      // `int` or `round`
+  | bisect(Frozen<Items>)  // picks an index by the running totals of some weights
+
+pub fn Operand.digest(self) -> Digest {
+  match self {
+    :known(known) => known.digest()
+    :pending(pending) =>
+      digest.join(u64.wrap(pending.roll), digest.of_each(pending.steps, step => step.digest()))
+  }
+}
+
+fn Step.digest(self) -> Digest {
+  match self {
+    :unit_float => digest.empty
+    :with_right(operator, right) => digest.join(u64(Int(operator)), right.digest())
+    :with_left(left, operator) => digest.join(left.digest(), u64(Int(operator)))
+    :to_whole(function) => u64(Int(function))
+    :bisect(totals) => totals.digest
+  }
+}
 
 const unit_float_count = 1 << 53
 
@@ -45,6 +64,10 @@ pub type Rolls { pub readonly ranges: List<Roll> }
 
 pub fn Rolls.new() -> Rolls { Rolls { ranges: [] } }
 pub fn Rolls.count(self) -> Int { @ranges.size }
+
+pub fn Rolls.digest(self) -> Digest {
+  digest.of_each(@ranges, roll => digest.of_ints([roll.low, roll.high]))
+}
 
 // Makes a new roll, from 0 to `count - 1`.
 pub fn Rolls.below(edit self, count: Int) -> Pending {
@@ -222,8 +245,9 @@ fn Pending.value_at(self, rolled: Int) -> Value {
       :with_right(operator, right) => operators.apply(operator, found, right)
       :with_left(left, operator) => operators.apply(operator, left, found)
       :to_whole(function) => builtins.call(function, [found])
-      :bisect(totals) =>
-        :integer(totals[..totals.size - 1].partition_point(total => total.order(found) <= 0))
+      :bisect(totals) => :integer(
+        totals.list[..totals.list.size - 1].partition_point(total => total.order(found) <= 0)
+      )
     }
   }
 

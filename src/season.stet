@@ -2,6 +2,7 @@
 part proofs/season
 
 import ./chain { Branch, Chain, Move }
+import ./digest { Numbering }
 import ./draw { Gap, Limits }
 import ./fraction { Fraction, adds_up_to_one, is_ratio }
 import ./luck { Luck }
@@ -143,7 +144,7 @@ data Task { state: Size, machine: Machine, draws_before: Int }
 
 type Survey {
   outcomes: Outcomes = Outcomes.new(),
-  states: Map<Machine, Size> = Map(),
+  states: Numbering<Machine> = Numbering.new(),
   rows: List<List<Branch>> = [unexplored_row(), unexplored_row()],
   waiting: Deque<Task> = Deque(),
   gaps: Set<Gap> = Set(),
@@ -198,9 +199,10 @@ fn Survey.row_for(edit self, program: Program, task: Task, limits: Limits) -> Li
 }
 
 fn Survey.state_of(edit self, machine: Machine, draws_before: Int) -> Size {
-  if @states.get(machine) is some(state) { return state }
+  key = machine.digest()
+  if @states.get(key, machine) is some(state) { return state }
   state = @rows.size
-  @states[machine] = state
+  @states.put(key, machine, state)
   @rows.push(unexplored_row())
   @waiting.push_back(Task { state, machine, draws_before })
   state

@@ -1,5 +1,6 @@
 // Python's values. None of them can be changed, so two states with equal values behave alike, and
 // can be merged. Stet's `==` tells 1, 1.0 and True apart, and `equals` is Python's.
+import ./digest { Digest }
 import ./syntax { Constant }
 
 pub type Value =
@@ -8,15 +9,42 @@ pub type Value =
   | integer(Int)
   | float(u64)  // its bits, since an F64 can't be a key. It's always finite.
   | text(Frozen<Text>)
-  | sequence(Kind, Frozen<List<Value>>)
+  | sequence(Kind, Frozen<Items>)
   | dict(Frozen<Dict>)
   | range(Range)
 
 // A view is what a dict's keys(), values() or items() returns.
 pub type Kind = tuple | list | view(View)
 pub type View = keys | values | items
-pub data Dict { keys: List<Value>, values: List<Value> }
+pub data Dict { keys: Items, values: Items }
 pub data Range { start: Int, step: Int, size: Int }
+
+// A list that keeps its digest up to date, so that it never has to be read for one.
+pub type Items { pub readonly list: List<Value>, pub readonly digest: Digest }
+
+pub Items is Equal
+
+pub fn Items.new(take list: List<Value>) -> Items {
+  Items { digest: digest.of_each(list, item => item.digest()), list }
+}
+
+pub fn Items.push(edit self, take item: Value) {
+  @digest = digest.join(@digest, item.digest())
+  @list.push(item)
+}
+
+pub fn Value.digest(self) -> Digest {
+  match self {
+    :nothing => digest.of_ints([0])
+    :boolean(flag) => digest.of_ints([1, if flag { 1 } else { 0 }])
+    :integer(number) => digest.of_ints([2, number])
+    :float(bits) => digest.join(3, bits)
+    :text(text) => digest.of_text(text)
+    :sequence(_, items) => items.digest
+    :dict(dict) => digest.join(dict.keys.digest, dict.values.digest)
+    :range(range) => digest.of_ints([3, range.start, range.step, range.size])
+  }
+}
 
 // An exception that Python would raise, or something that this program can't follow.
 pub data Fault { message: Text }
@@ -38,7 +66,7 @@ pub fn Value.of_constant(constant: Constant) -> Value {
 pub fn Value.of_text(take text: Text) -> Value { :text(Frozen.of(text)) }
 
 pub fn Value.of_items(kind: Kind, take items: List<Value>) -> Value {
-  :sequence(kind, Frozen.of(items))
+  :sequence(kind, Frozen.of(Items(items)))
 }
 
 pub fn Value.of_float(number: F64) -> Value {
@@ -48,22 +76,23 @@ pub fn Value.of_float(number: F64) -> Value {
 
 // Takes each key and then its value. A repeated key keeps its first place and its last value.
 pub fn Value.of_entries(entries: [Value]) -> Value {
-  var dict = Dict { keys: [], values: [] }
+  var keys = List<Value>(), values = List<Value>()
   for entry in entries.chunks(2) {
-    if dict.find(entry[0]) is some(at) {
-      dict.values[at] = entry[1]
+    check_key(entry[0])
+    if position_of(keys, entry[0]) is some(at) {
+      values[at] = entry[1]
     } else {
-      dict.keys.push(entry[0])
-      dict.values.push(entry[1])
+      keys.push(entry[0])
+      values.push(entry[1])
     }
   }
 
-  :dict(Frozen.of(dict))
+  :dict(Frozen.of(Dict { keys: Items(keys), values: Items(values) }))
 }
 
 pub fn Dict.find(self, key: Value) -> Int? {
   check_key(key)
-  position_of(@keys, key)
+  position_of(@keys.list, key)
 }
 
 fn check_key(key: Value) {
@@ -73,7 +102,7 @@ fn check_key(key: Value) {
 fn Value.is_hashable(self) -> Bool {
   match self {
     :nothing | :boolean(_) | :integer(_) | :float(_) | :text(_) => true
-    :sequence(kind, items) => kind is :tuple and items.all(item => item.is_hashable())
+    :sequence(kind, items) => kind is :tuple and items.list.all(item => item.is_hashable())
     :dict(_) | :range(_) => false
   }
 }
@@ -100,8 +129,8 @@ pub fn Value.is_true(self) -> Bool {
     :integer(number) => number != 0
     :float(bits) => F64.from_bits(bits) != 0.0
     :text(text) => not text.is_empty()
-    :sequence(_, items) => not items.is_empty()
-    :dict(dict) => not dict.keys.is_empty()
+    :sequence(_, items) => not items.list.is_empty()
+    :dict(dict) => not dict.keys.list.is_empty()
     :range(range) => range.size > 0
   }
 }
@@ -134,8 +163,8 @@ pub fn Value.to_float(self) -> F64 {
 // Returns how many items a loop over this value visits.
 pub fn Value.size(self) -> Int {
   match self {
-    :sequence(_, items) => items.size
-    :dict(dict) => dict.keys.size
+    :sequence(_, items) => items.list.size
+    :dict(dict) => dict.keys.list.size
     :range(range) => range.size
     else => fail unsupported("{@type_name()} in place of a collection")
   }
@@ -143,8 +172,8 @@ pub fn Value.size(self) -> Int {
 
 pub fn Value.item(self, at: Int) -> Value {
   match self {
-    :sequence(_, items) => items[at]
-    :dict(dict) => dict.keys[at]
+    :sequence(_, items) => items.list[at]
+    :dict(dict) => dict.keys.list[at]
     :range(range) => :integer(range.start + at * range.step)
     else => panic("only a value with a size has items")
   }
@@ -154,7 +183,7 @@ pub fn Value.items(self) -> List<Value> { List.filled_by(@size(), at => @item(at
 
 pub fn Value.subscript(self, index: Value) -> Value {
   if self is :dict(dict) {
-    return dict.values[dict.find(index) else fail raised("KeyError")]
+    return dict.values.list[dict.find(index) else fail raised("KeyError")]
   }
 
   if self is not :sequence(:tuple | :list, _) | :range(_) {
@@ -176,7 +205,9 @@ pub fn Value.equals(self, other: Value) -> Bool {
       fail unsupported("a comparison of {@type_name()} with another")
     }
     (:sequence(kind, items), :sequence(other_kind, others)) => {
-      kind == other_kind and items.size == others.size and first_difference(items, others) is none
+      kind == other_kind
+        and @size() == other.size()
+        and first_difference(items.list, others.list) is none
     }
     else => self == other
   }
@@ -190,8 +221,8 @@ pub fn Value.order(self, other: Value) -> Int {
     (:text(left), :text(right)) => order_of(left.value[..], right.value[..])
     (:sequence(kind, items), :sequence(other_kind, others))
         if kind == other_kind and kind is not :view(_) => {
-      at = first_difference(items, others) else return order_of(items.size, others.size)
-      items[at].order(others[at])
+      at = first_difference(items.list, others.list) else return order_of(@size(), other.size())
+      items.list[at].order(others.list[at])
     }
     else => fail unsupported("the order of {@type_name()} and {other.type_name()}")
   }
@@ -207,8 +238,10 @@ pub fn Value.contains(self, part: Value) -> Bool {
 
   // These two views look a key up in their dict.
   if self is :sequence(:view(:keys), _) { check_key(part) }
-  if self is :sequence(:view(:items), _) and part is :sequence(:tuple, pair) and pair.size == 2 {
-    check_key(pair[0])
+  if self is :sequence(:view(:items), _)
+      and part is :sequence(:tuple, pair)
+      and pair.list.size == 2 {
+    check_key(pair.list[0])
   }
 
   position_of(@items(), part) is not none

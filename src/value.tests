@@ -28,3 +28,9 @@ test "a range has just its items" (start: i8, step: i8, size: u8, number: i16) {
   wanted = Value.integer(each(Int(number), Int(start), Int(start) + Int(size) * step))
   expect range.contains(wanted) == range.items().has(wanted)
 }
+
+test "a list is the same whether it's built at once or an item at a time" (numbers: List<Int>) {
+  var built = Items([])
+  for number in numbers { built.push(:integer(number)) }
+  expect built == Items(numbers.map(number => Value.integer(number)))
+}
