@@ -50,6 +50,17 @@ expect_exit 0 timeout 60 "$PROGRAM" bag.py
 expect_line out '^legendary +0.6% .* 100% +89  by draw 90$'
 expect_line out '^epic +5.1% '
 
+# A larger bag, which a comprehension fills.
+cat > filled.py <<'END'
+import random
+WEIGHTS = {"common": 94_300, "epic": 5_100, "legendary": 600}
+BAG = [name for name, weight in WEIGHTS.items() for _ in range(weight)]
+def drop():
+    return random.choice(BAG)
+END
+expect_exit 0 timeout 10 "$PROGRAM" filled.py
+expect_line out '^legendary +0.6% +0.6% '
+
 # A loop that never ends, at the default limits.
 printf 'def drop():\n    n = 0\n    while True:\n        n += 1\n' > spin.py
 expect_exit 0 "$PROGRAM" spin.py
