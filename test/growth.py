@@ -21,6 +21,10 @@ GAMES = {
     "a counter": f"def drop(bag=tuple({BAG})): return random.choice(bag), bag",
     "a dict's value": f"BAGS = {{'sale': {BAG}}}\ndef drop(): return random.choice(BAGS['sale'])",
     "rows": f"ROWS = list(enumerate({BAG}))\ndef drop(): return random.choice(ROWS)[1]",
+    "a comprehension": "BAG = ['coal' if at % 100 else 'gem' for at in range(SIZE)]\ndef drop(): return random.choice(BAG)",
+    "a comprehension that calls": "def tier(at): return 'coal' if at % 100 else 'gem'\n"
+    "def drop(): return random.choice([tier(at) for at in range(SIZE)])",
+    "a generator": f"def drop(): return random.choice(tuple(name for name in {BAG} if name))",
     "whole weights": "def drop(): return 'coal' if random.choices(range(SIZE), [3] * SIZE)[0] % 100 else 'gem'",
     "float weights": f"def drop(): return random.choices({BAG}, [0.1] * SIZE)[0]",
 }
