@@ -22,12 +22,13 @@ pub data Draw {
 
 pub fn follow(program: Program, start: Machine, limits: Limits) -> Draw {
   var search = Search {}
-  _ = search.number(:running(start), 0)
+  _ = search.number(:running(start), Progress {})
   while search.waiting.pop_front() is some(task) {
-    search.edges[task.node] = if task.roll_count > limits.rolls {
-      search.certain(:ended(:abandoned(:too_many_rolls)), 0)
+    node = task.node
+    search.edges[node] = if task.progress.rolls > limits.rolls {
+      search.certain(:ended(:abandoned(:too_many_rolls)), Progress {})
     } else if search.edges.size > limits.states {
-      search.certain(:ended(:abandoned(:too_many_states)), 0)
+      search.certain(:ended(:abandoned(:too_many_states)), Progress {})
     } else {
       search.expand(program, task)
     }
@@ -53,8 +54,11 @@ fn Node.digest(self) -> Digest {
   }
 }
 
-// The roll count is that of the first path to get here.
-data Task { node: Int, machine: Machine, roll_count: Int }
+// The progress is that of the first path to get here.
+data Task { node: Int, machine: Machine, progress: Progress }
+
+// A path's rolls in this draw, and its pauses since it last forked.
+data Progress { rolls: Int = 0, pauses: Int = 0 }
 
 type Search {
   numbers: Numbering<Node> = Numbering.new(),
@@ -63,20 +67,25 @@ type Search {
   waiting: Deque<Task> = Deque(),
 }
 
-fn Search.expand(edit self, program: Program, task: Task) -> Edges {
-  var machine = copy task.machine
+fn Search.expand(edit self, program: Program, take task: Task) -> Edges {
+  var machine = take task.machine
+  rolls_dropped = task.progress.rolls - machine.rolls_held()
   stop = machine.run(program)
   :forked(undecided) = stop else {
-    roll_count = task.roll_count + machine.rolls_since(task.machine)
-    return @certain(node_at(program, machine, stop), roll_count)
+    progress = Progress {
+      rolls: rolls_dropped + machine.rolls_held(),
+      pauses: task.progress.pauses + 1,
+    }
+
+    return @certain(node_at(program, machine, stop), progress)
   }
 
   var edges = Map<Int, Fraction>()
   for (side, chance) in machine.fork(undecided) {
     var next = copy side
     next_stop = next.run(program)
-    roll_count = task.roll_count + next.rolls_since(task.machine)
-    flow.add_edge(edit edges, @number(node_at(program, next, next_stop), roll_count), chance)
+    progress = Progress { rolls: rolls_dropped + next.rolls_held() }
+    flow.add_edge(edit edges, @number(node_at(program, next, next_stop), progress), chance)
   }
 
   edges
@@ -91,19 +100,22 @@ fn node_at(program: Program, take machine: Machine, stop: Stop) -> Node {
   }
 }
 
-fn Search.certain(edit self, take node: Node, roll_count: Int) -> Edges {
-  Map.of_pairs([(@number(node, roll_count), Fraction.one())])
+fn Search.certain(edit self, take node: Node, progress: Progress) -> Edges {
+  Map.of_pairs([(@number(node, progress), Fraction.one())])
 }
 
-fn Search.number(edit self, take node: Node, roll_count: Int) -> Int {
+fn Search.number(edit self, take node: Node, progress: Progress) -> Int {
   key = node.digest()
   if @numbers.get(key, node) is some(number) { return number }
 
   fresh = @edges.size
-  @numbers.put(key, node, fresh)
+
+  // Keeping the machine at every pause would keep each stage of a list that's being built. Pauses
+  // 1, 2, 4, 8 and so on are enough, since a loop that can't end comes back to one of them.
+  if node is :ended(_) or progress.pauses.count_ones() <= 1 { @numbers.put(key, node, fresh) }
   @edges.push(Map())
-  match node {
-    :running(machine) => @waiting.push_back(Task { node: fresh, machine, roll_count })
+  match take node {
+    :running(machine) => @waiting.push_back(Task { node: fresh, machine, progress })
     :ended(ending) => @endings[fresh] = ending
   }
 

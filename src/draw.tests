@@ -120,3 +120,14 @@ test "good weights can pick nothing" {
   expect first_draw("return len(random.choices({each("[]", "[1, 2], [1, 3]")}, k=0))") == "0 1"
   expect first_draw(`return random.choices([1, 2], {0: 1, 1: 3}.values())[0]`) == "1 1/4, 2 3/4"
 }
+
+test "an endless loop is found however long it takes to reach, or to go round" {
+  (lead, period) = (each(0, 100, 3000), each(1, 7, 1000))
+  body = "if randint(0, 1): return\nn = -{lead}\nwhile True: n = n + 1 if n < {period} else 0"
+  expect first_draw(body, Limits { rolls: 100, states: 200_000 })
+    == "(endless) 1/2, None 1/2, can loop"
+}
+
+test "a reroll loop is solved exactly even if each turn is long" {
+  expect first_draw("while randint(0, 1): sum([n for n in range(500)])") == "None 1, can loop"
+}

@@ -89,8 +89,8 @@ pub fn Machine.fork(self, undecided: Undecided) -> List<(Machine, Fraction)> {
     .map(part => (Machine { ..self, rolls: part.rolls }, Fraction.ratio(part.count, part.out_of)))
 }
 
-// Counts the new rolls, provided that this machine hasn't been tidied since it was `earlier`.
-pub fn Machine.rolls_since(self, earlier: Machine) -> Int { @rolls.count() - earlier.rolls.count() }
+// Each roll adds one to this, until the machine is tidied.
+pub fn Machine.rolls_held(self) -> Int { @rolls.count() }
 
 // Forgets whatever can't affect the rest of the run, so that more machines are equal.
 pub fn Machine.tidy(edit self, program: Program) {
