@@ -131,3 +131,8 @@ test "an endless loop is found however long it takes to reach, or to go round" {
 test "a reroll loop is solved exactly even if each turn is long" {
   expect first_draw("while randint(0, 1): sum([n for n in range(500)])") == "None 1, can loop"
 }
+
+test "a large roll can be looked for in a range" {
+  expect first_draw("if randint(1, 1_000_000) in range(1, 6001): return 'gem'")
+    == "None 497/500, gem 3/500"
+}
