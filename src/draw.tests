@@ -136,3 +136,31 @@ test "a large roll can be looked for in a range" {
   expect first_draw("if randint(1, 1_000_000) in range(1, 6001): return 'gem'")
     == "None 497/500, gem 3/500"
 }
+
+type Lucky = Int where 1 <= it <= 50
+type Stride = Int where 1 <= it <= 4
+
+test "`in` has its exact odds on a roll of any size, in any collection" (
+  low: Lucky,
+  high: Lucky,
+  stride: Stride,
+) {
+  var numbers = List<Int>()
+  for number in low..high by stride { numbers.push(number) }
+  range = "range({low}, {high}, {stride})"
+  collection = each(
+    range,
+    "range({numbers.last() else 0}, {low - 1}, -{stride})",
+    "list({range}) * 2 + [None, 0.5, -1]",
+    "tuple(n * 1.0 for n in {range})",
+    "\{{numbers.map(number => "{number}: 0").join(", ")}}",
+  )
+  sides = each(100, 1_000_000_000_000)
+  test_for = each("if ROLL in {collection}", "if not ROLL not in {collection}")
+  roll = each("randint(1, {sides})", "({sides} - random.randrange({sides}))")
+
+  hit = Fraction.ratio(numbers.size, sides)
+  miss = Fraction.ratio(sides - numbers.size, sides)
+  expect first_draw(test_for.replace("ROLL", roll) + ": return 'gem'")
+    == if hit.is_zero() { "None 1" } else { "None {miss}, gem {hit}" }
+}
