@@ -135,7 +135,7 @@ pub fn Rolls.is_true(self, operand: Operand) -> Bool {
 
 pub fn Rolls.holds(self, comparison: Comparison, left: Operand, right: Operand) -> Bool {
   if comparison is :member | :not_member {
-    return operators.holds(comparison, @settle(left), @settle(right))
+    return @is_member(left, @settle(right)) == (comparison is :member)
   }
 
   (open, other, is_left) = @leave_one_open(left, right)
@@ -144,6 +144,22 @@ pub fn Rolls.holds(self, comparison: Comparison, left: Operand, right: Operand) 
   answer_for = Sides { comparison, other, is_left }
   @require_same(open, found => answer_for.rank(found))
   answer_for.holds(@first_value(open))
+}
+
+// Where it can, this forks at the collection's ends or items, and not at each number of the roll.
+fn Rolls.is_member(self, wanted: Operand, collection: Value) -> Bool {
+  :pending(pending) = wanted else return collection.contains(@settle(wanted))
+  if collection is :range(range) and range.size > 0 {
+    first = collection.item(0)
+    last = collection.item(range.size - 1)
+    (low, high) = if range.step > 0 { (first, last) } else { (last, first) }
+    if @holds(:less, wanted, :known(low)) or @holds(:greater, wanted, :known(high)) { return false }
+    if range.step is 1 | -1 and @first_value(pending) is :integer(_) { return true }
+  } else if collection.size() < @ranges[pending.roll].size() {
+    return collection.items().any(item => @holds(:equal, wanted, :known(item)))
+  }
+
+  collection.contains(@settle(wanted))
 }
 
 data Sides { comparison: Comparison, other: Value, is_left: Bool }

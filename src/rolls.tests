@@ -83,3 +83,25 @@ test "tidying forgets unused rolls, and keeps copies shared" {
   kept = Operand.pending(Pending { roll: 0, steps: [] })
   expect operands == [kept, none, kept, int(0)] and rolls.ranges == [Roll { low: 0, high: 5 }]
 }
+
+test "a roll is in a collection just if each of its numbers would be" (
+  count: Count,
+  divisor: Small,
+  bounds: [Small; 3],
+) {
+  if divisor == 0 or bounds[2] == 0 { return }
+  range = Value.range(builtins.range(bounds.map(bound => Value.integer(bound))))
+  collection = Operand.known(each(range, Value.of_items(:list, range.items())))
+  changes: List<Change?> = [
+    Change { operator: :subtract, number: 12, is_float: false, is_roll_on_left: true },
+    Change { operator: :floor_divide, number: divisor, is_float: false, is_roll_on_left: true },
+  ]
+
+  var rolls = Rolls()
+  rolled = Operand.pending(rolls.below(count))
+  roll = changed(rolls, rolled, changes)
+  expect answers(rolls, part => part.holds(:member, roll, collection)) == List.filled_by(
+    count,
+    at => rolls.holds(:member, changed(rolls, int(at), changes), collection),
+  )
+}
