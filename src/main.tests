@@ -296,3 +296,19 @@ test "any game and table get the exit code and the WRONG lines that their paths 
     }
   })
 }
+
+// Returns the exit code for a game that gives a gem one time in four, and otherwise `other`.
+fn exit_code_for(other: Str, label: Str) -> Int {
+  write_file("game.py", "import random\ndef drop(): return random.choice(['gem'] + [{other}] * 3)")
+  write_file("table.csv", "reward,chance\ngem,25%\n{label},75%\n")
+  run_command("game.py table.csv").exit_code
+}
+
+test "a reward with an odd name can be advertised" with scenarios {
+  with_game("", () => {
+    expect exit_code_for("'(nothing)'", "(nothing)") == 0
+    expect exit_code_for("''", "''") == 0
+    expect exit_code_for("'coal '", "'coal '") == 0
+    expect exit_code_for("'coal '", "coal") == 1
+  })
+}
