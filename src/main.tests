@@ -312,3 +312,33 @@ test "a reward with an odd name can be advertised" with scenarios {
     expect exit_code_for("'coal '", "coal") == 1
   })
 }
+
+table NamePart | text: Str {
+  empty        | ""
+  space        | " "
+  quote        | "'"
+  comma        | ","
+  word         | "gem"
+  nothing      | "(nothing)"
+  unexplored   | "(unexplored)"
+}
+
+test "each row has its own name, and a table that copies the report agrees" (
+  names: [[NamePart; 3]; 2],
+) with scenarios {
+  texts = names.map(parts => parts.map(part => part.text).join(""))
+  rewards = texts.map(text => "\"{text}\"").join(", ")
+  with_game("import random\ndef drop(): return random.choice([{rewards}, None])", () => {
+    lines = run_command("game.py -n 1 --exact").stdout.lines()
+    width = lines[2].bytes.find_bytes("First draw") else panic("it's a heading")
+    rows = lines[3..].map(line => (line[..width].trim(), line[width..width + 10].trim()))
+    expect Set.of(rows.map(row => row.0)).size == rows.size
+
+    listed = rows[..rows.size - 1].map(((label, chance)) => {
+      "\"{label}\",{if chance == "1" { "1/1" } else { chance }}\n"
+    })
+
+    write_file("table.csv", "reward,chance\n" + listed.join(""))
+    expect run_command("game.py table.csv -n 1").exit_code == 0
+  })
+}
