@@ -22,7 +22,8 @@ None.
 - An unexplored draw isn't known to miss, so a `within` that only such draws could break is UNSURE, and not WRONG.
 - Once a draw is unexplored, so is every later draw on that path.
 - A table's unknown column, repeated reward or row with no figures is an error. A chance needs its `%`, since 0.6 could mean 60%.
-- A draw that gives None is called `(nothing)`, in the report and in the table, and needn't be listed. The int 5 and the string "5" are the same reward.
+- A draw that gives None is called `(nothing)`, in the report and in the table, and needn't be listed. The int 5 and the string "5" are the same reward, and so are None and the string "(nothing)".
+- A name that's empty, has a space at either end, is `(unexplored)` or is itself in single quotes is written in single quotes, as `''` or `'gem '`, in the report and in the table.
 - Rewards are listed rarest first. One that's advertised is listed even if it never drops.
 - Rolls are taken to be fair and independent. Whole weights for `random.choices` are exact ratios, though CPython's own odds can differ from those by about 2^-53. Float weights are rounded as CPython rounds them.
 - `sum` adds floats from left to right, as Python 3.11 does. Later versions can differ in the last digit.

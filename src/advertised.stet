@@ -56,7 +56,7 @@ fn entry_at(row: csv.Reader) -> Entry {
   name = cell(row, "reward")
     else fail TableError { line: row.line, message: "the reward has no name" }
   entry = Entry {
-    reward: if name == Reward.nothing.label() { :nothing } else { :named(name) },
+    reward: Reward.of_label(name),
     first_draw: figure_in(row, "chance"),
     average: figure_in(row, "average"),
     within: draws_in(row, "within"),

@@ -25,6 +25,19 @@ pub fn Reward.label(self) -> Text {
   if self is :named(name) { name } else { "(nothing)" }
 }
 
+pub fn Reward.of_label(label: Str) -> Reward {
+  if label == Reward.nothing.label() { :nothing } else { :named(label) }
+}
+
+// A name gets quotes if a table's cell couldn't hold it, or it would pass for another row's.
+fn Reward.of_string(name: Str) -> Reward {
+  needs_quotes = name.is_empty()
+    or name.trim() != name
+    or name == "(unexplored)"
+    or (name.starts_with("'") and name.ends_with("'"))
+  if needs_quotes { :named("'{name}'") } else { Reward.of_label(name) }
+}
+
 pub type Stop =
   | awarded(Reward)
   | forked(Undecided)
@@ -224,7 +237,7 @@ fn Machine.award(edit self, counters: Int) -> Reward {
 
   @replace_with_all(parts[1..])
   match parts[0] {
-    :text(name) => :named(name.value)
+    :text(name) => Reward.of_string(name.value)
     :integer(id) => :named("{id}")
     :nothing => :nothing
     else => fail Fault {
