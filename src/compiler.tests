@@ -122,3 +122,18 @@ test "a list can be among a dict's values, but Python raises if it's looked up a
   lookup = each("[2] in {dict}.keys()", "([2], 1) in {dict}.items()")
   expect refusal("def drop(): return {lookup} or 'no'") == "1: can't follow a list as a key"
 }
+
+test "a name isn't used before Python would have bound it" {
+  expect refusal("n = random.randint(1, 1)\nimport random\ndef drop(): return n")
+    == "1: Python raises NameError for `random` here"
+  expect refusal(
+    "def drop():\n for n in (0, 1):\n  r = [y for x in [1] if n == 0 or y for y in [5]]\n return r[0]"
+  ) == "3: Python raises NameError for `y` here"
+}
+
+test "code that's skipped is refused if it could change the draws" {
+  expect refusal("def drop():\n assert True, (yield)\n return 1")
+    == "2: can't follow `assert True, (yield)`"
+  expect refusal("n = 1\ndef rig():\n global n\n n = 0\nx: rig() = 1\ndef drop(): return n")
+    == "5: can't follow `x: rig() = 1`"
+}
