@@ -29,5 +29,5 @@ None.
 - `sum` adds floats from left to right, as Python 3.11 does. Later versions can differ in the last digit.
 - The top level runs once before the first draw, so a roll there, or in a default argument, is stored for the whole run. An `if __name__ == "__main__":` block is left out.
 - Importing another module is taken to change nothing in this one, and nothing but the drop function changes the counters between draws.
-- Imports and type annotations aren't followed, so an exception that they'd raise when the file is loaded isn't seen. Nor is one from using a module above its import.
+- Imports and type annotations aren't followed, so an exception that they'd raise when the file is loaded isn't seen. An annotation with a call, a `yield` or a `:=` is refused, and so is an `assert`'s message or a `raise` with either of the last two.
 - Calls that nest 1,000 deep, and loops that can't end, count as unexplored.

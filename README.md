@@ -89,6 +89,7 @@ The rest is **only tested**:
 | test/long_runs.py | The same for up to 20 draws, with unlimited reroll loops, recursion, float weights and any threshold for `random()`. |
 | test/cut_off.py | Paths are cut off by small limits. Each figure's range has to hold the true one, a true table is never wrong, and one with a lie never agrees. |
 | test/odd_values.py | A sample of operators and functions on odd values. Each is refused, or gives what Python does. |
+| test/scopes.py | Games that bind and use names in any order. Each is refused, or gives what Python does. |
 | src/main.tests | Generated games and tables, from the source to the exit code. |
 
-Each of those scripts takes a number, to try more cases, and finds the built program in `PROGRAM`.
+Each of those scripts takes a number, to try more cases, and finds the built program in `PROGRAM`. test/growth.py checks that the work grows in step with the size of a game's lists.

@@ -27,18 +27,25 @@ fn Compiler.call(edit self, call: Call) {
 }
 
 // Returns the full name of a built-in or of something imported, such as random.randint.
-fn Compiler.library_name(self, callee: Expr) -> Text {
+fn Compiler.library_name(edit self, callee: Expr) -> Text {
   if callee is :attribute(owner, name) { return "{@library_name(owner)}.{name}" }
   :variable(name) = callee else fail @refusal("a call of something with no name")
   if @locals.has(name) or @meanings.get(name) is some(:variable) {
     fail @refusal("a call through the variable `{name}`")
   }
 
+  if @meanings.get(name) is some(:imported(_)) { @check_bound(name) }
   match @meanings.get(name) {
     some(:imported(origin)) => origin
     some(_) => fail @unknown(name)
     none => if name == "random" { fail @unknown(name) } else { name }
   }
+}
+
+// The draw fails here if the name's `def` or `import` hasn't been run yet.
+fn Compiler.check_bound(edit self, name: Str) {
+  @emit(:load(@global(name), name))
+  @emit(:pop)
 }
 
 fn builtin_named(name: Str, form: builtins.Form) -> Builtin? {
@@ -133,10 +140,7 @@ fn Compiler.choices(edit self, call: Call) {
 fn Compiler.call_function(edit self, definition: Definition, call: Call) {
   function = definition.function
   if function.body is [Statement { action: :unsupported(_), .. }] { @block(function.body) }
-
-  // This fails if the `def` hasn't been run yet.
-  @emit(:load(@global(function.name), function.name))
-  @emit(:pop)
+  @check_bound(function.name)
 
   var parameters = @arguments(call, function.name, function.parameters)
   for parameter, name in function.parameters {

@@ -96,7 +96,10 @@ fn Compiler.comprehension(edit self, item: Expr, clauses: [Clause]) {
   @emit(:build(:list, 0))
   @iterable(clauses[0].items)
   outer = copy @locals
-  for name in clauses.flat_map(clause => names.in_target(clause.target)) { @declare(name) }
+  for name in clauses.flat_map(clause => names.in_target(clause.target)) {
+    @declare(name)
+    @emit(:unbind(@variable(name)))  // It has no value left from an earlier time through.
+  }
 
   var turns = List<Turn>()
   for at, clause in clauses {

@@ -56,7 +56,10 @@ fn Compiler.top_level(edit self, statements: [Statement]) {
   for statement in statements {
     @line = statement.line
     match statement.action {
-      :import_as(_, _) => {}
+      :import_as(name, _) => {
+        @emit(:push(:nothing))
+        @emit(:store(@global(name)))
+      }
 
       // A function's global holds its defaults, since Python works those out once, here. So a
       // default that's a roll is stored, and isn't rolled again for each call.

@@ -146,6 +146,7 @@ fn Machine.execute(edit self, op: Op, program: Program) -> Stop? {
       @cells[@index_of(slot)] = @peek(0)
       @drop(1)
     }
+    :unbind(slot) => @cells[@index_of(slot)] = none
     :apply(operator) => @replace(2, @rolls.apply(operator, @peek(1), @peek(0)))
     :update(operator) => {
       if @peek(1) is :known(:sequence(:list, _)) { fail unsupported("a change to a list") }

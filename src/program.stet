@@ -31,6 +31,7 @@ pub type Op =
   | pop
   | load(Slot, Text)  // the text is the variable's name
   | store(Slot)
+  | unbind(Slot)
   | apply(Operator)
   | update(Operator)  // as in `+=`
   | compare(Comparison)

@@ -37,6 +37,8 @@ COMPARISONS = {
     ast.IsNot: Comparison.not_same,
 }
 
+SCOPE_CHANGES = ast.Yield | ast.YieldFrom | ast.NamedExpr
+
 
 def parse(source):
     try:
@@ -98,6 +100,8 @@ def import_module(alias):
 
 
 def action(node):
+    if hides_an_effect(node):
+        return Action.unsupported(excerpt(node))
     match node:
         case ast.Expr(value):
             return Action.evaluate(expression(value))
@@ -129,6 +133,28 @@ def action(node):
         case ast.FunctionDef(decorator_list=[]):
             return Action.define(function(node))
     return Action.unsupported(excerpt(node))
+
+
+def hides_an_effect(statement):
+    """Says whether a part that isn't translated could still change what a draw gives."""
+    match statement:
+        # These only run on the way to an exception, but they needn't run to make a generator or a local.
+        case ast.Raise(error, cause):
+            return has_any([error, cause], SCOPE_CHANGES)
+        case ast.Assert(_, message):
+            return has_any([message], SCOPE_CHANGES)
+        case ast.AnnAssign(_, annotation):
+            annotations = [annotation]
+        case ast.FunctionDef(args=signature, returns=returns):
+            parameters = [each for each in ast.iter_child_nodes(signature) if isinstance(each, ast.arg)]
+            annotations = [returns, *(each.annotation for each in parameters)]
+        case _:
+            return False
+    return has_any(annotations, SCOPE_CHANGES | ast.Call)
+
+
+def has_any(nodes, kinds):
+    return any(isinstance(part, kinds) for node in nodes if node for part in ast.walk(node))
 
 
 def branch(node):
