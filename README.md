@@ -43,7 +43,7 @@ The top level of the file, and the functions that a draw can call, may use:
 - assignments, `if`, `while`, `for`, `global`, `assert`, `raise`, list comprehensions and calls of the file's own functions
 - `abs`, `enumerate`, `int`, `len`, `list`, `max`, `min`, `range`, `round`, `sum`, `tuple` and `zip`, and a dict's `get`, `items`, `keys` and `values`
 
-Anything else, such as a class or a change to a list or a dict, is refused with its line. So is code that can raise an exception on any path.
+Anything else, such as a class or a change to a list or a dict, is refused with its line. So is code that can raise an exception on any path through the run, apart from one that comes from an import, an annotation or very deep recursion.
 
 ## The advertised table
 It's a CSV file with a `reward` column and any of these. An empty cell isn't checked.
@@ -54,7 +54,7 @@ It's a CSV file with a `reward` column and any of these. An empty cell isn't che
 | `average` | the chance per draw over the whole run |
 | `within` | that any run of this many draws gives the reward |
 
-Write a chance as `0.6%`, `3/500` or `1 in 200` if it's exact, and as `~1.6%` if it's been rounded to those digits. A reward that can drop has to be listed.
+Write a chance as `0.6%`, `3/500` or `1 in 200` if it's exact, and as `~1.6%` if it's been rounded to those digits. An exact figure may be off by 10^-12, so `1 in 1000000` also passes for one in 1,000,001. A reward that can drop during the run has to be listed, by the name that the report gives it.
 
 A `within` is confirmed only if the run has at least twice that many draws, so `within` 90 needs `--draws 180` or more. On a shorter run it's UNSURE, unless a path through the run breaks it, which is WRONG however short the run is. The longer run catches a guarantee that works only once, but no run can show what happens after its end: **a flaw that first shows after the last draw isn't seen.**
 
@@ -68,7 +68,7 @@ Given the chain, it's **proved** that:
 - No path has a longer dry spell than the one that's reported, or the upper end if it's a range. That figure, or the lower end, is the longest on the explored paths, and one of them really has it.
 
 Given an advertised table's ranges too, it's **proved** that:
-- The command exits with 0 only if the whole table is true. Every path is explored, every reward that can drop is listed, and each `chance` and `average` accepts the true chance. No path breaks a `within`, and the run has at least twice its draws.
+- The command exits with 0 only if the whole table is true for the run. Every path is explored, every reward that can drop is listed, and each `chance` and `average` accepts the true chance. No path breaks a `within`, and the run has at least twice its draws.
 - It exits with 1 only if the table is false, whatever the unexplored paths give.
 - It exits with 3 only if a path is unexplored, or the run is too short for a `within`.
 - Each figure and promise that's wrong or unsure gets a finding about that reward and that column, and no other does. A promise that an explored path breaks is wrong, however short the run is.
@@ -79,7 +79,7 @@ It's **checked on every run** that each state's chances in the chain are above z
 
 The rest is **only tested**:
 - Building the chain. That's reading and compiling Python, its values and operators, finding where a roll has to fork and when its value is settled, merging states, and finding and solving reroll loops.
-- That the game's code is never run, and that code which can raise an exception is refused.
+- That the game's code is never run, and which code is refused.
 - The "At least once" column, the order of the rewards, and that fractions are in lowest terms.
 - Reading the CSV into ranges, and printing the report.
 
