@@ -1,7 +1,10 @@
 # Notes
 
 ## Open questions about the spec
-None.
+- **Should an exact figure match exactly when the code only rolls ints?** The tolerance of 10^-12 lets `1 in 1000000` agree with the off-by-one `randint(0, 1_000_000) == 0`. Without it, `33.3333333333333%` would be WRONG for one in three.
+- **Should a table agree while the counters are still reaching new states?** A game that gives a gem for 100 draws, and junk ever after, agrees with `gem,100%` and `within` 10 on the default run. It could be UNSURE, but then so would every game that counts its draws.
+- **Should an `if __name__ == "__main__":` block that sets a rate be refused?** It's left out, so the odds are those of the imported file. If the studio runs the file itself, a false table can agree. An imported module can change a rate unseen too.
+- **Should counters that never affect a reward be ignored?** Keeping totals of draws and gems beside a pity of 90 passes `--max-states`, and leaves 41% of 180 draws unexplored.
 
 ## Rules that must always hold
 1. The chances of the rewards and the unexplored remainder add up to exactly one.
@@ -30,4 +33,4 @@ None.
 - The top level runs once before the first draw, so a roll there, or in a default argument, is stored for the whole run. An `if __name__ == "__main__":` block is left out.
 - Importing another module is taken to change nothing in this one, and nothing but the drop function changes the counters between draws.
 - Imports and type annotations aren't followed, so an exception that they'd raise when the file is loaded isn't seen. An annotation with a call, a `yield` or a `:=` is refused, and so is an `assert`'s message or a `raise` with either of the last two.
-- Calls that nest 1,000 deep, and loops that can't end, count as unexplored.
+- Calls that nest 1,000 deep, and loops that can't end, count as unexplored. Only calls of the file's own functions are counted, so Python can reach its limit sooner, as it does at 500 through a comprehension.
