@@ -342,3 +342,76 @@ test "each row has its own name, and a table that copies the report agrees" (
     expect run_command("game.py table.csv -n 1").exit_code == 0
   })
 }
+
+test "an off-by-one in rare odds is wrong" with scenarios {
+  source = """
+    import random
+
+    def drop():
+        return "jackpot" if random.randint(0, 1_000_000) == 0 else None
+    """
+  with_game(source, () => {
+    write_file("table.csv", "reward,chance\njackpot,1 in 1000000\n")
+    expect run_command("game.py table.csv --draws 1") == printed(
+      text: """
+        Odds over 1 draw
+
+        Reward        First draw     Average  At least once  Longest dry spell  Guaranteed
+        jackpot       ~0.000100%  ~0.000100%     ~0.000100%                  1  no
+        (nothing)      ~99.9999%   ~99.9999%
+        (unexplored)          0%          0%
+
+        The advertised table disagrees with the code.
+        WRONG   jackpot: the first draw is advertised as 1 in 1000000, and is ~0.0000999999%
+        """,
+      exit_code: 1,
+    )
+  })
+}
+
+test "rare odds that a float only comes close to are right" with scenarios {
+  source = """
+    import random
+
+    def drop():
+        return "jackpot" if random.random() < 0.000001 else None
+    """
+  with_game(source, () => {
+    write_file("table.csv", "reward,chance\njackpot,1 in 1000000\n")
+    expect run_command("game.py table.csv --draws 1") == printed("""
+      Odds over 1 draw
+
+      Reward        First draw     Average  At least once  Longest dry spell  Guaranteed
+      jackpot       ~0.000100%  ~0.000100%     ~0.000100%                  1  no
+      (nothing)      ~99.9999%   ~99.9999%
+      (unexplored)          0%          0%
+
+      The advertised table agrees with the code.
+      """)
+  })
+}
+
+test "a long decimal passes for one in three" with scenarios {
+  source = """
+    import random
+
+    def drop():
+        return "gem" if random.randint(1, 3) == 1 else "coal"
+    """
+  with_game(source, () => {
+    write_file(
+      "table.csv",
+      "reward,chance,average\ngem,33.3333333333333%,1 in 3\ncoal,66.6666666666667%,2/3\n",
+    )
+    expect run_command("game.py table.csv --draws 2") == printed("""
+      Odds over 2 draws
+
+      Reward        First draw    Average  At least once  Longest dry spell  Guaranteed
+      gem            ~33.3333%  ~33.3333%      ~55.5556%                  2  no
+      coal           ~66.6667%  ~66.6667%      ~88.8889%                  2  no
+      (unexplored)          0%         0%
+
+      The advertised table agrees with the code.
+      """)
+  })
+}
