@@ -415,3 +415,53 @@ test "a long decimal passes for one in three" with scenarios {
       """)
   })
 }
+
+// Code that leaves a game's odds alone.
+table Extra | code: Str                        | has_floats: Bool {
+  nothing   | "pass"                           | false
+  whole     | "x = round(7 // 2) % int(2)"     | false
+  weights   | "random.choices([1, 2], [1, 3])" | false
+  text      | "x = '0.5 / random()'"           | false
+  literal   | "x = [1e3]"                      | true
+  division  | "x = 4 / 2"                      | true
+  update    | "x = 4; x /= 2"                  | true
+  random    | "random.random()"                | true
+  uniform   | "between(1, 2)"                  | true
+}
+
+// Where it goes, in place of CODE.
+table Spot    | code: Str                                      | is_followed: Bool {
+  top_level   | "CODE\ndef step(): pass"                       | true
+  function    | "def step(): CODE"                             | true
+  dead_branch | "def step():\n if False: CODE"                 | true
+  set_up      | "def start(): CODE\nstart()\ndef step(): pass" | true
+  uncalled    | "def show(): CODE\ndef step(): pass"           | false
+  main_block  | "def step(): pass\nif __name__ == '__main__': CODE" | false
+}
+
+type OneIn = Int where 2 <= it <= 9_000_000
+
+test "an exact figure may be off by 10^-12 of itself, or by 10^-12 if the code has floats" (
+  extra: Extra,
+  spot: Spot,
+  shown: OneIn,
+  is_average: Bool,
+  is_over: Bool,
+) with scenarios {
+  // The true chance is off by `slip` times 10^-12 of the figure.
+  slip = each(1, 2, shown, shown + 1)
+  source = """
+    import random
+    from random import uniform as between
+    {spot.code.replace("CODE", extra.code)}
+    def drop():
+        step()
+        if random.randrange({shown} * 10**12) < 10**12 + {if is_over { slip } else { -slip }}:
+            return "gem"
+    """
+  with_game(source, () => {
+    write_file("table.csv", "reward,{if is_average { "average" } else { "chance" }}\ngem,1/{shown}")
+    allowed = if extra.has_floats and spot.is_followed { shown } else { 1 }
+    expect run_command("game.py table.csv -n 2").exit_code == if slip <= allowed { 0 } else { 1 }
+  })
+}
