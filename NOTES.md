@@ -1,7 +1,6 @@
 # Notes
 
 ## Open questions about the spec
-- **Should an exact figure match exactly when the code only rolls ints?** The tolerance of 10^-12 lets `1 in 1000000` agree with the off-by-one `randint(0, 1_000_000) == 0`. Without it, `33.3333333333333%` would be WRONG for one in three.
 - **Should a table agree while the counters are still reaching new states?** A game that gives a gem for 100 draws, and junk ever after, agrees with `gem,100%` and `within` 10 on the default run. It could be UNSURE, but then so would every game that counts its draws.
 - **Should an `if __name__ == "__main__":` block that sets a rate be refused?** It's left out, so the odds are those of the imported file. If the studio runs the file itself, a false table can agree. An imported module can change a rate unseen too.
 - **Should counters that never affect a reward be ignored?** Keeping totals of draws and gems beside a pity of 90 passes `--max-states`, and leaves 41% of 180 draws unexplored.
@@ -16,11 +15,12 @@
 7. The game's code is only read, and never run.
 8. A `within` is never confirmed on a run of fewer than twice its draws.
 9. A promise that a path through the run breaks is always reported as WRONG.
+10. On code without floats, a table never agrees if an exact figure is off by more than 10^-12 of itself.
 
 ## Other rules
 - A path that rerolls forever has no chance, but it avoids every reward, so code with an unlimited reroll loop gets "almost surely by draw N", and never "guaranteed". Such a path doesn't break a `within`, since it has no run of finished draws that does.
 - `random.random()` is one of 2^53 equally likely floats, as it is in CPython.
-- An exact figure in the table may be off by 10^-12, since no float is exactly 0.6%. 0% and 100%, and figures that close to them, have to match exactly.
+- Only code that's followed can have floats. One in an annotation, a `raise`, an `assert`'s message or the `__main__` block doesn't widen the allowance.
 - A table is never confirmed while any path is unexplored, since that path could give an unlisted reward.
 - An unexplored draw isn't known to miss, so a `within` that only such draws could break is UNSURE, and not WRONG.
 - Once a draw is unexplored, so is every later draw on that path.

@@ -54,12 +54,17 @@ It's a CSV file with a `reward` column and any of these. An empty cell isn't che
 | `average` | the chance per draw over the whole run |
 | `within` | that any run of this many draws gives the reward |
 
-Write a chance as `0.6%`, `3/500` or `1 in 200` if it's exact, and as `~1.6%` if it's been rounded to those digits. An exact figure may be off by 10^-12, so `1 in 1000000` also passes for one in 1,000,001. A reward that can drop during the run has to be listed, by the name that the report gives it.
+Write a chance as `0.6%`, `3/500` or `1 in 200` if it's exact, and as `~1.6%` if it's been rounded to those digits. A reward that can drop during the run has to be listed, by the name that the report gives it.
+
+How far off an exact figure may be depends on whether the code has floats. It does if its top level, or a function that a draw or the top level can call, has a float literal, a `/`, or a call of `random` or `uniform`.
+- **Without floats,** it may be off by 10^-12 of the figure itself. So `33.3333333333333%` passes for one in three, and `1 in 1000000` is WRONG for one in 1,000,001.
+- **With floats,** it may be off by 10^-12, since no float is exactly 0.6%. That does let `1 in 1000000` pass for one in 1,000,001.
+- Either way, 0%, 100% and figures within 10^-12 of them have to match exactly.
 
 A `within` is confirmed only if the run has at least twice that many draws, so `within` 90 needs `--draws 180` or more. On a shorter run it's UNSURE, unless a path through the run breaks it, which is WRONG however short the run is. The longer run catches a guarantee that works only once, but no run can show what happens after its end: **a flaw that first shows after the last draw isn't seen.**
 
 ## What's proved, and what isn't
-The code is first turned into a *chain*: a list of what one draw does from each state of the counters. Each cell of the advertised table is turned into the range of chances that it accepts. Most of the proofs start there, and end at the figures and the exit code. None of them says that the program finishes, or never panics.
+The code is first turned into a *chain*: a list of what one draw does from each state of the counters. Each cell of the advertised table is turned into the range of chances that it accepts, with floats and without. Most of the proofs start there, and end at the figures and the exit code. None of them says that the program finishes, or never panics.
 
 Given the chain, it's **proved** that:
 - The rewards' chances and the unexplored remainder add up to exactly one, on the first draw and on average.
@@ -69,6 +74,7 @@ Given the chain, it's **proved** that:
 
 Given an advertised table's ranges too, it's **proved** that:
 - The command exits with 0 only if the whole table is true for the run. Every path is explored, every reward that can drop is listed, and each `chance` and `average` accepts the true chance. No path breaks a `within`, and the run has at least twice its draws.
+- On code without floats, an exact figure accepts no chance that's off by more than 10^-12 of it. Finding whether the code has floats is only tested.
 - It exits with 1 only if the table is false, whatever the unexplored paths give.
 - It exits with 3 only if a path is unexplored, or the run is too short for a `within`.
 - Each figure and promise that's wrong or unsure gets a finding about that reward and that column, and no other does. A promise that an explored path breaks is wrong, however short the run is.

@@ -1,8 +1,9 @@
 // Reads the table of odds that players are shown.
 import big { Nat }
 import csv
-import ./fraction { Fraction }
+import ./fraction { Fraction, at_most, is_close, is_within }
 import ./machine { Reward }
+import ./verdict
 
 // What the table says about one reward.
 pub data Entry {
@@ -13,7 +14,11 @@ pub data Entry {
 }
 
 // A chance as it's written, and the true chances that it stands for.
-pub data Figure { text: Text, chance: Fraction, accepts: Interval }
+pub data Figure { text: Text, chance: Fraction, with_floats: Interval, without_floats: Interval }
+
+pub fn Figure.accepts(self, has_floats: Bool) -> Interval {
+  if has_floats { @with_floats } else { @without_floats }
+}
 
 // It includes both ends.
 pub data Interval { low: Fraction, high: Fraction }
@@ -89,27 +94,66 @@ fn figure_in(row: csv.Reader, column: Str) -> Figure? {
   }
 }
 
-// No float is exactly 0.6%, so code that uses floats is always off by about 10^-16.
-fn float_error() -> Fraction { Fraction.ratio(1, 1_000_000_000_000) }
-
 fn figure_of(text: Str) -> Figure? {
   if text.strip_prefix("~") is some(rounded) {
     (chance, last_place) = try percentage(rounded)
     if chance.complement() is none { return none }
-    return around(text, chance, last_place.mul(Fraction.ratio(1, 2)))
+    accepts = around(chance, last_place.mul(Fraction.ratio(1, 2)))
+    return Figure { text, chance, with_floats: accepts, without_floats: accepts }
   }
 
-  chance = try (percentage(text)?.0 else ratio(text))
-  rest = try chance.complement()
-
-  // 0% means never and 100% means always, and nothing that's near them may pass for them.
-  is_extreme = chance.is_at_most(float_error()) or rest.is_at_most(float_error())
-  around(text, chance, if is_extreme { Fraction.zero() } else { float_error() })
+  exact_figure(text, try (percentage(text)?.0 else ratio(text)))
 }
 
-fn around(text: Str, chance: Fraction, margin: Fraction) -> Figure {
+fn exact_figure(text: Str, chance: Fraction) -> Figure? {
+  // However rare the reward is, code without floats has to match the figure's first 12 digits.
+  claim if result is some(figure) {
+    every actual: Fraction {
+      if verdict.holds(figure.accepts(false), actual) {
+        is_close(actual, chance, 1_000_000_000_000)
+      }
+    }
+  }
+
+  rest = try chance.complement()
+  trillionth = Fraction.ratio(1, 1_000_000_000_000)
+
+  // 0% means never and 100% means always, and nothing that's near them may pass for them.
+  is_extreme = chance.is_at_most(trillionth) or rest.is_at_most(trillionth)
+  allowance = if is_extreme { Fraction.zero() } else { trillionth }
+
+  // No float is exactly 0.6%, and random() can be off by about 10^-16 however small its threshold
+  // is. Without floats, the allowance is only for a decimal that's been cut short.
+  margin = allowance.mul(chance)
+  prove every actual: Fraction {
+    if is_within(actual, chance, margin) { is_close(actual, chance, 1_000_000_000_000) }
+  } by {
+    fraction.small_margin_is_close(actual, chance, margin, 1_000_000_000_000)
+  }
+
+  Figure {
+    text,
+    chance,
+    with_floats: around(chance, allowance),
+    without_floats: around(chance, margin),
+  }
+}
+
+fn around(chance: Fraction, margin: Fraction) -> Interval {
+  claim every actual: Fraction {
+    verdict.holds(result, actual) == is_within(actual, chance, margin)
+  }
+
   low = chance.checked_sub(margin) else Fraction.zero()
-  Figure { text, chance, accepts: Interval { low, high: chance.add(margin) } }
+  high = chance.add(margin)
+  prove every actual: Fraction {
+    (at_most(low, actual) and at_most(actual, high)) == is_within(actual, chance, margin)
+  } by {
+    fraction.sum_compares(high, chance, margin, actual)
+    fraction.difference_compares(low, chance, margin, actual)
+  }
+
+  Interval { low, high }
 }
 
 // Returns the chance, and what its last digit is worth.

@@ -1,16 +1,24 @@
 import ./percent
 
-fn accepted(text: Str) -> Text {
-  interval = figure_of(text)?.accepts else return "refused"
+fn accepted(text: Str, has_floats: Bool = true) -> Text {
+  interval = figure_of(text)?.accepts(has_floats) else return "refused"
   "{interval.low} to {interval.high}"
 }
 
 expect accepted(each("0.6%", "0.60 %", "3/500", "3 in 500"))
   == "5999999999/1000000000000 to 6000000001/1000000000000"
 
-expect accepted("~1.6%") == "31/2000 to 33/2000"
-expect accepted("~0%") == "0 to 1/200"
-expect accepted("0%") == "0 to 0" and accepted("100.00%") == "1 to 1"
+expect accepted("50%", has_floats: false)
+  == "999999999999/2000000000000 to 1000000000001/2000000000000"
+
+expect accepted("~1.6%", each(true, false)) == "31/2000 to 33/2000"
+expect accepted("~0%", each(true, false)) == "0 to 1/200"
+expect accepted("0%", each(true, false)) == "0 to 0"
+expect accepted("100.00%", each(true, false)) == "1 to 1"
+expect accepted("1 in 1000000000000", each(true, false)) == "1/1000000000000 to 1/1000000000000"
+
+expect accepted("99.9999999999%", each(true, false))
+  == "999999999999/1000000000000 to 999999999999/1000000000000"
 
 expect accepted(each("0.6", "%", "-1%", "101%", "~101%", "3/2", "1/0", "1.2.3%", "~1/3", "1e-3%"))
   == "refused"
@@ -37,8 +45,8 @@ test "a table with a mistake is refused at that line" {
 type Millionths = Int where 0 <= it <= 1_000_000
 type Places = Int where 0 <= it <= 3
 
-fn accepts(text: Str, chance: Fraction) -> Bool {
-  interval = figure_of(text)?.accepts else panic("it's a figure")
+fn accepts(text: Str, chance: Fraction, has_floats: Bool = true) -> Bool {
+  interval = figure_of(text)?.accepts(has_floats) else panic("it's a figure")
   interval.low.is_at_most(chance) and chance.is_at_most(interval.high)
 }
 
@@ -53,7 +61,7 @@ test "a rounded figure accepts just the chances that round to it" (
     == (2 * (units * last_place - chance).abs() <= last_place)
 }
 
-test "an exact figure may be off by 10^-12 and no more, unless it's 0% or 100%" (
+test "with floats, an exact figure may be off by 10^-12 and no more, unless it's 0% or 100%" (
   shown: Millionths,
 ) {
   whole = 10.pow(13)
@@ -71,5 +79,5 @@ test "a percentage that's copied from the report is accepted" (part: u32, rest: 
   chance = Fraction.ratio(part, max(Int(part) + rest, 1))
   printed = percent.format(chance)
   if printed.starts_with(">") { return }  // A table has no way to say that.
-  expect accepts(printed, chance)
+  expect accepts(printed, chance, each(true, false))
 }

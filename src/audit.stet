@@ -78,10 +78,20 @@ spec fn entry_falls_to(
   match subject {
     :first_draw(reward) => reward == of.reward
       and entry.first_draw is some(figure)
-      and figure_falls_to(floor, figure.accepts, of.chances.first_draw, found.unexplored.first_draw)
+      and figure_falls_to(
+        floor,
+        figure.accepts(found.has_floats),
+        of.chances.first_draw,
+        found.unexplored.first_draw,
+      )
     :average(reward) => reward == of.reward
       and entry.average is some(figure)
-      and figure_falls_to(floor, figure.accepts, of.chances.average, found.unexplored.average)
+      and figure_falls_to(
+        floor,
+        figure.accepts(found.has_floats),
+        of.chances.average,
+        found.unexplored.average,
+      )
     :within(reward) => reward == of.reward
       and entry.within is some(within)
       and (of.luck.dry_spell_found >= within
@@ -168,12 +178,26 @@ fn on_entry(entry: Entry, of: RewardOdds, found: Season) -> List<Finding> {
   var all = List<Finding>()
   if entry.first_draw is some(figure) {
     all.push(
-      on_figure(:first_draw(of.reward), figure, of.chances.first_draw, found.unexplored.first_draw)
+      on_figure(
+        :first_draw(of.reward),
+        figure,
+        found.has_floats,
+        of.chances.first_draw,
+        found.unexplored.first_draw,
+      )
     )
   }
 
   if entry.average is some(figure) {
-    all.push(on_figure(:average(of.reward), figure, of.chances.average, found.unexplored.average))
+    all.push(
+      on_figure(
+        :average(of.reward),
+        figure,
+        found.has_floats,
+        of.chances.average,
+        found.unexplored.average,
+      )
+    )
   }
 
   if entry.within is some(within) { all.push(on_promise(within, of, found.draws)) }
@@ -214,25 +238,27 @@ fn overall(all: [Finding]) -> Verdict {
 fn on_figure(
   subject: Subject,
   figure: Figure,
+  has_floats: Bool,
   explored: Fraction,
   unexplored: Fraction,
 ) -> Finding {
   claim result.subject == subject
   claim (result.verdict is not :agrees)
-    == figure_falls_to(:undecided, figure.accepts, explored, unexplored)
+    == figure_falls_to(:undecided, figure.accepts(has_floats), explored, unexplored)
   claim (result.verdict is :disagrees)
-    == figure_falls_to(:disagrees, figure.accepts, explored, unexplored)
+    == figure_falls_to(:disagrees, figure.accepts(has_floats), explored, unexplored)
 
+  accepts = figure.accepts(has_floats)
   possible = Interval { low: explored, high: explored.add(unexplored) }
   proof fraction.sum_compares(possible.high, explored, unexplored, explored)
-  proof fraction.sum_compares(possible.high, explored, unexplored, figure.accepts.low)
-  proof fraction.sum_compares(possible.high, explored, unexplored, figure.accepts.high)
+  proof fraction.sum_compares(possible.high, explored, unexplored, accepts.low)
+  proof fraction.sum_compares(possible.high, explored, unexplored, accepts.high)
   low = percent.format(possible.low, apart_from: figure.chance)
   high = percent.format(possible.high, apart_from: figure.chance)
   actual = if low == high { low } else { "between {low} and {high}" }
   Finding {
     subject,
-    verdict: verdict.on_chance(figure.accepts, possible),
+    verdict: verdict.on_chance(accepts, possible),
     detail: "is advertised as {figure.text}, and is {actual}",
   }
 }

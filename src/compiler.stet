@@ -22,7 +22,8 @@ pub fn compile(statements: [Statement], entry: Str) -> Program {
     routines.push(compiler.finish())
   }
 
-  Program { routines, global_count: compiler.globals.size }
+  has_floats = routines.any(routine => routine.code.any(step => step.op.brings_in_a_float()))
+  Program { routines, global_count: compiler.globals.size, has_floats }
 }
 
 type Compiler {

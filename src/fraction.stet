@@ -67,6 +67,17 @@ pub spec fn sum_minus(a: Fraction, b: Fraction, c: Fraction) -> Int {
     - c.numerator.value() * a.denominator.value() * b.denominator.value()
 }
 
+pub spec fn is_within(actual: Fraction, shown: Fraction, margin: Fraction) -> Bool {
+  sum_minus(shown, margin, actual) >= 0 and sum_minus(actual, margin, shown) >= 0
+}
+
+// Whether `actual` is off by no more than `shown` over `parts`.
+pub spec fn is_close(actual: Fraction, shown: Fraction, parts: Int) -> Bool {
+  actual_share = actual.numerator.value() * shown.denominator.value()
+  shown_share = shown.numerator.value() * actual.denominator.value()
+  parts * (actual_share - shown_share).abs() <= shown_share
+}
+
 pub fn Fraction.is_at_most(self, other: Fraction) -> Bool {
   claim result == at_most(self, other)
 

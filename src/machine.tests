@@ -9,6 +9,7 @@ fn assemble(routines: [List<Op>]) -> Program {
       live: List.filled(ops.size, Set<Int>()),
     }),
     global_count: 1,
+    has_floats: false,
   }
 }
 

@@ -6,7 +6,7 @@ import ./syntax { Comparison, Operator }
 import ./value { Kind, Value }
 
 // Routine 0 runs the module's top level, and then makes draws forever.
-pub data Program { routines: List<Routine>, global_count: Int }
+pub data Program { routines: List<Routine>, global_count: Int, has_floats: Bool }
 
 pub data Routine {
   code: List<Instruction>,
@@ -52,3 +52,7 @@ pub type Op =
   | return_value
   | raise_error(Text)
   | award(Int)  // ends a draw, and leaves this many counters on the stack
+
+pub fn Op.brings_in_a_float(self) -> Bool {
+  self is :push(:float(_)) | :apply(:divide) | :update(:divide) | :roll(:random | :uniform, _)
+}

@@ -20,7 +20,8 @@ pub type Season {
   pub readonly rewards: List<RewardOdds>,  // the rarest first
   pub readonly unexplored: Chances,
   pub readonly gaps: Set<Gap>,
-  pub readonly can_loop: Bool,  // whether some path could stay inside one draw forever
+  pub readonly can_loop: Bool,    // whether some path could stay inside one draw forever
+  pub readonly has_floats: Bool,  // whether the code does, so that its odds may be a little off
 
   // What the figures were worked out from.
   pub readonly transitions: ProofOnly<Chain>,
@@ -69,17 +70,20 @@ pub fn analyze(
   limits: Limits,
   expected: [Reward] = [],
 ) -> Season {
-  claim if succeeds { result.draws == draws }
+  claim if succeeds {
+    result.draws == draws and result.has_floats == program.has_floats
+  }
 
   var survey = Survey {}
   for reward in expected { _ = survey.outcomes.number(reward) }
   transitions = survey.explore(program, draws, limits)
-  summarize(transitions, survey, draws)
+  summarize(transitions, survey, draws, program.has_floats)
 }
 
-fn summarize(transitions: Chain, survey: Survey, draws: DrawCount) -> Season {
+fn summarize(transitions: Chain, survey: Survey, draws: DrawCount, has_floats: Bool) -> Season {
   require transitions.outcome_count == survey.outcomes.count()
   claim result.draws == draws and result.can_loop == survey.can_loop
+  claim result.has_floats == has_floats
   claim identical(result.transitions, transitions) and identical(result.outcomes, survey.outcomes)
 
   first = odds.average_outcomes(transitions, 1)
@@ -119,6 +123,7 @@ fn summarize(transitions: Chain, survey: Survey, draws: DrawCount) -> Season {
     unexplored,
     gaps: survey.gaps,
     can_loop: survey.can_loop,
+    has_floats,
     transitions: proof_only(transitions),
     outcomes: proof_only(survey.outcomes),
   }

@@ -1,6 +1,6 @@
 // What it means for an advertised table to be true or false, from the players' side. This speaks of
 // a season's paths and their chances, and not of the figures that were worked out from them.
-import ./advertised { Entry, Figure }
+import ./advertised { Entry, Figure, Interval }
 import ./chain { Move }
 import ./fraction { Fraction, at_most, sum_minus }
 import ./machine { Reward }
@@ -82,7 +82,8 @@ pub spec fn is_false_row(entry: Entry, outcome: Int, found: Season) -> Bool {
 pub spec fn is_true_figure(cell: Figure?, count: Int, outcome: Int, found: Season) -> Bool {
   figure = cell else return true
   any chance: Fraction {
-    weights.is_average(chance, found.transitions, count, outcome) and holds(figure.accepts, chance)
+    weights.is_average(chance, found.transitions, count, outcome)
+      and holds(figure.accepts(found.has_floats), chance)
   }
 }
 
@@ -92,16 +93,16 @@ pub spec fn is_false_figure(cell: Figure?, count: Int, outcome: Int, found: Seas
     any unexplored: Fraction {
       weights.is_average(explored, found.transitions, count, outcome)
         and weights.is_average(unexplored, found.transitions, count, chain.unexplored)
-        and accepts_none(figure, explored, unexplored)
+        and accepts_none(figure.accepts(found.has_floats), explored, unexplored)
     }
   }
 }
 
 // The unexplored paths can add anything up to their own chance.
-pub spec fn accepts_none(figure: Figure, explored: Fraction, unexplored: Fraction) -> Bool {
+pub spec fn accepts_none(accepts: Interval, explored: Fraction, unexplored: Fraction) -> Bool {
   every chance: Fraction {
     if at_most(explored, chance) and sum_minus(explored, unexplored, chance) >= 0 {
-      not holds(figure.accepts, chance)
+      not holds(accepts, chance)
     }
   }
 }

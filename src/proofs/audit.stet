@@ -40,16 +40,16 @@ proof fn confirmed_figure_is_true(accepts: Interval, explored: Fraction, unexplo
   fraction.sum_compares(explored, explored, unexplored, accepts.high)
 }
 
-proof fn wrong_figure_is_false(figure: Figure, explored: Fraction, unexplored: Fraction) {
-  require figure_falls_to(:disagrees, figure.accepts, explored, unexplored)
-  claim truth.accepts_none(figure, explored, unexplored)
+proof fn wrong_figure_is_false(accepts: Interval, explored: Fraction, unexplored: Fraction) {
+  require figure_falls_to(:disagrees, accepts, explored, unexplored)
+  claim truth.accepts_none(accepts, explored, unexplored)
 
   prove every chance: Fraction {
     if at_most(explored, chance) and sum_minus(explored, unexplored, chance) >= 0 {
-      not verdict.holds(figure.accepts, chance)
+      not verdict.holds(accepts, chance)
     }
   } by {
-    fraction.sum_is_transitive(figure.accepts.low, chance, explored, unexplored)
+    fraction.sum_is_transitive(accepts.low, chance, explored, unexplored)
   }
 }
 
@@ -67,11 +67,19 @@ proof fn explored_row_is_settled(entry: Entry, of: RewardOdds, outcome: Int, fou
   season.zero_means_never(found.unexplored, chain.unexplored, found)
   prove of.luck.dry_spell_limit <= of.luck.dry_spell_found
   if entry.first_draw is some(figure) {
-    confirmed_figure_is_true(figure.accepts, of.chances.first_draw, found.unexplored.first_draw)
+    confirmed_figure_is_true(
+      figure.accepts(found.has_floats),
+      of.chances.first_draw,
+      found.unexplored.first_draw,
+    )
   }
 
   if entry.average is some(figure) {
-    confirmed_figure_is_true(figure.accepts, of.chances.average, found.unexplored.average)
+    confirmed_figure_is_true(
+      figure.accepts(found.has_floats),
+      of.chances.average,
+      found.unexplored.average,
+    )
   }
 }
 
@@ -82,16 +90,30 @@ proof fn wrong_row_is_false(entry: Entry, of: RewardOdds, outcome: Int, found: S
 
   if entry.first_draw is some(figure)
       and figure_falls_to(
-        :disagrees, figure.accepts, of.chances.first_draw, found.unexplored.first_draw,
+        :disagrees,
+        figure.accepts(found.has_floats),
+        of.chances.first_draw,
+        found.unexplored.first_draw,
       ) {
-    wrong_figure_is_false(figure, of.chances.first_draw, found.unexplored.first_draw)
+    wrong_figure_is_false(
+      figure.accepts(found.has_floats),
+      of.chances.first_draw,
+      found.unexplored.first_draw,
+    )
   }
 
   if entry.average is some(figure)
       and figure_falls_to(
-        :disagrees, figure.accepts, of.chances.average, found.unexplored.average,
+        :disagrees,
+        figure.accepts(found.has_floats),
+        of.chances.average,
+        found.unexplored.average,
       ) {
-    wrong_figure_is_false(figure, of.chances.average, found.unexplored.average)
+    wrong_figure_is_false(
+      figure.accepts(found.has_floats),
+      of.chances.average,
+      found.unexplored.average,
+    )
   }
 }
 

@@ -38,3 +38,28 @@ proof fn ratio_is_transitive(low: Fraction, middle: Fraction, top: Int, bottom: 
     low.numerator.value() * bottom <= top * low.denominator.value()
   }
 }
+
+pub proof fn small_margin_is_close(
+  actual: Fraction,
+  shown: Fraction,
+  margin: Fraction,
+  parts: Int,
+) {
+  require parts > 0
+  require parts * margin.numerator.value() * shown.denominator.value()
+    <= shown.numerator.value() * margin.denominator.value()
+  claim if is_within(actual, shown, margin) { is_close(actual, shown, parts) }
+}
+
+// `rest` is a - b, or else zero if that would be negative.
+pub proof fn difference_compares(rest: Fraction, a: Fraction, b: Fraction, c: Fraction) {
+  require is_sum(a, rest, b) or (rest.numerator.value() == 0 and not at_most(b, a))
+  claim at_most(rest, c) == (sum_minus(c, b, a) >= 0)
+
+  if is_sum(a, rest, b) {
+    difference = c.numerator.value() * rest.denominator.value()
+      - rest.numerator.value() * c.denominator.value()
+    prove difference * (a.denominator.value() * b.denominator.value())
+      == sum_minus(c, b, a) * rest.denominator.value()
+  }
+}
