@@ -465,3 +465,17 @@ test "an exact figure may be off by 10^-12 of itself, or by 10^-12 if the code h
     expect run_command("game.py table.csv -n 2").exit_code == if slip <= allowed { 0 } else { 1 }
   })
 }
+
+test "a huge list is refused with its line" with scenarios {
+  source = """
+    import random
+    BAG = ["coal"] * 10**12 + ["gem"]
+
+    def drop():
+        return random.choice(BAG)
+    """
+  with_game(source, () => {
+    expect run_command("game.py --draws 1")
+      == refused("game.py:2: can't follow a list, tuple or string of more than 10,000,000 items")
+  })
+}
