@@ -1,9 +1,9 @@
 // Python's built-in functions, and a dict's methods.
 import ./operators
-import ./value { Range, Value, raised, too_large, unsupported }
+import ./value { Items, Range, Value, raised, too_large, unsupported }
 
 // A method takes its dict as the first argument. Python's iterators are used up as they're read,
-// and here they're lists, so the compiler allows one only where it's read once, right away.
+// and here they aren't, so the compiler allows one only where it's read once, right away.
 pub type Form = function | iterator | method
 
 pub table Builtin | form: Form {
@@ -37,15 +37,15 @@ pub fn call(function: Builtin, arguments: [Value]) -> Value {
     (:len, [collection]) => :integer(collection.size())
     (:list, [collection]) => Value.of_items(:list, collection.items())
     (:tuple, [collection]) => Value.of_items(:tuple, collection.items())
-    (:max, [collection]) => extreme(collection.items(), 1)
-    (:min, [collection]) => extreme(collection.items(), -1)
+    (:max, [collection]) => extreme(collection.outer_items(), 1)
+    (:min, [collection]) => extreme(collection.outer_items(), -1)
     (:max, _) => extreme(arguments, 1)
     (:min, _) => extreme(arguments, -1)
     (:range, _) => :range(range(arguments))
-    (:sum, [collection]) => total(collection.items())
+    (:sum, [collection]) => total(collection)
     (:enumerate, [collection]) =>
-      Value.of_items(:list, zip([Value.range(range([:integer(collection.size())])), collection]))
-    (:zip, [_, ..]) => Value.of_items(:list, zip(arguments))
+      zip([Value.range(range([:integer(collection.size())])), collection])
+    (:zip, [_, ..]) => zip(arguments)
     (:get, [:dict(dict), key]) => if dict.find(key) is some(at) {
       dict.values.list[at]
     } else {
@@ -58,8 +58,10 @@ pub fn call(function: Builtin, arguments: [Value]) -> Value {
     }
     (:keys, [:dict(dict)]) => Value.of_items(:view(:keys), dict.keys.list)
     (:values, [:dict(dict)]) => Value.of_items(:view(:values), dict.values.list)
-    (:items, [:dict(dict)]) =>
-      Value.of_items(:view(:items), zip([arguments[0], Value.of_items(:list, dict.values.list)]))
+    (:items, [:dict(dict)]) => Value.of_items(
+      :view(:items),
+      zip([arguments[0], Value.of_items(:list, dict.values.list)]).items(),
+    )
     else => fail unsupported("these arguments to `{function.name}`")
   }
 }
@@ -76,18 +78,20 @@ fn extreme(candidates: [Value], direction: Int) -> Value {
   best
 }
 
-fn total(numbers: [Value]) -> Value {
+fn total(numbers: Value) -> Value {
+  if numbers is :range(Range { start, step, size }) {
+    first_and_last = 2 * i128(start) + i128(size - 1) * step
+    return :integer(Int.of(first_and_last * size / 2) else fail too_large())
+  }
+
   var sum = Value.integer(0)
-  for number in numbers { sum = operators.apply(:add, sum, number) }
+  for at in 0..numbers.size() { sum = operators.apply(:add, sum, numbers.item(at)) }
   sum
 }
 
-fn zip(collections: [Value]) -> List<Value> {
+fn zip(collections: [Value]) -> Value {
   size = collections.map(collection => collection.size()).min() else panic("there's a collection")
-  List.filled_by(
-    size,
-    at => Value.of_items(:tuple, collections.map(collection => collection.item(at))),
-  )
+  :zipped(Frozen.of(Items(copy collections)), size)
 }
 
 pub fn range(arguments: [Value]) -> Range {

@@ -3,7 +3,7 @@
 import ./builtins
 import ./operators
 import ./rolls { Operand, Rolls }
-import ./value { Items, Value, raised, too_large, unsupported }
+import ./value { Value, raised, too_large, unsupported }
 
 // `choice` and `choices` return the index that they pick. `choices` is given its weights, and then
 // its cum_weights, either of which may be None.
@@ -59,32 +59,32 @@ fn any_index(edit dice: Rolls, population: Value) -> Operand {
   :pending(dice.below(population.size()))
 }
 
-fn running_totals(weights: Value) -> List<Value> {
+fn running_totals(weights: Value) -> Value {
   var totals = List<Value>()
   for weight in weights.items() {
     totals.push(operators.apply(:add, totals.last() else :integer(0), weight))
   }
 
-  totals
+  Value.of_items(:list, totals)
 }
 
 // Returns the running totals for `choices`, or none if it has no weights. Python checks them even
 // if it picks nothing.
-pub fn checked_totals(population: Value, weights: Value, cum_weights: Value) -> List<Value>? {
+pub fn checked_totals(population: Value, weights: Value, cum_weights: Value) -> Value? {
   size = population.size()
   totals = match (weights, cum_weights) {
     (:nothing, :nothing) => return none
     (_, :nothing) => running_totals(weights)
 
     // Python reads these by index, and doesn't loop over them.
-    (:nothing, :sequence(:tuple | :list, _) | :range(_)) => cum_weights.items()
+    (:nothing, :sequence(:tuple | :list, _) | :range(_)) => cum_weights
     (:nothing, _) => fail unsupported("{cum_weights.type_name()} as `cum_weights`")
     else => fail unsupported("these arguments to `random.choices`")
   }
 
-  if totals.size != size { fail raised("ValueError for the wrong number of weights") }
+  if totals.size() != size { fail raised("ValueError for the wrong number of weights") }
   var total = Value.integer(0)
-  for next in totals {
+  for next in totals.outer_items() {
     if next.order(total) < 0 { fail unsupported("a negative weight") }
     total = next
   }
@@ -94,13 +94,13 @@ pub fn checked_totals(population: Value, weights: Value, cum_weights: Value) -> 
 }
 
 // Whole weights are taken as exact ratios. With floats, this follows CPython step by step.
-fn weighted_index(edit dice: Rolls, take totals: List<Value>) -> Operand {
-  total = copy totals[totals.size - 1]
-  point = if totals.all(each_total => each_total.as_int() is not none) {
+fn weighted_index(edit dice: Rolls, take totals: Value) -> Operand {
+  total = totals.item(totals.size() - 1)
+  point = if totals.outer_items().all(each_total => each_total.as_int() is not none) {
     dice.below(total.to_int())
   } else {
     dice.unit_float().then(:with_right(:multiply, total))
   }
 
-  dice.extend(point, :bisect(Frozen.of(Items(totals))))
+  dice.extend(point, :bisect(totals))
 }

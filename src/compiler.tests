@@ -137,3 +137,30 @@ test "code that's skipped is refused if it could change the draws" {
   expect refusal("n = 1\ndef rig():\n global n\n n = 0\nx: rig() = 1\ndef drop(): return n")
     == "5: can't follow `x: rig() = 1`"
 }
+
+test "a range of any size is read without being listed" {
+  expect evaluated("max(range(10**12)) + min(range(10**12, 0, -1))") == "1000000000000"
+  expect evaluated("sum(range(10**9 + 1))") == "500000000500000000"
+  expect evaluated("7.0 in range(10**12) and 7.5 not in range(10**12) and 'yes'") == "yes"
+  expect rewards("def drop():\n for at, n in enumerate(range(5, 10**12)):\n  if at == 2: return n")
+    == "7"
+}
+
+type Bound = Int where -9 <= it <= 9
+
+test "a range gives what the list of its items does" (start: Bound, stop: Bound, step: Bound) {
+  if step == 0 { return }
+  range = "range({start}, {stop}, {step})"
+  form = each(
+    "sum(R)",
+    "max(R)",
+    "min(R)",
+    "max(zip(R, [3, 9, 1]))[1]",
+    "min(zip([3, 1, 9], R))[1]",
+    "int(2.0 in R) + 2 * (2.5 in R) + 4 * (True in R) + 8 * (None in R)",
+  )
+  [of_range, of_list] = [range, "list({range})"].map(
+    items => refusal("def drop(): return {form.replace("R", items)}")
+  ) else panic("there are two")
+  expect of_range == of_list
+}

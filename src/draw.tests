@@ -164,3 +164,10 @@ test "`in` has its exact odds on a roll of any size, in any collection" (
   expect first_draw(test_for.replace("ROLL", roll) + ": return 'gem'")
     == if hit.is_zero() { "None 1" } else { "None {miss}, gem {hit}" }
 }
+
+test "a range of any size can be the running totals" {
+  pick = "random.choices(range(SIZE), cum_weights=range(0, 2 * SIZE, 2))[0]"
+  expect first_draw("return " + pick.replace("SIZE", "3")) == "1 1/2, 2 1/2"
+  expect first_draw("return " + pick.replace("SIZE", "10**12"), Limits { rolls: 1, states: 1 })
+    == "(too_many_states) 999999999998/999999999999, 1 1/999999999999"
+}

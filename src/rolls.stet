@@ -8,7 +8,7 @@ import ./builtins { Builtin }
 import ./digest { Digest }
 import ./operators
 import ./syntax { Comparison, Operator }
-import ./value { Items, Value, unsupported }
+import ./value { Value, unsupported }
 
 pub data Roll { low: Int, high: Int } where 0 <= low <= high < Int.max_value()
 
@@ -34,8 +34,8 @@ pub type Step =
   | unit_float  // random.random() is a 53-bit roll, divided by 2^53
   | with_right(Operator, Value)
   | with_left(Value, Operator)
-  | to_whole(Builtin)      // `int` or `round`
-  | bisect(Frozen<Items>)  // picks an index by the running totals of some weights
+  | to_whole(Builtin)  // `int` or `round`
+  | bisect(Value)      // picks an index by the running totals of some weights
 
 pub fn Operand.digest(self) -> Digest {
   match self {
@@ -51,7 +51,7 @@ fn Step.digest(self) -> Digest {
     :with_right(operator, right) => digest.join(u64(Int(operator)), right.digest())
     :with_left(left, operator) => digest.join(left.digest(), u64(Int(operator)))
     :to_whole(function) => u64(Int(function))
-    :bisect(totals) => totals.digest
+    :bisect(totals) => totals.digest()
   }
 }
 
@@ -261,13 +261,22 @@ fn Pending.value_at(self, rolled: Int) -> Value {
       :with_right(operator, right) => operators.apply(operator, found, right)
       :with_left(left, operator) => operators.apply(operator, left, found)
       :to_whole(function) => builtins.call(function, [found])
-      :bisect(totals) => :integer(
-        totals.list[..totals.list.size - 1].partition_point(total => total.order(found) <= 0)
-      )
+      :bisect(totals) => :integer(bisect(totals, found))
     }
   }
 
   found
+}
+
+// Returns the index of the first total that's above the point, or else of the last.
+fn bisect(totals: Value, point: Value) -> Int {
+  var low = 0, high = totals.size() - 1
+  while low < high {
+    middle = low + (high - low) / 2
+    if totals.item(middle).order(point) <= 0 { low = middle + 1 } else { high = middle }
+  }
+
+  low
 }
 
 fn Rolls.first_value(self, pending: Pending) -> Value {

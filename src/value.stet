@@ -12,6 +12,7 @@ pub type Value =
   | sequence(Kind, Frozen<Items>)
   | dict(Frozen<Dict>)
   | range(Range)
+  | zipped(Frozen<Items>, Int)  // what `zip` returns: its collections, and the size of the shortest
 
 // A view is what a dict's keys(), values() or items() returns.
 pub type Kind = tuple | list | view(View)
@@ -43,6 +44,7 @@ pub fn Value.digest(self) -> Digest {
     :sequence(_, items) => items.digest
     :dict(dict) => digest.join(dict.keys.digest, dict.values.digest)
     :range(range) => digest.of_ints([3, range.start, range.step, range.size])
+    :zipped(collections, _) => collections.digest
   }
 }
 
@@ -103,7 +105,7 @@ fn Value.is_hashable(self) -> Bool {
   match self {
     :nothing | :boolean(_) | :integer(_) | :float(_) | :text(_) => true
     :sequence(kind, items) => kind is :tuple and items.list.all(item => item.is_hashable())
-    :dict(_) | :range(_) => false
+    :dict(_) | :range(_) | :zipped(_, _) => false
   }
 }
 
@@ -119,6 +121,7 @@ pub fn Value.type_name(self) -> Str {
     :sequence(:view(_), _) => "a dict's view"
     :dict(_) => "a dict"
     :range(_) => "a range"
+    :zipped(_, _) => "an iterator"
   }
 }
 
@@ -132,6 +135,7 @@ pub fn Value.is_true(self) -> Bool {
     :sequence(_, items) => not items.list.is_empty()
     :dict(dict) => not dict.keys.list.is_empty()
     :range(range) => range.size > 0
+    :zipped(_, _) => true
   }
 }
 
@@ -166,6 +170,7 @@ pub fn Value.size(self) -> Int {
     :sequence(_, items) => items.list.size
     :dict(dict) => dict.keys.list.size
     :range(range) => range.size
+    :zipped(_, size) => size
     else => fail unsupported("{@type_name()} in place of a collection")
   }
 }
@@ -175,11 +180,21 @@ pub fn Value.item(self, at: Int) -> Value {
     :sequence(_, items) => items.list[at]
     :dict(dict) => dict.keys.list[at]
     :range(range) => :integer(range.start + at * range.step)
+    :zipped(collections, _) => Value.of_items(:tuple, collections.list.map(inner => inner.item(at)))
     else => panic("only a value with a size has items")
   }
 }
 
 pub fn Value.items(self) -> List<Value> { List.filled_by(@size(), at => @item(at)) }
+
+// Returns the items, or just the first and the last if the rest are in order between them.
+pub fn Value.outer_items(self) -> List<Value> {
+  if @is_monotonic() and @size() > 2 { [@item(0), @item(@size() - 1)] } else { @items() }
+}
+
+fn Value.is_monotonic(self) -> Bool {
+  self is :range(_) or (self is :zipped(collections, _) and collections.list[0].is_monotonic())
+}
 
 pub fn Value.subscript(self, index: Value) -> Value {
   if self is :dict(dict) {
@@ -231,7 +246,8 @@ pub fn Value.order(self, other: Value) -> Int {
 pub fn Value.contains(self, part: Value) -> Bool {
   if self is :text(text) and part is :text(piece) { return text.contains(piece) }
   if self is :dict(dict) { return dict.find(part) is not none }
-  if self is :range(range) and part.as_int() is some(number) {
+  if self is :range(range) {
+    number = part.equal_int() else return false
     distance = i128(number) - range.start
     return distance % range.step == 0 and 0 <= distance / range.step < range.size
   }
@@ -245,6 +261,12 @@ pub fn Value.contains(self, part: Value) -> Bool {
   }
 
   position_of(@items(), part) is not none
+}
+
+fn Value.equal_int(self) -> Int? {
+  :float(bits) = self else return @as_int()
+  number = F64.from_bits(bits)
+  if number.floor() == number { number.to_int() } else { none }
 }
 
 fn order_of<T: Ordered>(left: T, right: T) -> Int {
