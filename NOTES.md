@@ -34,3 +34,5 @@
 - Importing another module is taken to change nothing in this one, and nothing but the drop function changes the counters between draws.
 - Imports and type annotations aren't followed, so an exception that they'd raise when the file is loaded isn't seen. An annotation with a call, a `yield` or a `:=` is refused, and so is an `assert`'s message or a `raise` with either of the last two.
 - Calls that nest 1,000 deep, and loops that can't end, count as unexplored. Only calls of the file's own functions are counted, so Python can reach its limit sooner, as it does at 500 through a comprehension.
+- The limit of 10,000,000 items is on each list, tuple or string by itself, and a string's items are its characters. `random.choices` builds a list of its `k` picks, and one of its `weights`. A generator in `sum`, `min` or `max` builds none.
+- A comprehension with an `if` or a second `for` may have to be followed to the limit before it's refused. If `--max-rolls` or `--max-states` cuts it off first, as when it rolls or does much work for each item that it keeps, the path is unexplored.

@@ -45,6 +45,8 @@ The top level of the file, and the functions that a draw can call, may use:
 
 Anything else, such as a class or a change to a list or a dict, is refused with its line. So is code that can raise an exception on any path through the run, apart from one that comes from an import, an annotation or very deep recursion.
 
+Code that would build a list, tuple or string of more than 10,000,000 items is refused with its line too. A range that's only rolled from, searched or looped over can be of any size.
+
 ## The advertised table
 It's a CSV file with a `reward` column and any of these. An empty cell isn't checked.
 
@@ -98,4 +100,4 @@ The rest is **only tested**:
 | test/scopes.py | Games that bind and use names in any order. Each is refused, or gives what Python does. |
 | src/main.tests | Generated games and tables, from the source to the exit code. |
 
-Each of those scripts takes a number, to try more cases, and finds the built program in `PROGRAM`. test/growth.py checks that the work grows in step with the size of a game's lists.
+Each of those scripts takes a number, to try more cases, and finds the built program in `PROGRAM`. test/growth.py checks that the work grows in step with the size of a game's lists, and test/huge.py that each way of building one stops at the limit.

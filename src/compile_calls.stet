@@ -58,7 +58,7 @@ fn Compiler.call_builtin(edit self, function: Builtin, call: Call) {
   reads_all = function is :list | :tuple | :sum | :min | :max and call.arguments.size == 1
   for argument in call.arguments {
     if reads_all and argument is :generator(item, clauses) {
-      @comprehension(item, clauses)
+      @comprehension(item, clauses, if function is :list | :tuple { :limited } else { :unlimited })
     } else if reads_all or function.form is :iterator {
       @iterable(argument)
     } else {
@@ -127,13 +127,14 @@ fn Compiler.choices(edit self, call: Call) {
   @emit(:build(:list, 0))
   @fetch(slots[3])
   @emit(:builtin(:range, 1))
+  @emit(:check_room)
   turn = @next_item()
   @emit(:pop)
   @fetch(slots[0])
   for slot in slots[..3] { @fetch(slot) }
   @emit(:roll(:choices, 3))
   @emit(:subscript)
-  @emit(:append)
+  @emit(:append(:limited))
   @end_turn(turn)
 }
 

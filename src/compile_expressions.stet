@@ -4,7 +4,13 @@ part of compiler
 
 fn Compiler.expression(edit self, expr: Expr) {
   match expr {
-    :constant(constant) => @emit(:push(Value.of_constant(constant)))
+    :constant(constant) => {
+      known = Value.of_constant(constant) catch e {
+        fail SourceError { line: @line, message: e.message }
+      }
+
+      @emit(:push(known))
+    }
     :variable(name) => @emit(:load(@variable(name), name))
     :attribute(_, name) => fail @refusal("the attribute `.{name}`")
     :tuple(items) => @operation(items, :build(:tuple, items.size))
@@ -40,7 +46,7 @@ fn Compiler.expression(edit self, expr: Expr) {
     }
     :subscript(items, index) => @operation([items, index], :subscript)
     :call(call) => @call(call)
-    :comprehension(item, clauses) => @comprehension(item, clauses)
+    :comprehension(item, clauses) => @comprehension(item, clauses, :limited)
     :generator(_, _) => fail @refusal("a generator outside `list`, `tuple`, `sum`, `min` or `max`")
     :unsupported(source) => fail @refusal("`{source}`")
   }
@@ -92,7 +98,7 @@ fn Compiler.comparisons(edit self, first: Expr, rest: [(Comparison, Expr)]) {
 }
 
 // Its variables are its own, and hide others of the same name, except in the first iterable.
-fn Compiler.comprehension(edit self, item: Expr, clauses: [Clause]) {
+fn Compiler.comprehension(edit self, item: Expr, clauses: [Clause], length: Length) {
   @emit(:build(:list, 0))
   @iterable(clauses[0].items)
   outer = copy @locals
@@ -104,6 +110,8 @@ fn Compiler.comprehension(edit self, item: Expr, clauses: [Clause]) {
   var turns = List<Turn>()
   for at, clause in clauses {
     if at > 0 { @iterable(clause.items) }
+    adds_each_item = at == clauses.size - 1 and clause.conditions.is_empty()
+    if adds_each_item and length is :limited { @emit(:check_room) }
     turn = @next_item()
     @assign(clause.target)
     for condition in clause.conditions {
@@ -115,7 +123,7 @@ fn Compiler.comprehension(edit self, item: Expr, clauses: [Clause]) {
   }
 
   @expression(item)
-  @emit(:append)
+  @emit(:append(length))
   for turn in turns.reversed() { @end_turn(turn) }
   @locals = outer
 }

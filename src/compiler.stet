@@ -5,7 +5,7 @@ import ./builtins { Builtin }
 import ./chance { Chance }
 import ./liveness
 import ./names { Definition, Meaning }
-import ./program { Instruction, Op, Program, Routine, Slot }
+import ./program { Instruction, Length, Op, Program, Routine, Slot }
 import ./syntax { Call, Clause, Comparison, Expr, Loop, SourceError, Statement, Target }
 import ./value { Value }
 

@@ -164,3 +164,9 @@ test "a range gives what the list of its items does" (start: Bound, stop: Bound,
   ) else panic("there are two")
   expect of_range == of_list
 }
+
+test "a collection that would be too large is refused before it's built" {
+  built = each("(1,) * 10**12", "list(range(10**12))", "[n for n in range(10**7 + 1)]")
+  expect refusal("def drop():\n return len({built})")
+    == "2: can't follow a list, tuple or string of more than 10,000,000 items"
+}

@@ -6,7 +6,7 @@ import ./fraction { Fraction }
 import ./program { Op, Program, Slot }
 import ./rolls { Operand, Rolls, Undecided }
 import ./syntax { SourceError }
-import ./value { Fault, Value, raised, unsupported }
+import ./value { Fault, Value, check_size, raised, unsupported }
 
 // Everything that decides what happens next. Equal machines have the same future.
 pub type Machine {
@@ -46,6 +46,10 @@ pub type Stop =
 
 const steps_between_pauses = 200
 
+// Each pause uses up a state. A list that's this long puts them off for as long as it grows, so
+// that it's either finished or refused for its size.
+const long_list = 100_000
+
 // Python raises RecursionError at about this depth.
 const max_call_depth = 1000
 
@@ -63,7 +67,8 @@ pub fn Machine.digest(self) -> Digest {
 }
 
 pub fn Machine.run(edit self, program: Program) -> Stop {
-  for _ in 0..steps_between_pauses {
+  var steps = 0
+  while steps < steps_between_pauses {
     frame = @frame()
     instruction = program.routines[frame.routine].code[frame.at]
     @go_to(frame.at + 1)
@@ -78,6 +83,8 @@ pub fn Machine.run(edit self, program: Program) -> Stop {
     }
 
     if stop is some(reason) { return reason }
+    is_filling = instruction.op is :append(:limited) and @list_size(0) > long_list
+    steps = if is_filling { 0 } else { steps + 1 }
   }
 
   :paused
@@ -156,20 +163,25 @@ fn Machine.execute(edit self, op: Op, program: Program) -> Stop? {
       @replace(2, :known(:boolean(@rolls.holds(comparison, @peek(1), @peek(0)))))
     :negate => @replace(1, :known(:boolean(not @rolls.is_true(@peek(0)))))
     :subscript => @replace(2, :known(@settle(1).subscript(@settle(0))))
-    :build(kind, count) => @replace(count, :known(Value.of_items(kind, @settle_top(count))))
+    :build(kind, count) => {
+      check_size(count)
+      @replace(count, :known(Value.of_items(kind, @settle_top(count))))
+    }
     :build_dict(count) => @replace(count, :known(Value.of_entries(@settle_top(count))))
     :unpack(count) => {
       packed = @settle(0)
       if packed.size() != count { fail raised("ValueError") }
       @replace_with_all(packed.items().reversed())
     }
-    :append => {
+    :append(length) => {
       added = @settle(0)
+      if length is :limited { check_size(@list_size(1) + 1) }
       @drop(1)
       some(:known(:sequence(_, items))) =
         edit @cells[@cells.size - 1] else panic("a list is being built")
       items.edit_value(built => built.push(added))
     }
+    :check_room => check_size(i128(@list_size(1)) + @settle(0).size())
     :size => @replace(1, :known(:integer(@settle(0).size())))
     :item => @replace(2, :known(@settle(1).item(@settle(0).to_int())))
     :jump(target) => @go_to(target)
@@ -269,6 +281,12 @@ fn Machine.peek(self, depth: Int) -> Operand {
 }
 
 fn Machine.settle(self, depth: Int) -> Value { @rolls.settle(@peek(depth)) }
+
+fn Machine.list_size(self, depth: Int) -> Size {
+  some(:known(:sequence(_, items))) =
+    @cells[@cells.size - 1 - depth] else panic("a list is being built")
+  items.list.size
+}
 
 // Returns the deepest first.
 fn Machine.settle_top(self, count: Int) -> List<Value> {

@@ -1,6 +1,6 @@
 // Python's arithmetic and comparisons. A float is rounded just as Python rounds it.
 import ./syntax { Comparison, Operator }
-import ./value { Value, raised, too_large, unsupported }
+import ./value { Value, check_size, raised, too_large, unsupported }
 
 pub fn apply(operator: Operator, left: Value, right: Value) -> Value {
   if left.as_int() is some(a) and right.as_int() is some(b) { return on_ints(operator, a, b) }
@@ -9,15 +9,17 @@ pub fn apply(operator: Operator, left: Value, right: Value) -> Value {
   }
 
   match (operator, left, right) {
-    (:add, :text(a), :text(b)) => Value.of_text("{a}{b}")
+    (:add, :text(a), :text(b)) => Value.of_pieces([a.value, b.value])
     (:add, :sequence(kind, a), :sequence(other_kind, b))
         if kind == other_kind and kind is not :view(_) => {
+      check_size(a.list.size + b.list.size)
       Value.of_items(kind, copy a.list + b.list)
     }
     (:multiply, :sequence(kind, items), :integer(count))
           | (:multiply, :integer(count), :sequence(kind, items)) if kind is not :view(_) => {
-      size = Size.of(i128(max(count, 0)) * items.list.size) else fail too_large()
-      Value.of_items(kind, List.filled_by(size, at => items.list[at % items.list.size]))
+      size = i128(max(count, 0)) * items.list.size
+      check_size(size)
+      Value.of_items(kind, List.filled_by(Int(size), at => items.list[at % items.list.size]))
     }
     else => fail unsupported("`{operator.symbol}` on {left.type_name()} and {right.type_name()}")
   }

@@ -26,6 +26,9 @@ pub data Instruction { line: Int, op: Op }
 
 pub type Slot = global(Int) | local(Int)
 
+// A generator is a list here. Python builds none for `sum`, `min` or `max`, so that has no limit.
+pub type Length = limited | unlimited
+
 pub type Op =
   | push(Value)
   | pop
@@ -40,7 +43,8 @@ pub type Op =
   | build(Kind, Int)
   | build_dict(Int)  // the number counts keys and values
   | unpack(Int)      // leaves the first item on top
-  | append           // adds to a list that's still being built
+  | append(Length)   // adds to a list that's still being built
+  | check_room       // sees that such a list can take an item for each of the collection's above it
   | size
   | item  // what a loop visits at an index
   | jump(Int)

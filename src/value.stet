@@ -55,17 +55,37 @@ pub fn raised(exception: Str) -> Fault { Fault { message: "Python raises {except
 pub fn unsupported(what: Str) -> Fault { Fault { message: "can't follow {what}" } }
 pub fn too_large() -> Fault { unsupported("a number this large") }
 
+const most_items = 10_000_000
+
+// Call this before a list, a tuple or a string is built, so that its memory is never spent.
+pub fn check_size(items: i128) {
+  claim fails == (items > 10_000_000)
+
+  if items > most_items {
+    fail unsupported("a list, tuple or string of more than {most_items.with_commas()} items")
+  }
+}
+
 pub fn Value.of_constant(constant: Constant) -> Value {
   match constant {
     :nothing => :nothing
     :boolean(flag) => :boolean(flag)
     :integer(number) => :integer(number)
     :float(number) => :float(number.bits())
-    :text(text) => Value.of_text(text)
+    :text(text) => Value.of_pieces([text])
   }
 }
 
 pub fn Value.of_text(take text: Text) -> Value { :text(Frozen.of(text)) }
+
+// Joins the pieces. A string's items are its characters, which are never more than its bytes.
+pub fn Value.of_pieces(pieces: [Str]) -> Value {
+  if pieces.sum(piece => piece.size) > most_items {
+    check_size(pieces.sum(piece => piece.char_count()))
+  }
+
+  Value.of_text(pieces.join(""))
+}
 
 pub fn Value.of_items(kind: Kind, take items: List<Value>) -> Value {
   :sequence(kind, Frozen.of(Items(items)))
@@ -185,7 +205,10 @@ pub fn Value.item(self, at: Int) -> Value {
   }
 }
 
-pub fn Value.items(self) -> List<Value> { List.filled_by(@size(), at => @item(at)) }
+pub fn Value.items(self) -> List<Value> {
+  check_size(@size())
+  List.filled_by(@size(), at => @item(at))
+}
 
 // Returns the items, or just the first and the last if the rest are in order between them.
 pub fn Value.outer_items(self) -> List<Value> {

@@ -15,7 +15,7 @@ BUILT = [
     "[0] * SIZE", "SIZE * (1,)", "[0] * (SIZE // 2) + [1] * (SIZE - SIZE // 2)", "(0,) * (SIZE - 1) + (1,)",
     "list(range(SIZE))", "tuple(range(SIZE, 0, -1))", "[0 for _ in range(SIZE)]", "tuple(0 for _ in range(SIZE))",
     "[0 for count in (1, SIZE - 1) for _ in range(count)]", "[0 for n in range(SIZE + 1) if n]",
-    "[0 for _ in range(SIZE) for _ in (1,)]",
+    "[0 for n in range(0, SIZE, 300) for _ in range(min(300, SIZE - n))]",
 ]
 
 # So have these, which would take too long at the limit itself.
@@ -94,7 +94,7 @@ for form in BUILT:
 
 check(TEXT + "found = text", LIMIT, is_followed)
 check(TEXT + "found = text", LIMIT + 1, refused_at(4))
-check(TEXT + "found = text", 10**12, refused_at(6))
+check(TEXT + "found = text", 2**40, refused_at(6))
 check(f"found = '{'x' * (LIMIT + 1)}'", 0, refused_at(2))
 
 for form in UNBUILT:
