@@ -3,7 +3,6 @@
 ## Open questions about the spec
 - **Should a table agree while the counters are still reaching new states?** A game that gives a gem for 100 draws, and junk ever after, agrees with `gem,100%` and `within` 10 on the default run. It could be UNSURE, but then so would every game that counts its draws.
 - **Should an `if __name__ == "__main__":` block that sets a rate be refused?** It's left out, so the odds are those of the imported file. If the studio runs the file itself, a false table can agree. An imported module can change a rate unseen too.
-- **Should counters that never affect a reward be ignored?** Keeping totals of draws and gems beside a pity of 90 passes `--max-states`, and leaves 41% of 180 draws unexplored.
 
 ## Rules that must always hold
 1. The chances of the rewards and the unexplored remainder add up to exactly one.
@@ -16,6 +15,8 @@
 8. A `within` is never confirmed on a run of fewer than twice its draws.
 9. A promise that a path through the run breaks is always reported as WRONG.
 10. On code without floats, a table never agrees if an exact figure is off by more than 10^-12 of itself.
+11. Leaving a tally aside never changes a reward's odds, and never hides an exception.
+12. A counter that can affect a reward is never left aside.
 
 ## Other rules
 - A path that rerolls forever has no chance, but it avoids every reward, so code with an unlimited reroll loop gets "almost surely by draw N", and never "guaranteed". Such a path doesn't break a `within`, since it has no run of finished draws that does.
@@ -36,3 +37,6 @@
 - Calls that nest 1,000 deep, and loops that can't end, count as unexplored. Only calls of the file's own functions are counted, so Python can reach its limit sooner, as it does at 500 through a comprehension.
 - The limit of 10,000,000 items is on each list, tuple or string by itself, and a string's items are its characters. `random.choices` builds a list of its `k` picks, and one of its `weights`. A generator in `sum`, `min` or `max` builds none.
 - A comprehension with an `if` or a second `for` may have to be followed to the limit before it's refused. If `--max-rolls` or `--max-states` cuts it off first, as when it rolls or does much work for each item that it keeps, the path is unexplored.
+- Tallies are found from the code alone, so a use counts even in a branch that's never taken, or at the top level. A local variable or a helper's parameter that ever holds a total is taken to hold it at each of its uses.
+- A counter isn't a tally if the code gives it a literal None, string or collection. If it only gets one from a lookup, or from a variable that's read too, just its numbers are left aside.
+- In code with floats, a total that could pass 2^1024 isn't a tally, since Python raises if that's added to a float. That's one that's added to itself, directly or through others, or the 14th of a chain in which each adds up the one before.

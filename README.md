@@ -47,6 +47,11 @@ Anything else, such as a class or a change to a list or a dict, is refused with 
 
 Code that would build a list, tuple or string of more than 10,000,000 items is refused with its line too. A range that's only rolled from, searched or looped over can be of any size.
 
+### Tallies
+A game can keep statistics, such as `draws += 1` or `gold += random.randint(10, 500)`. A *tally* is a global, or a parameter of the drop function, that starts as a number, and that draws only add numbers to, subtract numbers from, set to a number, or hand on unchanged as its own next value. Those numbers may be rolled, or be other tallies. Its value is used for nothing else.
+
+A tally's value is left aside, so it doesn't use up `--max-states`, and the report is that of the same game without it. Code that can raise while it updates a tally is still refused. A counter that's used in any other way, on any path, is followed like the rest. That includes one that's compared, asserted on, multiplied, used as an index or a divisor, given as the reward, or added to a counter that isn't a tally.
+
 ## The advertised table
 It's a CSV file with a `reward` column and any of these. An empty cell isn't checked.
 
@@ -86,7 +91,7 @@ Of **stored rolls**, just the single steps are proved. Only a call of `random` m
 It's **checked on every run** that each state's chances in the chain are above zero and add up to one, and that each advertised reward has been analyzed.
 
 The rest is **only tested**:
-- Building the chain. That's reading and compiling Python, its values and operators, finding where a roll has to fork and when its value is settled, merging states, and finding and solving reroll loops.
+- Building the chain. That's reading and compiling Python, its values and operators, finding where a roll has to fork and when its value is settled, finding tallies, merging states, and finding and solving reroll loops.
 - That the game's code is never run, and which code is refused.
 - The "At least once" column, the order of the rewards, and that fractions are in lowest terms.
 - Reading the CSV into ranges, and printing the report.
@@ -96,6 +101,7 @@ The rest is **only tested**:
 | test/against_python.py | Python runs generated drop functions down every path, for up to 3 draws. Each figure has to match exactly. |
 | test/long_runs.py | The same for up to 20 draws, with unlimited reroll loops, recursion, float weights and any threshold for `random()`. |
 | test/cut_off.py | Paths are cut off by small limits. Each figure's range has to hold the true one, a true table is never wrong, and one with a lie never agrees. |
+| test/tallies.py | Games that keep totals. One with only tallies gets the report that it would without them, and any other gives what Python does. |
 | test/odd_values.py | A sample of operators and functions on odd values. Each is refused, or gives what Python does. |
 | test/scopes.py | Games that bind and use names in any order. Each is refused, or gives what Python does. |
 | src/main.tests | Generated games and tables, from the source to the exit code. |

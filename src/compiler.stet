@@ -7,6 +7,8 @@ import ./liveness
 import ./names { Definition, Meaning }
 import ./program { Instruction, Length, Op, Program, Routine, Slot }
 import ./syntax { Call, Clause, Comparison, Expr, Loop, SourceError, Statement, Target }
+import ./tallies
+import ./traffic
 import ./value { Value }
 
 // Each draw is one call of `entry`.
@@ -23,6 +25,9 @@ pub fn compile(statements: [Statement], entry: Str) -> Program {
   }
 
   has_floats = routines.any(routine => routine.code.any(step => step.op.brings_in_a_float()))
+  are_variables = compiler.globals.map(name => compiler.meanings.get(name) is some(:variable))
+  found = traffic.trace(routines, are_variables)
+  tallies.mark(edit routines, found, has_floats)
   Program { routines, global_count: compiler.globals.size, has_floats }
 }
 

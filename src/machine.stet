@@ -82,6 +82,8 @@ pub fn Machine.run(edit self, program: Program) -> Stop {
       }
     }
 
+    next = @frame()
+    for depth in program.routines[next.routine].code[next.at].aside { @leave_aside(depth) }
     if stop is some(reason) { return reason }
     is_filling = instruction.op is :append(:limited) and @list_size(0) > long_list
     steps = if is_filling { 0 } else { steps + 1 }
@@ -215,6 +217,11 @@ fn Machine.execute(edit self, op: Op, program: Program) -> Stop? {
   }
 
   none
+}
+
+// Anything but a number is kept, so that adding it still raises.
+fn Machine.leave_aside(edit self, depth: Int) {
+  if @peek(depth).is_number() { @cells[@cells.size - 1 - depth] = Operand.known(:aside) }
 }
 
 fn Machine.enter(edit self, program: Program, routine: Int, parameters: [Int]) {

@@ -21,7 +21,7 @@ fn first_stop(routines: [List<Op>]) -> Stop {
 
 test "arguments go to their own parameters" {
   expect first_stop([
-    [:push(:integer(2)), :push(:integer(9)), :call(1, [1, 0]), :award(0)],
+    [:push(:integer(2)), :push(:integer(9)), :call(1, [1, 0]), :award(0), :jump(0)],
     [:load(:local(0), "a"), :load(:local(1), "b"), :apply(:subtract), :return_value],
   ]) == :awarded(:named("7"))
 }

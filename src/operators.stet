@@ -9,6 +9,8 @@ pub fn apply(operator: Operator, left: Value, right: Value) -> Value {
   }
 
   match (operator, left, right) {
+    (:add | :subtract, :aside, _) if right is :aside or right.is_number() => :aside
+    (:add | :subtract, _, :aside) if left.is_number() => :aside
     (:add, :text(a), :text(b)) => Value.of_pieces([a.value, b.value])
     (:add, :sequence(kind, a), :sequence(other_kind, b))
         if kind == other_kind and kind is not :view(_) => {
@@ -61,7 +63,7 @@ pub fn holds(comparison: Comparison, left: Value, right: Value) -> Bool {
     :at_least => left.order(right) >= 0
     :member => right.contains(left)
     :not_member => not right.contains(left)
-    :same => left == right
-    :not_same => left != right
+    :same => left.is_same(right)
+    :not_same => not left.is_same(right)
   }
 }

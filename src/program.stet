@@ -22,7 +22,11 @@ pub fn Routine.only_returns_from(self, at: Int) -> Bool {
   }
 }
 
-pub data Instruction { line: Int, op: Op }
+pub data Instruction {
+  line: Int,
+  op: Op,
+  aside: List<Int> = [],  // the depths on the stack, before it, whose numbers only go into tallies
+}
 
 pub type Slot = global(Int) | local(Int)
 

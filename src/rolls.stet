@@ -37,6 +37,10 @@ pub type Step =
   | to_whole(Builtin)  // `int` or `round`
   | bisect(Value)      // picks an index by the running totals of some weights
 
+pub fn Operand.is_number(self) -> Bool {
+  if self is :known(known) { known.is_number() } else { true }
+}
+
 pub fn Operand.digest(self) -> Digest {
   match self {
     :known(known) => known.digest()

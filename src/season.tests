@@ -65,7 +65,11 @@ test "an unexplored path spoils a guarantee, and the draws after it" {
 }
 
 test "counters beyond the limit on states are left unexplored" {
-  found = analyzed("def drop(n): return 'gem', n + 1", 8, Limits { ..usual, states: 6 })
+  found = analyzed("def drop(n): return 'gem' if n >= 0 else None, n + 1", 8, Limits {
+    ..usual,
+    states: 6,
+  })
+
   expect "{found.unexplored.average}" == "1/4" and found.gaps.keys() == [Gap.too_many_states]
 }
 

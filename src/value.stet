@@ -13,6 +13,7 @@ pub type Value =
   | dict(Frozen<Dict>)
   | range(Range)
   | zipped(Frozen<Items>, Int)  // what `zip` returns: its collections, and the size of the shortest
+  | aside                       // a number that only goes into tallies, and whose value isn't kept
 
 // A view is what a dict's keys(), values() or items() returns.
 pub type Kind = tuple | list | view(View)
@@ -45,6 +46,7 @@ pub fn Value.digest(self) -> Digest {
     :dict(dict) => digest.join(dict.keys.digest, dict.values.digest)
     :range(range) => digest.of_ints([3, range.start, range.step, range.size])
     :zipped(collections, _) => collections.digest
+    :aside => digest.of_ints([4])
   }
 }
 
@@ -125,7 +127,7 @@ fn Value.is_hashable(self) -> Bool {
   match self {
     :nothing | :boolean(_) | :integer(_) | :float(_) | :text(_) => true
     :sequence(kind, items) => kind is :tuple and items.list.all(item => item.is_hashable())
-    :dict(_) | :range(_) | :zipped(_, _) => false
+    :dict(_) | :range(_) | :zipped(_, _) | :aside => false
   }
 }
 
@@ -142,6 +144,7 @@ pub fn Value.type_name(self) -> Str {
     :dict(_) => "a dict"
     :range(_) => "a range"
     :zipped(_, _) => "an iterator"
+    :aside => "a number"
   }
 }
 
@@ -156,6 +159,7 @@ pub fn Value.is_true(self) -> Bool {
     :dict(dict) => not dict.keys.list.is_empty()
     :range(range) => range.size > 0
     :zipped(_, _) => true
+    :aside => panic("a tally is never tested")
   }
 }
 
@@ -247,8 +251,13 @@ pub fn Value.equals(self, other: Value) -> Bool {
         and @size() == other.size()
         and first_difference(items.list, others.list) is none
     }
-    else => self == other
+    else => @is_same(other)
   }
+}
+
+pub fn Value.is_same(self, other: Value) -> Bool {
+  if self is :aside or other is :aside { panic("a tally is never compared") }
+  self == other
 }
 
 // Returns -1, 0 or 1 as this value is less than, equal to or greater than the other.

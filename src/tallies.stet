@@ -1,0 +1,98 @@
+// Finds the numbers that go into a game's tallies, and can go nowhere that matters. The machine
+// leaves their values aside, so states that differ only in their tallies are merged. All the code
+// still runs, so it raises what it would have.
+import graph { Graph }
+import ./program { Routine }
+import ./traffic { Place, Traffic }
+
+// Fills in each instruction's `aside`.
+pub fn mark(edit routines: [Routine], found: Traffic, has_floats: Bool) {
+  is_aside = places_left_aside(found, has_floats)
+  for number, edit routine in routines {
+    for at, edit instruction in routine.code {
+      for depth, place in found.tops[number][at] {
+        if is_aside[place] { instruction.aside.push(depth) }
+      }
+    }
+  }
+}
+
+fn places_left_aside(found: Traffic, has_floats: Bool) -> List<Bool> {
+  flows = flows_of(found)
+  sources = flows.reversed()
+  is_kept = reached(sources, found.counters)
+
+  // A sum that no counter keeps, such as a loop's own count of its tries, is followed as it is.
+  var followed = found.read + found.sums.map(sum => sum.total).filter(total => not is_kept[total])
+  is_read = reached(sources, followed)
+
+  // So is a counter that's given something other than a number. What's read may be tested first.
+  unread = found.non_numbers.filter(place => not is_read[place])
+  may_be_no_number = reached(Graph.of_lists(found.copies), unread)
+  followed += found.counters.filter(counter => may_be_no_number[counter])
+
+  if has_floats { followed += too_large_for_floats(found, flows, is_read) }
+  is_followed = reached(sources, followed)
+  List.filled_by(flows.node_count, place => is_kept[place] and not is_followed[place])
+}
+
+fn reached(edges: Graph, starts: [Place]) -> List<Bool> {
+  // allow(slow-guard): checking the starts is less work than the search.
+  edges.reached(starts)
+}
+
+// There's an edge from each place to those that depend on it, unless it's read there.
+fn flows_of(found: Traffic) -> Graph {
+  var targets = copy found.copies
+  for sum in found.sums {
+    for term in sum.terms { targets[term].push(sum.total) }
+  }
+
+  for collection, picks in found.picks {
+    for pick in picks { targets[collection].push(pick.item) }
+  }
+
+  Graph.of_lists(targets)
+}
+
+// Python raises OverflowError if it adds a float to an int of about this many bits.
+const float_bits = 1024
+
+// No number that's added to a tally is larger than a product of two ints.
+const amount_bits = 128
+
+// The bits that a sum can gain, by how many of its terms are fed by its own total. No run is long
+// enough to add a number 2^63 times, but a total that's added to itself doubles.
+table growth(terms_fed_back: Int) -> Int {
+  0    => 1
+  1    => 64
+  else => float_bits
+}
+
+// Returns the places that have to be followed, lest such an exception be hidden.
+fn too_large_for_floats(found: Traffic, flows: Graph, is_read: [Bool]) -> List<Place> {
+  cycles = flows.strongly_connected_components()
+  var gains = List.filled(cycles.count, 0)
+  for sum in found.sums.filter(sum => not is_read[sum.total]) {
+    cycle = cycles.labels[sum.total]
+    gains[cycle] = max(gains[cycle], growth(sum.terms.count(term => cycles.labels[term] == cycle)))
+  }
+
+  // A cycle comes after those that it feeds.
+  var bits = List.filled(cycles.count, amount_bits), too_large = List<Place>()
+  for cycle in reverse 0..cycles.count {
+    grown = bits[cycle] + gains[cycle]
+    for place in cycles.members(cycle) {
+      if grown >= float_bits {
+        too_large.push(place)
+        continue
+      }
+
+      for next in flows.successors(place) {
+        bits[cycles.labels[next]] = max(bits[cycles.labels[next]], grown)
+      }
+    }
+  }
+
+  too_large
+}

@@ -1,0 +1,100 @@
+import ./compiler
+import ./draw { Limits }
+import ./season { DrawCount, Season }
+import ./syntax { Python, SourceError }
+
+fn analyzed(source: Str, draws: DrawCount = 20) -> Season {
+  code = compiler.compile(Python.parse("import random\n" + source), "drop")
+  season.analyze(code, draws, Limits { rolls: 10, states: 10 })
+}
+
+// The body's first line is line 5.
+fn with_globals(body: Str) -> Text {
+  "gold = gems = 0\ndef drop():\n global gold, gems\n " + body.replace("\n", "\n ")
+}
+
+// A total that grows with each draw, and is followed, runs out of states.
+fn is_left_aside(source: Str) -> Bool { analyzed(source).gaps.is_empty() }
+
+test "a global that's only added to, subtracted from or set is a tally" {
+  expect is_left_aside(
+    with_globals(
+      each(
+        "gold += 1",
+        "gold = 2 + gold - 0.5",
+        "gold += random.randint(1, 10**9) - random.randint(1, 10**9)",
+        "gold += random.random()",
+        "gold += 2**62",
+        "gold += 1\ngems += gold",
+        "gold, gems = gold + 1, gems - 1",
+        "more = gold + 1\ngold = more",
+        "gold = gold + 1 if random.randint(0, 1) else 0",
+        "gold += sum(random.randint(1, 6) for _ in range(5))",
+        "while random.randint(0, 1): gold += 1",
+      )
+    )
+  )
+}
+
+test "so is a parameter" {
+  expect is_left_aside(
+    each(
+      "def drop(gold): return 'gem', gold + 1",
+      "def drop(gold): return 'gem', random.random()",
+      "def drop(gold=random.randint(1, 10**9)): return 'gem', gold + 1",
+      "def pay(gold): return 'gem', gold + 1\ndef drop(gold): return pay(gold)",
+      "def price():\n if True: return 5\ndef drop(gold): return 'gem', gold + price()",
+    )
+  )
+}
+
+test "a counter that's used in any other way is followed" {
+  expect not is_left_aside(
+    with_globals(
+      "gold += 1\n" + each(
+        "if gold > 100: pass",
+        "assert gold",
+        "[0, 1][gold % 2]",
+        "gems += 6 // gold",
+        "return gold",
+        "gems += gold\nif gems < 0: pass",
+        "gems += gold * 2",
+        "gems = (gold, 1)",
+        "gems = None\ngems = gold",
+        "unused = gold + 1",
+        "if False: return gold",
+      )
+    )
+  )
+  expect not is_left_aside("def drop(last=None, gold=0): return 'gem', gold, gold + 1")
+}
+
+test "code that can raise as it updates a tally is refused at its line" {
+  update = each(
+    "gold += None",
+    "gold -= 'a'",
+    "gold += [1, 2][random.randint(0, 2)]",
+    "gold += 6 // random.randint(0, 2)",
+    "gold += random.randint(1, 0)",
+    "gold += random.choice([1, 2, None])",
+    "gold += sum(n for n in (1, 'a'))",
+  )
+  expect analyzed(with_globals("gold += 1\n{update}")) fails SourceError { line: 6, .. }
+  expect analyzed("def drop():\n global gold\n gold += 1") fails SourceError { line: 4, .. }
+  expect analyzed("def drop(gold=''):\n return 'gem', gold + 1") fails SourceError { line: 3, .. }
+}
+
+test "a total that could grow too large to add to a float is followed" {
+  // Python raises OverflowError after 1,024 doublings.
+  expect analyzed(
+    with_globals("gold += 1\nfor _ in range(9): gold += gold\ngems += 0.5 + gold")
+  ) fails SourceError { line: 6, .. }
+  expect is_left_aside(with_globals("gold += 1\nfor _ in range(9): gold += gold"))
+
+  // So it does if each of enough totals adds up the one before it.
+  length = each(5, 20)
+  names = List.filled_by(length + 1, at => "n{at}")
+  steps = List.filled_by(length, at => " n{at + 1} += n{at}\n").join("")
+  source = "{names.join(" = ")} = 1\ndef drop():\n global {names.join(", ")}\n{steps}"
+  expect is_left_aside(source + " n{length} += 0.5") == (length == 5)
+}
