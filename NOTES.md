@@ -38,5 +38,6 @@
 - The limit of 10,000,000 items is on each list, tuple or string by itself, and a string's items are its characters. `random.choices` builds a list of its `k` picks, and one of its `weights`. A generator in `sum`, `min` or `max` builds none.
 - A comprehension with an `if` or a second `for` may have to be followed to the limit before it's refused. If `--max-rolls` or `--max-states` cuts it off first, as when it rolls or does much work for each item that it keeps, the path is unexplored.
 - Tallies are found from the code alone, so a use counts even in a branch that's never taken, or at the top level. A local variable or a helper's parameter that ever holds a total is taken to hold it at each of its uses.
+- A roll that only goes into a tally uses up neither `--max-states` nor `--max-rolls`, even if it's scaled, added to others, or put through one last `*`, `/`, `//`, `%`, `abs`, `min`, `max` or index of a list. One that's tested, or worked on further, is followed within its draw like any other.
 - A counter isn't a tally if the code gives it a literal None, string or collection. If it only gets one from a lookup, or from a variable that's read too, just its numbers are left aside.
 - In code with floats, a total that could pass 2^1024 isn't a tally, since Python raises if that's added to a float. That's one that's added to itself, directly or through others, or the 14th of a chain in which each adds up the one before.

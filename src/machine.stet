@@ -1,9 +1,10 @@
 // Runs a program along one path, until a draw ends or the path forks.
+import ./amounts
 import ./builtins
 import ./chance
 import ./digest { Digest }
 import ./fraction { Fraction }
-import ./program { Op, Program, Slot }
+import ./program { Instruction, Op, Program, Slot }
 import ./rolls { Operand, Rolls, Undecided }
 import ./syntax { SourceError }
 import ./value { Fault, Value, check_size, raised, unsupported }
@@ -70,9 +71,12 @@ pub fn Machine.run(edit self, program: Program) -> Stop {
   var steps = 0
   while steps < steps_between_pauses {
     frame = @frame()
-    instruction = program.routines[frame.routine].code[frame.at]
+    code = program.routines[frame.routine].code
+    instruction = code[frame.at]
     @go_to(frame.at + 1)
-    stop = @execute(instruction.op, program) catch e {
+    stop = {
+      if @skip_amount(code[frame.at..]) { none } else { @execute(instruction.op, program) }
+    } catch e {
       match e {
         Fault(fault) => fail SourceError { line: instruction.line, message: fault.message }
         Undecided(undecided) => {
@@ -221,7 +225,24 @@ fn Machine.execute(edit self, op: Op, program: Program) -> Stop? {
 
 // Anything but a number is kept, so that adding it still raises.
 fn Machine.leave_aside(edit self, depth: Int) {
-  if @peek(depth).is_number() { @cells[@cells.size - 1 - depth] = Operand.known(:aside) }
+  number = @peek(depth)
+  if not number.is_number() { return }
+  @cells[@cells.size - 1 - depth] = Operand.known(:aside)
+
+  // A roll that was only made for a tally doesn't count toward the limit on rolls.
+  if number is :pending(pending) { @rolls.release(pending.roll, @cells) }
+}
+
+// Skips the first of these instructions if its result would be a number that's left aside.
+fn Machine.skip_amount(edit self, code: [Instruction]) -> Bool {
+  count = amounts.operand_count(code[0].op) else return false
+  if not code[1].aside.has(0) { return false }
+  operands = List.filled_by(count, at => @peek(count - 1 - at))
+  if not amounts.is_sure_number(@rolls, code[0].op, operands) { return false }
+
+  for depth in 0..count { @leave_aside(depth) }
+  @replace(count, :known(:aside))
+  true
 }
 
 fn Machine.enter(edit self, program: Program, routine: Int, parameters: [Int]) {

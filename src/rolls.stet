@@ -137,6 +137,8 @@ pub fn Rolls.is_true(self, operand: Operand) -> Bool {
   @holds(:not_equal, operand, :known(:integer(0)))
 }
 
+pub fn Rolls.is_whole(self, pending: Pending) -> Bool { @first_value(pending) is :integer(_) }
+
 pub fn Rolls.holds(self, comparison: Comparison, left: Operand, right: Operand) -> Bool {
   if comparison is :member | :not_member {
     return @is_member(left, @settle(right)) == (comparison is :member)
@@ -158,7 +160,7 @@ fn Rolls.is_member(self, wanted: Operand, collection: Value) -> Bool {
     last = collection.item(range.size - 1)
     (low, high) = if range.step > 0 { (first, last) } else { (last, first) }
     if @holds(:less, wanted, :known(low)) or @holds(:greater, wanted, :known(high)) { return false }
-    if range.step is 1 | -1 and @first_value(pending) is :integer(_) { return true }
+    if range.step is 1 | -1 and @is_whole(pending) { return true }
   } else if collection.size() < @ranges[pending.roll].size() {
     return collection.items().any(item => @holds(:equal, wanted, :known(item)))
   }
@@ -226,11 +228,7 @@ pub fn Rolls.extend(self, pending: Pending, step: Step) -> Operand {
 
   // This tries both ends, so a fault that any number in the range would meet is met on this line.
   if @only_value(longer) is some(only) { return :known(only) }
-  if @first_value(longer) is :integer(_) {
-    :pending(longer.with_sums_folded())
-  } else {
-    :pending(longer)
-  }
+  if @is_whole(longer) { :pending(longer.with_sums_folded()) } else { :pending(longer) }
 }
 
 pub fn Pending.then(self, step: Step) -> Pending { Pending { roll: @roll, steps: @steps + [step] } }
@@ -309,6 +307,21 @@ fn Rolls.require_same(self, pending: Pending, rank: fn(Value) -> Int fails value
 
 spec fn pending_at(operands: [Operand?], at: Int) -> Pending? {
   if operands.get(at) is some(some(:pending(pending))) { pending } else { none }
+}
+
+// Drops the roll if it's the latest, and no operand depends on it.
+pub fn Rolls.release(edit self, roll: Int, operands: [Operand?]) {
+  // A stored roll keeps its range, and its number isn't freed for a new roll to take.
+  claim every at in 0..operands.size {
+    if pending_at(operands, at) is some(held) {
+      @ranges.get(held.roll) == (old @ranges).get(held.roll)
+    }
+  }
+
+  if roll == @ranges.size - 1
+      and not operands.any(operand => operand is some(:pending(held)) and held.roll == roll) {
+    _ = @ranges.pop()
+  }
 }
 
 // Drops the rolls that no operand depends on, and numbers the rest in the order that they're used,

@@ -41,6 +41,7 @@ test "so is a parameter" {
     each(
       "def drop(gold): return 'gem', gold + 1",
       "def drop(gold): return 'gem', random.random()",
+      "def drop(gold):\n gold += random.randint(1, 99) + random.randint(1, 99)\n return 'gem', 0",
       "def drop(gold=random.randint(1, 10**9)): return 'gem', gold + 1",
       "def pay(gold): return 'gem', gold + 1\ndef drop(gold): return pay(gold)",
       "def price():\n if True: return 5\ndef drop(gold): return 'gem', gold + price()",
@@ -97,4 +98,28 @@ test "a total that could grow too large to add to a float is followed" {
   steps = List.filled_by(length, at => " n{at + 1} += n{at}\n").join("")
   source = "{names.join(" = ")} = 1\ndef drop():\n global {names.join(", ")}\n{steps}"
   expect is_left_aside(source + " n{length} += 0.5") == (length == 5)
+}
+
+test "an amount that's rolled uses up neither states nor rolls" {
+  amount = each(
+    "ROLL",
+    "ROLL * 2",
+    "ROLL * ROLL",
+    "ROLL % 7",
+    "1000 // ROLL",
+    "random.random() / ROLL",
+    "max(10, ROLL, ROLL)",
+    "abs(ROLL - 5)",
+    "random.choice(range(10**9))",
+    "random.choice([1, 2.5] * 50)",
+    "random.choices(range(50), range(50))[0]",
+  ).replace("ROLL", "random.randint(1, 10**9)")
+  expect is_left_aside(with_globals("for _ in range(11): gold += {amount}"))
+}
+
+test "a stored roll that's added to a tally is still that roll" {
+  body =
+    "roll = random.randint(1, 4)\ngold += roll * 2\ngems += roll\nother = random.randint(1, 4)\n"
+  found = analyzed(with_globals(body + "if roll == 1 and other == 2: return 'gem'"), 1)
+  expect "{found.rewards[0].chances.first_draw}" == "1/16"
 }

@@ -11,7 +11,7 @@ pub data Traffic {
   sums: List<Sum> = [],
   picks: Map<Place, List<Pick>> = Map(),  // the items that are taken from a collection
   read: List<Place> = [],  // those whose value is used in any other way
-  counters: List<Place> = [],  // those that are kept from one draw to the next
+  counters: List<Place> = [],  // the globals, and the drop function's parameters
   non_numbers: List<Place> = [],  // those that are written as None, a string or a collection
 
   // For each routine and instruction, the values that have just been left on the stack, top first.
@@ -50,7 +50,8 @@ type Tracer {
   // The rest is about the routine that's being traced.
   scope: Int = 0,
   stack: List<Place> = [],
-  arguments: List<Place> = [],              // of the latest call
+  callee: Int = 0,                          // of the latest call
+  arguments: List<Place> = [],              // of the same
   landings: Map<Int, List<Place>> = Map(),  // the stack that a jump forward brings
 }
 
@@ -98,6 +99,7 @@ fn Tracer.follow(edit self, op: Op) {
     :load(slot, _) => @push_copy(@place_of(slot))
     :store(slot) => @copy_to(@pop(), @place_of(slot))
     :call(routine, parameters) => {
+      @callee = routine
       @arguments = @pop_all(parameters.size)
       for at, parameter in parameters {
         @copy_to(@arguments[at], @scopes[routine].locals[parameter])
@@ -125,11 +127,11 @@ fn Tracer.follow(edit self, op: Op) {
       for index in reverse 0..count { @stack.push(@pick(packed, index)) }
     }
     :award(0) => @read(1)
-    :award(_) => {
+    :award(count) => {
       returned = @pop()
       @found.read.push(@pick(returned, 0))
       for at, counter in copy @arguments { @copy_to(@pick(returned, at + 1), counter) }
-      @found.counters.extend(@arguments)
+      @found.counters.extend(@scopes[@callee].locals[..count])
       @stack.extend(@arguments)
     }
 
