@@ -171,3 +171,18 @@ test "a range of any size can be the running totals" {
   expect first_draw("return " + pick.replace("SIZE", "10**12"), Limits { rolls: 1, states: 1 })
     == "(too_many_states) 999999999998/999999999999, 1 1/999999999999"
 }
+
+test "a range of running totals gives what the list of its items does" (
+  low: Lucky,
+  high: Lucky,
+  stride: Stride,
+) {
+  if low == high { return }
+  range = "range({low - 1}, {high - 1}, {if low < high { stride } else { -stride }})"
+  [of_range, of_list] = [range, "list({range})"].map(
+    totals => first_draw("return random.choices({range}, cum_weights={totals})[0]") catch e {
+      e.message
+    }
+  ) else panic("there are two")
+  expect of_range == of_list
+}

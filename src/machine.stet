@@ -4,7 +4,7 @@ import ./builtins
 import ./chance
 import ./digest { Digest }
 import ./fraction { Fraction }
-import ./program { Instruction, Op, Program, Slot }
+import ./program { Op, Program, Slot }
 import ./rolls { Operand, Rolls, Undecided }
 import ./syntax { SourceError }
 import ./value { Fault, Value, check_size, raised, unsupported }
@@ -68,14 +68,20 @@ pub fn Machine.digest(self) -> Digest {
 }
 
 pub fn Machine.run(edit self, program: Program) -> Stop {
-  var steps = 0
-  while steps < steps_between_pauses {
+  var steps = 0, stop: Stop? = none
+  loop {
     frame = @frame()
-    code = program.routines[frame.routine].code
-    instruction = code[frame.at]
+    instruction = program.routines[frame.routine].code[frame.at]
+
+    // This comes before a stop too, so that no state holds a tally's value.
+    for depth in instruction.aside { @leave_aside(depth) }
+    if stop is some(reason) { return reason }
+    if steps == steps_between_pauses { return :paused }
+
     @go_to(frame.at + 1)
     stop = {
-      if @skip_amount(code[frame.at..]) { none } else { @execute(instruction.op, program) }
+      is_skipped = instruction.gives_amount and @skip_amount(instruction.op)
+      if is_skipped { none } else { @execute(instruction.op, program) }
     } catch e {
       match e {
         Fault(fault) => fail SourceError { line: instruction.line, message: fault.message }
@@ -86,14 +92,9 @@ pub fn Machine.run(edit self, program: Program) -> Stop {
       }
     }
 
-    next = @frame()
-    for depth in program.routines[next.routine].code[next.at].aside { @leave_aside(depth) }
-    if stop is some(reason) { return reason }
     is_filling = instruction.op is :append(:limited) and @list_size(0) > long_list
     steps = if is_filling { 0 } else { steps + 1 }
   }
-
-  :paused
 }
 
 // Returns the two sides of a fork, each with its chance.
@@ -233,12 +234,11 @@ fn Machine.leave_aside(edit self, depth: Int) {
   if number is :pending(pending) { @rolls.release(pending.roll, @cells) }
 }
 
-// Skips the first of these instructions if its result would be a number that's left aside.
-fn Machine.skip_amount(edit self, code: [Instruction]) -> Bool {
-  count = amounts.operand_count(code[0].op) else return false
-  if not code[1].aside.has(0) { return false }
+// Returns false if the amount has to be worked out after all.
+fn Machine.skip_amount(edit self, op: Op) -> Bool {
+  count = amounts.operand_count(op) else return false
   operands = List.filled_by(count, at => @peek(count - 1 - at))
-  if not amounts.is_sure_number(@rolls, code[0].op, operands) { return false }
+  if not amounts.is_sure_number(@rolls, op, operands) { return false }
 
   for depth in 0..count { @leave_aside(depth) }
   @replace(count, :known(:aside))

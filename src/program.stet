@@ -25,6 +25,7 @@ pub fn Routine.only_returns_from(self, at: Int) -> Bool {
 pub data Instruction {
   line: Int,
   op: Op,
+  gives_amount: Bool = false,  // whether what it leaves on top of the stack only goes into tallies
   aside: List<Int> = [],  // the depths on the stack, before it, whose numbers only go into tallies
 }
 

@@ -272,13 +272,13 @@ fn Pending.value_at(self, rolled: Int) -> Value {
 
 // Returns the index of the first total that's above the point, or else of the last.
 fn bisect(totals: Value, point: Value) -> Int {
-  var low = 0, high = totals.size() - 1
-  while low < high {
-    middle = low + (high - low) / 2
-    if totals.item(middle).order(point) <= 0 { low = middle + 1 } else { high = middle }
+  match (totals, point) {
+    (:sequence(_, items), _) =>
+      items.list[..items.list.size - 1].partition_point(total => total.order(point) <= 0)
+    (:range(range), :integer(number)) =>
+      ((number - range.start).floor_div(range.step) + 1).clamp(0, range.size - 1)
+    else => panic("the totals are a list, a tuple or a range, whose roll is an int")
   }
-
-  low
 }
 
 fn Rolls.first_value(self, pending: Pending) -> Value {

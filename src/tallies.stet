@@ -5,11 +5,12 @@ import graph { Graph }
 import ./program { Routine }
 import ./traffic { Place, Traffic }
 
-// Fills in each instruction's `aside`.
+// Fills in each instruction's `gives_amount` and `aside`.
 pub fn mark(edit routines: [Routine], found: Traffic, has_floats: Bool) {
   is_aside = places_left_aside(found, has_floats)
   for number, edit routine in routines {
     for at, edit instruction in routine.code {
+      instruction.gives_amount = found.tops[number].get(at + 1) is some([top, ..]) and is_aside[top]
       for depth, place in found.tops[number][at] {
         if is_aside[place] { instruction.aside.push(depth) }
       }
