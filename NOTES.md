@@ -1,8 +1,7 @@
 # Notes
 
 ## Open questions about the spec
-- **Should a table agree while the counters are still reaching new states?** A game that gives a gem for 100 draws, and junk ever after, agrees with `gem,100%` and `within` 10 on the default run. It could be UNSURE, but then so would every game that counts its draws.
-- **Should an `if __name__ == "__main__":` block that sets a rate be refused?** It's left out, so the odds are those of the imported file. If the studio runs the file itself, a false table can agree. An imported module can change a rate unseen too.
+None.
 
 ## Rules that must always hold
 1. The chances of the rewards and the unexplored remainder add up to exactly one.
@@ -22,6 +21,7 @@
 - A path that rerolls forever has no chance, but it avoids every reward, so code with an unlimited reroll loop gets "almost surely by draw N", and never "guaranteed". Such a path doesn't break a `within`, since it has no run of finished draws that does.
 - `random.random()` is one of 2^53 equally likely floats, as it is in CPython.
 - Only code that's followed can have floats. One in an annotation, a `raise`, an `assert`'s message or the `__main__` block doesn't widen the allowance.
+- A table is judged only on the run, even if the counters are still reaching new states at its end.
 - A table is never confirmed while any path is unexplored, since that path could give an unlisted reward.
 - An unexplored draw isn't known to miss, so a `within` that only such draws could break is UNSURE, and not WRONG.
 - Once a draw is unexplored, so is every later draw on that path.
@@ -31,7 +31,7 @@
 - Rewards are listed rarest first. One that's advertised is listed even if it never drops.
 - Rolls are taken to be fair and independent. Whole weights for `random.choices` are exact ratios, though CPython's own odds can differ from those by about 2^-53. Float weights are rounded as CPython rounds them.
 - `sum` adds floats from left to right, as Python 3.11 does. Later versions can differ in the last digit.
-- The top level runs once before the first draw, so a roll there, or in a default argument, is stored for the whole run. An `if __name__ == "__main__":` block is left out.
+- The top level runs once before the first draw, so a roll there, or in a default argument, is stored for the whole run.
 - Importing another module is taken to change nothing in this one, and nothing but the drop function changes the counters between draws.
 - Imports and type annotations aren't followed, so an exception that they'd raise when the file is loaded isn't seen. An annotation with a call, a `yield` or a `:=` is refused, and so is an `assert`'s message or a `raise` with either of the last two.
 - Calls that nest 1,000 deep, and loops that can't end, count as unexplored. Only calls of the file's own functions are counted, so Python can reach its limit sooner, as it does at 500 through a comprehension.

@@ -21,7 +21,7 @@ That's a real flaw in the example: a legendary takes the place of the epic that 
 - **Average** is the chance per draw over the whole run. `~` marks a rounded figure, and `--exact` prints fractions.
 - **Longest dry spell** is the most draws in a row, anywhere in the run, that can go without the reward. To see whether a counter is reset properly, follow at least twice as many draws as its guarantee.
 - **Guaranteed** is the draw by which every path has given the reward at least once. If the code has a reroll loop with no limit, it's "almost surely".
-- **(unexplored)** is the chance of the paths that weren't followed to their end, and the report says why. A loop that rerolls from the same state is solved exactly. One that counts its tries, or recurses, is cut off by `--max-rolls`, and too wide a search by `--max-states`.
+- **(unexplored)** is the chance of the paths that weren't followed to their end, and the report says why. A loop that rerolls from the same state is solved exactly. One that counts its tries in anything but a tally, or recurses, is cut off by `--max-rolls`, and too wide a search by `--max-states`.
 
 It exits with 0 if the table agrees or there's none, 1 if it disagrees, 2 if there's an error, and 3 if the table couldn't be confirmed.
 
@@ -36,6 +36,8 @@ def drop(misses):
         return "gem", 0
     return "coal", misses + 1
 ```
+
+The odds are those of the file as it's imported. So a rate that's set in an `if __name__ == "__main__":` block, or by another module, isn't seen.
 
 The top level of the file, and the functions that a draw can call, may use:
 - `randint`, `randrange`, `getrandbits`, `choice` and `choices` from `random`, and `random` and `uniform` if their result is only scaled, compared or made whole
@@ -86,12 +88,13 @@ Given an advertised table's ranges too, it's **proved** that:
 - It exits with 3 only if a path is unexplored, or the run is too short for a `within`.
 - Each figure and promise that's wrong or unsure gets a finding about that reward and that column, and no other does. A promise that an explored path breaks is wrong, however short the run is.
 
-Of **stored rolls**, just the single steps are proved. Only a call of `random` makes a roll, and that's a new one. Reading or writing a variable copies the roll that it holds, and arithmetic keeps a number tied to its roll. A fork divides one roll's range in two, gives each side its share of the chance, and changes nothing else. When the rolls are renumbered, copies of one stay together and different ones stay apart. That these steps add up to what Python does is only tested.
+Of **stored rolls**, just the single steps are proved. Only a call of `random` makes a roll, and that's a new one. Reading or writing a variable copies the roll that it holds, unless that's left aside for a tally, and arithmetic keeps a number tied to its roll. A fork divides one roll's range in two, gives each side its share of the chance, and changes nothing else. A roll that went into a tally is dropped only if nothing holds it. When the rolls are renumbered, copies of one stay together and different ones stay apart. That these steps add up to what Python does is only tested.
 
 It's **checked on every run** that each state's chances in the chain are above zero and add up to one, and that each advertised reward has been analyzed.
 
 The rest is **only tested**:
 - Building the chain. That's reading and compiling Python, its values and operators, finding where a roll has to fork and when its value is settled, finding tallies, merging states, and finding and solving reroll loops.
+- That leaving a tally aside changes no odds and hides no exception.
 - That the game's code is never run, and which code is refused.
 - The "At least once" column, the order of the rewards, and that fractions are in lowest terms.
 - Reading the CSV into ranges, and printing the report.
