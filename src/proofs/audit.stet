@@ -102,6 +102,7 @@ proof fn wrong_row_is_false(entry: Entry, of: RewardOdds, outcome: Int, found: S
     )
   }
 
+  // A wrong average is false for the same reason as a wrong first draw.
   if entry.average is some(figure)
       and figure_falls_to(
         :disagrees,

@@ -61,8 +61,6 @@ proof fn link_is_followed(
         is_reached(position.after(link), links, draws, reward)
       }
     } by {
-      prove (path + [move])[..path.size] == path
-
       // This is the longer path.
       prove leads_to(path + [move], position.after(link), links, draws, reward)
     }
