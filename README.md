@@ -52,7 +52,7 @@ Code that would build a list, tuple or string of more than 10,000,000 items is r
 ### Tallies
 A game can keep statistics, such as `draws += 1` or `gold += random.randint(10, 500)`. A *tally* is a global, or a parameter of the drop function, that starts as a number, and that draws only add numbers to, subtract numbers from, set to a number, or hand on unchanged as its own next value. Those numbers may be rolled, or be other tallies. Its value is used for nothing else.
 
-A tally's value is left aside, so it doesn't use up `--max-states`, and the report is that of the same game without it. Code that can raise while it updates a tally is still refused. A counter that's used in any other way, on any path, is followed like the rest. That includes one that's compared, asserted on, multiplied, used as an index or a divisor, given as the reward, or added to a counter that isn't a tally.
+A tally's value is left aside, so it doesn't use up `--max-states`, and the report is that of the same game without it. Code that can raise while it updates a tally is still refused. A counter that's used in any other way, on any path, is followed like the rest. That includes one that's compared, asserted on, multiplied, used as an index or a divisor, given as the reward, or added to a counter that isn't a tally. In code with floats, it also includes one that could grow too large to add to a float, as by `n += n`. NOTES.md has the finer points.
 
 ## The advertised table
 It's a CSV file with a `reward` column and any of these. An empty cell isn't checked.
