@@ -16,6 +16,9 @@ None.
 10. On code without floats, a table never agrees if an exact figure is off by more than 10^-12 of itself.
 11. Leaving a tally aside never changes a reward's odds, and never hides an exception.
 12. A counter that can affect a reward is never left aside.
+13. A group's figures, dry spell and guarantee are exactly those that one reward would get if all the group's rewards were renamed to it after each draw.
+14. Groups never change a reward's figures, and the rewards and the unexplored remainder still add up to exactly one.
+15. A table with groups or shares agrees only if all of it is true, and disagrees only if some of it is false.
 
 ## Other rules
 - A path that rerolls forever has no chance, but it avoids every reward, so code with an unlimited reroll loop gets "almost surely by draw N", and never "guaranteed". Such a path doesn't break a `within`, since it has no run of finished draws that does.
@@ -25,10 +28,17 @@ None.
 - A table is never confirmed while any path is unexplored, since that path could give an unlisted reward.
 - An unexplored draw isn't known to miss, so a `within` that only such draws could break is UNSURE, and not WRONG.
 - Once a draw is unexplored, so is every later draw on that path.
-- A table's unknown column, repeated reward or row with no figures is an error. A chance needs its `%`, since 0.6 could mean 60%.
+- A table's unknown column, row with no figures, or second row with the same name and `of` is an error. A chance needs its `%`, since 0.6 could mean 60%.
 - A draw that gives None is called `(nothing)`, in the report and in the table, and needn't be listed. The int 5 and the string "5" are the same reward, and so are None and the string "(nothing)".
 - A name that's empty, has a space at either end, is `(unexplored)` or is itself in single quotes is written in single quotes, as `''` or `'gem '`, in the report and in the table.
-- Rewards are listed rarest first. One that's advertised is listed even if it never drops.
+- Rewards are listed rarest first, and so are groups. A reward that's advertised, or is in a group, is listed even if it never drops.
+- A groups file's columns may be in either order and any case, and spaces around a cell are dropped, as in the advertised table.
+- A name in the `group` column is that group wherever it's used. If a reward of that name drops, the error is at the group's first row. One that the run doesn't reach, or that only an unexplored path gives, isn't seen.
+- A group that contains itself is reported at the row that closes the circle, and a groups file with no rows at its header.
+- A row with an `of` lists its own reward, or its own group's rewards, as any row does.
+- Whether an `of` holds a row's rewards goes by the groups file, so it counts rewards that never drop. The row's group needn't be one of its members, and may be the same group.
+- A share's range has the same two ends even if the group has no other reward for the unexplored paths to give.
+- Without `--groups` there are no groups, so an `of` column has to be empty.
 - Rolls are taken to be fair and independent. Whole weights for `random.choices` are exact ratios, though CPython's own odds can differ from those by about 2^-53. Float weights are rounded as CPython rounds them.
 - `sum` adds floats from left to right, as Python 3.11 does. Later versions can differ in the last digit.
 - The top level runs once before the first draw, so a roll there, or in a default argument, is stored for the whole run.
