@@ -2,7 +2,7 @@
 part proofs/audit
 
 import ./advertised { Entry, Figure, Interval }
-import ./chain { Move }
+import ./chain { Move, Prize }
 import ./fraction { Fraction, at_most, sum_minus }
 import ./machine { Reward }
 import ./percent

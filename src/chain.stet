@@ -6,6 +6,16 @@ import ./fraction { Fraction, is_ratio, least_common_multiple }
 pub const start = 0       // the state before the first draw
 pub const unexplored = 0  // the outcome of a draw that wasn't followed to its end
 
+// What a player is hoping for: one outcome, or any of those that are flagged.
+pub type Prize = only(Size) | any_of(List<Bool>)
+
+pub fn Prize.has(self, outcome: Size) -> Bool {
+  match self {
+    :only(wanted) => outcome == wanted
+    :any_of(is_wanted) => is_wanted.get(outcome) == true
+  }
+}
+
 // One way for a draw to end.
 pub data Branch { outcome: Size, next: Size, chance: Fraction }
 

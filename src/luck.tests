@@ -1,6 +1,7 @@
 import ./sample_chains { DrawCount, Sample }
 
 const gem = 1
+const coal = 2
 
 // Returns the most items in a row that pass the test.
 fn longest_run(outcomes: [Int], is_dry: fn(Int) -> Bool) -> Int {
@@ -15,6 +16,9 @@ fn longest_run(outcomes: [Int], is_dry: fn(Int) -> Bool) -> Int {
 }
 
 test "every figure is what a look at each path gives" (sample: Sample, count: DrawCount) {
+  prize: Prize =
+    each(Prize.only(gem), Prize.any_of([false, true, false]), Prize.any_of([false, true, true]))
+  wanted: List<Int> = if prize == :any_of([false, true, true]) { [gem, coal] } else { [gem] }
   var expected = Luck {
     at_least_once: Fraction.zero(),
     guaranteed_by: none,
@@ -24,21 +28,23 @@ test "every figure is what a look at each path gives" (sample: Sample, count: Dr
 
   for walk in sample.walks(count) {
     known = walk.outcomes[..(walk.outcomes.find(chain.unexplored) else count)]
-    if known.has(gem) {
+    if known.any(outcome => wanted.has(outcome)) {
       expected.at_least_once = expected.at_least_once.add(walk.chance)
     }
 
-    found = longest_run(known, outcome => outcome != gem)
-    limit = longest_run(walk.outcomes, outcome => outcome != gem)
+    found = longest_run(known, outcome => not wanted.has(outcome))
+    limit = longest_run(walk.outcomes, outcome => not wanted.has(outcome))
     expected.dry_spell_found = max(expected.dry_spell_found, found)
     expected.dry_spell_limit = max(expected.dry_spell_limit, limit)
   }
 
   for draw in reverse 1..=count {
-    if sample.walks(draw).all(walk => walk.outcomes.has(gem)) { expected.guaranteed_by = draw }
+    if sample.walks(draw).all(walk => walk.outcomes.any(outcome => wanted.has(outcome))) {
+      expected.guaranteed_by = draw
+    }
   }
 
-  expect of_reward(sample.chain(), gem, count) == expected
+  expect of_prize(sample.chain(), prize, count) == expected
 }
 
 test "however unlikely a miss is, it spoils a guarantee" {
@@ -49,6 +55,6 @@ test "however unlikely a miss is, it spoils a guarantee" {
     chain.Branch { outcome: each(chain.unexplored, 2), next: 0, chance: tiny },
   ]
 
-  luck = of_reward(Chain.of([branches], 3) else panic("they add up"), gem, 5)
+  luck = of_prize(Chain.of([branches], 3) else panic("they add up"), :only(gem), 5)
   expect luck.guaranteed_by is none and luck.dry_spell_limit == 5
 }

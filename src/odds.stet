@@ -2,7 +2,7 @@
 part proofs/odds
 
 import big { Nat }
-import ./chain { Chain, Move, total_weight }
+import ./chain { Chain, Move, Prize, total_weight }
 import ./fraction { Fraction, is_ratio }
 import ./weights { Grouping, weight_in }
 
@@ -20,6 +20,25 @@ pub fn Odds.chance(self, index: Size) -> Fraction {
   claim is_ratio(result, @shares[index].value(), @whole.value())
 
   Fraction(@shares[index], @whole)
+}
+
+// Returns the chance of any of the prize's outcomes.
+pub fn Odds.chance_of(self, prize: Prize) -> Fraction {
+  claim is_ratio(result, @share_of(prize, @shares.size), @whole.value())
+
+  var sum = Nat.zero()
+  for outcome, share in @shares {
+    invariant sum.value() == @share_of(prize, outcome)
+
+    if prize.has(outcome) { sum = sum.add(share) }
+  }
+
+  Fraction(sum, @whole)
+}
+
+// The prize's share, among the first `count` outcomes.
+pub spec fn Odds.share_of(self, prize: Prize, count: Size) -> Int {
+  range_list(0, count).sum(outcome => if prize.has(outcome) { @share(outcome) } else { 0 })
 }
 
 spec fn is_after(states: Odds, draws: Chain, done: Int) -> Bool {

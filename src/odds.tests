@@ -15,3 +15,17 @@ test "the average is that of every path, added up one at a time" (
     expect average.chance(outcome) == expected
   }
 }
+
+test "a prize's chance is that of every path's draws that give any of its outcomes" (
+  sample: Sample,
+  count: DrawCount,
+  is_wanted: [Bool; 3],
+) {
+  var expected = Fraction.zero()
+  for walk in sample.walks(count) {
+    rate = Fraction.ratio(walk.outcomes.count(found => is_wanted[found]), count)
+    expected = expected.add(walk.chance.mul(rate))
+  }
+
+  expect average_outcomes(sample.chain(), count).chance_of(:any_of(copy is_wanted[..])) == expected
+}

@@ -1,7 +1,7 @@
 // Follows a run of draws, and works out the odds of each reward over it.
 part proofs/season
 
-import ./chain { Branch, Chain, Move }
+import ./chain { Branch, Chain, Move, Prize }
 import ./digest { Numbering }
 import ./draw { Gap, Limits }
 import ./fraction { Fraction, adds_up_to_one, is_ratio }
@@ -10,7 +10,7 @@ import ./machine { Machine, Reward }
 import ./odds { Odds }
 import ./outcomes { Outcomes }
 import ./program { Program }
-import ./runs { avoids, can_avoid, is_path }
+import ./runs { avoids, can_avoid, is_explored, is_path }
 import ./weights
 
 pub type DrawCount = Int where 1 <= it <= Size.max_items()
@@ -40,22 +40,22 @@ pub type Season {
   }
   claim every of in @rewards {
     @outcomes.numbers.get(of.reward) is some(outcome)
-      and of.describes(@transitions, outcome, @draws)
+      and of.describes(@transitions, :only(outcome), @draws)
   }
-  claim @unexplored.are_of(@transitions, chain.unexplored, @draws)
+  claim @unexplored.are_of(@transitions, :only(chain.unexplored), @draws)
 
 pub data Chances { first_draw: Fraction, average: Fraction }
 pub data RewardOdds { reward: Reward, chances: Chances, luck: Luck }
 
-pub spec fn Chances.are_of(self, transitions: Chain, outcome: Int, draws: Int) -> Bool {
-  weights.is_average(@first_draw, transitions, 1, outcome)
-    and weights.is_average(@average, transitions, draws, outcome)
+pub spec fn Chances.are_of(self, transitions: Chain, prize: Prize, draws: Int) -> Bool {
+  weights.is_average(@first_draw, transitions, 1, prize)
+    and weights.is_average(@average, transitions, draws, prize)
 }
 
-pub spec fn RewardOdds.describes(self, transitions: Chain, outcome: Int, draws: Int) -> Bool {
-  @chances.are_of(transitions, outcome, draws)
-    and @luck.has_true_guarantee(transitions, outcome, draws)
-    and @luck.has_true_dry_spells(transitions, outcome, draws)
+pub spec fn RewardOdds.describes(self, transitions: Chain, prize: Prize, draws: Int) -> Bool {
+  @chances.are_of(transitions, prize, draws)
+    and @luck.has_true_guarantee(transitions, prize, draws)
+    and @luck.has_true_dry_spells(transitions, prize, draws)
 }
 
 // Whether a player can make these draws within the run.
@@ -95,7 +95,7 @@ fn summarize(transitions: Chain, survey: Survey, draws: DrawCount, has_floats: B
       first_draw: first.chance(entry.value),
       average: average.chance(entry.value),
     },
-    luck: luck.of_reward(transitions, entry.value, draws),
+    luck: luck.of_prize(transitions, :only(entry.value), draws),
   })
 
   unexplored = Chances {
@@ -224,22 +224,19 @@ pub fn Season.guarantee(self, of: Luck) -> Guarantee {
   claim if result is :by_draw(number) { of.guaranteed_by == number and not @can_loop }
 
   // What's said of a reward is true of the paths, and "unknown" needs one that's unexplored.
-  claim every outcome: Size {
-    if of.has_true_guarantee(@transitions, outcome, @draws)
-        and of.has_true_dry_spells(@transitions, outcome, @draws) {
+  claim every prize: Prize {
+    if of.has_true_guarantee(@transitions, prize, @draws)
+        and of.has_true_dry_spells(@transitions, prize, @draws) {
       match result {
         :by_draw(number) | :almost_surely_by_draw(number) => not can_avoid(
-          @transitions, outcome, number,
+          @transitions, prize, number,
         )
-          and can_avoid(@transitions, outcome, number - 1)
+          and can_avoid(@transitions, prize, number - 1)
           and @can_loop == (result is :almost_surely_by_draw(_))
         :avoidable => any path: [Move] {
-          @can_take(path)
-            and path.size == @draws
-            and avoids(path, outcome)
-            and avoids(path, chain.unexplored)
+          @can_take(path) and path.size == @draws and avoids(path, prize) and is_explored(path)
         }
-        :unknown => can_avoid(@transitions, outcome, @draws) and not @unexplored.average.is_zero()
+        :unknown => can_avoid(@transitions, prize, @draws) and not @unexplored.average.is_zero()
       }
     }
   }

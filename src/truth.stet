@@ -1,10 +1,10 @@
 // What it means for an advertised table to be true or false, from the players' side. This speaks of
 // a season's paths and their chances, and not of the figures that were worked out from them.
 import ./advertised { Entry, Figure, Interval }
-import ./chain { Move }
+import ./chain { Move, Prize }
 import ./fraction { Fraction, at_most, sum_minus }
 import ./machine { Reward }
-import ./runs { avoids, dry_spell }
+import ./runs { avoids, dry_spell, is_explored }
 import ./season { Season }
 import ./verdict { Verdict, holds }
 import ./weights
@@ -21,14 +21,15 @@ pub spec fn is_true(entries: [Entry], found: Season) -> Bool {
   // Every draw is explored, and gives nothing or else a reward that's in the table.
   has_no_surprise = every path: [Move] {
     if found.can_take(path) {
-      avoids(path, chain.unexplored) and every reward, outcome in found.outcomes.numbers {
-        avoids(path, outcome) or not is_left_out(reward, entries)
+      is_explored(path) and every reward, outcome in found.outcomes.numbers {
+        avoids(path, :only(outcome)) or not is_left_out(reward, entries)
       }
     }
   }
 
   has_no_surprise and every entry in entries {
-    found.outcomes.numbers.get(entry.reward) is some(outcome) and is_true_row(entry, outcome, found)
+    found.outcomes.numbers.get(entry.reward) is some(outcome)
+      and is_true_row(entry, :only(outcome), found)
   }
 }
 
@@ -37,7 +38,7 @@ pub spec fn is_false(entries: [Entry], found: Season) -> Bool {
   any reward, outcome in found.outcomes.numbers {
     (is_left_out(reward, entries) and weights.over_run(found.transitions, found.draws, outcome) > 0)
       or any entry in entries {
-        entry.reward == reward and is_false_row(entry, outcome, found)
+        entry.reward == reward and is_false_row(entry, :only(outcome), found)
       }
   }
 }
@@ -54,45 +55,45 @@ pub spec fn is_left_out(reward: Reward, entries: [Entry]) -> Bool {
   reward is not :nothing and every entry in entries { entry.reward != reward }
 }
 
-pub spec fn is_true_row(entry: Entry, outcome: Int, found: Season) -> Bool {
+pub spec fn is_true_row(entry: Entry, prize: Prize, found: Season) -> Bool {
   keeps_promise = if entry.within is some(within) {
     2 * within <= found.draws and every path: [Move] {
-      if found.can_take(path) { dry_spell(path, outcome) < within }
+      if found.can_take(path) { dry_spell(path, prize) < within }
     }
   } else {
     true
   }
 
   keeps_promise
-    and is_true_figure(entry.first_draw, 1, outcome, found)
-    and is_true_figure(entry.average, found.draws, outcome, found)
+    and is_true_figure(entry.first_draw, 1, prize, found)
+    and is_true_figure(entry.average, found.draws, prize, found)
 }
 
-pub spec fn is_false_row(entry: Entry, outcome: Int, found: Season) -> Bool {
+pub spec fn is_false_row(entry: Entry, prize: Prize, found: Season) -> Bool {
   breaks_promise = entry.within is some(within) and any path: [Move] {
-    found.can_take(path) and avoids(path, chain.unexplored) and dry_spell(path, outcome) >= within
+    found.can_take(path) and is_explored(path) and dry_spell(path, prize) >= within
   }
 
   breaks_promise
-    or is_false_figure(entry.first_draw, 1, outcome, found)
-    or is_false_figure(entry.average, found.draws, outcome, found)
+    or is_false_figure(entry.first_draw, 1, prize, found)
+    or is_false_figure(entry.average, found.draws, prize, found)
 }
 
 // The figure is about the chance per draw over the first `count` draws.
-pub spec fn is_true_figure(cell: Figure?, count: Int, outcome: Int, found: Season) -> Bool {
+pub spec fn is_true_figure(cell: Figure?, count: Int, prize: Prize, found: Season) -> Bool {
   figure = cell else return true
   any chance: Fraction {
-    weights.is_average(chance, found.transitions, count, outcome)
+    weights.is_average(chance, found.transitions, count, prize)
       and holds(figure.accepts(found.has_floats), chance)
   }
 }
 
-pub spec fn is_false_figure(cell: Figure?, count: Int, outcome: Int, found: Season) -> Bool {
+pub spec fn is_false_figure(cell: Figure?, count: Int, prize: Prize, found: Season) -> Bool {
   figure = cell else return false
   any explored: Fraction {
     any unexplored: Fraction {
-      weights.is_average(explored, found.transitions, count, outcome)
-        and weights.is_average(unexplored, found.transitions, count, chain.unexplored)
+      weights.is_average(explored, found.transitions, count, prize)
+        and weights.is_average(unexplored, found.transitions, count, :only(chain.unexplored))
         and accepts_none(figure.accepts(found.has_floats), explored, unexplored)
     }
   }

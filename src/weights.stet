@@ -2,7 +2,7 @@
 // chain's `whole`.
 part proofs/weights
 
-import ./chain { Chain, Move }
+import ./chain { Chain, Move, Prize }
 import ./fraction { Fraction, is_ratio }
 import ./runs { avoids, is_path, state_after }
 
@@ -52,15 +52,23 @@ pub spec fn over_run(draws: Chain, count: Int, outcome: Int) -> Int {
   over_run(draws, count - 1, outcome) * draws.whole.value() + of_outcome(draws, count - 1, outcome)
 }
 
-// Whether this is the outcome's chance per draw, over the first `count` draws.
-pub spec fn is_average(chance: Fraction, draws: Chain, count: Int, outcome: Int) -> Bool {
-  is_ratio(chance, over_run(draws, count, outcome), count * draws.whole.value().power(count))
+// The same for a prize. A draw has just one outcome, so their chances add up.
+pub spec fn of_prize(draws: Chain, count: Int, prize: Prize) -> Int {
+  claim result >= 0
+
+  range_list(0, draws.outcome_count)
+    .sum(outcome => if prize.has(outcome) { over_run(draws, count, outcome) } else { 0 })
+}
+
+// Whether this is the prize's chance per draw, over the first `count` draws.
+pub spec fn is_average(chance: Fraction, draws: Chain, count: Int, prize: Prize) -> Bool {
+  is_ratio(chance, of_prize(draws, count, prize), count * draws.whole.value().power(count))
 }
 
 // An outcome that has no chance is on no path at all.
-pub proof fn no_chance_means_never(draws: Chain, count: Int, outcome: Int, path: [Move]) {
+pub proof fn no_chance_means_never(draws: Chain, count: Int, outcome: Size, path: [Move]) {
   require is_path(draws, path), path.size <= count, over_run(draws, count, outcome) == 0
-  claim avoids(path, outcome)
+  claim avoids(path, :only(outcome))
 
   if count > 0 {
     if path.size == count {

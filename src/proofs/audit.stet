@@ -53,11 +53,9 @@ proof fn wrong_figure_is_false(accepts: Interval, explored: Fraction, unexplored
   }
 }
 
-proof fn explored_row_is_settled(entry: Entry, of: RewardOdds, outcome: Int, found: Season) {
-  require of.describes(found.transitions, outcome, found.draws), found.unexplored.average.is_zero()
-  claim if not row_falls_to(:undecided, entry, of, found) {
-    truth.is_true_row(entry, outcome, found)
-  }
+proof fn explored_row_is_settled(entry: Entry, of: RewardOdds, prize: Prize, found: Season) {
+  require of.describes(found.transitions, prize, found.draws), found.unexplored.average.is_zero()
+  claim if not row_falls_to(:undecided, entry, of, found) { truth.is_true_row(entry, prize, found) }
 
   claim if row_falls_to(:undecided, entry, of, found) {
     row_falls_to(:disagrees, entry, of, found)
@@ -83,10 +81,10 @@ proof fn explored_row_is_settled(entry: Entry, of: RewardOdds, outcome: Int, fou
   }
 }
 
-proof fn wrong_row_is_false(entry: Entry, of: RewardOdds, outcome: Int, found: Season) {
-  require of.describes(found.transitions, outcome, found.draws),
+proof fn wrong_row_is_false(entry: Entry, of: RewardOdds, prize: Prize, found: Season) {
+  require of.describes(found.transitions, prize, found.draws),
     row_falls_to(:disagrees, entry, of, found)
-  claim truth.is_false_row(entry, outcome, found)
+  claim truth.is_false_row(entry, prize, found)
 
   if entry.first_draw is some(figure)
       and figure_falls_to(
@@ -130,7 +128,7 @@ proof fn confirmed_table_is_true(found: Season, entries: [Entry]) {
   prove every of in found.rewards {
     found.outcomes.numbers.get(of.reward) is some(outcome)
       and (not truth.is_left_out(of.reward, entries) or every path: [Move] {
-        if found.can_take(path) { avoids(path, outcome) }
+        if found.can_take(path) { avoids(path, :only(outcome)) }
       })
   } by {
     if found.outcomes.numbers.get(of.reward) is some(outcome) {
@@ -140,11 +138,11 @@ proof fn confirmed_table_is_true(found: Season, entries: [Entry]) {
 
   prove every entry in entries {
     found.outcomes.numbers.get(entry.reward) is some(outcome)
-      and truth.is_true_row(entry, outcome, found)
+      and truth.is_true_row(entry, :only(outcome), found)
   } by {
     if found.rewards.first_where(of => of.reward == entry.reward) is some(of)
         and found.outcomes.numbers.get(of.reward) is some(outcome) {
-      explored_row_is_settled(entry, of, outcome, found)
+      explored_row_is_settled(entry, of, :only(outcome), found)
     }
   }
 }
@@ -165,7 +163,7 @@ proof fn wrong_table_is_false(found: Season, entries: [Entry]) {
       if entries.first_where(
         entry => entry.reward == of.reward and row_falls_to(:disagrees, entry, of, found)
       ) is some(entry) {
-        wrong_row_is_false(entry, of, outcome, found)
+        wrong_row_is_false(entry, of, :only(outcome), found)
       }
     }
   }
@@ -181,7 +179,7 @@ proof fn explored_table_is_settled(found: Season, entries: [Entry]) {
     }
   } by {
     if found.outcomes.numbers.get(of.reward) is some(outcome) {
-      explored_row_is_settled(entry, of, outcome, found)
+      explored_row_is_settled(entry, of, :only(outcome), found)
     }
   }
 }

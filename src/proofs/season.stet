@@ -27,20 +27,20 @@ proof fn chances_add_up(
 }
 
 // An outcome whose average is zero isn't on the first draw, or on any path.
-pub proof fn zero_means_never(chances: Chances, outcome: Int, found: Season) {
-  require chances.are_of(found.transitions, outcome, found.draws)
+pub proof fn zero_means_never(chances: Chances, outcome: Size, found: Season) {
+  require chances.are_of(found.transitions, :only(outcome), found.draws)
   claim chances.average.is_zero()
     == (weights.over_run(found.transitions, found.draws, outcome) == 0)
   claim if chances.average.is_zero() {
     chances.first_draw.is_zero() and every path: [Move] {
-      if found.can_take(path) { avoids(path, outcome) }
+      if found.can_take(path) { avoids(path, :only(outcome)) }
     }
   }
 
   if chances.average.is_zero() {
     weights.first_is_within_run(found.transitions, found.draws, outcome)
     prove every path: [Move] {
-      if found.can_take(path) { avoids(path, outcome) }
+      if found.can_take(path) { avoids(path, :only(outcome)) }
     } by {
       weights.no_chance_means_never(found.transitions, found.draws, outcome, path)
     }
