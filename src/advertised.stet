@@ -75,7 +75,7 @@ fn entry_at(row: csv.Reader) -> Entry {
 }
 
 // Returns none for an empty cell, as for a column that's left out.
-fn cell(row: csv.Reader, column: Str) -> Text? {
+pub fn cell(row: csv.Reader, column: Str) -> Text? {
   text = (try row.get(column)).trim()
   if text.is_empty() { none } else { text }
 }

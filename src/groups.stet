@@ -1,0 +1,98 @@
+// Reads the groups that rewards are advertised in, such as tiers.
+import csv
+import graph
+import ./advertised { TableError, cell }
+import ./machine { Reward }
+
+pub data Group {
+  line: Int,             // of its first row
+  rewards: Set<Reward>,  // its own, and those of the groups in it
+}
+
+// A group's name stands wherever a reward's can, so it has the same type.
+pub type Groups { pub readonly by_name: Map<Reward, Group> }
+
+pub fn Groups.new() -> Groups { Groups { by_name: Map() } }
+pub fn Groups.has(self, name: Reward) -> Bool { @by_name.has(name) }
+
+data Row { line: Int, group: Reward, member: Reward }
+
+pub fn parse(text: Str) -> Groups {
+  rows = read_rows(text) catch csv.ParseError(e) {
+    fail TableError { line: e.line, message: "{e.kind.message()}" }
+  }
+
+  rows_of = rows.group_by(row => row.group)
+  nested = rows.filter(row => rows_of.has(row.member))
+  var by_name = Map<Reward, Group>()
+  for name in inner_first(rows_of.keys(), nested) {
+    var rewards = Set<Reward>()
+    for row in rows_of[name] {
+      if rows_of.has(row.member) {
+        rewards.add_all(by_name[row.member].rewards)
+      } else {
+        rewards.add(row.member)
+      }
+    }
+
+    by_name[name] = Group { line: rows_of[name][0].line, rewards }
+  }
+
+  Groups { by_name }
+}
+
+fn read_rows(text: Str) -> List<Row> {
+  var reader = csv.named_reader(text, ','), rows = List<Row>()
+  reader.rename_columns(name => name.trim().lower_ascii())
+  header = reader.line
+  if reader.names.sorted() != ["group", "member"] {
+    fail TableError { line: header, message: "the columns have to be group and member" }
+  }
+
+  while reader.next() {
+    rows.push(Row {
+      line: reader.line,
+      group: name_in(reader, "group"),
+      member: name_in(reader, "member"),
+    })
+  }
+
+  if rows.is_empty() {
+    fail TableError { line: header, message: "there are no groups" }
+  }
+
+  rows
+}
+
+fn name_in(row: csv.Reader, column: Str) -> Reward {
+  name = cell(row, column)
+    else fail TableError { line: row.line, message: "the {column} has no name" }
+  if name is "(nothing)" | "(unexplored)" {
+    fail TableError { line: row.line, message: "{name} can't be a {column}" }
+  }
+
+  :named(name)
+}
+
+// Puts each group after those that are in it.
+fn inner_first(names: [Reward], nested: [Row]) -> List<Reward> {
+  match graph.dependency_order(names, nested.map(row => (row.group, row.member))) {
+    :sorted(ordered) => ordered
+    :cycle(circle) => {
+      row = closing_row(circle, nested)
+      fail TableError { line: row.line, message: "{row.group.label()} contains itself" }
+    }
+  }
+}
+
+// Each group in the circle has the next as a member, and the last has the first.
+fn closing_row(circle: [Reward], rows: [Row]) -> Row {
+  var open = Set<(Reward, Reward)>()
+  for at, group in circle { open.add((group, circle[(at + 1) % circle.size])) }
+  for row in rows {
+    _ = open.swap_remove((row.group, row.member))
+    if open.is_empty() { return row }
+  }
+
+  panic("a circle is made of rows")
+}
