@@ -15,6 +15,11 @@ pub type Groups { pub readonly by_name: Map<Reward, Group> }
 pub fn Groups.new() -> Groups { Groups { by_name: Map() } }
 pub fn Groups.has(self, name: Reward) -> Bool { @by_name.has(name) }
 
+// Whether a draw that gives the reward counts toward this name, which is a group's or a reward's.
+pub fn Groups.covers(self, name: Reward, reward: Reward) -> Bool {
+  if @by_name.get(name) is some(group) { group.rewards.has(reward) } else { name == reward }
+}
+
 data Row { line: Int, group: Reward, member: Reward }
 
 pub fn parse(text: Str) -> Groups {

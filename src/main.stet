@@ -1,18 +1,19 @@
-// odds SOURCE [ADVERTISED]
+// odds SOURCE [ADVERTISED] [--groups FILE]
 //
 // Derives the exact odds of a game's rewards from the Python source of its drop function, and
 // compares them with the odds that players are shown.
 import cli
 import io
 import system
-import ./advertised { Entry }
+import ./advertised { Entry, TableError }
 import ./audit
 import ./compiler
 import ./draw { Limits }
+import ./groups { Groups }
 import ./machine { Reward }
 import ./report
 import ./season { DrawCount, Season }
-import ./syntax { Python }
+import ./syntax { Python, SourceError }
 import ./truth
 import ./verdict { Verdict }
 
@@ -22,6 +23,7 @@ type Limit = Int where 1 <= it
 data Options {
   source: cli.File,             // the Python file
   advertised: cli.File?,        // a CSV table of the odds that players are shown
+  groups: cli.File?,            // a CSV table that puts rewards in groups, such as tiers
   draws: DrawCount = 100,       // follow the counter across N draws
   function: Text = "drop",      // the function that makes one draw
   exact: Bool,                  // print fractions in place of percentages
@@ -47,21 +49,32 @@ fn failure_in(file: cli.File, line: Int, message: Str) -> Failure {
 
 fn unreadable(e: io.Error) -> Failure { Failure { message: e.unquoted() } }
 
+fn read_groups(file: cli.File) -> Groups {
+  text = io.read_text(file.path()) catch e { fail unreadable(e) }
+  groups.parse(text) catch e { fail failure_in(file, e.line, e.message) }
+}
+
 fn read_table(file: cli.File) -> List<Entry> {
   text = io.read_text(file.path()) catch e { fail unreadable(e) }
   advertised.parse(text) catch e { fail failure_in(file, e.line, e.message) }
 }
 
-fn analyze(options: Options, expected: [Reward]) -> Season {
-  claim if succeeds { result.draws == options.draws }
+fn analyze(options: Options, expected: [Reward], membership: Groups) -> Season {
+  claim if succeeds {
+    result.draws == options.draws and identical(result.membership, membership)
+  }
 
   source = io.read(options.source.path()) catch e { fail unreadable(e) }
   limits = Limits { rolls: options.max_rolls, states: options.max_states }
   {
     program = compiler.compile(Python.parse(source), options.function)
-    season.analyze(program, options.draws, limits, expected)
+    season.analyze(program, options.draws, limits, expected, membership)
   } catch e {
-    fail failure_in(options.source, e.line, e.message)
+    fail match e {
+      SourceError(fault) => failure_in(options.source, fault.line, fault.message)
+      TableError(fault) =>
+        failure_in(options.groups else panic("a group has a file"), fault.line, fault.message)
+    }
   }
 }
 
@@ -89,8 +102,9 @@ fn run(options: Options) -> u8 {
       and is_right_exit(result, entries, found)
   }
 
+  membership = if options.groups is some(file) { read_groups(file) } else { Groups.new() }
   entries = if options.advertised is some(file) { read_table(file) } else { List<Entry>() }
-  found = analyze(options, entries.map(entry => entry.reward))
+  found = analyze(options, entries.map(entry => entry.reward), membership)
   print(report.odds(found, if options.exact { :fractions } else { :percentages }))
   if options.advertised is none { return 0 }
 

@@ -584,3 +584,82 @@ test "code that can raise as it updates a total is refused" with scenarios {
     expect run_command("game.py --draws 3") == refused("game.py:9: Python raises KeyError here")
   })
 }
+
+test "groups get a table of their own, and a misspelled member shows" with scenarios {
+  source = """
+    import random
+
+    def drop():
+        return random.choice(["sword", "bow", "helm", "coal", "coal", None])
+    """
+  with_game(source, () => {
+    write_file(
+      "groups.csv",
+      """
+        group,member
+        weapon,sword
+        weapon,bow
+        weapon,sword
+        metal,sword
+        metal,helm
+        metal,sheild
+        gear,weapon
+        gear,metal
+        """,
+    )
+    expect run_command("game.py --groups groups.csv --draws 2 --exact") == printed("""
+      Odds over 2 draws
+
+      Reward        First draw  Average  At least once  Longest dry spell  Guaranteed
+      sheild                 0        0              0                  2  no
+      (nothing)            1/6      1/6
+      bow                  1/6      1/6          11/36                  2  no
+      helm                 1/6      1/6          11/36                  2  no
+      sword                1/6      1/6          11/36                  2  no
+      coal                 1/3      1/3            5/9                  2  no
+      (unexplored)           0        0
+
+      Group   First draw  Average  At least once  Longest dry spell  Guaranteed
+      metal          1/3      1/3            5/9                  2  no
+      weapon         1/3      1/3            5/9                  2  no
+      gear           1/2      1/2            3/4                  2  no
+      """)
+  })
+}
+
+const coal_first = """
+  import random
+
+  first = True
+
+  def drop():
+      global first
+      if first:
+          first = False
+          return "coal"
+      return random.choice(["sword", "bow"])
+  """
+
+test "a group can't have the name of a reward that drops" with scenarios {
+  with_game(coal_first, () => {
+    write_file("groups.csv", "group,member\nlegendary,bow\nsword,staff\n")
+    expect run_command("game.py --groups groups.csv --draws 2")
+      == refused("groups.csv:3: sword is a reward, so it can't be a group")
+  })
+}
+
+test "a group may have the name of a reward that the run doesn't reach" with scenarios {
+  with_game(coal_first, () => {
+    write_file("groups.csv", "group,member\nsword,coal\n")
+    expect run_command("game.py --groups groups.csv --draws 1").exit_code == 0
+  })
+}
+
+test "a groups file that can't be used gets a message and no report" with scenarios {
+  with_game(coal_first, () => {
+    expect run_command("game.py --groups gone.csv") == refused("gone.csv: no such file or folder")
+    write_file("groups.csv", "group,member\nrare,epic\nepic,rare\n")
+    expect run_command("game.py --groups groups.csv")
+      == refused("groups.csv:3: epic contains itself")
+  })
+}

@@ -1,4 +1,6 @@
 // Gives each reward the number that it has in a chain.
+import ./chain { Prize }
+import ./groups { Groups }
 import ./machine { Reward }
 
 // Outcome 0 is taken by `chain.unexplored`, and no two rewards share a number.
@@ -14,4 +16,16 @@ pub fn Outcomes.number(edit self, reward: Reward) -> Size {
 
   fresh = @count()
   @numbers.get_or_insert(reward, fresh)
+}
+
+// Whether the prize has the outcomes of just the rewards that the name covers.
+pub spec fn Outcomes.is_prize_for(self, prize: Prize, name: Reward, membership: Groups) -> Bool {
+  not prize.has(chain.unexplored)
+    and every reward, outcome in @numbers { prize.has(outcome) == membership.covers(name, reward) }
+}
+
+pub fn Outcomes.prize_for(self, name: Reward, membership: Groups) -> Prize {
+  claim @is_prize_for(result, name, membership)
+
+  :any_of([false] + @numbers.entry_list().map(entry => membership.covers(name, entry.key)))
 }

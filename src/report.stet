@@ -11,14 +11,13 @@ import ./season { Guarantee, RewardOdds, Season }
 pub type Style = percentages | fractions
 
 const headings: List<Text> = [
-  "Reward", "First draw", "Average", "At least once", "Longest dry spell", "Guaranteed",
+  "First draw", "Average", "At least once", "Longest dry spell", "Guaranteed",
 ]
 
 const alignments: List<Align> = [:left, :right, :right, :right, :right, :left]
 
 pub fn odds(found: Season, style: Style) -> Text {
-  var rows: List<List<Text>> = [headings]
-  for reward in found.rewards { rows.push(reward_row(found, reward, style)) }
+  var rows = rows_for(found, "Reward", found.rewards, style)
   rows.push([
     "(unexplored)",
     style.show(found.unexplored.first_draw),
@@ -27,7 +26,19 @@ pub fn odds(found: Season, style: Style) -> Text {
 
   "Odds over {found.draws.with_noun("draw", "draws")}\n\n"
     + unicode.format_table(rows, alignments)
+    + group_table(found, style)
     + caveats(found)
+}
+
+fn group_table(found: Season, style: Style) -> Text {
+  if found.groups.is_empty() { return "" }
+  "\n" + unicode.format_table(rows_for(found, "Group", found.groups, style), alignments)
+}
+
+fn rows_for(found: Season, title: Text, listed: [RewardOdds], style: Style) -> List<List<Text>> {
+  var rows: List<List<Text>> = [[title] + headings]
+  for of in listed { rows.push(reward_row(found, of, style)) }
+  rows
 }
 
 fn reward_row(found: Season, of: RewardOdds, style: Style) -> List<Text> {
@@ -69,7 +80,7 @@ fn caveats(found: Season) -> Text {
   }
 
   for gap in Gap.all.filter(gap => found.gaps.has(gap)) { lines.push("- {explain(gap)}") }
-  if found.rewards.any(
+  if (found.rewards + found.groups).any(
     of => of.reward is :named(_) and found.guarantee(of.luck) is :almost_surely_by_draw(_)
   ) {
     lines.push("A reroll loop has no limit. It ends with probability 1, but not on every path.")

@@ -1,10 +1,12 @@
 // Follows a run of draws, and works out the odds of each reward over it.
 part proofs/season
 
+import ./advertised { TableError }
 import ./chain { Branch, Chain, Move, Prize }
 import ./digest { Numbering }
 import ./draw { Gap, Limits }
 import ./fraction { Fraction, adds_up_to_one, is_ratio }
+import ./groups { Groups }
 import ./luck { Luck }
 import ./machine { Machine, Reward }
 import ./odds { Odds }
@@ -19,6 +21,8 @@ pub type Season {
   pub readonly draws: DrawCount,
   pub readonly rewards: List<RewardOdds>,  // the rarest first
   pub readonly unexplored: Chances,
+  pub readonly groups: List<RewardOdds>,  // the rarest first
+  pub readonly membership: Groups,
   pub readonly gaps: Set<Gap>,
   pub readonly can_loop: Bool,    // whether some path could stay inside one draw forever
   pub readonly has_floats: Bool,  // whether the code does, so that its odds may be a little off
@@ -40,22 +44,34 @@ pub type Season {
   }
   claim every of in @rewards {
     @outcomes.numbers.get(of.reward) is some(outcome)
-      and of.describes(@transitions, :only(outcome), @draws)
+      and of.prize == :only(outcome)
+      and of.describes(@transitions, @draws)
   }
   claim @unexplored.are_of(@transitions, :only(chain.unexplored), @draws)
+  // Each group is listed too, with the figures of a prize that any of its rewards wins.
+  claim every name, _ in @membership.by_name {
+    not @outcomes.numbers.has(name) and any of in @groups { of.reward == name }
+  }
+  claim every of in @groups {
+    @membership.has(of.reward)
+      and @outcomes.is_prize_for(of.prize, of.reward, @membership)
+      and of.describes(@transitions, @draws)
+  }
 
 pub data Chances { first_draw: Fraction, average: Fraction }
-pub data RewardOdds { reward: Reward, chances: Chances, luck: Luck }
+
+// The figures of a reward, or of a group that's taken as one.
+pub data RewardOdds { reward: Reward, chances: Chances, luck: Luck, prize: Prize }
 
 pub spec fn Chances.are_of(self, transitions: Chain, prize: Prize, draws: Int) -> Bool {
   weights.is_average(@first_draw, transitions, 1, prize)
     and weights.is_average(@average, transitions, draws, prize)
 }
 
-pub spec fn RewardOdds.describes(self, transitions: Chain, prize: Prize, draws: Int) -> Bool {
-  @chances.are_of(transitions, prize, draws)
-    and @luck.has_true_guarantee(transitions, prize, draws)
-    and @luck.has_true_dry_spells(transitions, prize, draws)
+pub spec fn RewardOdds.describes(self, transitions: Chain, draws: Int) -> Bool {
+  @chances.are_of(transitions, @prize, draws)
+    and @luck.has_true_guarantee(transitions, @prize, draws)
+    and @luck.has_true_dry_spells(transitions, @prize, draws)
 }
 
 // Whether a player can make these draws within the run.
@@ -63,27 +79,50 @@ pub spec fn Season.can_take(self, path: [Move]) -> Bool {
   is_path(@transitions, path) and path.size <= @draws
 }
 
-// The `expected` rewards are listed even if they never drop.
+// The `expected` rewards, and those in groups, are listed even if they never drop.
 pub fn analyze(
   program: Program,
   draws: DrawCount,
   limits: Limits,
   expected: [Reward] = [],
+  membership: Groups = Groups.new(),
 ) -> Season {
   claim if succeeds {
-    result.draws == draws and result.has_floats == program.has_floats
+    result.draws == draws
+      and result.has_floats == program.has_floats
+      and identical(result.membership, membership)
   }
 
   var survey = Survey {}
   for reward in expected { _ = survey.outcomes.number(reward) }
+  for _, group in membership.by_name {
+    for reward in group.rewards { _ = survey.outcomes.number(reward) }
+  }
+
   transitions = survey.explore(program, draws, limits)
-  summarize(transitions, survey, draws, program.has_floats)
+  for name, group in membership.by_name {
+    if survey.outcomes.numbers.has(name) {
+      fail TableError {
+        line: group.line,
+        message: "{name.label()} is a reward, so it can't be a group",
+      }
+    }
+  }
+
+  summarize(transitions, survey, membership, draws, program.has_floats)
 }
 
-fn summarize(transitions: Chain, survey: Survey, draws: DrawCount, has_floats: Bool) -> Season {
+fn summarize(
+  transitions: Chain,
+  survey: Survey,
+  membership: Groups,
+  draws: DrawCount,
+  has_floats: Bool,
+) -> Season {
   require transitions.outcome_count == survey.outcomes.count()
+  proved require every name, _ in membership.by_name { not survey.outcomes.numbers.has(name) }
   claim result.draws == draws and result.can_loop == survey.can_loop
-  claim result.has_floats == has_floats
+  claim result.has_floats == has_floats and identical(result.membership, membership)
   claim identical(result.transitions, transitions) and identical(result.outcomes, survey.outcomes)
 
   first = odds.average_outcomes(transitions, 1)
@@ -96,6 +135,17 @@ fn summarize(transitions: Chain, survey: Survey, draws: DrawCount, has_floats: B
       average: average.chance(entry.value),
     },
     luck: luck.of_prize(transitions, :only(entry.value), draws),
+    prize: :only(entry.value),
+  })
+
+  grouped = membership.by_name.keys().map(name => {
+    prize = survey.outcomes.prize_for(name, membership)
+    RewardOdds {
+      reward: name,
+      chances: Chances { first_draw: first.chance_of(prize), average: average.chance_of(prize) },
+      luck: luck.of_prize(transitions, prize, draws),
+      prize,
+    }
   })
 
   unexplored = Chances {
@@ -121,6 +171,8 @@ fn summarize(transitions: Chain, survey: Survey, draws: DrawCount, has_floats: B
     draws,
     rewards,
     unexplored,
+    groups: rarest_groups_first(grouped),
+    membership,
     gaps: survey.gaps,
     can_loop: survey.can_loop,
     has_floats,
@@ -138,6 +190,12 @@ fn rarest_first(numbered: Outcomes, average: Odds) -> List<MapEntry<Reward, Size
   var listed = numbered.numbers.entry_list()
   listed.sort_by(entry => entry.key.label())
   listed.sort_with((a, b) => average.shares[a.value].compare(average.shares[b.value]) < 0)
+  listed
+}
+
+fn rarest_groups_first(take listed: List<RewardOdds>) -> List<RewardOdds> {
+  listed.sort_by(of => of.reward.label())
+  listed.sort_with((a, b) => not b.chances.average.is_at_most(a.chances.average))
   listed
 }
 

@@ -54,7 +54,9 @@ proof fn wrong_figure_is_false(accepts: Interval, explored: Fraction, unexplored
 }
 
 proof fn explored_row_is_settled(entry: Entry, of: RewardOdds, prize: Prize, found: Season) {
-  require of.describes(found.transitions, prize, found.draws), found.unexplored.average.is_zero()
+  require of.describes(found.transitions, found.draws),
+    of.prize == prize,
+    found.unexplored.average.is_zero()
   claim if not row_falls_to(:undecided, entry, of, found) { truth.is_true_row(entry, prize, found) }
 
   claim if row_falls_to(:undecided, entry, of, found) {
@@ -82,7 +84,8 @@ proof fn explored_row_is_settled(entry: Entry, of: RewardOdds, prize: Prize, fou
 }
 
 proof fn wrong_row_is_false(entry: Entry, of: RewardOdds, prize: Prize, found: Season) {
-  require of.describes(found.transitions, prize, found.draws),
+  require of.describes(found.transitions, found.draws),
+    of.prize == prize,
     row_falls_to(:disagrees, entry, of, found)
   claim truth.is_false_row(entry, prize, found)
 
