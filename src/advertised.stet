@@ -5,7 +5,7 @@ import ./fraction { Fraction, at_most, is_close, is_within }
 import ./machine { Reward }
 import ./verdict
 
-// What the table says about one reward.
+// What the table says about one reward or group.
 pub data Entry {
   reward: Reward,
   first_draw: Figure?,

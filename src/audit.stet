@@ -2,7 +2,7 @@
 part proofs/audit
 
 import ./advertised { Entry, Figure, Interval }
-import ./chain { Move, Prize }
+import ./chain { Move }
 import ./fraction { Fraction, at_most, sum_minus }
 import ./machine { Reward }
 import ./percent
@@ -32,7 +32,7 @@ pub fn Finding.text(self) -> Text {
 
 pub data Comparison { verdict: Verdict, findings: List<Finding> }
 
-// The season has to list each of the table's rewards.
+// The season has to list each of the table's rewards and groups.
 pub fn compare(found: Season, entries: [Entry]) -> Comparison {
   // A table agrees only if it's true, is wrong only if it's false, and is left open only if it has
   // to be.
@@ -55,17 +55,26 @@ spec fn falls_to(floor: Floor, subject: Subject, found: Season, entries: [Entry]
     return floor is :undecided and not found.unexplored.average.is_zero()
   }
 
-  any of in found.rewards {
-    (subject == :listing(of.reward) and is_unlisted(of, entries)) or any entry in entries {
-      entry.reward == of.reward and entry_falls_to(floor, subject, entry, of, found)
-    }
+  some_entry_falls_to(floor, subject, entries, found) or any of in found.rewards {
+    subject == :listing(of.reward) and is_unlisted(of, entries, found)
   }
 }
 
-spec fn is_unlisted(of: RewardOdds, entries: [Entry]) -> Bool {
+spec fn some_entry_falls_to(
+  floor: Floor,
+  subject: Subject,
+  entries: [Entry],
+  found: Season,
+) -> Bool {
+  any entry in entries {
+    found.odds_of(entry.reward) is some(of) and entry_falls_to(floor, subject, entry, of, found)
+  }
+}
+
+spec fn is_unlisted(of: RewardOdds, entries: [Entry], found: Season) -> Bool {
   of.reward is not :nothing
     and not of.chances.average.is_zero()
-    and every entry in entries { entry.reward != of.reward }
+    and every entry in entries { not found.membership.covers(entry.reward, of.reward) }
 }
 
 spec fn entry_falls_to(
@@ -131,28 +140,18 @@ fn findings(found: Season, entries: [Entry]) -> List<Finding> {
   }
 
   claim every finding in result { finding.verdict is not :agrees }
-  claim every entry in entries {
-    any of in found.rewards { of.reward == entry.reward }
-  }
+  claim every entry in entries { found.odds_of(entry.reward) is not none }
 
   var all = List<Finding>()
   for at, entry in entries {
-    invariant every earlier in entries[..at] {
-      any of in found.rewards { of.reward == earlier.reward }
-    }
-
+    invariant every earlier in entries[..at] { found.odds_of(earlier.reward) is not none }
     invariant every subject: Subject {
       every floor: Floor {
-        says(all, subject, floor) == any of in found.rewards {
-          any earlier in entries[..at] {
-            earlier.reward == of.reward and entry_falls_to(floor, subject, earlier, of, found)
-          }
-        }
+        says(all, subject, floor) == some_entry_falls_to(floor, subject, entries[..at], found)
       }
     }
 
-    of = found.rewards.first_where(of => of.reward == entry.reward)
-      else panic("the season lists it")
+    of = found.odds_of(entry.reward) else panic("the season lists it")
     all.append(on_entry(entry, of, found))
   }
 
@@ -207,19 +206,19 @@ fn on_entry(entry: Entry, of: RewardOdds, found: Season) -> List<Finding> {
 fn unlisted(found: Season, entries: [Entry]) -> List<Finding> {
   claim every finding in result {
     finding.verdict is :disagrees and any of in found.rewards {
-      finding.subject == :listing(of.reward) and is_unlisted(of, entries)
+      finding.subject == :listing(of.reward) and is_unlisted(of, entries, found)
     }
   }
 
   claim every of in found.rewards {
-    if is_unlisted(of, entries) { says(result, :listing(of.reward), :disagrees) }
+    if is_unlisted(of, entries, found) { says(result, :listing(of.reward), :disagrees) }
   }
 
   found.rewards
     .filter(
       of => of.reward is :named(_)
         and not of.chances.average.is_zero()
-        and not entries.any(entry => entry.reward == of.reward)
+        and not entries.any(entry => found.membership.covers(entry.reward, of.reward))
     )
     .map(of => Finding {
       subject: :listing(of.reward),

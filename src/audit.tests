@@ -1,9 +1,14 @@
 import ./compiler
 import ./draw { Limits }
+import ./groups { Groups }
 import ./syntax { Python }
 
 fn audited(body: Str, rows: Str, draws: season.DrawCount = 6) -> List<Text> {
-  entries = advertised.parse("reward,chance,average,within\n{rows}")
+  findings_for(body, "reward,chance,average,within\n{rows}", draws, Groups.new())
+}
+
+fn findings_for(body: Str, csv: Str, draws: season.DrawCount, membership: Groups) -> List<Text> {
+  entries = advertised.parse(csv)
   source = "from random import randint, random\ndef drop(n):\n {body}"
   code = compiler.compile(Python.parse(source), "drop")
   found = season.analyze(
@@ -11,6 +16,7 @@ fn audited(body: Str, rows: Str, draws: season.DrawCount = 6) -> List<Text> {
     draws,
     Limits { rolls: 4, states: 100 },
     entries.map(entry => entry.reward),
+    membership,
   )
   findings(found, entries).map(finding => "{finding.verdict.name} {finding.text()}")
 }
@@ -98,4 +104,31 @@ test "a reward that never drops needn't be listed, even if the season has it" {
   code = compiler.compile(Python.parse("def drop(): return 'gem'"), "drop")
   found = season.analyze(code, 2, Limits { rolls: 4, states: 100 }, [:named("ruby")])
   expect findings(found, advertised.parse("reward,chance\ngem,100%")).is_empty()
+}
+
+const tiers = "group,member\nloot,weapon\nloot,coal\nweapon,sword\nweapon,bow\nrelic,grail"
+
+// A sword and a bow each come one time in eight, and one of them comes by the third draw.
+const weapons = "return (['sword', 'bow'][randint(0, 1)], 0) "
+  + "if n == 2 or randint(1, 4) == 1 else ('coal', n + 1)"
+
+fn audited_by_tier(rows: Str, draws: season.DrawCount = 6) -> List<Text> {
+  findings_for(weapons, "reward,chance,average,within\n{rows}", draws, groups.parse(tiers))
+}
+
+test "a group is judged as a reward is" {
+  expect audited_by_tier("weapon,25%,~40.27%,3\ncoal,75%,,\nrelic,0%,,").is_empty()
+  expect audited_by_tier("weapon,30%,39%,2\ncoal,75%,,\nrelic,1%,,", 3) == [
+    "disagrees weapon: the first draw is advertised as 30%, and is 25%",
+    "disagrees weapon: the average is advertised as 39%, and is 39.0625%",
+    "disagrees weapon: it's advertised within 2 draws, and a player can go 2 without it",
+    "disagrees relic: the first draw is advertised as 1%, and is 0%",
+  ]
+}
+
+test "a group's row lists its rewards at any depth, and no others" {
+  expect audited_by_tier("loot,100%,,").is_empty()
+  expect audited_by_tier("weapon,25%,,") == ["disagrees coal: it can drop, but isn't in the table"]
+  expect audited_by_tier("sword,12.5%,,\ncoal,75%,,")
+    == ["disagrees bow: it can drop, but isn't in the table"]
 }

@@ -663,3 +663,38 @@ test "a groups file that can't be used gets a message and no report" with scenar
       == refused("groups.csv:3: epic contains itself")
   })
 }
+
+test "a group's guarantee and promise are treated as a reward's are" with scenarios {
+  source = """
+    import random
+
+    def drop():
+        while True:
+            roll = random.randint(1, 3)
+            if roll < 3:
+                return "sword" if roll == 1 else "bow"
+    """
+  with_game(source, () => {
+    write_file("groups.csv", "group,member\nweapon,sword\nweapon,bow\n")
+    write_file("advertised.csv", "reward,chance,within\nweapon,100%,2\n")
+    expect run_command("game.py advertised.csv --groups groups.csv --draws 3") == printed(
+      text: """
+        Odds over 3 draws
+
+        Reward        First draw  Average  At least once  Longest dry spell  Guaranteed
+        bow                  50%      50%          87.5%                  3  no
+        sword                50%      50%          87.5%                  3  no
+        (unexplored)          0%       0%
+
+        Group   First draw  Average  At least once  Longest dry spell  Guaranteed
+        weapon        100%     100%           100%                  0  almost surely by draw 1
+
+        A reroll loop has no limit. It ends with probability 1, but not on every path.
+
+        The advertised table couldn't be confirmed.
+        UNSURE  weapon: it's advertised within 2 draws, which needs --draws 4 or more to confirm
+        """,
+      exit_code: 3,
+    )
+  })
+}

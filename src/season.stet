@@ -79,7 +79,24 @@ pub spec fn Season.can_take(self, path: [Move]) -> Bool {
   is_path(@transitions, path) and path.size <= @draws
 }
 
-// The `expected` rewards, and those in groups, are listed even if they never drop.
+// Looks up a reward or a group.
+pub fn Season.odds_of(self, name: Reward) -> read RewardOdds? {
+  claim if result is some(of) { of.reward == name and @is_true_of(of) }
+
+  listed = if @membership.has(name) { @groups } else { @rewards }
+  listed.first_where(of => of.reward == name)
+}
+
+// Whether these are the figures of just the rewards that their name covers.
+pub spec fn Season.is_true_of(self, of: RewardOdds) -> Bool {
+  @is_prize_for(of.prize, of.reward) and of.describes(@transitions, @draws)
+}
+
+pub spec fn Season.is_prize_for(self, prize: Prize, name: Reward) -> Bool {
+  @outcomes.is_prize_for(prize, name, @membership)
+}
+
+// The `expected` names, and the rewards in groups, are listed even if they never drop.
 pub fn analyze(
   program: Program,
   draws: DrawCount,
@@ -94,7 +111,10 @@ pub fn analyze(
   }
 
   var survey = Survey {}
-  for reward in expected { _ = survey.outcomes.number(reward) }
+  for name in expected {
+    if not membership.has(name) { _ = survey.outcomes.number(name) }
+  }
+
   for _, group in membership.by_name {
     for reward in group.rewards { _ = survey.outcomes.number(reward) }
   }

@@ -22,24 +22,29 @@ pub spec fn is_true(entries: [Entry], found: Season) -> Bool {
   has_no_surprise = every path: [Move] {
     if found.can_take(path) {
       is_explored(path) and every reward, outcome in found.outcomes.numbers {
-        avoids(path, :only(outcome)) or not is_left_out(reward, entries)
+        avoids(path, :only(outcome)) or not is_left_out(reward, entries, found)
       }
     }
   }
 
   has_no_surprise and every entry in entries {
-    found.outcomes.numbers.get(entry.reward) is some(outcome)
-      and is_true_row(entry, :only(outcome), found)
+    any prize: Prize {
+      found.is_prize_for(prize, entry.reward) and is_true_row(entry, prize, found)
+    }
   }
 }
 
 // Whether it's false, whatever the unexplored paths give.
 pub spec fn is_false(entries: [Entry], found: Season) -> Bool {
-  any reward, outcome in found.outcomes.numbers {
-    (is_left_out(reward, entries) and weights.over_run(found.transitions, found.draws, outcome) > 0)
-      or any entry in entries {
-        entry.reward == reward and is_false_row(entry, :only(outcome), found)
-      }
+  has_surprise = any reward, outcome in found.outcomes.numbers {
+    is_left_out(reward, entries, found)
+      and weights.over_run(found.transitions, found.draws, outcome) > 0
+  }
+
+  has_surprise or any entry in entries {
+    any prize: Prize {
+      found.is_prize_for(prize, entry.reward) and is_false_row(entry, prize, found)
+    }
   }
 }
 
@@ -51,8 +56,9 @@ pub spec fn can_be_settled(entries: [Entry], found: Season) -> Bool {
     }
 }
 
-pub spec fn is_left_out(reward: Reward, entries: [Entry]) -> Bool {
-  reward is not :nothing and every entry in entries { entry.reward != reward }
+pub spec fn is_left_out(reward: Reward, entries: [Entry], found: Season) -> Bool {
+  reward is not :nothing
+    and every entry in entries { not found.membership.covers(entry.reward, reward) }
 }
 
 pub spec fn is_true_row(entry: Entry, prize: Prize, found: Season) -> Bool {

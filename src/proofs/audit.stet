@@ -12,11 +12,11 @@ spec fn row_falls_to(floor: Floor, entry: Entry, of: RewardOdds, found: Season) 
 }
 
 spec fn table_falls_to(floor: Floor, found: Season, entries: [Entry]) -> Bool {
-  (floor is :undecided and not found.unexplored.average.is_zero()) or any of in found.rewards {
-    is_unlisted(of, entries) or any entry in entries {
-      entry.reward == of.reward and row_falls_to(floor, entry, of, found)
+  (floor is :undecided and not found.unexplored.average.is_zero())
+    or any of in found.rewards { is_unlisted(of, entries, found) }
+    or any entry in entries {
+      found.odds_of(entry.reward) is some(of) and row_falls_to(floor, entry, of, found)
     }
-  }
 }
 
 proof fn subjects_make_the_table(floor: Floor, found: Season, entries: [Entry]) {
@@ -25,7 +25,7 @@ proof fn subjects_make_the_table(floor: Floor, found: Season, entries: [Entry]) 
   prove falls_to(floor, :unexplored, found, entries)
     == (floor is :undecided and not found.unexplored.average.is_zero())
   prove every of in found.rewards {
-    if is_unlisted(of, entries) { falls_to(floor, :listing(of.reward), found, entries) }
+    if is_unlisted(of, entries, found) { falls_to(floor, :listing(of.reward), found, entries) }
   }
 }
 
@@ -53,11 +53,11 @@ proof fn wrong_figure_is_false(accepts: Interval, explored: Fraction, unexplored
   }
 }
 
-proof fn explored_row_is_settled(entry: Entry, of: RewardOdds, prize: Prize, found: Season) {
-  require of.describes(found.transitions, found.draws),
-    of.prize == prize,
-    found.unexplored.average.is_zero()
-  claim if not row_falls_to(:undecided, entry, of, found) { truth.is_true_row(entry, prize, found) }
+proof fn explored_row_is_settled(entry: Entry, of: RewardOdds, found: Season) {
+  require found.is_true_of(of), found.unexplored.average.is_zero()
+  claim if not row_falls_to(:undecided, entry, of, found) {
+    truth.is_true_row(entry, of.prize, found)
+  }
 
   claim if row_falls_to(:undecided, entry, of, found) {
     row_falls_to(:disagrees, entry, of, found)
@@ -83,11 +83,9 @@ proof fn explored_row_is_settled(entry: Entry, of: RewardOdds, prize: Prize, fou
   }
 }
 
-proof fn wrong_row_is_false(entry: Entry, of: RewardOdds, prize: Prize, found: Season) {
-  require of.describes(found.transitions, found.draws),
-    of.prize == prize,
-    row_falls_to(:disagrees, entry, of, found)
-  claim truth.is_false_row(entry, prize, found)
+proof fn wrong_row_is_false(entry: Entry, of: RewardOdds, found: Season) {
+  require found.is_true_of(of), row_falls_to(:disagrees, entry, of, found)
+  claim truth.is_false_row(entry, of.prize, found)
 
   if entry.first_draw is some(figure)
       and figure_falls_to(
@@ -121,16 +119,13 @@ proof fn wrong_row_is_false(entry: Entry, of: RewardOdds, prize: Prize, found: S
 
 proof fn confirmed_table_is_true(found: Season, entries: [Entry]) {
   require not table_falls_to(:undecided, found, entries)
-  require every entry in entries {
-    any of in found.rewards { of.reward == entry.reward }
-  }
-
+  require every entry in entries { found.odds_of(entry.reward) is not none }
   claim truth.is_true(entries, found)
 
   season.zero_means_never(found.unexplored, chain.unexplored, found)
   prove every of in found.rewards {
     found.outcomes.numbers.get(of.reward) is some(outcome)
-      and (not truth.is_left_out(of.reward, entries) or every path: [Move] {
+      and (not truth.is_left_out(of.reward, entries, found) or every path: [Move] {
         if found.can_take(path) { avoids(path, :only(outcome)) }
       })
   } by {
@@ -140,13 +135,11 @@ proof fn confirmed_table_is_true(found: Season, entries: [Entry]) {
   }
 
   prove every entry in entries {
-    found.outcomes.numbers.get(entry.reward) is some(outcome)
-      and truth.is_true_row(entry, :only(outcome), found)
+    found.odds_of(entry.reward) is some(of)
+      and found.is_prize_for(of.prize, entry.reward)
+      and truth.is_true_row(entry, of.prize, found)
   } by {
-    if found.rewards.first_where(of => of.reward == entry.reward) is some(of)
-        and found.outcomes.numbers.get(of.reward) is some(outcome) {
-      explored_row_is_settled(entry, of, :only(outcome), found)
-    }
+    if found.odds_of(entry.reward) is some(of) { explored_row_is_settled(entry, of, found) }
   }
 }
 
@@ -155,20 +148,19 @@ proof fn wrong_table_is_false(found: Season, entries: [Entry]) {
   claim truth.is_false(entries, found)
 
   prove every of in found.rewards {
-    if is_unlisted(of, entries) or any entry in entries {
-      entry.reward == of.reward and row_falls_to(:disagrees, entry, of, found)
-    } {
-      truth.is_false(entries, found)
-    }
+    if is_unlisted(of, entries, found) { truth.is_false(entries, found) }
   } by {
     if found.outcomes.numbers.get(of.reward) is some(outcome) {
       season.zero_means_never(of.chances, outcome, found)
-      if entries.first_where(
-        entry => entry.reward == of.reward and row_falls_to(:disagrees, entry, of, found)
-      ) is some(entry) {
-        wrong_row_is_false(entry, of, :only(outcome), found)
-      }
     }
+  }
+
+  prove every entry in entries {
+    if found.odds_of(entry.reward) is some(of) and row_falls_to(:disagrees, entry, of, found) {
+      found.is_prize_for(of.prize, entry.reward) and truth.is_false_row(entry, of.prize, found)
+    }
+  } by {
+    if found.odds_of(entry.reward) is some(of) { wrong_row_is_false(entry, of, found) }
   }
 }
 
@@ -176,24 +168,20 @@ proof fn explored_table_is_settled(found: Season, entries: [Entry]) {
   require truth.can_be_settled(entries, found), table_falls_to(:undecided, found, entries)
   claim table_falls_to(:disagrees, found, entries)
 
-  prove every of in found.rewards {
-    every entry in entries {
-      if row_falls_to(:undecided, entry, of, found) { row_falls_to(:disagrees, entry, of, found) }
+  season.zero_means_never(found.unexplored, chain.unexplored, found)
+  prove every entry in entries {
+    if found.odds_of(entry.reward) is some(of) and row_falls_to(:undecided, entry, of, found) {
+      row_falls_to(:disagrees, entry, of, found)
     }
   } by {
-    if found.outcomes.numbers.get(of.reward) is some(outcome) {
-      explored_row_is_settled(entry, of, :only(outcome), found)
-    }
+    if found.odds_of(entry.reward) is some(of) { explored_row_is_settled(entry, of, found) }
   }
 }
 
 proof fn verdict_is_true(judged: Verdict, found: Season, entries: [Entry]) {
   require (judged is not :agrees) == has_subject_at(:undecided, found, entries)
   require (judged is :disagrees) == has_subject_at(:disagrees, found, entries)
-  require every entry in entries {
-    any of in found.rewards { of.reward == entry.reward }
-  }
-
+  require every entry in entries { found.odds_of(entry.reward) is not none }
   claim truth.bears_out(judged, entries, found)
 
   subjects_make_the_table(:undecided, found, entries)
