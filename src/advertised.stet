@@ -2,7 +2,9 @@
 import big { Nat }
 import csv
 import ./fraction { Fraction, at_most, is_close, is_within }
+import ./groups { Groups }
 import ./machine { Reward }
+import ./season { Span }
 import ./verdict
 
 // What the table says about one reward or group.
@@ -10,7 +12,22 @@ pub data Entry {
   reward: Reward,
   first_draw: Figure?,
   average: Figure?,
-  within: Int?,  // any run of this many draws gives the reward
+  within: Int?,              // any run of this many draws gives the reward
+  share_of: Reward? = none,  // the group that the figures are shares of
+}
+
+pub fn Entry.figure(self, span: Span) -> read Figure? {
+  match span {
+    :first_draw => @first_draw
+    :average => @average
+  }
+}
+
+// Whether each share is of a group that holds all of that row's rewards.
+pub spec fn has_sound_shares(entries: [Entry], membership: Groups) -> Bool {
+  every entry in entries {
+    if entry.share_of is some(group) { membership.holds(group, entry.reward) }
+  }
 }
 
 // A chance as it's written, and the true chances that it stands for.
@@ -25,15 +42,19 @@ pub data Interval { low: Fraction, high: Fraction }
 
 pub data TableError { line: Int, message: Text }
 
-const columns: List<Text> = ["reward", "chance", "average", "within"]
+const columns: List<Text> = ["reward", "chance", "average", "within", "of"]
 
-pub fn parse(text: Str) -> List<Entry> {
-  read_rows(text) catch csv.ParseError(e) {
+pub fn parse(text: Str, membership: Groups = Groups.new()) -> List<Entry> {
+  claim if succeeds { has_sound_shares(result, membership) }
+
+  read_rows(text, membership) catch csv.ParseError(e) {
     fail TableError { line: e.line, message: "{e.kind.message()}" }
   }
 }
 
-fn read_rows(text: Str) -> List<Entry> {
+fn read_rows(text: Str, membership: Groups) -> List<Entry> {
+  claim if succeeds { has_sound_shares(result, membership) }
+
   var reader = csv.named_reader(text, ','), entries = List<Entry>()
   reader.rename_columns(name => name.trim().lower_ascii())
 
@@ -41,14 +62,21 @@ fn read_rows(text: Str) -> List<Entry> {
   if not reader.names.has("reward") or not reader.names.all(name => columns.has(name)) {
     fail TableError {
       line: 1,
-      message: "the columns have to be reward, and any of chance, average and within",
+      message: "the columns have to be reward, and any of chance, average, within and of",
     }
   }
 
   while reader.next() {
     entry = entry_at(reader)
-    if entries.any(earlier => earlier.reward == entry.reward) {
-      fail TableError { line: reader.line, message: "{entry.reward.label()} is listed twice" }
+    if entry.share_problem(membership) is some(message) {
+      fail TableError { line: reader.line, message }
+    }
+
+    if entries.any(
+      earlier => earlier.reward == entry.reward and earlier.share_of == entry.share_of
+    ) {
+      kind = if entry.share_of is some(group) { " as a share of {group.label()}" } else { "" }
+      fail TableError { line: reader.line, message: "{entry.reward.label()} is listed twice{kind}" }
     }
 
     entries.push(entry)
@@ -65,6 +93,7 @@ fn entry_at(row: csv.Reader) -> Entry {
     first_draw: figure_in(row, "chance"),
     average: figure_in(row, "average"),
     within: draws_in(row, "within"),
+    share_of: cell(row, "of").map(group => Reward.of_label(group)),
   }
 
   if entry is Entry { first_draw: none, average: none, within: none, .. } {
@@ -72,6 +101,17 @@ fn entry_at(row: csv.Reader) -> Entry {
   }
 
   entry
+}
+
+fn Entry.share_problem(self, membership: Groups) -> Text? {
+  group = try @share_of
+  if not membership.has(group) { return "{group.label()} isn't a group" }
+  if not membership.holds(group, @reward) {
+    part = if membership.has(@reward) { "every reward of " } else { "" }
+    return "{group.label()} doesn't hold {part}{@reward.label()}"
+  }
+
+  if @within is none { none } else { "a row can't have both `of` and `within`" }
 }
 
 // Returns none for an empty cell, as for a column that's left out.

@@ -3,18 +3,17 @@ part proofs/audit
 
 import ./advertised { Entry, Figure, Interval }
 import ./chain { Move }
-import ./fraction { Fraction, at_most, sum_minus }
+import ./fraction { Fraction, at_most, ratio_minus, sum_minus }
 import ./machine { Reward }
 import ./percent
 import ./runs { avoids }
-import ./season { RewardOdds, Season }
-import ./truth
+import ./season { RewardOdds, Season, Span }
+import ./truth { Stakes }
 import ./verdict { Verdict }
 
 // Something that the table says, or leaves out.
 pub type Subject =
-  | first_draw(Reward)
-  | average(Reward)
+  | figure(Span, Reward, share_of: Reward?)
   | within(Reward)
   | listing(Reward)  // that it's in the table, if it can drop
   | unexplored       // that no unexplored path gives something else
@@ -23,8 +22,8 @@ pub data Finding { subject: Subject, verdict: Verdict, detail: Text }
 
 pub fn Finding.text(self) -> Text {
   match @subject {
-    :first_draw(reward) => "{reward.label()}: the first draw {@detail}"
-    :average(reward) => "{reward.label()}: the average {@detail}"
+    :figure(:first_draw, reward, _) => "{reward.label()}: the first draw {@detail}"
+    :figure(:average, reward, _) => "{reward.label()}: the average {@detail}"
     :within(reward) | :listing(reward) => "{reward.label()}: {@detail}"
     :unexplored => @detail
   }
@@ -34,6 +33,8 @@ pub data Comparison { verdict: Verdict, findings: List<Finding> }
 
 // The season has to list each of the table's rewards and groups.
 pub fn compare(found: Season, entries: [Entry]) -> Comparison {
+  proved require advertised.has_sound_shares(entries, found.membership)
+
   // A table agrees only if it's true, is wrong only if it's false, and is left open only if it has
   // to be.
   claim truth.bears_out(result.verdict, entries, found)
@@ -85,22 +86,10 @@ spec fn entry_falls_to(
   found: Season,
 ) -> Bool {
   match subject {
-    :first_draw(reward) => reward == of.reward
-      and entry.first_draw is some(figure)
-      and figure_falls_to(
-        floor,
-        figure.accepts(found.has_floats),
-        of.chances.first_draw,
-        found.unexplored.first_draw,
-      )
-    :average(reward) => reward == of.reward
-      and entry.average is some(figure)
-      and figure_falls_to(
-        floor,
-        figure.accepts(found.has_floats),
-        of.chances.average,
-        found.unexplored.average,
-      )
+    :figure(span, reward, share_of) => reward == of.reward
+      and share_of == entry.share_of
+      and entry.figure(span) is some(figure)
+      and cell_falls_to(floor, figure, span, share_of, of, found)
     :within(reward) => reward == of.reward
       and entry.within is some(within)
       and (of.luck.dry_spell_found >= within
@@ -108,6 +97,21 @@ spec fn entry_falls_to(
           and (of.luck.dry_spell_limit >= within or found.draws < 2 * within)))
     :listing(_) | :unexplored => false
   }
+}
+
+spec fn cell_falls_to(
+  floor: Floor,
+  figure: Figure,
+  span: Span,
+  share_of: Reward?,
+  of: RewardOdds,
+  found: Season,
+) -> Bool {
+  accepts = figure.accepts(found.has_floats)
+  name = share_of
+    else return figure_falls_to(floor, accepts, of.chances.over(span), found.unexplored.over(span))
+  found.odds_of(name) is some(group)
+    and share_falls_to(floor, accepts, truth.stakes(of.prize, group.prize, span, found))
 }
 
 // The true chance is from `explored` to `explored + unexplored`. A figure is wrong if it accepts
@@ -125,9 +129,23 @@ spec fn figure_falls_to(
   }
 }
 
+// The true share is from `own` to `own + unexplored`, out of `group + unexplored`.
+spec fn share_falls_to(floor: Floor, accepts: Interval, stakes: Stakes) -> Bool {
+  most = stakes.own + stakes.unexplored
+  whole = stakes.group + stakes.unexplored
+  whole == 0
+    or if floor is :undecided {
+      ratio_minus(stakes.own, whole, accepts.low) < 0 or ratio_minus(most, whole, accepts.high) > 0
+    } else {
+      ratio_minus(stakes.own, whole, accepts.high) > 0 or ratio_minus(most, whole, accepts.low) < 0
+    }
+}
+
+spec fn reaches(judged: Verdict, floor: Floor) -> Bool { judged == floor or judged is :disagrees }
+
 spec fn says(all: [Finding], subject: Subject, floor: Floor) -> Bool {
   any finding in all {
-    finding.subject == subject and (finding.verdict == floor or finding.verdict is :disagrees)
+    finding.subject == subject and reaches(finding.verdict, floor)
   }
 }
 
@@ -168,6 +186,7 @@ fn findings(found: Season, entries: [Entry]) -> List<Finding> {
 }
 
 fn on_entry(entry: Entry, of: RewardOdds, found: Season) -> List<Finding> {
+  proved require found.is_true_of(of)
   claim every subject: Subject {
     every floor: Floor {
       says(result, subject, floor) == entry_falls_to(floor, subject, entry, of, found)
@@ -176,27 +195,11 @@ fn on_entry(entry: Entry, of: RewardOdds, found: Season) -> List<Finding> {
 
   var all = List<Finding>()
   if entry.first_draw is some(figure) {
-    all.push(
-      on_figure(
-        :first_draw(of.reward),
-        figure,
-        found.has_floats,
-        of.chances.first_draw,
-        found.unexplored.first_draw,
-      )
-    )
+    all.push(on_cell(figure, :first_draw, entry.share_of, of, found))
   }
 
   if entry.average is some(figure) {
-    all.push(
-      on_figure(
-        :average(of.reward),
-        figure,
-        found.has_floats,
-        of.chances.average,
-        found.unexplored.average,
-      )
-    )
+    all.push(on_cell(figure, :average, entry.share_of, of, found))
   }
 
   if entry.within is some(within) { all.push(on_promise(within, of, found.draws)) }
@@ -234,6 +237,32 @@ fn overall(all: [Finding]) -> Verdict {
   all.max_by(finding => Int(finding.verdict))?.verdict else :agrees
 }
 
+fn on_cell(
+  figure: Figure,
+  span: Span,
+  share_of: Reward?,
+  of: RewardOdds,
+  found: Season,
+) -> Finding {
+  proved require found.is_true_of(of)
+  claim result.subject == :figure(span, of.reward, share_of)
+  claim every floor: Floor {
+    reaches(result.verdict, floor) == cell_falls_to(floor, figure, span, share_of, of, found)
+  }
+
+  if share_of is some(name) {
+    return on_share(figure, span, of, found.odds_of(name) else panic("the season lists it"), found)
+  }
+
+  on_figure(
+    :figure(span, of.reward, none),
+    figure,
+    found.has_floats,
+    of.chances.over(span),
+    found.unexplored.over(span),
+  )
+}
+
 fn on_figure(
   subject: Subject,
   figure: Figure,
@@ -252,14 +281,55 @@ fn on_figure(
   proof fraction.sum_compares(possible.high, explored, unexplored, explored)
   proof fraction.sum_compares(possible.high, explored, unexplored, accepts.low)
   proof fraction.sum_compares(possible.high, explored, unexplored, accepts.high)
-  low = percent.format(possible.low, apart_from: figure.chance)
-  high = percent.format(possible.high, apart_from: figure.chance)
-  actual = if low == high { low } else { "between {low} and {high}" }
   Finding {
     subject,
     verdict: verdict.on_chance(accepts, possible),
-    detail: "is advertised as {figure.text}, and is {actual}",
+    detail: "is advertised as {figure.text}, and is {describe(possible, figure)}",
   }
+}
+
+fn on_share(
+  figure: Figure,
+  span: Span,
+  of: RewardOdds,
+  group: RewardOdds,
+  found: Season,
+) -> Finding {
+  proved require found.is_true_of(of), found.is_true_of(group)
+  claim result.subject == :figure(span, of.reward, group.reward)
+  claim every floor: Floor {
+    reaches(result.verdict, floor) == share_falls_to(
+      floor,
+      figure.accepts(found.has_floats),
+      truth.stakes(of.prize, group.prize, span, found),
+    )
+  }
+
+  subject = Subject.figure(span, of.reward, group.reward)
+  name = group.reward.label()
+  shown = "is advertised as {figure.text} of {name}"
+  possible = verdict.possible_shares(
+    of.chances.over(span),
+    group.chances.over(span),
+    found.unexplored.over(span),
+  )
+    else return Finding {
+      subject,
+      verdict: :disagrees,
+      detail: "{shown}, and {name} has no chance",
+    }
+
+  Finding {
+    subject,
+    verdict: verdict.on_chance(figure.accepts(found.has_floats), possible),
+    detail: "{shown}, and is {describe(possible, figure)}",
+  }
+}
+
+fn describe(possible: Interval, figure: Figure) -> Text {
+  low = percent.format(possible.low, apart_from: figure.chance)
+  high = percent.format(possible.high, apart_from: figure.chance)
+  if low == high { low } else { "between {low} and {high}" }
 }
 
 fn on_promise(within: Int, of: RewardOdds, draws: Int) -> Finding {

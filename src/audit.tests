@@ -8,7 +8,7 @@ fn audited(body: Str, rows: Str, draws: season.DrawCount = 6) -> List<Text> {
 }
 
 fn findings_for(body: Str, csv: Str, draws: season.DrawCount, membership: Groups) -> List<Text> {
-  entries = advertised.parse(csv)
+  entries = advertised.parse(csv, membership)
   source = "from random import randint, random\ndef drop(n):\n {body}"
   code = compiler.compile(Python.parse(source), "drop")
   found = season.analyze(
@@ -131,4 +131,49 @@ test "a group's row lists its rewards at any depth, and no others" {
   expect audited_by_tier("weapon,25%,,") == ["disagrees coal: it can drop, but isn't in the table"]
   expect audited_by_tier("sword,12.5%,,\ncoal,75%,,")
     == ["disagrees bow: it can drop, but isn't in the table"]
+}
+
+fn shares_audited(body: Str, rows: Str) -> List<Text> {
+  findings_for(body, "reward,chance,average,of\n{rows}", 3, groups.parse(tiers))
+}
+
+test "each of a name's rows is judged by itself" {
+  rows = "loot,100%,,\nsword,12.5%,,\nsword,1/2,1/2,weapon\nsword,1/2,,loot\nweapon,1/4,1/4,loot"
+  expect shares_audited(weapons, rows) == [
+    "disagrees sword: the first draw is advertised as 1/2 of loot, and is 12.5%",
+    "disagrees weapon: the average is advertised as 1/4 of loot, and is 39.0625%",
+  ]
+}
+
+test "a share's row lists its own rewards, and not those of its `of`" {
+  expect shares_audited(weapons, "weapon,25%,,loot")
+    == ["disagrees coal: it can drop, but isn't in the table"]
+}
+
+test "not even 0% is a true share of a group that has no chance" {
+  expect shares_audited(weapons, "loot,100%,,\ngrail,,0%,relic")
+    == ["disagrees grail: the average is advertised as 0% of relic, and relic has no chance"]
+}
+
+test "a group that only unexplored paths could give leaves any share open" {
+  expect shares_audited(
+    "return ('coal', n) if randint(0, 1) else drop(n)",
+    "coal,100%,,loot\nbow,5%,,weapon",
+  )
+    == [
+      "undecided coal: the first draw is advertised as 100% of loot, and is between 93.75% and 100%",
+      "undecided bow: the first draw is advertised as 5% of weapon, and is between 0% and 100%",
+      "undecided an unexplored path could give a reward that isn't in the table",
+    ]
+}
+
+test "the allowance is on the share, however rare its group is" {
+  // One in a million is a weapon, and the sword's share is off by `slip` times 10^-12 of a half.
+  slip = each(1, 2, 3)
+  one = each("1", "int(1.0)")
+  body = "r = randint({one}, 2 * 10**18)\n "
+    + "return 'sword' if r <= 10**12 + {slip} else 'bow' if r <= 2 * 10**12 else None, n"
+  allowed = if one == "1" { 1 } else { 2 }
+  expect shares_audited(body, "sword,50%,50%,weapon\nbow,~50%,,weapon").size
+    == if slip <= allowed { 0 } else { 2 }
 }

@@ -67,6 +67,11 @@ pub spec fn sum_minus(a: Fraction, b: Fraction, c: Fraction) -> Int {
     - c.numerator.value() * a.denominator.value() * b.denominator.value()
 }
 
+// Has the sign of top / bottom - c, if bottom is above zero.
+pub spec fn ratio_minus(top: Int, bottom: Int, c: Fraction) -> Int {
+  top * c.denominator.value() - c.numerator.value() * bottom
+}
+
 pub spec fn is_within(actual: Fraction, shown: Fraction, margin: Fraction) -> Bool {
   sum_minus(shown, margin, actual) >= 0 and sum_minus(actual, margin, shown) >= 0
 }

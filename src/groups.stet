@@ -20,6 +20,18 @@ pub fn Groups.covers(self, name: Reward, reward: Reward) -> Bool {
   if @by_name.get(name) is some(group) { group.rewards.has(reward) } else { name == reward }
 }
 
+// Whether `group` is one, and has every reward that the name covers.
+pub fn Groups.holds(self, group: Reward, name: Reward) -> Bool {
+  claim result
+    == (@has(group) and every reward: Reward {
+      if @covers(name, reward) { @covers(group, reward) }
+    })
+
+  outer = @by_name.get(group) else return false
+  inner = @by_name.get(name) else return outer.rewards.has(name)
+  outer.rewards.has_all(inner.rewards)
+}
+
 data Row { line: Int, group: Reward, member: Reward }
 
 pub fn parse(text: Str) -> Groups {

@@ -54,9 +54,11 @@ fn read_groups(file: cli.File) -> Groups {
   groups.parse(text) catch e { fail failure_in(file, e.line, e.message) }
 }
 
-fn read_table(file: cli.File) -> List<Entry> {
+fn read_table(file: cli.File, membership: Groups) -> List<Entry> {
+  claim if succeeds { advertised.has_sound_shares(result, membership) }
+
   text = io.read_text(file.path()) catch e { fail unreadable(e) }
-  advertised.parse(text) catch e { fail failure_in(file, e.line, e.message) }
+  advertised.parse(text, membership) catch e { fail failure_in(file, e.line, e.message) }
 }
 
 fn analyze(options: Options, expected: [Reward], membership: Groups) -> Season {
@@ -102,8 +104,20 @@ fn run(options: Options) -> u8 {
       and is_right_exit(result, entries, found)
   }
 
+  // And for the groups that were read, if there are any.
+  claim if succeeds and options.groups is not none {
+    last read_groups returned listed
+      and last analyze returned found
+      and identical(found.membership, listed)
+  }
+
   membership = if options.groups is some(file) { read_groups(file) } else { Groups.new() }
-  entries = if options.advertised is some(file) { read_table(file) } else { List<Entry>() }
+  entries = if options.advertised is some(file) {
+    read_table(file, membership)
+  } else {
+    List<Entry>()
+  }
+
   found = analyze(options, entries.map(entry => entry.reward), membership)
   print(report.odds(found, if options.exact { :fractions } else { :percentages }))
   if options.advertised is none { return 0 }

@@ -60,6 +60,20 @@ pub type Season {
 
 pub data Chances { first_draw: Fraction, average: Fraction }
 
+// The draws that a chance is taken over.
+pub type Span = first_draw | average
+
+pub fn Chances.over(self, span: Span) -> Fraction {
+  match span {
+    :first_draw => @first_draw
+    :average => @average
+  }
+}
+
+pub spec fn Season.draws_in(self, span: Span) -> Int {
+  if span is :first_draw { 1 } else { @draws }
+}
+
 // The figures of a reward, or of a group that's taken as one.
 pub data RewardOdds { reward: Reward, chances: Chances, luck: Luck, prize: Prize }
 

@@ -2,10 +2,10 @@
 // a season's paths and their chances, and not of the figures that were worked out from them.
 import ./advertised { Entry, Figure, Interval }
 import ./chain { Move, Prize }
-import ./fraction { Fraction, at_most, sum_minus }
+import ./fraction { Fraction, at_most, is_ratio, sum_minus }
 import ./machine { Reward }
 import ./runs { avoids, dry_spell, is_explored }
-import ./season { Season }
+import ./season { Season, Span }
 import ./verdict { Verdict, holds }
 import ./weights
 
@@ -71,8 +71,8 @@ pub spec fn is_true_row(entry: Entry, prize: Prize, found: Season) -> Bool {
   }
 
   keeps_promise
-    and is_true_figure(entry.first_draw, 1, prize, found)
-    and is_true_figure(entry.average, found.draws, prize, found)
+    and is_true_cell(entry, :first_draw, prize, found)
+    and is_true_cell(entry, :average, prize, found)
 }
 
 pub spec fn is_false_row(entry: Entry, prize: Prize, found: Season) -> Bool {
@@ -81,26 +81,41 @@ pub spec fn is_false_row(entry: Entry, prize: Prize, found: Season) -> Bool {
   }
 
   breaks_promise
-    or is_false_figure(entry.first_draw, 1, prize, found)
-    or is_false_figure(entry.average, found.draws, prize, found)
+    or is_false_cell(entry, :first_draw, prize, found)
+    or is_false_cell(entry, :average, prize, found)
 }
 
-// The figure is about the chance per draw over the first `count` draws.
-pub spec fn is_true_figure(cell: Figure?, count: Int, prize: Prize, found: Season) -> Bool {
-  figure = cell else return true
-  any chance: Fraction {
-    weights.is_average(chance, found.transitions, count, prize)
-      and holds(figure.accepts(found.has_floats), chance)
+pub spec fn is_true_cell(entry: Entry, span: Span, prize: Prize, found: Season) -> Bool {
+  figure = entry.figure(span) else return true
+  accepts = figure.accepts(found.has_floats)
+  name = entry.share_of else return is_true_figure(accepts, found.draws_in(span), prize, found)
+  any group: Prize {
+    found.is_prize_for(group, name) and accepts_share(accepts, stakes(prize, group, span, found))
   }
 }
 
-pub spec fn is_false_figure(cell: Figure?, count: Int, prize: Prize, found: Season) -> Bool {
-  figure = cell else return false
+pub spec fn is_false_cell(entry: Entry, span: Span, prize: Prize, found: Season) -> Bool {
+  figure = entry.figure(span) else return false
+  accepts = figure.accepts(found.has_floats)
+  name = entry.share_of else return is_false_figure(accepts, found.draws_in(span), prize, found)
+  any group: Prize {
+    found.is_prize_for(group, name) and accepts_no_share(accepts, stakes(prize, group, span, found))
+  }
+}
+
+// The figure is about the chance per draw over the first `count` draws.
+pub spec fn is_true_figure(accepts: Interval, count: Int, prize: Prize, found: Season) -> Bool {
+  any chance: Fraction {
+    weights.is_average(chance, found.transitions, count, prize) and holds(accepts, chance)
+  }
+}
+
+pub spec fn is_false_figure(accepts: Interval, count: Int, prize: Prize, found: Season) -> Bool {
   any explored: Fraction {
     any unexplored: Fraction {
       weights.is_average(explored, found.transitions, count, prize)
         and weights.is_average(unexplored, found.transitions, count, :only(chain.unexplored))
-        and accepts_none(figure.accepts(found.has_floats), explored, unexplored)
+        and accepts_none(accepts, explored, unexplored)
     }
   }
 }
@@ -110,6 +125,47 @@ pub spec fn accepts_none(accepts: Interval, explored: Fraction, unexplored: Frac
   every chance: Fraction {
     if at_most(explored, chance) and sum_minus(explored, unexplored, chance) >= 0 {
       not holds(accepts, chance)
+    }
+  }
+}
+
+// The chances that a share depends on, all out of the same whole.
+pub spec data Stakes { own: Int, group: Int, unexplored: Int }
+
+pub spec fn stakes(prize: Prize, group: Prize, span: Span, found: Season) -> Stakes {
+  count = found.draws_in(span)
+  Stakes {
+    own: weights.of_prize(found.transitions, count, prize),
+    group: weights.of_prize(found.transitions, count, group),
+    unexplored: weights.of_prize(found.transitions, count, :only(chain.unexplored)),
+  }
+}
+
+// A group that has no chance has no shares, so no figure is true of it.
+pub spec fn accepts_share(accepts: Interval, of: Stakes) -> Bool {
+  any share: Fraction { is_ratio(share, of.own, of.group) and holds(accepts, share) }
+}
+
+// What the unexplored paths might give. With every chance multiplied by `scale`, they add `own` to
+// the row's rewards and `others` to the rest of the group. What's left falls outside the group.
+pub spec data Split { scale: Int, own: Int, others: Int }
+
+pub spec fn is_share_after(share: Fraction, split: Split, of: Stakes) -> Bool {
+  split.scale > 0
+    and split.own >= 0
+    and split.others >= 0
+    and split.own + split.others <= of.unexplored * split.scale
+    and is_ratio(
+      share,
+      of.own * split.scale + split.own,
+      of.group * split.scale + split.own + split.others,
+    )
+}
+
+pub spec fn accepts_no_share(accepts: Interval, of: Stakes) -> Bool {
+  every split: Split {
+    every share: Fraction {
+      if is_share_after(share, split, of) { not holds(accepts, share) }
     }
   }
 }

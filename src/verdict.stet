@@ -38,6 +38,14 @@ pub fn on_chance(accepts: Interval, possible: Interval) -> Verdict {
   if overlaps { :undecided } else { :disagrees }
 }
 
+// Returns the shares that `own` can be of `group`, from when the unexplored paths all give
+// something else in the group to when they all give `own`. Returns none if the group can have no
+// chance.
+pub fn possible_shares(own: Fraction, group: Fraction, unexplored: Fraction) -> Interval? {
+  scale = try group.add(unexplored).reciprocal()
+  Interval { low: own.mul(scale), high: own.add(unexplored).mul(scale) }
+}
+
 // Returns the shortest run that can confirm a promise. A table can make this too large for an Int.
 pub fn draws_to_confirm(within: Int) -> i128 { 2 * i128(within) }
 

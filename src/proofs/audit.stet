@@ -6,8 +6,8 @@ spec fn has_subject_at(floor: Floor, found: Season, entries: [Entry]) -> Bool {
 }
 
 spec fn row_falls_to(floor: Floor, entry: Entry, of: RewardOdds, found: Season) -> Bool {
-  entry_falls_to(floor, :first_draw(of.reward), entry, of, found)
-    or entry_falls_to(floor, :average(of.reward), entry, of, found)
+  entry_falls_to(floor, :figure(:first_draw, of.reward, entry.share_of), entry, of, found)
+    or entry_falls_to(floor, :figure(:average, of.reward, entry.share_of), entry, of, found)
     or entry_falls_to(floor, :within(of.reward), entry, of, found)
 }
 
