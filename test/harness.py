@@ -65,7 +65,7 @@ def run_program(source, *arguments):
     return subprocess.run(command, capture_output=True, text=True)
 
 
-def rows_of(ran):
-    """Returns the cells of the report's table, by reward."""
-    lines = ran.stdout.partition("\n\n")[2].partition("\n\n")[0].splitlines()[1:]
+def rows_of(ran, table=0):
+    """Returns the cells of the report's first table by reward, or of its second by group."""
+    lines = "".join(ran.stdout.split("\n\n")[1 + table : 2 + table]).splitlines()[1:]
     return {row[0]: row[1:] for row in (re.split("  +", line) for line in lines)}
