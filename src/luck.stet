@@ -141,7 +141,7 @@ fn links_for(draws: Chain, prize: Prize) -> List<Link> {
   links
 }
 
-// Only neighbors are merged, so this does best on a row that's sorted by its next states.
+// Only near neighbors are merged, so this does best on a row that's sorted by its next states.
 fn links_from(state: Size, row: [Move], prize: Prize) -> List<Link> {
   claim covers_row(result, state, row, prize)
   claim every link in result {
@@ -151,18 +151,23 @@ fn links_from(state: Size, row: [Move], prize: Prize) -> List<Link> {
   var links = List<Link>()
   for move in row {
     kind = kind_of(move.outcome, prize)
-    last = links.size - 1
-    if last >= 0
-        and links[last].from == state
-        and links[last].to == move.next
-        and links[last].kind == kind {
-      links[last].weight = links[last].weight.add(move.weight)
+    if recent_link(links, move.next, kind) is some(at) {
+      links[at].weight = links[at].weight.add(move.weight)
     } else {
       links.push(Link { from: state, to: move.next, kind, weight: move.weight })
     }
   }
 
   links
+}
+
+// A group's hits and misses come in any order, so this looks back over one link of each kind.
+fn recent_link(links: [Link], to: Size, kind: Kind) -> Size? {
+  for at in reverse max(links.size - Kind.all.size, 0)..links.size {
+    if links[at].to == to and links[at].kind == kind { return at }
+  }
+
+  none
 }
 
 fn kind_of(outcome: Size, prize: Prize) -> Kind {

@@ -58,3 +58,9 @@ test "however unlikely a miss is, it spoils a guarantee" {
   luck = of_prize(Chain.of([branches], 3) else panic("they add up"), :only(gem), 5)
   expect luck.guaranteed_by is none and luck.dry_spell_limit == 5
 }
+
+test "a group's moves make no more links than a reward's, however they're mixed" {
+  row = List.filled_by(100, at => Move { outcome: at % 3, next: at / 50, weight: Nat.from_u64(1) })
+  links = links_from(0, row, :any_of([false, true, false]))
+  expect links.map(link => "{link.weight}") == ["17", "17", "16", "17", "17", "16"]
+}

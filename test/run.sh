@@ -38,6 +38,27 @@ expect_exit 0 "$PROGRAM" pool.py
 expect_line out '^999 +0.0994% .* 100  no$'
 expect_line out '^\(unexplored\) +0% +0%$'
 
+# The same, with many groups that each hold a scattered half of them, and a deep nest of others.
+awk 'BEGIN {
+  print "group,member"
+  for (group = 0; group < 300; group++) for (item = group % 2; item < 1000; item += 2) print "g" group "," item
+}' > halves.csv
+printf 'reward,chance,of\ng0,49.7%%,\ng1,49.7%%,\ngem,0.6%%,\n2,1/500,g298\n' > shares.csv
+expect_exit 0 timeout 30 "$PROGRAM" pool.py shares.csv --groups halves.csv
+expect_line out '^g299 +49.7% .* 100  no$'
+
+awk 'BEGIN {
+  print "group,member"
+  for (depth = 0; depth < 20000; depth++) print "g" depth ",g" depth + 1 "\ng" depth ",g" depth + 2
+  print "g20000,gem\ng20001,gem"
+}' > nest.csv
+echo 'def drop(): return "gem"' > gem.py
+expect_exit 0 timeout 30 "$PROGRAM" gem.py --groups nest.csv
+expect_line out '^g0 +100% .* by draw 1$'
+echo 'g20001,g0' >> nest.csv
+expect_exit 2 timeout 30 "$PROGRAM" gem.py --groups nest.csv
+expect_line err '^odds: nest.csv:40004: g20001 contains itself$'
+
 # A bag with an entry for each hundredth of a percent.
 cat > bag.py <<'END'
 import random
