@@ -4,6 +4,7 @@ part proofs/audit
 import ./advertised { Entry, Figure, Interval }
 import ./chain { Move }
 import ./fraction { Fraction, at_most, ratio_minus, sum_minus }
+import ./groups { Groups }
 import ./machine { Reward }
 import ./percent
 import ./runs { avoids }
@@ -217,17 +218,35 @@ fn unlisted(found: Season, entries: [Entry]) -> List<Finding> {
     if is_unlisted(of, entries, found) { says(result, :listing(of.reward), :disagrees) }
   }
 
+  listed = listed_rewards(entries, found.membership)
   found.rewards
     .filter(
       of => of.reward is :named(_)
         and not of.chances.average.is_zero()
-        and not entries.any(entry => found.membership.covers(entry.reward, of.reward))
+        and not listed.has(of.reward)
     )
     .map(of => Finding {
       subject: :listing(of.reward),
       verdict: :disagrees,
       detail: "it can drop, but isn't in the table",
     })
+}
+
+fn listed_rewards(entries: [Entry], membership: Groups) -> Set<Reward> {
+  claim every reward: Reward {
+    result.has(reward) == any entry in entries { membership.covers(entry.reward, reward) }
+  }
+
+  var listed = Set<Reward>()
+  for entry in entries {
+    if membership.by_name.get(entry.reward) is some(group) {
+      listed.add_all(group.rewards)
+    } else {
+      listed.add(entry.reward)
+    }
+  }
+
+  listed
 }
 
 fn overall(all: [Finding]) -> Verdict {

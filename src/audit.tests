@@ -1,6 +1,5 @@
 import ./compiler
 import ./draw { Limits }
-import ./groups { Groups }
 import ./syntax { Python }
 
 fn audited(body: Str, rows: Str, draws: season.DrawCount = 6) -> List<Text> {
