@@ -25,9 +25,11 @@ pub fn Entry.figure(self, span: Span) -> read Figure? {
 
 // Whether each share is of a group that holds all of that row's rewards.
 pub spec fn has_sound_shares(entries: [Entry], membership: Groups) -> Bool {
-  every entry in entries {
-    if entry.share_of is some(group) { membership.holds(group, entry.reward) }
-  }
+  every entry in entries { entry.has_sound_share(membership) }
+}
+
+pub spec fn Entry.has_sound_share(self, membership: Groups) -> Bool {
+  if @share_of is some(group) { membership.holds(group, @reward) } else { true }
 }
 
 // A chance as it's written, and the true chances that it stands for.

@@ -3,7 +3,7 @@ part proofs/audit
 
 import ./advertised { Entry, Figure, Interval }
 import ./chain { Move }
-import ./fraction { Fraction, at_most, ratio_minus, sum_minus }
+import ./fraction { Fraction, at_most, is_ratio, ratio_minus, sum_minus }
 import ./groups { Groups }
 import ./machine { Reward }
 import ./percent
@@ -133,12 +133,12 @@ spec fn figure_falls_to(
 // The true share is from `own` to `own + unexplored`, out of `group + unexplored`.
 spec fn share_falls_to(floor: Floor, accepts: Interval, stakes: Stakes) -> Bool {
   most = stakes.own + stakes.unexplored
-  whole = stakes.group + stakes.unexplored
-  whole == 0
+  total = stakes.group + stakes.unexplored
+  total == 0
     or if floor is :undecided {
-      ratio_minus(stakes.own, whole, accepts.low) < 0 or ratio_minus(most, whole, accepts.high) > 0
+      ratio_minus(stakes.own, total, accepts.low) < 0 or ratio_minus(most, total, accepts.high) > 0
     } else {
-      ratio_minus(stakes.own, whole, accepts.high) > 0 or ratio_minus(most, whole, accepts.low) < 0
+      ratio_minus(stakes.own, total, accepts.high) > 0 or ratio_minus(most, total, accepts.low) < 0
     }
 }
 
@@ -327,20 +327,24 @@ fn on_share(
   subject = Subject.figure(span, of.reward, group.reward)
   name = group.reward.label()
   shown = "is advertised as {figure.text} of {name}"
-  possible = verdict.possible_shares(
+  shares = verdict.possible_shares(
     of.chances.over(span),
     group.chances.over(span),
     found.unexplored.over(span),
   )
-    else return Finding {
-      subject,
-      verdict: :disagrees,
-      detail: "{shown}, and {name} has no chance",
-    }
+  spec stakes = truth.stakes(of.prize, group.prize, span, found)
+  prove verdict.are_shares_of(shares, stakes)
+  possible = shares else return Finding {
+    subject,
+    verdict: :disagrees,
+    detail: "{shown}, and {name} has no chance",
+  }
 
+  accepts = figure.accepts(found.has_floats)
+  proof range_is_judged(accepts, possible, stakes)
   Finding {
     subject,
-    verdict: verdict.on_chance(figure.accepts(found.has_floats), possible),
+    verdict: verdict.on_chance(accepts, possible),
     detail: "{shown}, and is {describe(possible, figure)}",
   }
 }

@@ -119,6 +119,21 @@ pub fn Fraction.mul(self, other: Fraction) -> Fraction {
   }
 }
 
+// Returns none if `other` is zero.
+pub fn Fraction.checked_div(self, other: Fraction) -> Fraction? {
+  claim if result is some(quotient) {
+    is_ratio(
+      quotient,
+      @numerator.value() * other.denominator.value(),
+      @denominator.value() * other.numerator.value(),
+    )
+  } else {
+    other.is_zero()
+  }
+
+  @mul(try other.reciprocal())
+}
+
 // Returns none if the difference is negative.
 pub fn Fraction.checked_sub(self, other: Fraction) -> Fraction? {
   claim if result is some(rest) { is_sum(self, rest, other) } else { not at_most(other, self) }

@@ -150,6 +150,8 @@ fn links_from(state: Size, row: [Move], prize: Prize) -> List<Link> {
 
   var links = List<Link>()
   for move in row {
+    invariant every link in links { link.from == state }
+
     kind = kind_of(move.outcome, prize)
     if recent_link(links, move.next, kind) is some(at) {
       links[at].weight = links[at].weight.add(move.weight)
@@ -163,6 +165,10 @@ fn links_from(state: Size, row: [Move], prize: Prize) -> List<Link> {
 
 // A group's hits and misses come in any order, so this looks back over one link of each kind.
 fn recent_link(links: [Link], to: Size, kind: Kind) -> Size? {
+  claim if result is some(at) {
+    at < links.size and links[at].to == to and links[at].kind == kind
+  }
+
   for at in reverse max(links.size - Kind.all.size, 0)..links.size {
     if links[at].to == to and links[at].kind == kind { return at }
   }

@@ -96,6 +96,7 @@ pub spec fn Season.can_take(self, path: [Move]) -> Bool {
 // Looks up a reward or a group.
 pub fn Season.odds_of(self, name: Reward) -> read RewardOdds? {
   claim if result is some(of) { of.reward == name and @is_true_of(of) }
+  claim if @membership.has(name) { result is not none }
 
   listed = if @membership.has(name) { @groups } else { @rewards }
   listed.first_where(of => of.reward == name)
@@ -172,16 +173,6 @@ fn summarize(
     prize: :only(entry.value),
   })
 
-  grouped = membership.by_name.keys().map(name => {
-    prize = survey.outcomes.prize_for(name, membership)
-    RewardOdds {
-      reward: name,
-      chances: Chances { first_draw: first.chance_of(prize), average: average.chance_of(prize) },
-      luck: luck.of_prize(transitions, prize, draws),
-      prize,
-    }
-  })
-
   unexplored = Chances {
     first_draw: first.chance(chain.unexplored),
     average: average.chance(chain.unexplored),
@@ -205,7 +196,7 @@ fn summarize(
     draws,
     rewards,
     unexplored,
-    groups: rarest_groups_first(grouped),
+    groups: odds_of_groups(membership, survey.outcomes, transitions, draws, first, average),
     membership,
     gaps: survey.gaps,
     can_loop: survey.can_loop,
@@ -227,7 +218,39 @@ fn rarest_first(numbered: Outcomes, average: Odds) -> List<MapEntry<Reward, Size
   listed
 }
 
-fn rarest_groups_first(take listed: List<RewardOdds>) -> List<RewardOdds> {
+// Returns the rarest first.
+fn odds_of_groups(
+  membership: Groups,
+  numbered: Outcomes,
+  transitions: Chain,
+  draws: DrawCount,
+  first: Odds,
+  average: Odds,
+) -> List<RewardOdds> {
+  proved require odds.is_average(first, transitions, 1),
+    odds.is_average(average, transitions, draws)
+  claim every name, _ in membership.by_name {
+    any of in result { of.reward == name }
+  }
+
+  claim every of in result {
+    membership.has(of.reward)
+      and numbered.is_prize_for(of.prize, of.reward, membership)
+      and of.describes(transitions, draws)
+  }
+
+  var listed = membership.by_name.keys().map(name => {
+    prize = numbered.prize_for(name, membership)
+    proof odds.share_is_weight(first, transitions, 1, prize)
+    proof odds.share_is_weight(average, transitions, draws, prize)
+    RewardOdds {
+      reward: name,
+      chances: Chances { first_draw: first.chance_of(prize), average: average.chance_of(prize) },
+      luck: luck.of_prize(transitions, prize, draws),
+      prize,
+    }
+  })
+
   listed.sort_by(of => of.reward.label())
   listed.sort_with((a, b) => not b.chances.average.is_at_most(a.chances.average))
   listed

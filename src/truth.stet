@@ -2,7 +2,7 @@
 // a season's paths and their chances, and not of the figures that were worked out from them.
 import ./advertised { Entry, Figure, Interval }
 import ./chain { Move, Prize }
-import ./fraction { Fraction, at_most, is_ratio, sum_minus }
+import ./fraction { Fraction, at_most, is_ratio, ratio_minus, sum_minus }
 import ./machine { Reward }
 import ./runs { avoids, dry_spell, is_explored }
 import ./season { Season, Span }
@@ -129,8 +129,8 @@ pub spec fn accepts_none(accepts: Interval, explored: Fraction, unexplored: Frac
   }
 }
 
-// The chances that a share depends on, all out of the same whole.
-pub spec data Stakes { own: Int, group: Int, unexplored: Int }
+// The chances that a share depends on, each out of `whole`.
+pub spec data Stakes { own: Int, group: Int, unexplored: Int, whole: Int }
 
 pub spec fn stakes(prize: Prize, group: Prize, span: Span, found: Season) -> Stakes {
   count = found.draws_in(span)
@@ -138,12 +138,15 @@ pub spec fn stakes(prize: Prize, group: Prize, span: Span, found: Season) -> Sta
     own: weights.of_prize(found.transitions, count, prize),
     group: weights.of_prize(found.transitions, count, group),
     unexplored: weights.of_prize(found.transitions, count, :only(chain.unexplored)),
+    whole: count * found.transitions.whole.value().power(count),
   }
 }
 
 // A group that has no chance has no shares, so no figure is true of it.
 pub spec fn accepts_share(accepts: Interval, of: Stakes) -> Bool {
-  any share: Fraction { is_ratio(share, of.own, of.group) and holds(accepts, share) }
+  of.group > 0
+    and ratio_minus(of.own, of.group, accepts.low) >= 0
+    and ratio_minus(of.own, of.group, accepts.high) <= 0
 }
 
 // What the unexplored paths might give. With every chance multiplied by `scale`, they add `own` to

@@ -1,7 +1,8 @@
 // Decides whether one advertised figure is true.
 import ./advertised { Interval }
-import ./fraction { Fraction, at_most }
+import ./fraction { Fraction, at_most, is_ratio }
 import ./luck { Luck }
+import ./truth { Stakes }
 
 // From best to worst.
 pub type Verdict = agrees | undecided | disagrees
@@ -42,8 +43,55 @@ pub fn on_chance(accepts: Interval, possible: Interval) -> Verdict {
 // something else in the group to when they all give `own`. Returns none if the group can have no
 // chance.
 pub fn possible_shares(own: Fraction, group: Fraction, unexplored: Fraction) -> Interval? {
-  scale = try group.add(unexplored).reciprocal()
-  Interval { low: own.mul(scale), high: own.add(unexplored).mul(scale) }
+  claim every of: Stakes {
+    if is_ratio(own, of.own, of.whole)
+        and is_ratio(group, of.group, of.whole)
+        and is_ratio(unexplored, of.unexplored, of.whole) {
+      are_shares_of(result, of)
+    }
+  }
+
+  most = own.add(unexplored)
+  total = group.add(unexplored)
+  low = own.checked_div(total)
+  high = most.checked_div(total)
+  prove every of: Stakes {
+    if is_ratio(own, of.own, of.whole)
+        and is_ratio(group, of.group, of.whole)
+        and is_ratio(unexplored, of.unexplored, of.whole) {
+      (low is none) == (of.group + of.unexplored == 0)
+        and (high is none) == (low is none)
+        and (if low is some(share) { is_ratio(share, of.own, of.group + of.unexplored) })
+        and (if high is some(share) {
+          is_ratio(share, of.own + of.unexplored, of.group + of.unexplored)
+        })
+    }
+  } by {
+    fraction.shares_add(own, unexplored, most, of.own, of.unexplored, of.whole)
+    fraction.shares_add(group, unexplored, total, of.group, of.unexplored, of.whole)
+    if low is some(share) {
+      fraction.shares_divide(own, total, share, of.own, of.group + of.unexplored, of.whole)
+    }
+
+    if high is some(share) {
+      fraction.shares_divide(
+        most,
+        total,
+        share,
+        of.own + of.unexplored,
+        of.group + of.unexplored,
+        of.whole,
+      )
+    }
+  }
+
+  Interval { low: try low, high: try high }
+}
+
+pub spec fn are_shares_of(possible: Interval?, of: Stakes) -> Bool {
+  total = of.group + of.unexplored
+  shares = possible else return total == 0
+  is_ratio(shares.low, of.own, total) and is_ratio(shares.high, of.own + of.unexplored, total)
 }
 
 // Returns the shortest run that can confirm a promise. A table can make this too large for an Int.

@@ -55,6 +55,11 @@ pub spec fn over_run(draws: Chain, count: Int, outcome: Int) -> Int {
 // The same for a prize. A draw has just one outcome, so their chances add up.
 pub spec fn of_prize(draws: Chain, count: Int, prize: Prize) -> Int {
   claim result >= 0
+  claim if prize is :only(outcome) and outcome < draws.outcome_count {
+    result == over_run(draws, count, outcome)
+  } by {
+    one_outcome_is_added(draws, count, prize, draws.outcome_count)
+  }
 
   range_list(0, draws.outcome_count)
     .sum(outcome => if prize.has(outcome) { over_run(draws, count, outcome) } else { 0 })
@@ -86,4 +91,13 @@ pub proof fn first_is_within_run(draws: Chain, count: Int, outcome: Int) {
   claim over_run(draws, 1, outcome) == 0
 
   if count > 1 { first_is_within_run(draws, count - 1, outcome) }
+}
+
+// A prize has no more chance than one that has all its outcomes.
+pub proof fn part_is_within_whole(draws: Chain, count: Int, part: Prize, whole: Prize) {
+  require every outcome in 0..draws.outcome_count {
+    if part.has(outcome) { whole.has(outcome) }
+  }
+
+  claim of_prize(draws, count, part) <= of_prize(draws, count, whole)
 }

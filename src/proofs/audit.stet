@@ -53,8 +53,95 @@ proof fn wrong_figure_is_false(accepts: Interval, explored: Fraction, unexplored
   }
 }
 
+proof fn range_is_judged(accepts: Interval, possible: Interval, stakes: Stakes) {
+  require verdict.are_shares_of(possible, stakes), stakes.unexplored >= 0
+  claim at_most(possible.low, possible.high)
+  claim share_falls_to(:undecided, accepts, stakes)
+    == not (at_most(accepts.low, possible.low) and at_most(possible.high, accepts.high))
+  claim share_falls_to(:disagrees, accepts, stakes)
+    == not (at_most(accepts.low, possible.high) and at_most(possible.low, accepts.high))
+
+  most = stakes.own + stakes.unexplored
+  total = stakes.group + stakes.unexplored
+  fraction.ratio_compares(possible.low, stakes.own, total, accepts.low)
+  fraction.ratio_compares(possible.low, stakes.own, total, accepts.high)
+  fraction.ratio_compares(possible.low, stakes.own, total, possible.high)
+  fraction.ratio_compares(possible.high, most, total, accepts.low)
+  fraction.ratio_compares(possible.high, most, total, accepts.high)
+}
+
+// However the unexplored paths are split, the share stays between the two ends of its range.
+proof fn share_is_in_range(share: Fraction, split: truth.Split, stakes: Stakes) {
+  require truth.is_share_after(share, split, stakes), 0 <= stakes.own <= stakes.group
+  claim stakes.group + stakes.unexplored > 0
+  claim ratio_minus(stakes.own, stakes.group + stakes.unexplored, share) <= 0
+  claim ratio_minus(stakes.own + stakes.unexplored, stakes.group + stakes.unexplored, share) >= 0
+
+  most = stakes.own + stakes.unexplored
+  total = stakes.group + stakes.unexplored
+  top = stakes.own * split.scale + split.own
+  bottom = stakes.group * split.scale + split.own + split.others
+  outside = stakes.unexplored * split.scale - split.own - split.others
+  prove stakes.unexplored >= 0 and total > 0
+  prove top * total - stakes.own * bottom == split.own * total + stakes.own * outside
+  prove most * bottom - top * total == split.others * total + (stakes.group - stakes.own) * outside
+  fraction.ratios_compare(share, top, bottom, stakes.own, total)
+  fraction.ratios_compare(share, top, bottom, most, total)
+}
+
+proof fn wrong_share_is_false(accepts: Interval, stakes: Stakes) {
+  require share_falls_to(:disagrees, accepts, stakes), 0 <= stakes.own <= stakes.group
+  claim truth.accepts_no_share(accepts, stakes)
+
+  total = stakes.group + stakes.unexplored
+  prove every split: truth.Split {
+    every share: Fraction {
+      if truth.is_share_after(share, split, stakes) { not verdict.holds(accepts, share) }
+    }
+  } by {
+    share_is_in_range(share, split, stakes)
+    fraction.ratio_is_between(stakes.own, total, share, accepts.high)
+    fraction.ratio_is_between(stakes.own + stakes.unexplored, total, accepts.low, share)
+  }
+}
+
+spec fn span_falls_to(
+  floor: Floor,
+  entry: Entry,
+  span: Span,
+  of: RewardOdds,
+  found: Season,
+) -> Bool {
+  entry.figure(span) is some(figure)
+    and cell_falls_to(floor, figure, span, entry.share_of, of, found)
+}
+
+proof fn explored_cell_is_settled(entry: Entry, span: Span, of: RewardOdds, found: Season) {
+  require found.is_true_of(of),
+    found.unexplored.average.is_zero(),
+    entry.has_sound_share(found.membership)
+  claim span_falls_to(:undecided, entry, span, of, found)
+    == span_falls_to(:disagrees, entry, span, of, found)
+  claim span_falls_to(:undecided, entry, span, of, found)
+    or truth.is_true_cell(entry, span, of.prize, found)
+
+  season.zero_means_never(found.unexplored, chain.unexplored, found)
+  if entry.figure(span) is some(figure) {
+    accepts = figure.accepts(found.has_floats)
+    if entry.share_of is some(name) and found.odds_of(name) is some(group) {
+      stakes = truth.stakes(of.prize, group.prize, span, found)
+      prove stakes.unexplored == 0
+      prove share_falls_to(:undecided, accepts, stakes) or truth.accepts_share(accepts, stakes)
+    } else {
+      confirmed_figure_is_true(accepts, of.chances.over(span), found.unexplored.over(span))
+    }
+  }
+}
+
 proof fn explored_row_is_settled(entry: Entry, of: RewardOdds, found: Season) {
-  require found.is_true_of(of), found.unexplored.average.is_zero()
+  require found.is_true_of(of),
+    found.unexplored.average.is_zero(),
+    entry.has_sound_share(found.membership)
   claim if not row_falls_to(:undecided, entry, of, found) {
     truth.is_true_row(entry, of.prize, found)
   }
@@ -66,58 +153,38 @@ proof fn explored_row_is_settled(entry: Entry, of: RewardOdds, found: Season) {
 
   season.zero_means_never(found.unexplored, chain.unexplored, found)
   prove of.luck.dry_spell_limit <= of.luck.dry_spell_found
-  if entry.first_draw is some(figure) {
-    confirmed_figure_is_true(
-      figure.accepts(found.has_floats),
-      of.chances.first_draw,
-      found.unexplored.first_draw,
-    )
+  explored_cell_is_settled(entry, :first_draw, of, found)
+  explored_cell_is_settled(entry, :average, of, found)
+}
+
+proof fn wrong_cell_is_false(entry: Entry, span: Span, of: RewardOdds, found: Season) {
+  require found.is_true_of(of), entry.has_sound_share(found.membership), of.reward == entry.reward
+  claim if span_falls_to(:disagrees, entry, span, of, found) {
+    truth.is_false_cell(entry, span, of.prize, found)
   }
 
-  if entry.average is some(figure) {
-    confirmed_figure_is_true(
-      figure.accepts(found.has_floats),
-      of.chances.average,
-      found.unexplored.average,
-    )
+  if span_falls_to(:disagrees, entry, span, of, found) and entry.figure(span) is some(figure) {
+    accepts = figure.accepts(found.has_floats)
+    if entry.share_of is some(name) and found.odds_of(name) is some(group) {
+      season.held_prize_is_within(of, group, span, found)
+      wrong_share_is_false(accepts, truth.stakes(of.prize, group.prize, span, found))
+    } else {
+      wrong_figure_is_false(accepts, of.chances.over(span), found.unexplored.over(span))
+    }
   }
 }
 
 proof fn wrong_row_is_false(entry: Entry, of: RewardOdds, found: Season) {
-  require found.is_true_of(of), row_falls_to(:disagrees, entry, of, found)
+  require found.is_true_of(of), entry.has_sound_share(found.membership), of.reward == entry.reward
+  require row_falls_to(:disagrees, entry, of, found)
   claim truth.is_false_row(entry, of.prize, found)
 
-  if entry.first_draw is some(figure)
-      and figure_falls_to(
-        :disagrees,
-        figure.accepts(found.has_floats),
-        of.chances.first_draw,
-        found.unexplored.first_draw,
-      ) {
-    wrong_figure_is_false(
-      figure.accepts(found.has_floats),
-      of.chances.first_draw,
-      found.unexplored.first_draw,
-    )
-  }
-
-  // A wrong average is false for the same reason as a wrong first draw.
-  if entry.average is some(figure)
-      and figure_falls_to(
-        :disagrees,
-        figure.accepts(found.has_floats),
-        of.chances.average,
-        found.unexplored.average,
-      ) {
-    wrong_figure_is_false(
-      figure.accepts(found.has_floats),
-      of.chances.average,
-      found.unexplored.average,
-    )
-  }
+  wrong_cell_is_false(entry, :first_draw, of, found)
+  wrong_cell_is_false(entry, :average, of, found)
 }
 
 proof fn confirmed_table_is_true(found: Season, entries: [Entry]) {
+  require advertised.has_sound_shares(entries, found.membership)
   require not table_falls_to(:undecided, found, entries)
   require every entry in entries { found.odds_of(entry.reward) is not none }
   claim truth.is_true(entries, found)
@@ -144,6 +211,7 @@ proof fn confirmed_table_is_true(found: Season, entries: [Entry]) {
 }
 
 proof fn wrong_table_is_false(found: Season, entries: [Entry]) {
+  require advertised.has_sound_shares(entries, found.membership)
   require table_falls_to(:disagrees, found, entries)
   claim truth.is_false(entries, found)
 
@@ -165,6 +233,7 @@ proof fn wrong_table_is_false(found: Season, entries: [Entry]) {
 }
 
 proof fn explored_table_is_settled(found: Season, entries: [Entry]) {
+  require advertised.has_sound_shares(entries, found.membership)
   require truth.can_be_settled(entries, found), table_falls_to(:undecided, found, entries)
   claim table_falls_to(:disagrees, found, entries)
 
@@ -179,6 +248,7 @@ proof fn explored_table_is_settled(found: Season, entries: [Entry]) {
 }
 
 proof fn verdict_is_true(judged: Verdict, found: Season, entries: [Entry]) {
+  require advertised.has_sound_shares(entries, found.membership)
   require (judged is not :agrees) == has_subject_at(:undecided, found, entries)
   require (judged is :disagrees) == has_subject_at(:disagrees, found, entries)
   require every entry in entries { found.odds_of(entry.reward) is not none }

@@ -63,3 +63,80 @@ pub proof fn difference_compares(rest: Fraction, a: Fraction, b: Fraction, c: Fr
       == sum_minus(c, b, a) * rest.denominator.value()
   }
 }
+
+// Fractions that are shares of one whole divide as their shares do.
+pub proof fn shares_divide(
+  a: Fraction,
+  b: Fraction,
+  quotient: Fraction,
+  top: Int,
+  bottom: Int,
+  whole: Int,
+) {
+  require is_ratio(a, top, whole), is_ratio(b, bottom, whole)
+  require is_ratio(
+    quotient,
+    a.numerator.value() * b.denominator.value(),
+    a.denominator.value() * b.numerator.value(),
+  )
+  claim is_ratio(quotient, top, bottom)
+
+  prove (quotient.numerator.value() * bottom - top * quotient.denominator.value())
+      * (a.denominator.value() * b.denominator.value())
+    == 0
+}
+
+pub proof fn shares_add(
+  a: Fraction,
+  b: Fraction,
+  sum: Fraction,
+  first: Int,
+  second: Int,
+  whole: Int,
+) {
+  require is_ratio(a, first, whole), is_ratio(b, second, whole), is_sum(sum, a, b)
+  claim is_ratio(sum, first + second, whole)
+
+  prove (sum.numerator.value() * whole - (first + second) * sum.denominator.value())
+      * (a.denominator.value() * b.denominator.value())
+    == 0
+}
+
+pub proof fn ratio_compares(a: Fraction, top: Int, bottom: Int, c: Fraction) {
+  require is_ratio(a, top, bottom)
+  claim at_most(a, c) == (ratio_minus(top, bottom, c) <= 0)
+  claim at_most(c, a) == (ratio_minus(top, bottom, c) >= 0)
+
+  difference =
+    a.numerator.value() * c.denominator.value() - c.numerator.value() * a.denominator.value()
+  prove difference * bottom == ratio_minus(top, bottom, c) * a.denominator.value()
+}
+
+// Another ratio compares with a fraction as it does with any ratio that's equal to it.
+pub proof fn ratios_compare(a: Fraction, top: Int, bottom: Int, other_top: Int, other_bottom: Int) {
+  require is_ratio(a, top, bottom)
+  claim if other_top * bottom <= top * other_bottom { ratio_minus(other_top, other_bottom, a) <= 0 }
+  claim if other_top * bottom >= top * other_bottom { ratio_minus(other_top, other_bottom, a) >= 0 }
+
+  prove ratio_minus(other_top, other_bottom, a) * bottom
+    == (other_top * bottom - top * other_bottom) * a.denominator.value()
+}
+
+pub proof fn ratio_is_between(top: Int, bottom: Int, low: Fraction, high: Fraction) {
+  require bottom > 0
+  claim if at_most(low, high) and ratio_minus(top, bottom, low) <= 0 {
+    ratio_minus(top, bottom, high) <= 0
+  }
+
+  claim if at_most(low, high) and ratio_minus(top, bottom, high) >= 0 {
+    ratio_minus(top, bottom, low) >= 0
+  }
+
+  ratio_is_transitive(low, high, top, bottom)
+  prove ratio_minus(top, bottom, high) * low.denominator.value()
+    == ratio_minus(top, bottom, low) * high.denominator.value()
+      - (
+        high.numerator.value() * low.denominator.value()
+          - low.numerator.value() * high.denominator.value()
+      ) * bottom
+}

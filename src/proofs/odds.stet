@@ -33,3 +33,8 @@ proof fn pooling_is_fair(draws: Chain, count: Int, outcome: Int) {
     pooling_is_linear(draws, count, outcome, draws.rows.size)
   }
 }
+
+pub proof fn share_is_weight(average: Odds, draws: Chain, count: Int, prize: Prize) {
+  require is_average(average, draws, count)
+  claim average.share_of(prize, average.shares.size) == weights.of_prize(draws, count, prize)
+}

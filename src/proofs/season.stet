@@ -28,6 +28,7 @@ proof fn chances_add_up(
 
 // An outcome whose average is zero isn't on the first draw, or on any path.
 pub proof fn zero_means_never(chances: Chances, outcome: Size, found: Season) {
+  require outcome < found.transitions.outcome_count
   require chances.are_of(found.transitions, :only(outcome), found.draws)
   claim chances.average.is_zero()
     == (weights.over_run(found.transitions, found.draws, outcome) == 0)
@@ -45,4 +46,22 @@ pub proof fn zero_means_never(chances: Chances, outcome: Size, found: Season) {
       weights.no_chance_means_never(found.transitions, found.draws, outcome, path)
     }
   }
+}
+
+pub proof fn held_prize_is_within(of: RewardOdds, group: RewardOdds, span: Span, found: Season) {
+  require found.is_true_of(of),
+    found.is_true_of(group),
+    found.membership.holds(group.reward, of.reward)
+  claim weights.of_prize(found.transitions, found.draws_in(span), of.prize)
+    <= weights.of_prize(found.transitions, found.draws_in(span), group.prize)
+
+  // Each outcome but the first is some reward's.
+  entries = found.outcomes.numbers.entry_list()
+  prove every outcome in 0..found.transitions.outcome_count {
+    if of.prize.has(outcome) { group.prize.has(outcome) }
+  } by {
+    prove found.outcomes.numbers.get(entries[outcome - 1].key) == outcome
+  }
+
+  weights.part_is_within_whole(found.transitions, found.draws_in(span), of.prize, group.prize)
 }

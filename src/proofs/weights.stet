@@ -25,3 +25,13 @@ proof fn step_has_a_chance(draws: Chain, done: Int, state: Int, move: Move) {
   prove of_step(draws, state, :outcome, move.outcome) > 0
   prove range_list(0, draws.rows.size)[state] == state
 }
+
+proof fn one_outcome_is_added(draws: Chain, count: Int, prize: Prize, outcomes: Size) {
+  claim if prize is :only(wanted) {
+    range_list(0, outcomes)
+        .sum(outcome => if prize.has(outcome) { over_run(draws, count, outcome) } else { 0 })
+      == if wanted < outcomes { over_run(draws, count, wanted) } else { 0 }
+  }
+
+  if outcomes > 0 { one_outcome_is_added(draws, count, prize, outcomes - 1) }
+}
