@@ -42,6 +42,8 @@ pub fn compare(found: Season, entries: [Entry]) -> Comparison {
 
   all = findings(found, entries)
   judged = overall(all)
+
+  // The verdict is that of the worst subject.
   prove (judged is not :agrees) == has_subject_at(:undecided, found, entries)
   prove (judged is :disagrees) == has_subject_at(:disagrees, found, entries)
   proof verdict_is_true(judged, found, entries)

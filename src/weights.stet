@@ -92,12 +92,3 @@ pub proof fn first_is_within_run(draws: Chain, count: Int, outcome: Int) {
 
   if count > 1 { first_is_within_run(draws, count - 1, outcome) }
 }
-
-// A prize has no more chance than one that has all its outcomes.
-pub proof fn part_is_within_whole(draws: Chain, count: Int, part: Prize, whole: Prize) {
-  require every outcome in 0..draws.outcome_count {
-    if part.has(outcome) { whole.has(outcome) }
-  }
-
-  claim of_prize(draws, count, part) <= of_prize(draws, count, whole)
-}

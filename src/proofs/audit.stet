@@ -81,8 +81,9 @@ proof fn share_is_in_range(share: Fraction, split: truth.Split, stakes: Stakes) 
   total = stakes.group + stakes.unexplored
   top = stakes.own * split.scale + split.own
   bottom = stakes.group * split.scale + split.own + split.others
+
+  // The share's distance from each end is a sum of terms that can't be negative.
   outside = stakes.unexplored * split.scale - split.own - split.others
-  prove stakes.unexplored >= 0 and total > 0
   prove top * total - stakes.own * bottom == split.own * total + stakes.own * outside
   prove most * bottom - top * total == split.others * total + (stakes.group - stakes.own) * outside
   fraction.ratios_compare(share, top, bottom, stakes.own, total)
@@ -129,9 +130,7 @@ proof fn explored_cell_is_settled(entry: Entry, span: Span, of: RewardOdds, foun
   if entry.figure(span) is some(figure) {
     accepts = figure.accepts(found.has_floats)
     if entry.share_of is some(name) and found.odds_of(name) is some(group) {
-      stakes = truth.stakes(of.prize, group.prize, span, found)
-      prove stakes.unexplored == 0
-      prove share_falls_to(:undecided, accepts, stakes) or truth.accepts_share(accepts, stakes)
+      prove truth.stakes(of.prize, group.prize, span, found).unexplored == 0
     } else {
       confirmed_figure_is_true(accepts, of.chances.over(span), found.unexplored.over(span))
     }
@@ -153,6 +152,8 @@ proof fn explored_row_is_settled(entry: Entry, of: RewardOdds, found: Season) {
 
   season.zero_means_never(found.unexplored, chain.unexplored, found)
   prove of.luck.dry_spell_limit <= of.luck.dry_spell_found
+
+  // The first draw and the average are settled for the same reason.
   explored_cell_is_settled(entry, :first_draw, of, found)
   explored_cell_is_settled(entry, :average, of, found)
 }
@@ -237,7 +238,6 @@ proof fn explored_table_is_settled(found: Season, entries: [Entry]) {
   require truth.can_be_settled(entries, found), table_falls_to(:undecided, found, entries)
   claim table_falls_to(:disagrees, found, entries)
 
-  season.zero_means_never(found.unexplored, chain.unexplored, found)
   prove every entry in entries {
     if found.odds_of(entry.reward) is some(of) and row_falls_to(:undecided, entry, of, found) {
       row_falls_to(:disagrees, entry, of, found)

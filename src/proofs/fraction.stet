@@ -106,10 +106,6 @@ pub proof fn ratio_compares(a: Fraction, top: Int, bottom: Int, c: Fraction) {
   require is_ratio(a, top, bottom)
   claim at_most(a, c) == (ratio_minus(top, bottom, c) <= 0)
   claim at_most(c, a) == (ratio_minus(top, bottom, c) >= 0)
-
-  difference =
-    a.numerator.value() * c.denominator.value() - c.numerator.value() * a.denominator.value()
-  prove difference * bottom == ratio_minus(top, bottom, c) * a.denominator.value()
 }
 
 // Another ratio compares with a fraction as it does with any ratio that's equal to it.
@@ -117,9 +113,6 @@ pub proof fn ratios_compare(a: Fraction, top: Int, bottom: Int, other_top: Int, 
   require is_ratio(a, top, bottom)
   claim if other_top * bottom <= top * other_bottom { ratio_minus(other_top, other_bottom, a) <= 0 }
   claim if other_top * bottom >= top * other_bottom { ratio_minus(other_top, other_bottom, a) >= 0 }
-
-  prove ratio_minus(other_top, other_bottom, a) * bottom
-    == (other_top * bottom - top * other_bottom) * a.denominator.value()
 }
 
 pub proof fn ratio_is_between(top: Int, bottom: Int, low: Fraction, high: Fraction) {
@@ -133,10 +126,4 @@ pub proof fn ratio_is_between(top: Int, bottom: Int, low: Fraction, high: Fracti
   }
 
   ratio_is_transitive(low, high, top, bottom)
-  prove ratio_minus(top, bottom, high) * low.denominator.value()
-    == ratio_minus(top, bottom, low) * high.denominator.value()
-      - (
-        high.numerator.value() * low.denominator.value()
-          - low.numerator.value() * high.denominator.value()
-      ) * bottom
 }

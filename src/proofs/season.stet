@@ -62,6 +62,4 @@ pub proof fn held_prize_is_within(of: RewardOdds, group: RewardOdds, span: Span,
   } by {
     prove found.outcomes.numbers.get(entries[outcome - 1].key) == outcome
   }
-
-  weights.part_is_within_whole(found.transitions, found.draws_in(span), of.prize, group.prize)
 }
