@@ -62,8 +62,9 @@ It's a CSV file with a `reward` column and any of these. An empty cell isn't che
 | `chance` | the chance on the first draw |
 | `average` | the chance per draw over the whole run |
 | `within` | that any run of this many draws gives the reward |
+| `of` | that the row's `chance` and `average` are [shares](#shares) of this group |
 
-Write a chance as `0.6%`, `3/500` or `1 in 200` if it's exact, and as `~1.6%` if it's been rounded to those digits. A reward that can drop during the run has to be listed, by the name that the report gives it.
+Write a chance as `0.6%`, `3/500` or `1 in 200` if it's exact, and as `~1.6%` if it's been rounded to those digits. A reward that can drop during the run has to be listed, by the name that the report gives it or by a group that holds it.
 
 How far off an exact figure may be depends on whether the code has floats. It does if its top level, or a function that a draw or the top level can call, has a float literal, a `/`, or a call of `random` or `uniform`.
 - **Without floats,** it may be off by 10^-12 of the figure itself. So `33.3333333333333%` passes for one in three, and `1 in 1000000` is WRONG for one in 1,000,001.
@@ -72,31 +73,74 @@ How far off an exact figure may be depends on whether the code has floats. It do
 
 A `within` is confirmed only if the run has at least twice that many draws, so `within` 90 needs `--draws 180` or more. On a shorter run it's UNSURE, unless a path through the run breaks it, which is WRONG however short the run is. The longer run catches a guarantee that works only once, but no run can show what happens after its end: **a flaw that first shows after the last draw isn't seen.**
 
+## Groups
+Studios advertise tiers, and their code returns items. `--groups FILE` names a CSV file in which each row puts a member in a group. This is examples/groups.csv:
+
+    group,member
+    epic or better,legendary
+    epic or better,epic
+
+A member is a reward, or another group from anywhere in the file. Groups may overlap, and a reward that's in one twice counts once. A draw gives a group if it gives any reward in it. The groups get a second table in the report, with or without an advertised table, and a `reward` cell may name one. This is examples/tiers.csv:
+
+    reward,chance,within,of
+    epic or better,5.7%,10,
+    legendary,0.6%,90,
+    legendary,2/19,,epic or better
+    common,94.3%,,
+
+The example breaks "epic within 10", but it keeps "epic or better within 10":
+
+    $ tmp/main examples/banner.py examples/tiers.csv --groups examples/groups.csv --draws 180
+    Odds over 180 draws
+
+    Reward        First draw    Average  At least once  Longest dry spell  Guaranteed
+    legendary           0.6%   ~1.4112%           100%                 89  by draw 90
+    epic                5.1%  ~12.2977%      >99.9999%                180  no
+    common             94.3%  ~86.2911%      >99.9999%                180  no
+    (unexplored)          0%         0%
+
+    Group           First draw    Average  At least once  Longest dry spell  Guaranteed
+    epic or better        5.7%  ~13.7089%           100%                  9  by draw 10
+
+    The advertised table agrees with the code.
+
+A member that never drops gets a row of 0% among the rewards, so that a misspelling shows. It's an error for a group to contain itself, to have the name of a reward that drops in the run, or to be or hold `(nothing)` or `(unexplored)`.
+
+### Shares
+A row with an `of` advertises its own figure divided by that group's, as in "2 in 19 of the epic or better draws are legendary". The group has to hold every reward of the row, and the row can't have a `within`. A name may have one row without `of`, and one for each group that holds it. Naming a group in `of` doesn't list its rewards.
+
+The allowances above apply to the share. With unexplored paths, it lies between what it would be if they all gave something else in the group, and if they all gave the row's own reward. Any share of a group that has no chance is WRONG.
+
 ## What's proved, and what isn't
-The code is first turned into a *chain*: a list of what one draw does from each state of the counters. Each cell of the advertised table is turned into the range of chances that it accepts, with floats and without. Most of the proofs start there, and end at the figures and the exit code. None of them says that the program finishes, or never panics.
+The code is first turned into a *chain*: a list of what one draw does from each state of the counters. Each cell of the advertised table is turned into the range of chances that it accepts, with floats and without, and each group into the set of its rewards. Most of the proofs start there, and end at the figures and the exit code. None of them says that the program finishes, or never panics.
 
 Given the chain, it's **proved** that:
 - The rewards' chances and the unexplored remainder add up to exactly one, on the first draw and on average.
 - Each reward is listed once, and its first draw and its average are exactly its own chances on the explored paths.
 - A reward is guaranteed by a draw only if no path avoids it that long, and that's the earliest such draw. An unexplored path counts as avoiding it. The answer is "no" only if an explored path avoids it for the whole run, and "unknown" only if some path is unexplored. It's "almost surely" just when a reroll loop was found.
 - No path has a longer dry spell than the one that's reported, or the upper end if it's a range. That figure, or the lower end, is the longest on the explored paths, and one of them really has it.
+- Each group is listed, and its first draw and its average are exactly the sums of its rewards'. What's proved above of a reward's guarantee and dry spell holds for a group's, where a draw gives the group if it gives any of its rewards.
+- All of that holds whatever the groups are, and no group has the name of a reward in the chain.
 
 Given an advertised table's ranges too, it's **proved** that:
-- The command exits with 0 only if the whole table is true for the run. Every path is explored, every reward that can drop is listed, and each `chance` and `average` accepts the true chance. No path breaks a `within`, and the run has at least twice its draws.
+- The command exits with 0 only if the whole table is true for the run. Every path is explored, every reward that can drop has a row or is in a group that has one, and each `chance` and `average` accepts the true chance, or the true share of a group that has some chance. No path breaks a `within`, a reward's or a group's, and the run has at least twice its draws.
 - On code without floats, an exact figure accepts no chance that's off by more than 10^-12 of it. Finding whether the code has floats is only tested.
-- It exits with 1 only if the table is false, whatever the unexplored paths give.
+- It exits with 1 only if the table is false, whatever the unexplored paths give. For a share, that's however they're split among the row's rewards, the rest of the group and anything else.
+- A table is judged only if each `of` is a group that holds all of its row's rewards. That no valid one is refused is only tested.
 - It exits with 3 only if a path is unexplored, or the run is too short for a `within`.
-- Each figure and promise that's wrong or unsure gets a finding about that reward and that column, and no other does. A promise that an explored path breaks is wrong, however short the run is.
+- Each figure and promise that's wrong or unsure gets a finding about that reward or group, that column and that `of`, and no other does. A promise that an explored path breaks is wrong, however short the run is.
 
 Of **stored rolls**, just the single steps are proved. Only a call of `random` makes a roll, and that's a new one. Reading or writing a variable copies the roll that it holds, unless that's left aside for a tally, and arithmetic keeps a number tied to its roll. A fork divides one roll's range in two, gives each side its share of the chance, and changes nothing else. A roll that went into a tally is dropped only if nothing holds it. When the rolls are renumbered, copies of one stay together and different ones stay apart. That these steps add up to what Python does is only tested.
 
-It's **checked on every run** that each state's chances in the chain are above zero and add up to one, and that each advertised reward has been analyzed.
+It's **checked on every run** that each state's chances in the chain are above zero and add up to one, and that each advertised reward and group has been analyzed.
 
 The rest is **only tested**:
 - Building the chain. That's reading and compiling Python, its values and operators, finding where a roll has to fork and when its value is settled, finding tallies, merging states, and finding and solving reroll loops.
 - That leaving a tally aside changes no odds and hides no exception.
 - That the game's code is never run, and which code is refused.
-- The "At least once" column, the order of the rewards, and that fractions are in lowest terms.
+- Reading the groups file, which includes finding the rewards of nested groups, and its errors.
+- That a group's whole row is the one that it gets when the game renames its rewards, and that `--groups` leaves the rewards' rows as they were.
+- The "At least once" column, the order of the rewards and the groups, and that fractions are in lowest terms.
 - Reading the CSV into ranges, and printing the report.
 
 | Test | What it compares |
@@ -105,6 +149,7 @@ The rest is **only tested**:
 | test/long_runs.py | The same for up to 20 draws, with unlimited reroll loops, recursion, float weights and any threshold for `random()`. |
 | test/cut_off.py | Paths are cut off by small limits. Each figure's range has to hold the true one, a true table is never wrong, and one with a lie never agrees. |
 | test/tallies.py | Games that keep totals. One with only tallies gets the report that it would without them, and any other gives what Python does. |
+| test/groups.py | Games with nested and overlapping groups. Each group gets the row of one reward that its rewards are renamed to, and a table of groups and shares gets the findings that a look at each path calls for. |
 | test/odd_values.py | A sample of operators and functions on odd values. Each is refused, or gives what Python does. |
 | test/scopes.py | Games that bind and use names in any order. Each is refused, or gives what Python does. |
 | src/main.tests | Generated games and tables, from the source to the exit code. |

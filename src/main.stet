@@ -34,6 +34,7 @@ data Options {
 Options is cli.Cli {
   source as "SOURCE",
   advertised as "ADVERTISED",
+  groups as "--groups FILE",
   draws as "-n --draws",
   function as "-f --function NAME"
 }

@@ -25,6 +25,11 @@ expect_exit 1 "$PROGRAM" banner.py advertised.csv --draws 1000
 expect_line out '^legendary +0.6% .* 100% +89  by draw 90$'
 expect_line out "^WRONG +epic: it's advertised within 10 draws, and a player can go 1000 without it$"
 
+# What the example does keep is "epic or better within 10".
+cp "$examples/groups.csv" "$examples/tiers.csv" .
+expect_exit 0 "$PROGRAM" banner.py tiers.csv --groups groups.csv --draws 180
+expect_line out '^epic or better +5.7% +~13.7089% +100% +9  by draw 10$'
+
 # A thousand rewards.
 cat > pool.py <<'END'
 import random

@@ -1,0 +1,3 @@
+group,member
+epic or better,legendary
+epic or better,epic
