@@ -19,6 +19,8 @@ None.
 13. A group's figures, dry spell and guarantee are exactly those that one reward would get if all the group's rewards were renamed to it after each draw.
 14. Groups never change a reward's figures, and the rewards and the unexplored remainder still add up to exactly one.
 15. A table with groups or shares agrees only if all of it is true, and disagrees only if some of it is false.
+16. No message of the game's ever appears in the command's output.
+17. A game with no log lines and no logger gets the report that it did before they were accepted.
 
 ## Other rules
 - A path that rerolls forever has no chance, but it avoids every reward, so code with an unlimited reroll loop gets "almost surely by draw N", and never "guaranteed". Such a path doesn't break a `within`, since it has no run of finished draws that does.
@@ -51,3 +53,10 @@ None.
 - A roll that only goes into a tally uses up neither `--max-states` nor `--max-rolls`, even if it's scaled, added to others, or put through one last `*`, `/`, `//`, `%`, `abs`, `min`, `max` or index of a list. One that's tested, or worked on further, is followed within its draw like any other.
 - A counter isn't a tally if the code gives it a literal None, string or collection. If it only gets one from a lookup, or from a variable that's read too, just its numbers are left aside.
 - In code with floats, a total that could pass 2^1024 isn't a tally, since Python raises if that's added to a float. That's one that's added to itself, directly or through others, or the 14th of a chain in which each adds up the one before.
+- A log line's arguments are followed like any other code. So one that can raise is refused, a call in one can change a counter, and a float or a `/` in one gives the code floats.
+- A message is never built, so the limit of 10,000,000 items isn't on it.
+- The standard log may be imported under any name, and so may its levels and `getLogger`. A logger's assignment, like a `def` or an `import`, can't be inside an `if` or a loop. Its literal name is a string, given by position.
+- A field with anything after a `:` is refused, even `{n:d}` or `{n:,}`, and so is `{n=}`, which has a conversion. A formatted string inside a larger argument, or in a field, counts as "anywhere else".
+- In a file that names `print` or imports `logging`, an error quotes code only as far as its first string, since any string could be a message.
+- A total may be logged in a sum or a difference, or in a tuple, list or dict that's written in the log line. Any other work on it there, such as `gold / draws`, is a use like any other. Working on a stored roll there, or handing it to a helper that logs it, can use up states.
+- A total that's printed, or is in a field, isn't a tally if it could pass 4,300 digits within the run, since Python raises if it writes that out (rule 11). That's one that's added to itself, directly or through others, in a loop, in recursion or some 14,000 times, or about the 220th of a chain. As a level's own argument it's still a tally, since the log swallows that error.
