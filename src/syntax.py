@@ -1,6 +1,7 @@
 """Reads a module with Python's ast, and translates it into the types of syntax.stet."""
 import ast
 import math
+import re
 import textwrap
 import warnings
 
@@ -46,6 +47,7 @@ def parse(source):
 
         # Some errors, such as a `break` outside a loop, are only found by compiling.
         compile(source, "<game>", "exec", dont_inherit=True)
+        mark_if_it_logs(module)
         statements = block(module.body)
         if depth(statements) > MAX_DEPTH:
             raise RecursionError
@@ -71,8 +73,30 @@ def parts(tree):
     return [getattr(tree, name) for name in getattr(tree, "__match_args__", ())]
 
 
+def mark_if_it_logs(module):
+    """In a game that may log, any string could end up in a message, so each node has to know."""
+    if any(map(names_a_log, ast.walk(module))):
+        for node in ast.walk(module):
+            node.game_may_log = True
+
+
+def names_a_log(node):
+    match node:
+        case ast.Name(id="print"):
+            return True
+        case ast.alias(name=name) | ast.ImportFrom(module=str(name)):
+            return name.partition(".")[0] == "logging"
+    return False
+
+
+def game_may_log(node):
+    return hasattr(node, "game_may_log")
+
+
 def excerpt(node):
     first_line = ast.unparse(node).strip().partition("\n")[0]
+    if game_may_log(node):
+        first_line = re.sub("""['"].*""", "'...", first_line)
     return textwrap.shorten(first_line, 80, placeholder=" ...")
 
 

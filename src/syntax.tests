@@ -18,6 +18,15 @@ test "what has no form keeps its source" {
   expect only_action("9223372036854775808") == :evaluate(:unsupported("9223372036854775808"))
 }
 
+test "in a game that may log, the source that's kept stops at its first string" {
+  mention = each("print", "import logging.config", "from logging import info as say")
+  expect Python.parse("note(1, \"it's\", 2) >> 1\n{mention}")[0].action
+    == :evaluate(:unsupported("note(1, '..."))
+  expect Python.parse("assert n, 'secret'\n{mention}")[0].action is :branch(_, [failure])
+    and failure.action == :raise_error("assert n, '...")
+  expect only_action("note('a') >> 1") == :evaluate(:unsupported("note('a') >> 1"))
+}
+
 test "a script's own main block is left out" {
   expect Python.parse("if __name__ == \"__main__\":\n  play()").is_empty()
 }
