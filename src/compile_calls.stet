@@ -2,6 +2,7 @@
 part of compiler
 
 fn Compiler.call(edit self, call: Call) {
+  if @log_call(call.callee) is not none { fail @refusal("a use of a log line's result") }
   if call.callee is :variable(name)
       and not @locals.has(name)
       and @meanings.get(name) is some(:function(definition)) {

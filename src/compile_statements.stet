@@ -10,6 +10,7 @@ fn Compiler.block(edit self, statements: [Statement]) {
 fn Compiler.statement(edit self, statement: Statement) {
   @line = statement.line
   match statement.action {
+    :evaluate(:call(call)) if @log_call(call.callee) is some(kind) => @log_line(kind, call)
     :evaluate(expr) => {
       @expression(expr)
       @emit(:pop)

@@ -1,5 +1,5 @@
 // Turns a module's top level, and the functions that a draw can reach, into a Program.
-part compile_statements, compile_expressions, compile_calls
+part compile_statements, compile_expressions, compile_calls, compile_logs
 
 import ./builtins { Builtin }
 import ./chance { Chance }

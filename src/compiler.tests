@@ -170,3 +170,56 @@ test "a collection that would be too large is refused before it's built" {
   expect refusal("def drop():\n return len({built})")
     == "2: can't follow a list, tuple or string of more than 10,000,000 items"
 }
+
+// The line is line 3.
+fn with_line(setup: Str, line: Str) -> Text {
+  refusal("{setup}\ndef drop():\n {line}\n return 'gem'")
+}
+
+test "a log line prints, or calls one of the log's five levels under any name" {
+  level = each("debug", "info", "warning", "error", "critical")
+  expect with_line("print()", "print('%d', 1, [2.5], None)") == "gem"
+  expect with_line("import logging", "logging.{level}('%d and %d', 'a')") == "gem"
+  expect with_line("import logging as notes", "notes.{level}(1)") == "gem"
+  expect with_line("from logging import {level} as say", "say(1)") == "gem"
+}
+
+test "a log line's arguments are followed" {
+  counted =
+    "n = 0\ndef bump():\n global n\n n += 1\ndef drop():\n print(bump(), [bump()])\n return n"
+  expect rewards(counted, 2) == "2 4"
+  expect with_line("", "print('a', 1 // 0)") == "3: Python raises ZeroDivisionError here"
+  expect with_line("", "print(n); n = 1") == "3: Python raises NameError for `n` here"
+  expect with_line("", "print(n)") == "3: can't follow `n`, which this file doesn't define"
+  expect refusal("logging.info(1)\nimport logging\ndef drop(): pass")
+    == "1: Python raises NameError for `logging` here"
+}
+
+test "any other use of `print` or the log is refused" {
+  (line, what) = each(
+    ("print('a', end='')", "keywords in a log line"),
+    ("logging.info(msg='a')", "keywords in a log line"),
+    ("logging.info()", "a log line with no message"),
+    ("return print('a')", "a use of a log line's result"),
+    ("print(logging.info('a'))", "a use of a log line's result"),
+    ("1 and print('a')", "a use of a log line's result"),
+    ("logging.exception('a')", "`logging.exception`"),
+    ("logging.basicConfig()", "`logging.basicConfig`"),
+    ("logging.root.info('a')", "`logging.root.info`"),
+    ("print(logging)", "`logging`"),
+    ("print(*['a'])", "`*['...`"),
+    ("print('a', **more)", "`print('...`"),
+  )
+  expect with_line("import logging", line) == "3: can't follow {what}"
+}
+
+test "a call that only looks like a log line isn't one" {
+  expect with_line("def print(n): 1 // n", "print(0)") == "1: Python raises ZeroDivisionError here"
+  expect with_line("from rich import print", "print(1)") == "3: can't follow `rich.print`"
+  expect with_line("", "print = 1; print(1)")
+    == "3: can't follow a call through the variable `print`"
+  expect with_line("import logging", "logging = 1; logging.info(1)")
+    == "3: can't follow a call through the variable `logging`"
+  expect with_line("", "logging.info(1)") == "3: can't follow `logging.info`"
+  expect with_line("import mine as logging", "logging.info(1)") == "3: can't follow `mine.info`"
+}

@@ -925,3 +925,42 @@ test "a share has to be of a group that holds the reward" with scenarios {
       == refused("advertised.csv:3: legendary doesn't hold coal")
   })
 }
+
+test "a game's prints are accepted, and never shown" with scenarios {
+  source = """
+    import random
+
+    print("loading the banner")
+
+    def drop(misses):
+        print("misses so far:", misses)
+        if misses == 2 or random.randint(1, 4) == 1:
+            print()
+            return "gem", 0
+        return "coal", misses + 1
+    """
+  with_game(source, () => {
+    expect run_command("game.py --draws 4 --exact") == printed("""
+      Odds over 4 draws
+
+      Reward        First draw   Average  At least once  Longest dry spell  Guaranteed
+      gem                  1/4  391/1024              1                  2  by draw 3
+      coal                 3/4  633/1024        255/256                  4  no
+      (unexplored)           0         0
+      """)
+  })
+}
+
+test "a log line with a keyword is refused" with scenarios {
+  source = """
+    import random
+
+    def drop():
+        print("drawing")
+        print("still drawing", end="")
+        return random.choice(["gem", "coal"])
+    """
+  with_game(source, () => {
+    expect run_command("game.py") == refused("game.py:5: can't follow keywords in a log line")
+  })
+}

@@ -1,5 +1,5 @@
 // What each name means, by Python's rules of scope.
-import ./syntax { Function, Statement, Target }
+import ./syntax { Expr, Function, Statement, Target }
 
 pub type Meaning =
   | variable
@@ -32,6 +32,24 @@ pub fn of_module(statements: [Statement]) -> Map<Text, Meaning> {
 fn define(edit meanings: Map<Text, Meaning>, name: Str, meaning: Meaning) {
   is_new_meaning = meanings.get(name) is some(earlier) and earlier != meaning
   meanings[name] = if is_new_meaning { :ambiguous } else { meaning }
+}
+
+// Returns the `a` of `a.b.c`.
+pub fn root_of(dotted: Expr) -> Text? {
+  match dotted {
+    :variable(name) => name
+    :attribute(owner, _) => root_of(owner)
+    else => none
+  }
+}
+
+// Returns the full name of something that the module imported, such as logging.info.
+pub fn origin_of(dotted: Expr, meanings: Map<Text, Meaning>) -> Text? {
+  match dotted {
+    :variable(name) if meanings.get(name) is some(:imported(origin)) => origin
+    :attribute(owner, name) => "{try origin_of(owner, meanings)}.{name}"
+    else => none
+  }
 }
 
 // Returns the parameters, and then the other local variables.

@@ -1,0 +1,25 @@
+// Log lines. Their arguments are evaluated, since that can raise or change a counter, but no
+// message is ever made of them.
+part of compiler
+
+const levels: List<Text> = ["debug", "info", "warning", "error", "critical"]
+
+type LogCall = print | level
+
+// Returns none if it's a call of anything else.
+fn Compiler.log_call(self, callee: Expr) -> LogCall? {
+  if @locals.has(try names.root_of(callee)) { return none }
+  if callee == :variable("print") and not @meanings.has("print") { return :print }
+  origin = try names.origin_of(callee, @meanings)
+  if levels.has(try origin.strip_prefix("logging.")) { :level } else { none }
+}
+
+fn Compiler.log_line(edit self, kind: LogCall, call: Call) {
+  if not call.keywords.is_empty() { fail @refusal("keywords in a log line") }
+  if kind is :level and call.arguments.is_empty() { fail @refusal("a log line with no message") }
+  if names.root_of(call.callee) is some(name) and @meanings.has(name) { @check_bound(name) }
+  for argument in call.arguments {
+    @expression(argument)
+    @emit(:pop)
+  }
+}
