@@ -10,6 +10,10 @@ type LogCall = print | level
 fn Compiler.log_call(self, callee: Expr) -> LogCall? {
   if @locals.has(try names.root_of(callee)) { return none }
   if callee == :variable("print") and not @meanings.has("print") { return :print }
+  if callee is :attribute(:variable(owner), name) and @meanings.get(owner) is some(:logger) {
+    return if levels.has(name) { :level } else { none }
+  }
+
   origin = try names.origin_of(callee, @meanings)
   if levels.has(try origin.strip_prefix("logging.")) { :level } else { none }
 }
@@ -21,5 +25,18 @@ fn Compiler.log_line(edit self, kind: LogCall, call: Call) {
   for argument in call.arguments {
     @expression(argument)
     @emit(:pop)
+  }
+}
+
+fn Compiler.is_logger(self, target: Target) -> Bool {
+  target is :variable(name) and @meanings.get(name) is some(:logger)
+}
+
+// A logger's global only shows that it's been set, as an import's does.
+fn Compiler.set_loggers(edit self, targets: [Target], request: Call) {
+  @check_bound(names.root_of(request.callee) else panic("it names `getLogger`"))
+  for name in targets.flat_map(names.in_target) {
+    @emit(:push(:nothing))
+    @emit(:store(@global(name)))
   }
 }

@@ -73,6 +73,8 @@ fn Compiler.top_level(edit self, statements: [Statement]) {
         @expression(:tuple(function.defaults))
         @emit(:store(@global(function.name)))
       }
+      :assign(targets, :call(request)) if targets.all(target => @is_logger(target)) =>
+        @set_loggers(targets, request)
       else => @statement(statement)
     }
   }
@@ -186,6 +188,7 @@ fn Compiler.unknown(self, name: Str) -> SourceError {
     some(:ambiguous) => "`{name}`, which is defined more than once"
     some(:function(_)) => "the function `{name}` as a value"
     some(:imported(origin)) => "`{origin}`"
+    some(:logger) => "this use of the logger `{name}`"
     some(:variable) => panic("a variable is known")
     none => "`{name}`, which this file doesn't define"
   })

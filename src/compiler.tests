@@ -223,3 +223,44 @@ test "a call that only looks like a log line isn't one" {
   expect with_line("", "logging.info(1)") == "3: can't follow `logging.info`"
   expect with_line("import mine as logging", "logging.info(1)") == "3: can't follow `mine.info`"
 }
+
+test "a logger is asked for with no name, a literal one or the module's" {
+  name = each("", "'drops'", "__name__")
+  setup = each(
+    "import logging; log = logging.getLogger({name})",
+    "import logging; log: logging.Logger = logging.getLogger({name})",
+    "from logging import getLogger as get; other = log = get({name})",
+  )
+  expect with_line(setup, "log.{each("debug", "info", "warning", "error", "critical")}(1)") == "gem"
+}
+
+test "a name that's set in any other way isn't a logger" {
+  setup = each(
+    "log = GET('a' + 'b')",
+    "log = GET(5)",
+    "log = GET('a', 'b')",
+    "log = GET(name='a')",
+    "log = GET(__name__); __name__ = 5",
+    "log = GET(); log = GET()",
+    "log = GET(); log = None",
+    "log = GET(); import log",
+    "other = log = GET(); other = None",
+    "log, = GET()",
+    "log = GET()\ndef reset():\n global log\n log = None",
+    "if True: log = GET()",
+  ).replace("GET", "logging.getLogger")
+  expect with_line("import logging\n{setup}", "pass") == "2: can't follow `logging.getLogger`"
+  expect with_line("import logging", "log = logging.getLogger()")
+    == "3: can't follow `logging.getLogger`"
+}
+
+test "a logger is only for log lines, once it's been set" {
+  setup = "import logging; log = logging.getLogger()"
+  line = each("log.setLevel(1)", "log.warn(1)", "log.get(1)", "log(1)", "a = log", "print(log)")
+  expect with_line(setup, line) == "3: can't follow this use of the logger `log`"
+  expect with_line(setup, "log = 1; log.info(1)")
+    == "3: can't follow a call through the variable `log`"
+  expect with_line("log.info(1); {setup}", "pass") == "1: Python raises NameError for `log` here"
+  expect with_line("log = logging.getLogger(); import logging", "pass")
+    == "1: Python raises NameError for `logging` here"
+}

@@ -964,3 +964,19 @@ test "a log line with a keyword is refused" with scenarios {
     expect run_command("game.py") == refused("game.py:5: can't follow keywords in a log line")
   })
 }
+
+test "a log line's result can't be used" with scenarios {
+  source = """
+    import logging
+
+    log = logging.getLogger(__name__)
+
+    def drop():
+        log.info("drawing")
+        said = log.info("done")
+        return "coal"
+    """
+  with_game(source, () => {
+    expect run_command("game.py") == refused("game.py:7: can't follow a use of a log line's result")
+  })
+}

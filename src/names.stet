@@ -5,11 +5,45 @@ pub type Meaning =
   | variable
   | function(Definition)
   | imported(Text)
+  | logger
   | ambiguous  // it's more than one of those, or is defined twice
 
 pub data Definition { line: Int, function: Function }
 
 pub fn of_module(statements: [Statement]) -> Map<Text, Meaning> {
+  var meanings = apart_from_loggers(statements)
+  var times_asked = Map<Text, Int>()
+  for statement in statements {
+    for name in given_a_logger(statement, meanings) { times_asked.increment(name) }
+  }
+
+  if times_asked.is_empty() { return meanings }
+  others =
+    apart_from_loggers(statements.filter(other => given_a_logger(other, meanings).is_empty()))
+  for name, times in times_asked {
+    if times == 1 and not others.has(name) { meanings[name] = :logger }
+  }
+
+  meanings
+}
+
+// Returns the names that a statement sets by asking the standard log for a logger.
+fn given_a_logger(statement: Statement, meanings: Map<Text, Meaning>) -> List<Text> {
+  :assign(targets, :call(call)) = statement.action else return []
+  has_plain_name = match call.arguments {
+    [] | [:constant(:text(_))] => true
+    [:variable("__name__")] => not meanings.has("__name__")
+    else => false
+  }
+
+  is_request = origin_of(call.callee, meanings) == "logging.getLogger"
+    and has_plain_name
+    and call.keywords.is_empty()
+    and targets.all(target => target is :variable(_))
+  if is_request { targets.flat_map(in_target) } else { [] }
+}
+
+fn apart_from_loggers(statements: [Statement]) -> Map<Text, Meaning> {
   var meanings = Map<Text, Meaning>()
   for name in bindings_in(statements).assigned { meanings[name] = :variable }
   for statement in statements {

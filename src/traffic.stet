@@ -22,7 +22,8 @@ pub data Traffic {
 pub data Sum { terms: List<Place>, total: Place }
 pub data Pick { index: Int, item: Place }
 
-// `are_variables` tells the globals that are variables from those of a function or an import.
+// `are_variables` tells the globals that are variables from those of a function, an import or a
+// logger.
 pub fn trace(routines: [Routine], are_variables: [Bool]) -> Traffic {
   var tracer = Tracer {}
   globals = tracer.places(are_variables.size)
