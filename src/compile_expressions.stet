@@ -48,6 +48,8 @@ fn Compiler.expression(edit self, expr: Expr) {
     :call(call) => @call(call)
     :comprehension(item, clauses) => @comprehension(item, clauses, :limited)
     :generator(_, _) => fail @refusal("a generator outside `list`, `tuple`, `sum`, `min` or `max`")
+    :formatted(_) => fail @refusal("a formatted string that isn't a log line's whole argument")
+    :styled_field => fail @refusal("a field with a conversion or a format")
     :unsupported(source) => fail @refusal("`{source}`")
   }
 }

@@ -23,9 +23,17 @@ fn Compiler.log_line(edit self, kind: LogCall, call: Call) {
   if kind is :level and call.arguments.is_empty() { fail @refusal("a log line with no message") }
   if names.root_of(call.callee) is some(name) and @meanings.has(name) { @check_bound(name) }
   for argument in call.arguments {
-    @expression(argument)
-    @emit(:pop)
+    if argument is :formatted(pieces) {
+      for piece in pieces { @log(piece) }
+    } else {
+      @log(argument)
+    }
   }
+}
+
+fn Compiler.log(edit self, expr: Expr) {
+  @expression(expr)
+  @emit(:pop)
 }
 
 fn Compiler.is_logger(self, target: Target) -> Bool {

@@ -264,3 +264,20 @@ test "a logger is only for log lines, once it's been set" {
   expect with_line("log = logging.getLogger(); import logging", "pass")
     == "1: Python raises NameError for `logging` here"
 }
+
+test "a formatted string's fields are followed, in order" {
+  expect with_line("n = 1", `print(f"", f"{{a}} {n} {[n][0] + 1:}" "b")`) == "gem"
+  expect with_line("", `print(f"{1} {[][0]} {1 // 0}")`) == "3: Python raises IndexError here"
+}
+
+test "a field has no conversion or format" {
+  field = each("n!r", "n!s", "n!a", "n=", "n:5", "n:.2f", "n:d", "n:,", `n:{n}`)
+  expect with_line("n = 1", "print(f'\{{field}}')")
+    == "3: can't follow a field with a conversion or a format"
+}
+
+test "a formatted string is only a log line's whole argument" {
+  line = each("text = F", "F", "note(F)", "print('a' + F)", "print([F])", `print(f'{F}')`)
+  expect with_line("def note(text): print(text)", line.replace("F", `f"secret {1}"`))
+    == "3: can't follow a formatted string that isn't a log line's whole argument"
+}

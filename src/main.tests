@@ -980,3 +980,107 @@ test "a log line's result can't be used" with scenarios {
     expect run_command("game.py") == refused("game.py:7: can't follow a use of a log line's result")
   })
 }
+
+test "a game that logs at every level agrees with its table" with scenarios {
+  source = """
+    import logging
+    import random
+
+    log = logging.getLogger(__name__)
+    pity = 0
+
+    def pick():
+        log.debug("rolling")
+        return random.choice(["sword", "coal", "coal", "coal", "coal"])
+
+    def drop():
+        global pity
+        pity += 1
+        if pity == 3:
+            log.warning("the guarantee was needed at %d", pity)
+            item = "sword"
+        else:
+            item = pick()
+        if item == "sword":
+            logging.critical("a sword dropped")
+            pity = 0
+        if pity > 3:
+            log.error("the counter is past its limit")
+        logging.info(f"gave \{item}, and the counter is \{pity}")
+        return item
+    """
+  with_game(source, () => {
+    write_file("advertised.csv", "reward,chance,within\nsword,20%,3\ncoal,80%,\n")
+    expect run_command("game.py advertised.csv --draws 6") == printed("""
+      Odds over 6 draws
+
+      Reward        First draw   Average  At least once  Longest dry spell  Guaranteed
+      sword                20%  38.0224%           100%                  2  by draw 3
+      coal                 80%  61.9776%       99.9936%                  6  no
+      (unexplored)          0%        0%
+
+      The advertised table agrees with the code.
+      """)
+  })
+}
+
+test "a total that's logged is still a tally" with scenarios {
+  source = """
+    import logging
+    import random
+
+    log = logging.getLogger("drops")
+    draws = 0
+    gold = 0
+
+    def drop():
+        global draws, gold
+        draws += 1
+        gold += random.randint(10, 500)
+        log.info("draw %d", draws)
+        print(f"\{gold} gold after \{draws} draws")
+        return "gem" if random.randint(1, 10) == 1 else "coal"
+    """
+  with_game(source, () => {
+    expect run_command("game.py --draws 20 --max-states 50") == printed("""
+      Odds over 20 draws
+
+      Reward        First draw  Average  At least once  Longest dry spell  Guaranteed
+      gem                  10%      10%      ~87.8423%                 20  no
+      coal                 90%      90%      >99.9999%                 20  no
+      (unexplored)          0%       0%
+      """)
+  })
+}
+
+test "a field with a precision is refused" with scenarios {
+  source = """
+    import random
+
+    def drop():
+        luck = random.random()
+        print(f"luck is \{luck}")
+        print(f"luck is about \{luck:.2f}")
+        return "gem" if luck < 0.5 else "coal"
+    """
+  with_game(source, () => {
+    expect run_command("game.py")
+      == refused("game.py:6: can't follow a field with a conversion or a format")
+  })
+}
+
+test "a formatted string can't be a reward" with scenarios {
+  source = """
+    import random
+
+    def drop():
+        level = random.randint(1, 3)
+        print(f"level \{level}")
+        return f"sword \{level}"
+    """
+  with_game(source, () => {
+    expect run_command("game.py") == refused(
+      "game.py:6: can't follow a formatted string that isn't a log line's whole argument"
+    )
+  })
+}

@@ -245,6 +245,12 @@ def expression(node):
             return Expr.comprehension(expression(item), [clause(each) for each in clauses])
         case ast.GeneratorExp(item, clauses) if not any(each.is_async for each in clauses):
             return Expr.generator(expression(item), [clause(each) for each in clauses])
+        case ast.JoinedStr(pieces) if game_may_log(node):
+            return Expr.formatted(expressions(pieces))
+        case ast.FormattedValue(field, -1, None | ast.JoinedStr([])):
+            return expression(field)
+        case ast.FormattedValue():
+            return Expr.styled_field
     return Expr.unsupported(excerpt(node))
 
 

@@ -56,6 +56,8 @@ pub type Expr =
   | call(Call)
   | comprehension(Expr, List<Clause>)
   | generator(Expr, List<Clause>)
+  | formatted(List<Expr>)  // an f-string's pieces of text, and its fields
+  | styled_field           // one with a conversion or a format, as in `{n!r}` or `{n:.2f}`
   | unsupported(Text)
 
 pub type Constant = nothing | boolean(Bool) | integer(Int) | float(F64) | text(Text)
