@@ -58,5 +58,5 @@ None.
 - The standard log may be imported under any name, and so may its levels and `getLogger`. A logger's assignment, like a `def` or an `import`, can't be inside an `if` or a loop. Its literal name is a string, given by position.
 - A field with anything after a `:` is refused, even `{n:d}` or `{n:,}`, and so is `{n=}`, which has a conversion. A formatted string inside a larger argument, or in a field, counts as "anywhere else".
 - In a file that names `print` or imports `logging`, an error quotes code only as far as its first string, since any string could be a message.
-- A total may be logged in a sum or a difference, or in a tuple, list or dict that's written in the log line. Any other work on it there, such as `gold / draws`, is a use like any other. Working on a stored roll there, or handing it to a helper that logs it, can use up states.
+- A total may be logged in a sum or a difference, or in a tuple, list or dict that's written in the log line. Any other work on it there, such as `gold / draws`, is a use like any other. Working on a stored roll there, or handing it to a helper that logs it, can use up states. So can logging a variable that only some paths have set, since those are kept apart to see whether Python raises.
 - A total that's printed, or is in a field, isn't a tally if it could pass 4,300 digits within the run, since Python raises if it writes that out (rule 11). That's one that's added to itself, directly or through others, in a loop, in recursion or some 14,000 times, or about the 220th of a chain. As a level's own argument it's still a tally, since the log swallows that error.

@@ -21,7 +21,10 @@ fn Compiler.log_call(self, callee: Expr) -> LogCall? {
 fn Compiler.log_line(edit self, kind: LogCall, call: Call) {
   if not call.keywords.is_empty() { fail @refusal("keywords in a log line") }
   if kind is :level and call.arguments.is_empty() { fail @refusal("a log line with no message") }
-  if names.root_of(call.callee) is some(name) and @meanings.has(name) { @check_bound(name) }
+  if names.root_of(call.callee) is some(name) and @meanings.has(name) {
+    @emit(:log_variable(@global(name), name))
+  }
+
   for argument in call.arguments {
     if argument is :formatted(pieces) {
       for piece in pieces { @log(piece) }
@@ -31,10 +34,27 @@ fn Compiler.log_line(edit self, kind: LogCall, call: Call) {
   }
 }
 
+// No variable is read for a message, and no collection is built, so a roll needn't be settled or
+// kept for one. A float is pushed like any other, since it gives the code floats.
 fn Compiler.log(edit self, expr: Expr) {
-  @expression(expr)
-  @emit(:pop)
+  match expr {
+    _ if is_plain_literal(expr) => {}
+    :variable(name) => @emit(:log_variable(@variable(name), name))
+    :tuple(items) | :list(items) => for item in items { @log(item) }
+    :dict(entries) if entries.all(((key, _)) => is_plain_literal(key)) => for (
+      _,
+      entry,
+    ) in entries {
+      @log(entry)
+    }
+    else => {
+      @expression(expr)
+      @emit(:pop)
+    }
+  }
 }
+
+fn is_plain_literal(expr: Expr) -> Bool { expr is :constant(known) and known is not :float(_) }
 
 fn Compiler.is_logger(self, target: Target) -> Bool {
   target is :variable(name) and @meanings.get(name) is some(:logger)

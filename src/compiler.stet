@@ -104,7 +104,13 @@ fn Compiler.function_body(edit self, definition: Definition) {
 fn Compiler.finish(edit self) -> Routine {
   @locals.clear()
   live = liveness.live_locals(@code)
-  Routine { code: replace(edit @code, []), local_count: replace(edit @local_count, 0), live }
+  logged = liveness.logged_locals(@code)
+  Routine {
+    code: replace(edit @code, []),
+    local_count: replace(edit @local_count, 0),
+    live,
+    logged,
+  }
 }
 
 // Returns false if the parameter has no default.

@@ -186,3 +186,37 @@ test "a range of running totals gives what the list of its items does" (
   ) else panic("there are two")
   expect of_range == of_list
 }
+
+type StateLimit = Int where 1 <= it <= 80
+
+test "logging a stored roll uses up no states" (states: StateLimit) {
+  body = """
+    roll = randint(1, 6)
+    luck = random.random()
+    LOG
+    tier = [0, 1, 1, 0, 1, 0][roll - 1] + (luck < 0.5)
+    for _ in range(30):
+     LOG
+    while randint(0, 2) == 0:
+     LOG
+    return tier
+    """
+  line = each(
+    "print('rolled', roll, luck)",
+    `print(f'{roll} and {luck}')`,
+    `print((roll, [luck]), {'roll': roll})`,
+  )
+  limits = Limits { rolls: 100, states }
+  expect first_draw(body.replace("LOG", line), limits)
+    == first_draw(body.replace("LOG", "pass"), limits)
+}
+
+test "a variable that's only logged still has to be set" {
+  body = "if randint(0, 1): n = 1\nif randint(0, 1): pass\nif randint(0, 1): print(n)"
+  expect first_draw(body) fails SourceError {
+    line: 6,
+    message: "Python raises NameError for `n` here",
+  }
+
+  expect first_draw("n = 0\n" + body) == "None 1"
+}

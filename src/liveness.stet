@@ -4,13 +4,22 @@ import ./program { Instruction, Op }
 
 // Returns the live locals before each instruction.
 pub fn live_locals(code: [Instruction]) -> List<Set<Int>> {
+  still_needed(code, op => if op is :load(:local(local), _) { local } else { none })
+}
+
+// Returns those that a log line may still name. It only matters whether they're set.
+pub fn logged_locals(code: [Instruction]) -> List<Set<Int>> {
+  still_needed(code, op => if op is :log_variable(:local(local), _) { local } else { none })
+}
+
+fn still_needed(code: [Instruction], needed_by: fn(Op) -> Int?) -> List<Set<Int>> {
   var sources = List.filled(code.size, List<Int>()), found = List<(Int, Int)>()
   for at, instruction in code {
     for next in successors(at, instruction.op) { sources[next].push(at) }
-    if instruction.op is :load(:local(local), _) { found.push((at, local)) }
+    if needed_by(instruction.op) is some(local) { found.push((at, local)) }
   }
 
-  // A local is live from each load back to the stores that feed it.
+  // A local is live from each use back to the stores that feed it.
   var live = List.filled(code.size, Set<Int>())
   while found.pop() is some((at, local)) {
     if live[at].has(local) { continue }

@@ -76,7 +76,10 @@ pub fn Machine.run(edit self, program: Program) -> Stop {
     // This comes before a stop too, so that no state holds a tally's value.
     for depth in instruction.aside { @leave_aside(depth) }
     if stop is some(reason) { return reason }
-    if steps == steps_between_pauses { return :paused }
+
+    // A path pauses just where it would if its variables weren't logged.
+    is_step = instruction.op is not :log_variable(_, _)
+    if steps == steps_between_pauses and is_step { return :paused }
 
     @go_to(frame.at + 1)
     stop = {
@@ -93,7 +96,7 @@ pub fn Machine.run(edit self, program: Program) -> Stop {
     }
 
     is_filling = instruction.op is :append(:limited) and @list_size(0) > long_list
-    steps = if is_filling { 0 } else { steps + 1 }
+    steps = if is_filling { 0 } else if is_step { steps + 1 } else { steps }
   }
 }
 
@@ -124,7 +127,12 @@ pub fn Machine.tidy(edit self, program: Program) {
   for frame in @frames {
     routine = program.routines[frame.routine]
     for local in 0..routine.local_count {
-      if not routine.live[frame.at].has(local) { @cells[frame.base + local] = none }
+      if routine.live[frame.at].has(local) { continue }
+
+      // Of one that's only logged, all that's kept is that it's set.
+      edit cell = @cells[frame.base + local]
+      is_still_set = cell is not none and routine.logged[frame.at].has(local)
+      cell = if is_still_set { Operand.known(:nothing) } else { none }
     }
   }
 
@@ -146,6 +154,9 @@ fn Machine.execute(edit self, op: Op, program: Program) -> Stop? {
     identical(@cells.get(@place_of(slot)), (old @cells).last())
   }
 
+  // Logging a variable changes nothing, and doesn't fork on a roll that it holds.
+  claim if op is :log_variable(_, _) { identical(self, old self) and not (fails Undecided(_)) }
+
   // One that's undecided has changed nothing, so running it again can't roll twice.
   claim if fails Undecided(_) { identical(self, old self) }
 
@@ -161,6 +172,9 @@ fn Machine.execute(edit self, op: Op, program: Program) -> Stop? {
       @drop(1)
     }
     :unbind(slot) => @cells[@index_of(slot)] = none
+    :log_variable(slot, name) => if @cells[@index_of(slot)] is none {
+      fail raised("NameError for `{name}`")
+    }
     :apply(operator) => @replace(2, @rolls.apply(operator, @peek(1), @peek(0)))
     :update(operator) => {
       if @peek(1) is :known(:sequence(:list, _)) { fail unsupported("a change to a list") }

@@ -7,6 +7,7 @@ fn assemble(routines: [List<Op>]) -> Program {
       code: List.filled_by(ops.size, at => Instruction { line: at + 1, op: ops[at] }),
       local_count: 2,
       live: List.filled(ops.size, Set<Int>()),
+      logged: List.filled(ops.size, Set<Int>()),
     }),
     global_count: 1,
     has_floats: false,

@@ -1084,3 +1084,41 @@ test "a formatted string can't be a reward" with scenarios {
     )
   })
 }
+
+test "a large roll that's logged isn't followed number by number" with scenarios {
+  source = """
+    import logging
+    import random
+
+    log = logging.getLogger()
+
+    def drop():
+        roll = random.randint(1, 1000000)
+        log.debug(f"rolled \{roll}")
+        if roll <= 6000:
+            return "legendary"
+        luck = random.random()
+        print("luck is", luck, "after", roll)
+        if roll <= 500000 and luck < 0.25:
+            return "epic"
+        return "common"
+    """
+  with_game(source, () => {
+    write_file("advertised.csv", "reward,chance\nlegendary,0.6%\nepic,12.5%\ncommon,87.05%\n")
+    expect run_command("game.py advertised.csv --draws 2 --max-states 50") == printed(
+      text: """
+        Odds over 2 draws
+
+        Reward        First draw  Average  At least once  Longest dry spell  Guaranteed
+        legendary           0.6%     0.6%        1.1964%                  2  no
+        epic              12.35%   12.35%      ~23.1748%                  2  no
+        common            87.05%   87.05%      ~98.3230%                  2  no
+        (unexplored)          0%       0%
+
+        The advertised table disagrees with the code.
+        WRONG   epic: the first draw is advertised as 12.5%, and is 12.35%
+        """,
+      exit_code: 1,
+    )
+  })
+}

@@ -11,7 +11,8 @@ pub data Program { routines: List<Routine>, global_count: Int, has_floats: Bool 
 pub data Routine {
   code: List<Instruction>,
   local_count: Int,
-  live: List<Set<Int>>,  // the locals that may still be read, before each instruction
+  live: List<Set<Int>>,    // the locals that may still be read, before each instruction
+  logged: List<Set<Int>>,  // those that may still be logged
 }
 
 pub fn Routine.only_returns_from(self, at: Int) -> Bool {
@@ -40,6 +41,7 @@ pub type Op =
   | load(Slot, Text)  // the text is the variable's name
   | store(Slot)
   | unbind(Slot)
+  | log_variable(Slot, Text)  // only needs it to be set
   | apply(Operator)
   | update(Operator)  // as in `+=`
   | compare(Comparison)

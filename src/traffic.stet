@@ -142,7 +142,7 @@ fn Tracer.follow(edit self, op: Op) {
     :build(_, count) | :build_dict(count) | :builtin(_, count) | :roll(_, count) => @work_out(count)
     :jump_if(_, _) => @read(1)
     :check_weights => @read(3)
-    :unbind(_) | :check_room | :jump(_) | :raise_error(_) => {}
+    :unbind(_) | :log_variable(_, _) | :check_room | :jump(_) | :raise_error(_) => {}
   }
 }
 
