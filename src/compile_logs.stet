@@ -49,7 +49,7 @@ fn Compiler.log(edit self, expr: Expr) {
     }
     else => {
       @expression(expr)
-      @emit(:pop)
+      @emit(:log)
     }
   }
 }

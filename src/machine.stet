@@ -162,7 +162,7 @@ fn Machine.execute(edit self, op: Op, program: Program) -> Stop? {
 
   match op {
     :push(constant) => @replace(0, :known(constant))
-    :pop => @drop(1)
+    :pop | :log => @drop(1)
     :load(slot, name) => {
       stored = @cells[@index_of(slot)] else fail raised("NameError for `{name}`")
       @replace(0, stored)

@@ -41,6 +41,7 @@ pub type Op =
   | load(Slot, Text)  // the text is the variable's name
   | store(Slot)
   | unbind(Slot)
+  | log                       // pops something that was only worked out for a message
   | log_variable(Slot, Text)  // only needs it to be set
   | apply(Operator)
   | update(Operator)  // as in `+=`

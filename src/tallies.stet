@@ -21,7 +21,9 @@ pub fn mark(edit routines: [Routine], found: Traffic, has_floats: Bool) {
 fn places_left_aside(found: Traffic, has_floats: Bool) -> List<Bool> {
   flows = flows_of(found)
   sources = flows.reversed()
-  is_kept = reached(sources, found.counters)
+
+  // A message needs a number's value no more than a tally does.
+  is_kept = reached(sources, found.counters + found.logged)
 
   // A sum that no counter keeps, such as a loop's own count of its tries, is followed as it is.
   var followed = found.read + found.sums.map(sum => sum.total).filter(total => not is_kept[total])

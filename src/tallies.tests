@@ -123,3 +123,32 @@ test "a stored roll that's added to a tally is still that roll" {
   found = analyzed(with_globals(body + "if roll == 1 and other == 2: return 'gem'"), 1)
   expect "{found.rewards[0].chances.first_draw}" == "1/16"
 }
+
+test "logging a total leaves it a tally, even in a sum or a collection" {
+  logged =
+    each("gold", "gold + gems - 1", "(gold, [gems])", `{1: gold}`, "gold if 1 else 0", "both()")
+  line = each("print({logged})", "print(f'\{ {logged} }')")
+  expect is_left_aside(
+    with_globals("gold += 1\ngems += random.randint(1, 999)\n{line}")
+      + "\ndef both(): return gold + gems"
+  )
+  expect is_left_aside("def drop(gold):\n print(gold, gold + 1)\n return 'gem', gold + 1")
+}
+
+test "other work on a total is a use of it, even in a log line" {
+  expect not is_left_aside(with_globals("gold += 1\nprint({each("gold * 2", "gold > 5")})"))
+  expect analyzed(with_globals("gold += 1\nprint(6 // (gold - 5))")) fails SourceError {
+    line: 6,
+    ..,
+  }
+
+  expect analyzed(with_globals("gold += 1\nprint('gold: ' + gold)")) fails SourceError {
+    line: 6,
+    ..,
+  }
+}
+
+test "a roll that's made for a message uses up neither states nor rolls" {
+  rolled = each("random.random()", "random.randint(1, 10**9) % 7", "random.choice(range(99))")
+  expect is_left_aside(with_globals("for _ in range(11): print({rolled})"))
+}

@@ -12,6 +12,7 @@ pub data Traffic {
   picks: Map<Place, List<Pick>> = Map(),  // the items that are taken from a collection
   read: List<Place> = [],  // those whose value is used in any other way
   counters: List<Place> = [],  // the globals, and the drop function's parameters
+  logged: List<Place> = [],  // what's worked out in a log line
   non_numbers: List<Place> = [],  // those that are written as None, a string or a collection
 
   // For each routine and instruction, the values that have just been left on the stack, top first.
@@ -110,6 +111,7 @@ fn Tracer.follow(edit self, op: Op) {
     }
     :return_value => @copy_to(@pop(), @scopes[@scope].returned)
     :pop => _ = @pop()
+    :log => @found.logged.push(@pop())
 
     :apply(:add | :subtract) | :update(:add | :subtract) => @add_up(2)
     :builtin(:sum, 1) => @add_up(1)
