@@ -22,34 +22,34 @@ fn Compiler.log_line(edit self, kind: LogCall, call: Call) {
   if not call.keywords.is_empty() { fail @refusal("keywords in a log line") }
   if kind is :level and call.arguments.is_empty() { fail @refusal("a log line with no message") }
   if names.root_of(call.callee) is some(name) and @meanings.has(name) {
-    @emit(:log_variable(@global(name), name))
+    @emit(:log_variable(@global(name), name, :handed_over))
   }
 
   for argument in call.arguments {
     if argument is :formatted(pieces) {
-      for piece in pieces { @log(piece) }
+      for piece in pieces { @log(piece, :written_out) }
     } else {
-      @log(argument)
+      @log(argument, if kind is :print { :written_out } else { :handed_over })
     }
   }
 }
 
 // No variable is read for a message, and no collection is built, so a roll needn't be settled or
 // kept for one. A float is pushed like any other, since it gives the code floats.
-fn Compiler.log(edit self, expr: Expr) {
+fn Compiler.log(edit self, expr: Expr, logging: Logging) {
   match expr {
     _ if is_plain_literal(expr) => {}
-    :variable(name) => @emit(:log_variable(@variable(name), name))
-    :tuple(items) | :list(items) => for item in items { @log(item) }
+    :variable(name) => @emit(:log_variable(@variable(name), name, logging))
+    :tuple(items) | :list(items) => for item in items { @log(item, logging) }
     :dict(entries) if entries.all(((key, _)) => is_plain_literal(key)) => for (
       _,
       entry,
     ) in entries {
-      @log(entry)
+      @log(entry, logging)
     }
     else => {
       @expression(expr)
-      @emit(:log)
+      @emit(:log(logging))
     }
   }
 }

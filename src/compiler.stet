@@ -5,14 +5,19 @@ import ./builtins { Builtin }
 import ./chance { Chance }
 import ./liveness
 import ./names { Definition, Meaning }
-import ./program { Instruction, Length, Op, Program, Routine, Slot }
+import ./program { Instruction, Length, Logging, Op, Program, Routine, Slot }
+import ./repeats
 import ./syntax { Call, Clause, Comparison, Expr, Loop, SourceError, Statement, Target }
 import ./tallies
 import ./traffic
 import ./value { Value }
 
-// Each draw is one call of `entry`.
-pub fn compile(statements: [Statement], entry: Str) -> Program {
+// Each draw is one call of `entry`. The program is only for runs of at most `most_draws`.
+pub fn compile(
+  statements: [Statement],
+  entry: Str,
+  most_draws: Int = repeats.countless,
+) -> Program {
   var compiler = Compiler { meanings: names.of_module(statements) }
   definition = compiler.find_entry(entry)
   compiler.top_level(statements)
@@ -26,7 +31,7 @@ pub fn compile(statements: [Statement], entry: Str) -> Program {
 
   has_floats = routines.any(routine => routine.code.any(step => step.op.brings_in_a_float()))
   are_variables = compiler.globals.map(name => compiler.meanings.get(name) is some(:variable))
-  found = traffic.trace(routines, are_variables)
+  found = traffic.trace(routines, are_variables, repeats.most_times(routines, most_draws))
   tallies.mark(edit routines, found, has_floats)
   Program { routines, global_count: compiler.globals.size, has_floats }
 }

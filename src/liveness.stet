@@ -9,7 +9,7 @@ pub fn live_locals(code: [Instruction]) -> List<Set<Int>> {
 
 // Returns those that a log line may still name. It only matters whether they're set.
 pub fn logged_locals(code: [Instruction]) -> List<Set<Int>> {
-  still_needed(code, op => if op is :log_variable(:local(local), _) { local } else { none })
+  still_needed(code, op => if op is :log_variable(:local(local), _, _) { local } else { none })
 }
 
 fn still_needed(code: [Instruction], needed_by: fn(Op) -> Int?) -> List<Set<Int>> {

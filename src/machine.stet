@@ -78,7 +78,7 @@ pub fn Machine.run(edit self, program: Program) -> Stop {
     if stop is some(reason) { return reason }
 
     // A path pauses just where it would if its variables weren't logged.
-    is_step = instruction.op is not :log_variable(_, _)
+    is_step = instruction.op is not :log_variable(_, _, _)
     if steps == steps_between_pauses and is_step { return :paused }
 
     @go_to(frame.at + 1)
@@ -155,14 +155,14 @@ fn Machine.execute(edit self, op: Op, program: Program) -> Stop? {
   }
 
   // Logging a variable changes nothing, and doesn't fork on a roll that it holds.
-  claim if op is :log_variable(_, _) { identical(self, old self) and not (fails Undecided(_)) }
+  claim if op is :log_variable(_, _, _) { identical(self, old self) and not (fails Undecided(_)) }
 
   // One that's undecided has changed nothing, so running it again can't roll twice.
   claim if fails Undecided(_) { identical(self, old self) }
 
   match op {
     :push(constant) => @replace(0, :known(constant))
-    :pop | :log => @drop(1)
+    :pop | :log(_) => @drop(1)
     :load(slot, name) => {
       stored = @cells[@index_of(slot)] else fail raised("NameError for `{name}`")
       @replace(0, stored)
@@ -172,7 +172,7 @@ fn Machine.execute(edit self, op: Op, program: Program) -> Stop? {
       @drop(1)
     }
     :unbind(slot) => @cells[@index_of(slot)] = none
-    :log_variable(slot, name) => if @cells[@index_of(slot)] is none {
+    :log_variable(slot, name, _) => if @cells[@index_of(slot)] is none {
       fail raised("NameError for `{name}`")
     }
     :apply(operator) => @replace(2, @rolls.apply(operator, @peek(1), @peek(0)))

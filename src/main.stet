@@ -70,7 +70,7 @@ fn analyze(options: Options, expected: [Reward], membership: Groups) -> Season {
   source = io.read(options.source.path()) catch e { fail unreadable(e) }
   limits = Limits { rolls: options.max_rolls, states: options.max_states }
   {
-    program = compiler.compile(Python.parse(source), options.function)
+    program = compiler.compile(Python.parse(source), options.function, options.draws)
     season.analyze(program, options.draws, limits, expected, membership)
   } catch e {
     fail match e {

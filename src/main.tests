@@ -1122,3 +1122,12 @@ test "a large roll that's logged isn't followed number by number" with scenarios
     )
   })
 }
+
+test "a total that doubles can be printed, unless the run could make Python raise" with scenarios {
+  with_game("def drop(n=1):\n  print(n)\n  return 'gem', n + n", () => {
+    expect run_command("game.py --draws 100 --max-states 2").stdout
+      .ends_with("(unexplored)          0%       0%\n")
+    expect run_command("game.py --draws 14286")
+      == refused("game.py:3: can't follow a number this large")
+  })
+}

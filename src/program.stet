@@ -35,14 +35,18 @@ pub type Slot = global(Int) | local(Int)
 // A generator is a list here. Python builds none for `sum`, `min` or `max`, so that has no limit.
 pub type Length = limited | unlimited
 
+// Python turns a field or an argument of `print` into text at once, which can raise. A level's
+// argument is handed to the log, which catches its own errors.
+pub type Logging = written_out | handed_over
+
 pub type Op =
   | push(Value)
   | pop
   | load(Slot, Text)  // the text is the variable's name
   | store(Slot)
   | unbind(Slot)
-  | log                       // pops something that was only worked out for a message
-  | log_variable(Slot, Text)  // only needs it to be set
+  | log(Logging)                       // pops something that was only worked out for a message
+  | log_variable(Slot, Text, Logging)  // only needs it to be set
   | apply(Operator)
   | update(Operator)  // as in `+=`
   | compare(Comparison)

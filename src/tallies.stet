@@ -3,7 +3,7 @@
 // still runs, so it raises what it would have.
 import graph { Graph }
 import ./program { Routine }
-import ./traffic { Place, Traffic }
+import ./traffic { Place, Sum, Traffic }
 
 // Fills in each instruction's `gives_amount` and `aside`.
 pub fn mark(edit routines: [Routine], found: Traffic, has_floats: Bool) {
@@ -34,7 +34,17 @@ fn places_left_aside(found: Traffic, has_floats: Bool) -> List<Bool> {
   may_be_no_number = reached(Graph.of_lists(found.copies), unread)
   followed += found.counters.filter(counter => may_be_no_number[counter])
 
-  if has_floats { followed += too_large_for_floats(found, flows, is_read) }
+  // So is a total that could grow large enough for Python to raise.
+  if has_floats {
+    followed += too_large(found, flows, is_read, float_bits, _ => float_bits)
+  }
+
+  if not found.written_out.is_empty() {
+    is_written_out = reached(sources, found.written_out)
+    followed += too_large(found, flows, is_read, text_bits, sum => sum.times)
+      .filter(place => is_written_out[place])
+  }
+
   is_followed = reached(sources, followed)
   List.filled_by(flows.node_count, place => is_kept[place] and not is_followed[place])
 }
@@ -61,33 +71,41 @@ fn flows_of(found: Traffic) -> Graph {
 // Python raises OverflowError if it adds a float to an int of about this many bits.
 const float_bits = 1024
 
+// It raises ValueError if it writes out one of more than 4,300 digits, which takes more bits than
+// this.
+const text_bits = 14_284
+
 // No number that's added to a tally is larger than a product of two ints.
 const amount_bits = 128
 
-// The bits that a sum can gain, by how many of its terms are fed by its own total. No run is long
-// enough to add a number 2^63 times, but a total that's added to itself doubles.
-table growth(terms_fed_back: Int) -> Int {
-  0    => 1
-  1    => 64
-  else => float_bits
-}
+// No run is long enough to add a number 2^63 times, so that gains a total at most this many bits.
+const repeat_bits = 64
 
-// Returns the places that have to be followed, lest such an exception be hidden.
-fn too_large_for_floats(found: Traffic, flows: Graph, is_read: [Bool]) -> List<Place> {
+// Returns the places that could reach `limit` bits. A sum that adds a total to itself gains one for
+// each of its `doublings`.
+fn too_large(
+  found: Traffic,
+  flows: Graph,
+  is_read: [Bool],
+  limit: Int,
+  doublings: fn(Sum) -> Int,
+) -> List<Place> {
   cycles = flows.strongly_connected_components()
-  var gains = List.filled(cycles.count, 0)
+  var gains = List.filled(cycles.count, 0), doubled = List.filled(cycles.count, 0)
   for sum in found.sums.filter(sum => not is_read[sum.total]) {
     cycle = cycles.labels[sum.total]
-    gains[cycle] = max(gains[cycle], growth(sum.terms.count(term => cycles.labels[term] == cycle)))
+    terms_fed_back = sum.terms.count(term => cycles.labels[term] == cycle)
+    gains[cycle] = max(gains[cycle], if terms_fed_back == 0 { 1 } else { repeat_bits })
+    if terms_fed_back > 1 { doubled[cycle] += doublings(sum) }
   }
 
   // A cycle comes after those that it feeds.
-  var bits = List.filled(cycles.count, amount_bits), too_large = List<Place>()
+  var bits = List.filled(cycles.count, amount_bits), reaching = List<Place>()
   for cycle in reverse 0..cycles.count {
-    grown = bits[cycle] + gains[cycle]
+    grown = bits[cycle] + gains[cycle] + doubled[cycle]
     for place in cycles.members(cycle) {
-      if grown >= float_bits {
-        too_large.push(place)
+      if grown >= limit {
+        reaching.push(place)
         continue
       }
 
@@ -97,5 +115,5 @@ fn too_large_for_floats(found: Traffic, flows: Graph, is_read: [Bool]) -> List<P
     }
   }
 
-  too_large
+  reaching
 }

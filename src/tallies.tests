@@ -4,7 +4,7 @@ import ./season { DrawCount, Season }
 import ./syntax { Python, SourceError }
 
 fn analyzed(source: Str, draws: DrawCount = 20) -> Season {
-  code = compiler.compile(Python.parse("import random\n" + source), "drop")
+  code = compiler.compile(Python.parse("import random\n" + source), "drop", draws)
   season.analyze(code, draws, Limits { rolls: 10, states: 10 })
 }
 
@@ -151,4 +151,29 @@ test "other work on a total is a use of it, even in a log line" {
 test "a roll that's made for a message uses up neither states nor rolls" {
   rolled = each("random.random()", "random.randint(1, 10**9) % 7", "random.choice(range(99))")
   expect is_left_aside(with_globals("for _ in range(11): print({rolled})"))
+}
+
+test "a total that could grow too large to write out is followed, if it's written out" {
+  // Python raises ValueError for more than 4,300 digits, which is after 14,285 doublings.
+  line = each(
+    "print(gold)",
+    "print([gold + 1])",
+    "pair = (1, gold); print(pair)",
+    "gems += gold; print(gems)",
+    "print([gold for _ in (1, 2)])",
+    `logging.info(f"{gold}")`,
+  )
+  doubling = with_globals("gold += 1; gold += gold\n{line}") + "\nimport logging"
+  expect analyzed(doubling, 13_000).gaps.is_empty()
+  expect not analyzed(doubling, 14_285).gaps.is_empty()
+
+  in_loop = "gold += 1\nfor _ in range(70): gold += gold\n"
+  expect analyzed(with_globals(in_loop + line) + "\nimport logging") fails SourceError {
+    line: 6,
+    ..,
+  }
+
+  expect is_left_aside(
+    with_globals(in_loop + "print(gems); logging.info(gold)") + "\nimport logging"
+  )
 }

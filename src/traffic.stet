@@ -13,6 +13,7 @@ pub data Traffic {
   read: List<Place> = [],  // those whose value is used in any other way
   counters: List<Place> = [],  // the globals, and the drop function's parameters
   logged: List<Place> = [],  // what's worked out in a log line
+  written_out: List<Place> = [],  // what a log line turns into text
   non_numbers: List<Place> = [],  // those that are written as None, a string or a collection
 
   // For each routine and instruction, the values that have just been left on the stack, top first.
@@ -20,12 +21,13 @@ pub data Traffic {
 }
 
 // It may subtract. A list that's being built is the sum of itself and its next item.
-pub data Sum { terms: List<Place>, total: Place }
+// It's worked out at most `times` times in a run.
+pub data Sum { terms: List<Place>, total: Place, times: Int }
 pub data Pick { index: Int, item: Place }
 
 // `are_variables` tells the globals that are variables from those of a function, an import or a
 // logger.
-pub fn trace(routines: [Routine], are_variables: [Bool]) -> Traffic {
+pub fn trace(routines: [Routine], are_variables: [Bool], times: [List<Int>]) -> Traffic {
   var tracer = Tracer {}
   globals = tracer.places(are_variables.size)
   tracer.found.counters = globals.filter(global => are_variables[global])
@@ -36,7 +38,7 @@ pub fn trace(routines: [Routine], are_variables: [Bool]) -> Traffic {
     })
   }
 
-  for number, routine in routines { tracer.routine(number, routine.code) }
+  for number, routine in routines { tracer.routine(number, routine.code, times[number]) }
   tracer.open_tuples()
   take tracer.found
 }
@@ -58,7 +60,7 @@ type Tracer {
 }
 
 // One pass is enough, since each turn of a loop leaves the stack as it found it.
-fn Tracer.routine(edit self, number: Int, code: [Instruction]) {
+fn Tracer.routine(edit self, number: Int, code: [Instruction], times: [Int]) {
   @scope = number
   @stack.clear()
   @landings.clear()
@@ -80,7 +82,7 @@ fn Tracer.routine(edit self, number: Int, code: [Instruction]) {
       @read(1)
       @stack.push(@pick(@pop(), index))
     } else {
-      @follow(op)
+      @follow(op, times[at])
     }
 
     // The None that a function ends with isn't written in it, and often can't really be reached.
@@ -96,7 +98,7 @@ fn Tracer.routine(edit self, number: Int, code: [Instruction]) {
   @found.tops.push(tops)
 }
 
-fn Tracer.follow(edit self, op: Op) {
+fn Tracer.follow(edit self, op: Op, times: Int) {
   match op {
     :load(slot, _) => @push_copy(@place_of(slot))
     :store(slot) => @copy_to(@pop(), @place_of(slot))
@@ -111,14 +113,21 @@ fn Tracer.follow(edit self, op: Op) {
     }
     :return_value => @copy_to(@pop(), @scopes[@scope].returned)
     :pop => _ = @pop()
-    :log => @found.logged.push(@pop())
+    :log(logging) => {
+      logged = @pop()
+      @found.logged.push(logged)
+      if logging is :written_out { @found.written_out.push(logged) }
+    }
+    :log_variable(slot, _, logging) => if logging is :written_out {
+      @found.written_out.push(@place_of(slot))
+    }
 
-    :apply(:add | :subtract) | :update(:add | :subtract) => @add_up(2)
-    :builtin(:sum, 1) => @add_up(1)
+    :apply(:add | :subtract) | :update(:add | :subtract) => @add_up(2, times)
+    :builtin(:sum, 1) => @add_up(1, times)
     :append(_) => {
       item = @pop()
       list = @stack[@stack.size - 1]
-      @found.sums.push(Sum { terms: [list, item], total: list })
+      @found.sums.push(Sum { terms: [list, item], total: list, times })
     }
 
     :build(:tuple, count) => {
@@ -144,7 +153,7 @@ fn Tracer.follow(edit self, op: Op) {
     :build(_, count) | :build_dict(count) | :builtin(_, count) | :roll(_, count) => @work_out(count)
     :jump_if(_, _) => @read(1)
     :check_weights => @read(3)
-    :unbind(_) | :log_variable(_, _) | :check_room | :jump(_) | :raise_error(_) => {}
+    :unbind(_) | :check_room | :jump(_) | :raise_error(_) => {}
   }
 }
 
@@ -155,10 +164,12 @@ fn Tracer.open_tuples(edit self) {
   for sum in @found.sums { whole.extend(sum.terms) }
   for (_, items) in @tuples { whole.extend(items) }
 
+  written_out = Set.of(@found.written_out)
   var handed_on = List<(Place, Place)>()
   for (tuple, items) in @tuples {
     holders = graph.reachable([tuple], place => copy @found.copies[place])
     if holders.has_any(whole) { @found.read.extend(items) }
+    if holders.has_any(written_out) { @found.written_out.extend(items) }
     for holder in holders {
       for pick in @found.picks.get(holder) else [] {
         if items.get(pick.index) is some(item) { handed_on.push((item, pick.item)) }
@@ -206,9 +217,9 @@ fn Tracer.work_out(edit self, operands: Int) {
   _ = @push_new()
 }
 
-fn Tracer.add_up(edit self, count: Int) {
+fn Tracer.add_up(edit self, count: Int, times: Int) {
   terms = @pop_all(count)
-  @found.sums.push(Sum { terms, total: @push_new() })
+  @found.sums.push(Sum { terms, total: @push_new(), times })
 }
 
 fn Tracer.pick(edit self, collection: Place, index: Int) -> Place {
