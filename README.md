@@ -44,15 +44,46 @@ The top level of the file, and the functions that a draw can call, may use:
 - ints of 64 bits, floats, strings, tuples, lists and dicts, with `+ - * / // % **` (the last three on ints), comparisons, `and`, `or`, `not` and indexes
 - assignments, `if`, `while`, `for`, `global`, `assert`, `raise`, list comprehensions and calls of the file's own functions
 - `abs`, `enumerate`, `int`, `len`, `list`, `max`, `min`, `range`, `round`, `sum`, `tuple` and `zip`, and a dict's `get`, `items`, `keys` and `values`
+- [log lines](#log-lines)
 
 Anything else, such as a class or a change to a list or a dict, is refused with its line. So is code that can raise an exception on any path through the run, apart from one that comes from an import, an annotation or very deep recursion.
 
 Code that would build a list, tuple or string of more than 10,000,000 items is refused with its line too. A range that's only rolled from, searched or looped over can be of any size.
 
 ### Tallies
-A game can keep statistics, such as `draws += 1` or `gold += random.randint(10, 500)`. A *tally* is a global, or a parameter of the drop function, that starts as a number, and that draws only add numbers to, subtract numbers from, set to a number, or hand on unchanged as its own next value. Those numbers may be rolled, or be other tallies. Its value is used for nothing else.
+A game can keep statistics, such as `draws += 1` or `gold += random.randint(10, 500)`. A *tally* is a global, or a parameter of the drop function, that starts as a number, and that draws only add numbers to, subtract numbers from, set to a number, or hand on unchanged as its own next value. Those numbers may be rolled, or be other tallies. Its value is used for nothing else, though it may be [logged](#log-lines).
 
 A tally's value is left aside, so it doesn't use up `--max-states`, and the report is that of the same game without it. Code that can raise while it updates a tally is still refused. A counter that's used in any other way, on any path, is followed like the rest. That includes one that's compared, asserted on, multiplied, used as an index or a divisor, given as the reward, or added to a counter that isn't a tally. In code with floats, it also includes one that could grow too large to add to a float, as by `n += n`. NOTES.md has the finer points.
+
+### Log lines
+A *log line* is a statement, at the top level or in a function, that's nothing but one of these calls:
+- the built-in `print`
+- `debug`, `info`, `warning`, `error` or `critical`, on `logging` itself or on a logger
+
+A *logger* is a name that the top level sets once, to `logging.getLogger()`, `logging.getLogger("a literal")` or `logging.getLogger(__name__)`.
+
+```python
+import logging
+import random
+
+log = logging.getLogger(__name__)
+
+def drop(draws):
+    roll = random.randint(1, 1_000_000)
+    log.debug("draw %d", draws + 1)
+    print(f"rolled {roll}")
+    return "gem" if roll <= 6000 else "coal", draws + 1
+```
+
+A log line takes any number of arguments by position, and a level needs at least one. Each is an expression that's accepted elsewhere, or an f-string whose fields are such expressions. They're followed like any other code, but the message is never written, and its placeholders aren't checked against its arguments.
+
+As an argument or a field, a total is still a tally, and a stored roll uses up no more of `--max-states`. Other work on one, such as `gold / draws`, counts as it would anywhere else. A total that could pass 4,300 digits within the run, as by `n += n` in a loop, isn't a tally if it's printed or is in a field, since Python would raise. NOTES.md has the finer points.
+
+These are refused with their line:
+- an argument by keyword, such as `end=""`
+- a field with a conversion or a format, such as `{n!r}`, `{n:5}` or `{n:.2f}`
+- an f-string anywhere else
+- any use of such a call's result, and any other use of `logging` or a logger, such as `logging.basicConfig()` or `log.setLevel(10)`
 
 ## The advertised table
 It's a CSV file with a `reward` column and any of these. An empty cell isn't checked.
@@ -130,13 +161,14 @@ Given an advertised table's ranges too, it's **proved** that:
 - It exits with 3 only if a path is unexplored, or the run is too short for a `within`.
 - Each figure and promise that's wrong or unsure gets a finding about that reward or group, that column and that `of`, and no other does. A promise that an explored path breaks is wrong, however short the run is.
 
-Of **stored rolls**, just the single steps are proved. Only a call of `random` makes a roll, and that's a new one. Reading or writing a variable copies the roll that it holds, unless that's left aside for a tally, and arithmetic keeps a number tied to its roll. A fork divides one roll's range in two, gives each side its share of the chance, and changes nothing else. A roll that went into a tally is dropped only if nothing holds it. When the rolls are renumbered, copies of one stay together and different ones stay apart. That these steps add up to what Python does is only tested.
+Of **stored rolls**, just the single steps are proved. Only a call of `random` makes a roll, and that's a new one. Reading or writing a variable copies the roll that it holds, unless that's left aside for a tally, and arithmetic keeps a number tied to its roll. A fork divides one roll's range in two, gives each side its share of the chance, and changes nothing else. The step that logs a variable changes nothing, and never forks. A roll that went into a tally is dropped only if nothing holds it. When the rolls are renumbered, copies of one stay together and different ones stay apart. That these steps add up to what Python does is only tested.
 
 It's **checked on every run** that each state's chances in the chain are above zero and add up to one, and that each advertised reward and group has been analyzed.
 
 The rest is **only tested**:
 - Building the chain. That's reading and compiling Python, its values and operators, finding where a roll has to fork and when its value is settled, finding tallies, merging states, and finding and solving reroll loops.
 - That leaving a tally aside changes no odds and hides no exception.
+- That no message is ever shown, and that logging a total or a stored roll leaves the report as it was.
 - That the game's code is never run, and which code is refused.
 - Reading the groups file, which includes finding the rewards of nested groups, and its errors.
 - That a group's whole row is the one that it gets when the game renames its rewards, and that `--groups` leaves the rewards' rows as they were.
@@ -149,6 +181,7 @@ The rest is **only tested**:
 | test/long_runs.py | The same for up to 20 draws, with unlimited reroll loops, recursion, float weights and any threshold for `random()`. |
 | test/cut_off.py | Paths are cut off by small limits. Each figure's range has to hold the true one, a true table is never wrong, and one with a lie never agrees. |
 | test/tallies.py | Games that keep totals. One with only tallies gets the report that it would without them, and any other gives what Python does. |
+| test/logs.py | Games that log. One that only logs variables and literals gets the report that it would without those lines, under small limits, and any other gives what Python does. No output holds a message. |
 | test/groups.py | Games with nested and overlapping groups. Each group gets the row of one reward that its rewards are renamed to, and a table of groups and shares gets the findings that a look at each path calls for. |
 | test/odd_values.py | A sample of operators and functions on odd values. Each is refused, or gives what Python does. |
 | test/scopes.py | Games that bind and use names in any order. Each is refused, or gives what Python does. |
