@@ -41,11 +41,8 @@ fn Compiler.log(edit self, expr: Expr, logging: Logging) {
     _ if is_plain_literal(expr) => {}
     :variable(name) => @emit(:log_variable(@variable(name), name, logging))
     :tuple(items) | :list(items) => for item in items { @log(item, logging) }
-    :dict(entries) if entries.all(((key, _)) => is_plain_literal(key)) => for (
-      _,
-      entry,
-    ) in entries {
-      @log(entry, logging)
+    :dict(entries) if entries.all(((key, _)) => is_plain_literal(key)) => {
+      for (_, entry) in entries { @log(entry, logging) }
     }
     else => {
       @expression(expr)
