@@ -143,25 +143,36 @@ A row with an `of` advertises its own figure divided by that group's, as in "2 i
 The allowances above apply to the share. With unexplored paths, it lies between what it would be if they all gave something else in the group, and if they all gave the row's own reward. Any share of a group that has no chance is WRONG.
 
 ## What's proved, and what isn't
-The code is first turned into a *chain*: a list of what one draw does from each state of the counters. Each cell of the advertised table is turned into the range of chances that it accepts, with floats and without, and each group into the set of its rewards. Most of the proofs start there, and end at the figures and the exit code. None of them says that the program finishes, or never panics.
+The program first turns the game's code into a *chain*: a list of what one draw does from each state of the counters. **That the chain matches the code is only tested,** and so are reading the two CSV files and printing the report. Most of the proofs cover the work in between, so a "path" below is a path through the chain. None of them says that the program accepts valid input, finishes, or never panics.
 
-Given the chain, it's **proved** that:
+Of the figures, it's **proved** that:
 - The rewards' chances and the unexplored remainder add up to exactly one, on the first draw and on average.
 - Each reward is listed once, and its first draw and its average are exactly its own chances on the explored paths.
-- A reward is guaranteed by a draw only if no path avoids it that long, and that's the earliest such draw. An unexplored path counts as avoiding it. The answer is "no" only if an explored path avoids it for the whole run, and "unknown" only if some path is unexplored. It's "almost surely" just when a reroll loop was found.
-- No path has a longer dry spell than the one that's reported, or the upper end if it's a range. That figure, or the lower end, is the longest on the explored paths, and one of them really has it.
-- Each group is listed, and its first draw and its average are exactly the sums of its rewards'. What's proved above of a reward's guarantee and dry spell holds for a group's, where a draw gives the group if it gives any of its rewards.
-- All of that holds whatever the groups are, and no group has the name of a reward in the chain.
+- A reward is guaranteed by a draw only if no path avoids it that long, and that's the earliest such draw. An unexplored path counts as avoiding it. The guarantee says "almost surely" just when a reroll loop was found.
+- The guarantee is "no" only if an explored path avoids the reward for the whole run, and "unknown" only if some path is unexplored.
+- No path has a longer dry spell than the one that's reported, and an explored path really has one that long. If it's a range, no path passes the upper end, and the lower end is the longest on the explored paths.
+- Each group is listed, and its first draw and its average are exactly the sums of its rewards'. The rules above for a guarantee and a dry spell hold for a group too.
+- All of that holds whatever the groups are, and no group has the name of a reward that drops.
 
-Given an advertised table's ranges too, it's **proved** that:
-- The command exits with 0 only if the whole table is true for the run. Every path is explored, every reward that can drop has a row or is in a group that has one, and each `chance` and `average` accepts the true chance, or the true share of a group that has some chance. No path breaks a `within`, a reward's or a group's, and the run has at least twice its draws.
-- On code without floats, an exact figure accepts no chance that's off by more than 10^-12 of it. Finding whether the code has floats is only tested.
-- It exits with 1 only if the table is false, whatever the unexplored paths give. For a share, that's however they're split among the row's rewards, the rest of the group and anything else.
-- A table is judged only if each `of` is a group that holds all of its row's rewards. That no valid one is refused is only tested.
+Of the advertised table, as it was read, it's **proved** that:
+- The command exits with 0 only if the whole table is true for the run. That means:
+  - Every path is explored.
+  - Every reward that can drop, apart from `(nothing)`, has a row or is in a group that has one.
+  - Each `chance` and `average` is within its allowance of the true chance, or of the true share.
+  - No path breaks a `within`, and the run has at least twice its draws.
+- It exits with 1 only if the table is false, whatever the unexplored paths give.
 - It exits with 3 only if a path is unexplored, or the run is too short for a `within`.
-- Each figure and promise that's wrong or unsure gets a finding about that reward or group, that column and that `of`, and no other does. A promise that an explored path breaks is wrong, however short the run is.
+- On code without floats, an exact figure's allowance is at most 10^-12 of that figure. The allowances with floats and for a `~` figure are only tested, and so is finding whether the code has floats.
+- A table is judged only if each `of` is a group that holds all of its row's rewards.
+- Each figure and `within` that's wrong or unsure is marked so, and no other is. A `within` that an explored path breaks is wrong, however short the run is. That the marks reach the report, as its WRONG and UNSURE lines, is only tested.
 
-Of **stored rolls**, just the single steps are proved. Only a call of `random` makes a roll, and that's a new one. Reading or writing a variable copies the roll that it holds, unless that's left aside for a tally, and arithmetic keeps a number tied to its roll. A fork divides one roll's range in two, gives each side its share of the chance, and changes nothing else. The step that logs a variable changes nothing, and never forks. A roll that went into a tally is dropped only if nothing holds it. When the rolls are renumbered, copies of one stay together and different ones stay apart. That these steps add up to what Python does is only tested.
+That **a stored roll is never rolled again** is only tested as a whole. These single steps of it are proved:
+- Only a call to the `random` module makes a roll, and each one is new.
+- Reading or writing a variable copies the roll that it holds, unless that's left aside for a tally. Arithmetic never swaps it for another roll.
+- When a path forks on a roll, each number that the roll could be goes to just one side. Each side gets its share of the chance, and nothing else changes.
+- The step that logs a variable changes nothing, and never forks the path.
+- A roll that went into a tally is forgotten only if nothing else holds it.
+- While rolls are still undecided, tidying a state for merging keeps copies of one together, and different ones apart.
 
 It's **checked on every run** that each state's chances in the chain are above zero and add up to one, and that each advertised reward and group has been analyzed.
 
@@ -170,10 +181,10 @@ The rest is **only tested**:
 - That leaving a tally aside changes no odds and hides no exception.
 - That no message is ever shown, and that logging a total or a stored roll leaves the report as it was.
 - That the game's code is never run, and which code is refused.
-- Reading the groups file, which includes finding the rewards of nested groups, and its errors.
+- Reading the advertised table and the groups file, which includes finding the rewards of nested groups.
 - That a group's whole row is the one that it gets when the game renames its rewards, and that `--groups` leaves the rewards' rows as they were.
 - The "At least once" column, the order of the rewards and the groups, and that fractions are in lowest terms.
-- Reading the CSV into ranges, and printing the report.
+- Rounding the figures, and printing the report.
 
 | Test | What it compares |
 |-|-|
