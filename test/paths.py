@@ -15,7 +15,8 @@ def every_path(source, draws):
         dice = ScriptedRandom(scripts.pop())
         module = {"random": dice}
         exec(code, module)
-        rewards, counters = [], [0] * module["drop"].__code__.co_argcount
+        defaults = list(module["drop"].__defaults__ or [])
+        rewards, counters = [], [0] * (module["drop"].__code__.co_argcount - len(defaults)) + defaults
         for _ in range(draws):
             reward, *counters = module["drop"](*counters)
             rewards.append(str(reward))
