@@ -2,7 +2,7 @@
 // `random.choice(PRICES)` would fork at each number of the roll, only for the answer to be left
 // aside.
 import ./program { Op }
-import ./rolls { Operand, Rolls }
+import ./rolls { Rolls }
 import ./value { Value }
 
 // Returns how many operands the instruction takes, if it's one that could be skipped.
@@ -17,13 +17,13 @@ pub fn operand_count(op: Op) -> Int? {
 }
 
 // Whether such an instruction depends on a roll, but gives a number however that falls.
-pub fn is_sure_number(dice: Rolls, op: Op, operands: [Operand]) -> Bool {
+pub fn is_sure_number(dice: Rolls, op: Op, operands: [Value]) -> Bool {
   if op is :subscript {
-    [:known(items), :pending(index)] = operands else return false
+    [items, :pending(index)] = operands else return false
     return holds_only_numbers(items)
       and dice.is_whole(index)
-      and dice.holds(:at_least, operands[1], :known(:integer(-items.size())))
-      and dice.holds(:less, operands[1], :known(:integer(items.size())))
+      and dice.holds(:at_least, operands[1], :integer(-items.size()))
+      and dice.holds(:less, operands[1], :integer(items.size()))
   }
 
   divides = op is :apply(operator) | :update(operator) and operator is not :multiply

@@ -2,14 +2,14 @@
 // equally likely.
 import ./builtins
 import ./operators
-import ./rolls { Operand, Rolls }
+import ./rolls { Rolls }
 import ./value { Value, raised, too_large, unsupported }
 
 // `choice` and `choices` return the index that they pick. `choices` is given its weights, and then
 // its cum_weights, either of which may be None.
 pub type Chance = random | uniform | randint | randrange | getrandbits | choice | choices
 
-pub fn roll(edit dice: Rolls, function: Chance, arguments: [Value]) -> Operand {
+pub fn roll(edit dice: Rolls, function: Chance, arguments: [Value]) -> Value {
   // It adds one roll that nothing else shares, and leaves the stored ones as they were.
   claim if succeeds {
     dice.ranges.size == old dice.ranges.size + 1
@@ -20,11 +20,11 @@ pub fn roll(edit dice: Rolls, function: Chance, arguments: [Value]) -> Operand {
   claim never fails rolls.Undecided
 
   match (function, arguments) {
-    (:random, []) => :pending(dice.unit_float())
+    (:random, []) => Value.of_roll(dice.unit_float())
     (:uniform, [low, high]) => {
       width = operators.apply(:subtract, high, low)
-      unit = Operand.pending(dice.unit_float())
-      dice.apply(:add, :known(low), dice.apply(:multiply, :known(width), unit))
+      unit = Value.of_roll(dice.unit_float())
+      dice.apply(:add, low, dice.apply(:multiply, width, unit))
     }
     (:randint, [low, high]) =>
       within(edit dice, builtins.range([low, operators.apply(:add, high, :integer(1))]))
@@ -42,7 +42,7 @@ pub fn roll(edit dice: Rolls, function: Chance, arguments: [Value]) -> Operand {
   }
 }
 
-fn within(edit dice: Rolls, range: value.Range) -> Operand {
+fn within(edit dice: Rolls, range: value.Range) -> Value {
   if range.size == 0 { fail raised("ValueError for an empty range") }
   index = dice.below(range.size)
   offset = if range.step == 1 {
@@ -54,9 +54,9 @@ fn within(edit dice: Rolls, range: value.Range) -> Operand {
   dice.extend(offset, :with_right(:add, :integer(range.start)))
 }
 
-fn any_index(edit dice: Rolls, population: Value) -> Operand {
+fn any_index(edit dice: Rolls, population: Value) -> Value {
   if population.size() == 0 { fail raised("IndexError for an empty sequence") }
-  :pending(dice.below(population.size()))
+  Value.of_roll(dice.below(population.size()))
 }
 
 fn running_totals(weights: Value) -> Value {
@@ -94,7 +94,7 @@ pub fn checked_totals(population: Value, weights: Value, cum_weights: Value) -> 
 }
 
 // Whole weights are taken as exact ratios. With floats, this follows CPython step by step.
-fn weighted_index(edit dice: Rolls, take totals: Value) -> Operand {
+fn weighted_index(edit dice: Rolls, take totals: Value) -> Value {
   total = totals.item(totals.size() - 1)
   point = if totals.outer_items().all(each_total => each_total.as_int() is not none) {
     dice.below(total.to_int())

@@ -5,13 +5,13 @@ import ./chance
 import ./digest { Digest }
 import ./fraction { Fraction }
 import ./program { Op, Program, Slot }
-import ./rolls { Operand, Rolls, Undecided }
+import ./rolls { Rolls, Undecided }
 import ./syntax { SourceError }
 import ./value { Fault, Value, check_size, raised, unsupported }
 
 // Everything that decides what happens next. Equal machines have the same future.
 pub type Machine {
-  cells: List<Operand?>,  // the globals, and then each frame's locals and stack
+  cells: List<Value?>,  // the globals, and then each frame's locals and stack
   frames: List<Frame>,
   rolls: Rolls = Rolls(),
 }
@@ -56,7 +56,7 @@ const max_call_depth = 1000
 
 pub fn Machine.new(program: Program) -> Machine {
   Machine {
-    cells: List<Operand?>.filled(program.global_count + program.routines[0].local_count, none),
+    cells: List<Value?>.filled(program.global_count + program.routines[0].local_count, none),
     frames: [Frame { routine: 0, at: 0, base: program.global_count, depth: 1 }],
   }
 }
@@ -132,7 +132,7 @@ pub fn Machine.tidy(edit self, program: Program) {
       // Of one that's only logged, all that's kept is that it's set.
       edit cell = @cells[frame.base + local]
       is_still_set = cell is not none and routine.logged[frame.at].has(local)
-      cell = if is_still_set { Operand.known(:nothing) } else { none }
+      cell = if is_still_set { Value.nothing } else { none }
     }
   }
 
@@ -161,7 +161,7 @@ fn Machine.execute(edit self, op: Op, program: Program) -> Stop? {
   claim if fails Undecided(_) { identical(self, old self) }
 
   match op {
-    :push(constant) => @replace(0, :known(constant))
+    :push(constant) => @replace(0, constant)
     :pop | :log(_) => @drop(1)
     :load(slot, name) => {
       stored = @cells[@index_of(slot)] else fail raised("NameError for `{name}`")
@@ -177,18 +177,17 @@ fn Machine.execute(edit self, op: Op, program: Program) -> Stop? {
     }
     :apply(operator) => @replace(2, @rolls.apply(operator, @peek(1), @peek(0)))
     :update(operator) => {
-      if @peek(1) is :known(:sequence(:list, _)) { fail unsupported("a change to a list") }
+      if @peek(1) is :sequence(:list, _) { fail unsupported("a change to a list") }
       @replace(2, @rolls.apply(operator, @peek(1), @peek(0)))
     }
-    :compare(comparison) =>
-      @replace(2, :known(:boolean(@rolls.holds(comparison, @peek(1), @peek(0)))))
-    :negate => @replace(1, :known(:boolean(not @rolls.is_true(@peek(0)))))
-    :subscript => @replace(2, :known(@settle(1).subscript(@settle(0))))
+    :compare(comparison) => @replace(2, :boolean(@rolls.holds(comparison, @peek(1), @peek(0))))
+    :negate => @replace(1, :boolean(not @rolls.is_true(@peek(0))))
+    :subscript => @replace(2, @settle(1).subscript(@settle(0)))
     :build(kind, count) => {
       check_size(count)
-      @replace(count, :known(Value.of_items(kind, @settle_top(count))))
+      @replace(count, Value.of_items(kind, @settle_top(count)))
     }
-    :build_dict(count) => @replace(count, :known(Value.of_entries(@settle_top(count))))
+    :build_dict(count) => @replace(count, Value.of_entries(@settle_top(count)))
     :unpack(count) => {
       packed = @settle(0)
       if packed.size() != count { fail raised("ValueError") }
@@ -198,13 +197,12 @@ fn Machine.execute(edit self, op: Op, program: Program) -> Stop? {
       added = @settle(0)
       if length is :limited { check_size(@list_size(1) + 1) }
       @drop(1)
-      some(:known(:sequence(_, items))) =
-        edit @cells[@cells.size - 1] else panic("a list is being built")
+      some(:sequence(_, items)) = edit @cells[@cells.size - 1] else panic("a list is being built")
       items.edit_value(built => built.push(added))
     }
     :check_room => check_size(i128(@list_size(1)) + @settle(0).size())
-    :size => @replace(1, :known(:integer(@settle(0).size())))
-    :item => @replace(2, :known(@settle(1).item(@settle(0).to_int())))
+    :size => @replace(1, :integer(@settle(0).size()))
+    :item => @replace(2, @settle(1).item(@settle(0).to_int()))
     :jump(target) => @go_to(target)
     :jump_if(wanted, target) => {
       if @rolls.is_true(@peek(0)) == wanted { @go_to(target) }
@@ -216,8 +214,7 @@ fn Machine.execute(edit self, op: Op, program: Program) -> Stop? {
     }
     :builtin(function, 1) if function is :int | :round and @peek(0) is :pending(pending) =>
       @replace(1, @rolls.extend(pending, :to_whole(function)))
-    :builtin(function, count) =>
-      @replace(count, :known(builtins.call(function, @settle_top(count))))
+    :builtin(function, count) => @replace(count, builtins.call(function, @settle_top(count)))
     :roll(function, count) => {
       arguments = @settle_top(count)
       rolled = chance.roll(edit @rolls, function, arguments)
@@ -242,7 +239,7 @@ fn Machine.execute(edit self, op: Op, program: Program) -> Stop? {
 fn Machine.leave_aside(edit self, depth: Int) {
   number = @peek(depth)
   if not number.is_number() { return }
-  @cells[@cells.size - 1 - depth] = Operand.known(:aside)
+  @cells[@cells.size - 1 - depth] = Value.aside
 
   // A roll that was only made for a tally doesn't count toward the limit on rolls.
   if number is :pending(pending) { @rolls.release(pending.roll, @cells) }
@@ -255,7 +252,7 @@ fn Machine.skip_amount(edit self, op: Op) -> Bool {
   if not amounts.is_sure_number(@rolls, op, operands) { return false }
 
   for depth in 0..count { @leave_aside(depth) }
-  @replace(count, :known(:aside))
+  @replace(count, :aside)
   true
 }
 
@@ -318,15 +315,14 @@ fn Machine.index_of(self, slot: Slot) -> Int {
   }
 }
 
-fn Machine.peek(self, depth: Int) -> Operand {
+fn Machine.peek(self, depth: Int) -> Value {
   @cells[@cells.size - 1 - depth] else panic("the stack has no gaps")
 }
 
 fn Machine.settle(self, depth: Int) -> Value { @rolls.settle(@peek(depth)) }
 
 fn Machine.list_size(self, depth: Int) -> Size {
-  some(:known(:sequence(_, items))) =
-    @cells[@cells.size - 1 - depth] else panic("a list is being built")
+  some(:sequence(_, items)) = @cells[@cells.size - 1 - depth] else panic("a list is being built")
   items.list.size
 }
 
@@ -339,12 +335,12 @@ fn Machine.settle_top(self, count: Int) -> List<Value> {
 
 fn Machine.drop(edit self, count: Int) { @cells.truncate(@cells.size - count) }
 
-fn Machine.replace(edit self, count: Int, take operand: Operand) {
+fn Machine.replace(edit self, count: Int, take operand: Value) {
   @drop(count)
   @cells.push(operand)
 }
 
 fn Machine.replace_with_all(edit self, values: [Value]) {
   @drop(1)
-  for known in values { @cells.push(Operand.known(known)) }
+  for item in values { @cells.push(item) }
 }

@@ -23,9 +23,6 @@ pub fn Roll.split(self, last: Int) -> (Roll, Roll) {
   (Roll { low: @low, high: last }, Roll { low: last + 1, high: @high })
 }
 
-// What a variable or the stack holds.
-pub type Operand = known(Value) | pending(Pending)
-
 // A number that's worked out from one roll. Each step is monotonic, so the rolls that give the same
 // number are next to each other, and bisection finds where they end.
 pub data Pending { roll: Int, steps: List<Step> }
@@ -37,16 +34,8 @@ pub type Step =
   | to_whole(Builtin)  // `int` or `round`
   | bisect(Value)      // picks an index by the running totals of some weights
 
-pub fn Operand.is_number(self) -> Bool {
-  if self is :known(known) { known.is_number() } else { true }
-}
-
-pub fn Operand.digest(self) -> Digest {
-  match self {
-    :known(known) => known.digest()
-    :pending(pending) =>
-      digest.join(u64.wrap(pending.roll), digest.of_each(pending.steps, step => step.digest()))
-  }
+pub fn Pending.digest(self) -> Digest {
+  digest.join(u64.wrap(@roll), digest.of_each(@steps, step => step.digest()))
 }
 
 fn Step.digest(self) -> Digest {
@@ -116,30 +105,26 @@ pub fn Rolls.split(self, undecided: Undecided) -> List<Part> {
 }
 
 // Returns an operand's one value.
-pub fn Rolls.settle(self, operand: Operand) -> Value {
-  match operand {
-    :known(known) => known
-    :pending(pending) => {
-      if @only_value(pending) is some(only) { return only }
-      first = @first_value(pending)
-      if pending.steps.first() == Step.unit_float and first is :float(_) {
-        fail unsupported("this use of a random float, which can only be scaled and compared")
-      }
-
-      @require_same(pending, found => found.order(first))
-      first
-    }
+pub fn Rolls.settle(self, operand: Value) -> Value {
+  :pending(pending) = operand else return operand
+  if @only_value(pending) is some(only) { return only }
+  first = @first_value(pending)
+  if pending.steps.first() == Step.unit_float and first is :float(_) {
+    fail unsupported("this use of a random float, which can only be scaled and compared")
   }
+
+  @require_same(pending, found => found.order(first))
+  first
 }
 
-pub fn Rolls.is_true(self, operand: Operand) -> Bool {
-  if operand is :known(known) { return known.is_true() }
-  @holds(:not_equal, operand, :known(:integer(0)))
+pub fn Rolls.is_true(self, operand: Value) -> Bool {
+  if operand is not :pending(_) { return operand.is_true() }
+  @holds(:not_equal, operand, :integer(0))
 }
 
 pub fn Rolls.is_whole(self, pending: Pending) -> Bool { @first_value(pending) is :integer(_) }
 
-pub fn Rolls.holds(self, comparison: Comparison, left: Operand, right: Operand) -> Bool {
+pub fn Rolls.holds(self, comparison: Comparison, left: Value, right: Value) -> Bool {
   if comparison is :member | :not_member {
     return @is_member(left, @settle(right)) == (comparison is :member)
   }
@@ -153,16 +138,16 @@ pub fn Rolls.holds(self, comparison: Comparison, left: Operand, right: Operand) 
 }
 
 // Where it can, this forks at the collection's ends or items, and not at each number of the roll.
-fn Rolls.is_member(self, wanted: Operand, collection: Value) -> Bool {
+fn Rolls.is_member(self, wanted: Value, collection: Value) -> Bool {
   :pending(pending) = wanted else return collection.contains(@settle(wanted))
   if collection is :range(range) and range.size > 0 {
     first = collection.item(0)
     last = collection.item(range.size - 1)
     (low, high) = if range.step > 0 { (first, last) } else { (last, first) }
-    if @holds(:less, wanted, :known(low)) or @holds(:greater, wanted, :known(high)) { return false }
+    if @holds(:less, wanted, low) or @holds(:greater, wanted, high) { return false }
     if range.step is 1 | -1 and @is_whole(pending) { return true }
   } else if collection.size() < @ranges[pending.roll].size() {
-    return collection.items().any(item => @holds(:equal, wanted, :known(item)))
+    return collection.items().any(item => @holds(:equal, wanted, item))
   }
 
   collection.contains(@settle(wanted))
@@ -184,7 +169,7 @@ fn Sides.rank(self, found: Value) -> Int {
   if @holds(found) { 1 } else { 0 }
 }
 
-pub fn Rolls.apply(self, operator: Operator, left: Operand, right: Operand) -> Operand {
+pub fn Rolls.apply(self, operator: Operator, left: Value, right: Value) -> Value {
   // A number that's worked out from a roll is still about that roll.
   claim if succeeds and result is :pending(found) {
     (left is :pending(a) and a.roll == found.roll)
@@ -200,7 +185,7 @@ pub fn Rolls.apply(self, operator: Operator, left: Operand, right: Operand) -> O
     )
   }
 
-  :known(operators.apply(operator, @settle(left), @settle(right)))
+  operators.apply(operator, @settle(left), @settle(right))
 }
 
 table is_monotonic(operator: Operator, is_roll_on_left: Bool) -> Bool {
@@ -211,24 +196,24 @@ table is_monotonic(operator: Operator, is_roll_on_left: Bool) -> Bool {
 
 // If an operand is pending, returns it, the other's value, and whether the pending one is on the
 // left. Of two that are pending, the one with the narrower roll is settled.
-fn Rolls.leave_one_open(self, left: Operand, right: Operand) -> (Pending, Value, Bool)? {
+fn Rolls.leave_one_open(self, left: Value, right: Value) -> (Pending, Value, Bool)? {
   match (left, right) {
     (:pending(a), :pending(b)) if @ranges[a.roll].size() <= @ranges[b.roll].size() =>
       (b, @settle(left), false)
     (:pending(open), _) => (open, @settle(right), true)
-    (:known(other), :pending(open)) => (open, other, false)
-    (:known(_), :known(_)) => none
+    (_, :pending(open)) => (open, left, false)
+    else => none
   }
 }
 
-pub fn Rolls.extend(self, pending: Pending, step: Step) -> Operand {
+pub fn Rolls.extend(self, pending: Pending, step: Step) -> Value {
   claim if succeeds and result is :pending(found) { found.roll == pending.roll }
 
   longer = pending.then(step)
 
   // This tries both ends, so a fault that any number in the range would meet is met on this line.
-  if @only_value(longer) is some(only) { return :known(only) }
-  if @is_whole(longer) { :pending(longer.with_sums_folded()) } else { :pending(longer) }
+  if @only_value(longer) is some(only) { return only }
+  Value.of_roll(if @is_whole(longer) { longer.with_sums_folded() } else { longer })
 }
 
 pub fn Pending.then(self, step: Step) -> Pending { Pending { roll: @roll, steps: @steps + [step] } }
@@ -305,12 +290,12 @@ fn Rolls.require_same(self, pending: Pending, rank: fn(Value) -> Int fails value
   fail Undecided { roll: pending.roll, last: same }
 }
 
-spec fn pending_at(operands: [Operand?], at: Int) -> Pending? {
+spec fn pending_at(operands: [Value?], at: Int) -> Pending? {
   if operands.get(at) is some(some(:pending(pending))) { pending } else { none }
 }
 
 // Drops the roll if it's the latest, and no operand depends on it.
-pub fn Rolls.release(edit self, roll: Int, operands: [Operand?]) {
+pub fn Rolls.release(edit self, roll: Int, operands: [Value?]) {
   // A stored roll keeps its range, and its number isn't freed for a new roll to take.
   claim every at in 0..operands.size {
     if pending_at(operands, at) is some(held) {
@@ -326,11 +311,11 @@ pub fn Rolls.release(edit self, roll: Int, operands: [Operand?]) {
 
 // Drops the rolls that no operand depends on, and numbers the rest in the order that they're used,
 // so that states which differ only in their history become equal.
-pub fn Rolls.tidy(edit self, edit operands: [Operand?]) {
+pub fn Rolls.tidy(edit self, edit operands: [Value?]) {
   // Only a pending operand changes. It either becomes known, or keeps its steps and its range.
   claim every at, operand in operands {
     if pending_at(old operands, at) is some(before) {
-      operand is some(:known(_))
+      (operand is some(now) and now is not :pending(_))
         or (operand is some(:pending(after))
           and identical(after.steps, before.steps)
           and @ranges.get(after.roll) == (old @ranges).get(before.roll))
@@ -354,7 +339,7 @@ pub fn Rolls.tidy(edit self, edit operands: [Operand?]) {
     invariant kept.all_distinct(roll => roll)
     invariant every at in 0..operands.size {
       if at < done and pending_at(old operands, at) is some(before) {
-        operands[at] is some(:known(_))
+        (operands[at] is some(now) and now is not :pending(_))
           or (operands[at] is some(:pending(after))
             and identical(after.steps, before.steps)
             and kept.get(after.roll) == before.roll)
@@ -366,13 +351,13 @@ pub fn Rolls.tidy(edit self, edit operands: [Operand?]) {
     some(:pending(pending)) = operand else continue
     settled = @only_value(pending) catch _ { panic("`extend` has tried both ends of the range") }
     if settled is some(only) {
-      operand = :known(only)
+      operand = only
       continue
     }
 
     kept.push_unique(pending.roll)
     roll = kept.find(pending.roll) else panic("it was just added")
-    operand = :pending(Pending { roll, steps: pending.steps })
+    operand = Value.of_roll(Pending { roll, steps: copy pending.steps })
   }
 
   @ranges = kept.map(roll => @ranges[roll])

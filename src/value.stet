@@ -1,6 +1,7 @@
 // Python's values. None of them can be changed, so two states with equal values behave alike, and
 // can be merged. Stet's `==` tells 1, 1.0 and True apart, and `equals` is Python's.
 import ./digest { Digest }
+import ./rolls { Pending }
 import ./syntax { Constant }
 
 pub type Value =
@@ -14,6 +15,7 @@ pub type Value =
   | range(Range)
   | zipped(Frozen<Items>, Int)  // what `zip` returns: its collections, and the size of the shortest
   | aside                       // a number that only goes into tallies, and whose value isn't kept
+  | pending(Frozen<Pending>)    // a number that depends on a roll, so only Rolls can work on it
 
 // A view is what a dict's keys(), values() or items() returns.
 pub type Kind = tuple | list | view(View)
@@ -47,6 +49,7 @@ pub fn Value.digest(self) -> Digest {
     :range(range) => digest.of_ints([3, range.start, range.step, range.size])
     :zipped(collections, _) => collections.digest
     :aside => digest.of_ints([4])
+    :pending(pending) => pending.digest()
   }
 }
 
@@ -78,6 +81,7 @@ pub fn Value.of_constant(constant: Constant) -> Value {
   }
 }
 
+pub fn Value.of_roll(take pending: Pending) -> Value { :pending(Frozen.of(pending)) }
 pub fn Value.of_text(take text: Text) -> Value { :text(Frozen.of(text)) }
 
 // Joins the pieces. A string's items are its characters, which are never more than its bytes.
@@ -127,7 +131,7 @@ fn Value.is_hashable(self) -> Bool {
   match self {
     :nothing | :boolean(_) | :integer(_) | :float(_) | :text(_) => true
     :sequence(kind, items) => kind is :tuple and items.list.all(item => item.is_hashable())
-    :dict(_) | :range(_) | :zipped(_, _) | :aside => false
+    :dict(_) | :range(_) | :zipped(_, _) | :aside | :pending(_) => false
   }
 }
 
@@ -144,7 +148,7 @@ pub fn Value.type_name(self) -> Str {
     :dict(_) => "a dict"
     :range(_) => "a range"
     :zipped(_, _) => "an iterator"
-    :aside => "a number"
+    :aside | :pending(_) => "a number"
   }
 }
 
@@ -160,6 +164,7 @@ pub fn Value.is_true(self) -> Bool {
     :range(range) => range.size > 0
     :zipped(_, _) => true
     :aside => panic("a tally is never tested")
+    :pending(_) => panic("Rolls tests a roll")
   }
 }
 
@@ -172,7 +177,7 @@ pub fn Value.as_int(self) -> Int? {
   }
 }
 
-pub fn Value.is_number(self) -> Bool { self is :boolean(_) | :integer(_) | :float(_) }
+pub fn Value.is_number(self) -> Bool { self is :boolean(_) | :integer(_) | :float(_) | :pending(_) }
 
 pub fn Value.to_int(self) -> Int {
   @as_int() else fail unsupported("{@type_name()} in place of an int")
