@@ -89,6 +89,18 @@ test "a random float can be made whole, but not used as it is" {
   expect first_draw("return max(random.random(), 0.5)") fails SourceError { line: 4, .. }
 }
 
+test "a random float that's been made whole is followed as a small roll is" {
+  setup = each("n = ROLL", "n, _ = ROLL, 0")
+  use = each(
+    "random.random() < n * 0.25",
+    "n * 0.25 > random.random()",
+    "randint(1, 10**9) <= n * 250_000_000",
+    "random.choices([1, 0], [n * 0.25, 1 - n * 0.25])[0]",
+  )
+  expect first_draw(setup.replace("ROLL", "int(random.random() * 4)") + "\nif {use}: return 'gem'")
+    == "None 5/8, gem 3/8"
+}
+
 test "a comprehension rolls for each item, and a repeated list doesn't" {
   expect first_draw("return sum([randint(0, 1) for _ in range(2)])") == "0 1/4, 1 1/2, 2 1/4"
   expect first_draw("return sum([randint(0, 1)] * 2)") == "0 1/2, 2 1/2"

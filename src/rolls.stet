@@ -108,11 +108,11 @@ pub fn Rolls.split(self, undecided: Undecided) -> List<Part> {
 pub fn Rolls.settle(self, operand: Value) -> Value {
   :pending(pending) = operand else return operand
   if @only_value(pending) is some(only) { return only }
-  first = @first_value(pending)
-  if pending.steps.first() == Step.unit_float and first is :float(_) {
+  if pending.is_random_float() {
     fail unsupported("this use of a random float, which can only be scaled and compared")
   }
 
+  first = @first_value(pending)
   @require_same(pending, found => found.order(first))
   first
 }
@@ -195,15 +195,33 @@ table is_monotonic(operator: Operator, is_roll_on_left: Bool) -> Bool {
 }
 
 // If an operand is pending, returns it, the other's value, and whether the pending one is on the
-// left. Of two that are pending, the one with the narrower roll is settled.
+// left. Of two that are pending, the one with fewer values is settled.
 fn Rolls.leave_one_open(self, left: Value, right: Value) -> (Pending, Value, Bool)? {
   match (left, right) {
-    (:pending(a), :pending(b)) if @ranges[a.roll].size() <= @ranges[b.roll].size() =>
-      (b, @settle(left), false)
+    (:pending(a), :pending(b)) if @most_values(a) <= @most_values(b) => (b, @settle(left), false)
     (:pending(open), _) => (open, @settle(right), true)
     (_, :pending(open)) => (open, left, false)
     else => none
   }
+}
+
+// Returns a limit on the values that settling a roll would fork into. A random float can't be
+// settled, so it has the highest.
+fn Rolls.most_values(self, pending: Pending) -> Int {
+  roll = @ranges[pending.roll]
+  var most = roll.size(), low = Value.integer(roll.low), high = Value.integer(roll.high)
+  for step in pending.steps {
+    low = step.apply(low)
+    high = step.apply(high)
+    if (low, high) is (:integer(a), :integer(b)) { most = Int(min((i128(a) - b).abs() + 1, most)) }
+  }
+
+  if low.equals(high) { 1 } else if pending.is_random_float() { Int.max_value() } else { most }
+}
+
+// One that's been made whole has only a few values, even if it's scaled by a float again.
+fn Pending.is_random_float(self) -> Bool {
+  @steps.first() == Step.unit_float and not @steps.any(step => step is :to_whole(_) | :bisect(_))
 }
 
 pub fn Rolls.extend(self, pending: Pending, step: Step) -> Value {
@@ -242,17 +260,18 @@ fn Step.addend(self) -> Int? {
 
 fn Pending.value_at(self, rolled: Int) -> Value {
   var found = Value.integer(rolled)
-  for step in @steps {
-    found = match step {
-      :unit_float => operators.apply(:divide, found, :integer(unit_float_count))
-      :with_right(operator, right) => operators.apply(operator, found, right)
-      :with_left(left, operator) => operators.apply(operator, left, found)
-      :to_whole(function) => builtins.call(function, [found])
-      :bisect(totals) => :integer(bisect(totals, found))
-    }
-  }
-
+  for step in @steps { found = step.apply(found) }
   found
+}
+
+fn Step.apply(self, number: Value) -> Value {
+  match self {
+    :unit_float => operators.apply(:divide, number, :integer(unit_float_count))
+    :with_right(operator, right) => operators.apply(operator, number, right)
+    :with_left(left, operator) => operators.apply(operator, left, number)
+    :to_whole(function) => builtins.call(function, [number])
+    :bisect(totals) => :integer(bisect(totals, number))
+  }
 }
 
 // Returns the index of the first total that's above the point, or else of the last.
