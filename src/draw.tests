@@ -232,3 +232,26 @@ test "a variable that's only logged still has to be set" {
 
   expect first_draw("n = 0\n" + body) == "None 1"
 }
+
+test "a roll is the same roll in a collection, and a collection of rolls is one like any other" {
+  setup = "r = randint(1, 10**9)\nkept = [(0, r), \{1: r}]\n"
+  expect first_draw(
+    setup + "if r <= 10**8: return int({each("kept[0][1]", "kept[1][1]")} <= 10**8)"
+  ) == "1 1/10, None 9/10"
+  expect first_draw(setup + "if (0, 5) in kept: return 'gem'")
+    == "None 999999999/1000000000, gem 1/1000000000"
+  expect first_draw(
+    setup + each("kept += [1]", `[r] in {1: 2}`, "kept[2]", "a, = kept", "kept < 1")
+  ) fails SourceError { line: 6, .. }
+}
+
+test "a roll that goes into a tally isn't forgotten while a collection holds it" {
+  body = """
+    global gold
+    gold = 0
+    kept = [randint(1, 4)]
+    gold += kept[0]
+    if randint(1, 2) == 1 and kept[0] == 4: return 'gem'
+    """
+  expect first_draw(body) == "None 7/8, gem 1/8"
+}

@@ -1,6 +1,5 @@
 // Runs a program along one path, until a draw ends or the path forks.
 import ./amounts
-import ./builtins
 import ./chance
 import ./digest { Digest }
 import ./fraction { Fraction }
@@ -182,19 +181,26 @@ fn Machine.execute(edit self, op: Op, program: Program) -> Stop? {
     }
     :compare(comparison) => @replace(2, :boolean(@rolls.holds(comparison, @peek(1), @peek(0))))
     :negate => @replace(1, :boolean(not @rolls.is_true(@peek(0))))
-    :subscript => @replace(2, @settle(1).subscript(@settle(0)))
+    :subscript => @replace(2, @settle(1).subscript(@settle_all(0)))
     :build(kind, count) => {
       check_size(count)
-      @replace(count, Value.of_items(kind, @settle_top(count)))
+      @replace(count, Value.of_items(kind, @top(count).map(item => @rolls.pack(item))))
     }
-    :build_dict(count) => @replace(count, Value.of_entries(@settle_top(count)))
+    :build_dict(count) => {
+      var entries = List<Value>()
+      for entry in @top(count).chunks(2) {
+        entries += [@rolls.settle_all(entry[0]), @rolls.pack(entry[1])]
+      }
+
+      @replace(count, Value.of_entries(entries))
+    }
     :unpack(count) => {
       packed = @settle(0)
       if packed.size() != count { fail raised("ValueError") }
       @replace_with_all(packed.items().reversed())
     }
     :append(length) => {
-      added = @settle(0)
+      added = @rolls.pack(@peek(0))
       if length is :limited { check_size(@list_size(1) + 1) }
       @drop(1)
       some(:sequence(_, items)) = edit @cells[@cells.size - 1] else panic("a list is being built")
@@ -212,16 +218,20 @@ fn Machine.execute(edit self, op: Op, program: Program) -> Stop? {
       if @frame().depth >= max_call_depth { return :too_deep }
       @enter(program, routine, parameters)
     }
-    :builtin(function, 1) if function is :int | :round and @peek(0) is :pending(pending) =>
-      @replace(1, @rolls.extend(pending, :to_whole(function)))
-    :builtin(function, count) => @replace(count, builtins.call(function, @settle_top(count)))
+    :builtin(function, count) => @replace(count, @rolls.call(function, @top(count)))
     :roll(function, count) => {
-      arguments = @settle_top(count)
+      // The items that are picked from aren't looked at.
+      arguments = List.filled_by(count, at => if at == 0 {
+        @settle(count - 1)
+      } else {
+        @settle_all(count - 1 - at)
+      })
+
       rolled = chance.roll(edit @rolls, function, arguments)
       @replace(count, rolled)
     }
     :check_weights => {
-      _ = chance.checked_totals(@settle(2), @settle(1), @settle(0))
+      _ = chance.checked_totals(@settle(2), @settle_all(1), @settle_all(0))
       @drop(3)
     }
     :return_value => {
@@ -248,8 +258,7 @@ fn Machine.leave_aside(edit self, depth: Int) {
 // Returns false if the amount has to be worked out after all.
 fn Machine.skip_amount(edit self, op: Op) -> Bool {
   count = amounts.operand_count(op) else return false
-  operands = List.filled_by(count, at => @peek(count - 1 - at))
-  if not amounts.is_sure_number(@rolls, op, operands) { return false }
+  if not amounts.is_sure_number(@rolls, op, @top(count)) { return false }
 
   for depth in 0..count { @leave_aside(depth) }
   @replace(count, :aside)
@@ -287,13 +296,14 @@ fn Machine.award(edit self, counters: Int) -> Reward {
     }
   }
 
+  reward = @rolls.settle(parts[0])
   @replace_with_all(parts[1..])
-  match parts[0] {
+  match reward {
     :text(name) => Reward.of_string(name.value)
     :integer(id) => :named("{id}")
     :nothing => :nothing
     else => fail Fault {
-      message: "a reward has to be a string, an int or None, and not {parts[0].type_name()}",
+      message: "a reward has to be a string, an int or None, and not {reward.type_name()}",
     }
   }
 }
@@ -320,6 +330,7 @@ fn Machine.peek(self, depth: Int) -> Value {
 }
 
 fn Machine.settle(self, depth: Int) -> Value { @rolls.settle(@peek(depth)) }
+fn Machine.settle_all(self, depth: Int) -> Value { @rolls.settle_all(@peek(depth)) }
 
 fn Machine.list_size(self, depth: Int) -> Size {
   some(:sequence(_, items)) = @cells[@cells.size - 1 - depth] else panic("a list is being built")
@@ -327,10 +338,8 @@ fn Machine.list_size(self, depth: Int) -> Size {
 }
 
 // Returns the deepest first.
-fn Machine.settle_top(self, count: Int) -> List<Value> {
-  var values = List<Value>()
-  for depth in reverse 0..count { values.push(@settle(depth)) }
-  values
+fn Machine.top(self, count: Int) -> List<Value> {
+  List.filled_by(count, at => @peek(count - 1 - at))
 }
 
 fn Machine.drop(edit self, count: Int) { @cells.truncate(@cells.size - count) }

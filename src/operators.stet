@@ -15,7 +15,7 @@ pub fn apply(operator: Operator, left: Value, right: Value) -> Value {
     (:add, :sequence(kind, a), :sequence(other_kind, b))
         if kind == other_kind and kind is not :view(_) => {
       check_size(a.list.size + b.list.size)
-      Value.of_items(kind, copy a.list + b.list)
+      Value.of_items(kind, copy a.list + copy b.list)
     }
     (:multiply, :sequence(kind, items), :integer(count))
           | (:multiply, :integer(count), :sequence(kind, items)) if kind is not :view(_) => {

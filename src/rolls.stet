@@ -4,6 +4,8 @@
 // every copy shares what's been learned about it. When the code asks something that isn't the same
 // across the range, the roll is split in two, and each part is followed by itself. That's the only
 // way that a path ever forks, and it makes `randint(1, 1_000_000) <= 6` two paths, not a million.
+part held_rolls
+
 import ./builtins { Builtin }
 import ./digest { Digest }
 import ./operators
@@ -53,7 +55,10 @@ const unit_float_count = 1 << 53
 // The answer depends on a roll. Split that after `last`, and ask again in each part.
 pub data Undecided { roll: Int, last: Int }
 
-pub type Rolls { pub readonly ranges: List<Roll> }
+pub type Rolls {
+  pub readonly ranges: List<Roll>,
+  just_split: Int? = none,  // the roll that's been split since they were tidied
+}
 
 pub fn Rolls.new() -> Rolls { Rolls { ranges: [] } }
 pub fn Rolls.count(self) -> Int { @ranges.size }
@@ -100,11 +105,12 @@ pub fn Rolls.split(self, undecided: Undecided) -> List<Part> {
   [first, second].map(part => {
     var rolls = copy self
     rolls.ranges[undecided.roll] = part
+    rolls.just_split = undecided.roll
     Part { rolls, count: part.size(), out_of: whole.size() }
   })
 }
 
-// Returns an operand's one value.
+// Returns an operand's one value. A collection's items are left as they are.
 pub fn Rolls.settle(self, operand: Value) -> Value {
   :pending(pending) = operand else return operand
   if @only_value(pending) is some(only) { return only }
@@ -129,6 +135,13 @@ pub fn Rolls.holds(self, comparison: Comparison, left: Value, right: Value) -> B
     return @is_member(left, @settle(right)) == (comparison is :member)
   }
 
+  if (left, right) is (:sequence(kind, items), :sequence(other_kind, others))
+      and kind == other_kind
+      and kind is not :view(_)
+      and (left.holds_any_roll() or right.holds_any_roll()) {
+    return @holds_of_items(comparison, items.list, others.list)
+  }
+
   (open, other, is_left) = @leave_one_open(left, right)
     else return operators.holds(comparison, @settle(left), @settle(right))
 
@@ -139,7 +152,15 @@ pub fn Rolls.holds(self, comparison: Comparison, left: Value, right: Value) -> B
 
 // Where it can, this forks at the collection's ends or items, and not at each number of the roll.
 fn Rolls.is_member(self, wanted: Value, collection: Value) -> Bool {
-  :pending(pending) = wanted else return collection.contains(@settle(wanted))
+  if collection is :sequence(_, _) and collection.holds_any_roll() {
+    return @has_item(collection, wanted)
+  }
+
+  :pending(pending) = wanted else {
+    is_open = wanted.holds_any_roll() and collection is :sequence(_, _) | :dict(_)
+    return if is_open { @has_item(collection, wanted) } else { collection.contains(wanted) }
+  }
+
   if collection is :range(range) and range.size > 0 {
     first = collection.item(0)
     last = collection.item(range.size - 1)
@@ -147,7 +168,7 @@ fn Rolls.is_member(self, wanted: Value, collection: Value) -> Bool {
     if @holds(:less, wanted, low) or @holds(:greater, wanted, high) { return false }
     if range.step is 1 | -1 and @is_whole(pending) { return true }
   } else if collection.size() < @ranges[pending.roll].size() {
-    return collection.items().any(item => @holds(:equal, wanted, item))
+    return @has_item(collection, wanted)
   }
 
   collection.contains(@settle(wanted))
@@ -307,77 +328,4 @@ fn Rolls.require_same(self, pending: Pending, rank: fn(Value) -> Int fails value
   }
 
   fail Undecided { roll: pending.roll, last: same }
-}
-
-spec fn pending_at(operands: [Value?], at: Int) -> Pending? {
-  if operands.get(at) is some(some(:pending(pending))) { pending } else { none }
-}
-
-// Drops the roll if it's the latest, and no operand depends on it.
-pub fn Rolls.release(edit self, roll: Int, operands: [Value?]) {
-  // A stored roll keeps its range, and its number isn't freed for a new roll to take.
-  claim every at in 0..operands.size {
-    if pending_at(operands, at) is some(held) {
-      @ranges.get(held.roll) == (old @ranges).get(held.roll)
-    }
-  }
-
-  if roll == @ranges.size - 1
-      and not operands.any(operand => operand is some(:pending(held)) and held.roll == roll) {
-    _ = @ranges.pop()
-  }
-}
-
-// Drops the rolls that no operand depends on, and numbers the rest in the order that they're used,
-// so that states which differ only in their history become equal.
-pub fn Rolls.tidy(edit self, edit operands: [Value?]) {
-  // Only a pending operand changes. It either becomes known, or keeps its steps and its range.
-  claim every at, operand in operands {
-    if pending_at(old operands, at) is some(before) {
-      (operand is some(now) and now is not :pending(_))
-        or (operand is some(:pending(after))
-          and identical(after.steps, before.steps)
-          and @ranges.get(after.roll) == (old @ranges).get(before.roll))
-    } else {
-      identical(operand, (old operands)[at])
-    }
-  }
-
-  // Copies of one roll stay one roll, and different rolls stay apart.
-  claim every i in 0..operands.size {
-    every j in 0..operands.size {
-      if pending_at(operands, i) is some(a) and pending_at(operands, j) is some(b) {
-        (a.roll == b.roll)
-          == (pending_at(old operands, i)?.roll == pending_at(old operands, j)?.roll)
-      }
-    }
-  }
-
-  var kept = List<Int>()
-  for done, edit operand in operands {
-    invariant kept.all_distinct(roll => roll)
-    invariant every at in 0..operands.size {
-      if at < done and pending_at(old operands, at) is some(before) {
-        (operands[at] is some(now) and now is not :pending(_))
-          or (operands[at] is some(:pending(after))
-            and identical(after.steps, before.steps)
-            and kept.get(after.roll) == before.roll)
-      } else {
-        identical(operands[at], (old operands)[at])
-      }
-    }
-
-    some(:pending(pending)) = operand else continue
-    settled = @only_value(pending) catch _ { panic("`extend` has tried both ends of the range") }
-    if settled is some(only) {
-      operand = only
-      continue
-    }
-
-    kept.push_unique(pending.roll)
-    roll = kept.find(pending.roll) else panic("it was just added")
-    operand = Value.of_roll(Pending { roll, steps: copy pending.steps })
-  }
-
-  @ranges = kept.map(roll => @ranges[roll])
 }

@@ -46,6 +46,16 @@ test "a roll that's stored between draws is made only once" {
   expect "{analyzed(source, 50).gem().luck.at_least_once}" == "1/4"
 }
 
+test "a small roll that's worked on in every draw doesn't get a state for each history" {
+  source = """
+    def drop(meter=randint(0, 9)):
+        if meter >= 20:
+            return 'gem', 0
+        return None, meter + (1.5 if randint(0, 1) else 0.5)
+    """
+  expect analyzed(source, 50, Limits { ..usual, states: 500 }).gaps.is_empty()
+}
+
 test "a counter that's never reset guarantees only the first gem" {
   found = analyzed("def drop(n): return 'gem' if n == 2 or randint(0, 1) else None, n + 1", 10)
   expect found.gem_guarantee() == :by_draw(3) and found.gem().luck.dry_spell_found == 7

@@ -23,18 +23,59 @@ pub type View = keys | values | items
 pub data Dict { keys: Items, values: Items }
 pub data Range { start: Int, step: Int, size: Int }
 
-// A list that keeps its digest up to date, so that it never has to be read for one.
-pub type Items { pub readonly list: List<Value>, pub readonly digest: Digest }
+// A list that keeps its digest and its rolls up to date, so that it never has to be read for them.
+pub type Items {
+  pub readonly list: List<Value>,
+  pub readonly digest: Digest,
+  pub readonly rolls: List<Int>,  // those that its items hold, at any depth, in order of first use
+}
 
 pub Items is Equal
 
 pub fn Items.new(take list: List<Value>) -> Items {
-  Items { digest: digest.of_each(list, item => item.digest()), list }
+  var held = List<Int>()
+  for item in list { item.add_rolls_to(edit held) }
+  Items { digest: digest.of_each(list, item => item.digest()), rolls: held, list }
 }
 
 pub fn Items.push(edit self, take item: Value) {
   @digest = digest.join(@digest, item.digest())
+  item.add_rolls_to(edit @rolls)
   @list.push(item)
+}
+
+// Returns the part of a collection that can hold rolls. A dict's keys never do.
+pub fn Value.contents(self) -> read Items? {
+  match self {
+    :sequence(_, items) | :zipped(items, _) => items.value
+    :dict(dict) => dict.values
+    else => none
+  }
+}
+
+pub fn Value.with_contents(self, take list: List<Value>) -> Value {
+  match self {
+    :sequence(kind, _) => Value.of_items(kind, list)
+    :zipped(_, size) => :zipped(Frozen.of(Items(list)), size)
+    :dict(dict) => :dict(Frozen.of(Dict { keys: dict.keys, values: Items(list) }))
+    else => panic("only a collection has contents")
+  }
+}
+
+pub fn Value.holds_any_roll(self) -> Bool {
+  self is :pending(_) or (@contents() is some(items) and not items.rolls.is_empty())
+}
+
+pub fn Value.holds_roll(self, roll: Int) -> Bool {
+  if self is :pending(pending) { return pending.roll == roll }
+  @contents() is some(items) and items.rolls.has(roll)
+}
+
+pub fn Value.add_rolls_to(self, edit held: List<Int>) {
+  if self is :pending(pending) { held.push_unique(pending.roll) }
+  if @contents() is some(items) {
+    for roll in items.rolls { held.push_unique(roll) }
+  }
 }
 
 pub fn Value.digest(self) -> Digest {
@@ -129,9 +170,9 @@ fn check_key(key: Value) {
 
 fn Value.is_hashable(self) -> Bool {
   match self {
-    :nothing | :boolean(_) | :integer(_) | :float(_) | :text(_) => true
+    :nothing | :boolean(_) | :integer(_) | :float(_) | :text(_) | :pending(_) => true
     :sequence(kind, items) => kind is :tuple and items.list.all(item => item.is_hashable())
-    :dict(_) | :range(_) | :zipped(_, _) | :aside | :pending(_) => false
+    :dict(_) | :range(_) | :zipped(_, _) | :aside => false
   }
 }
 
@@ -289,15 +330,18 @@ pub fn Value.contains(self, part: Value) -> Bool {
     return distance % range.step == 0 and 0 <= distance / range.step < range.size
   }
 
-  // These two views look a key up in their dict.
-  if self is :sequence(:view(:keys), _) { check_key(part) }
+  @check_search_for(part)
+  position_of(@items(), part) is not none
+}
+
+// A dict, and two of its views, look a key up to search for something.
+pub fn Value.check_search_for(self, part: Value) {
+  if self is :dict(_) | :sequence(:view(:keys), _) { check_key(part) }
   if self is :sequence(:view(:items), _)
       and part is :sequence(:tuple, pair)
       and pair.list.size == 2 {
     check_key(pair.list[0])
   }
-
-  position_of(@items(), part) is not none
 }
 
 fn Value.equal_int(self) -> Int? {

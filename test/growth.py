@@ -25,6 +25,10 @@ GAMES = {
     "a comprehension that calls": "def tier(at): return 'coal' if at % 100 else 'gem'\n"
     "def drop(): return random.choice([tier(at) for at in range(SIZE)])",
     "a generator": f"def drop(): return random.choice(tuple(name for name in {BAG} if name))",
+    "rows that hold a roll": f"LUCK = random.random()\nROWS = [(name, LUCK) for name in {BAG}]\n"
+    "def drop(): return random.choice(ROWS)[0]",
+    "a loop over rolls": "def drop():\n    luck = random.randint(1, 2)\n    for roll in [luck + n for n in range(SIZE)]: pass\n"
+    "    return 'coal' if random.randrange(100) else 'gem'",
     "whole weights": "def drop(): return 'coal' if random.choices(range(SIZE), [3] * SIZE)[0] % 100 else 'gem'",
     "float weights": f"def drop(): return random.choices({BAG}, [0.1] * SIZE)[0]",
 }
