@@ -6,7 +6,7 @@ None.
 ## Rules that must always hold
 1. The chances of the rewards and the unexplored remainder add up to exactly one.
 2. A reward is called guaranteed only if no path avoids it.
-3. Reusing a stored roll is never treated as rolling again.
+3. A stored roll is never rolled again, and has the same odds wherever the game keeps it.
 4. No player can have a longer dry spell than the report says.
 5. The advertised table is said to agree only if it does, whatever the unexplored paths hold.
 6. The odds are those of the code as Python would run it. Code that can't be followed is refused, and never guessed at.
@@ -44,6 +44,8 @@ None.
 - Rolls are taken to be fair and independent. Whole weights for `random.choices` are exact ratios, though CPython's own odds can differ from those by about 2^-53. Float weights are rounded as CPython rounds them.
 - `sum` adds floats from left to right, as Python 3.11 does. Later versions can differ in the last digit.
 - The top level runs once before the first draw, so a roll there, or in a default argument, is stored for the whole run.
+- A loop or a `sum` forgets each roll of a collection as it passes it. What's been learned of the others takes states for as long as the code may read that collection again, as it does in `for i in range(n): rolls[i]`.
+- A roll of at most 100 values that's been through more than six steps of arithmetic is followed value by value once it's put in a collection or a parameter. That changes no odds, only the states that it takes.
 - Importing another module is taken to change nothing in this one, and nothing but the drop function changes the counters between draws.
 - Imports and type annotations aren't followed, so an exception that they'd raise when the file is loaded isn't seen. An annotation with a call, a `yield` or a `:=` is refused, and so is an `assert`'s message or a `raise` with either of the last two.
 - Calls that nest 1,000 deep, and loops that can't end, count as unexplored. Only calls of the file's own functions are counted, so Python can reach its limit sooner, as it does at 500 through a comprehension.

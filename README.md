@@ -50,6 +50,9 @@ Anything else, such as a class or a change to a list or a dict, is refused with 
 
 Code that would build a list, tuple or string of more than 10,000,000 items is refused with its line too. A range that's only rolled from, searched or looped over can be of any size.
 
+### Stored rolls
+A roll can be kept in a variable, a parameter, a default argument, a tuple, a list or a dict's value, and has the same odds in each. Keeping it, unpacking it, picking it out or looping over it costs no more than a plain variable does, however many numbers it could be.
+
 ### Tallies
 A game can keep statistics, such as `draws += 1` or `gold += random.randint(10, 500)`. A *tally* is a global, or a parameter of the drop function, that starts as a number, and that draws only add numbers to, subtract numbers from, set to a number, or hand on unchanged as its own next value. Those numbers may be rolled, or be other tallies. Its value is used for nothing else, though it may be [logged](#log-lines).
 
@@ -191,6 +194,7 @@ The rest is **only tested**:
 | test/against_python.py | Python runs generated drop functions down every path, for up to 3 draws. Each figure has to match exactly. |
 | test/long_runs.py | The same for up to 20 draws, with unlimited reroll loops, recursion, float weights and any threshold for `random()`. |
 | test/cut_off.py | Paths are cut off by small limits. Each figure's range has to hold the true one, a true table is never wrong, and one with a lie never agrees. |
+| test/kept_rolls.py | Games that keep rolls in collections, parameters and defaults. With huge rolls or random floats, each gets the report that it would with plain variables, and with small ones it gives what Python does. |
 | test/tallies.py | Games that keep totals. One with only tallies gets the report that it would without them, and any other gives what Python does. |
 | test/logs.py | Games that log. One that only logs variables and literals gets the report that it would without those lines, under small limits, and any other gives what Python does. No output holds a message. |
 | test/groups.py | Games with nested and overlapping groups. Each group gets the row of one reward that its rewards are renamed to, and a table of groups and shares gets the findings that a look at each path calls for. |

@@ -42,7 +42,7 @@ pub fn call(function: Builtin, arguments: [Value]) -> Value {
     (:max, _) => extreme(arguments, 1)
     (:min, _) => extreme(arguments, -1)
     (:range, _) => :range(range(arguments))
-    (:sum, [collection]) => total(collection)
+    (:sum, [collection, start]) => total(collection, start)
     (:enumerate, [collection]) =>
       zip([Value.range(range([:integer(collection.size())])), collection])
     (:zip, [_, ..]) => zip(arguments)
@@ -78,13 +78,14 @@ fn extreme(candidates: [Value], direction: Int) -> Value {
   best
 }
 
-fn total(numbers: Value) -> Value {
-  if numbers is :range(Range { start, step, size }) {
-    first_and_last = 2 * i128(start) + i128(size - 1) * step
-    return :integer(Int.of(first_and_last * size / 2) else fail too_large())
+fn total(numbers: Value, start: Value) -> Value {
+  if numbers is :range(range) {
+    first_and_last = 2 * i128(range.start) + i128(range.size - 1) * range.step
+    sum = Int.of(first_and_last * range.size / 2) else fail too_large()
+    return operators.apply(:add, start, :integer(sum))
   }
 
-  var sum = Value.integer(0)
+  var sum = copy start
   for at in 0..numbers.size() { sum = operators.apply(:add, sum, numbers.item(at)) }
   sum
 }

@@ -67,6 +67,11 @@ fn Compiler.call_builtin(edit self, function: Builtin, call: Call) {
     }
   }
 
+  if function is :sum {
+    if call.arguments.size != 1 { fail @refusal("these arguments to `sum`") }
+    return @operation([:constant(:integer(0))], :builtin(:sum, 2))
+  }
+
   owners = if function.form is :method { 1 } else { 0 }
   @emit(:builtin(function, owners + call.arguments.size))
 }
@@ -147,6 +152,7 @@ fn Compiler.call_function(edit self, definition: Definition, call: Call) {
   var parameters = @arguments(call, function.name, function.parameters)
   for parameter, name in function.parameters {
     if parameters.has(parameter) { continue }
+    @given_defaults.add(function.name)
     if not @push_default(definition, parameter) {
       fail @refusal("a call of `{function.name}` with no `{name}`")
     }

@@ -91,6 +91,7 @@ fn Compiler.next_item(edit self) -> Turn {
   items = @set_aside()
   @emit(:push(:integer(0)))
   index = @set_aside()
+  @cursors.push(Cursor { items: @local_count - 2, index: @local_count - 1 })
 
   again = @code.size
   @fetch(index)

@@ -5,7 +5,7 @@ import ./builtins { Builtin }
 import ./chance { Chance }
 import ./liveness
 import ./names { Definition, Meaning }
-import ./program { Instruction, Length, Logging, Op, Program, Routine, Slot }
+import ./program { Cursor, Instruction, Length, Logging, Op, Program, Routine, Slot }
 import ./repeats
 import ./syntax { Call, Clause, Comparison, Expr, Loop, SourceError, Statement, Target }
 import ./tallies
@@ -21,12 +21,17 @@ pub fn compile(
   var compiler = Compiler { meanings: names.of_module(statements) }
   definition = compiler.find_entry(entry)
   compiler.top_level(statements)
+  forgetting = compiler.start_counters(definition)
   compiler.draws(definition)
 
   var routines: List<Routine> = [compiler.finish()]
   while compiler.called.get(routines.size - 1) is some(called) {
     compiler.function_body(called)
     routines.push(compiler.finish())
+  }
+
+  if compiler.given_defaults.has(entry) and forgetting is some(at) {
+    routines[0].code[at].op = :pop
   }
 
   has_floats = routines.any(routine => routine.code.any(step => step.op.brings_in_a_float()))
@@ -39,7 +44,8 @@ pub fn compile(
 type Compiler {
   meanings: Map<Text, Meaning>,
   globals: List<Text> = [],
-  called: List<Definition> = [],  // routines 1 and up
+  called: List<Definition> = [],      // routines 1 and up
+  given_defaults: Set<Text> = Set(),  // the functions that some call leaves an argument out of
 
   // The rest is about the routine that's being compiled.
   line: Int = 0,
@@ -47,6 +53,7 @@ type Compiler {
   locals: Map<Text, Int> = Map(),
   local_count: Int = 0,
   loops: List<OpenLoop> = [],
+  cursors: List<Cursor> = [],
 }
 
 fn Compiler.find_entry(self, entry: Str) -> Definition {
@@ -85,14 +92,23 @@ fn Compiler.top_level(edit self, statements: [Statement]) {
   }
 }
 
-// The entry's parameters are the counters. They stay on the stack from one draw to the next.
-fn Compiler.draws(edit self, entry: Definition) {
+// The entry's parameters are the counters. Its defaults are then forgotten, or what a draw learned
+// of a roll among them would set states apart for the whole run. Returns the instruction that does
+// that, since it has to be undone if a call needs them.
+fn Compiler.start_counters(edit self, entry: Definition) -> Int? {
   @line = entry.line
-  count = entry.function.parameters.size
-  for parameter in 0..count {
+  for parameter in 0..entry.function.parameters.size {
     if not @push_default(entry, parameter) { @emit(:push(:integer(0))) }
   }
 
+  if entry.function.defaults.is_empty() { return none }
+  @operation([:constant(:nothing)], :store(@global(entry.function.name)))
+  @code.size - 1
+}
+
+// The counters stay on the stack from one draw to the next.
+fn Compiler.draws(edit self, entry: Definition) {
+  count = entry.function.parameters.size
   again = @code.size
   @emit(:call(@routine_for(entry), List.filled_by(count, parameter => parameter)))
   @emit(:award(count))
@@ -115,6 +131,7 @@ fn Compiler.finish(edit self) -> Routine {
     local_count: replace(edit @local_count, 0),
     live,
     logged,
+    cursors: replace(edit @cursors, []),
   }
 }
 

@@ -51,6 +51,15 @@ test "merging keeps forty dice within reach" {
   expect first_draw(body, Limits { rolls: 40, states: 21_000 }) == "0 1/2, 1 1/2"
 }
 
+test "so it does if they're rolled into a list first" {
+  body = "dice = [randint(1, 6) for _ in range(12)]\n" + each(
+    "total = sum(dice)",
+    "total = 0\nfor die in dice: total += die",
+    "total = 0\nfor _, (die, _) in enumerate(zip(dice, range(99))): total += die",
+  )
+  expect first_draw(body + "\nreturn total % 2") == "0 1/2, 1 1/2"
+}
+
 test "a reroll loop is solved exactly" {
   expect first_draw("while True:\n r = randint(1, 6)\n if r > 4: return r")
     == "5 1/2, 6 1/2, can loop"

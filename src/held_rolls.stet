@@ -30,8 +30,7 @@ pub fn Rolls.call(self, function: Builtin, arguments: [Value]) -> Value {
     (:int | :round, [:pending(pending)]) => @extend(pending, :to_whole(function))
     (:get, [owner, key, ..]) =>
       builtins.call(:get, [@settle(owner), @settle_all(key)] + arguments[2..])
-    (:min | :max | :sum, _) =>
-      builtins.call(function, arguments.map(argument => @settle_all(argument)))
+    (:min | :max, _) => builtins.call(function, arguments.map(argument => @settle_all(argument)))
     else => builtins.call(function, arguments.map(argument => @settle(argument)))
   }
 }

@@ -133,6 +133,15 @@ pub fn Machine.tidy(edit self, program: Program) {
       is_still_set = cell is not none and routine.logged[frame.at].has(local)
       cell = if is_still_set { Value.nothing } else { none }
     }
+
+    // A loop has no more use for the rolls that it's passed.
+    for cursor in routine.cursors {
+      if @cells[frame.base + cursor.items] is some(items)
+          and @rolls.has_news_of(items)
+          and @cells[frame.base + cursor.index] is some(:integer(done)) {
+        @cells[frame.base + cursor.items] = items.blanked_before(done)
+      }
+    }
   }
 
   @rolls.tidy(edit @cells)
@@ -218,6 +227,7 @@ fn Machine.execute(edit self, op: Op, program: Program) -> Stop? {
       if @frame().depth >= max_call_depth { return :too_deep }
       @enter(program, routine, parameters)
     }
+    :builtin(:sum, 2) if @peek(1).holds_any_roll() => @add_up()
     :builtin(function, count) => @replace(count, @rolls.call(function, @top(count)))
     :roll(function, count) => {
       // The items that are picked from aren't looked at.
@@ -243,6 +253,23 @@ fn Machine.execute(edit self, op: Op, program: Program) -> Stop? {
   }
 
   none
+}
+
+// This stops before an item that forks, and leaves the instruction to run again on the rest. Paths
+// with the same total so far then merge, as they do in `a + b + c`.
+fn Machine.add_up(edit self) {
+  items = @settle(1).items()
+  var total = @peek(0)
+  for at, item in items {
+    total = @rolls.apply(:add, total, item) catch Undecided(undecided) {
+      if at == 0 { fail undecided }
+      @replace(2, Value.of_items(:list, items[at..]))
+      @cells.push(total)
+      return @go_to(@frame().at - 1)
+    }
+  }
+
+  @replace(2, total)
 }
 
 // Anything but a number is kept, so that adding it still raises.

@@ -13,7 +13,11 @@ pub data Routine {
   local_count: Int,
   live: List<Set<Int>>,    // the locals that may still be read, before each instruction
   logged: List<Set<Int>>,  // those that may still be logged
+  cursors: List<Cursor> = [],
 }
+
+// The locals in which a `for` keeps its collection, and the index of its next item.
+pub data Cursor { items: Int, index: Int }
 
 pub fn Routine.only_returns_from(self, at: Int) -> Bool {
   match @code[at].op {

@@ -197,6 +197,7 @@ pub fn Rolls.apply(self, operator: Operator, left: Value, right: Value) -> Value
       or (right is :pending(b) and b.roll == found.roll)
   }
 
+  if left is :aside { return operators.apply(operator, left, right) }
   if @leave_one_open(left, right) is some((open, other, is_left))
       and other.is_number()
       and is_monotonic(operator, is_left) {

@@ -46,6 +46,14 @@ test "a roll that's stored between draws is made only once" {
   expect "{analyzed(source, 50).gem().luck.at_least_once}" == "1/4"
 }
 
+test "a roll that a counter starts as is forgotten, unless a call needs that default" {
+  source = "def drop(n=randint(0, 19)): return None, (n + 1) % 20"
+  expect analyzed(source, 30, Limits { ..usual, states: 50 }).gaps.is_empty()
+
+  again = "def drop(n=randint(1, 4)): return drop() if n == 0 else ('gem' if n == 1 else None, 0)"
+  expect "{analyzed(again, 9).gem().luck.at_least_once}" == "1/4"
+}
+
 test "a small roll that's worked on in every draw doesn't get a state for each history" {
   source = """
     def drop(meter=randint(0, 9)):

@@ -122,8 +122,7 @@ fn Tracer.follow(edit self, op: Op, times: Int) {
       @found.written_out.push(@place_of(slot))
     }
 
-    :apply(:add | :subtract) | :update(:add | :subtract) => @add_up(2, times)
-    :builtin(:sum, 1) => @add_up(1, times)
+    :apply(:add | :subtract) | :update(:add | :subtract) | :builtin(:sum, 2) => @add_up(times)
     :append(_) => {
       item = @pop()
       list = @stack[@stack.size - 1]
@@ -217,8 +216,8 @@ fn Tracer.work_out(edit self, operands: Int) {
   _ = @push_new()
 }
 
-fn Tracer.add_up(edit self, count: Int, times: Int) {
-  terms = @pop_all(count)
+fn Tracer.add_up(edit self, times: Int) {
+  terms = @pop_all(2)
   @found.sums.push(Sum { terms, total: @push_new(), times })
 }
 

@@ -62,6 +62,16 @@ pub fn Value.with_contents(self, take list: List<Value>) -> Value {
   }
 }
 
+// Returns a collection that a loop can't tell from this one, from that index on.
+pub fn Value.blanked_before(self, index: Int) -> Value {
+  items = @contents() else return self
+  if self is :zipped(_, _) {
+    return @with_contents(items.list.map(inner => inner.blanked_before(index)))
+  }
+
+  @with_contents(List.filled(index, Value.nothing) + items.list[index..])
+}
+
 pub fn Value.holds_any_roll(self) -> Bool {
   self is :pending(_) or (@contents() is some(items) and not items.rolls.is_empty())
 }
