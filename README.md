@@ -174,8 +174,8 @@ That **a stored roll is never rolled again** is only tested as a whole. These si
 - Reading or writing a variable copies the roll that it holds, unless that's left aside for a tally. Arithmetic never swaps it for another roll.
 - When a path forks on a roll, each number that the roll could be goes to just one side. Each side gets its share of the chance, and nothing else changes.
 - The step that logs a variable changes nothing, and never forks the path.
-- A roll that went into a tally is forgotten only if nothing else holds it.
-- While rolls are still undecided, tidying a state for merging keeps copies of one together, and different ones apart.
+- A roll that went into a tally is forgotten only if nothing else holds it, not even a collection.
+- While rolls are still undecided, renumbering them so that states can merge keeps copies of one together, and different ones apart, however deep in a collection they are.
 
 It's **checked on every run** that each state's chances in the chain are above zero and add up to one, and that each advertised reward and group has been analyzed.
 

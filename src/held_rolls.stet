@@ -58,15 +58,22 @@ pub fn Rolls.has_news_of(self, held: Value) -> Bool {
   @just_split is some(roll) and held.holds_roll(roll)
 }
 
-spec fn pending_at(operands: [Value?], at: Int) -> Pending? {
-  if operands.get(at) is some(some(:pending(pending))) { pending } else { none }
+// Where a value is kept: in an operand, and then at these indexes into collections.
+data Spot { at: Int, path: List<Int> }
+
+spec fn value_in(operands: [Value?], spot: Spot) -> Value? {
+  if operands.get(spot.at) is some(some(held)) { held.part_at(spot.path) } else { none }
+}
+
+spec fn pending_in(operands: [Value?], spot: Spot) -> Pending? {
+  if value_in(operands, spot) is some(:pending(pending)) { pending.value } else { none }
 }
 
 // Drops the roll if it's the latest, and no operand depends on it.
 pub fn Rolls.release(edit self, roll: Int, operands: [Value?]) {
   // A stored roll keeps its range, and its number isn't freed for a new roll to take.
-  claim every at in 0..operands.size {
-    if pending_at(operands, at) is some(held) {
+  claim every spot: Spot {
+    if pending_in(operands, spot) is some(held) {
       @ranges.get(held.roll) == (old @ranges).get(held.roll)
     }
   }
@@ -77,68 +84,93 @@ pub fn Rolls.release(edit self, roll: Int, operands: [Value?]) {
   }
 }
 
+// Whether `after` can stand where `before` did. A roll may have become known, or be the same
+// steps on a roll that's now numbered differently. A collection's items are judged by themselves.
+spec fn can_stand_for(after: Value?, before: Value?) -> Bool {
+  match (after, before) {
+    (some(:pending(now)), some(:pending(was))) => identical(now.steps, was.steps)
+    (some(now), some(:pending(_))) => now.contents() is none
+    (some(now), some(was)) if was.contents() is not none => now.contents() is not none
+    else => identical(after, before)
+  }
+}
+
 // Drops the rolls that no operand depends on, and numbers the rest in the order that they're used,
 // so that states which differ only in their history become equal.
 pub fn Rolls.tidy(edit self, edit operands: [Value?]) {
-  // Only a pending operand changes. It either becomes known, or keeps its steps and its range.
-  claim every at, operand in operands {
-    if pending_at(old operands, at) is some(before) {
-      (operand is some(now) and now is not :pending(_))
-        or (operand is some(:pending(after))
-          and identical(after.steps, before.steps)
-          and @ranges.get(after.roll) == (old @ranges).get(before.roll))
-    } else {
-      identical(operand, (old operands)[at])
-    }
+  // Only a roll changes, wherever it's kept. It either becomes known, or keeps its steps and its
+  // range.
+  claim every spot: Spot {
+    can_stand_for(value_in(operands, spot), value_in(old operands, spot))
+      and if pending_in(operands, spot) is some(after) {
+        pending_in(old operands, spot) is some(before)
+          and @ranges.get(after.roll) == (old @ranges).get(before.roll)
+      }
   }
 
   // Copies of one roll stay one roll, and different rolls stay apart.
-  claim every i in 0..operands.size {
-    every j in 0..operands.size {
-      if pending_at(operands, i) is some(a) and pending_at(operands, j) is some(b) {
+  claim every i: Spot {
+    every j: Spot {
+      if pending_in(operands, i) is some(a) and pending_in(operands, j) is some(b) {
         (a.roll == b.roll)
-          == (pending_at(old operands, i)?.roll == pending_at(old operands, j)?.roll)
+          == (pending_in(old operands, i)?.roll == pending_in(old operands, j)?.roll)
       }
     }
   }
 
   var kept = List<Int>()
-  for edit operand in operands {
+  for done, edit operand in operands {
+    invariant kept.all_distinct(roll => roll)
+    invariant are_tidied(operands, old operands, kept, done)
+
     some(held) = operand else continue
-    if not held.holds_any_roll() { continue }
-    open = @with_known_values(held)
-    open.add_rolls_to(edit kept)
-    operand = renumbered(open, kept)
+    if held.holds_any_roll() { operand = @tidied(held, edit kept) }
+  }
+
+  prove every spot: Spot {
+    is_tidied_part(value_in(operands, spot), value_in(old operands, spot), kept)
+  } by {
+    spot_is_tidied(operands, old operands, kept, spot)
   }
 
   @ranges = kept.map(roll => @ranges[roll])
   @just_split = none
 }
 
-// Replaces each roll that has only one value left. A long list is only read if it may have one.
-fn Rolls.with_known_values(self, held: Value) -> Value {
+// Numbers each roll that's still open by its place in `kept`, and adds it there if it's new.
+fn Rolls.tidied(self, held: Value, edit kept: List<Int>) -> Value {
+  claim is_tidied(result, held, kept) and (old kept).is_prefix_of(kept)
+  claim if (old kept).all_distinct(roll => roll) { kept.all_distinct(roll => roll) }
+
   if held is :pending(pending) {
-    only = @only_value(pending) catch _ { panic("`extend` has tried both ends of the range") }
-    return only else held
+    settled = @only_value(pending) catch _ { panic("`extend` has tried both ends of the range") }
+    if settled is some(only) { return only }
+    kept.push_unique(pending.roll)
+    roll = kept.find(pending.roll) else panic("it was just added")
+    return if roll == pending.roll {
+      held
+    } else {
+      Value.of_roll(Pending { roll, steps: copy pending.steps })
+    }
   }
 
-  if held.contents() is some(items) and @has_news_of(held) {
-    return held.with_contents(items.list.map(item => @with_known_values(item)))
+  // A long list is only read if something in it may change.
+  items = held.contents() else return held
+  if not @has_news_of(held) {
+    held.add_rolls_to(edit kept)
+    if items.rolls.all(roll => kept.get(roll) == roll) { return held }
   }
 
-  held
-}
+  var changed = List<Value>()
+  for done, item in items.list {
+    invariant changed.size == done and (old kept).is_prefix_of(kept)
+    invariant if (old kept).all_distinct(roll => roll) { kept.all_distinct(roll => roll) }
+    invariant every at in 0..done { is_tidied(changed[at], items.list[at], kept) }
 
-// Gives each roll the number of its place in `kept`.
-fn renumbered(held: Value, kept: [Int]) -> Value {
-  if held is :pending(pending) and kept.get(pending.roll) != pending.roll {
-    roll = kept.find(pending.roll) else panic("a roll that's held is kept")
-    return Value.of_roll(Pending { roll, steps: pending.steps })
+    changed.push(@tidied(item, edit kept))
   }
 
-  if held.contents() is some(items) and items.rolls.any(roll => kept.get(roll) != roll) {
-    return held.with_contents(items.list.map(item => renumbered(item, kept)))
-  }
-
-  held
+  tidy = held.with_contents(changed)
+  proof items_make_the_whole(tidy, held, kept)
+  tidy
 }

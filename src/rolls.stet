@@ -4,7 +4,7 @@
 // every copy shares what's been learned about it. When the code asks something that isn't the same
 // across the range, the roll is split in two, and each part is followed by itself. That's the only
 // way that a path ever forks, and it makes `randint(1, 1_000_000) <= 6` two paths, not a million.
-part held_rolls
+part held_rolls, proofs/rolls
 
 import ./builtins { Builtin }
 import ./digest { Digest }
@@ -311,7 +311,9 @@ fn Rolls.first_value(self, pending: Pending) -> Value {
   pending.value_at(@ranges[pending.roll].low)
 }
 
-fn Rolls.only_value(self, pending: Pending) -> Value? {
+type Number = Value where it is :integer(_) | :float(_)
+
+fn Rolls.only_value(self, pending: Pending) -> Number? {
   first = @first_value(pending)
   if first.equals(pending.value_at(@ranges[pending.roll].high)) { first } else { none }
 }

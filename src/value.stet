@@ -29,6 +29,11 @@ pub type Items {
   pub readonly digest: Digest,
   pub readonly rolls: List<Int>,  // those that its items hold, at any depth, in order of first use
 }
+  claim every item in @list {
+    every roll: Int {
+      if item.holds_roll(roll) { @rolls.has(roll) }
+    }
+  }
 
 pub Items is Equal
 
@@ -53,11 +58,30 @@ pub fn Value.contents(self) -> read Items? {
   }
 }
 
+// Returns what's reached by following these indexes into a value's contents.
+pub spec fn Value.part_at(self, path: [Int]) -> Value? {
+  // No roll is hidden, however deep it is.
+  claim if result is some(:pending(pending)) { @holds_roll(pending.roll) }
+
+  first = path.first() else return self
+  (try @parts().get(first)).part_at(path[1..])
+}
+
+pub spec fn Value.parts(self) -> [Value] {
+  match self {
+    :sequence(_, items) | :zipped(items, _) => items.list
+    :dict(dict) => dict.values.list
+    else => []
+  }
+}
+
 pub fn Value.with_contents(self, take list: List<Value>) -> Value {
+  claim result.contents() is not none and identical(result.parts(), old list)
+
   match self {
     :sequence(kind, _) => Value.of_items(kind, list)
     :zipped(_, size) => :zipped(Frozen.of(Items(list)), size)
-    :dict(dict) => :dict(Frozen.of(Dict { keys: dict.keys, values: Items(list) }))
+    :dict(dict) => :dict(Frozen.of(Dict { keys: copy dict.keys, values: Items(list) }))
     else => panic("only a collection has contents")
   }
 }
@@ -82,6 +106,13 @@ pub fn Value.holds_roll(self, roll: Int) -> Bool {
 }
 
 pub fn Value.add_rolls_to(self, edit held: List<Int>) {
+  claim every roll: Int {
+    held.has(roll) == ((old held).has(roll) or @holds_roll(roll))
+  }
+
+  claim (old held).is_prefix_of(held)
+  claim if (old held).all_distinct(roll => roll) { held.all_distinct(roll => roll) }
+
   if self is :pending(pending) { held.push_unique(pending.roll) }
   if @contents() is some(items) {
     for roll in items.rolls { held.push_unique(roll) }

@@ -1,0 +1,79 @@
+// Why tidying each item of a collection tidies the whole of it, at any depth.
+part of rolls
+
+// Each roll's new number is the place of its old one in `kept`.
+spec fn is_tidied(after: Value, before: Value, kept: [Int]) -> Bool {
+  every path: [Int] {
+    is_tidied_part(after.part_at(path), before.part_at(path), kept)
+  }
+}
+
+spec fn is_tidied_part(after: Value?, before: Value?, kept: [Int]) -> Bool {
+  can_stand_for(after, before)
+    and if (after, before) is (some(:pending(now)), some(:pending(was))) {
+      kept.get(now.roll) == was.roll
+    }
+}
+
+// Whether the first `done` operands are tidied, and the rest are untouched.
+spec fn are_tidied(operands: [Value?], earlier: [Value?], kept: [Int], done: Int) -> Bool {
+  operands.size == earlier.size and every at in 0..operands.size {
+    if at < done and earlier[at] is some(before) {
+      operands[at] is some(after) and is_tidied(after, before, kept)
+    } else {
+      identical(operands[at], earlier[at])
+    }
+  }
+}
+
+proof fn spot_is_tidied(operands: [Value?], earlier: [Value?], kept: [Int], spot: Spot) {
+  require are_tidied(operands, earlier, kept, operands.size)
+  claim is_tidied_part(value_in(operands, spot), value_in(earlier, spot), kept)
+
+  if 0 <= spot.at < operands.size
+      and earlier[spot.at] is some(before)
+      and operands[spot.at] is some(after) {
+    prove is_tidied(after, before, kept)
+    part_is_tidied(after, before, kept, spot.path)
+  }
+}
+
+proof fn part_is_tidied(after: Value, before: Value, kept: [Int], path: [Int]) {
+  require is_tidied(after, before, kept)
+  claim is_tidied_part(after.part_at(path), before.part_at(path), kept)
+}
+
+proof fn stays_tidied(after: Value, before: Value, kept: [Int], longer: [Int]) {
+  about is_tidied(after, before, kept), kept.is_prefix_of(longer)
+  claim if is_tidied(after, before, kept) and kept.is_prefix_of(longer) {
+    is_tidied(after, before, longer)
+  }
+}
+
+proof fn items_make_the_whole(after: Value, before: Value, kept: [Int]) {
+  require after.contents() is not none, before.contents() is not none
+  require after.parts().size == before.parts().size
+  require every at in 0..after.parts().size {
+    is_tidied(after.parts()[at], before.parts()[at], kept)
+  }
+
+  claim is_tidied(after, before, kept)
+
+  prove every path: [Int] {
+    is_tidied_part(after.part_at(path), before.part_at(path), kept)
+  } by {
+    cases path.size > 0 and 0 <= path[0] < before.parts().size
+    part_is_in_item(after, path)
+    part_is_in_item(before, path)
+  }
+}
+
+proof fn part_is_in_item(held: Value, path: [Int]) {
+  claim if path.size > 0 {
+    if 0 <= path[0] < held.parts().size {
+      identical(held.part_at(path), held.parts()[path[0]].part_at(path[1..]))
+    } else {
+      held.part_at(path) is none
+    }
+  }
+}
