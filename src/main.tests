@@ -1206,3 +1206,65 @@ test "random floats can be returned, listed, looped over and be a default" with 
       """)
   })
 }
+
+test "a share of a rare group isn't wrong for the rounding of floats" with scenarios {
+  source = """
+    import random
+
+    def drop():
+        return random.choices(["featured", "standard", "common"], [0.001, 0.002, 99.997])[0]
+    """
+  with_game(source, () => {
+    write_file(
+      "advertised.csv",
+      """
+        reward,chance,of
+        mythic,0.003%,
+        featured,1/3,mythic
+        standard,66.6667%,mythic
+        common,99.997%,
+        """,
+    )
+    write_file("groups.csv", "group,member\nmythic,featured\nmythic,standard\n")
+    expect run_command("game.py advertised.csv --groups groups.csv --draws 1") == printed(
+      text: """
+        Odds over 1 draw
+
+        Reward        First draw    Average  At least once  Longest dry spell  Guaranteed
+        featured       ~0.00100%  ~0.00100%      ~0.00100%                  1  no
+        standard       ~0.00200%  ~0.00200%      ~0.00200%                  1  no
+        common         ~99.9970%  ~99.9970%      ~99.9970%                  1  no
+        (unexplored)          0%         0%
+
+        Group   First draw    Average  At least once  Longest dry spell  Guaranteed
+        mythic   ~0.00300%  ~0.00300%      ~0.00300%                  1  no
+
+        The advertised table disagrees with the code.
+        WRONG   standard: the first draw is advertised as 66.6667% of mythic, and is ~66.66667%
+        """,
+      exit_code: 1,
+    )
+  })
+}
+
+test "a rounded figure isn't wrong for the rounding of floats" with scenarios {
+  source = """
+    import random
+
+    def drop():
+        return "gem" if random.random() > 0.9875 else "coal"
+    """
+  with_game(source, () => {
+    write_file("advertised.csv", "reward,chance,average\ngem,~1.3%,~1.2%\ncoal,~98.7%,~98.8%\n")
+    expect run_command("game.py advertised.csv --draws 2") == printed("""
+      Odds over 2 draws
+
+      Reward        First draw    Average  At least once  Longest dry spell  Guaranteed
+      gem             ~1.2500%   ~1.2500%       ~2.4844%                  2  no
+      coal           ~98.7500%  ~98.7500%      ~99.9844%                  2  no
+      (unexplored)          0%         0%
+
+      The advertised table agrees with the code.
+      """)
+  })
+}
