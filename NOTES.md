@@ -21,6 +21,7 @@ None.
 15. A table with groups or shares agrees only if all of it is true, and disagrees only if some of it is false.
 16. No message of the game's ever appears in the command's output.
 17. A game with no log lines and no logger gets the report that it did before they were accepted.
+18. A figure is WRONG only if it's off by more than its allowance, and agrees only if it isn't, whatever the unexplored paths hold.
 
 ## Other rules
 - A path that rerolls forever has no chance, but it avoids every reward, so code with an unlimited reroll loop gets "almost surely by draw N", and never "guaranteed". Such a path doesn't break a `within`, since it has no run of finished draws that does.
@@ -40,6 +41,8 @@ None.
 - A row with an `of` lists its own reward, or its own group's rewards, as any row does.
 - Whether an `of` holds a row's rewards goes by the groups file, so it counts rewards that never drop. The row's group needn't be one of its members, and may be the same group.
 - A share's range has the same two ends even if the group has no other reward for the unexplored paths to give.
+- With unexplored paths, a share's allowance goes by the highest chance that its group could have, since that's when the share is at either end of its range.
+- `~0%` and `~100%` get the allowance for floats, like any other `~` figure.
 - Without `--groups` there are no groups, so an `of` column has to be empty.
 - Rolls are taken to be fair and independent. Whole weights for `random.choices` are exact ratios, though CPython's own odds can differ from those by about 2^-53. Float weights are rounded as CPython rounds them.
 - `sum` adds floats from left to right, as Python 3.11 does. Later versions can differ in the last digit.

@@ -103,7 +103,9 @@ Write a chance as `0.6%`, `3/500` or `1 in 200` if it's exact, and as `~1.6%` if
 How far off an exact figure may be depends on whether the code has floats. It does if its top level, or a function that a draw or the top level can call, has a float literal, a `/`, or a call of `random` or `uniform`.
 - **Without floats,** it may be off by 10^-12 of the figure itself. So `33.3333333333333%` passes for one in three, and `1 in 1000000` is WRONG for one in 1,000,001.
 - **With floats,** it may be off by 10^-12, since no float is exactly 0.6%. That does let `1 in 1000000` pass for one in 1,000,001.
-- Either way, 0%, 100% and figures within 10^-12 of them have to match exactly.
+- Either way, exact figures of 0% and 100%, or within 10^-12 of them, have to match exactly.
+
+A `~` figure stands for its rounding range, with both ends. With floats, the true chance may also lie beyond either end by 10^-12.
 
 A `within` is confirmed only if the run has at least twice that many draws, so `within` 90 needs `--draws 180` or more. On a shorter run it's UNSURE, unless a path through the run breaks it, which is WRONG however short the run is. The longer run catches a guarantee that works only once, but no run can show what happens after its end: **a flaw that first shows after the last draw isn't seen.**
 
@@ -143,7 +145,9 @@ A member that never drops gets a row of 0% among the rewards, so that a misspell
 ### Shares
 A row with an `of` advertises its own figure divided by that group's, as in "2 in 19 of the epic or better draws are legendary". The group has to hold every reward of the row, and the row can't have a `within`. A name may have one row without `of`, and one for each group that holds it. Naming a group in `of` doesn't list its rewards.
 
-The allowances above apply to the share. With unexplored paths, it lies between what it would be if they all gave something else in the group, and if they all gave the row's own reward. Any share of a group that has no chance is WRONG.
+Without floats, the allowances above apply to the share. With floats, a share may be off, or lie beyond its rounding range, by 10^-12 divided by its group's chance in the same column, but never by more than 10^-6. Exact shares of 0% and 100%, or within 10^-12 of them, still have to match exactly.
+
+With unexplored paths, a share lies between what it would be if they all gave something else in the group, and if they all gave the row's own reward. Any share of a group that has no chance is WRONG.
 
 ## What's proved, and what isn't
 The program first turns the game's code into a *chain*: a list of what one draw does from each state of the counters. **That the chain matches the code is only tested,** and so are reading the two CSV files and printing the report. Most of the proofs cover the work in between, so a "path" below is a path through the chain. None of them says that the program accepts valid input, finishes, or never panics.
@@ -198,6 +202,7 @@ The rest is **only tested**:
 | test/tallies.py | Games that keep totals. One with only tallies gets the report that it would without them, and any other gives what Python does. |
 | test/logs.py | Games that log. One that only logs variables and literals gets the report that it would without those lines, under small limits, and any other gives what Python does. No output holds a message. |
 | test/groups.py | Games with nested and overlapping groups. Each group gets the row of one reward that its rewards are renamed to, and a table of groups and shares gets the findings that a look at each path calls for. |
+| test/allowances.py | Chances and shares at the very edge of their allowance. Each gets the verdict that the rules above call for, however the unexplored paths go. |
 | test/odd_values.py | A sample of operators and functions on odd values. Each is refused, or gives what Python does. |
 | test/scopes.py | Games that bind and use names in any order. Each is refused, or gives what Python does. |
 | src/main.tests | Generated games and tables, from the source to the exit code. |

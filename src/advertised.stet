@@ -33,14 +33,50 @@ pub spec fn Entry.has_sound_share(self, membership: Groups) -> Bool {
 }
 
 // A chance as it's written, and the true chances that it stands for.
-pub data Figure { text: Text, chance: Fraction, with_floats: Interval, without_floats: Interval }
+pub data Figure {
+  text: Text,
+  chance: Fraction,
+  with_floats: Interval,
+  without_floats: Interval,
+
+  // What the allowance for floats is added to: its rounding range, or an exact figure itself. It's
+  // none if the figure has to match exactly.
+  bare: Interval?,
+}
 
 pub fn Figure.accepts(self, has_floats: Bool) -> Interval {
   if has_floats { @with_floats } else { @without_floats }
 }
 
+// The same for a share of a group that has this chance.
+pub fn Figure.accepts_as_share(self, has_floats: Bool, group: Fraction) -> Interval {
+  if has_floats and @bare is some(bare) {
+    bare.widened(share_allowance(group))
+  } else {
+    @accepts(has_floats)
+  }
+}
+
+// No float is exactly 0.6%, and random() can be off by about 10^-16 however small its threshold is.
+fn trillionth() -> Fraction { Fraction.ratio(1, 1_000_000_000_000) }
+
+// Dividing by a group's chance magnifies that error.
+fn share_allowance(group: Fraction) -> Fraction {
+  most = Fraction.ratio(1, 1_000_000)
+  if trillionth().checked_div(group) is some(scaled) and scaled.is_at_most(most) {
+    scaled
+  } else {
+    most
+  }
+}
+
 // It includes both ends.
 pub data Interval { low: Fraction, high: Fraction }
+  where low.numerator.compare(low.denominator) <= 0
+
+fn Interval.widened(self, margin: Fraction) -> Interval {
+  Interval { low: @low.checked_sub(margin) else Fraction.zero(), high: @high.add(margin) }
+}
 
 pub data TableError { line: Int, message: Text }
 
@@ -140,8 +176,14 @@ fn figure_of(text: Str) -> Figure? {
   if text.strip_prefix("~") is some(rounded) {
     (chance, last_place) = try percentage(rounded)
     if chance.complement() is none { return none }
-    accepts = around(chance, last_place.mul(Fraction.ratio(1, 2)))
-    return Figure { text, chance, with_floats: accepts, without_floats: accepts }
+    bare = around(chance, last_place.mul(Fraction.ratio(1, 2)))
+    return Figure {
+      text,
+      chance,
+      with_floats: bare.widened(trillionth()),
+      without_floats: bare,
+      bare,
+    }
   }
 
   exact_figure(text, try (percentage(text)?.0 else ratio(text)))
@@ -158,14 +200,12 @@ fn exact_figure(text: Str, chance: Fraction) -> Figure? {
   }
 
   rest = try chance.complement()
-  trillionth = Fraction.ratio(1, 1_000_000_000_000)
 
   // 0% means never and 100% means always, and nothing that's near them may pass for them.
-  is_extreme = chance.is_at_most(trillionth) or rest.is_at_most(trillionth)
-  allowance = if is_extreme { Fraction.zero() } else { trillionth }
+  is_extreme = chance.is_at_most(trillionth()) or rest.is_at_most(trillionth())
+  allowance = if is_extreme { Fraction.zero() } else { trillionth() }
 
-  // No float is exactly 0.6%, and random() can be off by about 10^-16 however small its threshold
-  // is. Without floats, the allowance is only for a decimal that's been cut short.
+  // Without floats, the allowance is only for a decimal that's been cut short.
   margin = allowance.mul(chance)
   prove every actual: Fraction {
     if is_within(actual, chance, margin) { is_close(actual, chance, 1_000_000_000_000) }
@@ -178,6 +218,7 @@ fn exact_figure(text: Str, chance: Fraction) -> Figure? {
     chance,
     with_floats: around(chance, allowance),
     without_floats: around(chance, margin),
+    bare: if is_extreme { none } else { Interval { low: chance, high: chance } },
   }
 }
 

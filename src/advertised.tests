@@ -11,8 +11,10 @@ expect accepted(each("0.6%", "0.60 %", "3/500", "3 in 500"))
 expect accepted("50%", has_floats: false)
   == "999999999999/2000000000000 to 1000000000001/2000000000000"
 
-expect accepted("~1.6%", each(true, false)) == "31/2000 to 33/2000"
-expect accepted("~0%", each(true, false)) == "0 to 1/200"
+expect accepted("~1.6%", has_floats: false) == "31/2000 to 33/2000"
+expect accepted("~1.6%") == "15499999999/1000000000000 to 16500000001/1000000000000"
+expect accepted("~0%", has_floats: false) == "0 to 1/200"
+expect accepted("~0%") == "0 to 5000000001/1000000000000"
 expect accepted("0%", each(true, false)) == "0 to 0"
 expect accepted("100.00%", each(true, false)) == "1 to 1"
 expect accepted("1 in 1000000000000", each(true, false)) == "1/1000000000000 to 1/1000000000000"

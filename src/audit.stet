@@ -342,7 +342,11 @@ fn on_share(
     detail: "{shown}, and {name} has no chance",
   }
 
-  accepts = figure.accepts(found.has_floats)
+  // A share reaches either end of its range when the group gets all of the unexplored chance.
+  accepts = figure.accepts_as_share(
+    found.has_floats,
+    group.chances.over(span).add(found.unexplored.over(span)),
+  )
   proof range_is_judged(accepts, possible, stakes)
   Finding {
     subject,

@@ -166,13 +166,13 @@ test "a group that only unexplored paths could give leaves any share open" {
     ]
 }
 
-test "the allowance is on the share, however rare its group is" {
-  // One in a million is a weapon, and the sword's share is off by `slip` times 10^-12 of a half.
-  slip = each(1, 2, 3)
+test "a share's allowance is on the share, and with floats it grows as its group gets rarer" {
+  // One in 10,000 is a weapon, and the sword's share is off by `slip` times 10^-12 of a half.
+  slip = each(1, 2, 3, 20_000, 20_001)
   one = each("1", "int(1.0)")
-  body = "r = randint({one}, 2 * 10**18)\n "
+  body = "r = randint({one}, 2 * 10**16)\n "
     + "return 'sword' if r <= 10**12 + {slip} else 'bow' if r <= 2 * 10**12 else None, n"
-  allowed = if one == "1" { 1 } else { 2 }
+  allowed = if one == "1" { 1 } else { 20_000 }
   expect shares_audited(body, "sword,50%,50%,weapon\nbow,~50%,,weapon").size
     == if slip <= allowed { 0 } else { 2 }
 }
