@@ -169,7 +169,8 @@ Of the advertised table, as it was read, it's **proved** that:
   - No path breaks a `within`, and the run has at least twice its draws.
 - It exits with 1 only if the table is false, whatever the unexplored paths give.
 - It exits with 3 only if a path is unexplored, or the run is too short for a `within`.
-- On code without floats, an exact figure's allowance is at most 10^-12 of that figure. The allowances with floats and for a `~` figure are only tested, and so is finding whether the code has floats.
+- On code without floats, an exact figure's allowance is at most 10^-12 of that figure.
+- With floats, a share's allowance is 10^-12 over its group's chance, up to 10^-6, for each way that the unexplored paths could go. A chance's allowance with floats is only tested. So are a `~` figure's rounding range, which figures have to match exactly, and finding whether the code has floats.
 - A table is judged only if each `of` is a group that holds all of its row's rewards.
 - Each figure and `within` that's wrong or unsure is marked so, and no other is. A `within` that an explored path breaks is wrong, however short the run is. That the marks reach the report, as its WRONG and UNSURE lines, is only tested.
 

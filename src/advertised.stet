@@ -1,10 +1,13 @@
 // Reads the table of odds that players are shown.
+part proofs/advertised
+
 import big { Nat }
 import csv
-import ./fraction { Fraction, at_most, is_close, is_within }
+import ./fraction { Fraction, at_most, is_close, is_ratio, is_sum, is_within, ratio_minus }
 import ./groups { Groups }
 import ./machine { Reward }
 import ./season { Span }
+import ./truth { Share }
 import ./verdict
 
 // What the table says about one reward or group.
@@ -48,13 +51,35 @@ pub fn Figure.accepts(self, has_floats: Bool) -> Interval {
   if has_floats { @with_floats } else { @without_floats }
 }
 
-// The same for a share of a group that has this chance.
+// Whether the interval tells just when the share is too high for the figure, and when too low.
+pub spec fn Figure.is_judged_by(self, accepts: Interval, has_floats: Bool, share: Share) -> Bool {
+  (ratio_minus(share.own, share.group, accepts.high) > 0)
+      == truth.is_too_high(share, self, has_floats)
+    and (ratio_minus(share.own, share.group, accepts.low) < 0)
+      == truth.is_too_low(share, self, has_floats)
+}
+
+// Returns the true shares that it stands for, of a group that has this chance.
 pub fn Figure.accepts_as_share(self, has_floats: Bool, group: Fraction) -> Interval {
-  if has_floats and @bare is some(bare) {
-    bare.widened(share_allowance(group))
-  } else {
-    @accepts(has_floats)
+  claim every share: Share {
+    if share.own >= 0 and share.group > 0 and is_ratio(group, share.group, share.whole) {
+      @is_judged_by(result, has_floats, share)
+    }
   }
+
+  if not has_floats { return @without_floats }
+  bare = @bare else return @with_floats
+  allowance = share_allowance(group)
+  accepts = bare.widened(allowance)
+  prove every share: Share {
+    if share.own >= 0 and share.group > 0 and is_ratio(group, share.group, share.whole) {
+      @is_judged_by(accepts, has_floats, share)
+    }
+  } by {
+    allowance_is_added(accepts, bare, allowance, share)
+  }
+
+  accepts
 }
 
 // No float is exactly 0.6%, and random() can be off by about 10^-16 however small its threshold is.
@@ -62,12 +87,24 @@ fn trillionth() -> Fraction { Fraction.ratio(1, 1_000_000_000_000) }
 
 // Dividing by a group's chance magnifies that error.
 fn share_allowance(group: Fraction) -> Fraction {
-  most = Fraction.ratio(1, 1_000_000)
-  if trillionth().checked_div(group) is some(scaled) and scaled.is_at_most(most) {
-    scaled
-  } else {
-    most
+  claim every share: Share {
+    if share.group > 0 and is_ratio(group, share.group, share.whole) { is_allowance(result, share) }
   }
+
+  most = Fraction.ratio(1, 1_000_000)
+  scaled = trillionth().checked_div(group) else return most
+  prove is_ratio(scaled, group.denominator.value(), 1_000_000_000_000 * group.numerator.value())
+  allowance = if scaled.is_at_most(most) { scaled } else { most }
+  prove every share: Share {
+    if share.group > 0 and is_ratio(group, share.group, share.whole) {
+      is_allowance(allowance, share)
+    }
+  } by {
+    scaled_is_over_group(scaled, group, share)
+    fraction.ratio_compares(scaled, share.whole, 1_000_000_000_000 * share.group, most)
+  }
+
+  allowance
 }
 
 // It includes both ends.
@@ -75,6 +112,8 @@ pub data Interval { low: Fraction, high: Fraction }
   where low.numerator.compare(low.denominator) <= 0
 
 fn Interval.widened(self, margin: Fraction) -> Interval {
+  claim is_widened(result, self, margin)
+
   Interval { low: @low.checked_sub(margin) else Fraction.zero(), high: @high.add(margin) }
 }
 

@@ -9,7 +9,7 @@ import ./machine { Reward }
 import ./percent
 import ./runs { avoids }
 import ./season { RewardOdds, Season, Span }
-import ./truth { Stakes }
+import ./truth { Share, Stakes }
 import ./verdict { Verdict }
 
 // Something that the table says, or leaves out.
@@ -114,7 +114,12 @@ spec fn cell_falls_to(
   name = share_of
     else return figure_falls_to(floor, accepts, of.chances.over(span), found.unexplored.over(span))
   found.odds_of(name) is some(group)
-    and share_falls_to(floor, accepts, truth.stakes(of.prize, group.prize, span, found))
+    and share_falls_to(
+      floor,
+      figure,
+      found.has_floats,
+      truth.stakes(of.prize, group.prize, span, found),
+    )
 }
 
 // The true chance is from `explored` to `explored + unexplored`. A figure is wrong if it accepts
@@ -133,15 +138,20 @@ spec fn figure_falls_to(
 }
 
 // The true share is from `own` to `own + unexplored`, out of `group + unexplored`.
-spec fn share_falls_to(floor: Floor, accepts: Interval, stakes: Stakes) -> Bool {
-  most = stakes.own + stakes.unexplored
-  total = stakes.group + stakes.unexplored
-  total == 0
+spec fn share_falls_to(floor: Floor, figure: Figure, has_floats: Bool, stakes: Stakes) -> Bool {
+  least = share_with(stakes, 0)
+  most = share_with(stakes, stakes.unexplored)
+  least.group == 0
     or if floor is :undecided {
-      ratio_minus(stakes.own, total, accepts.low) < 0 or ratio_minus(most, total, accepts.high) > 0
+      truth.is_too_low(least, figure, has_floats) or truth.is_too_high(most, figure, has_floats)
     } else {
-      ratio_minus(stakes.own, total, accepts.high) > 0 or ratio_minus(most, total, accepts.low) < 0
+      truth.is_too_high(least, figure, has_floats) or truth.is_too_low(most, figure, has_floats)
     }
+}
+
+// The share if the group gets all of the unexplored chance, and the row gets this much of that.
+spec fn share_with(stakes: Stakes, gain: Int) -> Share {
+  Share { own: stakes.own + gain, group: stakes.group + stakes.unexplored, whole: stakes.whole }
 }
 
 spec fn reaches(judged: Verdict, floor: Floor) -> Bool { judged == floor or judged is :disagrees }
@@ -321,7 +331,8 @@ fn on_share(
   claim every floor: Floor {
     reaches(result.verdict, floor) == share_falls_to(
       floor,
-      figure.accepts(found.has_floats),
+      figure,
+      found.has_floats,
       truth.stakes(of.prize, group.prize, span, found),
     )
   }
@@ -343,11 +354,17 @@ fn on_share(
   }
 
   // A share reaches either end of its range when the group gets all of the unexplored chance.
-  accepts = figure.accepts_as_share(
-    found.has_floats,
-    group.chances.over(span).add(found.unexplored.over(span)),
+  total = group.chances.over(span).add(found.unexplored.over(span))
+  accepts = figure.accepts_as_share(found.has_floats, total)
+  proof fraction.shares_add(
+    group.chances.over(span),
+    found.unexplored.over(span),
+    total,
+    stakes.group,
+    stakes.unexplored,
+    stakes.whole,
   )
-  proof range_is_judged(accepts, possible, stakes)
+  proof range_is_judged(figure, found.has_floats, accepts, possible, stakes)
   Finding {
     subject,
     verdict: verdict.on_chance(accepts, possible),

@@ -2,7 +2,7 @@
 // a season's paths and their chances, and not of the figures that were worked out from them.
 import ./advertised { Entry, Figure, Interval }
 import ./chain { Move, Prize }
-import ./fraction { Fraction, at_most, is_ratio, ratio_minus, sum_minus }
+import ./fraction { Fraction, at_most, ratio_minus, sum_minus }
 import ./machine { Reward }
 import ./runs { avoids, dry_spell, is_explored }
 import ./season { Season, Span }
@@ -90,7 +90,8 @@ pub spec fn is_true_cell(entry: Entry, span: Span, prize: Prize, found: Season) 
   accepts = figure.accepts(found.has_floats)
   name = entry.share_of else return is_true_figure(accepts, found.draws_in(span), prize, found)
   any group: Prize {
-    found.is_prize_for(group, name) and accepts_share(accepts, stakes(prize, group, span, found))
+    found.is_prize_for(group, name)
+      and accepts_share(figure, found.has_floats, stakes(prize, group, span, found))
   }
 }
 
@@ -99,7 +100,8 @@ pub spec fn is_false_cell(entry: Entry, span: Span, prize: Prize, found: Season)
   accepts = figure.accepts(found.has_floats)
   name = entry.share_of else return is_false_figure(accepts, found.draws_in(span), prize, found)
   any group: Prize {
-    found.is_prize_for(group, name) and accepts_no_share(accepts, stakes(prize, group, span, found))
+    found.is_prize_for(group, name)
+      and accepts_no_share(figure, found.has_floats, stakes(prize, group, span, found))
   }
 }
 
@@ -142,33 +144,65 @@ pub spec fn stakes(prize: Prize, group: Prize, span: Span, found: Season) -> Sta
   }
 }
 
+// The share is `own` out of `group`, and the group's chance is `group` out of `whole`.
+pub spec data Share { own: Int, group: Int, whole: Int }
+
+// Whether a share is past an end by more than 10^-12 over its group's chance, or by more than
+// 10^-6. It's past it by `excess` over the product of their denominators.
+pub spec fn is_too_far(excess: Int, end: Fraction, share: Share) -> Bool {
+  1_000_000_000_000 * excess > share.whole * end.denominator.value()
+    or 1_000_000 * excess > share.group * end.denominator.value()
+}
+
+pub spec fn is_too_high(share: Share, figure: Figure, has_floats: Bool) -> Bool {
+  if has_floats and figure.bare is some(bare) {
+    return is_too_far(ratio_minus(share.own, share.group, bare.high), bare.high, share)
+  }
+
+  ratio_minus(share.own, share.group, figure.accepts(has_floats).high) > 0
+}
+
+pub spec fn is_too_low(share: Share, figure: Figure, has_floats: Bool) -> Bool {
+  if has_floats and figure.bare is some(bare) {
+    return is_too_far(-ratio_minus(share.own, share.group, bare.low), bare.low, share)
+  }
+
+  ratio_minus(share.own, share.group, figure.accepts(has_floats).low) < 0
+}
+
 // A group that has no chance has no shares, so no figure is true of it.
-pub spec fn accepts_share(accepts: Interval, of: Stakes) -> Bool {
-  of.group > 0
-    and ratio_minus(of.own, of.group, accepts.low) >= 0
-    and ratio_minus(of.own, of.group, accepts.high) <= 0
+pub spec fn is_allowed(share: Share, figure: Figure, has_floats: Bool) -> Bool {
+  share.group > 0
+    and not is_too_high(share, figure, has_floats)
+    and not is_too_low(share, figure, has_floats)
+}
+
+pub spec fn accepts_share(figure: Figure, has_floats: Bool, of: Stakes) -> Bool {
+  is_allowed(Share { own: of.own, group: of.group, whole: of.whole }, figure, has_floats)
 }
 
 // What the unexplored paths might give. With every chance multiplied by `scale`, they add `own` to
 // the row's rewards and `others` to the rest of the group. What's left falls outside the group.
 pub spec data Split { scale: Int, own: Int, others: Int }
 
-pub spec fn is_share_after(share: Fraction, split: Split, of: Stakes) -> Bool {
+pub spec fn Stakes.can_have(self, split: Split) -> Bool {
   split.scale > 0
     and split.own >= 0
     and split.others >= 0
-    and split.own + split.others <= of.unexplored * split.scale
-    and is_ratio(
-      share,
-      of.own * split.scale + split.own,
-      of.group * split.scale + split.own + split.others,
-    )
+    and split.own + split.others <= @unexplored * split.scale
 }
 
-pub spec fn accepts_no_share(accepts: Interval, of: Stakes) -> Bool {
+pub spec fn Stakes.share_after(self, split: Split) -> Share {
+  Share {
+    own: @own * split.scale + split.own,
+    group: @group * split.scale + split.own + split.others,
+    whole: @whole * split.scale,
+  }
+}
+
+// Each split has its own chance for the group, and so its own allowance.
+pub spec fn accepts_no_share(figure: Figure, has_floats: Bool, of: Stakes) -> Bool {
   every split: Split {
-    every share: Fraction {
-      if is_share_after(share, split, of) { not holds(accepts, share) }
-    }
+    if of.can_have(split) { not is_allowed(of.share_after(split), figure, has_floats) }
   }
 }

@@ -53,12 +53,20 @@ proof fn wrong_figure_is_false(accepts: Interval, explored: Fraction, unexplored
   }
 }
 
-proof fn range_is_judged(accepts: Interval, possible: Interval, stakes: Stakes) {
+proof fn range_is_judged(
+  figure: Figure,
+  has_floats: Bool,
+  accepts: Interval,
+  possible: Interval,
+  stakes: Stakes,
+) {
   require verdict.are_shares_of(possible, stakes), stakes.unexplored >= 0
+  require figure.is_judged_by(accepts, has_floats, share_with(stakes, 0)),
+    figure.is_judged_by(accepts, has_floats, share_with(stakes, stakes.unexplored))
   claim at_most(possible.low, possible.high)
-  claim share_falls_to(:undecided, accepts, stakes)
+  claim share_falls_to(:undecided, figure, has_floats, stakes)
     == not (at_most(accepts.low, possible.low) and at_most(possible.high, accepts.high))
-  claim share_falls_to(:disagrees, accepts, stakes)
+  claim share_falls_to(:disagrees, figure, has_floats, stakes)
     == not (at_most(accepts.low, possible.high) and at_most(possible.low, accepts.high))
 
   most = stakes.own + stakes.unexplored
@@ -70,39 +78,90 @@ proof fn range_is_judged(accepts: Interval, possible: Interval, stakes: Stakes) 
   fraction.ratio_compares(possible.high, most, total, accepts.high)
 }
 
-// However the unexplored paths are split, the share stays between the two ends of its range.
-proof fn share_is_in_range(share: Fraction, split: truth.Split, stakes: Stakes) {
-  require truth.is_share_after(share, split, stakes), 0 <= stakes.own <= stakes.group
-  claim stakes.group + stakes.unexplored > 0
-  claim ratio_minus(stakes.own, stakes.group + stakes.unexplored, share) <= 0
-  claim ratio_minus(stakes.own + stakes.unexplored, stakes.group + stakes.unexplored, share) >= 0
+// However the unexplored paths are split, a share is at least as far past an end of an interval as
+// the nearest end of its own range is.
+proof fn split_is_no_nearer(ends: Interval, split: truth.Split, stakes: Stakes) {
+  require stakes.can_have(split)
+  claim ratio_minus(stakes.share_after(split).own, stakes.share_after(split).group, ends.high)
+    >= split.scale * ratio_minus(stakes.own, stakes.group + stakes.unexplored, ends.high)
+  claim ratio_minus(stakes.share_after(split).own, stakes.share_after(split).group, ends.low)
+    <= split.scale
+      * ratio_minus(stakes.own + stakes.unexplored, stakes.group + stakes.unexplored, ends.low)
 
-  most = stakes.own + stakes.unexplored
+  // Each difference is a sum of terms that can't be negative.
+  after = stakes.share_after(split)
   total = stakes.group + stakes.unexplored
-  top = stakes.own * split.scale + split.own
-  bottom = stakes.group * split.scale + split.own + split.others
-
-  // The share's distance from each end is a sum of terms that can't be negative.
   outside = stakes.unexplored * split.scale - split.own - split.others
-  prove top * total - stakes.own * bottom == split.own * total + stakes.own * outside
-  prove most * bottom - top * total == split.others * total + (stakes.group - stakes.own) * outside
-  fraction.ratios_compare(share, top, bottom, stakes.own, total)
-  fraction.ratios_compare(share, top, bottom, most, total)
+  prove ratio_minus(after.own, after.group, ends.high)
+      - split.scale * ratio_minus(stakes.own, total, ends.high)
+    == split.own * ends.high.denominator.value() + outside * ends.high.numerator.value()
+  prove split.scale * ratio_minus(stakes.own + stakes.unexplored, total, ends.low)
+      - ratio_minus(after.own, after.group, ends.low)
+    == split.others * ends.low.denominator.value()
+      + outside * (ends.low.denominator.value() - ends.low.numerator.value())
 }
 
-proof fn wrong_share_is_false(accepts: Interval, stakes: Stakes) {
-  require share_falls_to(:disagrees, accepts, stakes), 0 <= stakes.own <= stakes.group
-  claim truth.accepts_no_share(accepts, stakes)
+proof fn stays_too_far(
+  excess: Int,
+  larger: Int,
+  end: Fraction,
+  share: Share,
+  after: Share,
+  scale: Int,
+) {
+  require scale > 0,
+    larger >= scale * excess,
+    after.whole == share.whole * scale,
+    after.group <= share.group * scale
+  claim if truth.is_too_far(excess, end, share) { truth.is_too_far(larger, end, after) }
+}
 
-  total = stakes.group + stakes.unexplored
+proof fn split_is_not_allowed(
+  figure: Figure,
+  has_floats: Bool,
+  split: truth.Split,
+  stakes: Stakes,
+) {
+  require share_falls_to(:disagrees, figure, has_floats, stakes), stakes.can_have(split)
+  claim not truth.is_allowed(stakes.share_after(split), figure, has_floats)
+
+  after = stakes.share_after(split)
+  least = share_with(stakes, 0)
+  most = share_with(stakes, stakes.unexplored)
+  prove after.group <= least.group * split.scale
+  if has_floats and figure.bare is some(bare) {
+    split_is_no_nearer(bare, split, stakes)
+    stays_too_far(
+      ratio_minus(least.own, least.group, bare.high),
+      ratio_minus(after.own, after.group, bare.high),
+      bare.high,
+      least,
+      after,
+      split.scale,
+    )
+    stays_too_far(
+      -ratio_minus(most.own, most.group, bare.low),
+      -ratio_minus(after.own, after.group, bare.low),
+      bare.low,
+      most,
+      after,
+      split.scale,
+    )
+  } else {
+    split_is_no_nearer(figure.accepts(has_floats), split, stakes)
+  }
+}
+
+proof fn wrong_share_is_false(figure: Figure, has_floats: Bool, stakes: Stakes) {
+  require share_falls_to(:disagrees, figure, has_floats, stakes)
+  claim truth.accepts_no_share(figure, has_floats, stakes)
+
   prove every split: truth.Split {
-    every share: Fraction {
-      if truth.is_share_after(share, split, stakes) { not verdict.holds(accepts, share) }
+    if stakes.can_have(split) {
+      not truth.is_allowed(stakes.share_after(split), figure, has_floats)
     }
   } by {
-    share_is_in_range(share, split, stakes)
-    fraction.ratio_is_between(stakes.own, total, share, accepts.high)
-    fraction.ratio_is_between(stakes.own + stakes.unexplored, total, accepts.low, share)
+    split_is_not_allowed(figure, has_floats, split, stakes)
   }
 }
 
@@ -167,8 +226,11 @@ proof fn wrong_cell_is_false(entry: Entry, span: Span, of: RewardOdds, found: Se
   if span_falls_to(:disagrees, entry, span, of, found) and entry.figure(span) is some(figure) {
     accepts = figure.accepts(found.has_floats)
     if entry.share_of is some(name) and found.odds_of(name) is some(group) {
-      season.held_prize_is_within(of, group, span, found)
-      wrong_share_is_false(accepts, truth.stakes(of.prize, group.prize, span, found))
+      wrong_share_is_false(
+        figure,
+        found.has_floats,
+        truth.stakes(of.prize, group.prize, span, found),
+      )
     } else {
       wrong_figure_is_false(accepts, of.chances.over(span), found.unexplored.over(span))
     }

@@ -107,23 +107,3 @@ pub proof fn ratio_compares(a: Fraction, top: Int, bottom: Int, c: Fraction) {
   claim at_most(a, c) == (ratio_minus(top, bottom, c) <= 0)
   claim at_most(c, a) == (ratio_minus(top, bottom, c) >= 0)
 }
-
-// Another ratio compares with a fraction as it does with any ratio that's equal to it.
-pub proof fn ratios_compare(a: Fraction, top: Int, bottom: Int, other_top: Int, other_bottom: Int) {
-  require is_ratio(a, top, bottom)
-  claim if other_top * bottom <= top * other_bottom { ratio_minus(other_top, other_bottom, a) <= 0 }
-  claim if other_top * bottom >= top * other_bottom { ratio_minus(other_top, other_bottom, a) >= 0 }
-}
-
-pub proof fn ratio_is_between(top: Int, bottom: Int, low: Fraction, high: Fraction) {
-  require bottom > 0
-  claim if at_most(low, high) and ratio_minus(top, bottom, low) <= 0 {
-    ratio_minus(top, bottom, high) <= 0
-  }
-
-  claim if at_most(low, high) and ratio_minus(top, bottom, high) >= 0 {
-    ratio_minus(top, bottom, low) >= 0
-  }
-
-  ratio_is_transitive(low, high, top, bottom)
-}

@@ -47,19 +47,3 @@ pub proof fn zero_means_never(chances: Chances, outcome: Size, found: Season) {
     }
   }
 }
-
-pub proof fn held_prize_is_within(of: RewardOdds, group: RewardOdds, span: Span, found: Season) {
-  require found.is_true_of(of),
-    found.is_true_of(group),
-    found.membership.holds(group.reward, of.reward)
-  claim weights.of_prize(found.transitions, found.draws_in(span), of.prize)
-    <= weights.of_prize(found.transitions, found.draws_in(span), group.prize)
-
-  // Each outcome but the first is some reward's.
-  entries = found.outcomes.numbers.entry_list()
-  prove every outcome in 0..found.transitions.outcome_count {
-    if of.prize.has(outcome) { group.prize.has(outcome) }
-  } by {
-    prove found.outcomes.numbers.get(entries[outcome - 1].key) == outcome
-  }
-}
