@@ -1268,3 +1268,31 @@ test "a rounded figure isn't wrong for the rounding of floats" with scenarios {
       """)
   })
 }
+
+test "a float in a message doesn't make a false table agree" with scenarios {
+  source = """
+    import random
+
+    def drop():
+        roll = random.randint(0, 1000000)
+        print("scaled", roll / 10000, 0.5)
+        return "jackpot" if roll == 0 else None
+    """
+  with_game(source, () => {
+    write_file("advertised.csv", "reward,chance\njackpot,1 in 1000000\n")
+    expect run_command("game.py advertised.csv --draws 1") == printed(
+      text: """
+        Odds over 1 draw
+
+        Reward        First draw     Average  At least once  Longest dry spell  Guaranteed
+        jackpot       ~0.000100%  ~0.000100%     ~0.000100%                  1  no
+        (nothing)      ~99.9999%   ~99.9999%
+        (unexplored)          0%          0%
+
+        The advertised table disagrees with the code.
+        WRONG   jackpot: the first draw is advertised as 1 in 1000000, and is ~0.0000999999%
+        """,
+      exit_code: 1,
+    )
+  })
+}
