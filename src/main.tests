@@ -466,6 +466,49 @@ test "an exact figure may be off by 10^-12 of itself, or by 10^-12 if the code h
   })
 }
 
+// An expression that leaves a game's odds alone.
+table Term | code: Str                                   | has_floats: Bool {
+  whole    | "7 // 2"                                    | false
+  literal  | "0.5"                                       | true
+  division | "4 / 2"                                     | true
+  random   | "random.random()"                           | true
+  uniform  | "int(random.uniform(1, 2))"                 | true
+  weights  | "random.choices([1, 2], [0.5, 1])"          | true
+  nested   | "[(n, \{0.5: n}) for n in range(2) if 1.0]" | true
+}
+
+// A line that works it out, in place of TERM.
+table Line    | code: Str                       | can_reach_odds: Bool {
+  printed     | "print(TERM)"                   | false
+  level       | "logging.info('%s', [TERM], 1)" | false
+  field       | "print(f'a \{ TERM }')"         | false
+  built_in    | "print(len([TERM]))"            | false
+  beside_call | "keep(1); print(TERM); keep(2)" | false
+  handed_over | "print(keep(TERM))"             | true
+  with_call   | "print(TERM, f'\{keep(1)}')"    | true
+  after_log   | "print(1); x = TERM"            | true
+  before_log  | "x = TERM; print(x)"            | true
+}
+
+test "a float in a log line widens the allowance only if that line calls the game's own code"
+    with scenarios {
+  (term, line, spot) = (each(Term.all), each(Line.all), each(Spot.top_level, Spot.function))
+  source = """
+    import logging, random
+    def keep(x): return x
+    {spot.code.replace("CODE", line.code.replace("TERM", term.code))}
+    def drop():
+        step()
+        if random.randint(0, 1_000_000) == 0:
+            return "gem"
+    """
+  with_game(source, () => {
+    write_file("table.csv", "reward,chance\ngem,1 in 1000000")
+    expect run_command("game.py table.csv -n 1").exit_code
+      == if term.has_floats and line.can_reach_odds { 0 } else { 1 }
+  })
+}
+
 test "a huge list is refused with its line" with scenarios {
   source = """
     import random

@@ -92,6 +92,10 @@ test "a total that could grow too large to add to a float is followed" {
   ) fails SourceError { line: 6, .. }
   expect is_left_aside(with_globals("gold += 1\nfor _ in range(9): gold += gold"))
 
+  // Even if the only float is in a message.
+  logged = "gold += 1\nfor _ in range(9): gold += gold\nlogging.info(0.5 + gold)"
+  expect analyzed(with_globals(logged) + "\nimport logging") fails SourceError { line: 6, .. }
+
   // So it does if each of enough totals adds up the one before it.
   length = each(5, 20)
   names = List.filled_by(length + 1, at => "n{at}")
