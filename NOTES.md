@@ -22,6 +22,7 @@ None.
 16. No message of the game's ever appears in the command's output.
 17. A game with no log lines and no logger gets the report that it did before they were accepted.
 18. A figure is WRONG only if it's off by more than its allowance, and agrees only if it isn't, whatever the unexplored paths hold.
+19. A log line that calls none of the game's functions never widens an allowance.
 
 ## Other rules
 - A path that rerolls forever has no chance, but it avoids every reward, so code with an unlimited reroll loop gets "almost surely by draw N", and never "guaranteed". Such a path doesn't break a `within`, since it has no run of finished draws that does.
@@ -57,8 +58,8 @@ None.
 - Tallies are found from the code alone, so a use counts even in a branch that's never taken, or at the top level. A local variable or a helper's parameter that ever holds a total is taken to hold it at each of its uses.
 - A roll that only goes into a tally uses up neither `--max-states` nor `--max-rolls`, even if it's scaled, added to others, or put through one last `*`, `/`, `//`, `%`, `abs`, `min`, `max` or index of a list. One that's tested, or worked on further, is followed within its draw like any other.
 - A counter isn't a tally if the code gives it a literal None, string or collection. If it only gets one from a lookup, or from a variable that's read too, just its numbers are left aside.
-- In code with floats, a total that could pass 2^1024 isn't a tally, since Python raises if that's added to a float. That's one that's added to itself, directly or through others, or the 14th of a chain in which each adds up the one before.
-- A log line's arguments are followed like any other code. So one that can raise is refused, a call in one can change a counter, and a float or a `/` in one gives the code floats.
+- In code with any float, even one in a log line, a total that could pass 2^1024 isn't a tally, since Python raises if that's added to a float. That's one that's added to itself, directly or through others, or the 14th of a chain in which each adds up the one before.
+- A log line's arguments are followed like any other code. So one that can raise is refused, and a call in one can change a counter. If a log line has a call of the game's own functions anywhere in it, even in a branch that's never taken, all of its floats count.
 - A message is never built, so the limit of 10,000,000 items isn't on it.
 - The standard log may be imported under any name, and so may its levels and `getLogger`. A logger's assignment, like a `def` or an `import`, can't be inside an `if` or a loop. Its literal name is a string, given by position.
 - A field with anything after a `:` is refused, even `{n:d}` or `{n:,}`, and so is `{n=}`, which has a conversion. A formatted string inside a larger argument, or in a field, counts as "anywhere else".

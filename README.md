@@ -56,7 +56,7 @@ A roll can be kept in a variable, a parameter, a default argument, a tuple, a li
 ### Tallies
 A game can keep statistics, such as `draws += 1` or `gold += random.randint(10, 500)`. A *tally* is a global, or a parameter of the drop function, that starts as a number, and that draws only add numbers to, subtract numbers from, set to a number, or hand on unchanged as its own next value. Those numbers may be rolled, or be other tallies. Its value is used for nothing else, though it may be [logged](#log-lines).
 
-A tally's value is left aside, so it doesn't use up `--max-states`, and the report is that of the same game without it. Code that can raise while it updates a tally is still refused. A counter that's used in any other way, on any path, is followed like the rest. That includes one that's compared, asserted on, multiplied, used as an index or a divisor, given as the reward, or added to a counter that isn't a tally. In code with floats, it also includes one that could grow too large to add to a float, as by `n += n`. NOTES.md has the finer points.
+A tally's value is left aside, so it doesn't use up `--max-states`, and the report is that of the same game without it. Code that can raise while it updates a tally is still refused. A counter that's used in any other way, on any path, is followed like the rest. That includes one that's compared, asserted on, multiplied, used as an index or a divisor, given as the reward, or added to a counter that isn't a tally. In code with any float, it also includes one that could grow too large to add to a float, as by `n += n`. NOTES.md has the finer points.
 
 ### Log lines
 A *log line* is a statement, at the top level or in a function, that's nothing but one of these calls:
@@ -100,7 +100,7 @@ It's a CSV file with a `reward` column and any of these. An empty cell isn't che
 
 Write a chance as `0.6%`, `3/500` or `1 in 200` if it's exact, and as `~1.6%` if it's been rounded to those digits. A reward that can drop during the run has to be listed, by the name that the report gives it or by a group that holds it.
 
-How far off an exact figure may be depends on whether the code has floats. It does if its top level, or a function that a draw or the top level can call, has a float literal, a `/`, or a call of `random` or `uniform`.
+How far off an exact figure may be depends on whether the code has floats. It does if its top level, or a function that a draw or the top level can call, has a float literal, a `/`, or a call of `random` or `uniform`. One in a log line doesn't count, unless that line calls one of the game's own functions.
 - **Without floats,** it may be off by 10^-12 of the figure itself. So `33.3333333333333%` passes for one in three, and `1 in 1000000` is WRONG for one in 1,000,001.
 - **With floats,** it may be off by 10^-12, since no float is exactly 0.6%. That does let `1 in 1000000` pass for one in 1,000,001.
 - Either way, exact figures of 0% and 100%, or within 10^-12 of them, have to match exactly.

@@ -25,6 +25,7 @@ fn Compiler.log_line(edit self, kind: LogCall, call: Call) {
     @emit(:log_variable(@global(name), name, :handed_over))
   }
 
+  (start, had_floats) = (@code.size, @has_floats)
   for argument in call.arguments {
     if argument is :formatted(pieces) {
       for piece in pieces { @log(piece, :written_out) }
@@ -32,10 +33,15 @@ fn Compiler.log_line(edit self, kind: LogCall, call: Call) {
       @log(argument, if kind is :print { :written_out } else { :handed_over })
     }
   }
+
+  // Only a call of the game's own code could carry a float from here to the odds.
+  if not @code[start..].any(instruction => instruction.op is :call(_, _)) {
+    @has_floats = had_floats
+  }
 }
 
 // No variable is read for a message, and no collection is built, so a roll needn't be settled or
-// kept for one. A float is pushed like any other, since it gives the code floats.
+// kept for one. A float is pushed like any other, since it may give the code floats.
 fn Compiler.log(edit self, expr: Expr, logging: Logging) {
   match expr {
     _ if is_plain_literal(expr) => {}

@@ -34,11 +34,12 @@ pub fn compile(
     routines[0].code[at].op = :pop
   }
 
-  has_floats = routines.any(routine => routine.code.any(step => step.op.brings_in_a_float()))
+  // Even a float that's only in a message can raise, if it's added to a huge total.
+  has_any_float = routines.any(routine => routine.code.any(step => step.op.brings_in_a_float()))
   are_variables = compiler.globals.map(name => compiler.meanings.get(name) is some(:variable))
   found = traffic.trace(routines, are_variables, repeats.most_times(routines, most_draws))
-  tallies.mark(edit routines, found, has_floats)
-  Program { routines, global_count: compiler.globals.size, has_floats }
+  tallies.mark(edit routines, found, has_any_float)
+  Program { routines, global_count: compiler.globals.size, has_floats: compiler.has_floats }
 }
 
 type Compiler {
@@ -46,6 +47,7 @@ type Compiler {
   globals: List<Text> = [],
   called: List<Definition> = [],      // routines 1 and up
   given_defaults: Set<Text> = Set(),  // the functions that some call leaves an argument out of
+  has_floats: Bool = false,           // apart from those that can only reach a message
 
   // The rest is about the routine that's being compiled.
   line: Int = 0,
@@ -187,7 +189,10 @@ fn Compiler.set_aside(edit self) -> Slot {
 
 fn Compiler.fetch(edit self, temporary: Slot) { @emit(:load(temporary, "")) }
 
-fn Compiler.emit(edit self, take op: Op) { @code.push(Instruction { line: @line, op }) }
+fn Compiler.emit(edit self, take op: Op) {
+  if op.brings_in_a_float() { @has_floats = true }
+  @code.push(Instruction { line: @line, op })
+}
 
 // Emits a jump, for `land` to aim later. With `when`, it pops a condition, and jumps if that
 // matches.

@@ -5,7 +5,8 @@ import ./chance { Chance }
 import ./syntax { Comparison, Operator }
 import ./value { Kind, Value }
 
-// Routine 0 runs the module's top level, and then makes draws forever.
+// Routine 0 runs the module's top level, and then makes draws forever. A float that can only
+// reach a message doesn't count for `has_floats`.
 pub data Program { routines: List<Routine>, global_count: Int, has_floats: Bool }
 
 pub data Routine {
