@@ -1339,3 +1339,33 @@ test "a float in a message doesn't make a false table agree" with scenarios {
     )
   })
 }
+
+test "a banner whose whole weights follow two counters gets its odds" with scenarios {
+  source = """
+    import random
+    since_legendary = 0
+    since_epic = 0
+    def drop():
+        global since_legendary, since_epic
+        weights = [60 + 7 * since_legendary, 510 + 100 * since_epic, 9430]
+        reward = random.choices(["legendary", "epic", "common"], weights)[0]
+        if since_legendary == 89:
+            reward = "legendary"
+        elif since_epic == 9 and reward == "common":
+            reward = "epic"
+        since_legendary = 0 if reward == "legendary" else since_legendary + 1
+        since_epic = since_epic + 1 if reward == "common" else 0
+        return reward
+    """
+  with_game(source, () => {
+    expect run_command("game.py --draws 20") == printed("""
+      Odds over 20 draws
+
+      Reward        First draw    Average  At least once  Longest dry spell  Guaranteed
+      legendary           0.6%   ~1.1636%      ~21.6468%                 20  no
+      epic                5.1%  ~11.8763%      ~99.8916%                 20  no
+      common             94.3%  ~86.9602%      >99.9999%                 20  no
+      (unexplored)          0%         0%
+      """)
+  })
+}

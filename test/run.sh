@@ -30,6 +30,28 @@ cp "$examples/groups.csv" "$examples/tiers.csv" .
 expect_exit 0 "$PROGRAM" banner.py tiers.csv --groups groups.csv --draws 180
 expect_line out '^epic or better +5.7% +~13.7089% +100% +9  by draw 10$'
 
+# Whole weights that follow both counters, so that nearly every state has its own total.
+cat > rising.py <<'END'
+import random
+since_legendary = 0
+since_epic = 0
+def drop():
+    global since_legendary, since_epic
+    weights = [60 + 7 * since_legendary, 510 + 100 * since_epic, 9430]
+    reward = random.choices(["legendary", "epic", "common"], weights)[0]
+    if since_legendary == 89:
+        reward = "legendary"
+    elif since_epic == 9 and reward == "common":
+        reward = "epic"
+    since_legendary = 0 if reward == "legendary" else since_legendary + 1
+    since_epic = since_epic + 1 if reward == "common" else 0
+    return reward
+END
+expect_exit 0 timeout 10 "$PROGRAM" rising.py --draws 180
+expect_line out '^legendary +0.6% +~2.2462% +100% +89  by draw 90$'
+expect_line out '^epic +5.1% +~12.5527% '
+expect_line out '^common +94.3% +~85.2011% '
+
 # A thousand rewards.
 cat > pool.py <<'END'
 import random
