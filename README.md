@@ -204,6 +204,7 @@ The rest is **only tested**:
 | test/logs.py | Games that log. One that only logs variables and literals gets the report that it would without those lines, under small limits, and any other gives what Python does. No output holds a message. |
 | test/groups.py | Games with nested and overlapping groups. Each group gets the row of one reward that its rewards are renamed to, and a table of groups and shares gets the findings that a look at each path calls for. |
 | test/allowances.py | Chances and shares at the very edge of their allowance. Each gets the verdict that the rules above call for, however the unexplored paths go. |
+| test/banners.py | Banners whose whole weights follow their counters. Each gets Python's exact figures on a short run, and takes under ten seconds for twice its guarantee. |
 | test/odd_values.py | A sample of operators and functions on odd values. Each is refused, or gives what Python does. |
 | test/scopes.py | Games that bind and use names in any order. Each is refused, or gives what Python does. |
 | src/main.tests | Generated games and tables, from the source to the exit code. |

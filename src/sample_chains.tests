@@ -8,7 +8,14 @@ pub type DrawCount = Int where 1 <= it <= 4
 type Index = Int where 0 <= it < 3
 type Weight = Int where 1 <= it <= 5
 pub data SampleBranch { outcome: Index, next: Index, weight: Weight }
-pub data SampleState { first: SampleBranch, second: SampleBranch?, third: SampleBranch? }
+
+pub data SampleState {
+  first: SampleBranch,
+  second: SampleBranch?,
+  third: SampleBranch?,
+  is_heavy: Bool,
+}
+
 pub data Sample { states: [SampleState; 3] }
 
 pub data Walk { outcomes: List<Int>, state: Int, chance: Fraction }
@@ -17,13 +24,18 @@ fn SampleState.present(self) -> List<SampleBranch> {
   [@first, @second, @third].filter_map(branch => branch)
 }
 
+// Heavy states have long totals, with few factors in common.
+fn SampleState.weight_of(self, branch: SampleBranch) -> Int {
+  branch.weight + if @is_heavy { 10.pow(18) } else { 0 }
+}
+
 fn SampleState.branches(self) -> List<Branch> {
   present = @present()
-  whole = present.sum(branch => branch.weight)
+  whole = present.sum(branch => @weight_of(branch))
   present.map(branch => Branch {
     outcome: branch.outcome,
     next: branch.next,
-    chance: Fraction.ratio(branch.weight, whole),
+    chance: Fraction.ratio(@weight_of(branch), whole),
   })
 }
 
@@ -36,7 +48,8 @@ pub fn Sample.chain(self) -> Chain {
 pub fn Sample.source(self, can_hang: Bool) -> Text {
   rows = @states.map(state => {
     present = state.present()
-    "({present.map(branch => (branch.outcome, branch.next))}, {present.map(branch => branch.weight)})"
+    weights = present.map(branch => state.weight_of(branch))
+    "({present.map(branch => (branch.outcome, branch.next))}, {weights})"
   })
 
   """

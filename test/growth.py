@@ -3,11 +3,10 @@
 
 Each game is run at two sizes. Work that grows with the square of the size would take 64 times as long.
 """
-import resource
 import sys
 from fractions import Fraction
 
-from harness import rows_of, run_program
+from harness import processor_time, rows_of, run_program
 
 SMALL, LARGE, MOST_GROWTH = 5_000, 40_000, 20
 NOISE = 0.1  # A time shorter than this many seconds can't be measured well.
@@ -32,11 +31,6 @@ GAMES = {
     "whole weights": "def drop(): return 'coal' if random.choices(range(SIZE), [3] * SIZE)[0] % 100 else 'gem'",
     "float weights": f"def drop(): return random.choices({BAG}, [0.1] * SIZE)[0]",
 }
-
-
-def processor_time():
-    usage = resource.getrusage(resource.RUSAGE_CHILDREN)
-    return usage.ru_utime + usage.ru_stime
 
 
 def seconds_for(game, size):

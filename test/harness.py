@@ -2,6 +2,7 @@
 import os
 import random
 import re
+import resource
 import subprocess
 from fractions import Fraction
 
@@ -63,6 +64,12 @@ def run_program(source, *arguments):
         file.write(source)
     command = [os.environ["PROGRAM"], "game.py", "--exact", *map(str, arguments)]
     return subprocess.run(command, capture_output=True, text=True)
+
+
+def processor_time():
+    """Returns the seconds that the program's runs have taken so far."""
+    usage = resource.getrusage(resource.RUSAGE_CHILDREN)
+    return usage.ru_utime + usage.ru_stime
 
 
 def rows_of(ran, table=0):
