@@ -19,18 +19,20 @@ pub fn Prize.has(self, outcome: Size) -> Bool {
 // One way for a draw to end.
 pub data Branch { outcome: Size, next: Size, chance: Fraction }
 
-// The same, with a chance of `weight` over its chain's `whole`. With one denominator for the whole
-// chain, a long run of draws never has to reduce a fraction.
+// The same, with a chance of `weight` over its state's total. With whole numbers, a long run of
+// draws never has to reduce a fraction.
 pub data Move { outcome: Size, next: Size, weight: Nat }
 
 pub type Chain {
   pub readonly rows: List<List<Move>>,  // the moves from each state
-  pub readonly whole: Nat,
+  pub readonly totals: List<Nat>,       // the denominator of each state's chances
   pub readonly outcome_count: Size,
 }
-  claim @rows.size > start and @whole.value() > 0
+  claim @rows.size > start and @totals.size == @rows.size
   // The chances of a draw add up to one, in every state.
-  claim every row in @rows { total_weight(row) == @whole.value() }
+  claim every state, row in @rows {
+    total_weight(row) == @totals[state].value() and @totals[state].value() > 0
+  }
   claim every row in @rows {
     every move in row { move.next < @rows.size and move.outcome < @outcome_count }
   }
@@ -38,6 +40,37 @@ pub type Chain {
   claim every row in @rows {
     every move in row { move.weight.value() > 0 }
   }
+
+// A denominator for every state's chances. Only the claims use it, so it needn't be the least.
+pub spec fn Chain.whole(self) -> Int {
+  claim result > 0
+
+  product(@totals)
+}
+
+// What a state's weights are multiplied by, to put them over `whole`.
+pub spec fn Chain.factor(self, state: Int) -> Int {
+  claim result > 0
+  claim if 0 <= state < @rows.size { result * @totals[state].value() == @whole() }
+
+  product_without(@totals, state)
+}
+
+spec fn product(totals: [Nat]) -> Int {
+  claim if every total in totals { total.value() > 0 } { result > 0 }
+
+  last = totals.last() else return 1
+  product(totals[..totals.size - 1]) * last.value()
+}
+
+spec fn product_without(totals: [Nat], at: Int) -> Int {
+  claim if every total in totals { total.value() > 0 } { result > 0 }
+  claim if 0 <= at < totals.size { result * totals[at].value() == product(totals) }
+
+  last = totals.last() else return 1
+  before = totals[..totals.size - 1]
+  if at == before.size { product(before) } else { product_without(before, at) * last.value() }
+}
 
 pub spec fn total_weight(row: [Move]) -> Int { row.sum(move => move.weight.value()) }
 
@@ -56,15 +89,16 @@ pub fn Chain.of(states: [List<Branch>], outcome_count: Size) -> Chain? {
   claim if result is some(made) {
     made.outcome_count == outcome_count
       and made.rows.size == states.size
-      and every state, row in made.rows { is_same_row(row, made.whole, states[state]) }
+      and every state, row in made.rows { is_same_row(row, made.totals[state], states[state]) }
   }
 
-  whole = common_denominator(states)
-  rows = states.map(branches => branches.map(branch => branch.over(whole)))
-  if rows.is_empty() or whole.is_zero() { return none }
+  totals = denominators(states)
+  rows =
+    List.filled_by(states.size, state => states[state].map(branch => branch.over(totals[state])))
+  if rows.is_empty() { return none }
 
-  for row in rows {
-    if not adds_up_to(row, whole) { return none }
+  for state, row in rows {
+    if totals[state].is_zero() or not adds_up_to(row, totals[state]) { return none }
   }
 
   fits = rows.all(
@@ -72,19 +106,35 @@ pub fn Chain.of(states: [List<Branch>], outcome_count: Size) -> Chain? {
       move => move.next < rows.size and move.outcome < outcome_count and not move.weight.is_zero()
     )
   )
-  if fits { Chain { rows, whole, outcome_count } } else { none }
+  if fits { Chain { rows, totals, outcome_count } } else { none }
 }
 
 fn Branch.over(self, whole: Nat) -> Move {
   Move { outcome: @outcome, next: @next, weight: @chance.share_of(whole) }
 }
 
-fn common_denominator(states: [List<Branch>]) -> Nat {
+// Each draw makes the numbers longer by a shared denominator's length, so states only share one
+// that's not much longer than their own.
+const spare_bits = 48
+
+fn denominators(states: [List<Branch>]) -> List<Nat> {
+  claim result.size == states.size
+
+  own = states.map(common_denominator)
+  longest = own.map(total => total.bit_length()).max() else 0
+  var shared = Nat.from_u64(1)
+  for total in own {
+    shared = least_common_multiple(shared, total)
+    if shared.bit_length() > longest + spare_bits { return own }
+  }
+
+  List.filled(states.size, shared)
+}
+
+fn common_denominator(branches: [Branch]) -> Nat {
   var whole = Nat.from_u64(1)
-  for branches in states {
-    for branch in branches {
-      whole = least_common_multiple(whole, branch.chance.denominator)
-    }
+  for branch in branches {
+    whole = least_common_multiple(whole, branch.chance.denominator)
   }
 
   whole
@@ -101,4 +151,60 @@ fn adds_up_to(row: [Move], whole: Nat) -> Bool {
   }
 
   total.compare(whole) == 0
+}
+
+// Each state's share of some whole, made ready for a draw. Once the whole is multiplied by `scale`,
+// a move gets its state's unit for each of its weight.
+pub data Portions { scale: Nat, units: List<Nat> }
+
+// The scale has only the factors that the shares lack. A multiple of every state's total would do,
+// but that can run to thousands of digits, which each draw would add to each share.
+pub fn Chain.portions(self, take shares: List<Nat>) -> Portions {
+  require shares.size == @rows.size
+  claim result.scale.value() > 0 and result.units.size == @rows.size
+  claim every state, unit in result.units {
+    unit.value() * @totals[state].value() == (old shares)[state].value() * result.scale.value()
+  }
+
+  if @totals.all(total => total == @totals[start]) {
+    return Portions { scale: @totals[start], units: shares }
+  }
+
+  quotients = List.filled_by(shares.size, state => Mixed.of(shares[state], @totals[state]))
+  var scale = Nat.from_u64(1)
+  for quotient in quotients {
+    scale = least_common_multiple(scale, quotient.rest.denominator)
+  }
+
+  units = quotients.map(quotient => quotient.times(scale))
+  prove every state, unit in units {
+    unit.value() * @totals[state].value() == shares[state].value() * scale.value()
+  } by {
+    prove (unit.value() * @totals[state].value() - shares[state].value() * scale.value())
+        * quotients[state].rest.denominator.value()
+      == 0
+  }
+
+  Portions { scale, units }
+}
+
+// A whole number and a fraction. Only the fraction is reduced, since it's far the shorter.
+data Mixed { whole: Nat, rest: Fraction }
+
+spec fn Mixed.numerator(self) -> Int {
+  @whole.value() * @rest.denominator.value() + @rest.numerator.value()
+}
+
+fn Mixed.of(top: Nat, bottom: Nat) -> Mixed {
+  claim result.numerator() * bottom.value() == top.value() * result.rest.denominator.value()
+
+  division = top.div_rem(bottom) else panic("a total isn't zero")
+  Mixed { whole: division.quotient, rest: Fraction(division.remainder, bottom) }
+}
+
+// The scale is a multiple of the fraction's denominator.
+fn Mixed.times(self, scale: Nat) -> Nat {
+  claim result.value() * @rest.denominator.value() == @numerator() * scale.value()
+
+  @whole.mul(scale).add(@rest.share_of(scale))
 }

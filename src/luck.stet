@@ -2,7 +2,7 @@
 part proofs/luck
 
 import big { Nat }
-import ./chain { Chain, Move, Prize }
+import ./chain { Chain, Move, Portions, Prize }
 import ./fraction { Fraction }
 import ./runs { avoids, can_avoid, dry_spell, is_explored, is_path, state_after }
 
@@ -183,13 +183,16 @@ fn kind_of(outcome: Size, prize: Prize) -> Kind {
 fn at_least_once(links: [Link], draws: Chain, count: Size) -> Fraction {
   // The share of the players in each state who haven't had the prize yet.
   var waiting = List.filled(draws.rows.size, Nat.zero()), rewarded = Nat.zero()
+  var whole = Nat.from_u64(1)
   waiting[chain.start] = Nat.from_u64(1)
   for _ in 0..count {
     var next = List.filled(draws.rows.size, Nat.zero())
-    rewarded = rewarded.mul(draws.whole)
+    Portions { scale, units } = draws.portions(waiting)
+    whole = whole.mul(scale)
+    rewarded = rewarded.mul(scale)
     for link in links {
-      if waiting[link.from].is_zero() { continue }
-      share = waiting[link.from].mul(link.weight)
+      if units[link.from].is_zero() { continue }
+      share = units[link.from].mul(link.weight)
       if link.kind is :hit {
         rewarded = rewarded.add(share)
       } else {
@@ -200,7 +203,7 @@ fn at_least_once(links: [Link], draws: Chain, count: Size) -> Fraction {
     waiting = next
   }
 
-  Fraction(rewarded, draws.whole.pow(count))
+  Fraction(rewarded, whole)
 }
 
 fn guaranteed_by(links: [Link], draws: Chain, prize: Prize, count: Size) -> Int? {

@@ -2,7 +2,7 @@
 part proofs/odds
 
 import big { Nat }
-import ./chain { Chain, Move, Prize, total_weight }
+import ./chain { Chain, Move, Portions, Prize, total_weight }
 import ./fraction { Fraction, is_ratio }
 import ./weights { Grouping, weight_in }
 
@@ -41,12 +41,20 @@ pub spec fn Odds.share_of(self, prize: Prize, count: Size) -> Int {
   range_list(0, count).sum(outcome => if prize.has(outcome) { @share(outcome) } else { 0 })
 }
 
+// Whether a share of `whole` is the same chance as `weight` out of `total`.
+spec fn is_same_chance(share: Int, whole: Int, weight: Int, total: Int) -> Bool {
+  share * total == weight * whole
+}
+
 spec fn is_after(states: Odds, draws: Chain, done: Int) -> Bool {
-  states.shares.size == draws.rows.size
-    and states.whole.value() == draws.whole.value().power(done)
-    and every state, share in states.shares {
-      share.value() == weights.of_state(draws, done, state)
-    }
+  states.shares.size == draws.rows.size and every state, share in states.shares {
+    is_same_chance(
+      share.value(),
+      states.whole.value(),
+      weights.of_state(draws, done, state),
+      draws.whole().power(done),
+    )
+  }
 }
 
 // Returns the odds of the states before the first draw.
@@ -59,11 +67,14 @@ fn at_start(draws: Chain) -> Odds {
 }
 
 pub spec fn is_average(average: Odds, draws: Chain, count: Int) -> Bool {
-  average.shares.size == draws.outcome_count
-    and average.whole.value() == count * draws.whole.value().power(count)
-    and every outcome, share in average.shares {
-      share.value() == weights.over_run(draws, count, outcome)
-    }
+  average.shares.size == draws.outcome_count and every outcome, share in average.shares {
+    is_same_chance(
+      share.value(),
+      average.whole.value(),
+      weights.over_run(draws, count, outcome),
+      count * draws.whole().power(count),
+    )
+  }
 }
 
 // Returns the odds of the outcomes of a draw, averaged over the first `count` draws.
@@ -74,53 +85,84 @@ pub fn average_outcomes(draws: Chain, count: Int) -> Odds {
   var states = at_start(draws), average = copy states
   for done in 1..count {
     invariant is_after(states, draws, done - 1)
-    invariant average.shares.size == draws.rows.size
-    invariant average.whole.value() == done * states.whole.value()
-    invariant every state, share in average.shares { share.value() == pooled(draws, done, state) }
+    invariant is_pooled(average, states.whole.value(), draws, done)
 
-    states = spread(draws, states, :state)
-    prove is_after(states, draws, done)
+    spec before = states
+    Spread { after, scale } = spread(draws, states, :state)
+    prove is_after(after, draws, done) by { states_follow(draws, before, after, done) }
 
     // The scale keeps every draw at the same weight, since `states.whole` grew by that factor.
-    average = pool(average, draws.whole, states)
+    spec earlier = average
+    average = pool(average, scale, after)
+    proof pool_follows(draws, earlier, before.whole.value(), scale.value(), after, average, done)
+    states = after
   }
 
-  prove every outcome in 0..draws.outcome_count {
-    inflow(draws, average.shares, draws.rows.size, :outcome, outcome)
-      == weights.over_run(draws, count, outcome)
-  } by {
-    pooling_is_fair(draws, count, outcome)
-  }
-
-  spread(draws, average, :outcome)
+  spec pooled_states = average
+  outcomes = spread(draws, average, :outcome).after
+  proof outcomes_follow(draws, pooled_states, states.whole.value(), outcomes, count)
+  outcomes
 }
 
-// The share that one more draw gives to a state or an outcome, from the first `count` states.
+// The share that one more draw gives to a state or an outcome, from the first `count` states. It's
+// out of the shares' whole times the chain's.
 spec fn inflow(draws: Chain, shares: [Nat], count: Int, grouping: Grouping, index: Int) -> Int {
   range_list(0, count)
     .sum(from => (shares.get(from)?.value() else 0) * weights.of_step(draws, from, grouping, index))
 }
 
-fn spread(draws: Chain, states: Odds, grouping: Grouping) -> Odds {
-  require states.shares.size == draws.rows.size
-  claim result.shares.size == if grouping is :state { draws.rows.size } else { draws.outcome_count }
-  claim result.whole.value() == states.whole.value() * draws.whole.value()
-  claim every index, share in result.shares {
-    share.value() == inflow(draws, states.shares, draws.rows.size, grouping, index)
-  }
+spec fn is_spread(after: Odds, draws: Chain, states: Odds, grouping: Grouping) -> Bool {
+  after.shares.size == (if grouping is :state { draws.rows.size } else { draws.outcome_count })
+    and every index, share in after.shares {
+      is_same_chance(
+        share.value(),
+        after.whole.value(),
+        inflow(draws, states.shares, draws.rows.size, grouping, index),
+        states.whole.value() * draws.whole(),
+      )
+    }
+}
 
+// The odds after one more draw, whose whole is `scale` times the earlier one.
+data Spread { after: Odds, scale: Nat }
+
+fn spread(draws: Chain, take states: Odds, grouping: Grouping) -> Spread {
+  require states.shares.size == draws.rows.size
+  claim is_spread(result.after, draws, old states, grouping)
+  claim result.after.whole.value() == (old states).whole.value() * result.scale.value()
+
+  spec before = states.shares
+  Odds { shares: held, whole } = take states
+  Portions { scale, units } = draws.portions(held)
   size = if grouping is :state { draws.rows.size } else { draws.outcome_count }
   var shares = zeros(size)
-  for state, share in states.shares {
-    invariant total(shares) == total(states.shares[..state]) * draws.whole.value()
+  for state, unit in units {
+    invariant total(shares) == total(before[..state]) * scale.value()
     invariant every index, given in shares {
-      given.value() == inflow(draws, states.shares, state, grouping, index)
+      given.value() * draws.whole() == inflow(draws, before, state, grouping, index) * scale.value()
     }
 
-    if not share.is_zero() { spread_row(edit shares, share, draws.rows[state], grouping) }
+    spec given_before = shares
+    if not unit.is_zero() { spread_row(edit shares, unit, draws.rows[state], grouping) }
+    prove every index, given in shares {
+      given.value() * draws.whole()
+        == inflow(draws, before, state + 1, grouping, index) * scale.value()
+    } by {
+      unit_flows(
+        draws,
+        before,
+        state,
+        grouping,
+        index,
+        unit.value(),
+        scale.value(),
+        given_before[index].value(),
+        given.value(),
+      )
+    }
   }
 
-  Odds { shares, whole: states.whole.mul(draws.whole) }
+  Spread { after: Odds { shares, whole: whole.mul(scale) }, scale }
 }
 
 fn spread_row(edit shares: [Nat], share: Nat, row: [Move], grouping: Grouping) {

@@ -165,18 +165,12 @@ fn summarize(
   listed = rarest_first(survey.outcomes, average)
   rewards = listed.map(entry => RewardOdds {
     reward: entry.key,
-    chances: Chances {
-      first_draw: first.chance(entry.value),
-      average: average.chance(entry.value),
-    },
+    chances: chances_of(entry.value, first, average, transitions, draws),
     luck: luck.of_prize(transitions, :only(entry.value), draws),
     prize: :only(entry.value),
   })
 
-  unexplored = Chances {
-    first_draw: first.chance(chain.unexplored),
-    average: average.chance(chain.unexplored),
-  }
+  unexplored = chances_of(chain.unexplored, first, average, transitions, draws)
 
   proof chances_add_up(
     first,
@@ -204,6 +198,25 @@ fn summarize(
     transitions: proof_only(transitions),
     outcomes: proof_only(survey.outcomes),
   }
+}
+
+fn chances_of(
+  outcome: Size,
+  first: Odds,
+  average: Odds,
+  transitions: Chain,
+  draws: DrawCount,
+) -> Chances {
+  proved require odds.is_average(first, transitions, 1),
+    odds.is_average(average, transitions, draws)
+  claim result.are_of(transitions, :only(outcome), draws)
+  claim is_ratio(result.first_draw, first.share(outcome), first.whole.value())
+  claim is_ratio(result.average, average.share(outcome), average.whole.value())
+
+  chances = Chances { first_draw: first.chance(outcome), average: average.chance(outcome) }
+  proof odds.outcome_is_chance(chances.first_draw, first, transitions, 1, outcome)
+  proof odds.outcome_is_chance(chances.average, average, transitions, draws, outcome)
+  chances
 }
 
 fn rarest_first(numbered: Outcomes, average: Odds) -> List<MapEntry<Reward, Size>> {
@@ -241,14 +254,10 @@ fn odds_of_groups(
 
   var listed = membership.by_name.keys().map(name => {
     prize = numbered.prize_for(name, membership)
-    proof odds.share_is_weight(first, transitions, 1, prize)
-    proof odds.share_is_weight(average, transitions, draws, prize)
-    RewardOdds {
-      reward: name,
-      chances: Chances { first_draw: first.chance_of(prize), average: average.chance_of(prize) },
-      luck: luck.of_prize(transitions, prize, draws),
-      prize,
-    }
+    chances = Chances { first_draw: first.chance_of(prize), average: average.chance_of(prize) }
+    proof odds.share_is_chance(chances.first_draw, first, transitions, 1, prize)
+    proof odds.share_is_chance(chances.average, average, transitions, draws, prize)
+    RewardOdds { reward: name, chances, luck: luck.of_prize(transitions, prize, draws), prize }
   })
 
   listed.sort_by(of => of.reward.label())

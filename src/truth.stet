@@ -140,7 +140,7 @@ pub spec fn stakes(prize: Prize, group: Prize, span: Span, found: Season) -> Sta
     own: weights.of_prize(found.transitions, count, prize),
     group: weights.of_prize(found.transitions, count, group),
     unexplored: weights.of_prize(found.transitions, count, :only(chain.unexplored)),
-    whole: count * found.transitions.whole.value().power(count),
+    whole: count * found.transitions.whole().power(count),
   }
 }
 

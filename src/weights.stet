@@ -20,7 +20,7 @@ pub spec fn weight_in(row: [Move], grouping: Grouping, index: Int) -> Int {
 
 // The chance that one draw from a state leads to a state or an outcome, out of whole.
 pub spec fn of_step(draws: Chain, from: Int, grouping: Grouping, index: Int) -> Int {
-  weight_in(draws.rows.get(from) else [], grouping, index)
+  weight_in(draws.rows.get(from) else [], grouping, index) * draws.factor(from)
 }
 
 // The chance of being in a state after `done` draws, out of whole^done.
@@ -49,7 +49,7 @@ pub spec fn over_run(draws: Chain, count: Int, outcome: Int) -> Int {
   claim result >= 0
 
   if count <= 0 { return 0 }
-  over_run(draws, count - 1, outcome) * draws.whole.value() + of_outcome(draws, count - 1, outcome)
+  over_run(draws, count - 1, outcome) * draws.whole() + of_outcome(draws, count - 1, outcome)
 }
 
 // The same for a prize. A draw has just one outcome, so their chances add up.
@@ -67,7 +67,7 @@ pub spec fn of_prize(draws: Chain, count: Int, prize: Prize) -> Int {
 
 // Whether this is the prize's chance per draw, over the first `count` draws.
 pub spec fn is_average(chance: Fraction, draws: Chain, count: Int, prize: Prize) -> Bool {
-  is_ratio(chance, of_prize(draws, count, prize), count * draws.whole.value().power(count))
+  is_ratio(chance, of_prize(draws, count, prize), count * draws.whole().power(count))
 }
 
 // An outcome that has no chance is on no path at all.
