@@ -1369,3 +1369,32 @@ test "a banner whose whole weights follow two counters gets its odds" with scena
       """)
   })
 }
+
+test "strings, digits, starts and keywords are followed" with scenarios {
+  source = """
+    import random
+
+    print("=" * 20)
+    BAG = sum([["gem"], ["gold", "gold"]], ["coal"])
+
+    def drop():
+        if random.random() < round(0.126, 2):
+            return "*" * len("gem")
+        roll = random.randint(a=1, b=4)
+        for place, item in enumerate(BAG, 1):
+            if place == roll:
+                return item[0] + item[-1]
+    """
+  with_game(source, () => {
+    expect run_command("game.py --draws 2") == printed("""
+      Odds over 2 draws
+
+      Reward        First draw    Average  At least once  Longest dry spell  Guaranteed
+      ***            ~13.0000%  ~13.0000%      ~24.3100%                  2  no
+      cl             ~21.7500%  ~21.7500%      ~38.7694%                  2  no
+      gm             ~21.7500%  ~21.7500%      ~38.7694%                  2  no
+      gd             ~43.5000%  ~43.5000%      ~68.0775%                  2  no
+      (unexplored)          0%         0%
+      """)
+  })
+}
