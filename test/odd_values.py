@@ -1,21 +1,23 @@
 #!/usr/bin/env python3
 """Tries each operator and function on odd values. The built program, $PROGRAM, has to refuse whatever
-Python raises an exception for, and otherwise either refuse it or give Python's answer.
+Python raises an exception for, and otherwise give Python's answer, unless README.md gives a limit that rules it out.
 
-It takes a sample of each form. An argument sets how many, and 1000 is all of them.
+It takes a sample of each form, and another of those that Python runs. An argument sets how many, and 1000 is all of them.
 """
 import random
 import re
 import sys
 import warnings
 from collections import Counter
+from pathlib import Path
 
 from harness import rows_of, run_program
 
 warnings.simplefilter("ignore")
 
 VALUES = [
-    "0", "1", "-3", "2", "True", "None", "0.5", "-0.0", "2.5", "'a'", "''", "()", "(0, 1)", "(1, [2])", "([1], 2)",
+    "0", "1", "-3", "2", "True", "None", "0.5", "-0.0", "2.5", "'a'", "''", "'é日'", "1250", "2.675",
+    "()", "(0, 1)", "(1, [2])", "([1], 2)",
     "[]", "[1, 2]", "[0, 0]", "[[1]]", "{}", "{0: 1, 1: 3}", "{0: 1, 1: 3}.keys()", "{0: 1, 1: 3}.values()",
     "{0: 1}.items()", "range(2)", "range(3, 0, -1)",
 ]
@@ -27,18 +29,40 @@ FORMS = [
     "A[B]", "min(A, B)", "max([A, B])", "list(zip(A, B))", "list(enumerate(A))", "A.get(B)", "list(range(A, B))",
     "list({A: 1, B: 2}.items())", "[x for x in A]", "random.randint(A, B)", "random.randrange(A, B)",
     "random.uniform(A, B) < 1", "random.choices(A, B)", "random.choices(A, k=B)", "random.choices([5, 6], A, k=B)",
-    "random.choices([5, 6], A, cum_weights=B)",
+    "random.choices([5, 6], A, cum_weights=B)", "round(A, B)", "round(ndigits=B, number=A)", "sum(A, B)",
+    "sum((x for x in A), start=B)", "list(enumerate(A, B))", "list(enumerate(A, start=B))", "random.randint(b=B, a=A)",
+    "random.randrange(A, stop=B)", "random.randrange(A, step=B)", "random.randrange(step=B, stop=9, start=A)",
+    "random.randrange(stop=A)", "random.uniform(a=A, b=B) < 1", "random.choice(seq=A)", "random.getrandbits(k=A)",
+    "sum(iterable=A)", "len(obj=A)",
 ]
+
+# Each refusal of code that Python runs has to be one of these, and README.md has to have the words beside it.
+LIMITS = {
+    r"`(//|%|\*\*)` on a float|`%` on a string": "`//`, `%` and `**` are only for ints",
+    "a negative power": "a power can't be negative",
+    "a number this large": "has to fit in 64 bits",
+    "`-` on .*view": "`-` is only for numbers",
+    "a comparison of a (dict|dict's view|range) with|the order of a dict's view": "can't be compared with another",
+    "a range as a key|a dict's view as a key": "A dict's key is",
+    "a float in place of an int": "a float such as `2.0`",
+    "a negative weight|as `cum_weights`": "Weights can't be negative, and `cum_weights`",
+}
+README = (Path(__file__).parent.parent / "README.md").read_text()
+
+
+def answers_of(expression):
+    """Returns None if Python raises."""
+    random.seed(0)
+    try:
+        code = compile(expression, "game.py", "eval")
+        return [eval(code) for _ in range(20)]
+    except Exception:
+        return None
 
 
 def check(expression):
     """Returns what kind of case this was."""
-    random.seed(0)
-    try:
-        answers = [eval(expression) for _ in range(20)]
-    except Exception:
-        answers = None
-
+    answers = answers_of(expression)
     source = f"import random\ndef drop():\n    found = {expression}\n"
 
     # The program can't compare a dict, a view, a set, a range or a complex number.
@@ -49,7 +73,8 @@ def check(expression):
 
     # The message has to be about the expression, and not about the test's own comparison.
     if ran.returncode == 2:
-        if answers and "game.py:3: can't follow" in ran.stderr or not answers and "game.py:3: " in ran.stderr:
+        limits = [words for refusal, words in LIMITS.items() if re.search(refusal, ran.stderr) and words in README]
+        if answers and "game.py:3: can't follow" in ran.stderr and limits or not answers and "game.py:3: " in ran.stderr:
             return "refused" if answers else "raises"
     elif ran.returncode == 0 and answers and (not is_compared or "same" in rows_of(ran)):
         return "followed"
@@ -60,6 +85,8 @@ count = int(sys.argv[1]) if sys.argv[1:] else 10
 kinds, dice = Counter(), random.Random(0)
 for form in FORMS:
     cases = sorted({form.replace("A", f"({a})").replace("B", f"({b})") for a in VALUES for b in VALUES})
-    kinds.update(map(check, dice.sample(cases, min(count, len(cases)))))
+    valid = [case for case in cases if answers_of(case)]
+    for some in (cases, valid):
+        kinds.update(map(check, dice.sample(some, min(count, len(some)))))
 print(dict(kinds))
 assert kinds["followed"] > 2 * kinds["refused"], "too much that Python accepts is refused"
