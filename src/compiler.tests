@@ -91,6 +91,15 @@ test "built-in functions and a dict's methods" {
   expect evaluated("list(enumerate(zip([1, 2, 3], (4, 5))))[-1] == (1, (2, 5)) and 'yes'") == "yes"
 }
 
+test "a string is repeated, indexed, measured and looped over by its characters" {
+  expect evaluated("'ab' * 2 + 2 * 'é' + 'x' * -1 + 'y' * True") == "ababééy"
+  expect evaluated("'aé日🎲'[1] + 'aé日🎲'[-1] + 'abc'[2]") == "é🎲c"
+  expect evaluated("len('aé日🎲') * 10 + len('')") == "40"
+  expect evaluated("[a + b for a, b in zip('日本', 'xyz')][1]") == "本y"
+  expect refusal("def drop(): return 'é'[{each(1, -2)}]") == "1: Python raises IndexError here"
+  expect refusal("def drop(): return 1 in {each("''", "'1'")}") == "1: Python raises TypeError here"
+}
+
 test "the game's own names hide the built-in ones" {
   expect rewards("def max(a, b): return 'mine'\ndef drop(): return max(1, 2)") == "mine"
   expect refusal("len = 3\ndef drop(): return len([])")

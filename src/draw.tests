@@ -153,6 +153,12 @@ test "a reroll loop is solved exactly even if each turn is long" {
   expect first_draw("while randint(0, 1): sum([n for n in range(500)])") == "None 1, can loop"
 }
 
+test "a roll can't be looked for in a string" {
+  expect first_draw(
+    "{each("randint(1, 100)", "[randint(1, 100)]")} in {each("''", "'ab'")}"
+  ) fails SourceError { line: 4, message: "Python raises TypeError here" }
+}
+
 test "a large roll can be looked for in a range" {
   expect first_draw("if randint(1, 1_000_000) in range(1, 6001): return 'gem'")
     == "None 497/500, gem 3/500"

@@ -326,7 +326,7 @@ fn Machine.award(edit self, counters: Int) -> Reward {
   reward = @rolls.settle(parts[0])
   @replace_with_all(parts[1..])
   match reward {
-    :text(name) => Reward.of_string(name.value)
+    :text(name) => Reward.of_string(name.text)
     :integer(id) => :named("{id}")
     :nothing => :nothing
     else => fail Fault {

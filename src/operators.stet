@@ -11,19 +11,28 @@ pub fn apply(operator: Operator, left: Value, right: Value) -> Value {
   match (operator, left, right) {
     (:add | :subtract, :aside, _) if right is :aside or right.is_number() => :aside
     (:add | :subtract, _, :aside) if left.is_number() => :aside
-    (:add, :text(a), :text(b)) => Value.of_pieces([a.value, b.value])
+    (:add, :text(a), :text(b)) => Value.of_pieces([a.text, b.text])
     (:add, :sequence(kind, a), :sequence(other_kind, b))
         if kind == other_kind and kind is not :view(_) => {
       check_size(a.list.size + b.list.size)
       Value.of_items(kind, copy a.list + copy b.list)
     }
-    (:multiply, :sequence(kind, items), :integer(count))
-          | (:multiply, :integer(count), :sequence(kind, items)) if kind is not :view(_) => {
-      size = i128(max(count, 0)) * items.list.size
-      check_size(size)
-      Value.of_items(kind, List.filled_by(Int(size), at => items.list[at % items.list.size]))
-    }
+    (:multiply, :text(_) | :sequence(:tuple | :list, _), _) if right.as_int() is some(count) =>
+      repeated(left, count)
+    (:multiply, _, :text(_) | :sequence(:tuple | :list, _)) if left.as_int() is some(count) =>
+      repeated(right, count)
     else => fail unsupported("`{operator.symbol}` on {left.type_name()} and {right.type_name()}")
+  }
+}
+
+fn repeated(piece: Value, count: Int) -> Value {
+  size = i128(max(count, 0)) * piece.size()
+  check_size(size)
+  match piece {
+    :text(string) => Value.of_text(if size == 0 { "" } else { string.text.repeat(count) })
+    :sequence(kind, items) =>
+      Value.of_items(kind, List.filled_by(Int(size), at => items.list[at % items.list.size]))
+    else => panic("only a string, a tuple or a list is repeated")
   }
 }
 

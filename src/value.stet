@@ -1,5 +1,6 @@
 // Python's values. None of them can be changed, so two states with equal values behave alike, and
 // can be merged. Stet's `==` tells 1, 1.0 and True apart, and `equals` is Python's.
+import ./chars { Chars }
 import ./digest { Digest }
 import ./rolls { Pending }
 import ./syntax { Constant }
@@ -9,7 +10,7 @@ pub type Value =
   | boolean(Bool)
   | integer(Int)
   | float(u64)  // its bits, since an F64 can't be a key. It's always finite.
-  | text(Frozen<Text>)
+  | text(Frozen<Chars>)
   | sequence(Kind, Frozen<Items>)
   | dict(Frozen<Dict>)
   | range(Range)
@@ -125,7 +126,7 @@ pub fn Value.digest(self) -> Digest {
     :boolean(flag) => digest.of_ints([1, if flag { 1 } else { 0 }])
     :integer(number) => digest.of_ints([2, number])
     :float(bits) => digest.join(3, bits)
-    :text(text) => digest.of_text(text)
+    :text(string) => string.digest
     :sequence(_, items) => items.digest
     :dict(dict) => digest.join(dict.keys.digest, dict.values.digest)
     :range(range) => digest.of_ints([3, range.start, range.step, range.size])
@@ -164,7 +165,7 @@ pub fn Value.of_constant(constant: Constant) -> Value {
 }
 
 pub fn Value.of_roll(take pending: Pending) -> Value { :pending(Frozen.of(pending)) }
-pub fn Value.of_text(take text: Text) -> Value { :text(Frozen.of(text)) }
+pub fn Value.of_text(take text: Text) -> Value { :text(Frozen.of(Chars(text))) }
 
 // Joins the pieces. A string's items are its characters, which are never more than its bytes.
 pub fn Value.of_pieces(pieces: [Str]) -> Value {
@@ -240,7 +241,7 @@ pub fn Value.is_true(self) -> Bool {
     :boolean(flag) => flag
     :integer(number) => number != 0
     :float(bits) => F64.from_bits(bits) != 0.0
-    :text(text) => not text.is_empty()
+    :text(string) => string.count() > 0
     :sequence(_, items) => not items.list.is_empty()
     :dict(dict) => not dict.keys.list.is_empty()
     :range(range) => range.size > 0
@@ -278,6 +279,7 @@ pub fn Value.to_float(self) -> F64 {
 // Returns how many items a loop over this value visits.
 pub fn Value.size(self) -> Int {
   match self {
+    :text(string) => string.count()
     :sequence(_, items) => items.list.size
     :dict(dict) => dict.keys.list.size
     :range(range) => range.size
@@ -288,6 +290,7 @@ pub fn Value.size(self) -> Int {
 
 pub fn Value.item(self, at: Int) -> Value {
   match self {
+    :text(string) => Value.of_text(string.at(at))
     :sequence(_, items) => items.list[at]
     :dict(dict) => dict.keys.list[at]
     :range(range) => :integer(range.start + at * range.step)
@@ -315,7 +318,7 @@ pub fn Value.subscript(self, index: Value) -> Value {
     return dict.values.list[dict.find(index) else fail raised("KeyError")]
   }
 
-  if self is not :sequence(:tuple | :list, _) | :range(_) {
+  if self is not :text(_) | :sequence(:tuple | :list, _) | :range(_) {
     fail unsupported("an index into {@type_name()}")
   }
 
@@ -352,7 +355,7 @@ pub fn Value.order(self, other: Value) -> Int {
   if @as_int() is some(left) and other.as_int() is some(right) { return order_of(left, right) }
   if @is_number() and other.is_number() { return order_of(@to_float(), other.to_float()) }
   match (self, other) {
-    (:text(left), :text(right)) => order_of(left.value[..], right.value[..])
+    (:text(left), :text(right)) => order_of(left.text[..], right.text[..])
     (:sequence(kind, items), :sequence(other_kind, others))
         if kind == other_kind and kind is not :view(_) => {
       at = first_difference(items.list, others.list) else return order_of(@size(), other.size())
@@ -363,7 +366,7 @@ pub fn Value.order(self, other: Value) -> Int {
 }
 
 pub fn Value.contains(self, part: Value) -> Bool {
-  if self is :text(text) and part is :text(piece) { return text.contains(piece) }
+  if self is :text(string) and part is :text(piece) { return string.text.contains(piece.text) }
   if self is :dict(dict) { return dict.find(part) is not none }
   if self is :range(range) {
     number = part.equal_int() else return false
@@ -375,8 +378,9 @@ pub fn Value.contains(self, part: Value) -> Bool {
   position_of(@items(), part) is not none
 }
 
-// A dict, and two of its views, look a key up to search for something.
+// A string only holds strings. A dict, and two of its views, look a key up to search for something.
 pub fn Value.check_search_for(self, part: Value) {
+  if self is :text(_) and part is not :text(_) { fail raised("TypeError") }
   if self is :dict(_) | :sequence(:view(:keys), _) { check_key(part) }
   if self is :sequence(:view(:items), _)
       and part is :sequence(:tuple, pair)

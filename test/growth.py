@@ -28,6 +28,8 @@ GAMES = {
     "def drop(): return random.choice(ROWS)[0]",
     "a loop over rolls": "def drop():\n    luck = random.randint(1, 2)\n    for roll in [luck + n for n in range(SIZE)]: pass\n"
     "    return 'coal' if random.randrange(100) else 'gem'",
+    "a string": "BAG = 'g' * (SIZE // 100) + 'é' * (SIZE // 100 * 99)\n"
+    "def drop(): return 'gem' if random.choice(BAG) == 'g' else 'coal'",
     "whole weights": "def drop(): return 'coal' if random.choices(range(SIZE), [3] * SIZE)[0] % 100 else 'gem'",
     "float weights": f"def drop(): return random.choices({BAG}, [0.1] * SIZE)[0]",
 }

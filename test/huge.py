@@ -15,7 +15,7 @@ BUILT = [
     "[0] * SIZE", "SIZE * (1,)", "[0] * (SIZE // 2) + [1] * (SIZE - SIZE // 2)", "(0,) * (SIZE - 1) + (1,)",
     "list(range(SIZE))", "tuple(range(SIZE, 0, -1))", "[0 for _ in range(SIZE)]", "tuple(0 for _ in range(SIZE))",
     "[0 for count in (1, SIZE - 1) for _ in range(count)]", "[0 for n in range(SIZE + 1) if n]",
-    "[0 for n in range(0, SIZE, 300) for _ in range(min(300, SIZE - n))]",
+    "[0 for n in range(0, SIZE, 300) for _ in range(min(300, SIZE - n))]", "'=' * SIZE", "SIZE * 'é'",
 ]
 
 # So have these, which would take too long at the limit itself.
@@ -35,7 +35,8 @@ while left:
 
 # Each is true, and builds nothing large.
 UNBUILT = [
-    "len(range(SIZE)) == SIZE", "range(SIZE)[-1] == SIZE - 1", "[] * SIZE == []", "random.randrange(SIZE) in range(SIZE)",
+    "len(range(SIZE)) == SIZE", "range(SIZE)[-1] == SIZE - 1", "[] * SIZE == []", "'' * SIZE == ''",
+    "random.randrange(SIZE) in range(SIZE)",
     "5.0 in range(SIZE)", "0.5 not in range(SIZE)", "-1.0 not in range(SIZE)", "1e300 not in range(SIZE)",
     "'gem' not in range(SIZE)", "None not in range(SIZE)",
     "max(range(SIZE)) == SIZE - 1", "min(range(SIZE, 0, -1)) == 1", "sum(range(-SIZE, SIZE + 3, 2)) == SIZE + 2",
