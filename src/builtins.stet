@@ -1,6 +1,7 @@
 // Python's built-in functions, and a dict's methods.
+import big { Integer }
 import ./operators
-import ./value { Items, Range, Value, raised, too_large, unsupported }
+import ./value { Items, Kind, Range, Value, check_size, raised, too_large, unsupported }
 
 // A method takes its dict as the first argument. Python's iterators are used up as they're read,
 // and here they aren't, so the compiler allows one only where it's read once, right away.
@@ -33,6 +34,8 @@ pub fn call(function: Builtin, arguments: [Value]) -> Value {
     }
     (:int, [:float(bits)]) => whole(F64.from_bits(bits))
     (:round, [:float(bits)]) => whole(F64.from_bits(bits).round_half_even())
+    (:round, [number, :nothing]) => call(:round, [number])
+    (:round, [number, digits]) => rounded(number, digits.to_int())
     (:int | :round, [number]) => :integer(number.to_int())
     (:len, [collection]) => :integer(collection.size())
     (:list, [collection]) => Value.of_items(:list, collection.items())
@@ -43,8 +46,8 @@ pub fn call(function: Builtin, arguments: [Value]) -> Value {
     (:min, _) => extreme(arguments, -1)
     (:range, _) => :range(range(arguments))
     (:sum, [collection, start]) => total(collection, start)
-    (:enumerate, [collection]) =>
-      zip([Value.range(range([:integer(collection.size())])), collection])
+    (:enumerate, [collection]) => numbered(collection, :integer(0))
+    (:enumerate, [collection, start]) => numbered(collection, start)
     (:zip, [_, ..]) => zip(arguments)
     (:get, [:dict(dict), key]) => if dict.find(key) is some(at) {
       dict.values.list[at]
@@ -68,6 +71,37 @@ pub fn call(function: Builtin, arguments: [Value]) -> Value {
 
 fn whole(number: F64) -> Value { :integer(number.to_int() else fail too_large()) }
 
+// Past these, Python leaves a float as it is, or makes it zero.
+const most_digits = 323
+const fewest_digits = -308
+
+// As in Python, a float is rounded by its exact value, and a tie goes to the even digit.
+fn rounded(number: Value, digits: Int) -> Value {
+  :float(bits) = number else {
+    exact = Integer.from_int(number.to_int())
+    if digits >= 0 { return :integer(number.to_int()) }
+    (top, _) = nearest(exact, Integer.from_int(1), max(digits, fewest_digits))
+    return :integer(top.to_int() else fail too_large())
+  }
+
+  if digits > most_digits { return number }
+  if digits < fewest_digits { return Value.of_float(0.0) }
+
+  (fraction, exponent) = F64.from_bits(bits).frexp()
+  mantissa = Integer.from_float(fraction.ldexp(53)) else panic("a float is finite")
+  (top, bottom) =
+    nearest(mantissa.shl(max(exponent, 0)), Integer.from_int(1).shl(53 - min(exponent, 0)), digits)
+  Value.of_float(top.divide_to_float(bottom) else fail raised("OverflowError"))
+}
+
+// Rounds a ratio to a whole number of 10^-digits.
+fn nearest(top: Integer, bottom: Integer, digits: Int) -> (Integer, Integer) {
+  ten = Integer.from_int(10)
+  (up, down) = (ten.pow(max(digits, 0)), ten.pow(max(-digits, 0)))
+  units = top.mul(up).div_rounded(bottom.mul(down), :half_even) else panic("a bottom isn't zero")
+  (units.mul(down), up)
+}
+
 // As in Python, the first of several equal items wins.
 fn extreme(candidates: [Value], direction: Int) -> Value {
   var best = copy (candidates.first() else fail raised("an exception for an empty sequence"))
@@ -78,16 +112,46 @@ fn extreme(candidates: [Value], direction: Int) -> Value {
   best
 }
 
-fn total(numbers: Value, start: Value) -> Value {
-  if numbers is :range(range) {
-    first_and_last = 2 * i128(range.start) + i128(range.size - 1) * range.step
-    sum = Int.of(first_and_last * range.size / 2) else fail too_large()
-    return operators.apply(:add, start, :integer(sum))
+fn total(terms: Value, start: Value) -> Value {
+  if start is :text(_) { fail raised("TypeError") }
+  if start is :sequence(kind, items) and kind is not :view(_) {
+    return joined(kind, items.list, terms)
+  }
+
+  if terms is :range(range) and range.size > 0 {
+    if start is :float(_) {
+      check_size(range.size)  // Each sum is rounded, so there's no formula.
+    } else {
+      first_and_last = 2 * i128(range.start) + i128(range.size - 1) * range.step
+      sum = Int.of(first_and_last * range.size / 2) else fail too_large()
+      return operators.apply(:add, start, :integer(sum))
+    }
   }
 
   var sum = copy start
-  for at in 0..numbers.size() { sum = operators.apply(:add, sum, numbers.item(at)) }
+  for at in 0..terms.size() { sum = operators.apply(:add, sum, terms.item(at)) }
   sum
+}
+
+// Adding each to the last sum would copy the first ones again and again.
+fn joined(kind: Kind, first: [Value], pieces: Value) -> Value {
+  check_size(pieces.size())
+  var size = i128(first.size)
+  for at in 0..pieces.size() {
+    piece = pieces.item(at)
+    if not (piece is :sequence(other_kind, _) and other_kind == kind) { fail raised("TypeError") }
+    size += piece.size()
+  }
+
+  check_size(size)
+  var items = copy first
+  for at in 0..pieces.size() { items.append(pieces.item(at).items()) }
+  Value.of_items(kind, items)
+}
+
+fn numbered(collection: Value, start: Value) -> Value {
+  stop = operators.apply(:add, start, :integer(collection.size()))
+  zip([Value.range(range([start, stop])), collection])
 }
 
 fn zip(collections: [Value]) -> Value {

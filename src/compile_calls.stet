@@ -55,8 +55,9 @@ fn builtin_named(name: Str, form: builtins.Form) -> Builtin? {
 }
 
 fn Compiler.call_builtin(edit self, function: Builtin, call: Call) {
+  if function is :sum { return @sum(call) }
   if not call.keywords.is_empty() { fail @refusal("keywords to `{function.name}`") }
-  reads_all = function is :list | :tuple | :sum | :min | :max and call.arguments.size == 1
+  reads_all = function is :list | :tuple | :min | :max and call.arguments.size == 1
   for argument in call.arguments {
     if reads_all and argument is :generator(item, clauses) {
       @comprehension(item, clauses, if function is :list | :tuple { :limited } else { :unlimited })
@@ -67,13 +68,32 @@ fn Compiler.call_builtin(edit self, function: Builtin, call: Call) {
     }
   }
 
-  if function is :sum {
-    if call.arguments.size != 1 { fail @refusal("these arguments to `sum`") }
-    return @operation([:constant(:integer(0))], :builtin(:sum, 2))
-  }
-
   owners = if function.form is :method { 1 } else { 0 }
   @emit(:builtin(function, owners + call.arguments.size))
+}
+
+fn Compiler.sum(edit self, call: Call) {
+  start = match (call.arguments[..], call.keywords[..]) {
+    ([_], []) => Expr.constant(:integer(0))
+    ([_, given], []) | ([_], [("start", given)]) => given
+    else => fail @refusal("these arguments to `sum`")
+  }
+
+  :generator(item, clauses) = call.arguments[0] else {
+    @iterable(call.arguments[0])
+    return @operation([start], :builtin(:sum, 2))
+  }
+
+  // Python works out a generator's first iterable, then the start, and only then the items.
+  @iterable(clauses[0].items)
+  items = @set_aside()
+  @expression(start)
+  first = @set_aside()
+  @emit(:build(:list, 0))
+  @fetch(items)
+  @fill_list(item, clauses, :unlimited)
+  @fetch(first)
+  @emit(:builtin(:sum, 2))
 }
 
 // Pushes something that will only be looped over, and just once.

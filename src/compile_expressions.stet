@@ -99,10 +99,15 @@ fn Compiler.comparisons(edit self, first: Expr, rest: [(Comparison, Expr)]) {
   @land([end])
 }
 
-// Its variables are its own, and hide others of the same name, except in the first iterable.
 fn Compiler.comprehension(edit self, item: Expr, clauses: [Clause], length: Length) {
   @emit(:build(:list, 0))
   @iterable(clauses[0].items)
+  @fill_list(item, clauses, length)
+}
+
+// The stack has a comprehension's list, and then its first iterable. Its variables are its own, and
+// hide others of the same name.
+fn Compiler.fill_list(edit self, item: Expr, clauses: [Clause], length: Length) {
   outer = copy @locals
   for name in clauses.flat_map(clause => names.in_target(clause.target)) {
     @declare(name)

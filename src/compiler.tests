@@ -91,6 +91,53 @@ test "built-in functions and a dict's methods" {
   expect evaluated("list(enumerate(zip([1, 2, 3], (4, 5))))[-1] == (1, (2, 5)) and 'yes'") == "yes"
 }
 
+test "a number is rounded to given digits by its exact value, with a tie going to the even one" {
+  (number, digits, rounded) = each(
+    ("0.126", "2", "0.13"),
+    ("0.125", "2", "0.12"),
+    ("0.375", "2", "0.38"),
+    ("2.675", "2", "2.67"),
+    ("-0.285", "2", "-0.28"),
+    ("5e-324", "323", "0"),
+    ("0.1", "10**18", "0.1"),
+    ("1e300", "-10**18", "0"),
+    ("1250", "-2", "1200"),
+    ("-1350", "-2", "-1400"),
+    ("2**62 + 1", "3", "2**62 + 1"),
+    ("7", "-10**18", "0"),
+    ("2.5", "None", "2"),
+  )
+  expect evaluated("round({number}, {digits}) == {rounded} and 'yes'") == "yes"
+}
+
+test "a float that's rounded to digits is still a float, and may be too large" {
+  expect evaluated("round(25, -1)") == "20"
+  expect refusal("def drop(): return round(25.0, -1)")
+    == "1: a reward has to be a string, an int or None, and not a float"
+  expect refusal("def drop(): round(1.7e308, -308)") == "1: Python raises OverflowError here"
+}
+
+test "a list is numbered or summed from a given start" {
+  expect evaluated("list(enumerate('ab', -1)) == [(-1, 'a'), (0, 'b')] and 'yes'") == "yes"
+  expect evaluated("sum([1, 2], 10) + sum(range(4), start=100)") == "119"
+  expect evaluated("sum([[1], [], [2, 3]], [0]) == [0, 1, 2, 3] and 'yes'") == "yes"
+  expect evaluated("sum(range(1, 4), 1e16) == 1e16 + 1 + 2 + 3 != 1e16 + 6 and 'yes'") == "yes"
+  wrong = each("[], ''", "[(1,)], []", "[[1], 2], []")
+  expect refusal("def drop(): sum({wrong})") == "1: Python raises TypeError here"
+}
+
+test "a sum's start is worked out after its generator's first iterable, and before its items" {
+  source = """
+    n = 0
+    def bump():
+        global n
+        n += 1
+        return n
+    def drop(): return sum((100 * bump() + 10 * first for first in [bump()]), bump())
+    """
+  expect rewards(source) == "312"
+}
+
 test "a string is repeated, indexed, measured and looped over by its characters" {
   expect evaluated("'ab' * 2 + 2 * 'é' + 'x' * -1 + 'y' * True") == "ababééy"
   expect evaluated("'aé日🎲'[1] + 'aé日🎲'[-1] + 'abc'[2]") == "é🎲c"

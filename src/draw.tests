@@ -159,6 +159,14 @@ test "a roll can't be looked for in a string" {
   ) fails SourceError { line: 4, message: "Python raises TypeError here" }
 }
 
+test "a roll can be rounded to digits, or be where a sum or a count starts" {
+  expect first_draw("return round(randint(4, 7), -1)") == "0 1/2, 10 1/2"
+  expect first_draw("return int(sum([1, 2], randint(1, 10**9)) < 5)")
+    == "0 999999999/1000000000, 1 1/1000000000"
+  expect first_draw("return int(sum([[random.random()], [0]], [1])[1] < 0.25)") == "0 3/4, 1 1/4"
+  expect first_draw("for n, _ in enumerate([0], randint(1, 2)): return n") == "1 1/2, 2 1/2"
+}
+
 test "a large roll can be looked for in a range" {
   expect first_draw("if randint(1, 1_000_000) in range(1, 6001): return 'gem'")
     == "None 497/500, gem 3/500"

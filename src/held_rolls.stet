@@ -27,7 +27,8 @@ pub fn Rolls.settle_all(self, held: Value) -> Value {
 // Calls a built-in function, and settles only what that looks at.
 pub fn Rolls.call(self, function: Builtin, arguments: [Value]) -> Value {
   match (function, arguments) {
-    (:int | :round, [:pending(pending)]) => @extend(pending, :to_whole(function))
+    (:int | :round, [:pending(pending)]) | (:round, [:pending(pending), :nothing]) =>
+      @extend(pending, :to_whole(function))
     (:get, [owner, key, ..]) =>
       builtins.call(:get, [@settle(owner), @settle_all(key)] + arguments[2..])
     (:min | :max, _) => builtins.call(function, arguments.map(argument => @settle_all(argument)))

@@ -227,7 +227,7 @@ fn Machine.execute(edit self, op: Op, program: Program) -> Stop? {
       if @frame().depth >= max_call_depth { return :too_deep }
       @enter(program, routine, parameters)
     }
-    :builtin(:sum, 2) if @peek(1).holds_any_roll() => @add_up()
+    :builtin(:sum, 2) if adds_rolls(@peek(1), @peek(0)) => @add_up()
     :builtin(function, count) => @replace(count, @rolls.call(function, @top(count)))
     :roll(function, count) => {
       // The items that are picked from aren't looked at.
@@ -253,6 +253,12 @@ fn Machine.execute(edit self, op: Op, program: Program) -> Stop? {
   }
 
   none
+}
+
+// A range is summed by a formula, and collections are joined without a look at their items.
+fn adds_rolls(terms: Value, start: Value) -> Bool {
+  (terms.holds_any_roll() or (start is :pending(_) and terms is not :range(_)))
+    and (start is :aside or start.is_number())
 }
 
 // This stops before an item that forks, and leaves the instruction to run again on the rest. Paths

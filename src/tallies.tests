@@ -30,6 +30,7 @@ test "a global that's only added to, subtracted from or set is a tally" {
         "more = gold + 1\ngold = more",
         "gold = gold + 1 if random.randint(0, 1) else 0",
         "gold += sum(random.randint(1, 6) for _ in range(5))",
+        "gold = sum([1, random.randint(1, 10**9)], gold)",
         "while random.randint(0, 1): gold += 1",
       )
     )

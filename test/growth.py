@@ -30,6 +30,7 @@ GAMES = {
     "    return 'coal' if random.randrange(100) else 'gem'",
     "a string": "BAG = 'g' * (SIZE // 100) + 'é' * (SIZE // 100 * 99)\n"
     "def drop(): return 'gem' if random.choice(BAG) == 'g' else 'coal'",
+    "a sum of lists": f"BAG = sum([[name] for name in {BAG}], [])\ndef drop(): return random.choice(BAG)",
     "whole weights": "def drop(): return 'coal' if random.choices(range(SIZE), [3] * SIZE)[0] % 100 else 'gem'",
     "float weights": f"def drop(): return random.choices({BAG}, [0.1] * SIZE)[0]",
 }

@@ -16,6 +16,7 @@ BUILT = [
     "list(range(SIZE))", "tuple(range(SIZE, 0, -1))", "[0 for _ in range(SIZE)]", "tuple(0 for _ in range(SIZE))",
     "[0 for count in (1, SIZE - 1) for _ in range(count)]", "[0 for n in range(SIZE + 1) if n]",
     "[0 for n in range(0, SIZE, 300) for _ in range(min(300, SIZE - n))]", "'=' * SIZE", "SIZE * 'é'",
+    "sum([[0] * (SIZE // 2), [1]], [2] * (SIZE - SIZE // 2 - 1))",
 ]
 
 # So have these, which would take too long at the limit itself.
