@@ -28,6 +28,8 @@ pub fn roll(edit dice: Rolls, function: Chance, arguments: [Value]) -> Value {
     }
     (:randint, [low, high]) =>
       within(edit dice, builtins.range([low, operators.apply(:add, high, :integer(1))]))
+    (:randrange, [stop, :nothing] | [stop, :nothing, :integer(1)]) =>
+      within(edit dice, builtins.range([stop]))
     (:randrange, _) => within(edit dice, builtins.range(arguments))
     (:getrandbits, [bits]) =>
       within(edit dice, builtins.range([operators.apply(:power, :integer(2), bits)]))

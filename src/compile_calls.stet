@@ -56,7 +56,6 @@ fn builtin_named(name: Str, form: builtins.Form) -> Builtin? {
 
 fn Compiler.call_builtin(edit self, function: Builtin, call: Call) {
   if function is :sum { return @sum(call) }
-  if not call.keywords.is_empty() { fail @refusal("keywords to `{function.name}`") }
   reads_all = function is :list | :tuple | :min | :max and call.arguments.size == 1
   for argument in call.arguments {
     if reads_all and argument is :generator(item, clauses) {
@@ -69,7 +68,8 @@ fn Compiler.call_builtin(edit self, function: Builtin, call: Call) {
   }
 
   owners = if function.form is :method { 1 } else { 0 }
-  @emit(:builtin(function, owners + call.arguments.size))
+  count = @place_keywords(call, function.name)
+  @emit(:builtin(function, owners + count))
 }
 
 fn Compiler.sum(edit self, call: Call) {
@@ -111,19 +111,44 @@ fn Compiler.iterable(edit self, expr: Expr) {
 
 fn Compiler.call_chance(edit self, function: Chance, call: Call) {
   if function is :choices { return @choices(call) }
-  if not call.keywords.is_empty() { fail @refusal("keywords to `random.{function.name}`") }
-  if function is :choice and call.arguments is [items] {
-    @expression(items)
-    population = @set_aside()
-    @fetch(population)
-    @fetch(population)
-    @emit(:roll(:choice, 1))
-    @emit(:subscript)
-  } else if function is :choice {
-    fail @refusal("these arguments to `random.choice`")
-  } else {
-    @operation(call.arguments, :roll(function, call.arguments.size))
+  for argument in call.arguments { @expression(argument) }
+  count = @place_keywords(call, "random.{function.name}")
+  if function is not :choice { return @emit(:roll(function, count)) }
+  if count != 1 { fail @refusal("these arguments to `random.choice`") }
+
+  population = @set_aside()
+  @fetch(population)
+  @fetch(population)
+  @emit(:roll(:choice, 1))
+  @emit(:subscript)
+}
+
+fn library_parameters(function: Str) -> List<Text>? {
+  match function {
+    "enumerate" => ["iterable", "start"]
+    "round" => ["number", "ndigits"]
+    "random.choice" => ["seq"]
+    "random.randint" | "random.uniform" => ["a", "b"]
+    "random.randrange" => ["start", "stop", "step"]
+    else => none
   }
+}
+
+// A call's arguments by position have been pushed. This pushes the rest in their parameters' order,
+// with None for one that's skipped, and returns how many there are in all.
+fn Compiler.place_keywords(edit self, call: Call, function: Str) -> Int {
+  if call.keywords.is_empty() { return call.arguments.size }
+  parameters = library_parameters(function) else fail @refusal("keywords to `{function}`")
+  positions = @keywords(call, function, parameters)
+
+  var slots = Map<Int, Slot>()
+  for position in positions.reversed() { slots[position] = @set_aside() }
+  count = (positions.max() else panic("there's a keyword")) + 1
+  for position in call.arguments.size..count {
+    if slots.get(position) is some(slot) { @fetch(slot) } else { @emit(:push(:nothing)) }
+  }
+
+  count
 }
 
 const choices_parameters: List<Text> = ["population", "weights", "cum_weights", "k"]
@@ -186,11 +211,16 @@ fn Compiler.call_function(edit self, definition: Definition, call: Call) {
 // Pushes the arguments as they're written, and returns the parameter that each is for.
 fn Compiler.arguments(edit self, call: Call, callee: Str, parameters: [Text]) -> List<Int> {
   if call.arguments.size > parameters.size { fail @refusal("so many arguments to `{callee}`") }
-  var positions = List.filled_by(call.arguments.size, at => at)
   for argument in call.arguments { @expression(argument) }
+  List.filled_by(call.arguments.size, at => at) + @keywords(call, callee, parameters)
+}
+
+// The same for just the arguments by keyword.
+fn Compiler.keywords(edit self, call: Call, callee: Str, parameters: [Text]) -> List<Int> {
+  var positions = List<Int>()
   for (keyword, argument) in call.keywords {
     position = parameters.find(keyword) else fail @refusal("the argument `{keyword}` to `{callee}`")
-    if positions.has(position) { fail @refusal("two values for `{keyword}`") }
+    if position < call.arguments.size { fail @refusal("two values for `{keyword}`") }
     positions.push(position)
     @expression(argument)
   }

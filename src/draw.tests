@@ -39,6 +39,38 @@ test "each kind of roll has its odds" {
   expect first_draw("if random.uniform(2, 10) < 3: return 'low'") == "None 7/8, low 1/8"
 }
 
+test "a roll's arguments can be given by keyword, and are worked out as they're written" {
+  roll = each(
+    "randint(a=1, b=2)",
+    "randint(1, b=2)",
+    "randint(b=2, a=1)",
+    "random.randrange(1, stop=3)",
+    "random.randrange(start=2) + 1",
+    "random.randrange(step=-1, stop=0, start=2)",
+    "random.choice(seq=[1, 2])",
+    "int(random.uniform(b=2, a=0)) + 1",
+  )
+  expect first_draw("return {roll}") == "1 1/2, 2 1/2"
+  expect first_draw("randint(b=[][0], a=1 // 0)") fails SourceError {
+    line: 4,
+    message: "Python raises IndexError here",
+  }
+}
+
+test "keywords that Python would reject are refused" {
+  roll = each(
+    "randint(b=2)",
+    "randint(a=1)",
+    "randint(1, a=2)",
+    "randint(1, 2, b=2)",
+    "randint(low=1, high=2)",
+    "random.randrange(stop=3)",
+    "random.randrange(9, step=2)",
+    "random.getrandbits(k=1)",
+  )
+  expect first_draw(roll) fails SourceError { line: 4, .. }
+}
+
 test "floats that add up to just under one leave a gap, as they do in Python" {
   expect first_draw("if random.random() < 0.7 + 0.2 + 0.1: return 'gem'")
     == "None 1/9007199254740992, gem 9007199254740991/9007199254740992"
