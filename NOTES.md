@@ -46,6 +46,7 @@ None.
 - `~0%` and `~100%` get the allowance for floats, like any other `~` figure.
 - Without `--groups` there are no groups, so an `of` column has to be empty.
 - Rolls are taken to be fair and independent. Whole weights for `random.choices` are exact ratios, though CPython's own odds can differ from those by about 2^-53. Float weights are rounded as CPython rounds them.
+- A string is a collection of its characters wherever Python takes it as one, as in a `for`, `list` or `random.choice`.
 - `sum` adds floats from left to right, as Python 3.11 does. Later versions can differ in the last digit.
 - The top level runs once before the first draw, so a roll there, or in a default argument, is stored for the whole run.
 - A loop or a `sum` forgets each roll of a collection as it passes it. What's been learned of the others takes states for as long as the code may read that collection again, as it does in `for i in range(n): rolls[i]`.
@@ -53,7 +54,7 @@ None.
 - Importing another module is taken to change nothing in this one, and nothing but the drop function changes the counters between draws.
 - Imports and type annotations aren't followed, so an exception that they'd raise when the file is loaded isn't seen. An annotation with a call, a `yield` or a `:=` is refused, and so is an `assert`'s message or a `raise` with either of the last two.
 - Calls that nest 1,000 deep, and loops that can't end, count as unexplored. Only calls of the file's own functions are counted, so Python can reach its limit sooner, as it does at 500 through a comprehension.
-- The limit of 10,000,000 items is on each list, tuple or string by itself, and a string's items are its characters. `random.choices` builds a list of its `k` picks, and one of its `weights`. A generator in `sum`, `min` or `max` builds none.
+- The limit of 10,000,000 items is on each list, tuple or string by itself. `random.choices` builds a list of its `k` picks, and one of its `weights`. A generator in `sum`, `min` or `max` builds none.
 - A comprehension with an `if` or a second `for` may have to be followed to the limit before it's refused. If `--max-rolls` or `--max-states` cuts it off first, as when it rolls or does much work for each item that it keeps, the path is unexplored.
 - Tallies are found from the code alone, so a use counts even in a branch that's never taken, or at the top level. A local variable or a helper's parameter that ever holds a total is taken to hold it at each of its uses.
 - A roll that only goes into a tally uses up neither `--max-states` nor `--max-rolls`, even if it's scaled, added to others, or put through one last `*`, `/`, `//`, `%`, `abs`, `min`, `max` or index of a list. One that's tested, or worked on further, is followed within its draw like any other.

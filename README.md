@@ -40,18 +40,30 @@ def drop(misses):
 The odds are those of the file as it's imported. So a rate that's set in an `if __name__ == "__main__":` block, or by another module, isn't seen.
 
 The top level of the file, and the functions that a draw can call, may use:
-- `randint`, `randrange`, `getrandbits`, `choice` and `choices` from `random`, and `random` and `uniform` if their result is only scaled, compared or made whole
-- ints of 64 bits, floats, strings, tuples, lists and dicts, with `+ - * / // % **` (the last three on ints), comparisons, `and`, `or`, `not` and indexes
+- `randint`, `randrange`, `getrandbits`, `choice`, `choices`, `random` and `uniform` from `random`
+- ints, floats, strings, tuples, lists and dicts, with `+ - * / // % **`, comparisons, `and`, `or`, `not` and indexes
 - assignments, `if`, `while`, `for`, `global`, `assert`, `raise`, list comprehensions and calls of the file's own functions
 - `abs`, `enumerate`, `int`, `len`, `list`, `max`, `min`, `range`, `round`, `sum`, `tuple` and `zip`, and a dict's `get`, `items`, `keys` and `values`
 - [log lines](#log-lines)
 
-Anything else, such as a class or a change to a list or a dict, is refused with its line. So is code that can raise an exception on any path through the run, apart from one that comes from an import, an annotation or very deep recursion.
+Some of those have [limits](#limits). Anything else, such as a class or a change to a list or a dict, is refused with its line. So is code that can raise an exception on any path through the run, apart from one that comes from an import, an annotation or very deep recursion.
 
-Code that would build a list, tuple or string of more than 10,000,000 items is refused with its line too. A range that's only rolled from, searched or looped over can be of any size.
+### Limits
+Code that passes one of these is refused with its line too.
+- **Random floats.** The result of `random` or `uniform` can only be scaled, compared with a number, or made whole by `int` or `round`. To scale it is to add, subtract, multiply or divide it by a number that isn't a random float. So it can't be compared with or added to a random float, rounded to digits, be a divisor, a weight or a key, or go to `abs`, `min`, `max` or a roll. Once it's whole, it's like any other roll. An amount for a [tally](#tallies) has more leeway.
+- **Numbers.** An int has to fit in 64 bits with its sign. So does the distance between the bounds of a range or a roll, so `getrandbits` gives at most 62. An int that's divided with `/`, or meets a float, can't be beyond 2^53, and a float has to be finite. Where an int is needed, a float such as `2.0` won't do.
+- **Operators.** `//`, `%` and `**` are only for ints, and a power can't be negative. `-` is only for numbers, and there's no unary `+`. `is` needs None, True or False on its right. A dict, a dict's view or a range can't be compared with another of its kind. An index can't be a slice.
+- **Collections.** A list, tuple or string has at most 10,000,000 items, and a string's items are its characters. A range that's only rolled from, searched or looped over can have more, and so can one that's summed from a start that isn't a float. A dict's key is None, a number, a string or a tuple of those.
+- **Built-in functions.** `int` takes just one number, `list` and `tuple` take one collection, and `zip` takes at least one. `min`, `max` and `zip` take no keywords. Weights can't be negative, and `cum_weights` has to be a list, a tuple or a range.
+- **Iterators.** An `enumerate` or a `zip` has to be written right where it's used up: after the `in` of a `for`, or as the collection that's given by position to another of them, `list`, `tuple`, `sum`, `min` or `max`. A generator can only be the collection of those last five.
+- **Functions and assignments.** A `def` or an `import` has to be at the top level, outside any `if` or loop. A function is defined once and is only called, and has no decorator, `*`, `**` or `/`. Nothing is spread or gathered with `*` or `**`, and an annotation needs a value.
+
+A file that's nested too deeply to read, as a sum of some 240 terms is, is refused with no line.
 
 ### Stored rolls
 A roll can be kept in a variable, a parameter, a default argument, a tuple, a list or a dict's value, and has the same odds in each. Keeping it, unpacking it, picking it out or looping over it costs no more than a plain variable does, however many numbers it could be.
+
+Wherever it's kept, a whole-number roll is followed value by value if it's an index, is in a `%` or a `**`, or is used in a way that a random float [can't be](#limits). So is the pick of a `choice` or `choices`. A large one can then use up `--max-states`.
 
 ### Tallies
 A game can keep statistics, such as `draws += 1` or `gold += random.randint(10, 500)`. A *tally* is a global, or a parameter of the drop function, that starts as a number, and that draws only add numbers to, subtract numbers from, set to a number, or hand on unchanged as its own next value. Those numbers may be rolled, or be other tallies. Its value is used for nothing else, though it may be [logged](#log-lines).
@@ -205,7 +217,7 @@ The rest is **only tested**:
 | test/groups.py | Games with nested and overlapping groups. Each group gets the row of one reward that its rewards are renamed to, and a table of groups and shares gets the findings that a look at each path calls for. |
 | test/allowances.py | Chances and shares at the very edge of their allowance. Each gets the verdict that the rules above call for, however the unexplored paths go. |
 | test/banners.py | Banners whose whole weights follow their counters. Each gets Python's exact figures on a short run, and takes under ten seconds for twice its guarantee. |
-| test/odd_values.py | A sample of operators and functions on odd values. Each is refused, or gives what Python does. |
+| test/odd_values.py | A sample of operators and functions on odd values. Each gives what Python does, or is refused because Python raises or for one of the [limits](#limits). |
 | test/scopes.py | Games that bind and use names in any order. Each is refused, or gives what Python does. |
 | src/main.tests | Generated games and tables, from the source to the exit code. |
 

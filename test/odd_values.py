@@ -65,8 +65,8 @@ def check(expression):
     answers = answers_of(expression)
     source = f"import random\ndef drop():\n    found = {expression}\n"
 
-    # The program can't compare a dict, a view, a set, a range or a complex number.
-    is_compared = answers and "random" not in expression and not re.search("{|dict|set|range|j", repr(answers))
+    # The program can't compare a dict, a view, a set, a range, a complex number or a huge int.
+    is_compared = answers and "random" not in expression and not re.search(r"{|dict|set|range|j|\d{30}", repr(answers))
     if is_compared:
         source += f"    return 'same' if found == {answers[0]!r} else 'different'\n"
     ran = run_program(source, "--draws", 1)
