@@ -27,6 +27,12 @@ test "in a game that may log, the source that's kept stops at its first string" 
   expect only_action("note('a') >> 1") == :evaluate(:unsupported("note('a') >> 1"))
 }
 
+test "code with no form doesn't get the file refused, whatever characters it has" {
+  space = each("\u{3000}", "\u{200d}", "\u{a0}", "\t", "é")
+  line = each("def label(names): return F", "if F: pass", "raise Error(F)", "with F: pass")
+  expect Python.parse(line.replace("F", "f\"\{'{space}'.join(names)}\"")).size == 1
+}
+
 test "a script's own main block is left out" {
   expect Python.parse("if __name__ == \"__main__\":\n  play()").is_empty()
 }
