@@ -93,8 +93,15 @@ def game_may_log(node):
     return hasattr(node, "game_may_log")
 
 
+def source_of(node):
+    try:
+        return ast.unparse(node)
+    except ValueError:
+        return "..."  # Python 3.11 can't write out a field with a character that it would escape.
+
+
 def excerpt(node):
-    first_line = ast.unparse(node).strip().partition("\n")[0]
+    first_line = source_of(node).strip().partition("\n")[0]
     if game_may_log(node):
         first_line = re.sub("""['"].*""", "'...", first_line)
     return textwrap.shorten(first_line, 80, placeholder=" ...")
@@ -113,7 +120,7 @@ def actions(node):
         case ast.ImportFrom(module, names, level) if names[0].name != "*":
             origin = "." * level + (module or "")
             return [Action.import_as(alias.asname or alias.name, f"{origin}.{alias.name}") for alias in names]
-        case ast.If(test, _, []) if ast.unparse(test) == "__name__ == '__main__'" and node.col_offset == 0:
+        case ast.If(test, _, []) if source_of(test) == "__name__ == '__main__'" and node.col_offset == 0:
             return []
     return [action(node)]
 
