@@ -81,6 +81,19 @@ def check(expression):
     sys.exit(f"{source}\nPython gives {answers[0] if answers else 'an exception'}\n{ran.stdout}{ran.stderr}")
 
 
+def check_rounding(dice):
+    """Many of these numbers are ties, or the floats that are nearest to one."""
+    lines = []
+    for _ in range(500):
+        whole = dice.randint(-9999, 9999)
+        number = dice.choice([whole * 5, whole / 8, whole / 1000, dice.random() * 10.0 ** dice.randint(-320, 300)])
+        digits = dice.choice([dice.randint(-4, 4), dice.randint(-330, 330)])
+        lines.append(f"assert round({number!r}, {digits}) == {round(number, digits)!r}\n")
+    ran = run_program("".join(lines) + "def drop(): pass", "--draws", 1)
+    if ran.returncode != 0:
+        sys.exit(ran.stderr)
+
+
 count = int(sys.argv[1]) if sys.argv[1:] else 10
 kinds, dice = Counter(), random.Random(0)
 for form in FORMS:
@@ -88,5 +101,7 @@ for form in FORMS:
     valid = [case for case in cases if answers_of(case)]
     for some in (cases, valid):
         kinds.update(map(check, dice.sample(some, min(count, len(some)))))
+for _ in range(count):
+    check_rounding(dice)
 print(dict(kinds))
 assert kinds["followed"] > 2 * kinds["refused"], "too much that Python accepts is refused"
