@@ -1,7 +1,7 @@
 // Finds equal states without reading their tables. A Map hashes the whole of a key, and a game's
 // state can hold thousands of entries, which every fork would then read again.
-import fnv
 import splitmix
+import xxh
 
 // Equal things have equal digests. Others rarely do, and that only costs time.
 pub type Digest = u64
@@ -14,7 +14,7 @@ pub fn join(first: Digest, second: Digest) -> Digest {
 
 pub fn of_ints(numbers: [Int]) -> Digest { of_each(numbers, number => u64.wrap(number)) }
 
-pub fn of_text(text: Str) -> Digest { fnv.hash_64(text) }
+pub fn of_text(text: Str) -> Digest { xxh.xxh64(text) }
 
 pub fn of_each<T>(items: [T], digest_of: fn(T) -> Digest) -> Digest {
   var digest = empty
