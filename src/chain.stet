@@ -170,19 +170,31 @@ pub fn Chain.portions(self, take shares: List<Nat>) -> Portions {
     return Portions { scale: @totals[start], units: shares }
   }
 
-  quotients = List.filled_by(shares.size, state => Mixed.of(shares[state], @totals[state]))
-  var scale = Nat.from_u64(1)
-  for quotient in quotients {
-    scale = least_common_multiple(scale, quotient.rest.denominator)
+  var quotients = List<Mixed?>(), scale = Nat.from_u64(1)
+  for state, share in shares {
+    invariant quotients.size == state and scale.value() > 0
+    invariant every at, quotient in quotients {
+      if quotient is some(mixed) {
+        mixed.is_quotient(shares[at], @totals[at])
+      } else {
+        shares[at].value() == 0
+      }
+    }
+
+    quotient: Mixed? = if share.is_zero() { none } else { Mixed.of(share, @totals[state]) }
+    if quotient is some(mixed) { scale = least_common_multiple(scale, mixed.rest.denominator) }
+    quotients.push(quotient)
   }
 
-  units = quotients.map(quotient => quotient.times(scale))
+  units = quotients.map(quotient => quotient?.times(scale) else Nat.zero())
   prove every state, unit in units {
     unit.value() * @totals[state].value() == shares[state].value() * scale.value()
   } by {
-    prove (unit.value() * @totals[state].value() - shares[state].value() * scale.value())
-        * quotients[state].rest.denominator.value()
-      == 0
+    if quotients[state] is some(mixed) {
+      prove (unit.value() * @totals[state].value() - shares[state].value() * scale.value())
+          * mixed.rest.denominator.value()
+        == 0
+    }
   }
 
   Portions { scale, units }
@@ -195,8 +207,12 @@ spec fn Mixed.numerator(self) -> Int {
   @whole.value() * @rest.denominator.value() + @rest.numerator.value()
 }
 
+spec fn Mixed.is_quotient(self, top: Nat, bottom: Nat) -> Bool {
+  @numerator() * bottom.value() == top.value() * @rest.denominator.value()
+}
+
 fn Mixed.of(top: Nat, bottom: Nat) -> Mixed {
-  claim result.numerator() * bottom.value() == top.value() * result.rest.denominator.value()
+  claim result.is_quotient(top, bottom)
 
   division = top.div_rem(bottom) else panic("a total isn't zero")
   Mixed { whole: division.quotient, rest: Fraction(division.remainder, bottom) }
