@@ -100,7 +100,6 @@ fn share_allowance(group: Fraction) -> Fraction {
       is_allowance(allowance, share)
     }
   } by {
-    scaled_is_over_group(scaled, group, share)
     fraction.ratio_compares(scaled, share.whole, 1_000_000_000_000 * share.group, most)
   }
 

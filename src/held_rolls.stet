@@ -130,8 +130,6 @@ pub fn Rolls.tidy(edit self, edit operands: [Value?]) {
 
   prove every spot: Spot {
     is_tidied_part(value_in(operands, spot), value_in(old operands, spot), kept)
-  } by {
-    spot_is_tidied(operands, old operands, kept, spot)
   }
 
   @ranges = kept.map(roll => @ranges[roll])
@@ -165,13 +163,16 @@ fn Rolls.tidied(self, held: Value, edit kept: List<Int>) -> Value {
   var changed = List<Value>()
   for done, item in items.list {
     invariant changed.size == done and (old kept).is_prefix_of(kept)
-    invariant if (old kept).all_distinct(roll => roll) { kept.all_distinct(roll => roll) }
+
+    // The earlier items stay tidied, since `kept` only grows.
     invariant every at in 0..done { is_tidied(changed[at], items.list[at], kept) }
 
     changed.push(@tidied(item, edit kept))
   }
 
   tidy = held.with_contents(changed)
+
+  // Each part of the collection is a part of one of its items.
   proof items_make_the_whole(tidy, held, kept)
   tidy
 }

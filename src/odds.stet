@@ -84,6 +84,7 @@ pub fn average_outcomes(draws: Chain, count: Int) -> Odds {
 
   var states = at_start(draws), average = copy states
   for done in 1..count {
+    // These are the chances before the latest draw, and before each draw so far.
     invariant is_after(states, draws, done - 1)
     invariant is_pooled(average, states.whole.value(), draws, done)
 

@@ -214,6 +214,8 @@ fn chances_of(
   claim is_ratio(result.average, average.share(outcome), average.whole.value())
 
   chances = Chances { first_draw: first.chance(outcome), average: average.chance(outcome) }
+
+  // The first draw is the average over a run of one.
   proof odds.outcome_is_chance(chances.first_draw, first, transitions, 1, outcome)
   proof odds.outcome_is_chance(chances.average, average, transitions, draws, outcome)
   chances

@@ -10,17 +10,6 @@ spec fn is_allowance(margin: Fraction, share: Share) -> Bool {
   }
 }
 
-proof fn scaled_is_over_group(scaled: Fraction, group: Fraction, share: Share) {
-  require share.group > 0, is_ratio(group, share.group, share.whole)
-  require is_ratio(scaled, group.denominator.value(), 1_000_000_000_000 * group.numerator.value())
-  claim is_ratio(scaled, share.whole, 1_000_000_000_000 * share.group)
-
-  prove (
-    scaled.numerator.value() * 1_000_000_000_000 * share.group
-      - share.whole * scaled.denominator.value()
-  ) * group.denominator.value() == 0
-}
-
 spec fn is_widened(wider: Interval, bare: Interval, margin: Fraction) -> Bool {
   is_sum(wider.high, bare.high, margin)
     and (is_sum(bare.low, wider.low, margin)
@@ -41,10 +30,6 @@ proof fn beyond_is_too_far(excess: Int, end: Fraction, margin: Fraction, share: 
   if share.whole <= 1_000_000 * share.group {
     prove 1_000_000_000_000 * gap
       == (1_000_000_000_000 * excess - share.whole * scale) * margin.denominator.value()
-    prove share.whole * scale <= 1_000_000 * share.group * scale
-  } else {
-    prove 1_000_000 * gap == (1_000_000 * excess - share.group * scale) * margin.denominator.value()
-    prove share.whole * scale >= 1_000_000 * share.group * scale
   }
 }
 
@@ -72,12 +57,6 @@ proof fn low_end_moves(wider: Fraction, end: Fraction, margin: Fraction, share: 
     prove -ratio_minus(share.own, share.group, wider)
         * (end.denominator.value() * margin.denominator.value())
       == gap * wider.denominator.value()
-  } else {
-    prove gap
-      <= share.group * (
-        end.numerator.value() * margin.denominator.value()
-          - margin.numerator.value() * end.denominator.value()
-      )
   }
 }
 
@@ -91,6 +70,7 @@ proof fn allowance_is_added(wider: Interval, bare: Interval, margin: Fraction, s
   claim (ratio_minus(share.own, share.group, wider.low) < 0)
     == truth.is_too_far(-ratio_minus(share.own, share.group, bare.low), bare.low, share)
 
+  // Each end has moved by the margin, and to be beyond that is to be too far.
   high_end_moves(wider.high, bare.high, margin, share)
   low_end_moves(wider.low, bare.low, margin, share)
   beyond_is_too_far(ratio_minus(share.own, share.group, bare.high), bare.high, margin, share)

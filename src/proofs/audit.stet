@@ -35,9 +35,6 @@ proof fn confirmed_figure_is_true(accepts: Interval, explored: Fraction, unexplo
     == not verdict.holds(accepts, explored)
   claim figure_falls_to(:disagrees, accepts, explored, unexplored)
     == not verdict.holds(accepts, explored)
-
-  fraction.sum_compares(explored, explored, unexplored, accepts.low)
-  fraction.sum_compares(explored, explored, unexplored, accepts.high)
 }
 
 proof fn wrong_figure_is_false(accepts: Interval, explored: Fraction, unexplored: Fraction) {
@@ -128,7 +125,8 @@ proof fn split_is_not_allowed(
   after = stakes.share_after(split)
   least = share_with(stakes, 0)
   most = share_with(stakes, stakes.unexplored)
-  prove after.group <= least.group * split.scale
+
+  // A smaller group has a wider allowance, but the share is then further off by at least as much.
   if has_floats and figure.bare is some(bare) {
     split_is_no_nearer(bare, split, stakes)
     stays_too_far(

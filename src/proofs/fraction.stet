@@ -107,10 +107,3 @@ pub proof fn ratio_compares(a: Fraction, top: Int, bottom: Int, c: Fraction) {
   claim at_most(a, c) == (ratio_minus(top, bottom, c) <= 0)
   claim at_most(c, a) == (ratio_minus(top, bottom, c) >= 0)
 }
-
-pub proof fn same_ratio(a: Fraction, top: Int, bottom: Int, other_top: Int, other_bottom: Int) {
-  require is_ratio(a, top, bottom), other_bottom > 0, top * other_bottom == other_top * bottom
-  claim is_ratio(a, other_top, other_bottom)
-
-  prove (a.numerator.value() * other_bottom - other_top * a.denominator.value()) * bottom == 0
-}

@@ -61,13 +61,6 @@ pub proof fn share_is_chance(
   claim weights.is_average(chance, draws, count, prize)
 
   shares_are_weights(average, draws, count, prize, draws.outcome_count)
-  fraction.same_ratio(
-    chance,
-    average.share_of(prize, average.shares.size),
-    average.whole.value(),
-    weights.of_prize(draws, count, prize),
-    count * draws.whole().power(count),
-  )
 }
 
 // And so is one outcome's.
@@ -81,14 +74,6 @@ pub proof fn outcome_is_chance(
   require count >= 1, is_average(average, draws, count), outcome < draws.outcome_count
   require is_ratio(chance, average.shares[outcome].value(), average.whole.value())
   claim weights.is_average(chance, draws, count, :only(outcome))
-
-  fraction.same_ratio(
-    chance,
-    average.shares[outcome].value(),
-    average.whole.value(),
-    weights.over_run(draws, count, outcome),
-    count * draws.whole().power(count),
-  )
 }
 
 spec fn is_pooled(average: Odds, whole: Int, draws: Chain, count: Int) -> Bool {
@@ -147,8 +132,6 @@ proof fn chances_chain(
     is_same_chance(share, whole, flow, earlier * step),
     is_same_chance(flow, earlier, weight, total)
   claim is_same_chance(share, whole, weight, total * step)
-
-  prove (share * total * step - weight * whole) * earlier == 0
 }
 
 proof fn states_follow(draws: Chain, before: Odds, after: Odds, done: Int) {

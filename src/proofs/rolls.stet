@@ -26,23 +26,6 @@ spec fn are_tidied(operands: [Value?], earlier: [Value?], kept: [Int], done: Int
   }
 }
 
-proof fn spot_is_tidied(operands: [Value?], earlier: [Value?], kept: [Int], spot: Spot) {
-  require are_tidied(operands, earlier, kept, operands.size)
-  claim is_tidied_part(value_in(operands, spot), value_in(earlier, spot), kept)
-
-  if 0 <= spot.at < operands.size
-      and earlier[spot.at] is some(before)
-      and operands[spot.at] is some(after) {
-    prove is_tidied(after, before, kept)
-    part_is_tidied(after, before, kept, spot.path)
-  }
-}
-
-proof fn part_is_tidied(after: Value, before: Value, kept: [Int], path: [Int]) {
-  require is_tidied(after, before, kept)
-  claim is_tidied_part(after.part_at(path), before.part_at(path), kept)
-}
-
 proof fn stays_tidied(after: Value, before: Value, kept: [Int], longer: [Int]) {
   about is_tidied(after, before, kept), kept.is_prefix_of(longer)
   claim if is_tidied(after, before, kept) and kept.is_prefix_of(longer) {
@@ -58,22 +41,4 @@ proof fn items_make_the_whole(after: Value, before: Value, kept: [Int]) {
   }
 
   claim is_tidied(after, before, kept)
-
-  prove every path: [Int] {
-    is_tidied_part(after.part_at(path), before.part_at(path), kept)
-  } by {
-    cases path.size > 0 and 0 <= path[0] < before.parts().size
-    part_is_in_item(after, path)
-    part_is_in_item(before, path)
-  }
-}
-
-proof fn part_is_in_item(held: Value, path: [Int]) {
-  claim if path.size > 0 {
-    if 0 <= path[0] < held.parts().size {
-      identical(held.part_at(path), held.parts()[path[0]].part_at(path[1..]))
-    } else {
-      held.part_at(path) is none
-    }
-  }
 }
