@@ -50,7 +50,7 @@ Some of those have [limits](#limits). Anything else, such as a class or a change
 
 ### Limits
 Code that passes one of these is refused with its line too.
-- **Random floats.** The result of `random` or `uniform` can only be scaled, compared with a number, or made whole by `int` or `round`. To scale it is to add, subtract, multiply or divide it by a number that isn't a random float. So it can't be compared with or added to a random float, rounded to digits, be a divisor, a weight or a key, or go to `abs`, `min`, `max` or a roll. Once it's whole, it's like any other roll. An amount for a [tally](#tallies) has more leeway.
+- **Random floats.** The result of `random` or `uniform` can only be scaled, compared with a number, or made whole by `int` or `round`. To scale it is to add, subtract, multiply or divide it by a number that isn't a random float. So it can't be compared with or added to a random float, rounded to digits, be a divisor, a weight, a key or a roll's bound, or go to `abs`, `min` or `max`. Once it's whole, it's like any other roll. An amount for a [tally](#tallies) has more leeway.
 - **Numbers.** An int has to fit in 64 bits with its sign. So does the distance between the bounds of a range or a roll, so `getrandbits` gives at most 62. An int that's divided with `/`, or meets a float, can't be beyond 2^53, and a float has to be finite. Where an int is needed, a float such as `2.0` won't do.
 - **Operators.** `//`, `%` and `**` are only for ints, and a power can't be negative. `-` is only for numbers, and there's no unary `+`. `is` needs None, True or False on its right. A dict, a dict's view or a range can't be compared with another of its kind. An index can't be a slice.
 - **Collections.** A list, tuple or string has at most 10,000,000 items, and a string's items are its characters. A range that's only rolled from, searched or looped over can have more, and so can one that's summed from a start that isn't a float. A dict's key is None, a number, a string or a tuple of those.
@@ -61,7 +61,7 @@ Code that passes one of these is refused with its line too.
 A file that's nested too deeply to read, as a sum of some 240 terms is, is refused with no line.
 
 ### Stored rolls
-A roll can be kept in a variable, a parameter, a default argument, a tuple, a list or a dict's value, and has the same odds in each. Keeping it, unpacking it, picking it out or looping over it costs no more than a plain variable does, however many numbers it could be.
+A roll can be kept in a variable, a parameter, a default argument, a tuple, a list or a dict's value, and has the same odds in each. Keeping it, unpacking it, picking it out or looping over it costs about what a plain variable does, however many numbers it could be. NOTES.md has the finer points.
 
 Wherever it's kept, a whole-number roll is followed value by value if it's an index, is in a `%` or a `**`, or is used in a way that a random float [can't be](#limits). So is the pick of a `choice` or `choices`. A large one can then use up `--max-states`.
 
@@ -197,7 +197,7 @@ That **a stored roll is never rolled again** is only tested as a whole. These si
 It's **checked on every run** that each state's chances in the chain are above zero and add up to one, and that each advertised reward and group has been analyzed.
 
 The rest is **only tested**:
-- Building the chain. That's reading and compiling Python, its values and operators, finding where a roll has to fork and when its value is settled, finding tallies, merging states, and finding and solving reroll loops.
+- Building the chain. That's reading and compiling Python, its values and operators, finding where a roll has to fork and when its value is settled, moving rolls in and out of collections, finding tallies, merging states, and finding and solving reroll loops.
 - That leaving a tally aside changes no odds and hides no exception.
 - That no message is ever shown, and that logging a total or a stored roll leaves the report as it was.
 - That the game's code is never run, and which code is refused.
