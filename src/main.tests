@@ -1398,3 +1398,204 @@ test "strings, digits, starts and keywords are followed" with scenarios {
       """)
   })
 }
+
+test "a call that leaves out an argument gets the roll that the default stored" with scenarios {
+  source = """
+    import random
+
+    def pull(luck=random.randint(1, 1000)):
+        if luck > 1000:
+            return pull()
+        return "gem" if luck <= 250 else "coal", 1001
+    """
+  with_game(source, () => {
+    expect run_command("game.py --function pull --draws 3 --exact") == printed("""
+      Odds over 3 draws
+
+      Reward        First draw  Average  At least once  Longest dry spell  Guaranteed
+      gem                  1/4      1/4            1/4                  3  no
+      coal                 3/4      3/4            3/4                  3  no
+      (unexplored)           0        0
+      """)
+  })
+}
+
+test "arguments by keyword are worked out in the order that they're written" with scenarios {
+  source = """
+    import random
+
+    taken = 0
+
+    def take():
+        global taken
+        taken += 1
+        return taken
+
+    def drop():
+        bonus = random.randrange(step=take(), start=take(), stop=take() + 1)
+        picks = random.choices(k=take() - 2, cum_weights=[1, take() - 1], population=[0, 10])
+        return sum(picks, start=bonus)
+    """
+  with_game(source, () => {
+    expect run_command("game.py --draws 1 --exact") == printed("""
+      Odds over 1 draw
+
+      Reward        First draw  Average  At least once  Longest dry spell  Guaranteed
+      2                   1/32     1/32           1/32                  1  no
+      3                   1/32     1/32           1/32                  1  no
+      12                  3/16     3/16           3/16                  1  no
+      13                  3/16     3/16           3/16                  1  no
+      22                  9/32     9/32           9/32                  1  no
+      23                  9/32     9/32           9/32                  1  no
+      (unexplored)           0        0
+      """)
+  })
+}
+
+test "rolls in a collection are the same rolls when they're summed or compared" with scenarios {
+  source = """
+    import random
+
+    def drop():
+        first, second = random.randint(1, 3), random.randint(1, 3)
+        dice = [first, second, first]
+        if sum(dice) >= 7:
+            return "gem"
+        return "ore" if (first, 2) < (2, second) else "coal"
+    """
+  with_game(source, () => {
+    expect run_command("game.py --draws 2 --exact") == printed("""
+      Odds over 2 draws
+
+      Reward        First draw  Average  At least once  Longest dry spell  Guaranteed
+      coal                 2/9      2/9          32/81                  2  no
+      ore                  1/3      1/3            5/9                  2  no
+      gem                  4/9      4/9          56/81                  2  no
+      (unexplored)           0        0
+      """)
+  })
+}
+
+test "rewards that share a label are one, and a table can quote an odd name" with scenarios {
+  source = """
+    import random
+
+    def drop():
+        return random.choice([5, "5", "", "gem ", None, "(nothing)"])
+    """
+  with_game(source, () => {
+    write_file("advertised.csv", "Chance, Reward\n1 in 3,5\n1/6,''\n~16.7%, 'gem ' \n")
+    expect run_command("game.py advertised.csv --draws 1 --exact") == printed("""
+      Odds over 1 draw
+
+      Reward        First draw  Average  At least once  Longest dry spell  Guaranteed
+      ''                   1/6      1/6            1/6                  1  no
+      'gem '               1/6      1/6            1/6                  1  no
+      (nothing)            1/3      1/3
+      5                    1/3      1/3            1/3                  1  no
+      (unexplored)           0        0
+
+      The advertised table agrees with the code.
+      """)
+  })
+}
+
+test "with floats, `~0%` and `~100%` get an allowance, and 0% and 100% don't" with scenarios {
+  source = """
+    import random
+
+    def drop():
+        return "gem" if random.random() < 1e-13 else "coal"
+    """
+  with_game(source, () => {
+    write_file(
+      "advertised.csv",
+      "reward,chance,average\ngem,0%,~0.000000000000%\ncoal,~100.000000000000%,100%\n",
+    )
+    expect run_command("game.py advertised.csv --draws 1") == printed(
+      text: """
+        Odds over 1 draw
+
+        Reward              First draw           Average     At least once  Longest dry spell  Guaranteed
+        gem           ~0.000000000010%  ~0.000000000010%  ~0.000000000010%                  1  no
+        coal                 >99.9999%         >99.9999%         >99.9999%                  1  no
+        (unexplored)                0%                0%
+
+        The advertised table disagrees with the code.
+        WRONG   gem: the first draw is advertised as 0%, and is ~0.000000000010%
+        WRONG   coal: the average is advertised as 100%, and is ~99.99999999999%
+        """,
+      exit_code: 1,
+    )
+  })
+}
+
+test "endless loops and endless recursion are unexplored, each with its reason" with scenarios {
+  source = """
+    import random
+
+    def dig():
+        return 1 + dig()
+
+    def drop():
+        roll = random.randint(1, 4)
+        while roll == 1:
+            pass
+        return dig() if roll == 2 else "gem"
+    """
+  with_game(source, () => {
+    expect run_command("game.py --draws 2") == printed("""
+      Odds over 2 draws
+
+      Reward        First draw  Average  At least once  Longest dry spell  Guaranteed
+      gem                  50%    37.5%            50%             0 to 2  unknown
+      (unexplored)         50%    62.5%
+
+      Each chance is a lower bound, since some paths are unexplored:
+      - Calls can nest more deeply than Python allows.
+      - A draw can enter a loop that never ends.
+      """)
+  })
+}
+
+test "neither the main block nor a function that no draw calls is followed" with scenarios {
+  source = """
+    import random
+
+    RATE = 25
+
+    def save(rewards):
+        with open("rewards.txt", "w") as file:
+            file.write(", ".join(sorted(rewards)))
+
+    def drop():
+        return "gem" if random.uniform(0, 100) < RATE else "coal"
+
+    if __name__ == "__main__":
+        RATE = 100
+        save([drop()])
+    """
+  with_game(source, () => {
+    expect run_command("game.py --draws 2") == printed("""
+      Odds over 2 draws
+
+      Reward        First draw  Average  At least once  Longest dry spell  Guaranteed
+      gem                  25%      25%         43.75%                  2  no
+      coal                 75%      75%         93.75%                  2  no
+      (unexplored)          0%       0%
+      """)
+  })
+}
+
+test "in a game that can't log, a formatted string's refusal quotes it" with scenarios {
+  source = """
+    import random
+
+    def drop():
+        level = random.randint(1, 3)
+        return f"sword \{level}"
+    """
+  with_game(source, () => {
+    expect run_command("game.py") == refused("game.py:5: can't follow `f'sword \{level}'`")
+  })
+}
