@@ -2,11 +2,11 @@
 part proofs/advertised
 
 import big { Nat }
-import csv
 import ./fraction { Fraction, at_most, is_close, is_ratio, is_sum, is_within, ratio_minus }
 import ./groups { Groups }
 import ./machine { Reward }
 import ./season { Span }
+import ./sheet { Sheet, TableError }
 import ./truth { Share }
 import ./verdict
 
@@ -116,43 +116,29 @@ fn Interval.widened(self, margin: Fraction) -> Interval {
   Interval { low: @low.checked_sub(margin) else Fraction.zero(), high: @high.add(margin) }
 }
 
-pub data TableError { line: Int, message: Text }
-
 const columns: List<Text> = ["reward", "chance", "average", "within", "of"]
 
 pub fn parse(text: Str, membership: Groups = Groups.new()) -> List<Entry> {
   claim if succeeds { has_sound_shares(result, membership) }
 
-  read_rows(text, membership) catch csv.ParseError(e) {
-    fail TableError { line: e.line, message: "{e.kind.message()}" }
-  }
-}
-
-fn read_rows(text: Str, membership: Groups) -> List<Entry> {
-  claim if succeeds { has_sound_shares(result, membership) }
-
-  var reader = csv.named_reader(text, ','), entries = List<Entry>()
-  reader.rename_columns(name => name.trim().lower_ascii())
+  var rows = Sheet(text), entries = List<Entry>()
 
   // To skip a misspelled column would be to skip its checks.
-  if not reader.names.has("reward") or not reader.names.all(name => columns.has(name)) {
+  if not rows.columns().has("reward") or not rows.columns().all(name => columns.has(name)) {
     fail TableError {
       line: 1,
       message: "the columns have to be reward, and any of chance, average, within and of",
     }
   }
 
-  while reader.next() {
-    entry = entry_at(reader)
-    if entry.share_problem(membership) is some(message) {
-      fail TableError { line: reader.line, message }
-    }
-
+  while rows.next() {
+    entry = entry_at(rows)
+    if entry.share_problem(membership) is some(message) { fail rows.error(message) }
     if entries.any(
       earlier => earlier.reward == entry.reward and earlier.share_of == entry.share_of
     ) {
       kind = if entry.share_of is some(group) { " as a share of {group.label()}" } else { "" }
-      fail TableError { line: reader.line, message: "{entry.reward.label()} is listed twice{kind}" }
+      fail rows.error("{entry.reward.label()} is listed twice{kind}")
     }
 
     entries.push(entry)
@@ -161,19 +147,18 @@ fn read_rows(text: Str, membership: Groups) -> List<Entry> {
   entries
 }
 
-fn entry_at(row: csv.Reader) -> Entry {
-  name = cell(row, "reward")
-    else fail TableError { line: row.line, message: "the reward has no name" }
+fn entry_at(row: Sheet) -> Entry {
+  name = row.cell("reward") else fail row.error("the reward has no name")
   entry = Entry {
     reward: Reward.of_label(name),
     first_draw: figure_in(row, "chance"),
     average: figure_in(row, "average"),
     within: draws_in(row, "within"),
-    share_of: cell(row, "of").map(group => Reward.of_label(group)),
+    share_of: row.cell("of").map(group => Reward.of_label(group)),
   }
 
   if entry is Entry { first_draw: none, average: none, within: none, .. } {
-    fail TableError { line: row.line, message: "{name} has no figures" }
+    fail row.error("{name} has no figures")
   }
 
   entry
@@ -190,24 +175,16 @@ fn Entry.share_problem(self, membership: Groups) -> Text? {
   if @within is none { none } else { "a row can't have both `of` and `within`" }
 }
 
-// Returns none for an empty cell, as for a column that's left out.
-pub fn cell(row: csv.Reader, column: Str) -> Text? {
-  text = (try row.get(column)).trim()
-  if text.is_empty() { none } else { text }
-}
-
-fn draws_in(row: csv.Reader, column: Str) -> Int? {
-  text = try cell(row, column)
+fn draws_in(row: Sheet, column: Str) -> Int? {
+  text = try row.cell(column)
   if text.to_int() is some(draws) and draws >= 1 { return draws }
-  fail TableError { line: row.line, message: "`{text}` isn't a number of draws" }
+  fail row.error("`{text}` isn't a number of draws")
 }
 
-fn figure_in(row: csv.Reader, column: Str) -> Figure? {
-  text = try cell(row, column)
-  figure_of(text) else fail TableError {
-    line: row.line,
-    message: "`{text}` isn't a chance such as 0.6%, ~1.6%, 3/500 or 1 in 200",
-  }
+fn figure_in(row: Sheet, column: Str) -> Figure? {
+  text = try row.cell(column)
+  figure_of(text)
+    else fail row.error("`{text}` isn't a chance such as 0.6%, ~1.6%, 3/500 or 1 in 200")
 }
 
 fn figure_of(text: Str) -> Figure? {

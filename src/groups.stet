@@ -1,8 +1,7 @@
 // Reads the groups that rewards are advertised in, such as tiers.
-import csv
 import graph
-import ./advertised { TableError, cell }
 import ./machine { Reward }
+import ./sheet { Sheet, TableError }
 
 pub data Group {
   line: Int,             // of its first row
@@ -35,10 +34,7 @@ pub fn Groups.holds(self, group: Reward, name: Reward) -> Bool {
 data Row { line: Int, group: Reward, member: Reward }
 
 pub fn parse(text: Str) -> Groups {
-  rows = read_rows(text) catch csv.ParseError(e) {
-    fail TableError { line: e.line, message: "{e.kind.message()}" }
-  }
-
+  rows = read_rows(text)
   rows_of = rows.group_by(row => row.group)
   nested = rows.filter(row => rows_of.has(row.member))
   var by_name = Map<Reward, Group>()
@@ -59,18 +55,17 @@ pub fn parse(text: Str) -> Groups {
 }
 
 fn read_rows(text: Str) -> List<Row> {
-  var reader = csv.named_reader(text, ','), rows = List<Row>()
-  reader.rename_columns(name => name.trim().lower_ascii())
-  header = reader.line
-  if reader.names.sorted() != ["group", "member"] {
-    fail TableError { line: header, message: "the columns have to be group and member" }
+  var file = Sheet(text), rows = List<Row>()
+  header = file.line()
+  if file.columns().sorted() != ["group", "member"] {
+    fail file.error("the columns have to be group and member")
   }
 
-  while reader.next() {
+  while file.next() {
     rows.push(Row {
-      line: reader.line,
-      group: name_in(reader, "group"),
-      member: name_in(reader, "member"),
+      line: file.line(),
+      group: name_in(file, "group"),
+      member: name_in(file, "member"),
     })
   }
 
@@ -81,13 +76,9 @@ fn read_rows(text: Str) -> List<Row> {
   rows
 }
 
-fn name_in(row: csv.Reader, column: Str) -> Reward {
-  name = cell(row, column)
-    else fail TableError { line: row.line, message: "the {column} has no name" }
-  if name is "(nothing)" | "(unexplored)" {
-    fail TableError { line: row.line, message: "{name} can't be a {column}" }
-  }
-
+fn name_in(row: Sheet, column: Str) -> Reward {
+  name = row.cell(column) else fail row.error("the {column} has no name")
+  if name is "(nothing)" | "(unexplored)" { fail row.error("{name} can't be a {column}") }
   :named(name)
 }
 

@@ -5,7 +5,7 @@
 import cli
 import io
 import system
-import ./advertised { Entry, TableError }
+import ./advertised { Entry }
 import ./audit
 import ./compiler
 import ./draw { Limits }
@@ -13,6 +13,7 @@ import ./groups { Groups }
 import ./machine { Reward }
 import ./report
 import ./season { DrawCount, Season }
+import ./sheet { TableError }
 import ./syntax { Python, SourceError }
 import ./truth
 import ./verdict { Verdict }

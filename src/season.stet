@@ -1,7 +1,6 @@
 // Follows a run of draws, and works out the odds of each reward over it.
 part proofs/season
 
-import ./advertised { TableError }
 import ./chain { Branch, Chain, Move, Prize }
 import ./digest { Numbering }
 import ./draw { Gap, Limits }
@@ -13,6 +12,7 @@ import ./odds { Odds }
 import ./outcomes { Outcomes }
 import ./program { Program }
 import ./runs { avoids, can_avoid, is_explored, is_path }
+import ./sheet { TableError }
 import ./weights
 
 pub type DrawCount = Int where 1 <= it <= Size.max_items()
