@@ -2,8 +2,9 @@
 part proofs/advertised
 
 import big { Nat }
-import ./fraction { Fraction, at_most, is_close, is_ratio, is_sum, is_within, ratio_minus }
+import ./fraction { Fraction, at_most, is_close, is_ratio, is_sum, ratio_minus }
 import ./groups { Groups }
+import ./interval { Interval, is_widened }
 import ./machine { Reward }
 import ./season { Span }
 import ./sheet { Sheet, TableError }
@@ -106,16 +107,6 @@ fn share_allowance(group: Fraction) -> Fraction {
   allowance
 }
 
-// It includes both ends.
-pub data Interval { low: Fraction, high: Fraction }
-  where low.numerator.compare(low.denominator) <= 0
-
-fn Interval.widened(self, margin: Fraction) -> Interval {
-  claim is_widened(result, self, margin)
-
-  Interval { low: @low.checked_sub(margin) else Fraction.zero(), high: @high.add(margin) }
-}
-
 const columns: List<Text> = ["reward", "chance", "average", "within", "of"]
 
 pub fn parse(text: Str, membership: Groups = Groups.new()) -> List<Entry> {
@@ -191,7 +182,7 @@ fn figure_of(text: Str) -> Figure? {
   if text.strip_prefix("~") is some(rounded) {
     (chance, last_place) = try percentage(rounded)
     if chance.complement() is none { return none }
-    bare = around(chance, last_place.mul(Fraction.ratio(1, 2)))
+    bare = Interval.at(chance).widened(last_place.mul(Fraction.ratio(1, 2)))
     return Figure {
       text,
       chance,
@@ -222,36 +213,22 @@ fn exact_figure(text: Str, chance: Fraction) -> Figure? {
 
   // Without floats, the allowance is only for a decimal that's been cut short.
   margin = allowance.mul(chance)
+  prove is_small(margin, chance)
+  bare = Interval.at(chance)
+  without_floats = bare.widened(margin)
   prove every actual: Fraction {
-    if is_within(actual, chance, margin) { is_close(actual, chance, 1_000_000_000_000) }
+    if verdict.holds(without_floats, actual) { is_close(actual, chance, 1_000_000_000_000) }
   } by {
-    fraction.small_margin_is_close(actual, chance, margin, 1_000_000_000_000)
+    small_margin_keeps_close(without_floats, bare, margin, actual)
   }
 
   Figure {
     text,
     chance,
-    with_floats: around(chance, allowance),
-    without_floats: around(chance, margin),
-    bare: if is_extreme { none } else { Interval { low: chance, high: chance } },
+    with_floats: bare.widened(allowance),
+    without_floats,
+    bare: if is_extreme { none } else { bare },
   }
-}
-
-fn around(chance: Fraction, margin: Fraction) -> Interval {
-  claim every actual: Fraction {
-    verdict.holds(result, actual) == is_within(actual, chance, margin)
-  }
-
-  low = chance.checked_sub(margin) else Fraction.zero()
-  high = chance.add(margin)
-  prove every actual: Fraction {
-    (at_most(low, actual) and at_most(actual, high)) == is_within(actual, chance, margin)
-  } by {
-    fraction.sum_compares(high, chance, margin, actual)
-    fraction.difference_compares(low, chance, margin, actual)
-  }
-
-  Interval { low, high }
 }
 
 // Returns the chance, and what its last digit is worth.

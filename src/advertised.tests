@@ -1,8 +1,8 @@
 import ./percent
 
 fn accepted(text: Str, has_floats: Bool = true) -> Text {
-  interval = figure_of(text)?.accepts(has_floats) else return "refused"
-  "{interval.low} to {interval.high}"
+  range = figure_of(text)?.accepts(has_floats) else return "refused"
+  "{range.low} to {range.high}"
 }
 
 expect accepted(each("0.6%", "0.60 %", "3/500", "3 in 500"))
@@ -48,8 +48,8 @@ type Millionths = Int where 0 <= it <= 1_000_000
 type Places = Int where 0 <= it <= 3
 
 fn accepts(text: Str, chance: Fraction, has_floats: Bool = true) -> Bool {
-  interval = figure_of(text)?.accepts(has_floats) else panic("it's a figure")
-  interval.low.is_at_most(chance) and chance.is_at_most(interval.high)
+  range = figure_of(text)?.accepts(has_floats) else panic("it's a figure")
+  range.low.is_at_most(chance) and chance.is_at_most(range.high)
 }
 
 test "a rounded figure accepts just the chances that round to it" (

@@ -1,10 +1,11 @@
 // Compares a season's odds with the advertised table.
 part proofs/audit
 
-import ./advertised { Entry, Figure, Interval }
+import ./advertised { Entry, Figure }
 import ./chain { Move }
 import ./fraction { Fraction, at_most, is_ratio, ratio_minus, sum_minus }
 import ./groups { Groups }
+import ./interval { Interval }
 import ./machine { Reward }
 import ./percent
 import ./runs { avoids }

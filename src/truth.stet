@@ -1,8 +1,9 @@
 // What it means for an advertised table to be true or false, from the players' side. This speaks of
 // a season's paths and their chances, and not of the figures that were worked out from them.
-import ./advertised { Entry, Figure, Interval }
+import ./advertised { Entry, Figure }
 import ./chain { Move, Prize }
 import ./fraction { Fraction, at_most, ratio_minus, sum_minus }
+import ./interval { Interval }
 import ./machine { Reward }
 import ./runs { avoids, dry_spell, is_explored }
 import ./season { Season, Span }

@@ -1,6 +1,6 @@
 // Decides whether one advertised figure is true.
-import ./advertised { Interval }
 import ./fraction { Fraction, at_most, is_ratio }
+import ./interval { Interval }
 import ./luck { Luck }
 import ./truth { Stakes }
 

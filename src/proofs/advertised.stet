@@ -10,12 +10,6 @@ spec fn is_allowance(margin: Fraction, share: Share) -> Bool {
   }
 }
 
-spec fn is_widened(wider: Interval, bare: Interval, margin: Fraction) -> Bool {
-  is_sum(wider.high, bare.high, margin)
-    and (is_sum(bare.low, wider.low, margin)
-      or (wider.low.numerator.value() == 0 and not at_most(margin, bare.low)))
-}
-
 spec fn is_beyond(excess: Int, end: Fraction, margin: Fraction, share: Share) -> Bool {
   excess * margin.denominator.value()
     > margin.numerator.value() * share.group * end.denominator.value()
@@ -75,4 +69,24 @@ proof fn allowance_is_added(wider: Interval, bare: Interval, margin: Fraction, s
   low_end_moves(wider.low, bare.low, margin, share)
   beyond_is_too_far(ratio_minus(share.own, share.group, bare.high), bare.high, margin, share)
   beyond_is_too_far(-ratio_minus(share.own, share.group, bare.low), bare.low, margin, share)
+}
+
+// Whether it's at most 10^-12 of the chance.
+spec fn is_small(margin: Fraction, chance: Fraction) -> Bool {
+  1_000_000_000_000 * margin.numerator.value() * chance.denominator.value()
+    <= chance.numerator.value() * margin.denominator.value()
+}
+
+proof fn small_margin_keeps_close(
+  wider: Interval,
+  point: Interval,
+  margin: Fraction,
+  actual: Fraction,
+) {
+  require point.low == point.high, is_widened(wider, point, margin), is_small(margin, point.low)
+  claim if verdict.holds(wider, actual) { is_close(actual, point.low, 1_000_000_000_000) }
+
+  fraction.sum_compares(wider.high, point.low, margin, actual)
+  fraction.difference_compares(wider.low, point.low, margin, actual)
+  fraction.small_margin_is_close(actual, point.low, margin, 1_000_000_000_000)
 }
