@@ -1,8 +1,10 @@
 // Compares a season's odds with the advertised table.
 part proofs/audit
 
-import ./advertised { Entry, Figure }
+import ./advertised { Entry }
+import ./allowances
 import ./chain { Move }
+import ./figures { Figure }
 import ./fraction { Fraction, at_most, is_ratio, ratio_minus, sum_minus }
 import ./groups { Groups }
 import ./interval { Interval }
@@ -111,9 +113,13 @@ spec fn cell_falls_to(
   of: RewardOdds,
   found: Season,
 ) -> Bool {
-  accepts = figure.accepts(found.has_floats)
-  name = share_of
-    else return figure_falls_to(floor, accepts, of.chances.over(span), found.unexplored.over(span))
+  name = share_of else return figure_falls_to(
+    floor,
+    figure,
+    found.has_floats,
+    of.chances.over(span),
+    found.unexplored.over(span),
+  )
   found.odds_of(name) is some(group)
     and share_falls_to(
       floor,
@@ -123,31 +129,50 @@ spec fn cell_falls_to(
     )
 }
 
-// The true chance is from `explored` to `explored + unexplored`. A figure is wrong if it accepts
-// none of those, and isn't confirmed unless it accepts them all.
+// The true chance is from `explored` to `explored + unexplored`.
 spec fn figure_falls_to(
   floor: Floor,
-  accepts: Interval,
+  figure: Figure,
+  has_floats: Bool,
   explored: Fraction,
   unexplored: Fraction,
 ) -> Bool {
-  if floor is :undecided {
-    not at_most(accepts.low, explored) or sum_minus(explored, unexplored, accepts.high) > 0
-  } else {
-    not at_most(explored, accepts.high) or sum_minus(explored, unexplored, accepts.low) < 0
-  }
+  range_falls_to(
+    floor,
+    figure,
+    has_floats,
+    truth.as_share(explored),
+    sum_as_share(explored, unexplored),
+  )
+}
+
+spec fn sum_as_share(a: Fraction, b: Fraction) -> Share {
+  whole = a.denominator.value() * b.denominator.value()
+  own = a.numerator.value() * b.denominator.value() + b.numerator.value() * a.denominator.value()
+  Share { own, group: whole, whole }
 }
 
 // The true share is from `own` to `own + unexplored`, out of `group + unexplored`.
 spec fn share_falls_to(floor: Floor, figure: Figure, has_floats: Bool, stakes: Stakes) -> Bool {
   least = share_with(stakes, 0)
-  most = share_with(stakes, stakes.unexplored)
   least.group == 0
-    or if floor is :undecided {
-      truth.is_too_low(least, figure, has_floats) or truth.is_too_high(most, figure, has_floats)
-    } else {
-      truth.is_too_high(least, figure, has_floats) or truth.is_too_low(most, figure, has_floats)
-    }
+    or range_falls_to(floor, figure, has_floats, least, share_with(stakes, stakes.unexplored))
+}
+
+// A figure is wrong if it passes for nothing from `least` to `most`, and isn't confirmed unless it
+// passes for it all.
+spec fn range_falls_to(
+  floor: Floor,
+  figure: Figure,
+  has_floats: Bool,
+  least: Share,
+  most: Share,
+) -> Bool {
+  if floor is :undecided {
+    truth.is_too_low(least, figure, has_floats) or truth.is_too_high(most, figure, has_floats)
+  } else {
+    truth.is_too_high(least, figure, has_floats) or truth.is_too_low(most, figure, has_floats)
+  }
 }
 
 // The share if the group gets all of the unexplored chance, and the row gets this much of that.
@@ -304,15 +329,20 @@ fn on_figure(
 ) -> Finding {
   claim result.subject == subject
   claim (result.verdict is not :agrees)
-    == figure_falls_to(:undecided, figure.accepts(has_floats), explored, unexplored)
+    == figure_falls_to(:undecided, figure, has_floats, explored, unexplored)
   claim (result.verdict is :disagrees)
-    == figure_falls_to(:disagrees, figure.accepts(has_floats), explored, unexplored)
+    == figure_falls_to(:disagrees, figure, has_floats, explored, unexplored)
 
-  accepts = figure.accepts(has_floats)
+  accepts = allowances.for_chance(figure, has_floats)
   possible = Interval { low: explored, high: explored.add(unexplored) }
-  proof fraction.sum_compares(possible.high, explored, unexplored, explored)
-  proof fraction.sum_compares(possible.high, explored, unexplored, accepts.low)
-  proof fraction.sum_compares(possible.high, explored, unexplored, accepts.high)
+  proof range_is_judged(
+    figure,
+    has_floats,
+    accepts,
+    possible,
+    truth.as_share(explored),
+    sum_as_share(explored, unexplored),
+  )
   Finding {
     subject,
     verdict: verdict.on_chance(accepts, possible),
@@ -356,7 +386,7 @@ fn on_share(
 
   // A share reaches either end of its range when the group gets all of the unexplored chance.
   total = group.chances.over(span).add(found.unexplored.over(span))
-  accepts = figure.accepts_as_share(found.has_floats, total)
+  accepts = allowances.for_share(figure, found.has_floats, total)
   proof fraction.shares_add(
     group.chances.over(span),
     found.unexplored.over(span),
@@ -365,7 +395,14 @@ fn on_share(
     stakes.unexplored,
     stakes.whole,
   )
-  proof range_is_judged(figure, found.has_floats, accepts, possible, stakes)
+  proof range_is_judged(
+    figure,
+    found.has_floats,
+    accepts,
+    possible,
+    share_with(stakes, 0),
+    share_with(stakes, stakes.unexplored),
+  )
   Finding {
     subject,
     verdict: verdict.on_chance(accepts, possible),

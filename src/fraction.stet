@@ -72,10 +72,6 @@ pub spec fn ratio_minus(top: Int, bottom: Int, c: Fraction) -> Int {
   top * c.denominator.value() - c.numerator.value() * bottom
 }
 
-pub spec fn is_within(actual: Fraction, shown: Fraction, margin: Fraction) -> Bool {
-  sum_minus(shown, margin, actual) >= 0 and sum_minus(actual, margin, shown) >= 0
-}
-
 // Whether `actual` is off by no more than `shown` over `parts`.
 pub spec fn is_close(actual: Fraction, shown: Fraction, parts: Int) -> Bool {
   actual_share = actual.numerator.value() * shown.denominator.value()

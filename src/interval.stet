@@ -1,9 +1,9 @@
 // Ranges of chances: those that a figure accepts, or those that unexplored paths leave possible.
 import ./fraction { Fraction, at_most, is_sum }
 
-// It includes both ends. Widening can take the high end past one, but never the low end. The proof
-// that a share is wrong needs that, since it relies on a share being no further below the low end
-// when its own rewards get more of the unexplored chance.
+// It includes both ends. Widening can take the high end past one, but never the low end.
+// `split_is_no_nearer` needs that, to prove that a share which is too low stays too low however the
+// unexplored paths go.
 pub data Interval { low: Fraction, high: Fraction }
   where low.numerator.compare(low.denominator) <= 0
 

@@ -1,13 +1,13 @@
 // What it means for an advertised table to be true or false, from the players' side. This speaks of
 // a season's paths and their chances, and not of the figures that were worked out from them.
-import ./advertised { Entry, Figure }
+import ./advertised { Entry }
 import ./chain { Move, Prize }
+import ./figures { Figure }
 import ./fraction { Fraction, at_most, ratio_minus, sum_minus }
-import ./interval { Interval }
 import ./machine { Reward }
 import ./runs { avoids, dry_spell, is_explored }
 import ./season { Season, Span }
-import ./verdict { Verdict, holds }
+import ./verdict { Verdict }
 import ./weights
 
 pub spec fn bears_out(judged: Verdict, entries: [Entry], found: Season) -> Bool {
@@ -88,8 +88,7 @@ pub spec fn is_false_row(entry: Entry, prize: Prize, found: Season) -> Bool {
 
 pub spec fn is_true_cell(entry: Entry, span: Span, prize: Prize, found: Season) -> Bool {
   figure = entry.figure(span) else return true
-  accepts = figure.accepts(found.has_floats)
-  name = entry.share_of else return is_true_figure(accepts, found.draws_in(span), prize, found)
+  name = entry.share_of else return is_true_figure(figure, found.draws_in(span), prize, found)
   any group: Prize {
     found.is_prize_for(group, name)
       and accepts_share(figure, found.has_floats, stakes(prize, group, span, found))
@@ -98,8 +97,7 @@ pub spec fn is_true_cell(entry: Entry, span: Span, prize: Prize, found: Season) 
 
 pub spec fn is_false_cell(entry: Entry, span: Span, prize: Prize, found: Season) -> Bool {
   figure = entry.figure(span) else return false
-  accepts = figure.accepts(found.has_floats)
-  name = entry.share_of else return is_false_figure(accepts, found.draws_in(span), prize, found)
+  name = entry.share_of else return is_false_figure(figure, found.draws_in(span), prize, found)
   any group: Prize {
     found.is_prize_for(group, name)
       and accepts_no_share(figure, found.has_floats, stakes(prize, group, span, found))
@@ -107,27 +105,33 @@ pub spec fn is_false_cell(entry: Entry, span: Span, prize: Prize, found: Season)
 }
 
 // The figure is about the chance per draw over the first `count` draws.
-pub spec fn is_true_figure(accepts: Interval, count: Int, prize: Prize, found: Season) -> Bool {
+pub spec fn is_true_figure(figure: Figure, count: Int, prize: Prize, found: Season) -> Bool {
   any chance: Fraction {
-    weights.is_average(chance, found.transitions, count, prize) and holds(accepts, chance)
+    weights.is_average(chance, found.transitions, count, prize)
+      and is_allowed(as_share(chance), figure, found.has_floats)
   }
 }
 
-pub spec fn is_false_figure(accepts: Interval, count: Int, prize: Prize, found: Season) -> Bool {
+pub spec fn is_false_figure(figure: Figure, count: Int, prize: Prize, found: Season) -> Bool {
   any explored: Fraction {
     any unexplored: Fraction {
       weights.is_average(explored, found.transitions, count, prize)
         and weights.is_average(unexplored, found.transitions, count, :only(chain.unexplored))
-        and accepts_none(accepts, explored, unexplored)
+        and accepts_none(figure, found.has_floats, explored, unexplored)
     }
   }
 }
 
 // The unexplored paths can add anything up to their own chance.
-pub spec fn accepts_none(accepts: Interval, explored: Fraction, unexplored: Fraction) -> Bool {
+pub spec fn accepts_none(
+  figure: Figure,
+  has_floats: Bool,
+  explored: Fraction,
+  unexplored: Fraction,
+) -> Bool {
   every chance: Fraction {
     if at_most(explored, chance) and sum_minus(explored, unexplored, chance) >= 0 {
-      not holds(accepts, chance)
+      not is_allowed(as_share(chance), figure, has_floats)
     }
   }
 }
@@ -148,27 +152,51 @@ pub spec fn stakes(prize: Prize, group: Prize, span: Span, found: Season) -> Sta
 // The share is `own` out of `group`, and the group's chance is `group` out of `whole`.
 pub spec data Share { own: Int, group: Int, whole: Int }
 
-// Whether a share is past an end by more than 10^-12 over its group's chance, or by more than
-// 10^-6. It's past it by `excess` over the product of their denominators.
-pub spec fn is_too_far(excess: Int, end: Fraction, share: Share) -> Bool {
-  1_000_000_000_000 * excess > share.whole * end.denominator.value()
-    or 1_000_000 * excess > share.group * end.denominator.value()
+// A chance is a share of a group that every draw gives.
+pub spec fn as_share(chance: Fraction) -> Share {
+  Share {
+    own: chance.numerator.value(),
+    group: chance.denominator.value(),
+    whole: chance.denominator.value(),
+  }
+}
+
+// How far a share may lie beyond either end of a figure's range.
+pub spec type Leeway =
+  | zero
+  | for_digits  // 10^-12 of the figure itself
+  | for_floats  // 10^-12 over the group's chance, up to 10^-6
+
+pub spec fn leeway(figure: Figure, has_floats: Bool) -> Leeway {
+  if is_extreme(figure) { return :zero }
+  if has_floats { :for_floats } else if figure.precision is :exact { :for_digits } else { :zero }
+}
+
+// Whether it's exact, and within 10^-12 of 0% or 100%.
+pub spec fn is_extreme(figure: Figure) -> Bool {
+  top = figure.chance.numerator.value()
+  bottom = figure.chance.denominator.value()
+  figure.precision is :exact and 1_000_000_000_000 * min(top, bottom - top) <= bottom
+}
+
+// The share is past the end by `excess` over the product of their denominators.
+pub spec fn is_too_far(excess: Int, end: Fraction, allowed: Leeway, share: Share) -> Bool {
+  match allowed {
+    :zero => excess > 0
+    :for_digits => 1_000_000_000_000 * excess > share.group * end.numerator.value()
+    :for_floats => 1_000_000_000_000 * excess > share.whole * end.denominator.value()
+      or 1_000_000 * excess > share.group * end.denominator.value()
+  }
 }
 
 pub spec fn is_too_high(share: Share, figure: Figure, has_floats: Bool) -> Bool {
-  if has_floats and figure.bare is some(bare) {
-    return is_too_far(ratio_minus(share.own, share.group, bare.high), bare.high, share)
-  }
-
-  ratio_minus(share.own, share.group, figure.accepts(has_floats).high) > 0
+  end = figure.range().high
+  is_too_far(ratio_minus(share.own, share.group, end), end, leeway(figure, has_floats), share)
 }
 
 pub spec fn is_too_low(share: Share, figure: Figure, has_floats: Bool) -> Bool {
-  if has_floats and figure.bare is some(bare) {
-    return is_too_far(-ratio_minus(share.own, share.group, bare.low), bare.low, share)
-  }
-
-  ratio_minus(share.own, share.group, figure.accepts(has_floats).low) < 0
+  end = figure.range().low
+  is_too_far(-ratio_minus(share.own, share.group, end), end, leeway(figure, has_floats), share)
 }
 
 // A group that has no chance has no shares, so no figure is true of it.

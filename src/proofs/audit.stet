@@ -29,24 +29,88 @@ proof fn subjects_make_the_table(floor: Floor, found: Season, entries: [Entry]) 
   }
 }
 
-proof fn confirmed_figure_is_true(accepts: Interval, explored: Fraction, unexplored: Fraction) {
-  require unexplored.is_zero()
-  claim figure_falls_to(:undecided, accepts, explored, unexplored)
-    == not verdict.holds(accepts, explored)
-  claim figure_falls_to(:disagrees, accepts, explored, unexplored)
-    == not verdict.holds(accepts, explored)
+// A larger chance is no less far above a figure, and no further below it.
+proof fn order_is_kept(figure: Figure, has_floats: Bool, smaller: Share, larger: Share) {
+  require smaller.group == smaller.whole,
+    larger.group == larger.whole,
+    smaller.whole > 0,
+    larger.whole > 0
+  require smaller.own * larger.whole <= larger.own * smaller.whole
+  claim if truth.is_too_high(smaller, figure, has_floats) {
+    truth.is_too_high(larger, figure, has_floats)
+  }
+
+  claim if truth.is_too_low(larger, figure, has_floats) {
+    truth.is_too_low(smaller, figure, has_floats)
+  }
+
+  Interval { low, high } = figure.range()
+  leeway = truth.leeway(figure, has_floats)
+  further_is_too_far(
+    ratio_minus(smaller.own, smaller.group, high),
+    ratio_minus(larger.own, larger.group, high),
+    high,
+    leeway,
+    smaller,
+    larger,
+  )
+  further_is_too_far(
+    -ratio_minus(larger.own, larger.group, low),
+    -ratio_minus(smaller.own, smaller.group, low),
+    low,
+    leeway,
+    larger,
+    smaller,
+  )
 }
 
-proof fn wrong_figure_is_false(accepts: Interval, explored: Fraction, unexplored: Fraction) {
-  require figure_falls_to(:disagrees, accepts, explored, unexplored)
-  claim truth.accepts_none(accepts, explored, unexplored)
+proof fn further_is_too_far(
+  excess: Int,
+  further: Int,
+  end: Fraction,
+  leeway: truth.Leeway,
+  share: Share,
+  other: Share,
+) {
+  require share.group == share.whole, other.group == other.whole, share.whole > 0, other.whole > 0
+  require excess * other.whole <= further * share.whole
+  claim if truth.is_too_far(excess, end, leeway, share) {
+    truth.is_too_far(further, end, leeway, other)
+  }
+}
+
+proof fn confirmed_figure_is_true(
+  figure: Figure,
+  has_floats: Bool,
+  explored: Fraction,
+  unexplored: Fraction,
+) {
+  require unexplored.is_zero()
+  claim figure_falls_to(:undecided, figure, has_floats, explored, unexplored)
+    == not truth.is_allowed(truth.as_share(explored), figure, has_floats)
+  claim figure_falls_to(:disagrees, figure, has_floats, explored, unexplored)
+    == not truth.is_allowed(truth.as_share(explored), figure, has_floats)
+
+  order_is_kept(figure, has_floats, truth.as_share(explored), sum_as_share(explored, unexplored))
+  order_is_kept(figure, has_floats, sum_as_share(explored, unexplored), truth.as_share(explored))
+}
+
+proof fn wrong_figure_is_false(
+  figure: Figure,
+  has_floats: Bool,
+  explored: Fraction,
+  unexplored: Fraction,
+) {
+  require figure_falls_to(:disagrees, figure, has_floats, explored, unexplored)
+  claim truth.accepts_none(figure, has_floats, explored, unexplored)
 
   prove every chance: Fraction {
     if at_most(explored, chance) and sum_minus(explored, unexplored, chance) >= 0 {
-      not verdict.holds(accepts, chance)
+      not truth.is_allowed(truth.as_share(chance), figure, has_floats)
     }
   } by {
-    fraction.sum_is_transitive(accepts.low, chance, explored, unexplored)
+    order_is_kept(figure, has_floats, truth.as_share(explored), truth.as_share(chance))
+    order_is_kept(figure, has_floats, truth.as_share(chance), sum_as_share(explored, unexplored))
   }
 }
 
@@ -55,24 +119,25 @@ proof fn range_is_judged(
   has_floats: Bool,
   accepts: Interval,
   possible: Interval,
-  stakes: Stakes,
+  least: Share,
+  most: Share,
 ) {
-  require verdict.are_shares_of(possible, stakes), stakes.unexplored >= 0
-  require figure.is_judged_by(accepts, has_floats, share_with(stakes, 0)),
-    figure.is_judged_by(accepts, has_floats, share_with(stakes, stakes.unexplored))
+  require is_ratio(possible.low, least.own, least.group),
+    is_ratio(possible.high, most.own, most.group)
+  require least.own * most.group <= most.own * least.group
+  require allowances.judges(accepts, figure, has_floats, least),
+    allowances.judges(accepts, figure, has_floats, most)
   claim at_most(possible.low, possible.high)
-  claim share_falls_to(:undecided, figure, has_floats, stakes)
+  claim range_falls_to(:undecided, figure, has_floats, least, most)
     == not (at_most(accepts.low, possible.low) and at_most(possible.high, accepts.high))
-  claim share_falls_to(:disagrees, figure, has_floats, stakes)
+  claim range_falls_to(:disagrees, figure, has_floats, least, most)
     == not (at_most(accepts.low, possible.high) and at_most(possible.low, accepts.high))
 
-  most = stakes.own + stakes.unexplored
-  total = stakes.group + stakes.unexplored
-  fraction.ratio_compares(possible.low, stakes.own, total, accepts.low)
-  fraction.ratio_compares(possible.low, stakes.own, total, accepts.high)
-  fraction.ratio_compares(possible.low, stakes.own, total, possible.high)
-  fraction.ratio_compares(possible.high, most, total, accepts.low)
-  fraction.ratio_compares(possible.high, most, total, accepts.high)
+  fraction.ratio_compares(possible.low, least.own, least.group, accepts.low)
+  fraction.ratio_compares(possible.low, least.own, least.group, accepts.high)
+  fraction.ratio_compares(possible.low, least.own, least.group, possible.high)
+  fraction.ratio_compares(possible.high, most.own, most.group, accepts.low)
+  fraction.ratio_compares(possible.high, most.own, most.group, accepts.high)
 }
 
 // However the unexplored paths are split, a share is at least as far past an end of an interval as
@@ -102,6 +167,7 @@ proof fn stays_too_far(
   excess: Int,
   larger: Int,
   end: Fraction,
+  leeway: truth.Leeway,
   share: Share,
   after: Share,
   scale: Int,
@@ -110,7 +176,9 @@ proof fn stays_too_far(
     larger >= scale * excess,
     after.whole == share.whole * scale,
     after.group <= share.group * scale
-  claim if truth.is_too_far(excess, end, share) { truth.is_too_far(larger, end, after) }
+  claim if truth.is_too_far(excess, end, leeway, share) {
+    truth.is_too_far(larger, end, leeway, after)
+  }
 }
 
 proof fn split_is_not_allowed(
@@ -125,29 +193,29 @@ proof fn split_is_not_allowed(
   after = stakes.share_after(split)
   least = share_with(stakes, 0)
   most = share_with(stakes, stakes.unexplored)
+  range = figure.range()
+  leeway = truth.leeway(figure, has_floats)
 
   // A smaller group has a wider allowance, but the share is then further off by at least as much.
-  if has_floats and figure.bare is some(bare) {
-    split_is_no_nearer(bare, split, stakes)
-    stays_too_far(
-      ratio_minus(least.own, least.group, bare.high),
-      ratio_minus(after.own, after.group, bare.high),
-      bare.high,
-      least,
-      after,
-      split.scale,
-    )
-    stays_too_far(
-      -ratio_minus(most.own, most.group, bare.low),
-      -ratio_minus(after.own, after.group, bare.low),
-      bare.low,
-      most,
-      after,
-      split.scale,
-    )
-  } else {
-    split_is_no_nearer(figure.accepts(has_floats), split, stakes)
-  }
+  split_is_no_nearer(range, split, stakes)
+  stays_too_far(
+    ratio_minus(least.own, least.group, range.high),
+    ratio_minus(after.own, after.group, range.high),
+    range.high,
+    leeway,
+    least,
+    after,
+    split.scale,
+  )
+  stays_too_far(
+    -ratio_minus(most.own, most.group, range.low),
+    -ratio_minus(after.own, after.group, range.low),
+    range.low,
+    leeway,
+    most,
+    after,
+    split.scale,
+  )
 }
 
 proof fn wrong_share_is_false(figure: Figure, has_floats: Bool, stakes: Stakes) {
@@ -185,11 +253,15 @@ proof fn explored_cell_is_settled(entry: Entry, span: Span, of: RewardOdds, foun
 
   season.zero_means_never(found.unexplored, chain.unexplored, found)
   if entry.figure(span) is some(figure) {
-    accepts = figure.accepts(found.has_floats)
     if entry.share_of is some(name) and found.odds_of(name) is some(group) {
       prove truth.stakes(of.prize, group.prize, span, found).unexplored == 0
     } else {
-      confirmed_figure_is_true(accepts, of.chances.over(span), found.unexplored.over(span))
+      confirmed_figure_is_true(
+        figure,
+        found.has_floats,
+        of.chances.over(span),
+        found.unexplored.over(span),
+      )
     }
   }
 }
@@ -222,7 +294,6 @@ proof fn wrong_cell_is_false(entry: Entry, span: Span, of: RewardOdds, found: Se
   }
 
   if span_falls_to(:disagrees, entry, span, of, found) and entry.figure(span) is some(figure) {
-    accepts = figure.accepts(found.has_floats)
     if entry.share_of is some(name) and found.odds_of(name) is some(group) {
       wrong_share_is_false(
         figure,
@@ -230,7 +301,12 @@ proof fn wrong_cell_is_false(entry: Entry, span: Span, of: RewardOdds, found: Se
         truth.stakes(of.prize, group.prize, span, found),
       )
     } else {
-      wrong_figure_is_false(accepts, of.chances.over(span), found.unexplored.over(span))
+      wrong_figure_is_false(
+        figure,
+        found.has_floats,
+        of.chances.over(span),
+        found.unexplored.over(span),
+      )
     }
   }
 }
