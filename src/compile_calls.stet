@@ -4,7 +4,7 @@ part of compiler
 fn Compiler.call(edit self, call: Call) {
   if @log_call(call.callee) is not none { fail @refusal("a use of a log line's result") }
   if call.callee is :variable(name)
-      and not @locals.has(name)
+      and not @draft.locals.has(name)
       and @meanings.get(name) is some(:function(definition)) {
     return @call_function(definition, call)
   }
@@ -31,7 +31,7 @@ fn Compiler.call(edit self, call: Call) {
 fn Compiler.library_name(edit self, callee: Expr) -> Text {
   if callee is :attribute(owner, name) { return "{@library_name(owner)}.{name}" }
   :variable(name) = callee else fail @refusal("a call of something with no name")
-  if @locals.has(name) or @meanings.get(name) is some(:variable) {
+  if @draft.locals.has(name) or @meanings.get(name) is some(:variable) {
     fail @refusal("a call through the variable `{name}`")
   }
 
@@ -100,7 +100,7 @@ fn Compiler.sum(edit self, call: Call) {
 fn Compiler.iterable(edit self, expr: Expr) {
   if expr is :call(call)
       and call.callee is :variable(name)
-      and not @locals.has(name)
+      and not @draft.locals.has(name)
       and not @meanings.has(name)
       and builtin_named(name, :iterator) is some(function) {
     return @call_builtin(function, call)
@@ -197,7 +197,7 @@ fn Compiler.call_function(edit self, definition: Definition, call: Call) {
   var parameters = @arguments(call, function.name, function.parameters)
   for parameter, name in function.parameters {
     if parameters.has(parameter) { continue }
-    @given_defaults.add(function.name)
+    @needs_defaults.add(function.name)
     if not @push_default(definition, parameter) {
       fail @refusal("a call of `{function.name}` with no `{name}`")
     }

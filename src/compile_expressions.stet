@@ -108,7 +108,7 @@ fn Compiler.comprehension(edit self, item: Expr, clauses: [Clause], length: Leng
 // The stack has a comprehension's list, and then its first iterable. Its variables are its own, and
 // hide others of the same name.
 fn Compiler.fill_list(edit self, item: Expr, clauses: [Clause], length: Length) {
-  outer = copy @locals
+  outer = copy @draft.locals
   for name in clauses.flat_map(clause => names.in_target(clause.target)) {
     @declare(name)
     @emit(:unbind(@variable(name)))  // It has no value left from an earlier time through.
@@ -132,5 +132,5 @@ fn Compiler.fill_list(edit self, item: Expr, clauses: [Clause], length: Length) 
   @expression(item)
   @emit(:append(length))
   for turn in turns.reversed() { @end_turn(turn) }
-  @locals = outer
+  @draft.locals = outer
 }

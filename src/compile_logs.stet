@@ -8,7 +8,7 @@ type LogCall = print | level
 
 // Returns none if it's a call of anything else.
 fn Compiler.log_call(self, callee: Expr) -> LogCall? {
-  if @locals.has(try names.root_of(callee)) { return none }
+  if @draft.locals.has(try names.root_of(callee)) { return none }
   if callee == :variable("print") and not @meanings.has("print") { return :print }
   if callee is :attribute(:variable(owner), name) and @meanings.get(owner) is some(:logger) {
     return if levels.has(name) { :level } else { none }
@@ -25,7 +25,7 @@ fn Compiler.log_line(edit self, kind: LogCall, call: Call) {
     @emit(:log_variable(@global(name), name, :handed_over))
   }
 
-  (start, had_floats) = (@code.size, @has_floats)
+  (start, had_floats) = (@draft.code.size, @has_floats)
   for argument in call.arguments {
     if argument is :formatted(pieces) {
       for piece in pieces { @log(piece, :written_out) }
@@ -35,7 +35,7 @@ fn Compiler.log_line(edit self, kind: LogCall, call: Call) {
   }
 
   // Only a call of the game's own code could carry a float from here to the odds.
-  if not @code[start..].any(instruction => instruction.op is :call(_, _)) {
+  if not @draft.code[start..].any(instruction => instruction.op is :call(_, _)) {
     @has_floats = had_floats
   }
 }

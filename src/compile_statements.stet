@@ -44,7 +44,7 @@ fn Compiler.statement(edit self, statement: Statement) {
       @land(ends)
     }
     :while_loop(condition, blocks) => {
-      again = @code.size
+      again = @draft.code.size
       @expression(condition)
       @loop_body(Turn { again, done: @jump_forward(false) }, blocks)
     }
@@ -56,9 +56,9 @@ fn Compiler.statement(edit self, statement: Statement) {
     }
     :break_loop => {
       jump = @jump_forward()
-      @loops[@loops.size - 1].breaks.push(jump)
+      @draft.loops[@draft.loops.size - 1].breaks.push(jump)
     }
-    :continue_loop => @emit(:jump(@loops[@loops.size - 1].again))
+    :continue_loop => @emit(:jump(@draft.loops[@draft.loops.size - 1].again))
     :return_value(expr) => {
       @expression(expr)
       @emit(:return_value)
@@ -91,9 +91,9 @@ fn Compiler.next_item(edit self) -> Turn {
   items = @set_aside()
   @emit(:push(:integer(0)))
   index = @set_aside()
-  @cursors.push(Cursor { items: @local_count - 2, index: @local_count - 1 })
+  @draft.cursors.push(Cursor { items: @draft.local_count - 2, index: @draft.local_count - 1 })
 
-  again = @code.size
+  again = @draft.code.size
   @fetch(index)
   @fetch(items)
   @emit(:size)
@@ -116,9 +116,9 @@ fn Compiler.end_turn(edit self, turn: Turn) {
 }
 
 fn Compiler.loop_body(edit self, turn: Turn, blocks: Loop) {
-  @loops.push(OpenLoop { again: turn.again })
+  @draft.loops.push(OpenLoop { again: turn.again })
   @block(blocks.body)
-  finished = @loops.pop() else panic("it was just pushed")
+  finished = @draft.loops.pop() else panic("it was just pushed")
   @end_turn(turn)
   @block(blocks.otherwise)
   @land(finished.breaks)

@@ -21,18 +21,15 @@ pub fn compile(
   var compiler = Compiler { meanings: names.of_module(statements) }
   definition = compiler.find_entry(entry)
   compiler.top_level(statements)
-  forgetting = compiler.start_counters(definition)
-  compiler.draws(definition)
 
-  var routines: List<Routine> = [compiler.finish()]
-  while compiler.called.get(routines.size - 1) is some(called) {
-    compiler.function_body(called)
-    routines.push(compiler.finish())
-  }
-
-  if compiler.given_defaults.has(entry) and forgetting is some(at) {
-    routines[0].code[at].op = :pop
-  }
+  // How the draws start depends on the calls that they can make, so the functions come first.
+  top_level = compiler.take_draft()
+  entry_routine = compiler.routine_for(definition)
+  functions = compiler.called_functions()
+  compiler.draft = top_level
+  compiler.start_counters(definition)
+  compiler.draws(entry_routine, definition.function.parameters.size)
+  var routines = [compiler.take_draft().finish()] + functions
 
   // Even a float that's only in a message can raise, if it's added to a huge total.
   has_any_float = routines.any(routine => routine.code.any(step => step.op.brings_in_a_float()))
@@ -46,11 +43,14 @@ type Compiler {
   meanings: Map<Text, Meaning>,
   globals: List<Text> = [],
   called: List<Definition> = [],      // routines 1 and up
-  given_defaults: Set<Text> = Set(),  // the functions that some call leaves an argument out of
+  needs_defaults: Set<Text> = Set(),  // the functions that some call leaves an argument out of
   has_floats: Bool = false,           // apart from those that can only reach a message
-
-  // The rest is about the routine that's being compiled.
   line: Int = 0,
+  draft: Draft = Draft {},
+}
+
+// The routine that's being compiled.
+type Draft {
   code: List<Instruction> = [],
   locals: Map<Text, Int> = Map(),
   local_count: Int = 0,
@@ -94,47 +94,51 @@ fn Compiler.top_level(edit self, statements: [Statement]) {
   }
 }
 
-// The entry's parameters are the counters. Its defaults are then forgotten, or what a draw learned
-// of a roll among them would set states apart for the whole run. Returns the instruction that does
-// that, since it has to be undone if a call needs them.
-fn Compiler.start_counters(edit self, entry: Definition) -> Int? {
+// The entry's parameters are the counters.
+fn Compiler.start_counters(edit self, entry: Definition) {
   @line = entry.line
   for parameter in 0..entry.function.parameters.size {
     if not @push_default(entry, parameter) { @emit(:push(:integer(0))) }
   }
 
-  if entry.function.defaults.is_empty() { return none }
-  @operation([:constant(:nothing)], :store(@global(entry.function.name)))
-  @code.size - 1
+  // What a draw learned of a roll among its defaults would set states apart for the whole run, so
+  // its global only keeps them if a call needs them.
+  if entry.function.defaults.is_empty() { return }
+  name = entry.function.name
+  @emit(if @needs_defaults.has(name) { :load(@global(name), name) } else { :push(:nothing) })
+  @emit(:store(@global(name)))
 }
 
 // The counters stay on the stack from one draw to the next.
-fn Compiler.draws(edit self, entry: Definition) {
-  count = entry.function.parameters.size
-  again = @code.size
-  @emit(:call(@routine_for(entry), List.filled_by(count, parameter => parameter)))
-  @emit(:award(count))
+fn Compiler.draws(edit self, routine: Int, counters: Int) {
+  again = @draft.code.size
+  @emit(:call(routine, List.filled_by(counters, parameter => parameter)))
+  @emit(:award(counters))
   @emit(:jump(again))
 }
 
-fn Compiler.function_body(edit self, definition: Definition) {
+// Compiles the functions that have been called so far, and those that they call.
+fn Compiler.called_functions(edit self) -> List<Routine> {
+  var routines = List<Routine>()
+  while @called.get(routines.size) is some(definition) { routines.push(@function_body(definition)) }
+
+  routines
+}
+
+fn Compiler.function_body(edit self, definition: Definition) -> Routine {
   for name in names.locals_of(definition.function) { @declare(name) }
   @block(definition.function.body)
   @emit(:push(:nothing))
   @emit(:return_value)
+  @take_draft().finish()
 }
 
-fn Compiler.finish(edit self) -> Routine {
-  @locals.clear()
+fn Compiler.take_draft(edit self) -> Draft { replace(edit @draft, Draft {}) }
+
+fn Draft.finish(take self) -> Routine {
   live = liveness.live_locals(@code)
   logged = liveness.logged_locals(@code)
-  Routine {
-    code: replace(edit @code, []),
-    local_count: replace(edit @local_count, 0),
-    live,
-    logged,
-    cursors: replace(edit @cursors, []),
-  }
+  Routine { code: @code, local_count: @local_count, live, logged, cursors: @cursors }
 }
 
 // Returns false if the parameter has no default.
@@ -164,20 +168,20 @@ fn Compiler.global(edit self, name: Str) -> Slot {
 }
 
 fn Compiler.variable(edit self, name: Str) -> Slot {
-  if @locals.get(name) is some(index) { return :local(index) }
+  if @draft.locals.get(name) is some(index) { return :local(index) }
   if @meanings.get(name) is not some(:variable) { fail @unknown(name) }
   @global(name)
 }
 
 fn Compiler.declare(edit self, name: Str) {
-  @locals[name] = @local_count
-  @local_count += 1
+  @draft.locals[name] = @draft.local_count
+  @draft.local_count += 1
 }
 
 // Returns a new local, which has no name in the source.
 fn Compiler.temporary(edit self) -> Slot {
-  @local_count += 1
-  :local(@local_count - 1)
+  @draft.local_count += 1
+  :local(@draft.local_count - 1)
 }
 
 // Moves the top of the stack to a new local.
@@ -191,20 +195,20 @@ fn Compiler.fetch(edit self, temporary: Slot) { @emit(:load(temporary, "")) }
 
 fn Compiler.emit(edit self, take op: Op) {
   if op.brings_in_a_float() { @has_floats = true }
-  @code.push(Instruction { line: @line, op })
+  @draft.code.push(Instruction { line: @line, op })
 }
 
 // Emits a jump, for `land` to aim later. With `when`, it pops a condition, and jumps if that
 // matches.
 fn Compiler.jump_forward(edit self, when: Bool? = none) -> Int {
   @emit(if when is some(wanted) { :jump_if(wanted, 0) } else { :jump(0) })
-  @code.size - 1
+  @draft.code.size - 1
 }
 
 fn Compiler.land(edit self, jumps: [Int]) {
-  here = @code.size
+  here = @draft.code.size
   for at in jumps {
-    @code[at].op = if @code[at].op is :jump_if(wanted, _) {
+    @draft.code[at].op = if @draft.code[at].op is :jump_if(wanted, _) {
       :jump_if(wanted, here)
     } else {
       :jump(here)
