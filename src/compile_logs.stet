@@ -25,7 +25,7 @@ fn Compiler.log_line(edit self, kind: LogCall, call: Call) {
     @emit(:log_variable(@global(name), name, :handed_over))
   }
 
-  (start, had_floats) = (@draft.code.size, @has_floats)
+  start = @draft.code.size
   for argument in call.arguments {
     if argument is :formatted(pieces) {
       for piece in pieces { @log(piece, :written_out) }
@@ -34,10 +34,9 @@ fn Compiler.log_line(edit self, kind: LogCall, call: Call) {
     }
   }
 
-  // Only a call of the game's own code could carry a float from here to the odds.
-  if not @draft.code[start..].any(instruction => instruction.op is :call(_, _)) {
-    @has_floats = had_floats
-  }
+  // Only a call of the game's own code could carry a value from here to the odds.
+  if @draft.code[start..].any(instruction => instruction.op is :call(_, _)) { return }
+  for edit instruction in @draft.code[start..] { instruction.only_feeds_message = true }
 }
 
 // No variable is read for a message, and no collection is built, so a roll needn't be settled or

@@ -31,12 +31,17 @@ pub fn compile(
   compiler.draws(entry_routine, definition.function.parameters.size)
   var routines = [compiler.take_draft().finish()] + functions
 
-  // Even a float that's only in a message can raise, if it's added to a huge total.
-  has_any_float = routines.any(routine => routine.code.any(step => step.op.brings_in_a_float()))
+  floats = routines.flat_map(routine => routine.code.filter(step => step.op.brings_in_a_float()))
   are_variables = compiler.globals.map(name => compiler.meanings.get(name) is some(:variable))
   found = traffic.trace(routines, are_variables, repeats.most_times(routines, most_draws))
-  tallies.mark(edit routines, found, has_any_float)
-  Program { routines, global_count: compiler.globals.size, has_floats: compiler.has_floats }
+
+  // Even a float that's only in a message can raise, if it's added to a huge total.
+  tallies.mark(edit routines, found, has_any_float: not floats.is_empty())
+  Program {
+    routines,
+    global_count: compiler.globals.size,
+    has_floats: floats.any(step => not step.only_feeds_message),
+  }
 }
 
 type Compiler {
@@ -44,7 +49,6 @@ type Compiler {
   globals: List<Text> = [],
   called: List<Definition> = [],      // routines 1 and up
   needs_defaults: Set<Text> = Set(),  // the functions that some call leaves an argument out of
-  has_floats: Bool = false,           // apart from those that can only reach a message
   line: Int = 0,
   draft: Draft = Draft {},
 }
@@ -193,10 +197,7 @@ fn Compiler.set_aside(edit self) -> Slot {
 
 fn Compiler.fetch(edit self, temporary: Slot) { @emit(:load(temporary, "")) }
 
-fn Compiler.emit(edit self, take op: Op) {
-  if op.brings_in_a_float() { @has_floats = true }
-  @draft.code.push(Instruction { line: @line, op })
-}
+fn Compiler.emit(edit self, take op: Op) { @draft.code.push(Instruction { line: @line, op }) }
 
 // Emits a jump, for `land` to aim later. With `when`, it pops a condition, and jumps if that
 // matches.

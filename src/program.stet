@@ -31,8 +31,15 @@ pub fn Routine.only_returns_from(self, at: Int) -> Bool {
 pub data Instruction {
   line: Int,
   op: Op,
-  gives_amount: Bool = false,  // whether what it leaves on top of the stack only goes into tallies
-  aside: List<Int> = [],  // the depths on the stack, before it, whose numbers only go into tallies
+
+  // Whether it's in a log line that calls none of the game's functions.
+  only_feeds_message: Bool = false,
+
+  // Whether what it leaves on top of the stack only goes into tallies.
+  gives_amount: Bool = false,
+
+  // The depths on the stack, before it, whose numbers only go into tallies.
+  aside: List<Int> = [],
 }
 
 pub type Slot = global(Int) | local(Int)

@@ -5,9 +5,10 @@ import graph { Graph }
 import ./program { Routine }
 import ./traffic { Place, Sum, Traffic }
 
-// Fills in each instruction's `gives_amount` and `aside`.
-pub fn mark(edit routines: [Routine], found: Traffic, has_floats: Bool) {
-  is_aside = places_left_aside(found, has_floats)
+// Fills in each instruction's `gives_amount` and `aside`. A float in a log line counts here, though
+// it may not for a Program's `has_floats`.
+pub fn mark(edit routines: [Routine], found: Traffic, has_any_float: Bool) {
+  is_aside = places_left_aside(found, has_any_float)
   for number, edit routine in routines {
     for at, edit instruction in routine.code {
       instruction.gives_amount = found.tops[number].get(at + 1) is some([top, ..]) and is_aside[top]
@@ -18,7 +19,7 @@ pub fn mark(edit routines: [Routine], found: Traffic, has_floats: Bool) {
   }
 }
 
-fn places_left_aside(found: Traffic, has_floats: Bool) -> List<Bool> {
+fn places_left_aside(found: Traffic, has_any_float: Bool) -> List<Bool> {
   flows = flows_of(found)
   sources = flows.reversed()
 
@@ -35,7 +36,7 @@ fn places_left_aside(found: Traffic, has_floats: Bool) -> List<Bool> {
   followed += found.counters.filter(counter => may_be_no_number[counter])
 
   // So is a total that could grow large enough for Python to raise.
-  if has_floats {
+  if has_any_float {
     followed += too_large(found, flows, is_read, float_bits, _ => float_bits)
   }
 
