@@ -68,14 +68,15 @@ fn Compiler.call_builtin(edit self, function: Builtin, call: Call) {
   }
 
   owners = if function.form is :method { 1 } else { 0 }
-  count = @place_keywords(call, function.name)
+  count = @place_keywords(call, Signature.of_library(function.name))
   @emit(:builtin(function, owners + count))
 }
 
 fn Compiler.sum(edit self, call: Call) {
-  start = match (call.arguments[..], call.keywords[..]) {
+  keywords = Signature.of_library("sum").keywords_of(call)
+  start = match (call.arguments[..], keywords[..]) {
     ([_], []) => Expr.constant(:integer(0))
-    ([_, given], []) | ([_], [("start", given)]) => given
+    ([_, given], []) | ([_], [:matched(_, given)]) => given
     else => fail @refusal("these arguments to `sum`")
   }
 
@@ -110,9 +111,10 @@ fn Compiler.iterable(edit self, expr: Expr) {
 }
 
 fn Compiler.call_chance(edit self, function: Chance, call: Call) {
-  if function is :choices { return @choices(call) }
+  signature = Signature.of_library("random.{function.name}")
+  if function is :choices { return @choices(call, signature) }
   for argument in call.arguments { @expression(argument) }
-  count = @place_keywords(call, "random.{function.name}")
+  count = @place_keywords(call, signature)
   if function is not :choice { return @emit(:roll(function, count)) }
   if count != 1 { fail @refusal("these arguments to `random.choice`") }
 
@@ -123,23 +125,12 @@ fn Compiler.call_chance(edit self, function: Chance, call: Call) {
   @emit(:subscript)
 }
 
-fn library_parameters(function: Str) -> List<Text>? {
-  match function {
-    "enumerate" => ["iterable", "start"]
-    "round" => ["number", "ndigits"]
-    "random.choice" => ["seq"]
-    "random.randint" | "random.uniform" => ["a", "b"]
-    "random.randrange" => ["start", "stop", "step"]
-    else => none
-  }
-}
-
 // A call's arguments by position have been pushed. This pushes the rest in their parameters' order,
 // with None for one that's skipped, and returns how many there are in all.
-fn Compiler.place_keywords(edit self, call: Call, function: Str) -> Int {
+fn Compiler.place_keywords(edit self, call: Call, signature: Signature) -> Int {
   if call.keywords.is_empty() { return call.arguments.size }
-  parameters = library_parameters(function) else fail @refusal("keywords to `{function}`")
-  positions = @keywords(call, function, parameters)
+  if signature.parameters.is_empty() { fail @refusal("keywords to `{signature.name}`") }
+  positions = @keywords(call, signature)
 
   var slots = Map<Int, Slot>()
   for position in positions.reversed() { slots[position] = @set_aside() }
@@ -151,38 +142,35 @@ fn Compiler.place_keywords(edit self, call: Call, function: Str) -> Int {
   count
 }
 
-const choices_parameters: List<Text> = ["population", "weights", "cum_weights", "k"]
-
 // The arguments are evaluated once, and then there's a roll for each of the k picks.
-fn Compiler.choices(edit self, call: Call) {
-  if call.arguments.size > 2 { fail @refusal("so many arguments to `random.choices`") }
+fn Compiler.choices(edit self, call: Call, signature: Signature) {
+  if call.arguments.size > 2 { fail @refusal("so many arguments to `{signature.name}`") }
   var slots = List<Slot>()
   for default_value in [Value.nothing, Value.nothing, Value.nothing, Value.integer(1)] {
     @emit(:push(default_value))
     slots.push(@set_aside())
   }
 
-  for parameter in @arguments(call, "random.choices", choices_parameters).reversed() {
-    @emit(:store(slots[parameter]))
-  }
+  for parameter in @arguments(call, signature).reversed() { @emit(:store(slots[parameter])) }
+  (population, roll_arguments, picks) = (slots[0], slots[..3], slots[3])
 
   // With no picks, no roll would check the arguments.
-  @fetch(slots[3])
+  @fetch(picks)
   @emit(:push(:integer(1)))
   @emit(:compare(:less))
   has_picks = @jump_forward(false)
-  for slot in slots[..3] { @fetch(slot) }
+  for slot in roll_arguments { @fetch(slot) }
   @emit(:check_weights)
   @land([has_picks])
 
   @emit(:build(:list, 0))
-  @fetch(slots[3])
+  @fetch(picks)
   @emit(:builtin(:range, 1))
   @emit(:check_room)
   turn = @next_item()
   @emit(:pop)
-  @fetch(slots[0])
-  for slot in slots[..3] { @fetch(slot) }
+  @fetch(population)
+  for slot in roll_arguments { @fetch(slot) }
   @emit(:roll(:choices, 3))
   @emit(:subscript)
   @emit(:append(:limited))
@@ -194,7 +182,7 @@ fn Compiler.call_function(edit self, definition: Definition, call: Call) {
   if function.body is [Statement { action: :unsupported(_), .. }] { @block(function.body) }
   @check_bound(function.name)
 
-  var parameters = @arguments(call, function.name, function.parameters)
+  var parameters = @arguments(call, Signature.of_function(function))
   for parameter, name in function.parameters {
     if parameters.has(parameter) { continue }
     @needs_defaults.add(function.name)
@@ -209,20 +197,26 @@ fn Compiler.call_function(edit self, definition: Definition, call: Call) {
 }
 
 // Pushes the arguments as they're written, and returns the parameter that each is for.
-fn Compiler.arguments(edit self, call: Call, callee: Str, parameters: [Text]) -> List<Int> {
-  if call.arguments.size > parameters.size { fail @refusal("so many arguments to `{callee}`") }
+fn Compiler.arguments(edit self, call: Call, signature: Signature) -> List<Int> {
+  if call.arguments.size > signature.parameters.size {
+    fail @refusal("so many arguments to `{signature.name}`")
+  }
+
   for argument in call.arguments { @expression(argument) }
-  List.filled_by(call.arguments.size, at => at) + @keywords(call, callee, parameters)
+  List.filled_by(call.arguments.size, at => at) + @keywords(call, signature)
 }
 
 // The same for just the arguments by keyword.
-fn Compiler.keywords(edit self, call: Call, callee: Str, parameters: [Text]) -> List<Int> {
+fn Compiler.keywords(edit self, call: Call, signature: Signature) -> List<Int> {
   var positions = List<Int>()
-  for (keyword, argument) in call.keywords {
-    position = parameters.find(keyword) else fail @refusal("the argument `{keyword}` to `{callee}`")
-    if position < call.arguments.size { fail @refusal("two values for `{keyword}`") }
-    positions.push(position)
-    @expression(argument)
+  for keyword in signature.keywords_of(call) {
+    match keyword {
+      :matched(position, argument) => {
+        @expression(argument)
+        positions.push(position)
+      }
+      :refused(what) => fail @refusal(what)
+    }
   }
 
   positions

@@ -7,6 +7,7 @@ import ./liveness
 import ./names { Definition, Meaning }
 import ./program { Cursor, Instruction, Length, Logging, Op, Program, Routine, Slot }
 import ./repeats
+import ./signatures { Signature }
 import ./syntax { Call, Clause, Comparison, Expr, Loop, SourceError, Statement, Target }
 import ./tallies
 import ./traffic

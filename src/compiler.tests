@@ -61,6 +61,23 @@ test "arguments go by position, keyword or default" {
   expect rewards(source) == "127"
 }
 
+test "a call whose arguments don't fit is refused for its first mistake" {
+  (call, what) = each(
+    ("f(1, a=2)", "two values for `a`"),
+    ("f(1, 2)", "so many arguments to `f`"),
+    ("f(b=1 >> 2)", "the argument `b` to `f`"),
+    ("f(a=1 >> 2, b=1)", "`1 >> 2`"),
+    ("len(obj=[])", "keywords to `len`"),
+    ("round(1, number=2)", "two values for `number`"),
+    ("random.choices([1], [1], [1])", "so many arguments to `random.choices`"),
+    ("random.choices([1], n=1)", "the argument `n` to `random.choices`"),
+    ("sum(iterable=[1])", "these arguments to `sum`"),
+    ("sum([1], iterable=[1])", "these arguments to `sum`"),
+    ("sum([1], 2, start=3)", "these arguments to `sum`"),
+  )
+  expect refusal("import random\ndef f(a): pass\ndef drop(): {call}") == "3: can't follow {what}"
+}
+
 test "only code that a draw can reach has to be supported" {
   expect rewards("import os\ndef save():\n with f: pass\ndef drop(): return 'a'") == "a"
   expect refusal("def drop():\n if False:\n  with f: pass") == "3: can't follow `with f:`"
