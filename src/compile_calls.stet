@@ -87,9 +87,9 @@ fn Compiler.sum(edit self, call: Call) {
 
   // Python works out a generator's first iterable, then the start, and only then the items.
   @iterable(clauses[0].items)
-  items = @set_aside()
+  items = @stash()
   @expression(start)
-  first = @set_aside()
+  first = @stash()
   @emit(:build(:list, 0))
   @fetch(items)
   @fill_list(item, clauses, :unlimited)
@@ -118,7 +118,7 @@ fn Compiler.call_chance(edit self, function: Chance, call: Call) {
   if function is not :choice { return @emit(:roll(function, count)) }
   if count != 1 { fail @refusal("these arguments to `random.choice`") }
 
-  population = @set_aside()
+  population = @stash()
   @fetch(population)
   @fetch(population)
   @emit(:roll(:choice, 1))
@@ -133,7 +133,7 @@ fn Compiler.place_keywords(edit self, call: Call, signature: Signature) -> Int {
   positions = @keywords(call, signature)
 
   var slots = Map<Int, Slot>()
-  for position in positions.reversed() { slots[position] = @set_aside() }
+  for position in positions.reversed() { slots[position] = @stash() }
   count = (positions.max() else panic("there's a keyword")) + 1
   for position in call.arguments.size..count {
     if slots.get(position) is some(slot) { @fetch(slot) } else { @emit(:push(:nothing)) }
@@ -148,7 +148,7 @@ fn Compiler.choices(edit self, call: Call, signature: Signature) {
   var slots = List<Slot>()
   for default_value in [Value.nothing, Value.nothing, Value.nothing, Value.integer(1)] {
     @emit(:push(default_value))
-    slots.push(@set_aside())
+    slots.push(@stash())
   }
 
   for parameter in @arguments(call, signature).reversed() { @emit(:store(slots[parameter])) }

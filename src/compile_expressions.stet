@@ -83,7 +83,7 @@ fn Compiler.comparisons(edit self, first: Expr, rest: [(Comparison, Expr)]) {
   @expression(first)
   for (comparison, operand) in rest[..rest.size - 1] {
     @expression(operand)
-    middle = @set_aside()
+    middle = @stash()
     @fetch(middle)
     @emit(:compare(comparison))
     failures.push(@jump_forward(false))

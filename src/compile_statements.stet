@@ -17,7 +17,7 @@ fn Compiler.statement(edit self, statement: Statement) {
     }
     :assign(targets, expr) => {
       @expression(expr)
-      assigned = @set_aside()
+      assigned = @stash()
       for target in targets {
         @fetch(assigned)
         @assign(target)
@@ -88,9 +88,9 @@ data Turn { again: Int, done: Int }
 
 // Begins a loop over the top of the stack. Each turn pushes an item.
 fn Compiler.next_item(edit self) -> Turn {
-  items = @set_aside()
+  items = @stash()
   @emit(:push(:integer(0)))
-  index = @set_aside()
+  index = @stash()
   @draft.cursors.push(Cursor { items: @draft.local_count - 2, index: @draft.local_count - 1 })
 
   again = @draft.code.size

@@ -189,8 +189,8 @@ fn Compiler.temporary(edit self) -> Slot {
   :local(@draft.local_count - 1)
 }
 
-// Moves the top of the stack to a new local.
-fn Compiler.set_aside(edit self) -> Slot {
+// Moves the top of the stack to a new local, for `fetch` to bring back.
+fn Compiler.stash(edit self) -> Slot {
   slot = @temporary()
   @emit(:store(slot))
   slot

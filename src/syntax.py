@@ -252,6 +252,8 @@ def expression(node):
             return Expr.comprehension(expression(item), [clause(each) for each in clauses])
         case ast.GeneratorExp(item, clauses) if not any(each.is_async for each in clauses):
             return Expr.generator(expression(item), [clause(each) for each in clauses])
+        # Only a log line can use an f-string. In a game that can't log it's left unsupported, so that
+        # its refusal quotes it, and doesn't speak of log lines.
         case ast.JoinedStr(pieces) if game_may_log(node):
             return Expr.formatted(expressions(pieces))
         case ast.FormattedValue(field, -1, None | ast.JoinedStr([])):
