@@ -1,6 +1,7 @@
 // Python's built-in functions, and a dict's methods.
 import big { Integer }
 import ./operators
+import ./rolls { Rolls }
 import ./value { Items, Kind, Range, Value, check_size, raised, too_large, unsupported }
 
 // A method takes its dict as the first argument. Python's iterators are used up as they're read,
@@ -26,7 +27,20 @@ pub table Builtin | form: Form {
   values          | :method
 }
 
-pub fn call(function: Builtin, arguments: [Value]) -> Value {
+// Settles only the rolls that the function looks at.
+pub fn call(dice: Rolls, function: Builtin, arguments: [Value]) -> Value {
+  match (function, arguments) {
+    (:int | :round, [:pending(pending)]) | (:round, [:pending(pending), :nothing]) =>
+      dice.extend(pending, :to_whole(function))
+    (:get, [owner, key, ..]) =>
+      on_settled(:get, [dice.settle(owner), dice.settle_all(key)] + arguments[2..])
+    (:min | :max, _) => on_settled(function, arguments.map(argument => dice.settle_all(argument)))
+    else => on_settled(function, arguments.map(argument => dice.settle(argument)))
+  }
+}
+
+// Any roll that's left in the arguments is only handed on.
+pub fn on_settled(function: Builtin, arguments: [Value]) -> Value {
   match (function, arguments) {
     (:abs, [number]) => {
       sign = if number.order(:integer(0)) < 0 { -1 } else { 1 }
@@ -34,7 +48,7 @@ pub fn call(function: Builtin, arguments: [Value]) -> Value {
     }
     (:int, [:float(bits)]) => whole(F64.from_bits(bits))
     (:round, [:float(bits)]) => whole(F64.from_bits(bits).round_half_even())
-    (:round, [number, :nothing]) => call(:round, [number])
+    (:round, [number, :nothing]) => on_settled(:round, [number])
     (:round, [number, digits]) => rounded(number, digits.to_int())
     (:int | :round, [number]) => :integer(number.to_int())
     (:len, [collection]) => :integer(collection.size())

@@ -1,5 +1,6 @@
 // Runs a program along one path, until a draw ends or the path forks.
 import ./amounts
+import ./builtins
 import ./chance
 import ./digest { Digest }
 import ./fraction { Fraction }
@@ -228,7 +229,7 @@ fn Machine.execute(edit self, op: Op, program: Program) -> Stop? {
       @enter(program, routine, parameters)
     }
     :builtin(:sum, 2) if adds_rolls(@peek(1), @peek(0)) => @add_up()
-    :builtin(function, count) => @replace(count, @rolls.call(function, @top(count)))
+    :builtin(function, count) => @replace(count, builtins.call(@rolls, function, @top(count)))
     :roll(function, count) => {
       // The items that are picked from aren't looked at.
       arguments = List.filled_by(count, at => if at == 0 {

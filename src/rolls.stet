@@ -4,7 +4,7 @@
 // every copy shares what's been learned about it. When the code asks something that isn't the same
 // across the range, the roll is split in two, and each part is followed by itself. That's the only
 // way that a path ever forks, and it makes `randint(1, 1_000_000) <= 6` two paths, not a million.
-part held_rolls, proofs/rolls
+part compare_rolls, tidy_rolls, proofs/rolls
 
 import ./builtins { Builtin }
 import ./digest { Digest }
@@ -123,72 +123,29 @@ pub fn Rolls.settle(self, operand: Value) -> Value {
   first
 }
 
-pub fn Rolls.is_true(self, operand: Value) -> Bool {
-  if operand is not :pending(_) { return operand.is_true() }
-  @holds(:not_equal, operand, :integer(0))
+// Returns a value with every roll in it settled.
+pub fn Rolls.settle_all(self, held: Value) -> Value {
+  if held.contents() is some(items) and held.holds_any_roll() {
+    return held.with_contents(items.list.map(item => @settle_all(item)))
+  }
+
+  @settle(held)
+}
+
+// Each way of working on a roll gives it different steps, even where they come to the same number.
+// So a small one that's been worked on many times has fewer states once it's settled.
+const many_steps = 6
+const few_values = 100
+
+// Returns what to put in a collection for an item.
+pub fn Rolls.pack(self, item: Value) -> Value {
+  is_worn = item is :pending(pending)
+    and pending.steps.size > many_steps
+    and @most_values(pending) <= few_values
+  if is_worn { @settle(item) } else { item }
 }
 
 pub fn Rolls.is_whole(self, pending: Pending) -> Bool { @first_value(pending) is :integer(_) }
-
-pub fn Rolls.holds(self, comparison: Comparison, left: Value, right: Value) -> Bool {
-  if comparison is :member | :not_member {
-    return @is_member(left, @settle(right)) == (comparison is :member)
-  }
-
-  if (left, right) is (:sequence(kind, items), :sequence(other_kind, others))
-      and kind == other_kind
-      and kind is not :view(_)
-      and (left.holds_any_roll() or right.holds_any_roll()) {
-    return @holds_of_items(comparison, items.list, others.list)
-  }
-
-  (open, other, is_left) = @leave_one_open(left, right)
-    else return operators.holds(comparison, @settle(left), @settle(right))
-
-  answer_for = Sides { comparison, other, is_left }
-  @require_same(open, found => answer_for.rank(found))
-  answer_for.holds(@first_value(open))
-}
-
-// Where it can, this forks at the collection's ends or items, and not at each number of the roll.
-fn Rolls.is_member(self, wanted: Value, collection: Value) -> Bool {
-  if collection is :sequence(_, _) and collection.holds_any_roll() {
-    return @has_item(collection, wanted)
-  }
-
-  :pending(pending) = wanted else {
-    is_open = wanted.holds_any_roll() and collection is :sequence(_, _) | :dict(_)
-    return if is_open { @has_item(collection, wanted) } else { collection.contains(wanted) }
-  }
-
-  if collection is :range(range) and range.size > 0 {
-    first = collection.item(0)
-    last = collection.item(range.size - 1)
-    (low, high) = if range.step > 0 { (first, last) } else { (last, first) }
-    if @holds(:less, wanted, low) or @holds(:greater, wanted, high) { return false }
-    if range.step is 1 | -1 and @is_whole(pending) { return true }
-  } else if collection.size() < @ranges[pending.roll].size() {
-    return @has_item(collection, wanted)
-  }
-
-  collection.contains(@settle(wanted))
-}
-
-data Sides { comparison: Comparison, other: Value, is_left: Bool }
-
-fn Sides.holds(self, found: Value) -> Bool {
-  if @is_left {
-    operators.holds(@comparison, found, @other)
-  } else {
-    operators.holds(@comparison, @other, found)
-  }
-}
-
-// Returns a monotonic number that decides the comparison. Equality itself isn't monotonic.
-fn Sides.rank(self, found: Value) -> Int {
-  if @comparison is :equal | :not_equal and @other.is_number() { return found.order(@other) }
-  if @holds(found) { 1 } else { 0 }
-}
 
 pub fn Rolls.apply(self, operator: Operator, left: Value, right: Value) -> Value {
   // A number that's worked out from a roll is still about that roll.
@@ -291,7 +248,7 @@ fn Step.apply(self, number: Value) -> Value {
     :unit_float => operators.apply(:divide, number, :integer(unit_float_count))
     :with_right(operator, right) => operators.apply(operator, number, right)
     :with_left(left, operator) => operators.apply(operator, left, number)
-    :to_whole(function) => builtins.call(function, [number])
+    :to_whole(function) => builtins.on_settled(function, [number])
     :bisect(totals) => :integer(bisect(totals, number))
   }
 }

@@ -1,58 +1,5 @@
-// The rolls that variables and collections hold. One in a collection stays as open as it would in
-// a variable, until the code asks something about that item.
+// Drops the rolls that a machine no longer holds, and renumbers the rest, so that states can merge.
 part of rolls
-
-// Each way of working on a roll gives it different steps, even where they come to the same number.
-// So a small one that's been worked on many times has fewer states once it's settled.
-const many_steps = 6
-const few_values = 100
-
-// Returns what to put in a collection for an item.
-pub fn Rolls.pack(self, item: Value) -> Value {
-  is_worn = item is :pending(pending)
-    and pending.steps.size > many_steps
-    and @most_values(pending) <= few_values
-  if is_worn { @settle(item) } else { item }
-}
-
-// Returns a value with every roll in it settled.
-pub fn Rolls.settle_all(self, held: Value) -> Value {
-  if held.contents() is some(items) and held.holds_any_roll() {
-    return held.with_contents(items.list.map(item => @settle_all(item)))
-  }
-
-  @settle(held)
-}
-
-// Calls a built-in function, and settles only what that looks at.
-pub fn Rolls.call(self, function: Builtin, arguments: [Value]) -> Value {
-  match (function, arguments) {
-    (:int | :round, [:pending(pending)]) | (:round, [:pending(pending), :nothing]) =>
-      @extend(pending, :to_whole(function))
-    (:get, [owner, key, ..]) =>
-      builtins.call(:get, [@settle(owner), @settle_all(key)] + arguments[2..])
-    (:min | :max, _) => builtins.call(function, arguments.map(argument => @settle_all(argument)))
-    else => builtins.call(function, arguments.map(argument => @settle(argument)))
-  }
-}
-
-// As in Python, the first items that differ decide, or else the sizes do.
-fn Rolls.holds_of_items(self, comparison: Comparison, items: [Value], others: [Value]) -> Bool {
-  if items.size == others.size or comparison is not :equal | :not_equal {
-    for at in 0..min(items.size, others.size) {
-      if not @holds(:equal, items[at], others[at]) {
-        return @holds(comparison, items[at], others[at])
-      }
-    }
-  }
-
-  operators.holds(comparison, :integer(items.size), :integer(others.size))
-}
-
-fn Rolls.has_item(self, collection: Value, wanted: Value) -> Bool {
-  collection.check_search_for(wanted)
-  collection.items().any(item => @holds(:equal, wanted, item))
-}
 
 // Whether anything has been learned about its rolls since they were tidied.
 pub fn Rolls.has_news_of(self, held: Value) -> Bool {
