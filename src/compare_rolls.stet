@@ -2,9 +2,9 @@
 // of these asks something about that item.
 part of rolls
 
-pub fn Rolls.is_true(self, operand: Value) -> Bool {
-  if operand is not :pending(_) { return operand.is_true() }
-  @holds(:not_equal, operand, :integer(0))
+pub fn Rolls.is_true(self, held: Value) -> Bool {
+  if held is not :pending(_) { return held.is_true() }
+  @holds(:not_equal, held, :integer(0))
 }
 
 pub fn Rolls.holds(self, comparison: Comparison, left: Value, right: Value) -> Bool {

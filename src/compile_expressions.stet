@@ -1,4 +1,4 @@
-// Expressions, each of which pushes one operand. Every part is evaluated once at most, in Python's
+// Expressions, each of which pushes one value. Every part is evaluated once at most, in Python's
 // order, since it may roll.
 part of compiler
 

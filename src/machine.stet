@@ -378,9 +378,9 @@ fn Machine.top(self, count: Int) -> List<Value> {
 
 fn Machine.drop(edit self, count: Int) { @cells.truncate(@cells.size - count) }
 
-fn Machine.replace(edit self, count: Int, take operand: Value) {
+fn Machine.replace(edit self, count: Int, take made: Value) {
   @drop(count)
-  @cells.push(operand)
+  @cells.push(made)
 }
 
 fn Machine.replace_with_all(edit self, values: [Value]) {

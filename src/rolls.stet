@@ -110,9 +110,9 @@ pub fn Rolls.split(self, undecided: Undecided) -> List<Part> {
   })
 }
 
-// Returns an operand's one value. A collection's items are left as they are.
-pub fn Rolls.settle(self, operand: Value) -> Value {
-  :pending(pending) = operand else return operand
+// Returns the one number that a roll comes to. A collection's items are left as they are.
+pub fn Rolls.settle(self, held: Value) -> Value {
+  :pending(pending) = held else return held
   if @only_value(pending) is some(only) { return only }
   if pending.is_random_float() {
     fail unsupported("this use of a random float, which can only be scaled and compared")

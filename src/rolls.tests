@@ -14,7 +14,7 @@ fn answers(rolls: Rolls, question: fn(Rolls) -> Bool fails value.Fault | Undecid
 }
 
 fn changed(rolls: Rolls, start: Value, changes: [Change?]) -> Value {
-  var operand = copy start
+  var number = copy start
   for maybe in changes {
     change = maybe else continue
     other = if change.is_float {
@@ -23,14 +23,14 @@ fn changed(rolls: Rolls, start: Value, changes: [Change?]) -> Value {
       int(change.number)
     }
 
-    operand = if change.is_roll_on_left {
-      rolls.apply(change.operator, operand, other)
+    number = if change.is_roll_on_left {
+      rolls.apply(change.operator, number, other)
     } else {
-      rolls.apply(change.operator, other, operand)
+      rolls.apply(change.operator, other, number)
     }
   }
 
-  operand
+  number
 }
 
 test "a roll gives the answers that each of its numbers would" (
@@ -78,10 +78,10 @@ test "tidying forgets unused rolls, and keeps copies shared" {
   var rolls = Rolls()
   _ = rolls.below(4)
   roll = Value.of_roll(rolls.below(6))
-  var operands: List<Value?> = [roll, none, roll, Value.of_roll(rolls.below(1))]
-  rolls.tidy(edit operands)
+  var cells: List<Value?> = [roll, none, roll, Value.of_roll(rolls.below(1))]
+  rolls.tidy(edit cells)
   kept = Value.of_roll(Pending { roll: 0, steps: [] })
-  expect operands == [kept, none, kept, int(0)] and rolls.ranges == [Roll { low: 0, high: 5 }]
+  expect cells == [kept, none, kept, int(0)] and rolls.ranges == [Roll { low: 0, high: 5 }]
 }
 
 test "a roll is in a collection just if each of its numbers would be" (

@@ -6,28 +6,28 @@ pub fn Rolls.has_news_of(self, held: Value) -> Bool {
   @just_split is some(roll) and held.holds_roll(roll)
 }
 
-// Where a value is kept: in an operand, and then at these indexes into collections.
+// Where a value is kept: in a cell, and then at these indexes into collections.
 data Spot { at: Int, path: List<Int> }
 
-spec fn value_in(operands: [Value?], spot: Spot) -> Value? {
-  if operands.get(spot.at) is some(some(held)) { held.part_at(spot.path) } else { none }
+spec fn value_in(cells: [Value?], spot: Spot) -> Value? {
+  if cells.get(spot.at) is some(some(held)) { held.part_at(spot.path) } else { none }
 }
 
-spec fn pending_in(operands: [Value?], spot: Spot) -> Pending? {
-  if value_in(operands, spot) is some(:pending(pending)) { pending.value } else { none }
+spec fn pending_in(cells: [Value?], spot: Spot) -> Pending? {
+  if value_in(cells, spot) is some(:pending(pending)) { pending.value } else { none }
 }
 
-// Drops the roll if it's the latest, and no operand depends on it.
-pub fn Rolls.release(edit self, roll: Int, operands: [Value?]) {
+// Drops the roll if it's the latest, and no cell depends on it.
+pub fn Rolls.release(edit self, roll: Int, cells: [Value?]) {
   // A stored roll keeps its range, and its number isn't freed for a new roll to take.
   claim every spot: Spot {
-    if pending_in(operands, spot) is some(held) {
+    if pending_in(cells, spot) is some(held) {
       @ranges.get(held.roll) == (old @ranges).get(held.roll)
     }
   }
 
   if roll == @ranges.size - 1
-      and not operands.any(operand => operand is some(held) and held.holds_roll(roll)) {
+      and not cells.any(cell => cell is some(held) and held.holds_roll(roll)) {
     _ = @ranges.pop()
   }
 }
@@ -43,15 +43,15 @@ spec fn can_stand_for(after: Value?, before: Value?) -> Bool {
   }
 }
 
-// Drops the rolls that no operand depends on, and numbers the rest in the order that they're used,
+// Drops the rolls that no cell depends on, and numbers the rest in the order that they're used,
 // so that states which differ only in their history become equal.
-pub fn Rolls.tidy(edit self, edit operands: [Value?]) {
+pub fn Rolls.tidy(edit self, edit cells: [Value?]) {
   // Only a roll changes, wherever it's kept. It either becomes known, or keeps its steps and its
   // range.
   claim every spot: Spot {
-    can_stand_for(value_in(operands, spot), value_in(old operands, spot))
-      and if pending_in(operands, spot) is some(after) {
-        pending_in(old operands, spot) is some(before)
+    can_stand_for(value_in(cells, spot), value_in(old cells, spot))
+      and if pending_in(cells, spot) is some(after) {
+        pending_in(old cells, spot) is some(before)
           and @ranges.get(after.roll) == (old @ranges).get(before.roll)
       }
   }
@@ -59,24 +59,23 @@ pub fn Rolls.tidy(edit self, edit operands: [Value?]) {
   // Copies of one roll stay one roll, and different rolls stay apart.
   claim every i: Spot {
     every j: Spot {
-      if pending_in(operands, i) is some(a) and pending_in(operands, j) is some(b) {
-        (a.roll == b.roll)
-          == (pending_in(old operands, i)?.roll == pending_in(old operands, j)?.roll)
+      if pending_in(cells, i) is some(a) and pending_in(cells, j) is some(b) {
+        (a.roll == b.roll) == (pending_in(old cells, i)?.roll == pending_in(old cells, j)?.roll)
       }
     }
   }
 
   var kept = List<Int>()
-  for done, edit operand in operands {
+  for done, edit cell in cells {
     invariant kept.all_distinct(roll => roll)
-    invariant are_tidied(operands, old operands, kept, done)
+    invariant are_tidied(cells, old cells, kept, done)
 
-    some(held) = operand else continue
-    if held.holds_any_roll() { operand = @tidied(held, edit kept) }
+    some(held) = cell else continue
+    if held.holds_any_roll() { cell = @tidied(held, edit kept) }
   }
 
   prove every spot: Spot {
-    is_tidied_part(value_in(operands, spot), value_in(old operands, spot), kept)
+    is_tidied_part(value_in(cells, spot), value_in(old cells, spot), kept)
   }
 
   @ranges = kept.map(roll => @ranges[roll])

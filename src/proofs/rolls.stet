@@ -15,13 +15,13 @@ spec fn is_tidied_part(after: Value?, before: Value?, kept: [Int]) -> Bool {
     }
 }
 
-// Whether the first `done` operands are tidied, and the rest are untouched.
-spec fn are_tidied(operands: [Value?], earlier: [Value?], kept: [Int], done: Int) -> Bool {
-  operands.size == earlier.size and every at in 0..operands.size {
+// Whether the first `done` cells are tidied, and the rest are untouched.
+spec fn are_tidied(cells: [Value?], earlier: [Value?], kept: [Int], done: Int) -> Bool {
+  cells.size == earlier.size and every at in 0..cells.size {
     if at < done and earlier[at] is some(before) {
-      operands[at] is some(after) and is_tidied(after, before, kept)
+      cells[at] is some(after) and is_tidied(after, before, kept)
     } else {
-      identical(operands[at], earlier[at])
+      identical(cells[at], earlier[at])
     }
   }
 }
