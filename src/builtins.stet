@@ -1,8 +1,8 @@
-// Python's built-in functions, and a dict's methods.
+// Python's built-in functions, and a dict's methods. `sum` has a module of its own.
 import big { Integer }
 import ./operators
 import ./rolls { Rolls }
-import ./value { Items, Kind, Range, Value, check_size, raised, too_large, unsupported }
+import ./value { Items, Range, Value, raised, too_large, unsupported }
 
 // A method takes its dict as the first argument. Python's iterators are used up as they're read,
 // and here they aren't, so the compiler allows one only where it's read once, right away.
@@ -17,7 +17,6 @@ pub table Builtin | form: Form {
   min             | :function
   range           | :function
   round           | :function
-  sum             | :function
   tuple           | :function
   enumerate       | :iterator
   zip             | :iterator
@@ -59,7 +58,6 @@ pub fn on_settled(function: Builtin, arguments: [Value]) -> Value {
     (:max, _) => extreme(arguments, 1)
     (:min, _) => extreme(arguments, -1)
     (:range, _) => :range(range(arguments))
-    (:sum, [collection, start]) => total(collection, start)
     (:enumerate, [collection]) => numbered(collection, :integer(0))
     (:enumerate, [collection, start]) => numbered(collection, start)
     (:zip, [_, ..]) => zip(arguments)
@@ -124,43 +122,6 @@ fn extreme(candidates: [Value], direction: Int) -> Value {
   }
 
   best
-}
-
-fn total(terms: Value, start: Value) -> Value {
-  if start is :text(_) { fail raised("TypeError") }
-  if start is :sequence(kind, items) and kind is not :view(_) {
-    return joined(kind, items.list, terms)
-  }
-
-  if terms is :range(range) and range.size > 0 {
-    if start is :float(_) {
-      check_size(range.size)  // Each sum is rounded, so there's no formula.
-    } else {
-      first_and_last = 2 * i128(range.start) + i128(range.size - 1) * range.step
-      sum = Int.of(first_and_last * range.size / 2) else fail too_large()
-      return operators.apply(:add, start, :integer(sum))
-    }
-  }
-
-  var sum = copy start
-  for at in 0..terms.size() { sum = operators.apply(:add, sum, terms.item(at)) }
-  sum
-}
-
-// Adding each to the last sum would copy the first ones again and again.
-fn joined(kind: Kind, first: [Value], pieces: Value) -> Value {
-  check_size(pieces.size())
-  var size = i128(first.size)
-  for at in 0..pieces.size() {
-    piece = pieces.item(at)
-    if not (piece is :sequence(other_kind, _) and other_kind == kind) { fail raised("TypeError") }
-    size += piece.size()
-  }
-
-  check_size(size)
-  var items = copy first
-  for at in 0..pieces.size() { items.append(pieces.item(at).items()) }
-  Value.of_items(kind, items)
 }
 
 fn numbered(collection: Value, start: Value) -> Value {

@@ -15,6 +15,7 @@ fn Compiler.call(edit self, call: Call) {
   }
 
   name = @library_name(call.callee)
+  if name == "sum" { return @sum(call) }
   if builtin_named(name, :function) is some(function) { return @call_builtin(function, call) }
   if builtin_named(name, :iterator) is not none {
     fail @refusal("`{name}` unless it's in a `for` or a `list(...)`")
@@ -55,7 +56,6 @@ fn builtin_named(name: Str, form: builtins.Form) -> Builtin? {
 }
 
 fn Compiler.call_builtin(edit self, function: Builtin, call: Call) {
-  if function is :sum { return @sum(call) }
   reads_all = function is :list | :tuple | :min | :max and call.arguments.size == 1
   for argument in call.arguments {
     if reads_all and argument is :generator(item, clauses) {
@@ -82,7 +82,7 @@ fn Compiler.sum(edit self, call: Call) {
 
   :generator(item, clauses) = call.arguments[0] else {
     @iterable(call.arguments[0])
-    return @operation([start], :builtin(:sum, 2))
+    return @operation([start], :sum)
   }
 
   // Python works out a generator's first iterable, then the start, and only then the items.
@@ -94,7 +94,7 @@ fn Compiler.sum(edit self, call: Call) {
   @fetch(items)
   @fill_list(item, clauses, :unlimited)
   @fetch(first)
-  @emit(:builtin(:sum, 2))
+  @emit(:sum)
 }
 
 // Pushes something that will only be looped over, and just once.

@@ -6,6 +6,7 @@ import ./digest { Digest }
 import ./fraction { Fraction }
 import ./program { Op, Program, Slot }
 import ./rolls { Rolls, Undecided }
+import ./sums
 import ./syntax { SourceError }
 import ./value { Fault, Value, check_size, raised, unsupported }
 
@@ -45,6 +46,12 @@ pub type Stop =
   | paused  // so that one endless loop can't hold up the other paths
   | too_deep
 
+// Where a path goes after an instruction. It only moves on once that one has finished.
+type Next =
+  | onward      // to the one after it
+  | current     // to where the top frame is: the same one, unless it jumped, called or returned
+  | stop(Stop)  // to the one after it, and no further for now
+
 const steps_between_pauses = 200
 
 // Each pause uses up a state. A list that's this long puts them off for as long as it grows, so
@@ -81,17 +88,22 @@ pub fn Machine.run(edit self, program: Program) -> Stop {
     is_step = instruction.op is not :log_variable(_, _, _)
     if steps == steps_between_pauses and is_step { return :paused }
 
-    @go_to(frame.at + 1)
-    stop = {
+    next = {
       is_skipped = instruction.gives_amount and @skip_amount(instruction.op)
-      if is_skipped { none } else { @execute(instruction.op, program) }
+      if is_skipped { Next.onward } else { @execute(instruction.op, program) }
     } catch e {
       match e {
         Fault(fault) => fail SourceError { line: instruction.line, message: fault.message }
-        Undecided(undecided) => {
-          @go_to(frame.at)
-          return :forked(undecided)
-        }
+        Undecided(undecided) => return :forked(undecided)
+      }
+    }
+
+    match take next {
+      :onward => @go_to(frame.at + 1)
+      :current => {}
+      :stop(reason) => {
+        @go_to(frame.at + 1)
+        stop = reason
       }
     }
 
@@ -150,7 +162,7 @@ pub fn Machine.tidy(edit self, program: Program) {
 
 // An instruction that's undecided runs again after the fork. So each one has to ask all its
 // questions about rolls before it changes anything or makes a new roll.
-fn Machine.execute(edit self, op: Op, program: Program) -> Stop? {
+fn Machine.execute(edit self, op: Op, program: Program) -> Next {
   // Only a call of the random module rolls.
   claim op is :roll(_, _) or identical(@rolls, old @rolls)
 
@@ -219,16 +231,25 @@ fn Machine.execute(edit self, op: Op, program: Program) -> Stop? {
     :check_room => check_size(i128(@list_size(1)) + @settle(0).size())
     :size => @replace(1, :integer(@settle(0).size()))
     :item => @replace(2, @settle(1).item(@settle(0).to_int()))
-    :jump(target) => @go_to(target)
+    :jump(target) => return @jump(target)
     :jump_if(wanted, target) => {
-      if @rolls.is_true(@peek(0)) == wanted { @go_to(target) }
+      is_taken = @rolls.is_true(@peek(0)) == wanted
       @drop(1)
+      if is_taken { return @jump(target) }
     }
     :call(routine, parameters) => {
-      if @frame().depth >= max_call_depth { return :too_deep }
+      if @frame().depth >= max_call_depth { return :stop(:too_deep) }
       @enter(program, routine, parameters)
+      return :current
     }
-    :builtin(:sum, 2) if adds_rolls(@peek(1), @peek(0)) => @add_up()
+    :sum => match sums.add_up(@rolls, @peek(1), @peek(0)) {
+      :finished(total) => @replace(2, total)
+      :unfinished(rest, total) => {
+        @replace(2, rest)
+        @cells.push(total)
+        return :current
+      }
+    }
     :builtin(function, count) => @replace(count, builtins.call(@rolls, function, @top(count)))
     :roll(function, count) => {
       // The items that are picked from aren't looked at.
@@ -248,35 +269,13 @@ fn Machine.execute(edit self, op: Op, program: Program) -> Stop? {
     :return_value => {
       finished = @frames.pop() else panic("a routine has a frame")
       @replace(@cells.size - finished.base, @peek(0))
+      return :current
     }
     :raise_error(source) => fail Fault { message: "`{source}` can raise an exception" }
-    :award(counters) => return :awarded(@award(counters))
+    :award(counters) => return :stop(:awarded(@award(counters)))
   }
 
-  none
-}
-
-// A range is summed by a formula, and collections are joined without a look at their items.
-fn adds_rolls(terms: Value, start: Value) -> Bool {
-  (terms.holds_any_roll() or (start is :pending(_) and terms is not :range(_)))
-    and (start is :aside or start.is_number())
-}
-
-// This stops before an item that forks, and leaves the instruction to run again on the rest. Paths
-// with the same total so far then merge, as they do in `a + b + c`.
-fn Machine.add_up(edit self) {
-  items = @settle(1).items()
-  var total = @peek(0)
-  for at, item in items {
-    total = @rolls.apply(:add, total, item) catch Undecided(undecided) {
-      if at == 0 { fail undecided }
-      @replace(2, Value.of_items(:list, items[at..]))
-      @cells.push(total)
-      return @go_to(@frame().at - 1)
-    }
-  }
-
-  @replace(2, total)
+  :onward
 }
 
 // Anything but a number is kept, so that adding it still raises.
@@ -300,6 +299,7 @@ fn Machine.skip_amount(edit self, op: Op) -> Bool {
 }
 
 fn Machine.enter(edit self, program: Program, routine: Int, parameters: [Int]) {
+  @go_to(@frame().at + 1)  // This is where the call returns to.
   caller = @frame()
   arguments = @cells.split_off(@cells.size - parameters.size)
 
@@ -344,6 +344,11 @@ fn Machine.award(edit self, counters: Int) -> Reward {
 
 fn Machine.frame(self) -> Frame { @frames[@frames.size - 1] }
 fn Machine.go_to(edit self, target: Int) { @frames[@frames.size - 1].at = target }
+
+fn Machine.jump(edit self, target: Int) -> Next {
+  @go_to(target)
+  :current
+}
 
 spec fn Machine.place_of(self, slot: Slot) -> Int {
   match slot {

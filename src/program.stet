@@ -75,6 +75,7 @@ pub type Op =
   | jump_if(Bool, Int)
   | call(Int, List<Int>)   // the routine, and the parameter that each argument goes to
   | builtin(Builtin, Int)  // the number counts the arguments
+  | sum                    // takes a collection and a start, and may take several turns
   | roll(Chance, Int)
   | check_weights  // takes the arguments of `choices`, and picks nothing
   | return_value

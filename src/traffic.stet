@@ -122,7 +122,7 @@ fn Tracer.follow(edit self, op: Op, times: Int) {
       @found.written_out.push(@place_of(slot))
     }
 
-    :apply(:add | :subtract) | :update(:add | :subtract) | :builtin(:sum, 2) => @add_up(times)
+    :apply(:add | :subtract) | :update(:add | :subtract) | :sum => @add_up(times)
     :append(_) => {
       item = @pop()
       list = @stack[@stack.size - 1]
