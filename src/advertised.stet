@@ -1,7 +1,7 @@
 // Reads the table of odds that players are shown.
 import ./figures { Figure }
 import ./groups { Groups }
-import ./machine { Reward }
+import ./reward { Reward }
 import ./season { Span }
 import ./sheet { Sheet, TableError }
 

@@ -8,8 +8,8 @@ import ./figures { Figure }
 import ./fraction { Fraction, at_most, is_ratio, ratio_minus, sum_minus }
 import ./groups { Groups }
 import ./interval { Interval }
-import ./machine { Reward }
 import ./percent
+import ./reward { Reward }
 import ./runs { avoids }
 import ./season { RewardOdds, Season, Span }
 import ./truth { Share, Stakes }

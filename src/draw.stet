@@ -2,8 +2,9 @@
 import ./digest { Digest, Numbering }
 import ./flow { Edges }
 import ./fraction { Fraction }
-import ./machine { Machine, Reward, Stop }
+import ./machine { Machine, Stop }
 import ./program { Program }
+import ./reward { Reward }
 
 pub data Limits {
   rolls: Int,   // on one path through a draw

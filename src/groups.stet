@@ -1,6 +1,6 @@
 // Reads the groups that rewards are advertised in, such as tiers.
 import graph
-import ./machine { Reward }
+import ./reward { Reward }
 import ./sheet { Sheet, TableError }
 
 pub data Group {

@@ -5,6 +5,7 @@ import ./chance
 import ./digest { Digest }
 import ./fraction { Fraction }
 import ./program { Op, Program, Slot }
+import ./reward { Reward }
 import ./rolls { Rolls, Undecided }
 import ./sums
 import ./syntax { SourceError }
@@ -19,26 +20,6 @@ pub type Machine {
 
 // `depth` counts Python's frames, including those that tail calls have replaced.
 data Frame { routine: Int, at: Int, base: Int, depth: Int }
-
-// A draw gives a named reward, or None.
-pub type Reward = named(Text) | nothing
-
-pub fn Reward.label(self) -> Text {
-  if self is :named(name) { name } else { "(nothing)" }
-}
-
-pub fn Reward.of_label(label: Str) -> Reward {
-  if label == Reward.nothing.label() { :nothing } else { :named(label) }
-}
-
-// A name gets quotes if a table's cell couldn't hold it, or it would pass for another row's.
-fn Reward.of_string(name: Str) -> Reward {
-  needs_quotes = name.is_empty()
-    or name.trim() != name
-    or name == "(unexplored)"
-    or (name.starts_with("'") and name.ends_with("'"))
-  if needs_quotes { :named("'{name}'") } else { Reward.of_label(name) }
-}
 
 pub type Stop =
   | awarded(Reward)

@@ -10,8 +10,8 @@ import ./audit
 import ./compiler
 import ./draw { Limits }
 import ./groups { Groups }
-import ./machine { Reward }
 import ./report
+import ./reward { Reward }
 import ./season { DrawCount, Season }
 import ./sheet { TableError }
 import ./syntax { Python, SourceError }

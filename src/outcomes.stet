@@ -1,7 +1,7 @@
 // Gives each reward the number that it has in a chain.
 import ./chain { Prize }
 import ./groups { Groups }
-import ./machine { Reward }
+import ./reward { Reward }
 
 // Outcome 0 is taken by `chain.unexplored`, and no two rewards share a number.
 pub type Outcomes { pub readonly numbers: Map<Reward, Size> }

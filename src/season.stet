@@ -7,10 +7,11 @@ import ./draw { Gap, Limits }
 import ./fraction { Fraction, adds_up_to_one, is_ratio }
 import ./groups { Groups }
 import ./luck { Luck }
-import ./machine { Machine, Reward }
+import ./machine { Machine }
 import ./odds { Odds }
 import ./outcomes { Outcomes }
 import ./program { Program }
+import ./reward { Reward }
 import ./runs { avoids, can_avoid, is_explored, is_path }
 import ./sheet { TableError }
 import ./weights

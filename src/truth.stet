@@ -4,7 +4,7 @@ import ./advertised { Entry }
 import ./chain { Move, Prize }
 import ./figures { Figure }
 import ./fraction { Fraction, at_most, ratio_minus, sum_minus }
-import ./machine { Reward }
+import ./reward { Reward }
 import ./runs { avoids, dry_spell, is_explored }
 import ./season { Season, Span }
 import ./verdict { Verdict }
