@@ -11,7 +11,7 @@ import ./interval { Interval }
 import ./percent
 import ./reward { Reward }
 import ./runs { avoids }
-import ./season { RewardOdds, Season, Span }
+import ./season { PrizeOdds, Season, Span }
 import ./truth { Share, Stakes }
 import ./verdict { Verdict }
 
@@ -63,7 +63,7 @@ spec fn falls_to(floor: Floor, subject: Subject, found: Season, entries: [Entry]
   }
 
   some_entry_falls_to(floor, subject, entries, found) or any of in found.rewards {
-    subject == :listing(of.reward) and is_unlisted(of, entries, found)
+    subject == :listing(of.name) and is_unlisted(of, entries, found)
   }
 }
 
@@ -78,25 +78,25 @@ spec fn some_entry_falls_to(
   }
 }
 
-spec fn is_unlisted(of: RewardOdds, entries: [Entry], found: Season) -> Bool {
-  of.reward is not :nothing
+spec fn is_unlisted(of: PrizeOdds, entries: [Entry], found: Season) -> Bool {
+  of.name is not :nothing
     and not of.chances.average.is_zero()
-    and every entry in entries { not found.membership.covers(entry.reward, of.reward) }
+    and every entry in entries { not found.membership.covers(entry.reward, of.name) }
 }
 
 spec fn entry_falls_to(
   floor: Floor,
   subject: Subject,
   entry: Entry,
-  of: RewardOdds,
+  of: PrizeOdds,
   found: Season,
 ) -> Bool {
   match subject {
-    :figure(span, reward, share_of) => reward == of.reward
+    :figure(span, reward, share_of) => reward == of.name
       and share_of == entry.share_of
       and entry.figure(span) is some(figure)
       and cell_falls_to(floor, figure, span, share_of, of, found)
-    :within(reward) => reward == of.reward
+    :within(reward) => reward == of.name
       and entry.within is some(within)
       and (of.luck.dry_spell_found >= within
         or (floor is :undecided
@@ -110,7 +110,7 @@ spec fn cell_falls_to(
   figure: Figure,
   span: Span,
   share_of: Reward?,
-  of: RewardOdds,
+  of: PrizeOdds,
   found: Season,
 ) -> Bool {
   name = share_of else return figure_falls_to(
@@ -224,7 +224,7 @@ fn findings(found: Season, entries: [Entry]) -> List<Finding> {
   all.filter(finding => finding.verdict is not :agrees)
 }
 
-fn on_entry(entry: Entry, of: RewardOdds, found: Season) -> List<Finding> {
+fn on_entry(entry: Entry, of: PrizeOdds, found: Season) -> List<Finding> {
   proved require found.is_true_of(of)
   claim every subject: Subject {
     every floor: Floor {
@@ -248,23 +248,21 @@ fn on_entry(entry: Entry, of: RewardOdds, found: Season) -> List<Finding> {
 fn unlisted(found: Season, entries: [Entry]) -> List<Finding> {
   claim every finding in result {
     finding.verdict is :disagrees and any of in found.rewards {
-      finding.subject == :listing(of.reward) and is_unlisted(of, entries, found)
+      finding.subject == :listing(of.name) and is_unlisted(of, entries, found)
     }
   }
 
   claim every of in found.rewards {
-    if is_unlisted(of, entries, found) { says(result, :listing(of.reward), :disagrees) }
+    if is_unlisted(of, entries, found) { says(result, :listing(of.name), :disagrees) }
   }
 
   listed = listed_rewards(entries, found.membership)
   found.rewards
     .filter(
-      of => of.reward is :named(_)
-        and not of.chances.average.is_zero()
-        and not listed.has(of.reward)
+      of => of.name is :named(_) and not of.chances.average.is_zero() and not listed.has(of.name)
     )
     .map(of => Finding {
-      subject: :listing(of.reward),
+      subject: :listing(of.name),
       verdict: :disagrees,
       detail: "it can drop, but isn't in the table",
     })
@@ -294,15 +292,9 @@ fn overall(all: [Finding]) -> Verdict {
   all.max_by(finding => Int(finding.verdict))?.verdict else :agrees
 }
 
-fn on_cell(
-  figure: Figure,
-  span: Span,
-  share_of: Reward?,
-  of: RewardOdds,
-  found: Season,
-) -> Finding {
+fn on_cell(figure: Figure, span: Span, share_of: Reward?, of: PrizeOdds, found: Season) -> Finding {
   proved require found.is_true_of(of)
-  claim result.subject == :figure(span, of.reward, share_of)
+  claim result.subject == :figure(span, of.name, share_of)
   claim every floor: Floor {
     reaches(result.verdict, floor) == cell_falls_to(floor, figure, span, share_of, of, found)
   }
@@ -312,7 +304,7 @@ fn on_cell(
   }
 
   on_figure(
-    :figure(span, of.reward, none),
+    :figure(span, of.name, none),
     figure,
     found.has_floats,
     of.chances.over(span),
@@ -350,15 +342,9 @@ fn on_figure(
   }
 }
 
-fn on_share(
-  figure: Figure,
-  span: Span,
-  of: RewardOdds,
-  group: RewardOdds,
-  found: Season,
-) -> Finding {
+fn on_share(figure: Figure, span: Span, of: PrizeOdds, group: PrizeOdds, found: Season) -> Finding {
   proved require found.is_true_of(of), found.is_true_of(group)
-  claim result.subject == :figure(span, of.reward, group.reward)
+  claim result.subject == :figure(span, of.name, group.name)
   claim every floor: Floor {
     reaches(result.verdict, floor) == share_falls_to(
       floor,
@@ -368,8 +354,8 @@ fn on_share(
     )
   }
 
-  subject = Subject.figure(span, of.reward, group.reward)
-  name = group.reward.label()
+  subject = Subject.figure(span, of.name, group.name)
+  name = group.name.label()
   shown = "is advertised as {figure.text} of {name}"
   shares = verdict.possible_shares(
     of.chances.over(span),
@@ -416,7 +402,7 @@ fn describe(possible: Interval, figure: Figure) -> Text {
   if low == high { low } else { "between {low} and {high}" }
 }
 
-fn on_promise(within: Int, of: RewardOdds, draws: Int) -> Finding {
+fn on_promise(within: Int, of: PrizeOdds, draws: Int) -> Finding {
   judged = verdict.on_dry_spell(within, of.luck, draws)
   needed = verdict.draws_to_confirm(within)
   reason = if judged is :disagrees {
@@ -428,7 +414,7 @@ fn on_promise(within: Int, of: RewardOdds, draws: Int) -> Finding {
   }
 
   Finding {
-    subject: :within(of.reward),
+    subject: :within(of.name),
     verdict: judged,
     detail: "it's advertised within {within.with_noun("draw", "draws")}, {reason}",
   }

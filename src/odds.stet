@@ -66,7 +66,7 @@ fn at_start(draws: Chain) -> Odds {
   Odds { shares, whole: Nat.from_u64(1) }
 }
 
-pub spec fn is_average(average: Odds, draws: Chain, count: Int) -> Bool {
+pub spec fn are_average_outcomes(average: Odds, draws: Chain, count: Int) -> Bool {
   average.shares.size == draws.outcome_count and every outcome, share in average.shares {
     is_same_chance(
       share.value(),
@@ -80,7 +80,7 @@ pub spec fn is_average(average: Odds, draws: Chain, count: Int) -> Bool {
 // Returns the odds of the outcomes of a draw, averaged over the first `count` draws.
 pub fn average_outcomes(draws: Chain, count: Int) -> Odds {
   require count >= 1
-  claim is_average(result, draws, count)
+  claim are_average_outcomes(result, draws, count)
 
   var states = at_start(draws), average = copy states
   for done in 1..count {

@@ -6,7 +6,7 @@ import ./draw { Gap }
 import ./fraction { Fraction }
 import ./luck { Luck }
 import ./percent
-import ./season { Guarantee, RewardOdds, Season }
+import ./season { Guarantee, PrizeOdds, Season }
 
 pub type Style = percentages | fractions
 
@@ -35,19 +35,19 @@ fn group_table(found: Season, style: Style) -> Text {
   "\n" + unicode.format_table(rows_for(found, "Group", found.groups, style), alignments)
 }
 
-fn rows_for(found: Season, title: Text, listed: [RewardOdds], style: Style) -> List<List<Text>> {
+fn rows_for(found: Season, title: Text, listed: [PrizeOdds], style: Style) -> List<List<Text>> {
   var rows: List<List<Text>> = [[title] + headings]
-  for of in listed { rows.push(reward_row(found, of, style)) }
+  for of in listed { rows.push(row_for(found, of, style)) }
   rows
 }
 
-fn reward_row(found: Season, of: RewardOdds, style: Style) -> List<Text> {
+fn row_for(found: Season, of: PrizeOdds, style: Style) -> List<Text> {
   chances: List<Text> = [
-    of.reward.label(),
+    of.name.label(),
     style.show(of.chances.first_draw),
     style.show(of.chances.average),
   ]
-  if of.reward is :nothing { return chances }
+  if of.name is :nothing { return chances }
   chances
     + [style.show(of.luck.at_least_once), dry_spell(of.luck), describe(found.guarantee(of.luck))]
 }
@@ -81,7 +81,7 @@ fn caveats(found: Season) -> Text {
 
   for gap in Gap.all.filter(gap => found.gaps.has(gap)) { lines.push("- {explain(gap)}") }
   if (found.rewards + found.groups).any(
-    of => of.reward is :named(_) and found.guarantee(of.luck) is :almost_surely_by_draw(_)
+    of => of.name is :named(_) and found.guarantee(of.luck) is :almost_surely_by_draw(_)
   ) {
     lines.push("A reroll loop has no limit. It ends with probability 1, but not on every path.")
   }

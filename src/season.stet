@@ -20,9 +20,9 @@ pub type DrawCount = Int where 1 <= it <= Size.max_items()
 
 pub type Season {
   pub readonly draws: DrawCount,
-  pub readonly rewards: List<RewardOdds>,  // the rarest first
+  pub readonly rewards: List<PrizeOdds>,  // the rarest first
   pub readonly unexplored: Chances,
-  pub readonly groups: List<RewardOdds>,  // the rarest first
+  pub readonly groups: List<PrizeOdds>,  // the rarest first
   pub readonly membership: Groups,
   pub readonly gaps: Set<Gap>,
   pub readonly can_loop: Bool,    // whether some path could stay inside one draw forever
@@ -38,24 +38,24 @@ pub type Season {
   // Each outcome is listed once, with its own figures.
   claim @outcomes.numbers.size + 1 == @transitions.outcome_count
   claim every reward, _ in @outcomes.numbers {
-    any of in @rewards { of.reward == reward }
+    any of in @rewards { of.name == reward }
   }
   claim every at, of in @rewards {
-    every earlier in 0..at { @rewards[earlier].reward != of.reward }
+    every earlier in 0..at { @rewards[earlier].name != of.name }
   }
   claim every of in @rewards {
-    @outcomes.numbers.get(of.reward) is some(outcome)
+    @outcomes.numbers.get(of.name) is some(outcome)
       and of.prize == :only(outcome)
       and of.describes(@transitions, @draws)
   }
   claim @unexplored.are_of(@transitions, :only(chain.unexplored), @draws)
   // Each group is listed too, with the figures of a prize that any of its rewards wins.
   claim every name, _ in @membership.by_name {
-    not @outcomes.numbers.has(name) and any of in @groups { of.reward == name }
+    not @outcomes.numbers.has(name) and any of in @groups { of.name == name }
   }
   claim every of in @groups {
-    @membership.has(of.reward)
-      and @outcomes.is_prize_for(of.prize, of.reward, @membership)
+    @membership.has(of.name)
+      and @outcomes.is_prize_for(of.prize, of.name, @membership)
       and of.describes(@transitions, @draws)
   }
 
@@ -76,14 +76,14 @@ pub spec fn Season.draws_in(self, span: Span) -> Int {
 }
 
 // The figures of a reward, or of a group that's taken as one.
-pub data RewardOdds { reward: Reward, chances: Chances, luck: Luck, prize: Prize }
+pub data PrizeOdds { name: Reward, chances: Chances, luck: Luck, prize: Prize }
 
 pub spec fn Chances.are_of(self, transitions: Chain, prize: Prize, draws: Int) -> Bool {
   weights.is_average(@first_draw, transitions, 1, prize)
     and weights.is_average(@average, transitions, draws, prize)
 }
 
-pub spec fn RewardOdds.describes(self, transitions: Chain, draws: Int) -> Bool {
+pub spec fn PrizeOdds.describes(self, transitions: Chain, draws: Int) -> Bool {
   @chances.are_of(transitions, @prize, draws)
     and @luck.has_true_guarantee(transitions, @prize, draws)
     and @luck.has_true_dry_spells(transitions, @prize, draws)
@@ -95,17 +95,17 @@ pub spec fn Season.can_take(self, path: [Move]) -> Bool {
 }
 
 // Looks up a reward or a group.
-pub fn Season.odds_of(self, name: Reward) -> read RewardOdds? {
-  claim if result is some(of) { of.reward == name and @is_true_of(of) }
+pub fn Season.odds_of(self, name: Reward) -> read PrizeOdds? {
+  claim if result is some(of) { of.name == name and @is_true_of(of) }
   claim if @membership.has(name) { result is not none }
 
   listed = if @membership.has(name) { @groups } else { @rewards }
-  listed.first_where(of => of.reward == name)
+  listed.first_where(of => of.name == name)
 }
 
 // Whether these are the figures of just the rewards that their name covers.
-pub spec fn Season.is_true_of(self, of: RewardOdds) -> Bool {
-  @is_prize_for(of.prize, of.reward) and of.describes(@transitions, @draws)
+pub spec fn Season.is_true_of(self, of: PrizeOdds) -> Bool {
+  @is_prize_for(of.prize, of.name) and of.describes(@transitions, @draws)
 }
 
 pub spec fn Season.is_prize_for(self, prize: Prize, name: Reward) -> Bool {
@@ -164,8 +164,8 @@ fn summarize(
   first = odds.average_outcomes(transitions, 1)
   average = odds.average_outcomes(transitions, draws)
   listed = rarest_first(survey.outcomes, average)
-  rewards = listed.map(entry => RewardOdds {
-    reward: entry.key,
+  rewards = listed.map(entry => PrizeOdds {
+    name: entry.key,
     chances: chances_of(entry.value, first, average, transitions, draws),
     luck: luck.of_prize(transitions, :only(entry.value), draws),
     prize: :only(entry.value),
@@ -208,8 +208,8 @@ fn chances_of(
   transitions: Chain,
   draws: DrawCount,
 ) -> Chances {
-  proved require odds.is_average(first, transitions, 1),
-    odds.is_average(average, transitions, draws)
+  proved require odds.are_average_outcomes(first, transitions, 1),
+    odds.are_average_outcomes(average, transitions, draws)
   claim result.are_of(transitions, :only(outcome), draws)
   claim is_ratio(result.first_draw, first.share(outcome), first.whole.value())
   claim is_ratio(result.average, average.share(outcome), average.whole.value())
@@ -242,16 +242,16 @@ fn odds_of_groups(
   draws: DrawCount,
   first: Odds,
   average: Odds,
-) -> List<RewardOdds> {
-  proved require odds.is_average(first, transitions, 1),
-    odds.is_average(average, transitions, draws)
+) -> List<PrizeOdds> {
+  proved require odds.are_average_outcomes(first, transitions, 1),
+    odds.are_average_outcomes(average, transitions, draws)
   claim every name, _ in membership.by_name {
-    any of in result { of.reward == name }
+    any of in result { of.name == name }
   }
 
   claim every of in result {
-    membership.has(of.reward)
-      and numbered.is_prize_for(of.prize, of.reward, membership)
+    membership.has(of.name)
+      and numbered.is_prize_for(of.prize, of.name, membership)
       and of.describes(transitions, draws)
   }
 
@@ -260,10 +260,10 @@ fn odds_of_groups(
     chances = Chances { first_draw: first.chance_of(prize), average: average.chance_of(prize) }
     proof odds.share_is_chance(chances.first_draw, first, transitions, 1, prize)
     proof odds.share_is_chance(chances.average, average, transitions, draws, prize)
-    RewardOdds { reward: name, chances, luck: luck.of_prize(transitions, prize, draws), prize }
+    PrizeOdds { name: name, chances, luck: luck.of_prize(transitions, prize, draws), prize }
   })
 
-  listed.sort_by(of => of.reward.label())
+  listed.sort_by(of => of.name.label())
   listed.sort_with((a, b) => not b.chances.average.is_at_most(a.chances.average))
   listed
 }

@@ -8,8 +8,8 @@ fn analyzed(source: Str, draws: DrawCount, limits: Limits = usual) -> Season {
   analyze(code, draws, limits, [:named("gem")])
 }
 
-fn Season.gem(self) -> RewardOdds {
-  @rewards.first_where(found => found.reward == :named("gem")) else panic("it's always listed")
+fn Season.gem(self) -> PrizeOdds {
+  @rewards.first_where(found => found.name == :named("gem")) else panic("it's always listed")
 }
 
 fn Season.gem_guarantee(self) -> Guarantee { @guarantee(@gem().luck) }

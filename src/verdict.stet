@@ -20,10 +20,8 @@ pub fn on_chance(accepts: Interval, possible: Interval) -> Verdict {
     }
   }
 
-  // A chance that's known exactly always gets a verdict.
-  claim if possible.low == possible.high { result is not :undecided }
-
-  // So does a range that's all inside what's accepted, or all to one side of it.
+  // A range gets a verdict if it's all inside what's accepted, or all to one side of it. So a
+  // chance that's known exactly always does.
   claim (result is :agrees)
     == (at_most(accepts.low, possible.low) and at_most(possible.high, accepts.high))
   claim if at_most(possible.low, possible.high) {

@@ -5,10 +5,10 @@ spec fn has_subject_at(floor: Floor, found: Season, entries: [Entry]) -> Bool {
   any subject: Subject { falls_to(floor, subject, found, entries) }
 }
 
-spec fn row_falls_to(floor: Floor, entry: Entry, of: RewardOdds, found: Season) -> Bool {
-  entry_falls_to(floor, :figure(:first_draw, of.reward, entry.share_of), entry, of, found)
-    or entry_falls_to(floor, :figure(:average, of.reward, entry.share_of), entry, of, found)
-    or entry_falls_to(floor, :within(of.reward), entry, of, found)
+spec fn row_falls_to(floor: Floor, entry: Entry, of: PrizeOdds, found: Season) -> Bool {
+  entry_falls_to(floor, :figure(:first_draw, of.name, entry.share_of), entry, of, found)
+    or entry_falls_to(floor, :figure(:average, of.name, entry.share_of), entry, of, found)
+    or entry_falls_to(floor, :within(of.name), entry, of, found)
 }
 
 spec fn table_falls_to(floor: Floor, found: Season, entries: [Entry]) -> Bool {
@@ -25,7 +25,7 @@ proof fn subjects_make_the_table(floor: Floor, found: Season, entries: [Entry]) 
   prove falls_to(floor, :unexplored, found, entries)
     == (floor is :undecided and not found.unexplored.average.is_zero())
   prove every of in found.rewards {
-    if is_unlisted(of, entries, found) { falls_to(floor, :listing(of.reward), found, entries) }
+    if is_unlisted(of, entries, found) { falls_to(floor, :listing(of.name), found, entries) }
   }
 }
 
@@ -235,14 +235,14 @@ spec fn span_falls_to(
   floor: Floor,
   entry: Entry,
   span: Span,
-  of: RewardOdds,
+  of: PrizeOdds,
   found: Season,
 ) -> Bool {
   entry.figure(span) is some(figure)
     and cell_falls_to(floor, figure, span, entry.share_of, of, found)
 }
 
-proof fn explored_cell_is_settled(entry: Entry, span: Span, of: RewardOdds, found: Season) {
+proof fn explored_cell_is_settled(entry: Entry, span: Span, of: PrizeOdds, found: Season) {
   require found.is_true_of(of),
     found.unexplored.average.is_zero(),
     entry.has_sound_share(found.membership)
@@ -266,7 +266,7 @@ proof fn explored_cell_is_settled(entry: Entry, span: Span, of: RewardOdds, foun
   }
 }
 
-proof fn explored_row_is_settled(entry: Entry, of: RewardOdds, found: Season) {
+proof fn explored_row_is_settled(entry: Entry, of: PrizeOdds, found: Season) {
   require found.is_true_of(of),
     found.unexplored.average.is_zero(),
     entry.has_sound_share(found.membership)
@@ -287,8 +287,8 @@ proof fn explored_row_is_settled(entry: Entry, of: RewardOdds, found: Season) {
   explored_cell_is_settled(entry, :average, of, found)
 }
 
-proof fn wrong_cell_is_false(entry: Entry, span: Span, of: RewardOdds, found: Season) {
-  require found.is_true_of(of), entry.has_sound_share(found.membership), of.reward == entry.reward
+proof fn wrong_cell_is_false(entry: Entry, span: Span, of: PrizeOdds, found: Season) {
+  require found.is_true_of(of), entry.has_sound_share(found.membership), of.name == entry.reward
   claim if span_falls_to(:disagrees, entry, span, of, found) {
     truth.is_false_cell(entry, span, of.prize, found)
   }
@@ -311,8 +311,8 @@ proof fn wrong_cell_is_false(entry: Entry, span: Span, of: RewardOdds, found: Se
   }
 }
 
-proof fn wrong_row_is_false(entry: Entry, of: RewardOdds, found: Season) {
-  require found.is_true_of(of), entry.has_sound_share(found.membership), of.reward == entry.reward
+proof fn wrong_row_is_false(entry: Entry, of: PrizeOdds, found: Season) {
+  require found.is_true_of(of), entry.has_sound_share(found.membership), of.name == entry.reward
   require row_falls_to(:disagrees, entry, of, found)
   claim truth.is_false_row(entry, of.prize, found)
 
@@ -328,12 +328,12 @@ proof fn confirmed_table_is_true(found: Season, entries: [Entry]) {
 
   season.zero_means_never(found.unexplored, chain.unexplored, found)
   prove every of in found.rewards {
-    found.outcomes.numbers.get(of.reward) is some(outcome)
-      and (not truth.is_left_out(of.reward, entries, found) or every path: [Move] {
+    found.outcomes.numbers.get(of.name) is some(outcome)
+      and (not truth.is_left_out(of.name, entries, found) or every path: [Move] {
         if found.can_take(path) { avoids(path, :only(outcome)) }
       })
   } by {
-    if found.outcomes.numbers.get(of.reward) is some(outcome) {
+    if found.outcomes.numbers.get(of.name) is some(outcome) {
       season.zero_means_never(of.chances, outcome, found)
     }
   }
@@ -355,7 +355,7 @@ proof fn wrong_table_is_false(found: Season, entries: [Entry]) {
   prove every of in found.rewards {
     if is_unlisted(of, entries, found) { truth.is_false(entries, found) }
   } by {
-    if found.outcomes.numbers.get(of.reward) is some(outcome) {
+    if found.outcomes.numbers.get(of.name) is some(outcome) {
       season.zero_means_never(of.chances, outcome, found)
     }
   }

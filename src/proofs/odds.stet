@@ -35,7 +35,7 @@ proof fn pooling_is_fair(draws: Chain, count: Int, outcome: Int) {
 }
 
 proof fn shares_are_weights(average: Odds, draws: Chain, count: Int, prize: Prize, outcomes: Size) {
-  require is_average(average, draws, count), outcomes <= draws.outcome_count
+  require are_average_outcomes(average, draws, count), outcomes <= draws.outcome_count
   claim average.share_of(prize, outcomes) * (count * draws.whole().power(count))
     == range_list(0, outcomes).sum(outcome => if prize.has(outcome) {
       weights.over_run(draws, count, outcome)
@@ -56,7 +56,7 @@ pub proof fn share_is_chance(
   count: Int,
   prize: Prize,
 ) {
-  require count >= 1, is_average(average, draws, count)
+  require count >= 1, are_average_outcomes(average, draws, count)
   require is_ratio(chance, average.share_of(prize, average.shares.size), average.whole.value())
   claim weights.is_average(chance, draws, count, prize)
 
@@ -71,7 +71,7 @@ pub proof fn outcome_is_chance(
   count: Int,
   outcome: Size,
 ) {
-  require count >= 1, is_average(average, draws, count), outcome < draws.outcome_count
+  require count >= 1, are_average_outcomes(average, draws, count), outcome < draws.outcome_count
   require is_ratio(chance, average.shares[outcome].value(), average.whole.value())
   claim weights.is_average(chance, draws, count, :only(outcome))
 }
@@ -184,7 +184,7 @@ proof fn outcomes_follow(draws: Chain, average: Odds, whole: Int, outcomes: Odds
   require count >= 1,
     is_pooled(average, whole, draws, count),
     is_spread(outcomes, draws, average, :outcome)
-  claim is_average(outcomes, draws, count)
+  claim are_average_outcomes(outcomes, draws, count)
 
   prove every outcome, share in outcomes.shares {
     is_same_chance(
