@@ -15,17 +15,18 @@ pub spec fn total(shares: [Nat]) -> Int { shares.sum(share => share.value()) }
 
 pub spec fn Odds.share(self, index: Int) -> Int { @shares.get(index)?.value() else 0 }
 
-pub fn Odds.chance(self, index: Size) -> Fraction {
-  require index < @shares.size
-  claim is_ratio(result, @shares[index].value(), @whole.value())
-
-  Fraction(@shares[index], @whole)
-}
-
 // Returns the chance of any of the prize's outcomes.
 pub fn Odds.chance_of(self, prize: Prize) -> Fraction {
   claim is_ratio(result, @share_of(prize, @shares.size), @whole.value())
 
+  Fraction(@added_shares(prize), @whole)
+}
+
+// Returns the same chance as a share of `whole`, which is quicker to compare.
+pub fn Odds.added_shares(self, prize: Prize) -> Nat {
+  claim result.value() == @share_of(prize, @shares.size)
+
+  if prize is :only(outcome) { return @shares[outcome] }
   var sum = Nat.zero()
   for outcome, share in @shares {
     invariant sum.value() == @share_of(prize, outcome)
@@ -33,11 +34,15 @@ pub fn Odds.chance_of(self, prize: Prize) -> Fraction {
     if prize.has(outcome) { sum = sum.add(share) }
   }
 
-  Fraction(sum, @whole)
+  sum
 }
 
 // The prize's share, among the first `count` outcomes.
 pub spec fn Odds.share_of(self, prize: Prize, count: Size) -> Int {
+  claim if prize is :only(outcome) and outcome < count { result == @share(outcome) } by {
+    one_share_is_added(self, prize, count)
+  }
+
   range_list(0, count).sum(outcome => if prize.has(outcome) { @share(outcome) } else { 0 })
 }
 

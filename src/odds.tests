@@ -12,7 +12,7 @@ test "the average is that of every path, added up one at a time" (
       expected = expected.add(walk.chance.mul(rate))
     }
 
-    expect average.chance(outcome) == expected
+    expect average.chance_of(:only(outcome)) == expected
   }
 }
 

@@ -24,8 +24,16 @@ pub spec fn Outcomes.is_prize_for(self, prize: Prize, name: Reward, membership: 
     and every reward, outcome in @numbers { prize.has(outcome) == membership.covers(name, reward) }
 }
 
-pub fn Outcomes.prize_for(self, name: Reward, membership: Groups) -> Prize {
-  claim @is_prize_for(result, name, membership)
+// The same, where a reward's prize has to be given as its one outcome.
+pub spec fn Outcomes.is_named_by(self, prize: Prize, name: Reward, membership: Groups) -> Bool {
+  @is_prize_for(prize, name, membership)
+    and (membership.has(name) or (@numbers.get(name) is some(outcome) and prize == :only(outcome)))
+}
 
-  :any_of([false] + @numbers.entry_list().map(entry => membership.covers(name, entry.key)))
+// The name is that of a group, or of a reward that has a number.
+pub fn Outcomes.prize_for(self, name: Reward, membership: Groups) -> Prize {
+  claim @is_named_by(result, name, membership)
+
+  if not membership.has(name) { return :only(@numbers[name]) }
+  :any_of([false] + @numbers.map((reward, _) => membership.covers(name, reward)))
 }

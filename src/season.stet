@@ -1,6 +1,7 @@
 // Follows a run of draws, and works out the odds of each reward over it.
 part proofs/season
 
+import big { Nat }
 import ./chain { Branch, Chain, Move, Prize }
 import ./digest { Numbering }
 import ./draw { Gap, Limits }
@@ -161,29 +162,25 @@ fn summarize(
   claim result.has_floats == has_floats and identical(result.membership, membership)
   claim identical(result.transitions, transitions) and identical(result.outcomes, survey.outcomes)
 
-  first = odds.average_outcomes(transitions, 1)
-  average = odds.average_outcomes(transitions, draws)
-  listed = rarest_first(survey.outcomes, average)
-  rewards = listed.map(entry => PrizeOdds {
-    name: entry.key,
-    chances: chances_of(entry.value, first, average, transitions, draws),
-    luck: luck.of_prize(transitions, :only(entry.value), draws),
-    prize: :only(entry.value),
-  })
+  run = Run(transitions, draws)
+  rewards = run.rows_for(survey.outcomes.numbers.keys(), survey.outcomes, membership)
+  unexplored = run.chances_of(:only(chain.unexplored))
+  spec names = rewards.map(of => of.name)
 
-  unexplored = chances_of(chain.unexplored, first, average, transitions, draws)
-
+  // Sorting the rewards repeats none, and loses no share.
+  prove names.all_distinct(name => name)
+  prove every at, of in rewards { names[at] == of.name }
   proof chances_add_up(
-    first,
+    run.first,
     survey.outcomes,
-    listed,
+    names,
     unexplored.first_draw,
     rewards.map(of => of.chances.first_draw),
   )
   proof chances_add_up(
-    average,
+    run.average,
     survey.outcomes,
-    listed,
+    names,
     unexplored.average,
     rewards.map(of => of.chances.average),
   )
@@ -191,7 +188,7 @@ fn summarize(
     draws,
     rewards,
     unexplored,
-    groups: odds_of_groups(membership, survey.outcomes, transitions, draws, first, average),
+    groups: run.rows_for(membership.by_name.keys(), survey.outcomes, membership),
     membership,
     gaps: survey.gaps,
     can_loop: survey.can_loop,
@@ -201,70 +198,76 @@ fn summarize(
   }
 }
 
-fn chances_of(
-  outcome: Size,
-  first: Odds,
-  average: Odds,
-  transitions: Chain,
-  draws: DrawCount,
-) -> Chances {
-  proved require odds.are_average_outcomes(first, transitions, 1),
-    odds.are_average_outcomes(average, transitions, draws)
-  claim result.are_of(transitions, :only(outcome), draws)
-  claim is_ratio(result.first_draw, first.share(outcome), first.whole.value())
-  claim is_ratio(result.average, average.share(outcome), average.whole.value())
-
-  chances = Chances { first_draw: first.chance(outcome), average: average.chance(outcome) }
-
+// What the figures of every reward and group are worked out from.
+type Run { transitions: read Chain, draws: DrawCount, first: Odds, average: Odds }
   // The first draw is the average over a run of one.
-  proof odds.outcome_is_chance(chances.first_draw, first, transitions, 1, outcome)
-  proof odds.outcome_is_chance(chances.average, average, transitions, draws, outcome)
+  claim odds.are_average_outcomes(@first, @transitions, 1)
+  claim odds.are_average_outcomes(@average, @transitions, @draws)
+
+fn Run.new(transitions: Chain, draws: DrawCount) -> Run {
+  claim identical(result.transitions, transitions) and result.draws == draws
+
+  Run {
+    transitions,
+    draws,
+    first: odds.average_outcomes(transitions, 1),
+    average: odds.average_outcomes(transitions, draws),
+  }
+}
+
+fn Run.chances_of(self, prize: Prize) -> Chances {
+  claim result.are_of(@transitions, prize, @draws) and @gives(result, prize)
+
+  chances = Chances { first_draw: @first.chance_of(prize), average: @average.chance_of(prize) }
+  proof odds.share_is_chance(chances.first_draw, @first, @transitions, 1, prize)
+  proof odds.share_is_chance(chances.average, @average, @transitions, @draws, prize)
   chances
 }
 
-fn rarest_first(numbered: Outcomes, average: Odds) -> List<MapEntry<Reward, Size>> {
-  claim is_permutation(result, numbered.numbers.entry_list())
-  claim every at, entry in result {
-    every earlier in 0..at { result[earlier].key != entry.key }
-  }
-
-  var listed = numbered.numbers.entry_list()
-  listed.sort_by(entry => entry.key.label())
-  listed.sort_with((a, b) => average.shares[a.value].compare(average.shares[b.value]) < 0)
-  listed
-}
-
-// Returns the rarest first.
-fn odds_of_groups(
-  membership: Groups,
-  numbered: Outcomes,
-  transitions: Chain,
-  draws: DrawCount,
-  first: Odds,
-  average: Odds,
-) -> List<PrizeOdds> {
-  proved require odds.are_average_outcomes(first, transitions, 1),
-    odds.are_average_outcomes(average, transitions, draws)
-  claim every name, _ in membership.by_name {
-    any of in result { of.name == name }
-  }
-
+// Returns the figures of these rewards or groups, the rarest first.
+fn Run.rows_for(self, names: [Reward], numbered: Outcomes, membership: Groups) -> List<PrizeOdds> {
+  claim is_permutation(result.map(of => of.name), names)
   claim every of in result {
-    membership.has(of.name)
-      and numbered.is_prize_for(of.prize, of.name, membership)
-      and of.describes(transitions, draws)
+    numbered.is_named_by(of.prize, of.name, membership)
+      and of.describes(@transitions, @draws)
+      and @gives(of.chances, of.prize)
   }
 
-  var listed = membership.by_name.keys().map(name => {
-    prize = numbered.prize_for(name, membership)
-    chances = Chances { first_draw: first.chance_of(prize), average: average.chance_of(prize) }
-    proof odds.share_is_chance(chances.first_draw, first, transitions, 1, prize)
-    proof odds.share_is_chance(chances.average, average, transitions, draws, prize)
-    PrizeOdds { name: name, chances, luck: luck.of_prize(transitions, prize, draws), prize }
+  listed = rarest_first(names, numbered, membership, @average)
+  rows = listed.map(ranked => PrizeOdds {
+    name: ranked.name,
+    chances: @chances_of(ranked.prize),
+    luck: luck.of_prize(@transitions, ranked.prize, @draws),
+    prize: ranked.prize,
   })
 
-  listed.sort_by(of => of.name.label())
-  listed.sort_with((a, b) => not b.chances.average.is_at_most(a.chances.average))
+  prove rows.map(of => of.name) == listed.map(ranked => ranked.name)
+  rows
+}
+
+// The share is the prize's part of the average.
+data Ranked { name: Reward, prize: Prize, share: Nat }
+
+// A tie goes by the names.
+fn rarest_first(
+  names: [Reward],
+  numbered: Outcomes,
+  membership: Groups,
+  average: Odds,
+) -> List<Ranked> {
+  claim is_permutation(result.map(ranked => ranked.name), names)
+  claim every ranked in result { numbered.is_named_by(ranked.prize, ranked.name, membership) }
+
+  var listed = names.map(name => {
+    prize = numbered.prize_for(name, membership)
+    Ranked { name, prize, share: average.added_shares(prize) }
+  })
+
+  prove listed.map(ranked => ranked.name) == names
+  spec unsorted = listed
+  listed.sort_by(ranked => ranked.name.label())
+  listed.sort_with((a, b) => a.share.compare(b.share) < 0)
+  prove is_permutation(listed, unsorted)
   listed
 }
 

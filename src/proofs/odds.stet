@@ -63,17 +63,13 @@ pub proof fn share_is_chance(
   shares_are_weights(average, draws, count, prize, draws.outcome_count)
 }
 
-// And so is one outcome's.
-pub proof fn outcome_is_chance(
-  chance: Fraction,
-  average: Odds,
-  draws: Chain,
-  count: Int,
-  outcome: Size,
-) {
-  require count >= 1, are_average_outcomes(average, draws, count), outcome < draws.outcome_count
-  require is_ratio(chance, average.shares[outcome].value(), average.whole.value())
-  claim weights.is_average(chance, draws, count, :only(outcome))
+proof fn one_share_is_added(split: Odds, prize: Prize, count: Size) {
+  claim if prize is :only(wanted) {
+    range_list(0, count).sum(outcome => if prize.has(outcome) { split.share(outcome) } else { 0 })
+      == if wanted < count { split.share(wanted) } else { 0 }
+  }
+
+  if count > 0 { one_share_is_added(split, prize, count - 1) }
 }
 
 spec fn is_pooled(average: Odds, whole: Int, draws: Chain, count: Int) -> Bool {

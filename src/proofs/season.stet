@@ -1,25 +1,33 @@
 // Why a season's chances add up to one: sorting the rewards loses no share and repeats none.
 part of season
 
+// Whether the chances are the prize's shares of the run's odds.
+spec fn Run.gives(self, chances: Chances, prize: Prize) -> Bool {
+  is_share(chances.first_draw, @first, prize) and is_share(chances.average, @average, prize)
+}
+
+spec fn is_share(chance: Fraction, split: Odds, prize: Prize) -> Bool {
+  is_ratio(chance, split.share_of(prize, split.shares.size), split.whole.value())
+}
+
 proof fn chances_add_up(
   split: Odds,
   numbered: Outcomes,
-  listed: [MapEntry<Reward, Size>],
+  names: [Reward],
   unexplored: Fraction,
   chances: [Fraction],
 ) {
-  require split.shares.size == numbered.numbers.size + 1, chances.size == listed.size
-  require is_permutation(listed, numbered.numbers.entry_list())
-  require is_ratio(unexplored, split.share(chain.unexplored), split.whole.value())
+  require split.shares.size == numbered.numbers.size + 1, chances.size == names.size
+  require is_permutation(names, numbered.numbers.keys())
+  require is_share(unexplored, split, :only(chain.unexplored))
   require every at, chance in chances {
-    is_ratio(chance, split.share(listed[at].value), split.whole.value())
+    numbered.numbers.get(names[at]) is some(outcome) and is_share(chance, split, :only(outcome))
   }
 
   claim adds_up_to_one([unexplored] + chances)
 
-  entries = numbered.numbers.entry_list()
-  in_order = entries.map(entry => split.share(entry.value))
-  as_listed = listed.map(entry => split.share(entry.value))
+  in_order = numbered.numbers.keys().map(name => split.share(numbered.numbers.get(name) else 0))
+  as_listed = names.map(name => split.share(numbered.numbers.get(name) else 0))
   prove odds.total(split.shares[1..]) == in_order.sum()
   shares = [split.share(chain.unexplored)] + as_listed
   prove shares.sum() == split.whole.value()
