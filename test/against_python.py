@@ -4,10 +4,8 @@
 Each one is really run, once for every sequence of random choices, with nothing merged. An argument
 sets how many to try.
 """
-import sys
-
-from harness import Writer, rows_of, run_program
-from paths import every_path, expected_rows
+from harness import Writer, case_count, require, run_program, try_seeds
+from paths import compare_with_python
 
 TEMPLATES = {
     "VARIABLE": ["a", "b", "pity", "kept"],
@@ -51,25 +49,14 @@ TEMPLATES = {
 def check(seed):
     """Returns what kind of case this was."""
     source, draws = Writer(TEMPLATES, seed).fill("MODULE"), 1 + seed % 3
-    try:
-        paths = every_path(source, draws)
-        if paths is None:
-            return "too many paths for Python"
-        expected = expected_rows(paths, draws)
-    except ZeroDivisionError:
-        expected = None
-
     ran = run_program(source, "--draws", draws)
-    if expected is None:
-        is_right = ran.returncode == 2 and "ZeroDivisionError" in ran.stderr
-    else:
-        is_right = ran.returncode == 0 and rows_of(ran) == expected
-    if not is_right:
-        sys.exit(f"seed {seed}:\n{source}\nexpected {expected}\n{ran.stdout}{ran.stderr}")
-    return "compared" if expected else "raises"
+    try:
+        return compare_with_python(source, draws, ran)
+    except ZeroDivisionError:
+        require(ran.returncode == 2 and "ZeroDivisionError" in ran.stderr, source, "ZeroDivisionError", ran)
+        return "raises"
 
 
-count = int(sys.argv[1]) if sys.argv[1:] else 300
-kinds = [check(seed) for seed in range(count)]
-print({kind: kinds.count(kind) for kind in set(kinds)})
-assert kinds.count("compared") > count / 2, "too few of the cases were compared"
+count = case_count(300)
+kinds = try_seeds(count, check)
+assert kinds["compared"] > count / 2, "too few of the cases were compared"

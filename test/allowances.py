@@ -7,11 +7,10 @@ how many to try.
 """
 import math
 import random
-import sys
-from collections import Counter, namedtuple
+from collections import namedtuple
 from fractions import Fraction
 
-from harness import run_program
+from harness import case_count, require, run_program, try_seeds
 
 SIDES, TRILLIONTH = 10**18, Fraction(1, 10**12)
 EXACT = ["0/1", "1/1", "1/1000000000000", "999999999999/1000000000000", "1/999999999999", "1/3", "2/19", "1/2"]
@@ -82,12 +81,10 @@ def check(seed):
     source = GAME.format(unused=unused, sides=SIDES, giving=giving, own=own, group=group, unexplored=unexplored)
     ran = run_program(source, "table.csv", "--groups", "groups.csv", "--draws", 2)
     found = [line.split()[0] for line in ran.stdout.splitlines() if " sword: " in line] or ["agrees"]
-    if ran.returncode not in (0, 1, 3) or found != [expected]:
-        sys.exit(f"seed {seed}: {figure}\n{source}\nexpected {expected}\n{ran.stdout}{ran.stderr}")
+    require(ran.returncode in (0, 1, 3) and found == [expected], source, f"{expected} for {figure}", ran)
     return expected
 
 
-count = int(sys.argv[1]) if sys.argv[1:] else 600
-kinds = Counter(map(check, range(count)))
-print(dict(kinds))
+count = case_count(600)
+kinds = try_seeds(count, check)
 assert all(kinds[kind] > count / 10 for kind in ("agrees", "UNSURE", "WRONG")), "a verdict is rare"

@@ -9,7 +9,7 @@ import sys
 from collections import Counter
 from fractions import Fraction
 
-from harness import processor_time, rows_of, run_program
+from harness import case_count, processor_time, rows_of, run_program
 
 sys.set_int_max_str_digits(0)
 
@@ -74,4 +74,4 @@ def check(seed):
     return round(seconds, 1)
 
 
-print([check(seed) for seed in range(int(sys.argv[1]) if sys.argv[1:] else 6)])
+print([check(seed) for seed in range(case_count(6))])

@@ -5,11 +5,9 @@ The drop functions recurse and count their tries without limit, and are cut off 
 --max-states. Python's model has their true odds. An argument sets how many to try.
 """
 import random
-import sys
-from collections import Counter
 from fractions import Fraction
 
-from harness import Writer, rows_of, run_program
+from harness import Writer, case_count, require, rows_of, run_program, try_seeds
 from model import TEMPLATES, Model, TooLarge
 
 UNLIMITED = [
@@ -86,14 +84,11 @@ def check(seed):
     except TooLarge:
         return ["too large for Python"]
 
-    def expect(is_right, what):
-        if not is_right:
-            sys.exit(f"seed {seed}, {limits}: {what}\n{source}\n{ran.stdout}{ran.stderr}")
-
+    shown = f"{source}\nwith {limits}"
     ran = run_program(source, "--draws", draws, *limits)
-    expect(ran.returncode == 0, "it failed")
-    for problem in problems(rows_of(ran), model, draws):
-        expect(False, problem)
+    require(ran.returncode == 0, shown, "a report", ran)
+    found = list(problems(rows_of(ran), model, draws))
+    require(not found, shown, f"a true report, but {found}", ran)
 
     unexplored = Fraction(rows_of(ran)["(unexplored)"][1])
     kinds = ["none cut off" if unexplored == 0 else "a little cut off" if unexplored < 0.1 else "much cut off"]
@@ -103,19 +98,18 @@ def check(seed):
 
     write_table(table)
     ran = run_program(source, "table.csv", "--draws", draws, *limits)
-    expect(ran.returncode == (3 if unexplored else 0), f"this table is true: {table}")
+    require(ran.returncode == (3 if unexplored else 0), shown, f"this table to be true: {table}", ran)
 
     table = with_one_lie(table, model, draws, dice)
     write_table(table)
     ran = run_program(source, "table.csv", "--draws", draws, *limits)
 
     # An unexplored path can hide the lie.
-    expect(ran.returncode == 1 or (unexplored and ran.returncode == 3), f"this table is false: {table}")
+    require(ran.returncode in ((1, 3) if unexplored else (1,)), shown, f"this table to be false: {table}", ran)
     return kinds + ["tables"]
 
 
-count = int(sys.argv[1]) if sys.argv[1:] else 120
-kinds = Counter(kind for seed in range(count) for kind in check(seed))
-print(dict(kinds))
+count = case_count(120)
+kinds = try_seeds(count, check)
 for kind in ("none cut off", "a little cut off", "much cut off", "tables"):
     assert kinds[kind] > count / 10, f"too few cases have {kind}"

@@ -5,12 +5,10 @@ A group has to get the row that one reward does when the game renames the group'
 has to get the findings that a look at each path calls for. An argument sets how many games to try.
 """
 import random
-import sys
-from collections import Counter
 from fractions import Fraction
 from itertools import groupby
 
-from harness import rows_of, run_program
+from harness import case_count, require, rows_of, run_program, try_seeds
 
 ITEMS = ["sword", "bow", "helm", "coal", "5"]
 HANGS = "hangs"  # This leaves the draw unexplored.
@@ -28,12 +26,12 @@ def drop(state):
 """
 
 
-def every_path(rows, draws):
-    """Returns each path's chance, and its rewards up to the first draw that hangs."""
+def walks_of(rows, draws):
+    """Walks a game's rows, and returns each path's chance, its rewards up to a draw that hangs, and its state."""
     if draws == 0:
         return [(Fraction(1), [], 0)]
     paths = []
-    for chance, given, state in every_path(rows, draws - 1):
+    for chance, given, state in walks_of(rows, draws - 1):
         for reward, after in [(HANGS, None)] if state is None else rows[state]:
             share = chance / (1 if state is None else len(rows[state]))
             paths.append((share, given, None) if reward == HANGS else (share, given + [reward], after))
@@ -114,42 +112,40 @@ def check(seed):
     dice = random.Random(seed)
     draws, rerolls, outcomes = dice.randint(1, 5), dice.random() < 0.2, [*ITEMS, dice.choice([None, None, HANGS])]
     rows = [[(dice.choice(outcomes), dice.randrange(3)) for _ in range(dice.randint(1, 3))] for _ in range(3)]
-    groups, paths = write_groups(dice), every_path(rows, draws)
+    groups, paths = write_groups(dice), walks_of(rows, draws)
 
     def run(*arguments, renamed={}):
         return run_program(GAME.format(rows=rows, renamed=renamed, rerolls=rerolls), "--draws", draws, *arguments)
 
-    def expect(is_right, what):
-        if not is_right:
-            sys.exit(f"seed {seed}: {what}\n{rows}\n{groups}\n{ran.stdout}{ran.stderr}")
-
+    shown = f"{rows}\n{groups}"
     findings = write_table(dice, paths, groups, draws)
     ran = run("table.csv", "--groups", "groups.csv")
     code = 1 if any(finding.startswith("WRONG") for finding in findings) else 3 if findings else 0
-    expect(ran.returncode == code, f"the exit code should be {code}")
+    require(ran.returncode == code, shown, f"the exit code {code}", ran)
     printed = [line for line in ran.stdout.splitlines() if line.startswith(("WRONG", "UNSURE"))]
-    expect(len(printed) == len(findings), f"the findings should be {findings}")
+    require(len(printed) == len(findings), shown, findings, ran)
     for finding in findings:
-        expect(any(line.startswith(finding) for line in printed), f"there's no `{finding}`")
+        require(any(line.startswith(finding) for line in printed), shown, finding, ran)
 
     ran = run("--groups", "groups.csv")
     never = {reward: ["0", "0"] for reward in set().union(*groups.values())}
-    plain, listed = rows_of(run()), rows_of(ran)
-    expect({name: row if name in plain else row[:2] for name, row in listed.items()} == never | plain, "a reward changed")
+    plain = rows_of(run())
+    listed = {name: row if name in plain else row[:2] for name, row in rows_of(ran).items()}
+    require(listed == never | plain, shown, "the rewards' rows to stay as they were", ran)
 
     grouped = rows_of(ran, table=1)
-    expect(list(grouped) == sorted(groups, key=lambda name: (chance_of(paths, groups[name], draws), name)), "the order")
+    in_order = sorted(groups, key=lambda name: (chance_of(paths, groups[name], draws), name))
+    require(list(grouped) == in_order, shown, in_order, ran)
     for name, rewards in groups.items():
         with open("table.csv", "w") as file:
             file.write(f"reward,chance\n{name},0%\n")  # This lists it even if it never drops.
         alone = run("table.csv", renamed=dict.fromkeys(rewards, name))
-        expect(grouped[name] == rows_of(alone)[name], f"as one reward, {name} gets\n{alone.stdout}")
-        expect("A reroll loop" in ran.stdout or "almost surely" not in grouped[name][-1], "a note is missing")
+        require(grouped[name] == rows_of(alone)[name], shown, f"the row of {name} in\n{alone.stdout}", ran)
+        require("A reroll loop" in ran.stdout or "almost surely" not in grouped[name][-1], shown, "a note", ran)
     return code
 
 
-count = int(sys.argv[1]) if sys.argv[1:] else 80
-codes = Counter(check(seed) for seed in range(count))
-print(dict(codes))
+count = case_count(80)
+codes = try_seeds(count, check)
 for code in (0, 1, 3):
     assert codes[code] > count / 20, f"too few tables exit with {code}"

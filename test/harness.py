@@ -4,6 +4,8 @@ import random
 import re
 import resource
 import subprocess
+import sys
+from collections import Counter
 from fractions import Fraction
 
 
@@ -64,6 +66,31 @@ def run_program(source, *arguments):
         file.write(source)
     command = [os.environ["PROGRAM"], "game.py", "--exact", *map(str, arguments)]
     return subprocess.run(command, capture_output=True, text=True)
+
+
+def require(is_right, source, expected, ran):
+    """Ends the script unless the program's run on this source was right."""
+    if not is_right:
+        sys.exit(f"{source}\nexpected {expected}\nexited with {ran.returncode}\n{ran.stdout}{ran.stderr}")
+
+
+def case_count(usual):
+    """Returns how many cases to try, which the script's argument can change."""
+    return int(sys.argv[1]) if sys.argv[1:] else usual
+
+
+def try_seeds(count, *checks):
+    """Gives each check that many seeds. It returns its case's kind, or a list of them, and this counts those."""
+    kinds = Counter()
+    for check in checks:
+        for seed in range(count):
+            try:
+                found = check(seed)
+            except SystemExit as failure:
+                sys.exit(f"{check.__name__}, seed {seed}:\n{failure}")
+            kinds.update(found if isinstance(found, list) else [found])
+    print(dict(kinds))
+    return kinds
 
 
 def processor_time():

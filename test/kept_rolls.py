@@ -5,11 +5,9 @@ Wherever a game keeps its rolls, it has to get the very report that it gets with
 states that's far below the size of a roll. With small rolls, it also has to get the figures that Python gives.
 """
 import re
-import sys
-from collections import Counter
 
-from harness import Writer, rows_of, run_program
-from paths import every_path, expected_rows
+from harness import Writer, case_count, require, run_program, try_seeds
+from paths import compare_with_python
 
 # Each «kept¦plain» is code that keeps a roll in a collection, and code that does the same without one. Each ‹x›
 # is x, after it's been through one of the CARRIERS.
@@ -89,11 +87,6 @@ def write(seed, rolls, size, many):
     return re.sub("‹(.*?)›", carried, kept), re.sub("[‹›]", "", plain)
 
 
-def require(is_right, source, expected, ran):
-    if not is_right:
-        sys.exit(f"{source}\nexpected {expected}\n{ran.stdout}{ran.stderr}")
-
-
 def check_large(seed):
     kept, plain = write(seed, LARGE, 10**9, 16)
     ran, expected = (run_program(game, "--draws", 3, "--max-states", 3000) for game in (kept, plain))
@@ -106,15 +99,9 @@ def check_large(seed):
 
 def check_small(seed):
     (source, _), draws = write(seed, SMALL, 4, 2), 1 + seed % 2
-    paths = every_path(source, draws)
-    if paths is None:
-        return "too many paths for Python"
-    ran, expected = run_program(source, "--draws", draws), expected_rows(paths, draws)
-    require(ran.returncode == 0 and rows_of(ran) == expected, source, expected, ran)
-    return "as Python gives"
+    return compare_with_python(source, draws, run_program(source, "--draws", draws))
 
 
-count = int(sys.argv[1]) if sys.argv[1:] else 100
-kinds = Counter([*map(check_large, range(count)), *map(check_small, range(count))])
-print(dict(kinds))
-assert min(kinds["as with plain variables"], kinds["as Python gives"]) > count * 0.7, "too few cases were compared"
+count = case_count(100)
+kinds = try_seeds(count, check_large, check_small)
+assert min(kinds["as with plain variables"], kinds["compared"]) > count * 0.7, "too few cases were compared"

@@ -9,11 +9,9 @@ import contextlib
 import io
 import logging
 import re
-import sys
-from collections import Counter
 
-from harness import Writer, rows_of, run_program
-from paths import every_path, expected_rows
+from harness import Writer, case_count, require, run_program, try_seeds
+from paths import compare_with_python
 
 logging.disable()
 
@@ -99,11 +97,6 @@ def run(source, *arguments):
     return ran
 
 
-def require(is_right, source, expected, ran):
-    if not is_right:
-        sys.exit(f"{source}\nexpected {expected}\n{ran.stdout}{ran.stderr}")
-
-
 def check_plain(seed):
     source = Writer(PLAIN, seed).fill("GAME")
     limits = "--draws", 6, "--max-states", 4 + seed % 17, "--max-rolls", 4 + seed % 7
@@ -117,15 +110,10 @@ def check_worked_out(seed):
     ran = run(source, "--draws", draws)
     try:
         with contextlib.redirect_stdout(io.StringIO()):
-            paths = every_path(source.replace("__name__", "'game'"), draws)
+            return compare_with_python(source, draws, ran)
     except (ZeroDivisionError, IndexError, TypeError) as error:
         require(ran.returncode == 2, source, repr(error), ran)
         return "raises"
-    if paths is None:
-        return "too many paths for Python"
-    expected = expected_rows(paths, draws)
-    require(ran.returncode == 0 and rows_of(ran) == expected, source, expected, ran)
-    return "compared"
 
 
 for line in NOT_ALLOWED:
@@ -134,7 +122,6 @@ for line in NOT_ALLOWED:
     ran = run(source)
     require(ran.returncode == 2 and ran.stderr.startswith("odds: game.py:24: "), source, "a refusal", ran)
 
-count = int(sys.argv[1]) if sys.argv[1:] else 100
-kinds = Counter([*map(check_plain, range(count)), *map(check_worked_out, range(count))])
-print(dict(kinds))
+count = case_count(100)
+kinds = try_seeds(count, check_plain, check_worked_out)
 assert all(kinds[kind] > count / 10 for kind in ("plain", "out of states", "raises", "compared")), "a kind of case is rare"

@@ -4,10 +4,7 @@
 These have what against_python.py can't list path by path: reroll loops with no limit, recursion, and
 floats at any threshold. An argument sets how many to try.
 """
-import sys
-from collections import Counter
-
-from harness import Writer, rows_of, run_program
+from harness import Writer, case_count, require, rows_of, run_program, try_seeds
 from model import TEMPLATES, Model, TooLarge
 
 
@@ -38,13 +35,11 @@ def check(seed):
         return ["too large for Python"]
 
     ran = run_program(source, "--draws", draws)
-    if ran.returncode != 0 or rows_of(ran) != expected:
-        sys.exit(f"seed {seed}:\n{source}\nexpected {expected}\n{ran.stdout}{ran.stderr}")
+    require(ran.returncode == 0 and rows_of(ran) == expected, source, expected, ran)
     return ["compared", *(word for word in ("almost surely", "  by draw", "never ends") if word in ran.stdout)]
 
 
-count = int(sys.argv[1]) if sys.argv[1:] else 150
-kinds = Counter(kind for seed in range(count) for kind in check(seed))
-print(dict(kinds))
+count = case_count(150)
+kinds = try_seeds(count, check)
 assert kinds["compared"] > count * 0.8, "too few of the cases were compared"
 assert all(kinds[kind] > count / 20 for kind in ("almost surely", "  by draw", "never ends")), "a kind of case is rare"

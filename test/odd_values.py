@@ -11,7 +11,7 @@ import warnings
 from collections import Counter
 from pathlib import Path
 
-from harness import rows_of, run_program
+from harness import case_count, rows_of, run_program
 
 warnings.simplefilter("ignore")
 
@@ -94,7 +94,7 @@ def check_rounding(dice):
         sys.exit(ran.stderr)
 
 
-count = int(sys.argv[1]) if sys.argv[1:] else 10
+count = case_count(10)
 kinds, dice = Counter(), random.Random(0)
 for form in FORMS:
     cases = sorted({form.replace("A", f"({a})").replace("B", f"({b})") for a in VALUES for b in VALUES})

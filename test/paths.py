@@ -2,9 +2,19 @@
 from collections import defaultdict
 from itertools import groupby
 
-from harness import ScriptedRandom
+from harness import ScriptedRandom, require, rows_of
 
 MOST_PATHS = 1500
+
+
+def compare_with_python(source, draws, ran):
+    """Requires the program's run to give Python's figures, and returns the case's kind. The code may raise."""
+    paths = every_path(source, draws)
+    if paths is None:
+        return "too many paths for Python"
+    expected = expected_rows(paths, draws)
+    require(ran.returncode == 0 and rows_of(ran) == expected, source, expected, ran)
+    return "compared"
 
 
 def every_path(source, draws):
@@ -13,7 +23,7 @@ def every_path(source, draws):
     paths, scripts = [], [[]]
     while scripts:
         dice = ScriptedRandom(scripts.pop())
-        module = {"random": dice}
+        module = {"__name__": "game", "random": dice}
         exec(code, module)
         defaults = list(module["drop"].__defaults__ or [])
         rewards, counters = [], [0] * (module["drop"].__code__.co_argcount - len(defaults)) + defaults

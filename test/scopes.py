@@ -7,9 +7,8 @@ either refuse it or give Python's rewards. An argument sets how many to try.
 import random
 import sys
 import warnings
-from collections import Counter
 
-from harness import Writer, rows_of, run_program
+from harness import Writer, case_count, rows_of, run_program, try_seeds
 
 warnings.simplefilter("ignore")
 
@@ -55,10 +54,9 @@ def check(seed):
         first_draws = {reward: row[0] for reward, row in rows_of(ran).items()}
         if first_draws == {"(unexplored)": "0", rewards[1]: "0", rewards[0]: "1"}:
             return "followed"
-    sys.exit(f"seed {seed}:\n{source}\nPython gives {rewards or 'an exception'}\n{ran.stdout}{ran.stderr}")
+    sys.exit(f"{source}\nPython gives {rewards or 'an exception'}\n{ran.stdout}{ran.stderr}")
 
 
-count = int(sys.argv[1]) if sys.argv[1:] else 200
-kinds = Counter(map(check, range(count)))
-print(dict(kinds))
+count = case_count(200)
+kinds = try_seeds(count, check)
 assert kinds["followed"] > count / 5 and kinds["raises"] > count / 5, "a kind of case is rare"

@@ -6,12 +6,10 @@ their values would soon use up. One that may also read a total, or raise as it u
 figures that Python gives, or be refused at a line where Python raises.
 """
 import re
-import sys
 import traceback
-from collections import Counter
 
-from harness import Writer, rows_of, run_program
-from paths import every_path, expected_rows
+from harness import Writer, case_count, require, run_program, try_seeds
+from paths import compare_with_python
 
 # A line that ends in # is only there for the totals. `gold` and `best` are globals, and `gems` and `dust` are
 # parameters.
@@ -119,8 +117,7 @@ def write(templates, seed):
 def check_tallied(seed):
     source, plain = write(TALLIED if seed % 3 else TALLIED_FLOATS, seed)
     ran, expected = (run_program(game, "--draws", 30, "--max-states", 300, "--max-rolls", 6) for game in (source, plain))
-    if (ran.returncode, ran.stdout) != (0, expected.stdout):
-        sys.exit(f"seed {seed}:\n{source}\nexpected\n{expected.stdout}{expected.stderr}\n{ran.stdout}{ran.stderr}")
+    require((ran.returncode, ran.stdout) == (0, expected.stdout), source, expected.stdout + expected.stderr, ran)
     return "tallied"
 
 
@@ -129,23 +126,16 @@ def check_read(seed):
     (source, _), draws = write(READ, seed), 2 + seed % 2
     ran = run_program(source, "--draws", draws)
     try:
-        paths = every_path(source, draws)
+        return compare_with_python(source, draws, ran)
     except Exception as error:
         line = [frame.lineno for frame in traceback.extract_tb(error.__traceback__) if frame.filename == "game.py"][-1]
-        if ran.returncode != 2:
-            sys.exit(f"seed {seed}:\n{source}\nPython raises {error!r} at line {line}\n{ran.stdout}{ran.stderr}")
+        require(ran.returncode == 2, source, f"{error!r} at line {line}", ran)
 
         # Another path may raise sooner.
         return "raises at that line" if f"game.py:{line}: " in ran.stderr else "raises"
-    if paths is None:
-        return "too many paths for Python"
-    if ran.returncode != 0 or rows_of(ran) != expected_rows(paths, draws):
-        sys.exit(f"seed {seed}:\n{source}\nexpected {expected_rows(paths, draws)}\n{ran.stdout}{ran.stderr}")
-    return "compared"
 
 
-count = int(sys.argv[1]) if sys.argv[1:] else 200
-kinds = Counter([*map(check_read, range(count)), *map(check_tallied, range(count // 2))])
-print(dict(kinds))
+count = case_count(200)
+kinds = try_seeds(count, check_read) + try_seeds(count // 2, check_tallied)
 assert kinds["compared"] > count / 3, "too few of the cases were compared"
 assert kinds["raises at that line"] > max(count / 20, 3 * kinds["raises"]), "too few refusals have Python's line"
