@@ -1,6 +1,5 @@
-import ./compiler
 import ./draw { Limits }
-import ./syntax { Python }
+import ./sample_games { compiled }
 
 fn audited(body: Str, rows: Str, draws: season.DrawCount = 6) -> List<Text> {
   findings_for(body, "reward,chance,average,within\n{rows}", draws, Groups.new())
@@ -9,7 +8,7 @@ fn audited(body: Str, rows: Str, draws: season.DrawCount = 6) -> List<Text> {
 fn findings_for(body: Str, csv: Str, draws: season.DrawCount, membership: Groups) -> List<Text> {
   entries = advertised.parse(csv, membership)
   source = "from random import randint, random\ndef drop(n):\n {body}"
-  code = compiler.compile(Python.parse(source), "drop")
+  code = compiled(source)
   found = season.analyze(
     code,
     draws,
@@ -86,7 +85,7 @@ test "a promise that's confirmed is still kept in a far longer run, however the 
       if randint(1, 4) == 1: return 'gem', {each(resets)}
       return None, n + 1
     """
-  code = compiler.compile(Python.parse(source), "drop")
+  code = compiled(source)
   limits = Limits { rolls: 4, states: 1000 }
   for draws in 1..=12 {
     found = season.analyze(code, draws, limits)
@@ -100,7 +99,7 @@ test "a promise that's confirmed is still kept in a far longer run, however the 
 }
 
 test "a reward that never drops needn't be listed, even if the season has it" {
-  code = compiler.compile(Python.parse("def drop(): return 'gem'"), "drop")
+  code = compiled("def drop(): return 'gem'")
   found = season.analyze(code, 2, Limits { rolls: 4, states: 100 }, [:named("ruby")])
   expect findings(found, advertised.parse("reward,chance\ngem,100%")).is_empty()
 }

@@ -1,9 +1,9 @@
 import ./machine { Machine }
-import ./syntax { Python }
+import ./sample_games { compiled }
 
 // Returns the rewards of the first draws, for code that never rolls.
 fn rewards(source: Str, count: Int = 1) -> Text {
-  code = compile(Python.parse(source), "drop")
+  code = compiled(source)
   var running = Machine(code), found = List<Text>()
   while found.size < count {
     if running.run(code) is :awarded(reward) {

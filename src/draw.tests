@@ -1,10 +1,10 @@
-import ./compiler
-import ./syntax { Python, SourceError }
+import ./sample_games { compiled }
+import ./syntax { SourceError }
 
 // Describes the first draw of a function with this body.
 fn first_draw(body: Str, limits: Limits = Limits { rolls: 100, states: 10_000 }) -> Text {
   source = "import random\nfrom random import randint\ndef drop():\n " + body.replace("\n", "\n ")
-  code = compiler.compile(Python.parse(source), "drop")
+  code = compiled(source)
   found = follow(code, Machine(code), limits)
   var parts = found.endings.map(((ending, chance)) => match ending {
     :finished(:named(name), _) => "{name} {chance}"

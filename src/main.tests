@@ -1,9 +1,10 @@
 // These tests run the real main on a simulated machine.
 import server/scenarios { CommandResult, run_command, write_file }
 import ./sample_chains { Sample }
+import ./sample_games { gem_or_coal }
 import ./sample_tables { Row, SampleTable }
 
-const pity_at_three = """
+const gem_coal_or_nothing = """
   import random
 
   def drop(misses):
@@ -25,7 +26,7 @@ fn refused(message: Str) -> CommandResult {
 }
 
 test "the report, in percentages and in fractions" with scenarios {
-  with_game(pity_at_three, () => {
+  with_game(gem_coal_or_nothing, () => {
     expect run_command("game.py -n 3") == printed("""
       Odds over 3 draws
 
@@ -99,7 +100,7 @@ fn compared(rows: Str) -> (Int, Text) {
 }
 
 test "each verdict on the table has its exit code" with scenarios {
-  with_game(pity_at_three, () => {
+  with_game(gem_coal_or_nothing, () => {
     expect compared("gem,25%,3\ncoal,1/2,") == (0, "The advertised table agrees with the code.\n")
     expect compared("gem,30%,7\ncoal,1/2,")
       == (
@@ -161,15 +162,6 @@ test "a guarantee that works only once isn't passed as true" with scenarios {
     )
   })
 }
-
-const gem_or_coal = """
-  import random
-
-  def drop(misses):
-      if misses == 2 or random.randint(1, 4) == 1:
-          return "gem", 0
-      return "coal", misses + 1
-  """
 
 test "a true promise is confirmed once the run has twice its draws" with scenarios {
   with_game(gem_or_coal, () => {

@@ -1,9 +1,8 @@
-import ./compiler
-import ./syntax { Python }
+import ./sample_games { compiled }
 
 // Returns the bound for the one `+=` in the source, over ten draws.
 fn updates(source: Str) -> Int {
-  routines = compiler.compile(Python.parse(source), "drop").routines
+  routines = compiled(source).routines
   times = most_times(routines, 10)
   for number, routine in routines {
     if routine.code.find_where(step => step.op is :update(_)) is some(at) {

@@ -1,10 +1,10 @@
-import ./compiler
-import ./syntax { Python }
+import ./sample_games { compiled, gem_or_coal }
+import ./syntax { SourceError }
 
 const usual = Limits { rolls: 100, states: 10_000 }
 
 fn analyzed(source: Str, draws: DrawCount, limits: Limits = usual) -> Season {
-  code = compiler.compile(Python.parse("from random import randint, random\n" + source), "drop")
+  code = compiled("from random import randint, random\n" + source)
   analyze(code, draws, limits, [:named("gem")])
 }
 
@@ -14,15 +14,8 @@ fn Season.gem(self) -> PrizeOdds {
 
 fn Season.gem_guarantee(self) -> Guarantee { @guarantee(@gem().luck) }
 
-const pity_at_three = """
-  def drop(misses):
-      if misses == 2 or randint(1, 4) == 1:
-          return "gem", 0
-      return "coal", misses + 1
-  """
-
 test "the counter is carried from draw to draw" {
-  found = analyzed(pity_at_three, 3)
+  found = analyze(compiled(gem_or_coal), 3, usual)
 
   // The three draws give a gem with the chances 1/4, 1/4 and 9/16 + 7/16 * 1/4.
   expect "{found.gem().chances}" == "Chances \{ first_draw: 1/4, average: 25/64 }"
@@ -31,7 +24,7 @@ test "the counter is carried from draw to draw" {
 }
 
 test "a guarantee beyond the span isn't one" {
-  found = analyzed(pity_at_three, 2)
+  found = analyze(compiled(gem_or_coal), 2, usual)
   expect found.gem_guarantee() == :avoidable and "{found.gem().luck.at_least_once}" == "7/16"
 }
 
@@ -94,5 +87,5 @@ test "counters beyond the limit on states are left unexplored" {
 test "a fault beyond the span isn't reached" {
   source = "def drop(n): return ['gem', 'coal'][n], n + 1"
   expect analyzed(source, 2).rewards.size == 2
-  expect analyzed(source, 3) fails syntax.SourceError { line: 2, .. }
+  expect analyzed(source, 3) fails SourceError { line: 2, .. }
 }

@@ -1,10 +1,10 @@
-import ./compiler
 import ./draw { Limits }
+import ./sample_games { compiled }
 import ./season { DrawCount, Season }
-import ./syntax { Python, SourceError }
+import ./syntax { SourceError }
 
 fn analyzed(source: Str, draws: DrawCount = 20) -> Season {
-  code = compiler.compile(Python.parse("import random\n" + source), "drop", draws)
+  code = compiled("import random\n" + source, draws)
   season.analyze(code, draws, Limits { rolls: 10, states: 10 })
 }
 
