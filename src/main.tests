@@ -1,8 +1,20 @@
-// These tests run the real main on a simulated machine.
+// These tests run the real main on a simulated machine. The report and the exit codes are tested
+// here, and each other subject has a file in command/.
 import server/scenarios { CommandResult, run_command, write_file }
 import ./sample_chains { Sample }
-import ./sample_games { gem_or_coal }
 import ./sample_tables { Row, SampleTable }
+
+pub fn with_game(source: Str, scene: fn()) {
+  scenarios.run(main, autostart: false, files: [("game.py", source)], scene)
+}
+
+pub fn printed(text: Str, exit_code: u8 = 0) -> CommandResult {
+  CommandResult { exit_code, stdout: "{text}\n" }
+}
+
+pub fn refused(message: Str) -> CommandResult {
+  CommandResult { exit_code: 2, stderr: "odds: {message}\n" }
+}
 
 const gem_coal_or_nothing = """
   import random
@@ -12,18 +24,6 @@ const gem_coal_or_nothing = """
           return "gem", 0
       return random.choice(["coal", "coal", None]), misses + 1
   """
-
-fn with_game(source: Str, scene: fn()) {
-  scenarios.run(main, autostart: false, files: [("game.py", source)], scene)
-}
-
-fn printed(text: Str, exit_code: u8 = 0) -> CommandResult {
-  CommandResult { exit_code, stdout: "{text}\n" }
-}
-
-fn refused(message: Str) -> CommandResult {
-  CommandResult { exit_code: 2, stderr: "odds: {message}\n" }
-}
 
 test "the report, in percentages and in fractions" with scenarios {
   with_game(gem_coal_or_nothing, () => {
@@ -44,42 +44,6 @@ test "the report, in percentages and in fractions" with scenarios {
       gem                  1/4      1/4           7/16                  2  no
       coal                 1/2      1/2            3/4                  2  no
       (unexplored)           0        0
-      """)
-  })
-}
-
-const rerolls = """
-  from random import getrandbits
-
-  def by_loop():
-      while getrandbits(1):
-          pass
-      return "gem"
-
-  def by_recursion():
-      return by_recursion() if getrandbits(1) else "gem"
-  """
-
-test "unlimited rerolls are never called a guarantee" with scenarios {
-  with_game(rerolls, () => {
-    expect run_command("game.py -n 1 -f by_loop") == printed("""
-      Odds over 1 draw
-
-      Reward        First draw  Average  At least once  Longest dry spell  Guaranteed
-      gem                 100%     100%           100%                  0  almost surely by draw 1
-      (unexplored)          0%       0%
-
-      A reroll loop has no limit. It ends with probability 1, but not on every path.
-      """)
-    expect run_command("game.py -n 1 -f by_recursion --max-rolls 3") == printed("""
-      Odds over 1 draw
-
-      Reward        First draw  Average  At least once  Longest dry spell  Guaranteed
-      gem                87.5%    87.5%          87.5%             0 to 1  unknown
-      (unexplored)       12.5%    12.5%
-
-      Each chance is a lower bound, since some paths are unexplored:
-      - A draw can make more rolls than --max-rolls allows.
       """)
   })
 }
@@ -117,155 +81,6 @@ test "each verdict on the table has its exit code" with scenarios {
   })
 }
 
-// The forced gem doesn't reset the count, so the player who gets it never has a guarantee again.
-const pity_only_once = """
-  import random
-
-  def drop(misses):
-      if misses == 89:
-          return "gem", misses + 1
-      if random.randint(1, 1000) <= 6:
-          return "gem", 0
-      return "coal", misses + 1
-  """
-
-test "a guarantee that works only once isn't passed as true" with scenarios {
-  with_game(pity_only_once, () => {
-    write_file("table.csv", "reward,chance,within\ngem,0.6%,90\ncoal,99.4%,\n")
-    expect run_command("game.py table.csv") == printed(
-      text: """
-        Odds over 100 draws
-
-        Reward        First draw    Average  At least once  Longest dry spell  Guaranteed
-        gem                 0.6%   ~1.2167%           100%                 89  by draw 90
-        coal               99.4%  ~98.7833%      >99.9999%                100  no
-        (unexplored)          0%         0%
-
-        The advertised table couldn't be confirmed.
-        UNSURE  gem: it's advertised within 90 draws, which needs --draws 180 or more to confirm
-        """,
-      exit_code: 3,
-    )
-    expect run_command("game.py table.csv --draws 180") == printed(
-      text: """
-        Odds over 180 draws
-
-        Reward        First draw    Average  At least once  Longest dry spell  Guaranteed
-        gem                 0.6%   ~1.0966%           100%                 90  by draw 90
-        coal               99.4%  ~98.9034%      >99.9999%                180  no
-        (unexplored)          0%         0%
-
-        The advertised table disagrees with the code.
-        WRONG   gem: it's advertised within 90 draws, and a player can go 90 without it
-        """,
-      exit_code: 1,
-    )
-  })
-}
-
-test "a true promise is confirmed once the run has twice its draws" with scenarios {
-  with_game(gem_or_coal, () => {
-    write_file("table.csv", "reward,chance,within\ngem,25%,3\ncoal,75%,\n")
-    expect run_command("game.py table.csv --draws 2") == printed(
-      text: """
-        Odds over 2 draws
-
-        Reward        First draw  Average  At least once  Longest dry spell  Guaranteed
-        gem                  25%      25%         43.75%                  2  no
-        coal                 75%      75%         93.75%                  2  no
-        (unexplored)          0%       0%
-
-        The advertised table couldn't be confirmed.
-        UNSURE  gem: it's advertised within 3 draws, which needs --draws 6 or more to confirm
-        """,
-      exit_code: 3,
-    )
-    expect run_command("game.py table.csv --draws 5") == printed(
-      text: """
-        Odds over 5 draws
-
-        Reward        First draw    Average  At least once  Longest dry spell  Guaranteed
-        gem                  25%  ~37.6563%           100%                  2  by draw 3
-        coal                 75%  ~62.3438%      ~99.9023%                  5  no
-        (unexplored)          0%         0%
-
-        The advertised table couldn't be confirmed.
-        UNSURE  gem: it's advertised within 3 draws, which needs --draws 6 or more to confirm
-        """,
-      exit_code: 3,
-    )
-    expect run_command("game.py table.csv --draws 6") == printed(
-      text: """
-        Odds over 6 draws
-
-        Reward        First draw    Average  At least once  Longest dry spell  Guaranteed
-        gem                  25%  ~40.2710%           100%                  2  by draw 3
-        coal                 75%  ~59.7290%      ~99.9756%                  6  no
-        (unexplored)          0%         0%
-
-        The advertised table agrees with the code.
-        """,
-      exit_code: 0,
-    )
-  })
-}
-
-test "what's wrong is still wrong on a run that's too short to confirm a promise" with scenarios {
-  with_game(gem_or_coal, () => {
-    write_file("table.csv", "reward,chance,within\ngem,25%,2\ncoal,75%,\n")
-    expect run_command("game.py table.csv --draws 2") == printed(
-      text: """
-        Odds over 2 draws
-
-        Reward        First draw  Average  At least once  Longest dry spell  Guaranteed
-        gem                  25%      25%         43.75%                  2  no
-        coal                 75%      75%         93.75%                  2  no
-        (unexplored)          0%       0%
-
-        The advertised table disagrees with the code.
-        WRONG   gem: it's advertised within 2 draws, and a player can go 2 without it
-        """,
-      exit_code: 1,
-    )
-
-    write_file("table.csv", "reward,chance,within\ngem,30%,3\ncoal,75%,\n")
-    expect run_command("game.py table.csv --draws 4") == printed(
-      text: """
-        Odds over 4 draws
-
-        Reward        First draw    Average  At least once  Longest dry spell  Guaranteed
-        gem                  25%  ~38.1836%           100%                  2  by draw 3
-        coal                 75%  ~61.8164%      ~99.6094%                  4  no
-        (unexplored)          0%         0%
-
-        The advertised table disagrees with the code.
-        WRONG   gem: the first draw is advertised as 30%, and is 25%
-        UNSURE  gem: it's advertised within 3 draws, which needs --draws 6 or more to confirm
-        """,
-      exit_code: 1,
-    )
-  })
-}
-
-test "even a promise of every draw needs a second draw" with scenarios {
-  with_game("def drop():\n    return \"gem\"\n", () => {
-    write_file("table.csv", "reward,chance,within\ngem,100%,1\n")
-    expect run_command("game.py table.csv --draws 1") == printed(
-      text: """
-        Odds over 1 draw
-
-        Reward        First draw  Average  At least once  Longest dry spell  Guaranteed
-        gem                 100%     100%           100%                  0  by draw 1
-        (unexplored)          0%       0%
-
-        The advertised table couldn't be confirmed.
-        UNSURE  gem: it's advertised within 1 draw, which needs --draws 2 or more to confirm
-        """,
-      exit_code: 3,
-    )
-  })
-}
-
 test "any game and table get the exit code and the WRONG lines that their paths call for" (
   sample: Sample,
   can_hang: Bool,
@@ -286,218 +101,6 @@ test "any game and table get the exit code and the WRONG lines that their paths 
       1 => expect ran.exit_code == 1
       else => expect ran.exit_code == 3
     }
-  })
-}
-
-// Returns the exit code for a game that gives a gem one time in four, and otherwise `other`.
-fn exit_code_for(other: Str, label: Str) -> Int {
-  write_file("game.py", "import random\ndef drop(): return random.choice(['gem'] + [{other}] * 3)")
-  write_file("table.csv", "reward,chance\ngem,25%\n{label},75%\n")
-  run_command("game.py table.csv").exit_code
-}
-
-test "a reward with an odd name can be advertised" with scenarios {
-  with_game("", () => {
-    expect exit_code_for("'(nothing)'", "(nothing)") == 0
-    expect exit_code_for("''", "''") == 0
-    expect exit_code_for("'coal '", "'coal '") == 0
-    expect exit_code_for("'coal '", "coal") == 1
-  })
-}
-
-table NamePart | text: Str {
-  empty        | ""
-  space        | " "
-  quote        | "'"
-  comma        | ","
-  word         | "gem"
-  nothing      | "(nothing)"
-  unexplored   | "(unexplored)"
-}
-
-test "each row has its own name, and a table that copies the report agrees" (
-  names: [[NamePart; 3]; 2],
-) with scenarios {
-  texts = names.map(parts => parts.map(part => part.text).join(""))
-  rewards = texts.map(text => "\"{text}\"").join(", ")
-  with_game("import random\ndef drop(): return random.choice([{rewards}, None])", () => {
-    lines = run_command("game.py -n 1 --exact").stdout.lines()
-    width = lines[2].bytes.find_bytes("First draw") else panic("it's a heading")
-    rows = lines[3..].map(line => (line[..width].trim(), line[width..width + 10].trim()))
-    expect Set.of(rows.map(row => row.0)).size == rows.size
-
-    listed = rows[..rows.size - 1].map(((label, chance)) => {
-      "\"{label}\",{if chance == "1" { "1/1" } else { chance }}\n"
-    })
-
-    write_file("table.csv", "reward,chance\n" + listed.join(""))
-    expect run_command("game.py table.csv -n 1").exit_code == 0
-  })
-}
-
-test "an off-by-one in rare odds is wrong" with scenarios {
-  source = """
-    import random
-
-    def drop():
-        return "jackpot" if random.randint(0, 1_000_000) == 0 else None
-    """
-  with_game(source, () => {
-    write_file("table.csv", "reward,chance\njackpot,1 in 1000000\n")
-    expect run_command("game.py table.csv --draws 1") == printed(
-      text: """
-        Odds over 1 draw
-
-        Reward        First draw     Average  At least once  Longest dry spell  Guaranteed
-        jackpot       ~0.000100%  ~0.000100%     ~0.000100%                  1  no
-        (nothing)      ~99.9999%   ~99.9999%
-        (unexplored)          0%          0%
-
-        The advertised table disagrees with the code.
-        WRONG   jackpot: the first draw is advertised as 1 in 1000000, and is ~0.0000999999%
-        """,
-      exit_code: 1,
-    )
-  })
-}
-
-test "rare odds that a float only comes close to are right" with scenarios {
-  source = """
-    import random
-
-    def drop():
-        return "jackpot" if random.random() < 0.000001 else None
-    """
-  with_game(source, () => {
-    write_file("table.csv", "reward,chance\njackpot,1 in 1000000\n")
-    expect run_command("game.py table.csv --draws 1") == printed("""
-      Odds over 1 draw
-
-      Reward        First draw     Average  At least once  Longest dry spell  Guaranteed
-      jackpot       ~0.000100%  ~0.000100%     ~0.000100%                  1  no
-      (nothing)      ~99.9999%   ~99.9999%
-      (unexplored)          0%          0%
-
-      The advertised table agrees with the code.
-      """)
-  })
-}
-
-test "a long decimal passes for one in three" with scenarios {
-  source = """
-    import random
-
-    def drop():
-        return "gem" if random.randint(1, 3) == 1 else "coal"
-    """
-  with_game(source, () => {
-    write_file(
-      "table.csv",
-      "reward,chance,average\ngem,33.3333333333333%,1 in 3\ncoal,66.6666666666667%,2/3\n",
-    )
-    expect run_command("game.py table.csv --draws 2") == printed("""
-      Odds over 2 draws
-
-      Reward        First draw    Average  At least once  Longest dry spell  Guaranteed
-      gem            ~33.3333%  ~33.3333%      ~55.5556%                  2  no
-      coal           ~66.6667%  ~66.6667%      ~88.8889%                  2  no
-      (unexplored)          0%         0%
-
-      The advertised table agrees with the code.
-      """)
-  })
-}
-
-// Code that leaves a game's odds alone.
-table Extra | code: Str                        | has_floats: Bool {
-  nothing   | "pass"                           | false
-  whole     | "x = round(7 // 2) % int(2)"     | false
-  weights   | "random.choices([1, 2], [1, 3])" | false
-  text      | "x = '0.5 / random()'"           | false
-  literal   | "x = [1e3]"                      | true
-  division  | "x = 4 / 2"                      | true
-  update    | "x = 4; x /= 2"                  | true
-  random    | "random.random()"                | true
-  uniform   | "between(1, 2)"                  | true
-}
-
-// Where it goes, in place of CODE.
-table Spot    | code: Str                                      | is_followed: Bool {
-  top_level   | "CODE\ndef step(): pass"                       | true
-  function    | "def step(): CODE"                             | true
-  dead_branch | "def step():\n if False: CODE"                 | true
-  set_up      | "def start(): CODE\nstart()\ndef step(): pass" | true
-  uncalled    | "def show(): CODE\ndef step(): pass"           | false
-  main_block  | "def step(): pass\nif __name__ == '__main__': CODE" | false
-}
-
-type OneIn = Int where 2 <= it <= 9_000_000
-
-test "an exact figure may be off by 10^-12 of itself, or by 10^-12 if the code has floats" (
-  extra: Extra,
-  spot: Spot,
-  shown: OneIn,
-  is_average: Bool,
-  is_over: Bool,
-) with scenarios {
-  // The true chance is off by `slip` times 10^-12 of the figure.
-  slip = each(1, 2, shown, shown + 1)
-  source = """
-    import random
-    from random import uniform as between
-    {spot.code.replace("CODE", extra.code)}
-    def drop():
-        step()
-        if random.randrange({shown} * 10**12) < 10**12 + {if is_over { slip } else { -slip }}:
-            return "gem"
-    """
-  with_game(source, () => {
-    write_file("table.csv", "reward,{if is_average { "average" } else { "chance" }}\ngem,1/{shown}")
-    allowed = if extra.has_floats and spot.is_followed { shown } else { 1 }
-    expect run_command("game.py table.csv -n 2").exit_code == if slip <= allowed { 0 } else { 1 }
-  })
-}
-
-// An expression that leaves a game's odds alone.
-table Term | code: Str                                   | has_floats: Bool {
-  whole    | "7 // 2"                                    | false
-  literal  | "0.5"                                       | true
-  division | "4 / 2"                                     | true
-  random   | "random.random()"                           | true
-  uniform  | "int(random.uniform(1, 2))"                 | true
-  weights  | "random.choices([1, 2], [0.5, 1])"          | true
-  nested   | "[(n, \{0.5: n}) for n in range(2) if 1.0]" | true
-}
-
-// A line that works it out, in place of TERM.
-table Line    | code: Str                       | can_reach_odds: Bool {
-  printed     | "print(TERM)"                   | false
-  level       | "logging.info('%s', [TERM], 1)" | false
-  field       | "print(f'a \{ TERM }')"         | false
-  built_in    | "print(len([TERM]))"            | false
-  beside_call | "keep(1); print(TERM); keep(2)" | false
-  handed_over | "print(keep(TERM))"             | true
-  with_call   | "print(TERM, f'\{keep(1)}')"    | true
-  after_log   | "print(1); x = TERM"            | true
-  before_log  | "x = TERM; print(x)"            | true
-}
-
-test "a float in a log line widens the allowance only if that line calls the game's own code"
-    with scenarios {
-  (term, line, spot) = (each(Term.all), each(Line.all), each(Spot.top_level, Spot.function))
-  source = """
-    import logging, random
-    def keep(x): return x
-    {spot.code.replace("CODE", line.code.replace("TERM", term.code))}
-    def drop():
-        step()
-        if random.randint(0, 1_000_000) == 0:
-            return "gem"
-    """
-  with_game(source, () => {
-    write_file("table.csv", "reward,chance\ngem,1 in 1000000")
-    expect run_command("game.py table.csv -n 1").exit_code
-      == if term.has_floats and line.can_reach_odds { 0 } else { 1 }
   })
 }
 
@@ -1242,96 +845,6 @@ test "random floats can be returned, listed, looped over and be a default" with 
   })
 }
 
-test "a share of a rare group isn't wrong for the rounding of floats" with scenarios {
-  source = """
-    import random
-
-    def drop():
-        return random.choices(["featured", "standard", "common"], [0.001, 0.002, 99.997])[0]
-    """
-  with_game(source, () => {
-    write_file(
-      "advertised.csv",
-      """
-        reward,chance,of
-        mythic,0.003%,
-        featured,1/3,mythic
-        standard,66.6667%,mythic
-        common,99.997%,
-        """,
-    )
-    write_file("groups.csv", "group,member\nmythic,featured\nmythic,standard\n")
-    expect run_command("game.py advertised.csv --groups groups.csv --draws 1") == printed(
-      text: """
-        Odds over 1 draw
-
-        Reward        First draw    Average  At least once  Longest dry spell  Guaranteed
-        featured       ~0.00100%  ~0.00100%      ~0.00100%                  1  no
-        standard       ~0.00200%  ~0.00200%      ~0.00200%                  1  no
-        common         ~99.9970%  ~99.9970%      ~99.9970%                  1  no
-        (unexplored)          0%         0%
-
-        Group   First draw    Average  At least once  Longest dry spell  Guaranteed
-        mythic   ~0.00300%  ~0.00300%      ~0.00300%                  1  no
-
-        The advertised table disagrees with the code.
-        WRONG   standard: the first draw is advertised as 66.6667% of mythic, and is ~66.66667%
-        """,
-      exit_code: 1,
-    )
-  })
-}
-
-test "a rounded figure isn't wrong for the rounding of floats" with scenarios {
-  source = """
-    import random
-
-    def drop():
-        return "gem" if random.random() > 0.9875 else "coal"
-    """
-  with_game(source, () => {
-    write_file("advertised.csv", "reward,chance,average\ngem,~1.3%,~1.2%\ncoal,~98.7%,~98.8%\n")
-    expect run_command("game.py advertised.csv --draws 2") == printed("""
-      Odds over 2 draws
-
-      Reward        First draw    Average  At least once  Longest dry spell  Guaranteed
-      gem             ~1.2500%   ~1.2500%       ~2.4844%                  2  no
-      coal           ~98.7500%  ~98.7500%      ~99.9844%                  2  no
-      (unexplored)          0%         0%
-
-      The advertised table agrees with the code.
-      """)
-  })
-}
-
-test "a float in a message doesn't make a false table agree" with scenarios {
-  source = """
-    import random
-
-    def drop():
-        roll = random.randint(0, 1000000)
-        print("scaled", roll / 10000, 0.5)
-        return "jackpot" if roll == 0 else None
-    """
-  with_game(source, () => {
-    write_file("advertised.csv", "reward,chance\njackpot,1 in 1000000\n")
-    expect run_command("game.py advertised.csv --draws 1") == printed(
-      text: """
-        Odds over 1 draw
-
-        Reward        First draw     Average  At least once  Longest dry spell  Guaranteed
-        jackpot       ~0.000100%  ~0.000100%     ~0.000100%                  1  no
-        (nothing)      ~99.9999%   ~99.9999%
-        (unexplored)          0%          0%
-
-        The advertised table disagrees with the code.
-        WRONG   jackpot: the first draw is advertised as 1 in 1000000, and is ~0.0000999999%
-        """,
-      exit_code: 1,
-    )
-  })
-}
-
 test "a banner whose whole weights follow two counters gets its odds" with scenarios {
   source = """
     import random
@@ -1465,60 +978,6 @@ test "rolls in a collection are the same rolls when they're summed or compared" 
       gem                  4/9      4/9          56/81                  2  no
       (unexplored)           0        0
       """)
-  })
-}
-
-test "rewards that share a label are one, and a table can quote an odd name" with scenarios {
-  source = """
-    import random
-
-    def drop():
-        return random.choice([5, "5", "", "gem ", None, "(nothing)"])
-    """
-  with_game(source, () => {
-    write_file("advertised.csv", "Chance, Reward\n1 in 3,5\n1/6,''\n~16.7%, 'gem ' \n")
-    expect run_command("game.py advertised.csv --draws 1 --exact") == printed("""
-      Odds over 1 draw
-
-      Reward        First draw  Average  At least once  Longest dry spell  Guaranteed
-      ''                   1/6      1/6            1/6                  1  no
-      'gem '               1/6      1/6            1/6                  1  no
-      (nothing)            1/3      1/3
-      5                    1/3      1/3            1/3                  1  no
-      (unexplored)           0        0
-
-      The advertised table agrees with the code.
-      """)
-  })
-}
-
-test "with floats, `~0%` and `~100%` get an allowance, and 0% and 100% don't" with scenarios {
-  source = """
-    import random
-
-    def drop():
-        return "gem" if random.random() < 1e-13 else "coal"
-    """
-  with_game(source, () => {
-    write_file(
-      "advertised.csv",
-      "reward,chance,average\ngem,0%,~0.000000000000%\ncoal,~100.000000000000%,100%\n",
-    )
-    expect run_command("game.py advertised.csv --draws 1") == printed(
-      text: """
-        Odds over 1 draw
-
-        Reward              First draw           Average     At least once  Longest dry spell  Guaranteed
-        gem           ~0.000000000010%  ~0.000000000010%  ~0.000000000010%                  1  no
-        coal                 >99.9999%         >99.9999%         >99.9999%                  1  no
-        (unexplored)                0%                0%
-
-        The advertised table disagrees with the code.
-        WRONG   gem: the first draw is advertised as 0%, and is ~0.000000000010%
-        WRONG   coal: the average is advertised as 100%, and is ~99.99999999999%
-        """,
-      exit_code: 1,
-    )
   })
 }
 
