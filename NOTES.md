@@ -50,7 +50,7 @@ These are the ones that neither SPEC.md nor README.md gives.
 - Tallies are found from the code alone, so a use counts even in a branch that's never taken, or at the top level. A local variable or a helper's parameter that ever holds a total is taken to hold it at each of its uses.
 - A roll that only goes into a tally uses up neither `--max-states` nor `--max-rolls`, even if it's scaled, added to others, or put through one last `*`, `/`, `//`, `%`, `abs`, `min`, `max` or index of a list. One that's tested, or worked on further, is followed within its draw like any other.
 - A counter isn't a tally if the code gives it a literal None, string or collection. If it only gets one from a lookup, or from a variable that's read too, just its numbers are left aside.
-- A total isn't a tally if it could grow large enough for Python to raise, which happens in two ways.
+- There are two ways that a total could grow large enough for Python to raise.
   - In code with any float, even one in a log line, it could pass 2^1024 and be added to a float. That's a total that's added to itself, directly or through others, or the 14th of a chain in which each adds up the one before.
   - If it's printed or is in a field, it could pass 4,300 digits within the run. That's one that's added to itself in a loop, in recursion or some 14,000 times, or about the 220th of a chain. As a level's own argument it's still a tally, since the log swallows that error.
 
