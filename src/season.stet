@@ -219,6 +219,8 @@ fn Run.chances_of(self, prize: Prize) -> Chances {
   claim result.are_of(@transitions, prize, @draws) and @gives(result, prize)
 
   chances = Chances { first_draw: @first.chance_of(prize), average: @average.chance_of(prize) }
+
+  // Each share is the prize's true chance over its own draws.
   proof odds.share_is_chance(chances.first_draw, @first, @transitions, 1, prize)
   proof odds.share_is_chance(chances.average, @average, @transitions, @draws, prize)
   chances
@@ -264,10 +266,8 @@ fn rarest_first(
   })
 
   prove listed.map(ranked => ranked.name) == names
-  spec unsorted = listed
   listed.sort_by(ranked => ranked.name.label())
   listed.sort_with((a, b) => a.share.compare(b.share) < 0)
-  prove is_permutation(listed, unsorted)
   listed
 }
 

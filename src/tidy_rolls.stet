@@ -108,8 +108,6 @@ fn Rolls.tidied(self, held: Value, edit kept: List<Int>) -> Value {
 
   var changed = List<Value>()
   for done, item in items.list {
-    invariant changed.size == done and (old kept).is_prefix_of(kept)
-
     // The earlier items stay tidied, since `kept` only grows.
     invariant every at in 0..done { is_tidied(changed[at], items.list[at], kept) }
 

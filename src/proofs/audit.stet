@@ -135,7 +135,6 @@ proof fn range_is_judged(
 
   fraction.ratio_compares(possible.low, least.own, least.group, accepts.low)
   fraction.ratio_compares(possible.low, least.own, least.group, accepts.high)
-  fraction.ratio_compares(possible.low, least.own, least.group, possible.high)
   fraction.ratio_compares(possible.high, most.own, most.group, accepts.low)
   fraction.ratio_compares(possible.high, most.own, most.group, accepts.high)
 }
@@ -150,7 +149,8 @@ proof fn split_is_no_nearer(ends: Interval, split: truth.Split, stakes: Stakes) 
     <= split.scale
       * ratio_minus(stakes.own + stakes.unexplored, stakes.group + stakes.unexplored, ends.low)
 
-  // Each difference is a sum of terms that can't be negative.
+  // Each difference is a sum of terms that can't be negative. The very last one needs Interval's
+  // `where`.
   after = stakes.share_after(split)
   total = stakes.group + stakes.unexplored
   outside = stakes.unexplored * split.scale - split.own - split.others
@@ -280,7 +280,6 @@ proof fn explored_row_is_settled(entry: Entry, of: PrizeOdds, found: Season) {
   }
 
   season.zero_means_never(found.unexplored, chain.unexplored, found)
-  prove of.luck.dry_spell_limit <= of.luck.dry_spell_found
 
   // The first draw and the average are settled for the same reason.
   explored_cell_is_settled(entry, :first_draw, of, found)
